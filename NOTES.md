@@ -1,0 +1,58 @@
+# Notes
+
+## Open questions about the spec
+- **When does an evening end?** The brief doesn't say. Here it runs from 3 pm in Peru to 3 pm the
+  next day, which leaves the morning for late counts and for walking strays home.
+- **Who is a silent herd's neighbor,** when it hasn't said where it grazed? Here it's looked for on
+  its home pasture and on the pasture where it was last counted.
+- **What if a herder has no account?** The coordinator can enter their count, but can't confirm a
+  return for them, since the brief asks for both herders. Such a stray is never shown as returned.
+- **Do strays carry over?** Here each evening stands on its own counts. An animal that's still away
+  shows up again in the next count, and is matched by where the two herds are then.
+
+## Rules that always hold
+
+### Who may see and do what
+- Anyone can make an account, but sees nothing of the cooperative until they're given a herd.
+- A **herder** keeps one herd. They send its count, and answer for its strays. They see every
+  herd's shortages and extras, where it grazed, and how to reach its herder.
+- How many animals a herd has is seen only by its own herder and the coordinator.
+- Only a **coordinator** changes the herds, their expected numbers, the pastures and which of them
+  adjoin. They can enter a count for any herd, as when it comes by radio, and it says who did.
+- An **admin** is a coordinator who also gives out roles.
+
+### Counts
+- Nobody but a herd's herder or a coordinator sends, corrects or withdraws its count.
+- A herd that hasn't reported is never shown as complete, or as short.
+- Once an evening has closed, its counts, its herds and its map never change.
+
+### Matching
+- An extra animal is offered against only one shortage, and a missing animal is offered only one
+  extra.
+- The two are of the same color, and on the same pasture or adjoining ones.
+- No animal is left missing while a matching extra nearby is offered to nobody.
+- A loss is never called unexplained while a neighbor hasn't reported.
+- Every missing animal is in exactly one place: returned, half confirmed, suggested, waiting for a
+  neighbor, or unexplained.
+
+### Returns
+- A stray counts as returned only when both herders have confirmed it, and they're two people.
+- Nobody confirms for someone else's herd, not even the coordinator.
+- A return that both have confirmed is never changed or removed.
+- A herd never gets back more than it was short, or hands over more than it had extra.
+
+## Other rules that a user would notice
+- A count is compared with the numbers that were expected when it was first sent. So a sale that's
+  recorded in the morning doesn't change last night's count, unless the coordinator asks for that.
+- The app explains as many missing animals as it can. Where extras are scarce, they go first to
+  herds that have no silent neighbor left to hope for, then to the same pasture, then to a shortage
+  of the same size.
+- Either herder can confirm first, and for fewer animals than were suggested. Those animals are then
+  offered to nobody else. Until the second confirms, either herder or a coordinator can call it off.
+- A return is begun only while its evening is open, but can be confirmed or called off later.
+- A count can't be corrected or withdrawn in a way that leaves a return without its animals.
+- A herder who has looked can rule out a suggestion for the evening. The extras then go to the next
+  shortage. Either herder or a coordinator can undo that.
+- A herd is retired and never deleted. A pasture can be removed only if it's no herd's home, and
+  nobody has been counted on it this evening.
+- No two herds, and no two pastures, have the same name.
