@@ -12,3 +12,18 @@
 .sign-in-again > .row { order: -1 }
 .sign-in-again::backdrop { background: var(--background) }
 fieldset[name=code] { display: contents }
+
+.tight { --gap: .375rem }
+.with-aside { display: grid; gap: 1.5rem; align-items: start }
+@media (min-width: 60rem) { .with-aside { grid-template-columns: minmax(0, 1fr) 22rem } }
+
+/* The sketch map. */
+.sketch { border: 1px solid var(--border); border-radius: var(--radius); background: light-dark(#f7f0de, #26221a) }
+.sketch svg { display: block; width: 100%; margin-inline: auto }
+.sketch text { text-anchor: middle; fill: var(--foreground) }
+.sketch .path { stroke: light-dark(#c9b485, #6b5d3c); stroke-width: 7; stroke-linecap: round; stroke-dasharray: 1 13 }
+.sketch .patch { fill: light-dark(#dbe3b4, #39442a); stroke: light-dark(#a9b878, #5f7042); stroke-width: 2 }
+.sketch .pasture-name { font-size: 17px; font-weight: 650 }
+.sketch .free-spot { fill: transparent; stroke: var(--muted-foreground); stroke-width: 2; stroke-dasharray: 5 6 }
+.sketch [role=button] { cursor: pointer; outline: none }
+.sketch [role=button]:is(:hover, :focus-visible, [aria-pressed=true]) :is(.patch, .free-spot) { stroke: var(--primary); stroke-width: 4 }

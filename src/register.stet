@@ -1,14 +1,59 @@
-// What the coordinator keeps: the cooperative's pastures.
+// What the coordinator keeps: the cooperative's pastures, and which of them adjoin.
 import unicode
 
 // A form shows the message that follows each `where`.
 pub type Name = Text
   where not it.is_blank() and it.char_count() <= 40, "Enter a name of up to 40 characters."
 
-pub data Pasture { name: Name }
+pub type Coordinate = Int where -50 <= it <= 50
+
+// Where a pasture is drawn on the sketch map. It has no bearing on which pastures adjoin.
+pub data Spot { column: Coordinate, row: Coordinate }
+
+pub data Pasture { name: Name, spot: Spot }
+
+// Two pastures that adjoin. They're kept in order, so a border can't be recorded one way only.
+pub data Border { first: Text, second: Text } where first < second
 
 pub data Register {
   pastures: Map<Text, Pasture> = Map(),  // by id
+  borders: List<Border> = [],
+}
+
+// Whether an animal could have wandered from one pasture to the other.
+pub fn are_near(borders: [Border], here: Str, there: Str) -> Bool {
+  here == there or borders.any(border => border.joins(here, there))
+}
+
+fn Border.joins(self, here: Str, there: Str) -> Bool {
+  (@first == here and @second == there) or (@first == there and @second == here)
+}
+
+pub fn Register.neighbors_of(self, id: Str) -> List<Text> {
+  @pastures.keys().filter(other => other != id and are_near(@borders, id, other))
+}
+
+pub fn Register.set_neighbors(edit self, id: Str, neighbors: [Text]) {
+  @borders.retain(border => border.first != id and border.second != id)
+  for other in Set.of(neighbors) {
+    if id < other { @borders.push(Border { first: id, second: other }) }
+    if other < id { @borders.push(Border { first: other, second: id }) }
+  }
+}
+
+pub fn Register.is_free(self, spot: Spot) -> Bool {
+  @pastures.all((_, pasture) => pasture.spot != spot)
+}
+
+// New pastures fill the map in rows of four, until the coordinator moves them.
+pub fn Register.first_free_spot(self) -> Spot? {
+  for row in 0..=50 {
+    for column in 0..4 {
+      if @is_free(Spot { column, row }) { return Spot { column, row } }
+    }
+  }
+
+  none
 }
 
 pub fn is_same_name(first: Str, second: Str) -> Bool {
