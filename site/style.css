@@ -27,3 +27,19 @@ fieldset[name=code] { display: contents }
 .sketch .free-spot { fill: transparent; stroke: var(--muted-foreground); stroke-width: 2; stroke-dasharray: 5 6 }
 .sketch [role=button] { cursor: pointer; outline: none }
 .sketch [role=button]:is(:hover, :focus-visible, [aria-pressed=true]) :is(.patch, .free-spot) { stroke: var(--primary); stroke-width: 4 }
+
+/* Fleece. */
+.fleece-white { --fleece: #fffaf0 }
+.fleece-fawn { --fleece: #dcae74 }
+.fleece-brown { --fleece: #7d4a28 }
+.fleece-gray { --fleece: #9a9a9e }
+.fleece-black { --fleece: #211d1c }
+.fleece-spotted { --fleece: #fffaf0 }
+.swatch { display: inline-block; flex: none; width: 1.1em; height: 1.1em; vertical-align: -.18em; border-radius: 50%; background: var(--fleece); box-shadow: 0 0 0 1px light-dark(#0005, #fff6) }
+.swatch.fleece-spotted { background: radial-gradient(circle at 25% 30%, #7d4a28 30%, transparent 32%), radial-gradient(circle at 75% 78%, #7d4a28 24%, transparent 26%), var(--fleece) }
+
+.sheet { max-width: 44rem }
+.tally { display: grid; grid-template-columns: repeat(3, minmax(0, 1fr)); gap: 1rem .75rem }
+.heads { display: grid; gap: .25rem; align-content: start }
+.heads label > span { display: flex; align-items: center; gap: .4rem }
+.heads input { width: 100%; min-height: 3.25rem; font-size: 1.5rem; font-weight: 600; text-align: center }

@@ -1,10 +1,51 @@
 // Who may see and do what. Queries and mutations get their rows from these functions, and don't
 // test the user themselves.
-import server/backend { Staff }
+import calls
+import server/backend { Staff, User }
+import server/private_rows { Private }
+import ../share/fleece { Tally }
 import ./calendar { open_evening }
 import ./register { Register }
+import ./roles { Role }
 import ./state { State }
+
+// Someone who belongs to the cooperative, as a herder, a coordinator or both. Only this module can
+// make one, so a query can't skip the test, or ask as someone else.
+pub check Member {
+  pub readonly id: Text,
+  pub readonly herd_id: Text?,
+  pub readonly is_coordinator: Bool,
+}
+
+pub fn find_member(db: State, user_id: Str, rank: Int, now: Moment) -> Member? {
+  herd_id = db.register_on(open_evening(now)).herd_of(user_id)
+  is_coordinator = rank >= Role.coordinator.rank()
+  if herd_id is none and not is_coordinator { return none }
+  Member { id: user_id, herd_id, is_coordinator }
+}
+
+pub fn member(db: State, user: User, now: Moment) -> Member {
+  find_member(db, user.id, user.role, now)
+    else fail calls.forbidden("Ask the coordinator to give you a herd first.")
+}
+
+pub fn coordinator(db: State, staff: Staff, now: Moment) -> Member {
+  find_member(db, staff.id, staff.role, now) else panic("all staff are coordinators")
+}
 
 pub fn register_to_keep(db: State, _: Staff, now: Moment) -> Register {
   db.register_on(open_evening(now))
+}
+
+// A herd is its family's savings, so its size is kept from the other herders.
+pub fn numbers(viewer: Member, stored: Private<Tally>) -> Tally {
+  claim if succeeds {
+    viewer.is_coordinator or viewer.herd_id == some(stored.owner)
+  }
+
+  if not viewer.is_coordinator and viewer.herd_id != some(stored.owner) {
+    fail calls.forbidden("That isn't your herd.")
+  }
+
+  copy (stored.read(private_rows.read_as(stored.owner)) else panic("that's its owner"))
 }

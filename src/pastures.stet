@@ -71,6 +71,10 @@ export mutation remove(staff: Staff, edit db: State, edit tx: Tx, seen: Seen<Pla
   var register = access.register_to_keep(db, staff, tx.now)
   id = seen.value.id
   seen.check_unchanged(place(register, id))
+  if register.herds.any((_, herd) => herd.home_id == id) {
+    fail calls.invalid("It's a herd's home. Give that herd another first.")
+  }
+
   register.set_neighbors(id, [])
   register.pastures.retain((other, _) => other != id)
   db.registers.put(open_evening(tx.now), register)

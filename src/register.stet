@@ -1,9 +1,14 @@
-// What the coordinator keeps: the cooperative's pastures, and which of them adjoin.
+// What the coordinator keeps: the cooperative's herds, its pastures, and which of those adjoin.
+import calls
 import unicode
+import server/private_rows { Private }
+import ../share/fleece { Tally }
 
 // A form shows the message that follows each `where`.
 pub type Name = Text
   where not it.is_blank() and it.char_count() <= 40, "Enter a name of up to 40 characters."
+
+pub type EarMark = Text where it.char_count() <= 80, "Describe it in up to 80 characters."
 
 pub type Coordinate = Int where -50 <= it <= 50
 
@@ -15,9 +20,45 @@ pub data Pasture { name: Name, spot: Spot }
 // Two pastures that adjoin. They're kept in order, so a border can't be recorded one way only.
 pub data Border { first: Text, second: Text } where first < second
 
+pub data Herd {
+  name: Name,
+  herder_id: Text?,
+  home_id: Text,
+  ear_mark: EarMark = "",
+  expected: Private<Tally>,  // Its owner is the herd's id.
+  is_retired: Bool = false,
+}
+
 pub data Register {
+  herds: Map<Text, Herd> = Map(),        // by id
   pastures: Map<Text, Pasture> = Map(),  // by id
   borders: List<Border> = [],
+}
+
+pub fn Register.herd(self, id: Str) -> Herd {
+  copy (@herds.get(id) else fail calls.not_found("There's no such herd."))
+}
+
+pub fn Register.herd_of(self, user_id: Str) -> Text? {
+  for id, herd in @herds {
+    if herd.is_kept_by(user_id) { return id }
+  }
+
+  none
+}
+
+pub fn Herd.is_kept_by(self, user_id: Str) -> Bool {
+  not @is_retired and @herder_id is some(herder_id) and herder_id == user_id
+}
+
+pub fn Register.pasture_name(self, id: Str) -> Text { @pastures.get(id)?.name else "" }
+
+// Whether the herds, the pastures and the borders agree with one another.
+pub fn Register.is_sound(self) -> Bool {
+  herders = @herds.values().filter(herd => not herd.is_retired).filter_map(herd => herd.herder_id)
+  Set.of(herders).size == herders.size
+    and @herds.all((id, herd) => @pastures.has(herd.home_id) and herd.expected.owner == id)
+    and @borders.all(border => @pastures.has(border.first) and @pastures.has(border.second))
 }
 
 // Whether an animal could have wandered from one pasture to the other.

@@ -56,6 +56,14 @@ pub State is saved_state.Stored {
 
     tx.guard_rule("only a coordinator changes the register, from tonight on", register_is_kept)
   }
+
+  fn invariants(before: State, after: State, edit checks: saved_state.Checks) {
+    is_sound = after.registers.all_changes(before.registers, (_, _, register) => {
+      register?.is_sound() != false
+    })
+
+    checks.guard_rule("a person keeps one herd, and every pasture that's named exists", is_sound)
+  }
 }
 
 pub fn State.register_on(self, day: Date) -> Register {

@@ -1,5 +1,8 @@
 // These tests break each rule in `State.rules` on purpose. The mutations never do, so nothing else
 // would notice if a rule were weakened or removed.
+import server/private_rows { Private }
+import ./fixture { full_herd }
+import ./register { Border, Herd, Pasture, Spot }
 
 const now = time.parse("2027-03-01T18:00:00-05:00") else panic("that's a moment")
 const tonight = Date.of(2027, 3, 1) else panic("that's a date")
@@ -17,7 +20,19 @@ fn is_allowed(user_id: Str, make_edit: fn(edit State)) -> Bool {
 
 fn sample_state() -> State {
   var sample = State {}
-  sample.registers.insert(last_night, Register {})
+  sample.registers.insert(last_night, sample_register())
+  sample
+}
+
+// Rosa keeps the Quispe herd, and Mateo the Mamani herd.
+fn sample_register() -> Register {
+  var sample = Register {}
+  sample.pastures["lake"] = Pasture { name: "Lake", spot: Spot { column: 0, row: 0 } }
+  for (id, herder_id) in [("quispe", "rosa"), ("mamani", "mateo")] {
+    expected = Private(id, full_herd)
+    sample.herds[id] = Herd { name: "A herd", herder_id, home_id: "lake", expected }
+  }
+
   sample
 }
 
@@ -30,4 +45,16 @@ test "only a coordinator changes the register, from tonight on" {
   expect is_allowed("julia", db => db.registers.put(tonight, Register {}))
   expect not is_allowed("rosa", db => db.registers.put(tonight, Register {}))
   expect not is_allowed("julia", db => db.registers.remove(last_night))
+}
+
+test "a person keeps one herd, and every pasture that's named exists" {
+  var register = sample_register()
+  edit herd = register.herds.get("mamani") else never
+  match each(1, 2, 3) {
+    1 => herd.herder_id = "rosa"
+    2 => herd.home_id = "nowhere"
+    else => register.borders.push(Border { first: "lake", second: "nowhere" })
+  }
+
+  expect not is_allowed("julia", db => db.registers.put(tonight, register))
 }

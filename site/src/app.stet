@@ -3,6 +3,8 @@ import calls { CallError }
 import site
 import ./layout { Layout }
 import ./account_screen
+import ./herd_form
+import ./herds_screen
 import ./home_screen
 import ./pastures_screen
 import ./people_screen

@@ -40,6 +40,7 @@ pub view Shell(children: view()) in Layout {
       </a>
       <nav>
         if @me.is_coordinator {
+          <Tab section="herds" label={translate("Herds")}><Icon name={icons.notebook_text}/></Tab>
           <Tab section="pastures" label={translate("Pastures")}><Icon name={icons.map}/></Tab>
           <Tab section="people" label={translate("People")}><Icon name={icons.users}/></Tab>
         }

@@ -1,0 +1,55 @@
+// The cooperative that the scenes are played in. Julia is its coordinator, and nobody with an
+// account keeps the Huanca herd. Only Far Pampa adjoins nothing.
+//
+//     Lake ------------ Ridge ------------ Spring            Far Pampa
+//     Quispe (Rosa)     Mamani (Mateo)     Condori (Elena)   Huanca
+import calls { Edit }
+import server/scenarios { TestClient }
+import ../share/fleece { Tally }
+import ./herds
+import ./pastures { set_neighbors }
+import ./people { invited }
+import ./register { Name }
+
+// What every herd is expected to have.
+pub const full_herd: Tally = Tally { white: 40, fawn: 12, brown: 9, gray: 0, black: 5, spotted: 2 }
+
+pub data Family { herder: TestClient, user_id: Text, herd_id: Text, home_id: Text }
+
+pub data Cooperative {
+  julia: TestClient,
+  rosa: Family,
+  mateo: Family,
+  elena: Family,
+  huanca_id: Text,
+  far_pampa_id: Text,
+}
+
+pub fn cooperative() -> Cooperative {
+  (julia, _) = invited("Julia", :coordinator)
+  rosa = family(julia, "Rosa", "Quispe", "Lake")
+  mateo = family(julia, "Mateo", "Mamani", "Ridge")
+  elena = family(julia, "Elena", "Condori", "Spring")
+  set_neighbors(julia, "Ridge", [rosa.home_id, elena.home_id])
+  far_pampa_id = julia.send(Server.pastures.add("Far Pampa"))
+  huanca_id = julia.send(Server.herds.add(herd_details("Huanca", none, far_pampa_id)))
+  Cooperative { julia, rosa, mateo, elena, huanca_id, far_pampa_id }
+}
+
+pub fn family(coordinator: TestClient, name: Str, herd: Name, home: Name) -> Family {
+  (herder, user_id) = invited(name)
+  home_id = coordinator.send(Server.pastures.add(home))
+  herd_id = coordinator.send(Server.herds.add(herd_details(herd, user_id, home_id)))
+  Family { herder, user_id, herd_id, home_id }
+}
+
+pub fn herd_details(name: Name, herder_id: Text?, home_id: Text) -> herds.Details {
+  herds.Details { name, herder_id, home_id, ear_mark: "{name} ribbons", expected: full_herd }
+}
+
+pub fn change_herd(coordinator: TestClient, id: Str, make_edit: fn(edit herds.Details)) {
+  saved = coordinator.send(Server.herds.one(id))
+  var changed = copy saved
+  make_edit(edit changed)
+  _ = coordinator.send(Server.herds.update(id, Edit.of(saved, changed)))
+}

@@ -1,0 +1,101 @@
+// The coordinator's list of herds, with each one's herder and expected numbers.
+import calls { Edit }
+import server/backend { Now, Staff, Tx }
+import server/private_rows { Private }
+import ../share/fleece { Tally }
+import ./access { Member }
+import ./account
+import ./calendar { open_evening }
+import ./register { EarMark, Herd, Name, Register, is_same_name }
+import ./state { State }
+
+pub data Details {
+  name: Name,
+  herder_id: Text?,
+  home_id: Text,
+  ear_mark: EarMark = "",
+  expected: Tally,
+  is_retired: Bool = false,
+}
+
+pub data ListedHerd { key id: Text, details: Details, herder: Text, home: Text }
+
+export query list(staff: Staff, db: State, now: Now) -> List<ListedHerd> {
+  viewer = access.coordinator(db, staff, now)
+  register = access.register_to_keep(db, staff, now)
+  register.herds.map((id, herd) => ListedHerd {
+    id,
+    details: details_of(viewer, herd),
+    herder: account.name_of(db, herd.herder_id else ""),
+    home: register.pasture_name(herd.home_id),
+  })
+}
+
+export query one(staff: Staff, db: State, now: Now, id: Text) -> Details {
+  register = access.register_to_keep(db, staff, now)
+  details_of(access.coordinator(db, staff, now), register.herd(id))
+}
+
+export mutation add(staff: Staff, edit db: State, edit tx: Tx, details: Details) -> Text {
+  var register = access.register_to_keep(db, staff, tx.now)
+  id = tx.new_id()
+  put_herd(edit register, db, id, details)
+  db.registers.put(open_evening(tx.now), register)
+  id
+}
+
+export mutation update(
+  staff: Staff,
+  edit db: State,
+  edit tx: Tx,
+  id: Text,
+  change: Edit<Details>,
+) -> Details {
+  var register = access.register_to_keep(db, staff, tx.now)
+  details = change.over(details_of(access.coordinator(db, staff, tx.now), register.herd(id)))
+  put_herd(edit register, db, id, details)
+  db.registers.put(open_evening(tx.now), register)
+  details
+}
+
+fn details_of(viewer: Member, herd: Herd) -> Details {
+  Herd { name, herder_id, home_id, ear_mark, expected, is_retired } = herd
+  Details {
+    name,
+    herder_id,
+    home_id,
+    ear_mark,
+    expected: access.numbers(viewer, expected),
+    is_retired,
+  }
+}
+
+fn put_herd(edit register: Register, db: State, id: Str, details: Details) {
+  Details { name, herder_id, home_id, ear_mark, expected, is_retired } = details
+  if register.herds.any((other, herd) => other != id and is_same_name(herd.name, name)) {
+    fail calls.invalid("Another herd has that name.", field: "name")
+  }
+
+  if not register.pastures.has(home_id) {
+    fail calls.invalid("Choose one of the pastures.", field: "home_id")
+  }
+
+  if herder_id is some(herder) {
+    if not db.names.has(herder) {
+      fail calls.invalid("That person has no account.", field: "herder_id")
+    }
+
+    if not is_retired and register.herd_of(herder) is some(kept) and kept != id {
+      fail calls.invalid("They already keep another herd.", field: "herder_id")
+    }
+  }
+
+  register.herds[id] = Herd {
+    name,
+    herder_id,
+    home_id,
+    ear_mark,
+    expected: Private(id, expected),
+    is_retired,
+  }
+}
