@@ -9,6 +9,10 @@ pub data ByColor<T> { white: T, fawn: T, brown: T, gray: T, black: T, spotted: T
 
 pub type Tally = ByColor<Heads>
 
+// How many more were counted than expected, which is negative for a shortage.
+pub type Difference = Int where -9_999 <= it <= 9_999
+pub type Differences = ByColor<Difference>
+
 pub fn ByColor.of<T: Copy>(self, color: Color) -> T {
   match color {
     :white => @white
@@ -32,6 +36,12 @@ pub fn by_color<T: Owned>(value: fn(Color) -> T) -> ByColor<T> {
 }
 
 pub fn total(tally: Tally) -> Int { Color.all.sum(color => Int(tally.of(color))) }
+
+pub fn differences(counted: Tally, expected: Tally) -> Differences {
+  claim every color: Color { result.of(color) == counted.of(color) - expected.of(color) }
+
+  by_color(color => Difference(counted.of(color) - expected.of(color)))
+}
 
 test "each color has a place of its own" (color: Color) {
   expect by_color(it => it).of(color) == color

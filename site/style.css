@@ -3,6 +3,14 @@
 /* Cochineal red, on the warm grays of undyed fleece. */
 @palette { color: #a3283c; gray: warm }
 
+/* These are mixed with the page's own colors, so they suit both light and dark. */
+:root {
+  --straw: #d1a94f;
+  --grass: #8a9f3f;
+  --lake: #1d8fb0;
+  --extra: color-mix(in oklab, var(--lake) 60%, var(--foreground));
+}
+
 .account-link { display: flex; align-items: center; gap: .5rem; color: inherit; text-decoration: none }
 
 .sign-in { width: 100%; max-width: 24rem; margin-inline: auto }
@@ -13,16 +21,17 @@
 .sign-in-again::backdrop { background: var(--background) }
 fieldset[name=code] { display: contents }
 
+.badge.extra { color: var(--extra); background: color-mix(in oklab, var(--lake) 16%, var(--background)) }
 .tight { --gap: .375rem }
 .with-aside { display: grid; gap: 1.5rem; align-items: start }
 @media (min-width: 60rem) { .with-aside { grid-template-columns: minmax(0, 1fr) 22rem } }
 
 /* The sketch map. */
-.sketch { border: 1px solid var(--border); border-radius: var(--radius); background: light-dark(#f7f0de, #26221a) }
+.sketch { border: 1px solid var(--border); border-radius: var(--radius); background: color-mix(in oklab, var(--straw) 16%, var(--background)) }
 .sketch svg { display: block; width: 100%; margin-inline: auto }
 .sketch text { text-anchor: middle; fill: var(--foreground) }
-.sketch .path { stroke: light-dark(#c9b485, #6b5d3c); stroke-width: 7; stroke-linecap: round; stroke-dasharray: 1 13 }
-.sketch .patch { fill: light-dark(#dbe3b4, #39442a); stroke: light-dark(#a9b878, #5f7042); stroke-width: 2 }
+.sketch .path { stroke: color-mix(in oklab, var(--straw) 70%, var(--muted-foreground)); stroke-width: 7; stroke-linecap: round; stroke-dasharray: 1 13 }
+.sketch .patch { fill: color-mix(in oklab, var(--grass) 32%, var(--background)); stroke: color-mix(in oklab, var(--grass) 70%, var(--background)); stroke-width: 2 }
 .sketch .pasture-name { font-size: 17px; font-weight: 650 }
 .sketch .free-spot { fill: transparent; stroke: var(--muted-foreground); stroke-width: 2; stroke-dasharray: 5 6 }
 .sketch [role=button] { cursor: pointer; outline: none }
@@ -35,7 +44,7 @@ fieldset[name=code] { display: contents }
 .fleece-gray { --fleece: #9a9a9e }
 .fleece-black { --fleece: #211d1c }
 .fleece-spotted { --fleece: #fffaf0 }
-.swatch { display: inline-block; flex: none; width: 1.1em; height: 1.1em; vertical-align: -.18em; border-radius: 50%; background: var(--fleece); box-shadow: 0 0 0 1px light-dark(#0005, #fff6) }
+.swatch { display: inline-block; flex: none; width: 1.1em; height: 1.1em; vertical-align: -.18em; border-radius: 50%; background: var(--fleece); box-shadow: 0 0 0 1px var(--input) }
 .swatch.fleece-spotted { background: radial-gradient(circle at 25% 30%, #7d4a28 30%, transparent 32%), radial-gradient(circle at 75% 78%, #7d4a28 24%, transparent 26%), var(--fleece) }
 
 .sheet { max-width: 44rem }
@@ -43,3 +52,8 @@ fieldset[name=code] { display: contents }
 .heads { display: grid; gap: .25rem; align-content: start }
 .heads label > span { display: flex; align-items: center; gap: .4rem }
 .heads input { width: 100%; min-height: 3.25rem; font-size: 1.5rem; font-weight: 600; text-align: center }
+.hint { display: flex; flex-wrap: wrap; justify-content: space-between; gap: .25rem; min-height: 1.4rem }
+.sent-count dt { color: var(--muted-foreground); font-size: .875rem }
+.sent-count dd { display: flex; flex-wrap: wrap; align-items: center; gap: 0 .5rem; margin: 0 }
+.sent-count strong { font-size: 1.5rem }
+.note { padding-inline-start: .75rem; border-inline-start: 3px solid var(--border); font-style: italic; overflow-wrap: anywhere }

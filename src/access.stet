@@ -1,11 +1,12 @@
 // Who may see and do what. Queries and mutations get their rows from these functions, and don't
 // test the user themselves.
 import calls
+import time { Date }
 import server/backend { Staff, User }
 import server/private_rows { Private }
 import ../share/fleece { Tally }
 import ./calendar { open_evening }
-import ./register { Register }
+import ./register { Herd, Register }
 import ./roles { Role }
 import ./state { State }
 
@@ -35,6 +36,22 @@ pub fn coordinator(db: State, staff: Staff, now: Moment) -> Member {
 
 pub fn register_to_keep(db: State, _: Staff, now: Moment) -> Register {
   db.register_on(open_evening(now))
+}
+
+pub fn herd_to_count(register: Register, viewer: Member, herd_id: Str) -> Herd {
+  if not viewer.is_coordinator and not register.is_herder(viewer.id, herd_id) {
+    fail calls.forbidden("That isn't your herd.")
+  }
+
+  herd = register.herd(herd_id)
+  if herd.is_retired { fail calls.invalid("That herd has left the cooperative.") }
+  herd
+}
+
+pub fn check_open(day: Date, now: Moment) {
+  if day != open_evening(now) {
+    fail calls.invalid("That evening isn't open. Each one closes at 3 pm the next day.")
+  }
 }
 
 // A herd is its family's savings, so its size is kept from the other herders.

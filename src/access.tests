@@ -1,15 +1,18 @@
 import server/access_test { Customer }
-import server/scenarios { anonymous }
+import server/scenarios { TestClient, anonymous }
 import server/two_worlds
 import ./account { joined, signed_in }
+import ./fixture { herd_details, off_by, report_at }
 import ./main { play }
-import ./people { invited }
+import ./people { id_of, invited }
+import ./pastures { place_named }
+import ./herds
 
 // This fails if a user can see or change what's another's, or use what's only for staff. It finds
 // each export by itself.
 test "each route keeps users apart" with scenarios {
   set_time_limit(5m)
-  access_test.run(play, set_up_users, [
+  access_test.run(play_on_commons, set_up_users, [
     :shared("/_calls/account/join"),
     :shared("/_calls/reset/*"),
   ])
@@ -36,10 +39,10 @@ const only_for_admins = """
   /_calls/people/set_disabled
   """
 
-// This is called for each of two users, on one server. If the test can't make an export work, it
-// prints a line to add here, and a release waits for that.
+// This is called for each of two users, on one server.
 fn set_up_users(name: Str) -> Customer {
   (user, signed_out, admin) = (joined(name), joined("old-{name}"), signed_in("admin"))
+  keep_a_herd(admin, user, name)
   expect signed_out.post("/_calls/sign_out", "").status() == 204
   ((clerk, _), (leaver, leaver_id)) =
     (invited("clerk-{name}", :coordinator), invited("left-{name}", :coordinator))
@@ -50,4 +53,18 @@ fn set_up_users(name: Str) -> Customer {
     refused: [(signed_out, "/_calls/account/me"), (clerk, only_for_admins)],
     leavers: [(leaver, admin.new_call(Server.people.set_disabled(leaver_id, true)))],
   }
+}
+
+// The pastures are everyone's, so both users graze the same one.
+fn play_on_commons(scene: fn()) {
+  play(() => {
+    _ = signed_in("admin").send(Server.pastures.add("Commons"))
+    scene()
+  })
+}
+
+fn keep_a_herd(admin: TestClient, herder: TestClient, name: Str) {
+  home_id = place_named(admin, "Commons").id
+  herd_id = admin.send(Server.herds.add(herd_details("{name} herd", id_of(admin, name), home_id)))
+  report_at(herder, herd_id, home_id, off_by(white: -3))
 }

@@ -6,6 +6,7 @@
 import calls { Edit }
 import server/scenarios { TestClient }
 import ../share/fleece { Tally }
+import ./counts { Report }
 import ./herds
 import ./pastures { set_neighbors }
 import ./people { invited }
@@ -48,8 +49,23 @@ pub fn herd_details(name: Name, herder_id: Text?, home_id: Text) -> herds.Detail
 }
 
 pub fn change_herd(coordinator: TestClient, id: Str, make_edit: fn(edit herds.Details)) {
-  saved = coordinator.send(Server.herds.one(id))
+  saved = coordinator.send(Server.herds.one(id)).details
   var changed = copy saved
   make_edit(edit changed)
   _ = coordinator.send(Server.herds.update(id, Edit.of(saved, changed)))
+}
+
+// Sends or corrects a family's count, on their home pasture.
+pub fn report(family: Family, white: Int = 0, black: Int = 0) {
+  report_at(family.herder, family.herd_id, family.home_id, off_by(white: white, black: black))
+}
+
+pub fn off_by(white: Int = 0, black: Int = 0) -> Tally {
+  Tally { ..full_herd, white: full_herd.white + white, black: full_herd.black + black }
+}
+
+pub fn report_at(sender: TestClient, herd_id: Str, pasture_id: Str, counted: Tally) {
+  sheet = sender.send(Server.counts.sheet(herd_id))
+  change = Edit.of(sheet.sent?.report, some(Report { pasture_id, counted }))
+  _ = sender.send(Server.counts.send(sheet.day, herd_id, change))
 }

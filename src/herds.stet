@@ -6,6 +6,7 @@ import ../share/fleece { Tally }
 import ./access { Member }
 import ./account
 import ./calendar { open_evening }
+import ./counts
 import ./register { EarMark, Herd, Name, Register, is_same_name }
 import ./state { State }
 
@@ -31,9 +32,14 @@ export query list(staff: Staff, db: State, now: Now) -> List<ListedHerd> {
   })
 }
 
-export query one(staff: Staff, db: State, now: Now, id: Text) -> Details {
-  register = access.register_to_keep(db, staff, now)
-  details_of(access.coordinator(db, staff, now), register.herd(id))
+pub data SavedHerd { details: Details, has_reported: Bool }
+
+export query one(staff: Staff, db: State, now: Now, id: Text) -> SavedHerd {
+  herd = access.register_to_keep(db, staff, now).herd(id)
+  SavedHerd {
+    details: details_of(access.coordinator(db, staff, now), herd),
+    has_reported: db.counts.has((open_evening(now), id)),
+  }
 }
 
 export mutation add(staff: Staff, edit db: State, edit tx: Tx, details: Details) -> Text {
@@ -44,17 +50,25 @@ export mutation add(staff: Staff, edit db: State, edit tx: Tx, details: Details)
   id
 }
 
+// New numbers apply from the herd's next count. If the old ones were a mistake, `is_for_tonight`
+// applies them to the count that's already in.
 export mutation update(
   staff: Staff,
   edit db: State,
   edit tx: Tx,
   id: Text,
   change: Edit<Details>,
+  is_for_tonight: Bool = false,
 ) -> Details {
   var register = access.register_to_keep(db, staff, tx.now)
-  details = change.over(details_of(access.coordinator(db, staff, tx.now), register.herd(id)))
+  (viewer, tonight) = (access.coordinator(db, staff, tx.now), open_evening(tx.now))
+  details = change.over(details_of(viewer, register.herd(id)))
   put_herd(edit register, db, id, details)
-  db.registers.put(open_evening(tx.now), register)
+  db.registers.put(tonight, register)
+  if is_for_tonight {
+    counts.compare_again(edit db, viewer, tonight, id, details.expected)
+  }
+
   details
 }
 

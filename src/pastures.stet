@@ -75,6 +75,11 @@ export mutation remove(staff: Staff, edit db: State, edit tx: Tx, seen: Seen<Pla
     fail calls.invalid("It's a herd's home. Give that herd another first.")
   }
 
+  tonights_counts = db.counts.all().under(open_evening(tx.now)).values()
+  if tonights_counts.any(count => count.pasture_id == id) {
+    fail calls.invalid("A herd was counted there this evening.")
+  }
+
   register.set_neighbors(id, [])
   register.pastures.retain((other, _) => other != id)
   db.registers.put(open_evening(tx.now), register)

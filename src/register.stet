@@ -47,7 +47,11 @@ pub fn Register.herd_of(self, user_id: Str) -> Text? {
   none
 }
 
-pub fn Herd.is_kept_by(self, user_id: Str) -> Bool {
+pub fn Register.is_herder(self, user_id: Str, herd_id: Str) -> Bool {
+  @herds.get(herd_id) is some(herd) and herd.is_kept_by(user_id)
+}
+
+fn Herd.is_kept_by(self, user_id: Str) -> Bool {
   not @is_retired and @herder_id is some(herder_id) and herder_id == user_id
 }
 

@@ -1,6 +1,7 @@
 // These tests break each rule in `State.rules` on purpose. The mutations never do, so nothing else
 // would notice if a rule were weakened or removed.
 import server/private_rows { Private }
+import ../share/fleece { Difference }
 import ./fixture { full_herd }
 import ./register { Border, Herd, Pasture, Spot }
 
@@ -57,4 +58,25 @@ test "a person keeps one herd, and every pasture that's named exists" {
   }
 
   expect not is_allowed("julia", db => db.registers.put(tonight, register))
+}
+
+fn count_by(sender_id: Str, white: Difference = 0) -> Count {
+  differences = Differences { white, fawn: 0, brown: 0, gray: 0, black: 0, spotted: 0 }
+  counted = Private("quispe", full_herd)
+  Count { pasture_id: "lake", counted, differences, note: "", sender_id, sent_at: now }
+}
+
+test "only its herder or a coordinator changes a herd's count" {
+  for sender in ["rosa", "julia", "mateo", "mal"] {
+    expect is_allowed(sender, db => db.counts.put((tonight, "quispe"), count_by(sender)))
+      == (sender is "rosa" | "julia")
+  }
+}
+
+test "nobody sends a count in someone else's name" {
+  expect not is_allowed("julia", db => db.counts.put((tonight, "quispe"), count_by("rosa")))
+}
+
+test "only the open evening's counts change" {
+  expect not is_allowed("rosa", db => db.counts.put((last_night, "quispe"), count_by("rosa")))
 }

@@ -3,6 +3,13 @@ import editing { Draft }
 import messages { translate }
 import ../../share/fleece { Color, Heads, Tally }
 
+table Say             | text: Literal? {
+  short(animals: Int) | `{animals, number} short`
+  over(animals: Int)  | `{animals, number} over`
+}
+
+Say is translated
+
 pub fn color_name(color: Color) -> Text {
   match color {
     :white => translate("White")
@@ -16,6 +23,14 @@ pub fn color_name(color: Color) -> Text {
 
 pub view Swatch(color: Color) {
   <span class="swatch fleece-{color.name}" aria-hidden="true"></span>
+}
+
+pub view Difference(by: Int) {
+  if by < 0 {
+    <span class="badge danger">{say(:short(-by))}</span>
+  } else {
+    <span class="badge extra">{say(:over(by))}</span>
+  }
 }
 
 // A field for each color. `hint` draws what goes under one, given what has been typed in it.

@@ -43,10 +43,10 @@ view HerdScreen(id: Text) at "/herds/{id}" in Shell {
   live saved = await Server.herds.one(id)
   live land = await Server.pastures.land()
   live everyone = await Server.people.list()
-  var draft = Draft.of(@saved)
+  var draft = Draft.of(@saved.details)
 
-  <title>{@saved.name}</title>
-  <h1>{@saved.name}</h1>
+  <title>{@saved.details.name}</title>
+  <h1>{@saved.details.name}</h1>
   <form
     class="card sheet"
     edits={edit @draft}
@@ -57,6 +57,12 @@ view HerdScreen(id: Text) at "/herds/{id}" in Shell {
     }
   >
     <HerdFields herd={edit @draft} places={@land.places} everyone={@everyone}/>
+    if @saved.has_reported {
+      <label>
+        <input type="checkbox" name="is_for_tonight"/>
+        {translate("Also use these numbers for the count that's already in")}
+      </label>
+    }
     <label>
       <input type="checkbox" checked={edit @draft.is_retired}/>
       {translate("This herd has left the cooperative")}

@@ -1,0 +1,130 @@
+// Sending a herd's evening count, and correcting or withdrawing it.
+import calls { Edit, Seen }
+import time { Date }
+import server/backend { Now, Tx, User }
+import server/private_rows { Private }
+import ../share/fleece { Heads, Tally }
+import ./access { Member }
+import ./account
+import ./calendar { open_evening }
+import ./register { Register }
+import ./state { Count, Note, State }
+
+pub data Report { pasture_id: Text, counted: Tally, note: Note = "" }
+pub data Sent { report: Report, sender: Text, at: Moment }
+pub data PastureChoice { key id: Text, name: Text }
+
+// What the form for a herd's count needs. `sent` is none while the herd is silent.
+pub data Sheet {
+  day: Date,
+  herd_id: Text,
+  herd_name: Text,
+  expected: Tally,
+  likely_pasture_id: Text,
+  pastures: List<PastureChoice>,
+  sent: Sent?,
+}
+
+export query sheet(user: User, db: State, now: Now, herd_id: Text) -> Sheet {
+  sheet_for(db, access.member(db, user, now), open_evening(now), herd_id)
+}
+
+// This is none for someone who keeps no herd.
+export query my_sheet(user: User, db: State, now: Now) -> Sheet? {
+  viewer = try access.find_member(db, user.id, user.role, now)
+  sheet_for(db, viewer, open_evening(now), try viewer.herd_id)
+}
+
+fn sheet_for(db: State, viewer: Member, day: Date, herd_id: Str) -> Sheet {
+  register = db.register_on(day)
+  herd = access.herd_to_count(register, viewer, herd_id)
+  saved = db.counts.get((day, herd_id))
+  last_pasture = db.last_pasture(herd_id, day) else ""
+  Sheet {
+    day,
+    herd_id,
+    herd_name: herd.name,
+    expected: expected_for(viewer, register, herd_id, saved),
+    likely_pasture_id: if register.pastures.has(last_pasture) {
+      last_pasture
+    } else {
+      herd.home_id
+    },
+    pastures: register.pastures.map((id, pasture) => PastureChoice { id, name: pasture.name }),
+    sent: saved.map(count => Sent {
+      report: report_of(viewer, count),
+      sender: account.name_of(db, count.sender_id),
+      at: count.sent_at,
+    }),
+  }
+}
+
+// `day` is the evening that the form was for, so a late count can't pass for the next one's.
+export mutation send(
+  user: User,
+  edit db: State,
+  edit tx: Tx,
+  day: Date,
+  herd_id: Text,
+  change: Edit<Report?>,
+) -> Report? {
+  viewer = access.member(db, user, tx.now)
+  access.check_open(day, tx.now)
+  register = db.register_on(day)
+  _ = access.herd_to_count(register, viewer, herd_id)
+  saved = db.counts.get((day, herd_id))
+  report = change.over(saved.map(count => report_of(viewer, count)))
+    else fail calls.invalid("Enter the count.")
+  if not register.pastures.has(report.pasture_id) {
+    fail calls.invalid("Choose one of the pastures.", field: "pasture_id")
+  }
+
+  count = Count {
+    pasture_id: report.pasture_id,
+    counted: Private(herd_id, report.counted),
+    differences: fleece.differences(report.counted, expected_for(viewer, register, herd_id, saved)),
+    note: report.note,
+    sender_id: tx.user_id,
+    sent_at: tx.now,
+  }
+
+  db.counts.put((day, herd_id), count)
+  report
+}
+
+// Makes the herd silent again, as when its count was entered by mistake.
+export mutation withdraw(
+  user: User,
+  edit db: State,
+  edit tx: Tx,
+  day: Date,
+  herd_id: Text,
+  seen: Seen<Report>,
+) {
+  viewer = access.member(db, user, tx.now)
+  access.check_open(day, tx.now)
+  _ = access.herd_to_count(db.register_on(day), viewer, herd_id)
+  saved = db.counts.get((day, herd_id)) else return
+  seen.check_unchanged(report_of(viewer, saved))
+  db.counts.remove((day, herd_id))
+}
+
+// Compares the open evening's count, if there is one, with numbers that have been corrected.
+pub fn compare_again(edit db: State, viewer: Member, day: Date, herd_id: Str, expected: Tally) {
+  var count = db.counts.get((day, herd_id)) else return
+  count.differences = fleece.differences(access.numbers(viewer, count.counted), expected)
+  db.counts.put((day, herd_id), count)
+}
+
+fn report_of(viewer: Member, count: Count) -> Report {
+  counted = access.numbers(viewer, count.counted)
+  Report { pasture_id: count.pasture_id, counted, note: count.note }
+}
+
+// A correction is compared with the same numbers as the first count was. Otherwise a sale that's
+// recorded in the morning would turn last night's animals into extras.
+fn expected_for(viewer: Member, register: Register, herd_id: Str, saved: Count?) -> Tally {
+  count = saved else return access.numbers(viewer, register.herd(herd_id).expected)
+  counted = access.numbers(viewer, count.counted)
+  fleece.by_color(color => Heads(counted.of(color) - count.differences.of(color)))
+}

@@ -1,0 +1,156 @@
+import test_tabs { BrowserTab, css }
+import server/scenarios { anonymous, kill, start, wait }
+import ./account { joined }
+import ./fixture { change_herd, cooperative, full_herd, off_by, report, report_at }
+import ./main { play }
+import ./pastures { place_named }
+
+with scenarios
+
+fn type_count(tab: BrowserTab, white: Int) {
+  tab.type("White", "{white}")
+  for (color, heads) in [("Fawn", "12"), ("Brown", "9"), ("Black", "6"), ("Spotted", "2")] {
+    tab.type(color, heads)
+  }
+}
+
+test "a herder sends their count, corrects it and withdraws it" with test_tabs {
+  play(() => {
+    tab = cooperative().rosa.herder.open_tab("/")
+    expect tab.is_visible("Sunday evening, Feb 28")
+    expect tab.value("White") == "" and tab.value("Gray") == "0"
+    type_count(tab, 37)
+    expect tab.texts(css(".hint .badge")) == ["3 short", "1 over"]
+    tab.type("Where did they graze?", "Ridge")
+    tab.click("Send the count")
+    expect tab.is_visible("66 of 68 counted at Ridge")
+    expect tab.texts(css(".sent-count strong")) == ["37", "12", "9", "6", "2"]
+    expect tab.texts(css(".sent-count .badge")) == ["3 short", "1 over"]
+
+    tab.click("Correct the count")
+    tab.type("White", "40")
+    tab.click("Send the count")
+    expect tab.is_visible("69 of 68 counted at Ridge")
+
+    tab.click("Withdraw")
+    tab.click("Withdraw it")
+    expect tab.value("White") == ""
+  })
+}
+
+test "a color that's left blank isn't taken for zero, or for complete" with test_tabs {
+  play(() => {
+    rosa = cooperative().rosa
+    tab = rosa.herder.open_tab("/")
+    tab.type("White", "40")
+    tab.click("Send the count")
+    expect tab.count(css(".field-error")) == 4
+    expect rosa.herder.send(Server.counts.sheet(rosa.herd_id)).sent is none
+  })
+}
+
+test "a count gets through a bad connection, and outlasts a restart" with test_tabs {
+  play(() => {
+    tab = cooperative().rosa.herder.open_tab("/")
+    type_count(tab, 37)
+    tab.set_network(each(:lost_request(1), :lost_reply(1)))
+    tab.click("Send the count")
+    wait(45s)
+    kill()
+    start([])
+    tab.reload()
+    expect tab.is_visible("66 of 68 counted at Lake")
+  })
+}
+
+test "the coordinator enters a count, and the herder sees who did" with test_tabs {
+  play(() => {
+    coop = cooperative()
+    office = coop.julia.open_tab("/herds/{coop.rosa.herd_id}/count")
+    type_count(office, 40)
+    office.click("Send the count")
+    expect coop.rosa.herder.open_tab("/").is_visible("Sent by Julia, 4:00 AM")
+  })
+}
+
+test "one count doesn't silently replace another that its sender hasn't seen" {
+  play(() => {
+    coop = cooperative()
+    report(coop.rosa, white: -3)
+    day = coop.julia.send(Server.counts.sheet(coop.rosa.herd_id)).day
+    by_radio = Edit.of(none, some(Report { pasture_id: coop.rosa.home_id, counted: full_herd }))
+    expect coop.julia.send(Server.counts.send(day, coop.rosa.herd_id, by_radio)) fails e
+      and e.code == "changed_elsewhere"
+  })
+}
+
+test "nobody else reads, sends or withdraws a herd's count" {
+  play(() => {
+    coop = cooperative()
+    (quispe, stranger) = (coop.rosa.herd_id, joined("mal"))
+    report(coop.rosa, white: -3)
+    sheet = coop.rosa.herder.send(Server.counts.sheet(quispe))
+    sent = (sheet.sent else never).report
+    forged = Edit.of(some(sent), some(Report { ..sent, counted: full_herd }))
+    for caller in [coop.mateo.herder, stranger, anonymous()] {
+      expect caller.send(Server.counts.sheet(quispe)) fails e and e.kind is :forbidden | :signed_out
+      expect caller.send(Server.counts.send(sheet.day, quispe, forged)) fails e
+        and e.kind is :forbidden | :signed_out
+      expect caller.send(Server.counts.withdraw(sheet.day, quispe, Seen.of(sent))) fails e
+        and e.kind is :forbidden | :signed_out
+    }
+  })
+}
+
+test "a closed evening takes no count, and the next starts silent where the herd last grazed" {
+  play(() => {
+    coop = cooperative()
+    (rosa, quispe) = (coop.rosa.herder, coop.rosa.herd_id)
+    report_at(rosa, quispe, coop.far_pampa_id, off_by(white: -3))
+    sunday = rosa.send(Server.counts.sheet(quispe))
+    sent = (sunday.sent else never).report
+    wait(11h)
+    monday = rosa.send(Server.counts.sheet(quispe))
+    expect "{monday.day}" == "2027-03-01" and monday.sent is none
+    expect monday.likely_pasture_id == coop.far_pampa_id
+    for day in [sunday.day, monday.day.plus_days(1) else never] {
+      expect rosa.send(Server.counts.send(day, quispe, Edit.of(none, some(sent)))) fails e
+        and e.message.starts_with("That evening isn't open")
+      expect rosa.send(Server.counts.withdraw(day, quispe, Seen.of(sent))) fails e
+        and e.message.starts_with("That evening isn't open")
+    }
+  })
+}
+
+test "new numbers apply from the next count, unless the coordinator says otherwise" with test_tabs {
+  play(() => {
+    coop = cooperative()
+    (rosa, quispe) = (coop.rosa.herder, coop.rosa.herd_id)
+    report(coop.rosa)
+    change_herd(coop.julia, quispe, herd => herd.expected.white = 35)
+    report(coop.rosa, black: -1)
+    expect rosa.send(Server.counts.sheet(quispe)).expected == full_herd
+
+    office = coop.julia.open_tab("/herds/{quispe}")
+    office.click("Also use these numbers for the count that's already in")
+    office.click("Save")
+    expect rosa.open_tab("/").texts(css(".sent-count .badge")) == ["5 over", "1 short"]
+  })
+}
+
+test "a count needs a pasture that exists and a herd that hasn't left" {
+  play(() => {
+    coop = cooperative()
+    expect report_at(coop.julia, coop.huanca_id, "nowhere", full_herd) fails e
+      and e.message == "Choose one of the pastures."
+
+    report_at(coop.julia, coop.huanca_id, coop.julia.send(Server.pastures.add("Bog")), full_herd)
+    expect coop.julia.send(Server.pastures.remove(Seen.of(place_named(coop.julia, "Bog")))) fails e
+      and e.message == "A herd was counted there this evening."
+
+    change_herd(coop.julia, coop.rosa.herd_id, herd => herd.is_retired = true)
+    expect report(coop.rosa) fails e and e.kind is :forbidden
+    expect report_at(coop.julia, coop.rosa.herd_id, coop.rosa.home_id, full_herd) fails e
+      and e.message == "That herd has left the cooperative."
+  })
+}
