@@ -1,0 +1,173 @@
+// Sets shortages against extras. The claims here are the brief's first rule.
+import ../share/fleece { Color }
+import ./planning { Link }
+import ./register { Border, are_near }
+
+pub type Animals = Int where 1 <= it <= 9_999, "Enter a number from 1 to 9,999."
+
+// The animals of one color that a herd is short of, or has too many of. `silent_neighbors` are the
+// herds nearby that haven't reported.
+pub data Gap {
+  herd_id: Text,
+  pasture_id: Text,
+  color: Color,
+  animals: Animals,
+  silent_neighbors: List<Text> = [],
+}
+
+// The herd that's short of a color, and the herd that may have found those animals.
+pub data Pairing { owner_id: Text, finder_id: Text, color: Color }
+
+pub data Problem {
+  shortages: List<Gap>,
+  extras: List<Gap>,
+  borders: List<Border>,
+  ruled_out: List<Pairing> = [],
+}
+
+// `shortage` and `extra` are places in the problem's lists.
+pub data Offer { shortage: Size, extra: Size, animals: Animals }
+
+// `missing` and `spare` are what's left of each shortage, and of each extra.
+pub data Matching { offers: List<Offer>, missing: List<Int>, spare: List<Int> }
+
+pub fn match_up(problem: Problem) -> Matching {
+  claim is_fair(problem, result)
+
+  // No animal is left missing while a matching extra nearby is offered to nobody.
+  claim every shortage in 0..problem.shortages.size { is_served(problem, result, shortage) }
+
+  var matching = Matching {
+    offers: [],
+    missing: problem.shortages.map(gap => Int(gap.animals)),
+    spare: problem.extras.map(gap => Int(gap.animals)),
+  }
+
+  links = likeliest_first(problem)
+  urgent = problem.shortages.map(gap => gap.silent_neighbors.is_empty())
+  planned = planning.share_out(links, matching.missing, matching.spare, urgent)
+  for at, link in links {
+    invariant is_fair(problem, matching)
+
+    matching.offer(problem, link.shortage, link.extra, planned[at])
+  }
+
+  // A good plan leaves nothing to add, but the claims don't have to trust it.
+  for shortage in 0..problem.shortages.size {
+    invariant is_fair(problem, matching)
+    invariant every earlier in 0..shortage { is_served(problem, matching, earlier) }
+
+    matching.top_up(problem, shortage)
+  }
+
+  matching
+}
+
+fn Matching.top_up(edit self, problem: Problem, shortage: Size) {
+  proved require is_fair(problem, self) and shortage < problem.shortages.size
+  claim is_fair(problem, self)
+    and is_served(problem, self, shortage)
+    and only_shrank(old self, self)
+
+  for extra in 0..problem.extras.size {
+    invariant is_fair(problem, self) and only_shrank(old self, self)
+    invariant @missing[shortage] == 0
+      or (every earlier in 0..extra {
+        @spare[earlier] == 0 or not could_be_same(problem, shortage, earlier)
+      })
+
+    @offer(problem, shortage, extra, @missing[shortage])
+  }
+}
+
+spec fn only_shrank(before: Matching, after: Matching) -> Bool {
+  (every at, left in after.missing { left <= before.missing[at] })
+    and (every at, left in after.spare { left <= before.spare[at] })
+}
+
+// Nothing more can be offered to this shortage.
+spec fn is_served(problem: Problem, matching: Matching, shortage: Int) -> Bool {
+  matching.missing[shortage] == 0
+    or (every extra in 0..problem.extras.size {
+      matching.spare[extra] == 0 or not could_be_same(problem, shortage, extra)
+    })
+}
+
+spec fn is_fair(problem: Problem, matching: Matching) -> Bool {
+  Matching { offers, missing, spare } = matching
+  missing.size == problem.shortages.size
+    and spare.size == problem.extras.size
+    and (every offer in offers { could_be_same(problem, offer.shortage, offer.extra) })
+    // Each extra animal is offered once, or is spare.
+    and (every at, gap in problem.extras {
+      spare[at] >= 0
+        and spare[at] + offers.sum(offer => if offer.extra == at { offer.animals } else { 0 })
+          == gap.animals
+    })
+    // Each missing animal is offered one extra, or is still missing.
+    and (every at, gap in problem.shortages {
+      missing[at] >= 0
+        and missing[at] + offers.sum(offer => if offer.shortage == at { offer.animals } else { 0 })
+          == gap.animals
+    })
+}
+
+// This says again what `may_pair` does, from the brief, so that a slip in that isn't shared.
+spec fn could_be_same(problem: Problem, shortage: Int, extra: Int) -> Bool {
+  lost = problem.shortages.get(shortage) else return false
+  found = problem.extras.get(extra) else return false
+  adjoin = any border in problem.borders {
+    (border.first, border.second) == (lost.pasture_id, found.pasture_id)
+      or (border.first, border.second) == (found.pasture_id, lost.pasture_id)
+  }
+
+  is_ruled_out = any it in problem.ruled_out {
+    it.owner_id == lost.herd_id and it.finder_id == found.herd_id and it.color == lost.color
+  }
+
+  lost.color == found.color and (lost.pasture_id == found.pasture_id or adjoin) and not is_ruled_out
+}
+
+fn Problem.may_pair(self, shortage: Size, extra: Size) -> Bool {
+  (lost, found) = (@shortages[shortage], @extras[extra])
+  lost.color == found.color
+    and are_near(@borders, lost.pasture_id, found.pasture_id)
+    and not @ruled_out.has(pairing(lost, found))
+}
+
+pub fn pairing(lost: Gap, found: Gap) -> Pairing {
+  Pairing { owner_id: lost.herd_id, finder_id: found.herd_id, color: lost.color }
+}
+
+// Offers up to `most` animals, or as many as the rules allow, which may be none.
+fn Matching.offer(edit self, problem: Problem, shortage: Size, extra: Size, most: Int) {
+  proved require is_fair(problem, self)
+  claim is_fair(problem, self) and only_shrank(old self, self)
+  claim if could_be_same(problem, shortage, extra) and most >= (old @missing)[shortage] {
+    @missing[shortage] == 0 or @spare[extra] == 0
+  }
+
+  animals = Animals.of(min(most, min(@missing[shortage], @spare[extra]))) else return
+  if not problem.may_pair(shortage, extra) { return }
+  @offers.push(Offer { shortage, extra, animals })
+  @missing[shortage] -= animals
+  @spare[extra] -= animals
+}
+
+// Herds on one pasture mix most easily. After that, three short and three over is a better sign
+// than three short and one over.
+fn likeliest_first(problem: Problem) -> List<Link> {
+  var links = List<Link>()
+  for shortage in 0..problem.shortages.size {
+    for extra in 0..problem.extras.size {
+      if problem.may_pair(shortage, extra) { links.push(Link { shortage, extra }) }
+    }
+  }
+
+  links.sort_by(link => {
+    (lost, found) = (problem.shortages[link.shortage], problem.extras[link.extra])
+    (lost.pasture_id != found.pasture_id, (Int(lost.animals) - found.animals).abs())
+  })
+
+  links
+}
