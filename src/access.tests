@@ -1,6 +1,7 @@
 import server/access_test { Customer }
-import server/scenarios { TestClient, anonymous }
+import server/scenarios { Reply, TestClient, anonymous }
 import server/two_worlds
+import ../share/fleece { Heads, Tally }
 import ./account { joined, signed_in }
 import ./fixture { herd_details, off_by, report_at }
 import ./main { play }
@@ -15,6 +16,7 @@ test "each route keeps users apart" with scenarios {
   access_test.run(play_on_commons, set_up_users, [
     :shared("/_calls/account/join"),
     :shared("/_calls/reset/*"),
+    :shared("/_calls/board/*"),  // The tests below say what it keeps back, and from whom.
   ])
 }
 
@@ -30,6 +32,40 @@ test "only staff can tell what a member's email address is" with scenarios {
       () => admin.post_call(Server.people.invite("Ann", "ann@example.com", :herder)),
       () => admin.post_call(Server.people.invite("Ann", "amy@example.com", :herder)),
     )
+  })
+}
+
+test "a herder can't tell how large another's herd is" with scenarios {
+  set_time_limit(5m)
+  two_worlds.run(play, worlds => {
+    (admin, bo) = (signed_in("admin"), invited("bo"))
+    lake = admin.send(Server.pastures.add("Lake"))
+    _ = admin.send(Server.herds.add(herd_details("Mamani", bo.1, lake)))
+    _ = worlds.secretly_either(
+      owner: admin,
+      outsiders: [bo.0],
+      () => add_short_herd(admin, lake, 40),
+      () => add_short_herd(admin, lake, 90),
+    )
+  })
+}
+
+// Adds a herd that should have this many white, and counts three fewer.
+fn add_short_herd(admin: TestClient, home_id: Str, white: Heads) -> Reply {
+  var details = herd_details("Quispe", none, home_id)
+  details.expected.white = white
+  herd_id = admin.send(Server.herds.add(details))
+  report_at(admin, herd_id, home_id, Tally { ..details.expected, white: white - 3 })
+  admin.post_call(Server.herds.list())
+}
+
+test "someone with no herd can't tell that the cooperative has any" with scenarios {
+  set_time_limit(5m)
+  two_worlds.run(play, worlds => {
+    (admin, stranger) = (signed_in("admin"), joined("mal"))
+    _ = worlds.secretly(owner: admin, outsiders: [stranger, anonymous()], () => {
+      add_short_herd(admin, admin.send(Server.pastures.add("Lake")), 40)
+    })
   })
 }
 

@@ -39,17 +39,12 @@ fn sheet_for(db: State, viewer: Member, day: Date, herd_id: Str) -> Sheet {
   register = db.register_on(day)
   herd = access.herd_to_count(register, viewer, herd_id)
   saved = db.counts.get((day, herd_id))
-  last_pasture = db.last_pasture(herd_id, day) else ""
   Sheet {
     day,
     herd_id,
     herd_name: herd.name,
     expected: expected_for(viewer, register, herd_id, saved),
-    likely_pasture_id: if register.pastures.has(last_pasture) {
-      last_pasture
-    } else {
-      herd.home_id
-    },
+    likely_pasture_id: db.likely_pasture(register, herd_id, day),
     pastures: register.pastures.map((id, pasture) => PastureChoice { id, name: pasture.name }),
     sent: saved.map(count => Sent {
       report: report_of(viewer, count),

@@ -108,8 +108,9 @@ pub fn State.register_on(self, day: Date) -> Register {
   @registers.all().through(day).reversed().limit(1).values().first() else Register {}
 }
 
-// Where the herd was last counted before that evening.
-pub fn State.last_pasture(self, herd_id: Str, day: Date) -> Text? {
+// Where the herd was last counted before that evening, or its home if that's no longer on the map.
+pub fn State.likely_pasture(self, register: Register, herd_id: Str, day: Date) -> Text {
   earlier = @counts.all_with_key(it => it.herd, herd_id).before(day)
-  earlier.reversed().limit(1).values().first()?.pasture_id
+  last = earlier.reversed().limit(1).values().first()?.pasture_id
+  if last is some(id) and register.pastures.has(id) { id } else { register.herd(herd_id).home_id }
 }

@@ -1,0 +1,72 @@
+// What the whole cooperative is shown of an evening.
+import calls
+import time { Date }
+import server/backend { Now, User }
+import ../share/fleece { Differences }
+import ./access
+import ./account
+import ./calendar { open_evening }
+import ./evening { Evening, Totals }
+import ./pastures { Land }
+import ./reckoning { Reckoning }
+import ./state { State }
+
+// A count as the neighbors see it, which is without the herd's size.
+pub data Reported { differences: Differences, note: Text, at: Moment }
+
+// For a silent herd, `reported` is none, and the pasture is where it was last counted, or its home.
+pub data HerdLine {
+  key id: Text,
+  name: Text,
+  herder: Text,
+  ear_mark: Text,
+  pasture_id: Text,
+  reported: Reported?,
+}
+
+pub data Board {
+  day: Date,
+  is_open: Bool,
+  my_herd_id: Text?,
+  is_coordinator: Bool,
+  land: Land,
+  herds: List<HerdLine>,
+  reckoning: Reckoning,
+  totals: Totals,
+}
+
+// With no `day`, this is the open evening.
+export query on(user: User, db: State, now: Now, day: Date?) -> Board {
+  (viewer, tonight) = (access.member(db, user, now), open_evening(now))
+  shown_day = day else tonight
+  if shown_day > tonight { fail calls.not_found("That evening hasn't come yet.") }
+
+  shown = evening.load(db, viewer, shown_day)
+  Board {
+    day: shown_day,
+    is_open: shown_day == tonight,
+    my_herd_id: viewer.herd_id,
+    is_coordinator: viewer.is_coordinator,
+    land: pastures.land_of(shown.register),
+    herds: shown.facts.counted.map(herd => line(db, shown, herd.herd_id, herd.pasture_id))
+      + shown.facts.silent.map(herd => line(db, shown, herd.herd_id, herd.pasture_ids[0])),
+    reckoning: shown.reckoning,
+    totals: shown.totals(),
+  }
+}
+
+fn line(db: State, shown: Evening, id: Str, pasture_id: Str) -> HerdLine {
+  herd = shown.register.herd(id)
+  HerdLine {
+    id,
+    name: herd.name,
+    herder: account.name_of(db, herd.herder_id else ""),
+    ear_mark: herd.ear_mark,
+    pasture_id,
+    reported: shown.counts.get(id).map(count => Reported {
+      differences: count.differences,
+      note: count.note,
+      at: count.sent_at,
+    }),
+  }
+}

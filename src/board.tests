@@ -1,0 +1,115 @@
+import server/scenarios { TestClient, anonymous, wait }
+import ./account { joined }
+import ./fixture { change_herd, cooperative, full_herd, off_by, report, report_at }
+import ./main { play }
+import ./pastures { set_neighbors }
+
+with scenarios
+
+pub fn tonight(viewer: TestClient) -> Board { viewer.send(Server.board.on(none)) }
+
+// All that the reckoning says, in a few words for each line.
+pub fn summary(board: Board) -> List<Text> {
+  Reckoning { leads, waiting, unexplained, unclaimed } = board.reckoning
+  var lines = List<Text>()
+  for lead in leads {
+    (owner, finder) = (name(board, lead.pairing.owner_id), name(board, lead.pairing.finder_id))
+    lines.push("{owner} asks {finder} for {lead.animals} {lead.pairing.color.name}")
+  }
+
+  for gap in waiting {
+    silent = gap.silent_neighbors.map(id => name(board, id)).join(" and ")
+    lines.push("{name(board, gap.herd_id)} waits on {silent} for {gap.animals} {gap.color.name}")
+  }
+
+  for gap in unexplained {
+    lines.push("{name(board, gap.herd_id)} lost {gap.animals} {gap.color.name}")
+  }
+
+  for gap in unclaimed {
+    lines.push("{name(board, gap.herd_id)} has {gap.animals} spare {gap.color.name}")
+  }
+
+  lines
+}
+
+fn name(board: Board, herd_id: Str) -> Text {
+  copy (board.herds.first_where(herd => herd.id == herd_id) else panic("it isn't listed")).name
+}
+
+test "a loss waits for a silent neighbor, and is then matched or unexplained" {
+  play(() => {
+    coop = cooperative()
+    report(coop.rosa, white: -3, black: -1)
+    expect summary(tonight(coop.julia))
+      == ["Quispe waits on Mamani for 3 white", "Quispe waits on Mamani for 1 black"]
+
+    // Elena is still silent, but she's two pastures from Rosa.
+    report(coop.mateo, white: 2)
+    expect summary(tonight(coop.julia))
+      == ["Quispe asks Mamani for 2 white", "Quispe lost 1 white", "Quispe lost 1 black"]
+
+    report(coop.elena, black: 1)
+    board = tonight(coop.julia)
+    expect summary(board).last() == "Condori has 1 spare black"
+    expect board.totals
+      == Totals { herds: 4, reported: 3, missing: 4, suggested: 2, waiting: 0, unexplained: 2 }
+  })
+}
+
+test "herds are matched by where they grazed, and not by where they live" {
+  play(() => {
+    coop = cooperative()
+    report(coop.rosa, white: -3)
+    report_at(coop.mateo.herder, coop.mateo.herd_id, coop.far_pampa_id, off_by(white: 3))
+    report_at(coop.elena.herder, coop.elena.herd_id, coop.rosa.home_id, off_by(white: 1))
+    expect summary(tonight(coop.rosa.herder))
+      == ["Quispe asks Condori for 1 white", "Quispe lost 2 white", "Mamani has 3 spare white"]
+  })
+}
+
+test "a silent herd is looked for at home and where it last grazed, unless it has left" {
+  play(() => {
+    coop = cooperative()
+    report_at(coop.julia, coop.huanca_id, coop.rosa.home_id, full_herd)
+    report_at(coop.julia, coop.mateo.herd_id, coop.far_pampa_id, full_herd)
+    wait(24h)
+    report(coop.rosa, white: -1)
+    expect summary(tonight(coop.julia)) == ["Quispe waits on Mamani and Huanca for 1 white"]
+
+    for id in [coop.huanca_id, coop.mateo.herd_id] {
+      change_herd(coop.julia, id, herd => herd.is_retired = true)
+    }
+
+    expect summary(tonight(coop.julia)) == ["Quispe lost 1 white"]
+  })
+}
+
+test "a closed evening keeps the herds and the map that it had" {
+  play(() => {
+    coop = cooperative()
+    report(coop.rosa, white: -3)
+    report(coop.mateo, white: 3)
+    sunday = tonight(coop.julia)
+    wait(24h)
+    set_neighbors(coop.julia, "Lake", [])
+    change_herd(coop.julia, coop.rosa.herd_id, herd => herd.expected.white = 37)
+    change_herd(coop.julia, coop.huanca_id, herd => herd.is_retired = true)
+    expect coop.julia.send(Server.board.on(sunday.day)) == Board { ..sunday, is_open: false }
+    expect tonight(coop.julia).herds.map(herd => herd.reported is none) == [true, true, true]
+    expect coop.julia.send(Server.board.on(sunday.day.plus_days(2))) fails e
+      and e.message == "That evening hasn't come yet."
+  })
+}
+
+test "someone with no herd isn't shown the board" {
+  play(() => {
+    coop = cooperative()
+    change_herd(coop.julia, coop.rosa.herd_id, herd => herd.herder_id = none)
+    for outsider in [coop.rosa.herder, joined("mal")] {
+      expect tonight(outsider) fails e and e.kind is :forbidden
+    }
+
+    expect tonight(anonymous()) fails e and e.kind is :signed_out
+  })
+}

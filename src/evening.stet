@@ -1,0 +1,58 @@
+// Gathers what's saved about one evening, and totals it.
+import time { Date }
+import ../share/fleece { Color }
+import ./access { Member }
+import ./reckoning { Counted, Facts, Reckoning, Silent }
+import ./register { Register }
+import ./state { Count, State }
+
+pub data Evening {
+  register: Register,
+  counts: Map<Text, Count>,  // by herd
+  facts: Facts,
+  reckoning: Reckoning,
+}
+
+// Every member may see every evening, and nobody else may see any.
+pub fn load(db: State, _: Member, day: Date) -> Evening {
+  register = db.register_on(day)
+  counts = Map.of(db.counts.all().under(day).to_list(), ((key, count)) => (key.1, count))
+  var facts = Facts { counted: [], silent: [], borders: register.borders }
+  for herd_id, herd in register.herds {
+    if counts.get(herd_id) is some(count) {
+      facts.counted.push(Counted {
+        herd_id,
+        pasture_id: count.pasture_id,
+        differences: count.differences,
+      })
+    } else if not herd.is_retired {
+      pasture_ids: List<Text> = [db.likely_pasture(register, herd_id, day), herd.home_id]
+      facts.silent.push(Silent { herd_id, pasture_ids })
+    }
+  }
+
+  Evening { register, counts, facts, reckoning: reckoning.reckon(facts) }
+}
+
+// `missing` is taken straight from the counts, and the figures after it add up to it.
+pub data Totals {
+  herds: Int,
+  reported: Int,
+  missing: Int,
+  suggested: Int,
+  waiting: Int,
+  unexplained: Int,
+}
+
+pub fn Evening.totals(self) -> Totals {
+  Totals {
+    herds: @facts.counted.size + @facts.silent.size,
+    reported: @facts.counted.size,
+    missing: @facts.counted.sum(
+      herd => Color.all.sum(color => max(0, -Int(herd.differences.of(color))))
+    ),
+    suggested: @reckoning.leads.sum(lead => Int(lead.animals)),
+    waiting: @reckoning.waiting.sum(loss => Int(loss.animals)),
+    unexplained: @reckoning.unexplained.sum(loss => Int(loss.animals)),
+  }
+}

@@ -1,0 +1,100 @@
+// Works out what one evening's counts add up to.
+import ../share/fleece { Color, Differences }
+import ./matching { Animals, Gap, Pairing, Problem }
+import ./register { Border, are_near }
+
+pub data Counted { herd_id: Text, pasture_id: Text, differences: Differences }
+
+// A herd that hasn't reported, and the pastures where it may be, with the likeliest first.
+pub data Silent { herd_id: Text, pasture_ids: List<Text> }
+
+pub data Facts { counted: List<Counted>, silent: List<Silent>, borders: List<Border> }
+
+// A suggestion that two herders talk, since one may have this many of the other's animals.
+pub data Lead { pairing: Pairing, animals: Animals }
+
+pub data Reckoning {
+  leads: List<Lead>,
+  waiting: List<Gap>,      // missing, but a silent neighbor may have them
+  unexplained: List<Gap>,  // missing, though every neighbor has reported
+  unclaimed: List<Gap>,    // extras that nobody nearby is missing
+}
+
+pub fn reckon(facts: Facts) -> Reckoning {
+  claim every loss in result.unexplained { not has_silent_neighbor(facts, loss.pasture_id) }
+  claim every loss in result.waiting { has_silent_neighbor(facts, loss.pasture_id) }
+
+  // A silent herd is never said to be short, or to have another's animals.
+  claim every lead in result.leads { is_borne_out(facts, lead.pairing) }
+
+  (shortages, extras) = (facts.gaps(:short), facts.gaps(:over))
+  matched = matching.match_up(Problem { shortages, extras, borders: facts.borders })
+  losses = what_is_left(shortages, matched.missing)
+  Reckoning {
+    leads: matched.offers.map(offer => Lead {
+      pairing: matching.pairing(shortages[offer.shortage], extras[offer.extra]),
+      animals: offer.animals,
+    }),
+    waiting: losses.filter(loss => not loss.silent_neighbors.is_empty()),
+    unexplained: losses.filter(loss => loss.silent_neighbors.is_empty()),
+    unclaimed: what_is_left(extras, matched.spare),
+  }
+}
+
+type Direction = short | over
+
+fn Facts.gaps(self, direction: Direction) -> List<Gap> {
+  var gaps = List<Gap>()
+  for herd in @counted {
+    silent_neighbors = @silent_near(herd.pasture_id)
+    for color in Color.all {
+      difference = Int(herd.differences.of(color))
+      animals = Animals.of(if direction is :short { -difference } else { difference }) else continue
+      gaps.push(Gap {
+        herd_id: herd.herd_id,
+        pasture_id: herd.pasture_id,
+        color,
+        animals,
+        silent_neighbors,
+      })
+    }
+  }
+
+  gaps
+}
+
+fn Facts.silent_near(self, pasture_id: Str) -> List<Text> {
+  @silent
+    .filter(herd => herd.pasture_ids.any(theirs => are_near(@borders, pasture_id, theirs)))
+    .map(herd => herd.herd_id)
+}
+
+fn what_is_left(gaps: [Gap], left: [Int]) -> List<Gap> {
+  var remaining = List<Gap>()
+  for at, gap in gaps {
+    if Animals.of(left[at]) is some(animals) { remaining.push(Gap { ..gap, animals }) }
+  }
+
+  remaining
+}
+
+// ## What the claims mean
+
+spec fn has_silent_neighbor(facts: Facts, pasture_id: Str) -> Bool {
+  any herd in facts.silent {
+    any theirs in herd.pasture_ids { are_near(facts.borders, pasture_id, theirs) }
+  }
+}
+
+// One herd reported that it's short of this color, and another nearby that it has too many.
+spec fn is_borne_out(facts: Facts, pairing: Pairing) -> Bool {
+  any owner in facts.counted {
+    any finder in facts.counted {
+      owner.herd_id == pairing.owner_id
+        and finder.herd_id == pairing.finder_id
+        and owner.differences.of(pairing.color) < 0
+        and finder.differences.of(pairing.color) > 0
+        and are_near(facts.borders, owner.pasture_id, finder.pasture_id)
+    }
+  }
+}
