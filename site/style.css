@@ -57,3 +57,35 @@ fieldset[name=code] { display: contents }
 .sent-count dd { display: flex; flex-wrap: wrap; align-items: center; gap: 0 .5rem; margin: 0 }
 .sent-count strong { font-size: 1.5rem }
 .note { padding-inline-start: .75rem; border-inline-start: 3px solid var(--border); font-style: italic; overflow-wrap: anywhere }
+.animals { display: inline-flex; flex: none; align-items: center; gap: .45rem; padding: .25rem .7rem .25rem .4rem; border-radius: 2rem; background: var(--secondary); font-weight: 650; white-space: nowrap }
+.animals .swatch { width: 1.35em; height: 1.35em }
+
+/* The board. Each place where a missing animal can stand has a color of its own. */
+.missing { --tone: var(--foreground) }
+.suggested { --tone: var(--lake) }
+.waiting { --tone: var(--warning-mark) }
+.unexplained { --tone: var(--destructive) }
+.unclaimed { --tone: var(--input) }
+
+.figures { display: grid; grid-template-columns: repeat(auto-fit, minmax(6.25rem, 1fr)); gap: .75rem; margin: 0 }
+.figures > div { display: flex; flex-direction: column-reverse; justify-content: start; padding: .6rem .8rem; border-top: 4px solid var(--tone); border-radius: var(--radius); background: color-mix(in oklab, var(--tone) 8%, var(--background)) }
+.figures > .nil { --tone: var(--border); color: var(--muted-foreground) }
+.figures dd { margin: 0; font-size: 1.9rem; font-weight: 700; line-height: 1.15 }
+.figures dt { color: inherit; font-size: .85rem; line-height: 1.25 }
+
+.halves { display: grid; gap: 1.5rem 2rem; align-items: start }
+@media (min-width: 60rem) { .halves { grid-template-columns: repeat(2, minmax(0, 1fr)) } }
+.findings { display: grid; gap: 1.75rem }
+.group { --gap: .6rem }
+.group ul { margin: 0; padding: 0; list-style: none }
+.group hgroup p { font-size: .875rem }
+.finding { display: grid; gap: .75rem; padding: .9rem 1rem; border-inline-start: 4px solid var(--tone) }
+.finding > header { display: flex; align-items: start; justify-content: space-between; gap: .75rem }
+.finding h3 { font-size: 1.05rem; overflow-wrap: anywhere }
+.finding p { font-size: .9rem }
+.finding p svg { display: inline; vertical-align: -.15em }
+.pair { display: grid; grid-template-columns: minmax(0, 1fr) auto minmax(0, 1fr); gap: .75rem; align-items: start }
+.pair > svg { margin-top: 1.4rem; color: var(--tone) }
+.party { display: grid; gap: .1rem; justify-items: start; overflow-wrap: anywhere }
+.eyebrow { color: var(--muted-foreground); font-size: .7rem; font-weight: 600; letter-spacing: .06em; text-transform: uppercase }
+.outcome { display: inline-flex; flex-wrap: wrap; gap: .25rem 1rem }

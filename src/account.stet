@@ -1,7 +1,8 @@
 // Joining, signing in, and a user's own account.
 import calls
-import server/backend { Password, Session, User }
+import server/backend { Now, Password, Session, User }
 import ../share/joining { anyone_may_join }
+import ./access
 import ./account_mail
 import ./roles { Role }
 import ./state { database, State }
@@ -10,11 +11,12 @@ pub type UserName = state.UserName
 
 pub fn name_of(db: State, user_id: Str) -> Text { db.names.get(user_id) else "" }
 
-pub data Me { name: Text, is_coordinator: Bool, is_admin: Bool }
+pub data Me { name: Text, has_herd: Bool, is_coordinator: Bool, is_admin: Bool }
 
-export query me(user: User, db: State) -> Me {
+export query me(user: User, db: State, now: Now) -> Me {
   Me {
     name: name_of(db, user.id),
+    has_herd: access.find_member(db, user.id, user.role, now)?.herd_id is not none,
     is_coordinator: user.role >= Role.coordinator.rank(),
     is_admin: user.role >= Role.admin.rank(),
   }

@@ -3,7 +3,7 @@ import calls
 import time { Date }
 import server/backend { Now, User }
 import ../share/fleece { Differences }
-import ./access
+import ./access { Member }
 import ./account
 import ./calendar { open_evening }
 import ./evening { Evening, Totals }
@@ -37,14 +37,20 @@ pub data Board {
 
 // With no `day`, this is the open evening.
 export query on(user: User, db: State, now: Now, day: Date?) -> Board {
-  (viewer, tonight) = (access.member(db, user, now), open_evening(now))
-  shown_day = day else tonight
-  if shown_day > tonight { fail calls.not_found("That evening hasn't come yet.") }
+  board_for(db, access.member(db, user, now), now, day else open_evening(now))
+}
 
-  shown = evening.load(db, viewer, shown_day)
+// The open evening, or none for someone who is still waiting to be given a herd.
+export query if_member(user: User, db: State, now: Now) -> Board? {
+  board_for(db, try access.find_member(db, user.id, user.role, now), now, open_evening(now))
+}
+
+fn board_for(db: State, viewer: Member, now: Moment, day: Date) -> Board {
+  if day > open_evening(now) { fail calls.not_found("That evening hasn't come yet.") }
+  shown = evening.load(db, viewer, day)
   Board {
-    day: shown_day,
-    is_open: shown_day == tonight,
+    day,
+    is_open: day == open_evening(now),
     my_herd_id: viewer.herd_id,
     is_coordinator: viewer.is_coordinator,
     land: pastures.land_of(shown.register),

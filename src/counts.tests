@@ -17,7 +17,7 @@ fn type_count(tab: BrowserTab, white: Int) {
 test "a herder sends their count, corrects it and withdraws it" with test_tabs {
   play(() => {
     tab = cooperative().rosa.herder.open_tab("/")
-    expect tab.is_visible("Sunday evening, Feb 28")
+    expect tab.is_visible("Sunday evening, Feb 28 · Open until 3 pm on Monday")
     expect tab.value("White") == "" and tab.value("Gray") == "0"
     type_count(tab, 37)
     expect tab.texts(css(".hint .badge")) == ["3 short", "1 over"]

@@ -3,6 +3,7 @@ import calls { CallError }
 import site
 import ./layout { Layout }
 import ./account_screen
+import ./board_screen
 import ./herd_form
 import ./herds_screen
 import ./home_screen

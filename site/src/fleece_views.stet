@@ -3,9 +3,10 @@ import editing { Draft }
 import messages { translate }
 import ../../share/fleece { Color, Heads, Tally }
 
-table Say             | text: Literal? {
-  short(animals: Int) | `{animals, number} short`
-  over(animals: Int)  | `{animals, number} over`
+table Say                           | text: Literal? {
+  short(animals: Int)               | `{animals, number} short`
+  over(animals: Int)                | `{animals, number} over`
+  animals(count: Int, color: Color) | `{count, number} {color, select, white {white} fawn {fawn} brown {brown} gray {gray} black {black} other {spotted}}`
 }
 
 Say is translated
@@ -23,6 +24,12 @@ pub fn color_name(color: Color) -> Text {
 
 pub view Swatch(color: Color) {
   <span class="swatch fleece-{color.name}" aria-hidden="true"></span>
+}
+
+pub fn animals_text(count: Int, color: Color) -> Text { say(:animals(count, color)) }
+
+pub view Animals(color: Color, count: Int) {
+  <span class="animals"><Swatch color={color}/> {animals_text(count, color)}</span>
 }
 
 pub view Difference(by: Int) {

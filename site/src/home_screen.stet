@@ -1,26 +1,74 @@
-// The first screen, where a herder sends their count.
+// The first screen. A herder sends their count here, and sees what has come of it.
+import locale
 import messages { translate }
-import ../../src/counts
+import ../../src/account
+import ../../src/board { Board }
+import ../../src/counts { Sheet }
+import ./board_screen { BoardView }
 import ./count_card { CountCard }
+import ./findings { Findings }
 import ./layout { Shell }
-import ./wording { evening_name }
+import ./lookup { keeper }
+import ./wording { evening_name, open_until }
+
+table Say                 | text: Literal? {
+  awaited_by(names: Text) | `Animals are missing near you. Your count could help {names}.`
+}
+
+Say is translated
 
 view HomeScreen() at "/" in Shell {
   live sheet = await Server.counts.my_sheet()
+  live board = await Server.board.if_member()
 
-  if @sheet is some(sheet) {
-    <hgroup><h1>{sheet.herd_name}</h1><p>{evening_name(sheet.day)}</p></hgroup>
-    <CountCard key={sheet.day} sheet={sheet}/>
-  } else {
-    <h1>{translate("You don't have a herd yet")}</h1>
+  match (@sheet, @board) {
+    (some(sheet), some(board)) => <MyHerd sheet={sheet} board={board}/>
+    (none, some(board)) => <BoardView board={board}/>
+    else => {
+      <div class="empty">
+        <h1>{translate("You don't have a herd yet")}</h1>
+        <p>{translate("Tell the coordinator that you've joined. Your herd will appear here.")}</p>
+      </div>
+    }
   }
+}
+
+view MyHerd(sheet: Sheet, board: Board) {
+  live hopeful = waiting_on(board, sheet.herd_id)
+
+  <title>{sheet.herd_name}</title>
+  <SheetHeading sheet={sheet}/>
+  if not @hopeful.is_empty() {
+    <p class="alert warning">{say(:awaited_by(locale.list(@hopeful)))}</p>
+  }
+  <div class="halves">
+    <CountCard key={sheet.day} sheet={sheet}/>
+    <div class="findings"><Findings board={board} only_herd={sheet.herd_id}/></div>
+  </div>
+}
+
+// The herders whose losses this herd's count might clear up.
+fn waiting_on(board: Board, herd_id: Str) -> List<Text> {
+  losses = board.reckoning.waiting.filter(loss => loss.silent_neighbors.has(herd_id))
+  board.herds.filter(herd => losses.any(loss => loss.herd_id == herd.id)).map(keeper)
 }
 
 // Where the coordinator enters a count that has come by radio, or on foot.
 view CountScreen(herd_id: Text) at "/herds/{herd_id}/count" in Shell {
   live sheet = await Server.counts.sheet(herd_id)
+  live me = await Server.account.me()
 
   <title>{@sheet.herd_name}</title>
-  <hgroup><h1>{@sheet.herd_name}</h1><p>{evening_name(@sheet.day)}</p></hgroup>
+  <SheetHeading sheet={@sheet}/>
   <div class="sheet"><CountCard key={@sheet.day} sheet={@sheet}/></div>
+  <a href={if @me.has_herd { "/board" } else { "/" }}>
+    {translate("Back to the board")}
+  </a>
+}
+
+view SheetHeading(sheet: Sheet) {
+  <hgroup>
+    <h1>{sheet.herd_name}</h1>
+    <p>"{evening_name(sheet.day)} · {open_until(sheet.day)}"</p>
+  </hgroup>
 }

@@ -39,6 +39,15 @@ pub view Shell(children: view()) in Layout {
         {translate("Three Short, Three Over")}
       </a>
       <nav>
+        if @me.has_herd {
+          <Tab section="" label={translate("My herd")}><Icon name={icons.house}/></Tab>
+        }
+        if @me.has_herd or @me.is_coordinator {
+          // The board is the first screen of a coordinator who keeps no herd.
+          <Tab section={if @me.has_herd { "board" } else { "" }} label={translate("Board")}>
+            <Icon name={icons.moon_star}/>
+          </Tab>
+        }
         if @me.is_coordinator {
           <Tab section="herds" label={translate("Herds")}><Icon name={icons.notebook_text}/></Tab>
           <Tab section="pastures" label={translate("Pastures")}><Icon name={icons.map}/></Tab>

@@ -5,12 +5,17 @@ import time { Date }
 
 table Say                               | text: Literal? {
   evening_of(weekday: Text, date: Text) | `{weekday} evening, {date}`
+  open_until(weekday: Text)             | `Open until 3 pm on {weekday}`
 }
 
 Say is translated
 
 pub fn evening_name(day: Date) -> Text {
   say(:evening_of(locale.date(day, :weekday), locale.date(day, :month_and_day)))
+}
+
+pub fn open_until(day: Date) -> Text {
+  say(:open_until(locale.date(day.plus_days(1) else day, :weekday)))
 }
 
 // By the cooperative's clocks, wherever the reader is.

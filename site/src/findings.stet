@@ -1,0 +1,96 @@
+// What an evening's counts add up to, for the whole cooperative or for one herd.
+import locale
+import messages { translate }
+import ../../src/board { Board }
+import ../../src/matching { Gap, Pairing }
+import ./fleece_views { Animals }
+import ./lead_card { LeadCard }
+import ./lookup { herd_in, keeper, pasture_name }
+import ./pair_card { HerdNote }
+
+table Say                   | text: Literal? {
+  not_reported(names: Text) | `No count from {names}`
+}
+
+Say is translated
+
+pub view Findings(board: Board, only_herd: Text? = none) {
+  live leads = board.reckoning.leads.filter(lead => concerns(lead.pairing, only_herd))
+
+  if not @leads.is_empty() {
+    <Group
+      kind="suggested"
+      title={translate("Who should talk to whom")}
+      detail={translate("A neighbor has extras of the missing color.")}
+    >
+      <ul class="stack">
+        for lead in @leads key lead.pairing { <LeadCard board={board} lead={lead}/> }
+      </ul>
+    </Group>
+  }
+  <Gaps
+    board={board}
+    gaps={of_herd(board.reckoning.unexplained, only_herd)}
+    kind="unexplained"
+    title={translate("Unexplained losses")}
+    detail={translate("Every neighbor has reported, and nobody has these to spare.")}
+  />
+  <Gaps
+    board={board}
+    gaps={of_herd(board.reckoning.waiting, only_herd)}
+    kind="waiting"
+    title={translate("Waiting on a neighbor")}
+    detail={translate("These may be with a herd nearby that hasn't reported.")}
+  />
+  <Gaps
+    board={board}
+    gaps={of_herd(board.reckoning.unclaimed, only_herd)}
+    kind="unclaimed"
+    title={translate("Unclaimed extras")}
+    detail={translate("Nobody nearby has been matched with these.")}
+  />
+}
+
+fn concerns(pairing: Pairing, herd_id: Text?) -> Bool {
+  herd_id is none or herd_id == pairing.owner_id or herd_id == pairing.finder_id
+}
+
+fn of_herd(gaps: [Gap], herd_id: Text?) -> List<Gap> {
+  gaps.filter(gap => herd_id is none or herd_id == gap.herd_id)
+}
+
+view Group(kind: Literal, title: Str, detail: Str, children: view()) {
+  <div class="group stack {kind}" role="group" aria-label={title}>
+    <hgroup><h2>{title}</h2><p>{detail}</p></hgroup>
+    children()
+  </div>
+}
+
+view Gaps(board: Board, gaps: List<Gap>, kind: Literal, title: Str, detail: Str) {
+  if not gaps.is_empty() {
+    <Group kind={kind} title={title} detail={detail}>
+      <ul class="stack">
+        for gap in gaps key (gap.herd_id, gap.color) { <GapCard board={board} gap={gap}/> }
+      </ul>
+    </Group>
+  }
+}
+
+view GapCard(board: Board, gap: Gap) {
+  live herd = herd_in(board, gap.herd_id)
+  live silent = gap.silent_neighbors.map(id => herd_in(board, id))
+
+  <li class="card finding">
+    <header>
+      <div class="party">
+        <h3>{keeper(@herd)}</h3>
+        <small class="muted">"{@herd.name} · {pasture_name(board, gap.pasture_id)}"</small>
+      </div>
+      <Animals color={gap.color} count={gap.animals}/>
+    </header>
+    <HerdNote herd={@herd}/>
+    if not @silent.is_empty() {
+      <p class="awaited">{say(:not_reported(locale.list(@silent.map(keeper), :disjunction)))}</p>
+    }
+  </li>
+}

@@ -1,0 +1,87 @@
+// Reads back what the board and a herder's first screen show.
+import test_tabs { css }
+import server/scenarios { becomes_true }
+import ./account { joined }
+import ./fixture { Cooperative, change_herd, cooperative, full_herd, report, report_at }
+import ./main { play }
+import ./people { id_of }
+
+with scenarios, test_tabs
+
+// Rosa's white are partly with Mateo. Huanca is silent, beside Elena's pasture.
+fn mixed_evening() -> Cooperative {
+  coop = cooperative()
+  change_herd(coop.julia, coop.huanca_id, herd => herd.home_id = coop.elena.home_id)
+  report(coop.rosa, white: -7, black: 1)
+  report(coop.mateo, white: 3)
+  report(coop.elena, black: -2)
+  coop
+}
+
+test "the board's figures and lists say where each missing animal stands" {
+  play(() => {
+    tab = mixed_evening().julia.open_tab("/")
+    expect tab.is_visible("3 of 4 herds counted · Open until 3 pm on Monday")
+    expect tab.texts(css(".figures dd")) == ["9", "3", "2", "4"]
+    expect tab.texts(css(".suggested h3, .suggested .animals"))
+      == ["Rosa should talk to Mateo", "3 white"]
+    expect tab.texts(css(".pair strong, .pair .muted"))
+      == ["Rosa", "Quispe · Lake", "Mateo", "Mamani · Ridge"]
+    expect tab.is_visible("Look for: Quispe ribbons")
+    expect tab.texts(css(".unexplained h3, .unexplained .animals")) == ["Rosa", "4 white"]
+    expect tab.texts(css(".waiting h3, .waiting .animals, .waiting .awaited"))
+      == ["Elena", "2 black", "No count from Huanca"]
+    expect tab.texts(css(".unclaimed h3, .unclaimed .animals")) == ["Rosa", "1 black"]
+    expect tab.texts(css(".outcome .badge"))
+      == ["2 short", "Hasn't reported", "3 over", "7 short", "1 over"]
+  })
+}
+
+test "a herder's first screen has only what concerns their herd" {
+  play(() => {
+    tab = mixed_evening().mateo.herder.open_tab("/")
+    expect tab.texts(css(".findings h3")) == ["Talk to Rosa"]
+    tab.click("Board")
+    expect tab.texts(css(".findings h3")) == ["Talk to Rosa", "Rosa", "Elena", "Rosa"]
+    expect not tab.is_visible("Count for Huanca")
+  })
+}
+
+test "a silent herder is told who is waiting, and their count reaches that herder's screen" {
+  play(() => {
+    coop = cooperative()
+    report(coop.rosa, white: -3, black: -1)
+    (rosa, mateo) = (coop.rosa.herder.open_tab("/"), coop.mateo.herder.open_tab("/"))
+    expect mateo.is_visible("Animals are missing near you. Your count could help Rosa.")
+    expect coop.elena.herder.open_tab("/").count(css(".alert")) == 0
+    report(coop.mateo, white: 3)
+    expect becomes_true(10s, () => rosa.is_visible("Talk to Mateo"))
+  })
+}
+
+test "all is only said to be well once every herd has reported" {
+  play(() => {
+    coop = cooperative()
+    tab = coop.julia.open_tab("/board")
+    expect tab.is_visible("No counts have come in.")
+    for family in [coop.rosa, coop.mateo, coop.elena] { report(family) }
+    tab.reload()
+    expect tab.is_visible("Nothing is missing so far, but some herds haven't reported.")
+    expect tab.texts(css(".outcome")) == ["Complete", "Hasn't reported", "Complete", "Complete"]
+    expect tab.is_visible("Count for Huanca")
+
+    report_at(coop.julia, coop.huanca_id, coop.far_pampa_id, full_herd)
+    tab.reload()
+    expect tab.is_visible("Every herd has reported, and no animal is missing.")
+  })
+}
+
+test "a newcomer waits until the coordinator gives them a herd" {
+  play(() => {
+    (coop, tab) = (cooperative(), joined("nilda").open_tab("/"))
+    expect tab.is_visible("You don't have a herd yet") and not tab.is_visible("Board")
+    nilda = id_of(coop.julia, "nilda")
+    change_herd(coop.julia, coop.huanca_id, herd => herd.herder_id = nilda)
+    expect becomes_true(10s, () => tab.is_visible("Send the count"))
+  })
+}

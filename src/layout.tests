@@ -1,0 +1,67 @@
+// A fuller cooperative, to see that each screen fits. `busy_evening` also suits screenshots.
+import calls { Edit }
+import test_tabs { css }
+import server/scenarios { TestClient }
+import ../share/fleece { Tally }
+import ./counts { Report }
+import ./fixture { Family, change_herd, family, full_herd, herd_details, off_by, report, report_at }
+import ./herds
+import ./main { play }
+import ./pastures { set_neighbors }
+import ./people { invited }
+import ./register { Spot }
+
+with scenarios, test_tabs
+
+// Returns the coordinator, and then Rosa, Mateo and Justina, who hasn't reported.
+pub fn busy_evening() -> (TestClient, Family, Family, Family) {
+  (julia, _) = invited("Julia", :coordinator)
+  rosa = family(julia, "Rosa", "Quispe", "Qochapampa")
+  mateo = family(julia, "Mateo", "Mamani", "Wayra Loma")
+  elena = family(julia, "Elena", "Condori", "Pukyu")
+  justina = family(julia, "Justina", "Choquehuanca Ccallo", "Hatun Bofedal Alto")
+  fermin = family(julia, "Fermin", "Apaza", "Kuntur Qaqa")
+  lucia = family(julia, "Lucia", "Ticona", "Ichu Pata")
+  huanca = julia.send(Server.herds.add(herd_details("Huanca", none, mateo.home_id)))
+  change_herd(julia, rosa.herd_id, herd => herd.ear_mark = "Red and green ribbons")
+  set_neighbors(julia, "Wayra Loma", [rosa.home_id, elena.home_id, fermin.home_id])
+  set_neighbors(julia, "Hatun Bofedal Alto", [elena.home_id, lucia.home_id])
+  set_neighbors(julia, "Kuntur Qaqa", [rosa.home_id, mateo.home_id])
+  julia.send(Server.pastures.move(justina.home_id, Spot { column: 2, row: 1 }))
+
+  noted = Report {
+    pasture_id: rosa.home_id,
+    counted: off_by(white: -3, black: -1),
+    note: "The fog came down early, by the stream.",
+  }
+
+  day = rosa.herder.send(Server.counts.sheet(rosa.herd_id)).day
+  _ = rosa.herder.send(Server.counts.send(day, rosa.herd_id, Edit.of(none, some(noted))))
+  report(mateo, white: 3)
+  report_at(julia, elena.herd_id, elena.home_id, Tally { ..full_herd, brown: 7, fawn: 11 })
+  report_at(julia, huanca, mateo.home_id, Tally { ..full_herd, fawn: 13 })
+  report_at(julia, fermin.herd_id, fermin.home_id, Tally { ..full_herd, gray: 1 })
+  report(lucia)
+  (julia, rosa, mateo, justina)
+}
+
+test "every screen fits a phone" {
+  set_time_limit(3m)
+  play(() => {
+    (julia, rosa, _, justina) = busy_evening()
+    for (person, paths) in [
+      (rosa.herder, "/ /board /account"),
+      (justina.herder, "/"),
+      (julia, "/ /herds /herds/new /herds/{rosa.herd_id} /pastures /people"),
+    ] {
+      tab = person.open_tab("/")
+      tab.resize(360, 740)
+      for path in paths.words() {
+        tab.visit(path)
+        expect not tab.overflows_horizontally(css("html"))
+      }
+
+      tab.close()
+    }
+  })
+}
