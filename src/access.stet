@@ -6,9 +6,10 @@ import server/backend { Staff, User }
 import server/private_rows { Private }
 import ../share/fleece { Tally }
 import ./calendar { open_evening }
+import ./matching { Pairing }
 import ./register { Herd, Register }
 import ./roles { Role }
-import ./state { State }
+import ./state { Side, State }
 
 // Someone who belongs to the cooperative, as a herder, a coordinator or both. Only this module can
 // make one, so a query can't skip the test, or ask as someone else.
@@ -46,6 +47,21 @@ pub fn herd_to_count(register: Register, viewer: Member, herd_id: Str) -> Herd {
   herd = register.herd(herd_id)
   if herd.is_retired { fail calls.invalid("That herd has left the cooperative.") }
   herd
+}
+
+// The side that this person may confirm for. A coordinator has no more say in that than anyone.
+pub fn side_of(db: State, user_id: Str, now: Moment, pairing: Pairing) -> Side {
+  register = db.register_on(open_evening(now))
+  if register.is_herder(user_id, pairing.owner_id) { return :owner }
+  if register.is_herder(user_id, pairing.finder_id) { return :finder }
+  fail calls.forbidden("Only the two herders can confirm a return.")
+}
+
+pub fn check_has_a_say(db: State, viewer: Member, now: Moment, pairing: Pairing) {
+  is_party = db.register_on(open_evening(now)).is_party(viewer.id, pairing)
+  if not is_party and not viewer.is_coordinator {
+    fail calls.forbidden("That's between two other herds.")
+  }
 }
 
 pub fn check_open(day: Date, now: Moment) {

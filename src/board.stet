@@ -9,6 +9,7 @@ import ./calendar { open_evening }
 import ./evening { Evening, Totals }
 import ./pastures { Land }
 import ./reckoning { Reckoning }
+import ./returns { Handover }
 import ./state { State }
 
 // A count as the neighbors see it, which is without the herd's size.
@@ -32,7 +33,9 @@ pub data Board {
   land: Land,
   herds: List<HerdLine>,
   reckoning: Reckoning,
+  returns: List<Handover>,
   totals: Totals,
+  unconfirmed_days: List<Date>,  // other evenings with a return that waits for the viewer
 }
 
 // With no `day`, this is the open evening.
@@ -57,8 +60,20 @@ fn board_for(db: State, viewer: Member, now: Moment, day: Date) -> Board {
     herds: shown.facts.counted.map(herd => line(db, shown, herd.herd_id, herd.pasture_id))
       + shown.facts.silent.map(herd => line(db, shown, herd.herd_id, herd.pasture_ids[0])),
     reckoning: shown.reckoning,
+    returns: shown.returns.map((id, saved) => returns.shown(db, day, id, saved)),
     totals: shown.totals(),
+    unconfirmed_days: unconfirmed_days(db, viewer).filter(other => other != day),
   }
+}
+
+fn unconfirmed_days(db: State, viewer: Member) -> List<Date> {
+  herd_id = viewer.herd_id else return []
+  var days = List<Date>()
+  for (day, _) in db.returns.all_with_key(it => it.lacks_word_of, herd_id).keys() {
+    if not days.has(day) { days.push(day) }
+  }
+
+  days
 }
 
 fn line(db: State, shown: Evening, id: Str, pasture_id: Str) -> HerdLine {

@@ -52,8 +52,16 @@ test "a loss waits for a silent neighbor, and is then matched or unexplained" {
     report(coop.elena, black: 1)
     board = tonight(coop.julia)
     expect summary(board).last() == "Condori has 1 spare black"
-    expect board.totals
-      == Totals { herds: 4, reported: 3, missing: 4, suggested: 2, waiting: 0, unexplained: 2 }
+    expect board.totals == Totals {
+      herds: 4,
+      reported: 3,
+      missing: 4,
+      returned: 0,
+      half_confirmed: 0,
+      suggested: 2,
+      waiting: 0,
+      unexplained: 2,
+    }
   })
 }
 

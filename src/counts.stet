@@ -84,6 +84,7 @@ export mutation send(
   }
 
   db.counts.put((day, herd_id), count)
+  check_covers_returns(db, day, herd_id)
   report
 }
 
@@ -102,6 +103,7 @@ export mutation withdraw(
   saved = db.counts.get((day, herd_id)) else return
   seen.check_unchanged(report_of(viewer, saved))
   db.counts.remove((day, herd_id))
+  check_covers_returns(db, day, herd_id)
 }
 
 // Compares the open evening's count, if there is one, with numbers that have been corrected.
@@ -109,6 +111,15 @@ pub fn compare_again(edit db: State, viewer: Member, day: Date, herd_id: Str, ex
   var count = db.counts.get((day, herd_id)) else return
   count.differences = fleece.differences(access.numbers(viewer, count.counted), expected)
   db.counts.put((day, herd_id), count)
+  check_covers_returns(db, day, herd_id)
+}
+
+fn check_covers_returns(db: State, day: Date, herd_id: Str) {
+  if not db.covers_returns(day, herd_id) {
+    fail calls.invalid(
+      "A return is recorded against this count, so it has to go on showing those animals as they were before they went home."
+    )
+  }
 }
 
 fn report_of(viewer: Member, count: Count) -> Report {

@@ -1,14 +1,17 @@
 // Gathers what's saved about one evening, and totals it.
+import calls
 import time { Date }
 import ../share/fleece { Color }
 import ./access { Member }
-import ./reckoning { Counted, Facts, Reckoning, Silent }
+import ./matching { Pairing }
+import ./reckoning { Counted, Facts, Lead, Reckoning, Silent }
 import ./register { Register }
-import ./state { Count, State }
+import ./state { Count, Return, State }
 
 pub data Evening {
   register: Register,
-  counts: Map<Text, Count>,  // by herd
+  counts: Map<Text, Count>,    // by herd
+  returns: Map<Text, Return>,  // by id
   facts: Facts,
   reckoning: Reckoning,
 }
@@ -17,7 +20,9 @@ pub data Evening {
 pub fn load(db: State, _: Member, day: Date) -> Evening {
   register = db.register_on(day)
   counts = Map.of(db.counts.all().under(day).to_list(), ((key, count)) => (key.1, count))
-  var facts = Facts { counted: [], silent: [], borders: register.borders }
+  returns = Map.of(db.returns.all().under(day).to_list(), ((key, saved)) => (key.1, saved))
+  spoken_for = returns.map((_, saved) => Lead { pairing: saved.pairing, animals: saved.animals })
+  var facts = Facts { counted: [], silent: [], borders: register.borders, spoken_for }
   for herd_id, herd in register.herds {
     if counts.get(herd_id) is some(count) {
       facts.counted.push(Counted {
@@ -31,7 +36,12 @@ pub fn load(db: State, _: Member, day: Date) -> Evening {
     }
   }
 
-  Evening { register, counts, facts, reckoning: reckoning.reckon(facts) }
+  Evening { register, counts, returns, facts, reckoning: reckoning.reckon(facts) }
+}
+
+pub fn Evening.lead_for(self, pairing: Pairing) -> Lead {
+  lead = @reckoning.leads.first_where(it => it.pairing == pairing)
+  copy (lead else fail calls.invalid("That's no longer suggested, since something has changed."))
 }
 
 // `missing` is taken straight from the counts, and the figures after it add up to it.
@@ -39,6 +49,8 @@ pub data Totals {
   herds: Int,
   reported: Int,
   missing: Int,
+  returned: Int,
+  half_confirmed: Int,
   suggested: Int,
   waiting: Int,
   unexplained: Int,
@@ -51,6 +63,8 @@ pub fn Evening.totals(self) -> Totals {
     missing: @facts.counted.sum(
       herd => Color.all.sum(color => max(0, -Int(herd.differences.of(color))))
     ),
+    returned: @returns.values().filter(it => it.is_complete()).sum(it => Int(it.animals)),
+    half_confirmed: @returns.values().filter(it => not it.is_complete()).sum(it => Int(it.animals)),
     suggested: @reckoning.leads.sum(lead => Int(lead.animals)),
     waiting: @reckoning.waiting.sum(loss => Int(loss.animals)),
     unexplained: @reckoning.unexplained.sum(loss => Int(loss.animals)),

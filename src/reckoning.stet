@@ -8,10 +8,15 @@ pub data Counted { herd_id: Text, pasture_id: Text, differences: Differences }
 // A herd that hasn't reported, and the pastures where it may be, with the likeliest first.
 pub data Silent { herd_id: Text, pasture_ids: List<Text> }
 
-pub data Facts { counted: List<Counted>, silent: List<Silent>, borders: List<Border> }
-
 // A suggestion that two herders talk, since one may have this many of the other's animals.
 pub data Lead { pairing: Pairing, animals: Animals }
+
+pub data Facts {
+  counted: List<Counted>,
+  silent: List<Silent>,
+  borders: List<Border>,
+  spoken_for: List<Lead>,  // the animals of each return that either herder has confirmed
+}
 
 pub data Reckoning {
   leads: List<Lead>,
@@ -49,7 +54,8 @@ fn Facts.gaps(self, direction: Direction) -> List<Gap> {
     silent_neighbors = @silent_near(herd.pasture_id)
     for color in Color.all {
       difference = Int(herd.differences.of(color))
-      animals = Animals.of(if direction is :short { -difference } else { difference }) else continue
+      counted = if direction is :short { -difference } else { difference }
+      animals = Animals.of(counted - @spoken_for_by(herd.herd_id, color, direction)) else continue
       gaps.push(Gap {
         herd_id: herd.herd_id,
         pasture_id: herd.pasture_id,
@@ -61,6 +67,13 @@ fn Facts.gaps(self, direction: Direction) -> List<Gap> {
   }
 
   gaps
+}
+
+fn Facts.spoken_for_by(self, herd_id: Str, color: Color, direction: Direction) -> Int {
+  @spoken_for.sum(it => {
+    party = if direction is :short { it.pairing.owner_id } else { it.pairing.finder_id }
+    if party == herd_id and it.pairing.color == color { Int(it.animals) } else { 0 }
+  })
 }
 
 fn Facts.silent_near(self, pasture_id: Str) -> List<Text> {

@@ -3,6 +3,7 @@ import calls
 import unicode
 import server/private_rows { Private }
 import ../share/fleece { Tally }
+import ./matching { Pairing }
 
 // A form shows the message that follows each `where`.
 pub type Name = Text
@@ -49,6 +50,10 @@ pub fn Register.herd_of(self, user_id: Str) -> Text? {
 
 pub fn Register.is_herder(self, user_id: Str, herd_id: Str) -> Bool {
   @herds.get(herd_id) is some(herd) and herd.is_kept_by(user_id)
+}
+
+pub fn Register.is_party(self, user_id: Str, pairing: Pairing) -> Bool {
+  @is_herder(user_id, pairing.owner_id) or @is_herder(user_id, pairing.finder_id)
 }
 
 fn Herd.is_kept_by(self, user_id: Str) -> Bool {

@@ -5,8 +5,9 @@ import server/members
 import server/private_rows { Private }
 import server/saved_state
 import server/store
-import ../share/fleece { Differences, Tally }
+import ../share/fleece { Color, Differences, Tally }
 import ./calendar { open_evening }
+import ./matching { Animals, Pairing }
 import ./register { Register }
 import ./roles { Role }
 
@@ -33,6 +34,29 @@ pub CountIndexes is store.Indexes<(Date, Text), Count> {
   fn add_keys(edit self, key: (Date, Text), _count: Count) { @herd.add(key.1) }
 }
 
+// The herd that was short, and the herd that had its animals.
+pub type Side = owner | finder
+
+// Strays that one herder, or both, say have gone home. Each word is the id of whoever gave it, so
+// the `where` means that someone has, and that two words are two people's.
+pub data Return { pairing: Pairing, animals: Animals, owner_word: Text?, finder_word: Text? }
+  where owner_word != finder_word
+
+pub fn Return.is_complete(self) -> Bool { @owner_word is not none and @finder_word is not none }
+
+pub fn Return.word_of(self, side: Side) -> Text? {
+  if side is :owner { @owner_word } else { @finder_word }
+}
+
+pub data ReturnIndexes { lacks_word_of: store.Index<Text> }
+
+pub ReturnIndexes is store.Indexes<(Date, Text), Return> {
+  fn add_keys(edit self, _key: (Date, Text), saved: Return) {
+    if saved.owner_word is none { @lacks_word_of.add(saved.pairing.owner_id) }
+    if saved.finder_word is none { @lacks_word_of.add(saved.pairing.finder_id) }
+  }
+}
+
 pub type State {
   // By user id. Show these to others, and not email addresses.
   pub names: store.Table<Text, UserName> = store.Table(),
@@ -43,6 +67,9 @@ pub type State {
 
   // By evening and herd. A herd that has no row here is silent.
   pub counts: store.Table<(Date, Text), Count, store.InMemory, CountIndexes> = store.Table(),
+
+  // By evening and id.
+  pub returns: store.Table<(Date, Text), Return, store.InMemory, ReturnIndexes> = store.Table(),
 }
 
 pub State is store.Tables
@@ -68,7 +95,7 @@ pub State is saved_state.Stored {
   // This runs after every change, whichever mutation, job or sign-up made it. If a rule is broken,
   // nothing is saved. state.tests breaks each of them on purpose.
   fn rules(before: State, after: State, edit tx: saved_state.Tx) {
-    State { names, registers, counts } = after
+    State { names, registers, counts, returns } = after
     is_coordinator = tx.role >= Role.coordinator.rank()
     tonight = open_evening(tx.now)
 
@@ -93,6 +120,34 @@ pub State is saved_state.Stored {
 
     counts_are_tonights = counts.all_changes(before.counts, ((day, _), _, _) => day == tonight)
     tx.guard_rule("only the open evening's counts change", counts_are_tonights)
+
+    words_are_own = returns.all_changes(before.returns, (_, old_return, new_return) => {
+      changed = new_return else return true
+      Pairing { owner_id, finder_id, .. } = changed.pairing
+      (changed.owner_word == old_return?.owner_word
+          or (changed.owner_word == tx.user_id and register.is_herder(tx.user_id, owner_id)))
+        and (changed.finder_word == old_return?.finder_word
+          or (changed.finder_word == tx.user_id and register.is_herder(tx.user_id, finder_id)))
+    })
+
+    tx.guard_rule("only a herd's own herder confirms for it", words_are_own)
+
+    terms_are_fixed = returns.all_changes(before.returns, ((day, _), old_return, new_return) => {
+      changed = new_return else return true
+      begun = old_return else return day == tonight
+      changed.pairing == begun.pairing and changed.animals == begun.animals
+    })
+
+    tx.guard_rule("a return begins on the open evening, and keeps its terms", terms_are_fixed)
+
+    only_unfinished = returns.all_old_rows(before.returns, saved => not saved.is_complete())
+    tx.guard_rule("a return that both have confirmed never changes", only_unfinished)
+
+    only_parties = returns.all_old_rows(before.returns, saved => {
+      is_coordinator or register.is_party(tx.user_id, saved.pairing)
+    })
+
+    tx.guard_rule("only its herders or a coordinator call off a return", only_parties)
   }
 
   fn invariants(before: State, after: State, edit checks: saved_state.Checks) {
@@ -101,6 +156,17 @@ pub State is saved_state.Stored {
     })
 
     checks.guard_rule("a person keeps one herd, and every pasture that's named exists", is_sound)
+
+    returns_are_covered = after.returns.all_changes(before.returns, ((day, _), _, new_return) => {
+      pairing = new_return?.pairing else return true
+      after.covers_returns(day, pairing.owner_id) and after.covers_returns(day, pairing.finder_id)
+    })
+      and after.counts.all_changes(
+        before.counts,
+        ((day, herd_id), _, _) => after.covers_returns(day, herd_id),
+      )
+
+    checks.guard_rule("no more are returned than were short, or were extra", returns_are_covered)
   }
 }
 
@@ -113,4 +179,19 @@ pub fn State.likely_pasture(self, register: Register, herd_id: Str, day: Date) -
   earlier = @counts.all_with_key(it => it.herd, herd_id).before(day)
   last = earlier.reversed().limit(1).values().first()?.pasture_id
   if last is some(id) and register.pastures.has(id) { id } else { register.herd(herd_id).home_id }
+}
+
+pub fn State.returns_on(self, day: Date) -> List<Return> { @returns.all().under(day).values() }
+
+// Whether the herd was short of all that it got back that evening, and had all that it handed over.
+pub fn State.covers_returns(self, day: Date, herd_id: Str) -> Bool {
+  differences = @counts.get((day, herd_id))?.differences
+  returns = @returns_on(day)
+  Color.all.all(color => {
+    difference: Int = differences?.of(color) else 0
+    of_color = returns.filter(it => it.pairing.color == color)
+    got_back = of_color.filter(it => it.pairing.owner_id == herd_id).sum(it => Int(it.animals))
+    handed_over = of_color.filter(it => it.pairing.finder_id == herd_id).sum(it => Int(it.animals))
+    got_back <= max(0, -difference) and handed_over <= max(0, difference)
+  })
 }

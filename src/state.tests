@@ -19,9 +19,17 @@ fn is_allowed(user_id: Str, make_edit: fn(edit State)) -> Bool {
   tx.broken_rule is none
 }
 
+// Rosa is three short and Mateo three over. One has gone home, and Rosa says that another has.
 fn sample_state() -> State {
   var sample = State {}
   sample.registers.insert(last_night, sample_register())
+  for day in [last_night, tonight] {
+    sample.counts.insert((day, "quispe"), count_by("rosa", white: -3))
+    sample.counts.insert((day, "mamani"), count_by("mateo", white: 3))
+  }
+
+  sample.returns.insert((tonight, "half"), one_white("rosa", none))
+  sample.returns.insert((tonight, "whole"), one_white("rosa", "mateo"))
   sample
 }
 
@@ -60,7 +68,7 @@ test "a person keeps one herd, and every pasture that's named exists" {
   expect not is_allowed("julia", db => db.registers.put(tonight, register))
 }
 
-fn count_by(sender_id: Str, white: Difference = 0) -> Count {
+fn count_by(sender_id: Str, white: Difference = -4) -> Count {
   differences = Differences { white, fawn: 0, brown: 0, gray: 0, black: 0, spotted: 0 }
   counted = Private("quispe", full_herd)
   Count { pasture_id: "lake", counted, differences, note: "", sender_id, sent_at: now }
@@ -74,9 +82,50 @@ test "only its herder or a coordinator changes a herd's count" {
 }
 
 test "nobody sends a count in someone else's name" {
-  expect not is_allowed("julia", db => db.counts.put((tonight, "quispe"), count_by("rosa")))
+  expect not is_allowed("julia", db => db.counts.put((tonight, "quispe"), count_by("mateo")))
 }
 
 test "only the open evening's counts change" {
   expect not is_allowed("rosa", db => db.counts.put((last_night, "quispe"), count_by("rosa")))
+}
+
+fn one_white(owner_word: Text?, finder_word: Text?) -> Return {
+  pairing = Pairing { owner_id: "quispe", finder_id: "mamani", color: :white }
+  Return { pairing, animals: 1, owner_word, finder_word }
+}
+
+fn may_save(user_id: Str, id: Str, saved: Return) -> Bool {
+  is_allowed(user_id, db => db.returns.put((tonight, id), saved))
+}
+
+test "only a herd's own herder confirms for it" {
+  expect may_save("rosa", "new", one_white("rosa", none))
+  expect may_save("mateo", "half", one_white("rosa", "mateo"))
+  expect not may_save("rosa", each("new", "half"), one_white("rosa", "mateo"))
+  expect not may_save("mateo", "new", one_white("rosa", "mateo"))
+  expect not may_save("mateo", "new", one_white("mateo", none))
+  expect not may_save("julia", "half", one_white("rosa", "julia"))
+}
+
+test "a return begins on the open evening, and keeps its terms" {
+  expect not is_allowed("rosa", db => db.returns.put((last_night, "new"), one_white("rosa", none)))
+  expect not may_save("mateo", "half", Return { ..one_white("rosa", "mateo"), animals: 2 })
+}
+
+test "a return that both have confirmed never changes" {
+  expect not is_allowed(each("rosa", "julia"), db => db.returns.remove((tonight, "whole")))
+}
+
+test "only its herders or a coordinator call off a return" {
+  expect is_allowed(each("rosa", "mateo", "julia"), db => db.returns.remove((tonight, "half")))
+  expect not is_allowed("elena", db => db.returns.remove((tonight, "half")))
+}
+
+test "no more are returned than were short, or were extra" {
+  expect not may_save("rosa", "new", Return { ..one_white("rosa", none), animals: 2 })
+  expect not is_allowed(
+    "rosa",
+    db => db.counts.put((tonight, "quispe"), count_by("rosa", white: -1)),
+  )
+  expect not is_allowed("mateo", db => db.counts.remove((tonight, "mamani")))
 }

@@ -1,0 +1,122 @@
+// Recording that strays have gone home, which takes the word of both herders.
+import calls { Seen }
+import time { Date }
+import server/backend { Tx, User }
+import ./access
+import ./account
+import ./evening
+import ./matching { Animals, Pairing }
+import ./reckoning { Lead }
+import ./state { Return, Side, State }
+
+// A return as it's shown. Each name is that of the person who confirmed for that side.
+pub data Handover {
+  key id: Text,
+  day: Date,
+  pairing: Pairing,
+  animals: Animals,
+  owner_name: Text?,
+  finder_name: Text?,
+}
+
+pub fn shown(db: State, day: Date, id: Str, saved: Return) -> Handover {
+  Handover {
+    id,
+    day,
+    pairing: saved.pairing,
+    animals: saved.animals,
+    owner_name: saved.owner_word.map(user_id => account.name_of(db, user_id)),
+    finder_name: saved.finder_word.map(user_id => account.name_of(db, user_id)),
+  }
+}
+
+// Gives the first herder's word that some or all of a lead's animals have gone home.
+export mutation begin(
+  user: User,
+  edit db: State,
+  edit tx: Tx,
+  day: Date,
+  seen: Seen<Lead>,
+  animals: Animals,
+) {
+  viewer = access.member(db, user, tx.now)
+  pairing = seen.value.pairing
+  side = access.side_of(db, tx.user_id, tx.now, pairing)
+  access.check_open(day, tx.now)
+
+  // Two herders who are standing together may both press at once.
+  if awaiting(db, day, pairing, side) is some((id, theirs)) {
+    if theirs.animals != animals {
+      fail calls.invalid(
+        "The other herder has just confirmed a different number. Answer that first."
+      )
+    }
+
+    return give_word(edit db, tx.user_id, day, id, side)
+  }
+
+  lead = evening.load(db, viewer, day).lead_for(pairing)
+  seen.check_unchanged(lead)
+  if animals > lead.animals { fail calls.invalid("That's more than were suggested.") }
+  begun = match side {
+    :owner => Return { pairing, animals, owner_word: tx.user_id, finder_word: none }
+    :finder => Return { pairing, animals, owner_word: none, finder_word: tx.user_id }
+  }
+
+  db.returns.insert((day, tx.new_id()), begun)
+}
+
+// Gives the second herder's word, which may come after the evening has closed.
+export mutation confirm(user: User, edit db: State, edit tx: Tx, seen: Seen<Handover>) {
+  _ = access.member(db, user, tx.now)
+  (day, id) = (seen.value.day, seen.value.id)
+  saved = find(db, day, id)
+  side = access.side_of(db, tx.user_id, tx.now, saved.pairing)
+  seen.check_unchanged(shown(db, day, id, saved))
+  give_word(edit db, tx.user_id, day, id, side)
+}
+
+// Takes back one's own word, or disputes the other's. The animals are then matched afresh.
+export mutation call_off(user: User, edit db: State, edit tx: Tx, seen: Seen<Handover>) {
+  viewer = access.member(db, user, tx.now)
+  (day, id) = (seen.value.day, seen.value.id)
+  saved = find(db, day, id)
+  access.check_has_a_say(db, viewer, tx.now, saved.pairing)
+  if saved.is_complete() {
+    fail calls.invalid("Both herders have confirmed that already.")
+  }
+
+  seen.check_unchanged(shown(db, day, id, saved))
+  db.returns.remove((day, id))
+}
+
+fn find(db: State, day: Date, id: Str) -> Return {
+  db.returns.get((day, id)) else fail calls.not_found("That return has been called off.")
+}
+
+// The return for this pairing that lacks only this side's word, and its id.
+fn awaiting(db: State, day: Date, pairing: Pairing, side: Side) -> (Text, Return)? {
+  for (key, saved) in db.returns.all().under(day).to_list() {
+    if saved.pairing == pairing and saved.word_of(side) is none { return (key.1, saved) }
+  }
+
+  none
+}
+
+fn give_word(edit db: State, user_id: Str, day: Date, id: Str, side: Side) {
+  saved = find(db, day, id)
+
+  // This also stops someone who has since been given the other herd from speaking for both.
+  if saved.word_of(side) is not none
+      or saved.owner_word == user_id
+      or saved.finder_word == user_id {
+    fail calls.invalid("You've confirmed already. The other herder has to as well.")
+  }
+
+  confirmed = match side {
+    :owner => Return { ..saved, owner_word: user_id }
+    :finder => Return { ..saved, finder_word: user_id }
+  }
+
+  db.returns.put((day, id), confirmed)
+}

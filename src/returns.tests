@@ -1,0 +1,193 @@
+import tasks
+import server/scenarios { TestClient, kill, start, wait }
+import ./board { summary, tonight }
+import ./fixture { Cooperative, change_herd, cooperative, report }
+import ./main { play }
+import ./counts
+import ./herds
+
+with scenarios
+
+// Rosa is three white short, and Mateo three over.
+pub fn three_short_three_over() -> Cooperative {
+  coop = cooperative()
+  report(coop.rosa, white: -3)
+  report(coop.mateo, white: 3)
+  coop
+}
+
+// Confirms this many of the first lead's animals.
+pub fn begin_return(herder: TestClient, animals: Animals) {
+  board = tonight(herder)
+  herder.send(Server.returns.begin(board.day, Seen.of(board.reckoning.leads[0]), animals))
+}
+
+fn first_return(viewer: TestClient) -> Seen<Handover> { Seen.of(tonight(viewer).returns[0]) }
+
+// How many are returned, half confirmed and suggested.
+fn progress(viewer: TestClient) -> (Int, Int, Int) {
+  totals = tonight(viewer).totals
+  (totals.returned, totals.half_confirmed, totals.suggested)
+}
+
+test "a stray is returned once both herders have confirmed, in either order" {
+  play(() => {
+    coop = three_short_three_over()
+    (first, second) =
+      each((coop.rosa.herder, coop.mateo.herder), (coop.mateo.herder, coop.rosa.herder))
+    begin_return(first, 2)
+    expect progress(first) == (0, 2, 1)
+    expect first.send(Server.returns.confirm(first_return(first))) fails e
+      and e.message.starts_with("You've confirmed already.")
+
+    kill()
+    start([])
+    second.send(Server.returns.confirm(first_return(second)))
+    expect progress(first) == (2, 0, 1)
+    for person in [first, second, coop.julia] {
+      expect person.send(Server.returns.call_off(first_return(person))) fails e
+        and e.message == "Both herders have confirmed that already."
+    }
+  })
+}
+
+test "nobody else confirms, not even the coordinator, though she can call a return off" {
+  play(() => {
+    coop = three_short_three_over()
+    (elena, julia) = (coop.elena.herder, coop.julia)
+    for other in [elena, julia] {
+      expect begin_return(other, 3) fails e and e.kind is :forbidden
+    }
+
+    begin_return(coop.mateo.herder, 3)
+    for other in [elena, julia] {
+      expect other.send(Server.returns.confirm(first_return(other))) fails e
+        and e.kind is :forbidden
+    }
+
+    seen = first_return(julia)
+    expect elena.send(Server.returns.call_off(seen)) fails e and e.kind is :forbidden
+    julia.send(Server.returns.call_off(seen))
+    expect progress(julia) == (0, 0, 3)
+    expect coop.rosa.herder.send(Server.returns.confirm(seen)) fails e
+      and e.message == "That return has been called off."
+  })
+}
+
+test "one person can't confirm for both herds by changing from one to the other" {
+  play(() => {
+    coop = three_short_three_over()
+    begin_return(coop.rosa.herder, 3)
+    change_herd(coop.julia, coop.rosa.herd_id, herd => herd.herder_id = none)
+    change_herd(coop.julia, coop.mateo.herd_id, herd => herd.herder_id = coop.rosa.user_id)
+    expect coop.rosa.herder.send(Server.returns.confirm(first_return(coop.julia))) fails e
+      and e.message.starts_with("You've confirmed already.")
+  })
+}
+
+test "two herders who confirm at the same moment make one return" {
+  play(() => {
+    coop = three_short_three_over()
+    board = tonight(coop.julia)
+    pressing = Server.returns.begin(board.day, Seen.of(board.reckoning.leads[0]), 3)
+    herders = [coop.rosa.herder, coop.mateo.herder]
+    simulate(only: [], () => {
+      _ = tasks.map_index(2, at => herders[at].post_call(pressing))
+    })
+
+    expect progress(coop.julia) == (3, 0, 0) and tonight(coop.julia).returns.size == 1
+  })
+}
+
+test "two herders who give different numbers haven't agreed" {
+  play(() => {
+    coop = three_short_three_over()
+    begin_return(coop.mateo.herder, 2)
+    expect begin_return(coop.rosa.herder, 1) fails e and e.message.contains("a different number")
+    expect begin_return(coop.mateo.herder, 2) fails e
+      and e.message == "That's more than were suggested."
+    expect progress(coop.julia) == (0, 2, 1)
+  })
+}
+
+test "a confirmation is saved once, even if the server crashes or its disk fails" {
+  play(() => {
+    coop = three_short_three_over()
+    board = tonight(coop.julia)
+    pressing = Server.returns.begin(board.day, Seen.of(board.reckoning.leads[0]), 1)
+    same_call = coop.mateo.herder.with_header("idempotency-key", "first-press")
+    _ = simulate(() => same_call.post_call(pressing))
+    same_call.send(pressing)
+    expect progress(coop.julia) == (0, 1, 2)
+  })
+}
+
+test "animals that are being returned aren't offered to a herd that reports later" {
+  play(() => {
+    coop = three_short_three_over()
+    begin_return(coop.mateo.herder, 2)
+    report(coop.elena, white: -1)
+    expect summary(tonight(coop.julia))
+      == ["Quispe asks Mamani for 1 white", "Condori lost 1 white"]
+  })
+}
+
+test "a lead that has changed or gone, or was never made, can't be confirmed" {
+  play(() => {
+    coop = three_short_three_over()
+    (rosa, stale) = (coop.rosa.herder, tonight(coop.julia))
+    lead = stale.reckoning.leads[0]
+    report(coop.mateo, white: 2)
+    expect rosa.send(Server.returns.begin(stale.day, Seen.of(lead), 1)) fails e
+      and e.code == "changed_elsewhere"
+
+    report(coop.mateo)
+    report(coop.elena, white: 3)
+    too_far = Lead { ..lead, pairing: Pairing { ..lead.pairing, finder_id: coop.elena.herd_id } }
+    for seen in [lead, too_far] {
+      expect rosa.send(Server.returns.begin(stale.day, Seen.of(seen), 3)) fails e
+        and e.message.starts_with("That's no longer suggested")
+    }
+  })
+}
+
+test "a count can't be changed so as to leave a return without its animals" {
+  play(() => {
+    coop = three_short_three_over()
+    (rosa, quispe) = (coop.rosa.herder, coop.rosa.herd_id)
+    begin_return(rosa, 2)
+    report(coop.rosa, white: -2)
+    expect report(coop.rosa, white: -1) fails e and e.message.starts_with("A return is recorded")
+    expect report(coop.mateo, white: 1) fails e and e.message.starts_with("A return is recorded")
+
+    sheet = rosa.send(Server.counts.sheet(quispe))
+    sent = Seen.of((sheet.sent else never).report)
+    expect rosa.send(Server.counts.withdraw(sheet.day, quispe, sent)) fails e
+      and e.message.starts_with("A return is recorded")
+
+    saved = coop.julia.send(Server.herds.one(quispe)).details
+    var fewer = copy saved
+    fewer.expected.white -= 1
+    expect coop.julia.send(Server.herds.update(quispe, calls.Edit.of(saved, fewer), true)) fails e
+      and e.message.starts_with("A return is recorded")
+  })
+}
+
+test "after an evening closes, a return can be finished but not begun" {
+  play(() => {
+    coop = three_short_three_over()
+    rosa = coop.rosa.herder
+    begin_return(coop.mateo.herder, 2)
+    sunday = tonight(rosa)
+    wait(24h)
+    expect tonight(rosa).unconfirmed_days == [sunday.day]
+    expect tonight(coop.elena.herder).unconfirmed_days.is_empty()
+    expect rosa.send(
+      Server.returns.begin(sunday.day, Seen.of(sunday.reckoning.leads[0]), 1)
+    ) fails e and e.message.starts_with("That evening isn't open")
+
+    rosa.send(Server.returns.confirm(Seen.of(sunday.returns[0])))
+    expect rosa.send(Server.board.on(sunday.day)).totals.returned == 2
+    expect progress(rosa) == (0, 0, 0) and tonight(rosa).unconfirmed_days.is_empty()
+  })
+}
