@@ -62,6 +62,8 @@ fieldset[name=code] { display: contents }
 
 /* The board. Each place where a missing animal can stand has a color of its own. */
 .missing { --tone: var(--foreground) }
+.returned { --tone: var(--success-mark) }
+.half-confirmed { --tone: var(--grass) }
 .suggested { --tone: var(--lake) }
 .waiting { --tone: var(--warning-mark) }
 .unexplained { --tone: var(--destructive) }
@@ -88,4 +90,9 @@ fieldset[name=code] { display: contents }
 .pair > svg { margin-top: 1.4rem; color: var(--tone) }
 .party { display: grid; gap: .1rem; justify-items: start; overflow-wrap: anywhere }
 .eyebrow { color: var(--muted-foreground); font-size: .7rem; font-weight: 600; letter-spacing: .06em; text-transform: uppercase }
+.words { display: flex; flex-wrap: wrap; gap: .25rem 1.25rem }
+.words span { display: inline-flex; align-items: center; gap: .35rem }
+.answer { align-items: end }
+.answer label { flex: none }
+.answer input { width: 5rem }
 .outcome { display: inline-flex; flex-wrap: wrap; gap: .25rem 1rem }

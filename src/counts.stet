@@ -23,6 +23,7 @@ pub data Sheet {
   likely_pasture_id: Text,
   pastures: List<PastureChoice>,
   sent: Sent?,
+  has_returns: Bool,
 }
 
 export query sheet(user: User, db: State, now: Now, herd_id: Text) -> Sheet {
@@ -51,6 +52,8 @@ fn sheet_for(db: State, viewer: Member, day: Date, herd_id: Str) -> Sheet {
       sender: account.name_of(db, count.sender_id),
       at: count.sent_at,
     }),
+    has_returns: db.returns_on(day)
+      .any(it => it.pairing.owner_id == herd_id or it.pairing.finder_id == herd_id),
   }
 }
 

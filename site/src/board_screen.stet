@@ -51,6 +51,12 @@ pub view BoardView(board: Board) {
 view Figures(totals: Totals) {
   <dl class="figures">
     <Figure kind="missing" label={translate("Counted short")} animals={totals.missing}/>
+    <Figure kind="returned" label={translate("Returned")} animals={totals.returned}/>
+    <Figure
+      kind="half-confirmed"
+      label={translate("Confirmed by one")}
+      animals={totals.half_confirmed}
+    />
     <Figure kind="suggested" label={translate("Probably nearby")} animals={totals.suggested}/>
     <Figure kind="waiting" label={translate("Waiting on a neighbor")} animals={totals.waiting}/>
     <Figure kind="unexplained" label={translate("Unexplained")} animals={totals.unexplained}/>

@@ -36,6 +36,13 @@ pub view CountForm(sheet: Sheet, on.close) {
         </select>
       </label>
     </div>
+    if sheet.has_returns {
+      <p class="alert warning">
+        {translate(
+          "Give the numbers as they were before any strays went home. Those returns are recorded already."
+        )}
+      </p>
+    }
     <TallyFields tally={edit @draft.counted}>
       view hint(color, typed) {
         <Hint expected={sheet.expected.of(color)} typed={typed}/>

@@ -3,10 +3,12 @@ import locale
 import messages { translate }
 import ../../src/board { Board }
 import ../../src/matching { Gap, Pairing }
+import ../../src/returns { Handover }
 import ./fleece_views { Animals }
 import ./lead_card { LeadCard }
-import ./lookup { herd_in, keeper, pasture_name }
+import ./lookup { herd_in, is_party, keeper, pasture_name }
 import ./pair_card { HerdNote }
+import ./return_card { ReturnCard, is_complete }
 
 table Say                   | text: Literal? {
   not_reported(names: Text) | `No count from {names}`
@@ -16,16 +18,22 @@ Say is translated
 
 pub view Findings(board: Board, only_herd: Text? = none) {
   live leads = board.reckoning.leads.filter(lead => concerns(lead.pairing, only_herd))
+  live handovers = board.returns.filter(handover => concerns(handover.pairing, only_herd))
 
+  <Returns
+    board={board}
+    handovers={@handovers.filter(handover => not is_complete(handover))}
+    kind="half-confirmed"
+    title={translate("Confirmed by one herder")}
+    detail={translate("These count as returned once the other confirms too.")}
+  />
   if not @leads.is_empty() {
     <Group
       kind="suggested"
       title={translate("Who should talk to whom")}
       detail={translate("A neighbor has extras of the missing color.")}
     >
-      <ul class="stack">
-        for lead in @leads key lead.pairing { <LeadCard board={board} lead={lead}/> }
-      </ul>
+      for lead in @leads key lead.pairing { <LeadCard board={board} lead={lead}/> }
     </Group>
   }
   <Gaps
@@ -49,10 +57,17 @@ pub view Findings(board: Board, only_herd: Text? = none) {
     title={translate("Unclaimed extras")}
     detail={translate("Nobody nearby has been matched with these.")}
   />
+  <Returns
+    board={board}
+    handovers={@handovers.filter(is_complete)}
+    kind="returned"
+    title={translate("Returned")}
+    detail={translate("Both herders have confirmed these.")}
+  />
 }
 
 fn concerns(pairing: Pairing, herd_id: Text?) -> Bool {
-  herd_id is none or herd_id == pairing.owner_id or herd_id == pairing.finder_id
+  herd_id is none or is_party(pairing, herd_id)
 }
 
 fn of_herd(gaps: [Gap], herd_id: Text?) -> List<Gap> {
@@ -62,16 +77,22 @@ fn of_herd(gaps: [Gap], herd_id: Text?) -> List<Gap> {
 view Group(kind: Literal, title: Str, detail: Str, children: view()) {
   <div class="group stack {kind}" role="group" aria-label={title}>
     <hgroup><h2>{title}</h2><p>{detail}</p></hgroup>
-    children()
+    <ul class="stack">children()</ul>
   </div>
+}
+
+view Returns(board: Board, handovers: List<Handover>, kind: Literal, title: Str, detail: Str) {
+  if not handovers.is_empty() {
+    <Group kind={kind} title={title} detail={detail}>
+      for handover in handovers { <ReturnCard board={board} handover={handover}/> }
+    </Group>
+  }
 }
 
 view Gaps(board: Board, gaps: List<Gap>, kind: Literal, title: Str, detail: Str) {
   if not gaps.is_empty() {
     <Group kind={kind} title={title} detail={detail}>
-      <ul class="stack">
-        for gap in gaps key (gap.herd_id, gap.color) { <GapCard board={board} gap={gap}/> }
-      </ul>
+      for gap in gaps key (gap.herd_id, gap.color) { <GapCard board={board} gap={gap}/> }
     </Group>
   }
 }

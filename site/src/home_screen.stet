@@ -11,8 +11,9 @@ import ./layout { Shell }
 import ./lookup { keeper }
 import ./wording { evening_name, open_until }
 
-table Say                 | text: Literal? {
-  awaited_by(names: Text) | `Animals are missing near you. Your count could help {names}.`
+table Say                    | text: Literal? {
+  awaited_by(names: Text)    | `Animals are missing near you. Your count could help {names}.`
+  unconfirmed(evening: Text) | `A return from {evening} is waiting for your answer.`
 }
 
 Say is translated
@@ -40,6 +41,9 @@ view MyHerd(sheet: Sheet, board: Board) {
   <SheetHeading sheet={sheet}/>
   if not @hopeful.is_empty() {
     <p class="alert warning">{say(:awaited_by(locale.list(@hopeful)))}</p>
+  }
+  for day in board.unconfirmed_days key day {
+    <p class="alert warning"><a href="/history/{day}">{say(:unconfirmed(evening_name(day)))}</a></p>
   }
   <div class="halves">
     <CountCard key={sheet.day} sheet={sheet}/>

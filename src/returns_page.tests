@@ -1,0 +1,72 @@
+// Two herders see a return through, each on their own screen.
+import test_tabs { css }
+import server/scenarios { becomes_true, wait }
+import ./board { tonight }
+import ./fixture { report }
+import ./main { play }
+import ./returns { begin_return, three_short_three_over }
+
+with scenarios, test_tabs
+
+test "Mateo hands two over, Rosa confirms, and the third is still suggested" {
+  play(() => {
+    coop = three_short_three_over()
+    (rosa, mateo) = (coop.rosa.herder.open_tab("/"), coop.mateo.herder.open_tab("/"))
+    mateo.type("How many?", "2")
+    mateo.click("I handed them over")
+    expect mateo.texts(css(".half-confirmed h3, .half-confirmed .animals, .words span"))
+      == ["Waiting for Rosa to confirm", "2 white", "Rosa hasn't confirmed", "Mateo confirmed"]
+    expect not mateo.is_visible("Yes, I confirm")
+    office = coop.julia.open_tab("/")
+    expect office.texts(css(".figures dd")) == ["3", "0", "2", "1", "0", "0"]
+    expect office.texts(css(".finding button")) == ["Call it off"]
+
+    expect becomes_true(10s, () => rosa.is_visible("Did Mateo bring these back?"))
+    wait(1s)
+    rosa.click("Yes, I confirm")
+    expect rosa.texts(css(".findings h3, .findings .animals"))
+      == ["Talk to Mateo", "1 white", "Back with Rosa, from Mateo", "2 white"]
+    rosa.click("Correct the count")
+    expect rosa.has_text(css("form .alert"), "before any strays went home")
+    office.reload()
+    expect office.texts(css(".figures dd")) == ["3", "2", "0", "1", "0", "0"]
+    expect office.texts(css(".finding button")).is_empty()
+  })
+}
+
+test "a herder who disagrees calls the return off, and the suggestion is back" {
+  play(() => {
+    coop = three_short_three_over()
+    coop.rosa.herder.open_tab("/").click("They're back with me")
+    mateo = coop.mateo.herder.open_tab("/")
+    expect mateo.is_visible("Did you hand these to Rosa?")
+    expect coop.elena.herder.open_tab("/board").count(css(".finding button")) == 0
+    mateo.click("No, that's not right")
+    expect mateo.texts(css(".findings h3, .findings .animals")) == ["Talk to Rosa", "3 white"]
+  })
+}
+
+test "a slow confirmation is refused, in words, if the other count has been corrected" {
+  play(() => {
+    coop = three_short_three_over()
+    rosa = coop.rosa.herder.open_tab("/")
+    rosa.set_network(:late_request(2s))
+    rosa.click("They're back with me")
+    report(coop.mateo)
+    expect becomes_true(10s, () => rosa.has_text(css("body"), "That's no longer suggested"))
+    expect tonight(coop.julia).returns.is_empty()
+  })
+}
+
+test "a herder is reminded of a return from an earlier evening, and confirms it there" {
+  play(() => {
+    coop = three_short_three_over()
+    begin_return(coop.mateo.herder, 2)
+    wait(24h)
+    rosa = coop.rosa.herder.open_tab("/")
+    rosa.click("A return from Sunday evening, Feb 28 is waiting for your answer.")
+    expect rosa.texts(css(".finding button")) == ["Yes, I confirm", "No, that's not right"]
+    rosa.click("Yes, I confirm")
+    expect rosa.is_visible("Back with Rosa, from Mateo")
+  })
+}
