@@ -51,8 +51,8 @@
   offered to nobody else. Until the second confirms, either herder or a coordinator can call it off.
 - A return is begun only while its evening is open, but can be confirmed or called off later.
 - A count can't be corrected or withdrawn in a way that leaves a return without its animals.
-- A herder who has looked can rule out a suggestion for the evening. The extras then go to the next
-  shortage. Either herder or a coordinator can undo that.
+- Either herder or a coordinator can rule out a suggestion for the evening, or undo that. The extras
+  then go to the next shortage.
 - A herd is retired and never deleted. A pasture can be removed only if it's no herd's home, and
   nobody has been counted on it this evening.
 - No two herds, and no two pastures, have the same name.

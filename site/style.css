@@ -67,7 +67,7 @@ fieldset[name=code] { display: contents }
 .suggested { --tone: var(--lake) }
 .waiting { --tone: var(--warning-mark) }
 .unexplained { --tone: var(--destructive) }
-.unclaimed { --tone: var(--input) }
+.unclaimed, .ruled-out { --tone: var(--input) }
 
 .figures { display: grid; grid-template-columns: repeat(auto-fit, minmax(6.25rem, 1fr)); gap: .75rem; margin: 0 }
 .figures > div { display: flex; flex-direction: column-reverse; justify-content: start; padding: .6rem .8rem; border-top: 4px solid var(--tone); border-radius: var(--radius); background: color-mix(in oklab, var(--tone) 8%, var(--background)) }

@@ -1,13 +1,19 @@
+import calls { Seen }
 import server/access_test { Customer }
 import server/scenarios { Reply, TestClient, anonymous }
 import server/two_worlds
 import ../share/fleece { Heads, Tally }
 import ./account { joined, signed_in }
+import ./board { tonight }
 import ./fixture { herd_details, off_by, report_at }
 import ./main { play }
 import ./people { id_of, invited }
+import ./reckoning { Lead }
 import ./pastures { place_named }
 import ./herds
+import ./leads
+import ./returns
+import ./counts
 
 // This fails if a user can see or change what's another's, or use what's only for staff. It finds
 // each export by itself.
@@ -17,6 +23,8 @@ test "each route keeps users apart" with scenarios {
     :shared("/_calls/account/join"),
     :shared("/_calls/reset/*"),
     :shared("/_calls/board/*"),  // The tests below say what it keeps back, and from whom.
+    // The test would copy the other user's lead from the board. leads.tests covers this instead.
+    :untested("POST /_calls/leads/rule_out"),
   ])
 }
 
@@ -78,12 +86,13 @@ const only_for_admins = """
 // This is called for each of two users, on one server.
 fn set_up_users(name: Str) -> Customer {
   (user, signed_out, admin) = (joined(name), joined("old-{name}"), signed_in("admin"))
-  keep_a_herd(admin, user, name)
   expect signed_out.post("/_calls/sign_out", "").status() == 204
   ((clerk, _), (leaver, leaver_id)) =
     (invited("clerk-{name}", :coordinator), invited("left-{name}", :coordinator))
+  neighbor = joined("next-{name}")
+  play_an_evening(admin, user, neighbor, name)
   Customer {
-    people: [user],
+    people: [user, neighbor],
     staff: [copy admin, copy clerk],  // They may see every user's data.
     staff_only: ["/_calls/people/*", "/_calls/pastures/*", "/_calls/herds/*"],
     refused: [(signed_out, "/_calls/account/me"), (clerk, only_for_admins)],
@@ -99,8 +108,33 @@ fn play_on_commons(scene: fn()) {
   })
 }
 
-fn keep_a_herd(admin: TestClient, herder: TestClient, name: Str) {
+// Gives a herd to this user and one to their neighbor, and takes them through each kind of answer.
+fn play_an_evening(admin: TestClient, user: TestClient, neighbor: TestClient, name: Str) {
+  herd_id = add_counted_herd(admin, user, name, -9)
+  _ = add_counted_herd(admin, neighbor, "next-{name}", 9)
+  day = tonight(user).day
+  user.send(Server.leads.rule_out(day, lead_of(user, herd_id)))
+  user.send(Server.leads.restore(day, tonight(user).ruled_out[0].id))
+  for step in 0..3 {
+    user.send(Server.returns.begin(day, lead_of(user, herd_id), 1))
+    begun = Seen.of(tonight(user).returns.last() else panic("it has just begun"))
+    if step == 0 { neighbor.send(Server.returns.confirm(begun)) }
+    if step == 1 { neighbor.send(Server.returns.call_off(begun)) }
+  }
+}
+
+fn add_counted_herd(admin: TestClient, herder: TestClient, name: Str, white: Int) -> Text {
   home_id = place_named(admin, "Commons").id
   herd_id = admin.send(Server.herds.add(herd_details("{name} herd", id_of(admin, name), home_id)))
-  report_at(herder, herd_id, home_id, off_by(white: -3))
+  report_at(herder, herd_id, home_id, off_by())
+  sheet = herder.send(Server.counts.sheet(herd_id))
+  mistake = Seen.of(sheet.sent?.report else panic("it has just been sent"))
+  herder.send(Server.counts.withdraw(sheet.day, herd_id, mistake))
+  report_at(herder, herd_id, home_id, off_by(white: white))
+  herd_id
+}
+
+fn lead_of(herder: TestClient, herd_id: Str) -> Seen<Lead> {
+  leads = tonight(herder).reckoning.leads
+  Seen.of(leads.first_where(it => it.pairing.owner_id == herd_id) else panic("it has no lead"))
 }

@@ -7,6 +7,7 @@ import ./access { Member }
 import ./account
 import ./calendar { open_evening }
 import ./evening { Evening, Totals }
+import ./matching { Pairing }
 import ./pastures { Land }
 import ./reckoning { Reckoning }
 import ./returns { Handover }
@@ -25,6 +26,8 @@ pub data HerdLine {
   reported: Reported?,
 }
 
+pub data RuledOut { key id: Text, pairing: Pairing, by: Text }
+
 pub data Board {
   day: Date,
   is_open: Bool,
@@ -34,6 +37,7 @@ pub data Board {
   herds: List<HerdLine>,
   reckoning: Reckoning,
   returns: List<Handover>,
+  ruled_out: List<RuledOut>,
   totals: Totals,
   unconfirmed_days: List<Date>,  // other evenings with a return that waits for the viewer
 }
@@ -61,6 +65,11 @@ fn board_for(db: State, viewer: Member, now: Moment, day: Date) -> Board {
       + shown.facts.silent.map(herd => line(db, shown, herd.herd_id, herd.pasture_ids[0])),
     reckoning: shown.reckoning,
     returns: shown.returns.map((id, saved) => returns.shown(db, day, id, saved)),
+    ruled_out: shown.dismissals.map((id, it) => RuledOut {
+      id,
+      pairing: it.pairing,
+      by: account.name_of(db, it.by_id),
+    }),
     totals: shown.totals(),
     unconfirmed_days: unconfirmed_days(db, viewer).filter(other => other != day),
   }

@@ -6,12 +6,13 @@ import ./access { Member }
 import ./matching { Pairing }
 import ./reckoning { Counted, Facts, Lead, Reckoning, Silent }
 import ./register { Register }
-import ./state { Count, Return, State }
+import ./state { Count, Dismissal, Return, State }
 
 pub data Evening {
   register: Register,
   counts: Map<Text, Count>,    // by herd
   returns: Map<Text, Return>,  // by id
+  dismissals: Map<Text, Dismissal>,
   facts: Facts,
   reckoning: Reckoning,
 }
@@ -19,10 +20,12 @@ pub data Evening {
 // Every member may see every evening, and nobody else may see any.
 pub fn load(db: State, _: Member, day: Date) -> Evening {
   register = db.register_on(day)
-  counts = Map.of(db.counts.all().under(day).to_list(), ((key, count)) => (key.1, count))
-  returns = Map.of(db.returns.all().under(day).to_list(), ((key, saved)) => (key.1, saved))
+  counts = by_id(db.counts.all().under(day).to_list())
+  returns = by_id(db.returns.all().under(day).to_list())
+  dismissals = by_id(db.dismissals.all().under(day).to_list())
   spoken_for = returns.map((_, saved) => Lead { pairing: saved.pairing, animals: saved.animals })
-  var facts = Facts { counted: [], silent: [], borders: register.borders, spoken_for }
+  ruled_out = dismissals.map((_, dismissal) => dismissal.pairing)
+  var facts = Facts { counted: [], silent: [], borders: register.borders, spoken_for, ruled_out }
   for herd_id, herd in register.herds {
     if counts.get(herd_id) is some(count) {
       facts.counted.push(Counted {
@@ -36,7 +39,11 @@ pub fn load(db: State, _: Member, day: Date) -> Evening {
     }
   }
 
-  Evening { register, counts, returns, facts, reckoning: reckoning.reckon(facts) }
+  Evening { register, counts, returns, dismissals, facts, reckoning: reckoning.reckon(facts) }
+}
+
+fn by_id<T: Copy + Owned>(rows: List<((Date, Text), T)>) -> Map<Text, T> {
+  Map.of(rows, ((key, row)) => (key.1, row))
 }
 
 pub fn Evening.lead_for(self, pairing: Pairing) -> Lead {

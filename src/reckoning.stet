@@ -16,6 +16,7 @@ pub data Facts {
   silent: List<Silent>,
   borders: List<Border>,
   spoken_for: List<Lead>,  // the animals of each return that either herder has confirmed
+  ruled_out: List<Pairing>,
 }
 
 pub data Reckoning {
@@ -33,7 +34,13 @@ pub fn reckon(facts: Facts) -> Reckoning {
   claim every lead in result.leads { is_borne_out(facts, lead.pairing) }
 
   (shortages, extras) = (facts.gaps(:short), facts.gaps(:over))
-  matched = matching.match_up(Problem { shortages, extras, borders: facts.borders })
+  matched = matching.match_up(Problem {
+    shortages,
+    extras,
+    borders: facts.borders,
+    ruled_out: facts.ruled_out,
+  })
+
   losses = what_is_left(shortages, matched.missing)
   Reckoning {
     leads: matched.offers.map(offer => Lead {

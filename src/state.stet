@@ -57,6 +57,9 @@ pub ReturnIndexes is store.Indexes<(Date, Text), Return> {
   }
 }
 
+// Someone has looked, and says that the finder's extras aren't the owner's animals.
+pub data Dismissal { pairing: Pairing, by_id: Text }
+
 pub type State {
   // By user id. Show these to others, and not email addresses.
   pub names: store.Table<Text, UserName> = store.Table(),
@@ -70,6 +73,7 @@ pub type State {
 
   // By evening and id.
   pub returns: store.Table<(Date, Text), Return, store.InMemory, ReturnIndexes> = store.Table(),
+  pub dismissals: store.Table<(Date, Text), Dismissal> = store.Table(),
 }
 
 pub State is store.Tables
@@ -95,7 +99,7 @@ pub State is saved_state.Stored {
   // This runs after every change, whichever mutation, job or sign-up made it. If a rule is broken,
   // nothing is saved. state.tests breaks each of them on purpose.
   fn rules(before: State, after: State, edit tx: saved_state.Tx) {
-    State { names, registers, counts, returns } = after
+    State { names, registers, counts, returns, dismissals } = after
     is_coordinator = tx.role >= Role.coordinator.rank()
     tonight = open_evening(tx.now)
 
@@ -148,6 +152,18 @@ pub State is saved_state.Stored {
     })
 
     tx.guard_rule("only its herders or a coordinator call off a return", only_parties)
+
+    dismissals_are_own = dismissals.all_changes(before.dismissals, ((day, _), old_row, new_row) => {
+      day == tonight
+        and (old_row is not some(was)
+          or is_coordinator
+          or register.is_party(tx.user_id, was.pairing))
+        and (new_row is not some(now)
+          or is_coordinator
+          or register.is_party(tx.user_id, now.pairing))
+    })
+
+    tx.guard_rule("only its herders or a coordinator rule out an open lead", dismissals_are_own)
   }
 
   fn invariants(before: State, after: State, edit checks: saved_state.Checks) {

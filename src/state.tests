@@ -129,3 +129,10 @@ test "no more are returned than were short, or were extra" {
   )
   expect not is_allowed("mateo", db => db.counts.remove((tonight, "mamani")))
 }
+
+test "only its herders or a coordinator rule out an open lead" {
+  dismissal = Dismissal { pairing: one_white("rosa", none).pairing, by_id: "rosa" }
+  expect is_allowed(each("rosa", "julia"), db => db.dismissals.put((tonight, "1"), dismissal))
+  expect not is_allowed("elena", db => db.dismissals.put((tonight, "1"), dismissal))
+  expect not is_allowed("rosa", db => db.dismissals.put((last_night, "1"), dismissal))
+}

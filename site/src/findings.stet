@@ -5,7 +5,7 @@ import ../../src/board { Board }
 import ../../src/matching { Gap, Pairing }
 import ../../src/returns { Handover }
 import ./fleece_views { Animals }
-import ./lead_card { LeadCard }
+import ./lead_card { LeadCard, RuledOutCard }
 import ./lookup { herd_in, is_party, keeper, pasture_name }
 import ./pair_card { HerdNote }
 import ./return_card { ReturnCard, is_complete }
@@ -19,6 +19,7 @@ Say is translated
 pub view Findings(board: Board, only_herd: Text? = none) {
   live leads = board.reckoning.leads.filter(lead => concerns(lead.pairing, only_herd))
   live handovers = board.returns.filter(handover => concerns(handover.pairing, only_herd))
+  live ruled_out = board.ruled_out.filter(it => concerns(it.pairing, only_herd))
 
   <Returns
     board={board}
@@ -64,6 +65,15 @@ pub view Findings(board: Board, only_herd: Text? = none) {
     title={translate("Returned")}
     detail={translate("Both herders have confirmed these.")}
   />
+  if not @ruled_out.is_empty() {
+    <Group
+      kind="ruled-out"
+      title={translate("Ruled out")}
+      detail={translate("Someone has looked, and these aren't the same animals.")}
+    >
+      for it in @ruled_out { <RuledOutCard board={board} ruled_out={it}/> }
+    </Group>
+  }
 }
 
 fn concerns(pairing: Pairing, herd_id: Text?) -> Bool {

@@ -1,15 +1,19 @@
 // A suggestion that two herders talk.
 import calls
 import messages { translate }
-import ../../src/board { Board }
+import ../../src/board { Board, RuledOut }
+import ../../src/leads
 import ../../src/reckoning { Lead }
 import ../../src/returns
-import ./lookup { herd_in, is_party, keeper }
+import ./fleece_views { Swatch, color_name }
+import ./lookup { has_a_say, herd_in, is_party, keeper }
 import ./pair_card { PairCard }
 
 table Say                                | text: Literal? {
   talk_to(name: Text)                    | `Talk to {name}`
   should_talk(owner: Text, finder: Text) | `{owner} should talk to {finder}`
+  not_theirs(owner: Text, finder: Text)  | `{finder} doesn''t have {owner}''s`
+  ruled_out_by(name: Text)               | `Ruled out by {name}`
 }
 
 Say is translated
@@ -28,6 +32,8 @@ pub view LeadCard(board: Board, lead: Lead) {
   <PairCard board={board} pairing={lead.pairing} animals={lead.animals} title={@title}>
     if board.is_open and is_party(lead.pairing, board.my_herd_id) {
       <Answer board={board} lead={lead}/>
+    } else if board.is_open and board.is_coordinator {
+      <div class="row"><RuleOutButton board={board} lead={lead}/></div>
     }
   </PairCard>
 }
@@ -53,5 +59,41 @@ view Answer(board: Board, lead: Lead) {
         {translate("I handed them over")}
       }
     </button>
+    <RuleOutButton board={board} lead={lead}/>
   </form>
+}
+
+view RuleOutButton(board: Board, lead: Lead) {
+  live decision = calls.deciding_on(lead)
+
+  <button type="button" on.click={await Server.leads.rule_out(board.day, @decision.seen)}>
+    if board.my_herd_id == lead.pairing.owner_id {
+      {translate("They aren't mine")}
+    } else {
+      {translate("Not the same animals")}
+    }
+  </button>
+}
+
+pub view RuledOutCard(board: Board, ruled_out: RuledOut) {
+  live pairing = ruled_out.pairing
+  live owner = keeper(herd_in(board, @pairing.owner_id))
+  live finder = keeper(herd_in(board, @pairing.finder_id))
+
+  <li class="card finding">
+    <header>
+      <div class="party">
+        <h3>{say(:not_theirs(@owner, @finder))}</h3>
+        <small class="muted">{say(:ruled_out_by(ruled_out.by))}</small>
+      </div>
+      <span class="animals"><Swatch color={@pairing.color}/> {color_name(@pairing.color)}</span>
+    </header>
+    if board.is_open and has_a_say(board, @pairing) {
+      <div class="row">
+        <button on.click={await Server.leads.restore(board.day, ruled_out.id)}>
+          {translate("Undo")}
+        </button>
+      </div>
+    }
+  </li>
 }

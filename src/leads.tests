@@ -1,0 +1,64 @@
+import test_tabs { css }
+import server/scenarios { TestClient, wait }
+import ./board { summary, tonight }
+import ./fixture { report }
+import ./main { play }
+import ./returns { three_short_three_over }
+
+with scenarios
+
+fn rule_out_first(person: TestClient) {
+  board = tonight(person)
+  person.send(Server.leads.rule_out(board.day, Seen.of(board.reckoning.leads[0])))
+}
+
+test "extras that aren't Rosa's go to Elena, until Rosa undoes that" with test_tabs {
+  play(() => {
+    coop = three_short_three_over()
+    report(coop.elena, white: -2)
+    rosa = coop.rosa.herder.open_tab("/")
+    rosa.click("They aren't mine")
+    expect rosa.texts(css(".unexplained .animals")) == ["3 white"]
+    expect rosa.is_visible("Ruled out by Rosa")
+    expect summary(tonight(coop.julia))
+      == ["Condori asks Mamani for 2 white", "Quispe lost 3 white", "Mamani has 1 spare white"]
+
+    rosa.click("Undo")
+    expect summary(tonight(coop.julia))
+      == ["Quispe asks Mamani for 3 white", "Condori lost 2 white"]
+  })
+}
+
+test "only its herders or a coordinator rule a lead out, or restore it" {
+  play(() => {
+    coop = three_short_three_over()
+    elena = coop.elena.herder
+    expect rule_out_first(elena) fails e and e.message == "That's between two other herds."
+    rule_out_first(each(coop.mateo.herder, coop.julia))
+    board = tonight(elena)
+    restoring = Server.leads.restore(board.day, board.ruled_out[0].id)
+    expect elena.send(restoring) fails e and e.kind is :forbidden
+    coop.rosa.herder.send(restoring)
+    expect coop.julia.send(restoring) fails e and e.message == "That has been undone already."
+  })
+}
+
+test "a lead is ruled out for one evening, and only while that's open" {
+  play(() => {
+    coop = three_short_three_over()
+    (rosa, lead) = (coop.rosa.herder, Seen.of(tonight(coop.julia).reckoning.leads[0]))
+    rule_out_first(rosa)
+    sunday = tonight(rosa)
+    wait(24h)
+    for call in [
+      Server.leads.restore(sunday.day, sunday.ruled_out[0].id),
+      Server.leads.rule_out(sunday.day, lead),
+    ] {
+      expect rosa.send(call) fails e and e.message.starts_with("That evening isn't open")
+    }
+
+    report(coop.rosa, white: -3)
+    report(coop.mateo, white: 3)
+    expect summary(tonight(rosa)) == ["Quispe asks Mamani for 3 white"]
+  })
+}
