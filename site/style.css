@@ -5,6 +5,7 @@
 
 /* These are mixed with the page's own colors, so they suit both light and dark. */
 :root {
+  --font-size: 16px;
   --straw: #d1a94f;
   --grass: #8a9f3f;
   --lake: #1d8fb0;
@@ -27,12 +28,21 @@ fieldset[name=code] { display: contents }
 @media (min-width: 60rem) { .with-aside { grid-template-columns: minmax(0, 1fr) 22rem } }
 
 /* The sketch map. */
-.sketch { border: 1px solid var(--border); border-radius: var(--radius); background: color-mix(in oklab, var(--straw) 16%, var(--background)) }
-.sketch svg { display: block; width: 100%; margin-inline: auto }
+.sketch { padding-bottom: 2rem; border: 1px solid var(--border); border-radius: var(--radius); background: color-mix(in oklab, var(--straw) 16%, var(--background)) }
+.sketch .drawing { display: block; width: 100%; margin-inline: auto }
 .sketch text { text-anchor: middle; fill: var(--foreground) }
 .sketch .path { stroke: color-mix(in oklab, var(--straw) 70%, var(--muted-foreground)); stroke-width: 7; stroke-linecap: round; stroke-dasharray: 1 13 }
 .sketch .patch { fill: color-mix(in oklab, var(--grass) 32%, var(--background)); stroke: color-mix(in oklab, var(--grass) 70%, var(--background)); stroke-width: 2 }
 .sketch .pasture-name { font-size: 17px; font-weight: 650 }
+.sketch .herd { font-size: 15px }
+.sketch .herd.silent { font-style: italic }
+.sketch tspan { font-style: normal; font-weight: 700 }
+.sketch .short { fill: var(--destructive) }
+.sketch .over { fill: var(--extra) }
+.sketch .whole { fill: var(--success) }
+.sketch .unknown { fill: var(--warning) }
+.sketch .trail path { fill: var(--extra); stroke: var(--background); stroke-width: 2; stroke-linejoin: round }
+.sketch .trail text { fill: var(--background); font-size: 17px; font-weight: 700 }
 .sketch .free-spot { fill: transparent; stroke: var(--muted-foreground); stroke-width: 2; stroke-dasharray: 5 6 }
 .sketch [role=button] { cursor: pointer; outline: none }
 .sketch [role=button]:is(:hover, :focus-visible, [aria-pressed=true]) :is(.patch, .free-spot) { stroke: var(--primary); stroke-width: 4 }
@@ -53,7 +63,7 @@ fieldset[name=code] { display: contents }
 .heads label > span { display: flex; align-items: center; gap: .4rem }
 .heads input { width: 100%; min-height: 3.25rem; font-size: 1.5rem; font-weight: 600; text-align: center }
 .hint { display: flex; flex-wrap: wrap; justify-content: space-between; gap: .25rem; min-height: 1.4rem }
-.sent-count dt { color: var(--muted-foreground); font-size: .875rem }
+.sent-count dt { display: flex; align-items: center; gap: .4rem; color: var(--muted-foreground); font-size: .875rem }
 .sent-count dd { display: flex; flex-wrap: wrap; align-items: center; gap: 0 .5rem; margin: 0 }
 .sent-count strong { font-size: 1.5rem }
 .note { padding-inline-start: .75rem; border-inline-start: 3px solid var(--border); font-style: italic; overflow-wrap: anywhere }
@@ -69,7 +79,7 @@ fieldset[name=code] { display: contents }
 .unexplained { --tone: var(--destructive) }
 .unclaimed, .ruled-out { --tone: var(--input) }
 
-.figures { display: grid; grid-template-columns: repeat(auto-fit, minmax(6.25rem, 1fr)); gap: .75rem; margin: 0 }
+.figures { display: grid; grid-template-columns: repeat(auto-fit, minmax(6.25rem, 1fr)); gap: .75rem }
 .figures > div { display: flex; flex-direction: column-reverse; justify-content: start; padding: .6rem .8rem; border-top: 4px solid var(--tone); border-radius: var(--radius); background: color-mix(in oklab, var(--tone) 8%, var(--background)) }
 .figures > .nil { --tone: var(--border); color: var(--muted-foreground) }
 .figures dd { margin: 0; font-size: 1.9rem; font-weight: 700; line-height: 1.15 }
@@ -77,13 +87,16 @@ fieldset[name=code] { display: contents }
 
 .halves { display: grid; gap: 1.5rem 2rem; align-items: start }
 @media (min-width: 60rem) { .halves { grid-template-columns: repeat(2, minmax(0, 1fr)) } }
+.evening-map { margin: 0 }
+.evening-map figcaption { font-size: .85rem }
+@media (min-width: 60rem) { .evening-map { position: sticky; top: 4.5rem } }
 .findings { display: grid; gap: 1.75rem }
 .group { --gap: .6rem }
 .group ul { margin: 0; padding: 0; list-style: none }
 .group hgroup p { font-size: .875rem }
 .finding { display: grid; gap: .75rem; padding: .9rem 1rem; border-inline-start: 4px solid var(--tone) }
-.finding > header { display: flex; align-items: start; justify-content: space-between; gap: .75rem }
-.finding h3 { font-size: 1.05rem; overflow-wrap: anywhere }
+.finding > header { margin: 0; display: flex; align-items: start; justify-content: space-between; gap: .75rem }
+.finding h3 { margin: 0; font-size: 1.05rem; overflow-wrap: anywhere }
 .finding p { font-size: .9rem }
 .finding p svg { display: inline; vertical-align: -.15em }
 .pair { display: grid; grid-template-columns: minmax(0, 1fr) auto minmax(0, 1fr); gap: .75rem; align-items: start }

@@ -1,7 +1,7 @@
 // Reads back what the board and a herder's first screen show.
 import test_tabs { css }
 import server/scenarios { becomes_true }
-import ./account { joined }
+import ./account { joined, signed_in }
 import ./fixture { Cooperative, change_herd, cooperative, full_herd, report, report_at }
 import ./main { play }
 import ./people { id_of }
@@ -34,6 +34,30 @@ test "the board's figures and lists say where each missing animal stands" {
     expect tab.texts(css(".unclaimed h3, .unclaimed .animals")) == ["Rosa", "1 black"]
     expect tab.texts(css(".outcome .badge"))
       == ["2 short", "Hasn't reported", "3 over", "7 short", "1 over"]
+  })
+}
+
+test "the map has each herd where it grazed, and an arrow from the finder to the owner" {
+  play(() => {
+    coop = mixed_evening()
+    tab = coop.julia.open_tab("/")
+    expect tab.texts(css(".pasture text")).join(", ")
+      == "Lake, Quispe −7 +1, Ridge, Mamani +3, Spring, Condori −2, Huanca ?, Far Pampa"
+    expect tab.texts(css(".trail text")) == ["3"]
+    expect (tab.attribute(css(".trail path"), "transform") else "").starts_with("matrix(-1")
+
+    report_at(coop.julia, coop.huanca_id, coop.far_pampa_id, full_herd)
+    tab.reload()
+    expect tab.texts(css(".pasture text"))[6..] == ["Far Pampa", "Huanca ✓"]
+  })
+}
+
+test "a new cooperative's board leads the coordinator to its first pasture" {
+  play(() => {
+    tab = signed_in("admin").open_tab("/")
+    tab.click("Add a herd")
+    tab.click("Add the pastures")
+    expect tab.is_visible("Add the cooperative's pastures, and they'll be drawn here.")
   })
 }
 

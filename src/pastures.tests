@@ -40,7 +40,7 @@ test "a border that's recorded from one side shows from the other" with test_tab
     tab.click(css("[role=option]", text: "Spring"))
     tab.click("Save")
     expect tab.count(css("line.path")) == 1
-    expect tab.attribute(css("line.path"), "x2") == "440"
+    expect tab.attribute(css("line.path"), "x2") == "460"
 
     tab.click(css("[aria-label=Spring]"))
     expect tab.texts(css(".chip")).map(chip => chip.starts_with("Lake")) == [true]

@@ -4,6 +4,7 @@ import messages { translate }
 import time { Date }
 import ../../src/board { Board }
 import ../../src/evening { Totals }
+import ./evening_map { EveningMap }
 import ./findings { Findings }
 import ./herd_table { HerdTable }
 import ./layout { Shell }
@@ -37,10 +38,26 @@ pub view BoardView(board: Board) {
       if board.is_open { {open_until(board.day)} } else { {translate("Closed")} }
     </p>
   </hgroup>
+  if board.totals.herds > 0 {
+    <Evening board={board}/>
+  } else {
+    <p class="empty">
+      {translate("The cooperative has no herds on this evening.")}
+      if board.is_coordinator and board.is_open {
+        <a class="button primary" href="/herds/new">{translate("Add a herd")}</a>
+      }
+    </p>
+  }
+}
+
+view Evening(board: Board) {
   <Figures totals={board.totals}/>
-  <div class="findings">
-    if board.totals.missing == 0 { <NothingMissing totals={board.totals}/> }
-    <Findings board={board}/>
+  <div class="halves">
+    <div class="findings">
+      if board.totals.missing == 0 { <NothingMissing totals={board.totals}/> }
+      <Findings board={board}/>
+    </div>
+    <EveningMap board={board}/>
   </div>
   <section>
     <h2>{translate("Every herd")}</h2>

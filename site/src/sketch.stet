@@ -5,7 +5,7 @@ import ../../src/register { Spot }
 
 pub data Point { x: Int, y: Int }
 
-const column_width = 220
+const column_width = 230
 const row_height = 170
 
 // Every other row is shifted by half a column, so that a spot has six others around it.
@@ -28,7 +28,7 @@ pub view Sketch(land: Land, spots: List<Spot>, label: Str, children: view()) {
   live height = (@ys.max() else 0) + row_height / 2 - @top
 
   <Zoomable label={label} class="sketch">
-    <svg viewBox="{@left} {@top} {@width} {@height}" style.max-width="{@width}px">
+    <svg class="drawing" viewBox="{@left} {@top} {@width} {@height}" style.max-width="{@width}px">
       for border in land.borders key (border.first, border.second) {
         from = center_of(land, border.first) else continue
         to = center_of(land, border.second) else continue
