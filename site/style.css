@@ -12,6 +12,13 @@
   --extra: color-mix(in oklab, var(--lake) 60%, var(--foreground));
 }
 
+/* A woven band, like the edge of a carrying cloth. */
+.shell > header, .sign-in {
+  background-image: repeating-linear-gradient(90deg, #a3283c 0 26px, #f2b134 0 32px, #1d8fb0 0 44px, #fdf3e1 0 47px, #d9622b 0 59px, #3d7a4a 0 65px);
+  background-size: 100% 5px;
+  background-repeat: no-repeat;
+}
+
 .account-link { display: flex; align-items: center; gap: .5rem; color: inherit; text-decoration: none }
 
 .sign-in { width: 100%; max-width: 24rem; margin-inline: auto }
@@ -67,8 +74,9 @@ fieldset[name=code] { display: contents }
 .sent-count dd { display: flex; flex-wrap: wrap; align-items: center; gap: 0 .5rem; margin: 0 }
 .sent-count strong { font-size: 1.5rem }
 .note { padding-inline-start: .75rem; border-inline-start: 3px solid var(--border); font-style: italic; overflow-wrap: anywhere }
-.animals { display: inline-flex; flex: none; align-items: center; gap: .45rem; padding: .25rem .7rem .25rem .4rem; border-radius: 2rem; background: var(--secondary); font-weight: 650; white-space: nowrap }
-.animals .swatch { width: 1.35em; height: 1.35em }
+.animals { display: inline-flex; flex: none; align-items: center; gap: .45rem; padding: .25rem .75rem .25rem .6rem; border-radius: 2rem; background: var(--secondary); font-weight: 650; white-space: nowrap }
+.alpaca { width: 1.6em; height: 1.6em; fill: var(--fleece); stroke: var(--muted-foreground); stroke-width: .9; stroke-linejoin: round }
+.alpaca circle { fill: #7d4a28; stroke: none }
 
 /* The board. Each place where a missing animal can stand has a color of its own. */
 .missing { --tone: var(--foreground) }
@@ -80,32 +88,37 @@ fieldset[name=code] { display: contents }
 .unclaimed, .ruled-out { --tone: var(--input) }
 
 .figures { display: grid; grid-template-columns: repeat(auto-fit, minmax(6.25rem, 1fr)); gap: .75rem }
+.figures + * { margin-top: 1.75rem }
 .figures > div { display: flex; flex-direction: column-reverse; justify-content: start; padding: .6rem .8rem; border-top: 4px solid var(--tone); border-radius: var(--radius); background: color-mix(in oklab, var(--tone) 8%, var(--background)) }
 .figures > .nil { --tone: var(--border); color: var(--muted-foreground) }
 .figures dd { margin: 0; font-size: 1.9rem; font-weight: 700; line-height: 1.15 }
 .figures dt { color: inherit; font-size: .85rem; line-height: 1.25 }
 
-.halves { display: grid; gap: 1.5rem 2rem; align-items: start }
+.halves { display: grid; grid-template-columns: minmax(0, 1fr); gap: 1.5rem 2rem; align-items: start }
 @media (min-width: 60rem) { .halves { grid-template-columns: repeat(2, minmax(0, 1fr)) } }
 .evening-map { margin: 0 }
 .evening-map figcaption { font-size: .85rem }
 @media (min-width: 60rem) { .evening-map { position: sticky; top: 4.5rem } }
 .findings { display: grid; gap: 1.75rem }
+.findings.mine:not(:has(.group)) { display: none }
+
+/* On a phone, what a herder has to do comes before the count that they've already sent. */
+@media (max-width: 59.99rem) { .sent-count + .findings { order: -1 } }
 .group { --gap: .6rem }
 .group ul { margin: 0; padding: 0; list-style: none }
 .group hgroup p { font-size: .875rem }
 .finding { display: grid; gap: .75rem; padding: .9rem 1rem; border-inline-start: 4px solid var(--tone) }
-.finding > header { margin: 0; display: flex; align-items: start; justify-content: space-between; gap: .75rem }
+.finding > header { margin: 0; display: flex; flex-wrap: nowrap; align-items: start; justify-content: space-between; gap: .75rem }
 .finding h3 { margin: 0; font-size: 1.05rem; overflow-wrap: anywhere }
-.finding p { font-size: .9rem }
-.finding p svg { display: inline; vertical-align: -.15em }
+.finding p { margin: 0; font-size: .9rem }
+.finding :is(p, small) svg { display: inline; width: 1em; height: 1em; margin-inline-end: .3em; vertical-align: -.15em }
 .pair { display: grid; grid-template-columns: minmax(0, 1fr) auto minmax(0, 1fr); gap: .75rem; align-items: start }
 .pair > svg { margin-top: 1.4rem; color: var(--tone) }
 .party { display: grid; gap: .1rem; justify-items: start; overflow-wrap: anywhere }
 .eyebrow { color: var(--muted-foreground); font-size: .7rem; font-weight: 600; letter-spacing: .06em; text-transform: uppercase }
 .words { display: flex; flex-wrap: wrap; gap: .25rem 1.25rem }
-.words span { display: inline-flex; align-items: center; gap: .35rem }
-.answer { align-items: end }
-.answer label { flex: none }
+.answer button { flex: 1 0 auto; min-height: 2.75rem }
+.answer label { flex-basis: 100%; display: flex; align-items: center; gap: .75rem }
+.answer label[hidden] { display: none }
 .answer input { width: 5rem }
 .outcome { display: inline-flex; flex-wrap: wrap; gap: .25rem 1rem }

@@ -26,7 +26,7 @@ test "the board's figures and lists say where each missing animal stands" {
     expect tab.texts(css(".suggested h3, .suggested .animals"))
       == ["Rosa should talk to Mateo", "3 white"]
     expect tab.texts(css(".pair strong, .pair .muted"))
-      == ["Rosa", "Quispe · Lake", "Mateo", "Mamani · Ridge"]
+      == ["Rosa", "Quispe", "Lake", "Mateo", "Mamani", "Ridge"]
     expect tab.is_visible("Look for: Quispe ribbons")
     expect tab.texts(css(".unexplained h3, .unexplained .animals")) == ["Rosa", "4 white"]
     expect tab.texts(css(".waiting h3, .waiting .animals, .waiting .awaited"))

@@ -26,7 +26,9 @@ pub view EveningMap(board: Board) {
       for trail in trails(board) key (trail.from, trail.to) { <TrailArrow trail={trail}/> }
     </Sketch>
     <figcaption class="muted">
-      {translate("An arrow shows strays that may need to go home. A herd with ? hasn't reported, and is drawn where it last grazed.")}
+      {translate(
+        "An arrow shows strays that may need to go home. A herd with ? hasn't reported, and is drawn where it last grazed."
+      )}
     </figcaption>
   </figure>
 }

@@ -26,10 +26,17 @@ pub view Swatch(color: Color) {
   <span class="swatch fleece-{color.name}" aria-hidden="true"></span>
 }
 
-pub fn animals_text(count: Int, color: Color) -> Text { say(:animals(count, color)) }
+pub view Alpaca(color: Color) {
+  <svg class="alpaca fleece-{color.name}" viewBox="0 0 24 24" aria-hidden="true">
+    <path d="M5.2 1.5 6.6 4.2h1l1-2.4 1 3v5.7h7.9c2.5 0 4 1.1 4.9 2.9l-1.8.2v8.9h-2.4l-.8-4.5h-7l-.8 4.5H7.2l-.6-5C5.4 16.4 5 15 5 13.4v-5H3.2c-1.6 0-1.6-2.6 0-2.9l1.6-.7Z"/>
+    if color is :spotted {
+      <circle cx="15" cy="13.8" r="2.6"/> <circle cx="7.5" cy="10" r="1.6"/>
+    }
+  </svg>
+}
 
 pub view Animals(color: Color, count: Int) {
-  <span class="animals"><Swatch color={color}/> {animals_text(count, color)}</span>
+  <span class="animals"><Alpaca color={color}/> {say(:animals(count, color))}</span>
 }
 
 pub view Difference(by: Int) {

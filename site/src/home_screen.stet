@@ -47,7 +47,7 @@ view MyHerd(sheet: Sheet, board: Board) {
   }
   <div class="halves">
     <CountCard key={sheet.day} sheet={sheet}/>
-    <div class="findings"><Findings board={board} only_herd={sheet.herd_id}/></div>
+    <div class="findings mine"><Findings board={board} only_herd={sheet.herd_id}/></div>
   </div>
 }
 

@@ -1,35 +1,42 @@
 // A suggestion that two herders talk.
 import calls
+import icons { Icon }
 import messages { translate }
 import ../../src/board { Board, RuledOut }
 import ../../src/leads
 import ../../src/reckoning { Lead }
 import ../../src/returns
-import ./fleece_views { Swatch, color_name }
+import ./fleece_views { Alpaca, color_name }
 import ./lookup { has_a_say, herd_in, is_party, keeper }
-import ./pair_card { PairCard }
+import ./pair_card { HerdNote, PairCard }
 
 table Say                                | text: Literal? {
   talk_to(name: Text)                    | `Talk to {name}`
   should_talk(owner: Text, finder: Text) | `{owner} should talk to {finder}`
   not_theirs(owner: Text, finder: Text)  | `{finder} doesn''t have {owner}''s`
+  look_for(mark: Text)                   | `Look for: {mark}`
   ruled_out_by(name: Text)               | `Ruled out by {name}`
 }
 
 Say is translated
 
 pub view LeadCard(board: Board, lead: Lead) {
-  live owner = keeper(herd_in(board, lead.pairing.owner_id))
-  live finder = keeper(herd_in(board, lead.pairing.finder_id))
+  live owner = herd_in(board, lead.pairing.owner_id)
+  live finder = herd_in(board, lead.pairing.finder_id)
   live title = if board.my_herd_id == lead.pairing.owner_id {
-    say(:talk_to(@finder))
+    say(:talk_to(keeper(@finder)))
   } else if board.my_herd_id == lead.pairing.finder_id {
-    say(:talk_to(@owner))
+    say(:talk_to(keeper(@owner)))
   } else {
-    say(:should_talk(@owner, @finder))
+    say(:should_talk(keeper(@owner), keeper(@finder)))
   }
 
   <PairCard board={board} pairing={lead.pairing} animals={lead.animals} title={@title}>
+    if not @owner.ear_mark.is_blank() {
+      <p><Icon name={icons.ribbon}/> {say(:look_for(@owner.ear_mark))}</p>
+    }
+    <HerdNote herd={@owner}/>
+    <HerdNote herd={@finder}/>
     if board.is_open and is_party(lead.pairing, board.my_herd_id) {
       <Answer board={board} lead={lead}/>
     } else if board.is_open and board.is_coordinator {
@@ -86,7 +93,7 @@ pub view RuledOutCard(board: Board, ruled_out: RuledOut) {
         <h3>{say(:not_theirs(@owner, @finder))}</h3>
         <small class="muted">{say(:ruled_out_by(ruled_out.by))}</small>
       </div>
-      <span class="animals"><Swatch color={@pairing.color}/> {color_name(@pairing.color)}</span>
+      <span class="animals"><Alpaca color={@pairing.color}/> {color_name(@pairing.color)}</span>
     </header>
     if board.is_open and has_a_say(board, @pairing) {
       <div class="row">

@@ -6,35 +6,21 @@ import ../../src/matching { Pairing }
 import ./fleece_views { Animals }
 import ./lookup { herd_in, keeper, pasture_name }
 
-table Say              | text: Literal? {
-  look_for(mark: Text) | `Look for: {mark}`
-}
-
-Say is translated
-
-pub view PairCard(
-  board: Board,
-  pairing: Pairing,
-  animals: Int,
-  title: Str,
-  children: view(),
-  ...li,
-) {
-  live owner = herd_in(board, pairing.owner_id)
-
-  <li class="card finding" ...>
+pub view PairCard(board: Board, pairing: Pairing, animals: Int, title: Str, children: view()) {
+  <li class="card finding">
     <header>
       <h3>{title}</h3>
       <Animals color={pairing.color} count={animals}/>
     </header>
     <div class="pair">
-      <Side board={board} herd={@owner} label={translate("Short")}/>
+      <Side
+        board={board}
+        herd={herd_in(board, pairing.owner_id)}
+        label={translate("Missing from")}
+      />
       <Icon name={icons.arrow_left}/>
-      <Side board={board} herd={herd_in(board, pairing.finder_id)} label={translate("Over")}/>
+      <Side board={board} herd={herd_in(board, pairing.finder_id)} label={translate("Extra with")}/>
     </div>
-    if not @owner.ear_mark.is_blank() {
-      <p class="muted"><Icon name={icons.ribbon}/>" " {say(:look_for(@owner.ear_mark))}</p>
-    }
     children()
   </li>
 }
@@ -43,13 +29,13 @@ view Side(board: Board, herd: HerdLine, label: Str) {
   <div class="party">
     <small class="eyebrow">{label}</small>
     <strong>{keeper(herd)}</strong>
-    <small class="muted">"{herd.name} · {pasture_name(board, herd.pasture_id)}"</small>
-    <HerdNote herd={herd}/>
+    <small class="muted">{herd.name}</small>
+    <small class="muted"><Icon name={icons.map_pin}/> {pasture_name(board, herd.pasture_id)}</small>
   </div>
 }
 
 pub view HerdNote(herd: HerdLine) {
   if herd.reported is some(reported) and not reported.note.is_blank() {
-    <small class="note">{reported.note}</small>
+    <p class="note">"{keeper(herd)}: “{reported.note}”"</p>
   }
 }
