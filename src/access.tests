@@ -23,6 +23,7 @@ test "each route keeps users apart" with scenarios {
     :shared("/_calls/account/join"),
     :shared("/_calls/reset/*"),
     :shared("/_calls/board/*"),  // The tests below say what it keeps back, and from whom.
+    :shared("/_calls/history/*"),
     // The test would copy the other user's lead from the board. leads.tests covers this instead.
     :untested("POST /_calls/leads/rule_out"),
   ])

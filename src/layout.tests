@@ -50,7 +50,7 @@ test "every screen fits a phone" {
   play(() => {
     (julia, rosa, _, justina) = busy_evening()
     for (person, paths) in [
-      (rosa.herder, "/ /board /account"),
+      (rosa.herder, "/ /board /history /account"),
       (justina.herder, "/"),
       (julia, "/ /herds /herds/new /herds/{rosa.herd_id} /pastures /people"),
     ] {

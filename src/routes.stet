@@ -6,6 +6,7 @@ import ./account_mail
 import ./board
 import ./counts
 import ./herds
+import ./history
 import ./leads
 import ./pastures
 import ./people
@@ -26,6 +27,7 @@ pub fn add(edit router: backend.Router) {
   board.add_routes(edit router)
   counts.add_routes(edit router)
   herds.add_routes(edit router)
+  history.add_routes(edit router)
   leads.add_routes(edit router)
   pastures.add_routes(edit router)
   people.add_routes(edit router)

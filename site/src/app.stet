@@ -6,6 +6,7 @@ import ./account_screen
 import ./board_screen
 import ./herd_form
 import ./herds_screen
+import ./history_screen
 import ./home_screen
 import ./pastures_screen
 import ./people_screen

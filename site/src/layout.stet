@@ -47,6 +47,9 @@ pub view Shell(children: view()) in Layout {
           <Tab section={if @me.has_herd { "board" } else { "" }} label={translate("Board")}>
             <Icon name={icons.moon_star}/>
           </Tab>
+          <Tab section="history" label={translate("History")}>
+            <Icon name={icons.calendar_days}/>
+          </Tab>
         }
         if @me.is_coordinator {
           <Tab section="herds" label={translate("Herds")}><Icon name={icons.notebook_text}/></Tab>
