@@ -55,4 +55,5 @@
   then go to the next shortage.
 - A herd is retired and never deleted. A pasture can be removed only if it's no herd's home, and
   nobody has been counted on it this evening.
+- A herder chooses whether to give a phone number. It shows only on the open evening.
 - No two herds, and no two pastures, have the same name.

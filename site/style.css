@@ -111,11 +111,13 @@ fieldset[name=code] { display: contents }
 .finding > header { margin: 0; display: flex; flex-wrap: nowrap; align-items: start; justify-content: space-between; gap: .75rem }
 .finding h3 { margin: 0; font-size: 1.05rem; overflow-wrap: anywhere }
 .finding p { margin: 0; font-size: .9rem }
-.finding :is(p, small) svg { display: inline; width: 1em; height: 1em; margin-inline-end: .3em; vertical-align: -.15em }
+.finding :is(p, small, a) svg { display: inline; width: 1em; height: 1em; margin-inline-end: .3em; vertical-align: -.15em }
 .pair { display: grid; grid-template-columns: minmax(0, 1fr) auto minmax(0, 1fr); gap: .75rem; align-items: start }
 .pair > svg { margin-top: 1.4rem; color: var(--tone) }
 .party { display: grid; gap: .1rem; justify-items: start; overflow-wrap: anywhere }
 .eyebrow { color: var(--muted-foreground); font-size: .7rem; font-weight: 600; letter-spacing: .06em; text-transform: uppercase }
+.call { padding-block: .25rem; font-size: .9rem; font-weight: 600 }
+.words:not(:has(*)) { display: none }
 .words { display: flex; flex-wrap: wrap; gap: .25rem 1.25rem }
 .answer button { flex: 1 0 auto; min-height: 2.75rem }
 .answer label { flex-basis: 100%; display: flex; align-items: center; gap: .75rem }

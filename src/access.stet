@@ -9,7 +9,7 @@ import ./calendar { open_evening }
 import ./matching { Pairing }
 import ./register { Herd, Register }
 import ./roles { Role }
-import ./state { Side, State }
+import ./state { Phone, Side, State }
 
 // Someone who belongs to the cooperative, as a herder, a coordinator or both. Only this module can
 // make one, so a query can't skip the test, or ask as someone else.
@@ -80,5 +80,16 @@ pub fn numbers(viewer: Member, stored: Private<Tally>) -> Tally {
     fail calls.forbidden("That isn't your herd.")
   }
 
+  copy (stored.read(private_rows.read_as(stored.owner)) else panic("that's its owner"))
+}
+
+pub fn own_phone(db: State, user: User) -> Phone {
+  stored = db.phones.get(user.id) else return ""
+  copy (stored.read(private_rows.read_as(user.id)) else panic("it's saved under its owner"))
+}
+
+// Any member may call a herder.
+pub fn herders_phone(db: State, _: Member, herd: Herd) -> Phone {
+  stored = db.phones.get(herd.herder_id else "") else return ""
   copy (stored.read(private_rows.read_as(stored.owner)) else panic("that's its owner"))
 }

@@ -11,7 +11,7 @@ import ./matching { Pairing }
 import ./pastures { Land }
 import ./reckoning { Reckoning }
 import ./returns { Handover }
-import ./state { State }
+import ./state { Count, State }
 
 // A count as the neighbors see it, which is without the herd's size.
 pub data Reported { differences: Differences, note: Text, at: Moment }
@@ -21,6 +21,7 @@ pub data HerdLine {
   key id: Text,
   name: Text,
   herder: Text,
+  phone: Text,
   ear_mark: Text,
   pasture_id: Text,
   reported: Reported?,
@@ -54,15 +55,14 @@ export query if_member(user: User, db: State, now: Now) -> Board? {
 
 fn board_for(db: State, viewer: Member, now: Moment, day: Date) -> Board {
   if day > open_evening(now) { fail calls.not_found("That evening hasn't come yet.") }
-  shown = evening.load(db, viewer, day)
+  (shown, is_open) = (evening.load(db, viewer, day), day == open_evening(now))
   Board {
     day,
-    is_open: day == open_evening(now),
+    is_open,
     my_herd_id: viewer.herd_id,
     is_coordinator: viewer.is_coordinator,
     land: pastures.land_of(shown.register),
-    herds: shown.facts.counted.map(herd => line(db, shown, herd.herd_id, herd.pasture_id))
-      + shown.facts.silent.map(herd => line(db, shown, herd.herd_id, herd.pasture_ids[0])),
+    herds: herd_lines(db, viewer, shown, is_open),
     reckoning: shown.reckoning,
     returns: shown.returns.map((id, saved) => returns.shown(db, day, id, saved)),
     ruled_out: shown.dismissals.map((id, it) => RuledOut {
@@ -85,18 +85,24 @@ fn unconfirmed_days(db: State, viewer: Member) -> List<Date> {
   days
 }
 
-fn line(db: State, shown: Evening, id: Str, pasture_id: Str) -> HerdLine {
-  herd = shown.register.herd(id)
-  HerdLine {
-    id,
-    name: herd.name,
-    herder: account.name_of(db, herd.herder_id else ""),
-    ear_mark: herd.ear_mark,
-    pasture_id,
-    reported: shown.counts.get(id).map(count => Reported {
-      differences: count.differences,
-      note: count.note,
-      at: count.sent_at,
-    }),
-  }
+fn herd_lines(db: State, viewer: Member, shown: Evening, is_open: Bool) -> List<HerdLine> {
+  whereabouts = shown.facts.counted.map(herd => (herd.herd_id, herd.pasture_id))
+    + shown.facts.silent.map(herd => (herd.herd_id, herd.pasture_ids[0]))
+  whereabouts.map(((id, pasture_id)) => {
+    herd = shown.register.herd(id)
+    HerdLine {
+      id,
+      name: herd.name,
+      herder: account.name_of(db, herd.herder_id else ""),
+      // A closed evening's herders may have left since.
+      phone: if is_open { access.herders_phone(db, viewer, herd) } else { "" },
+      ear_mark: herd.ear_mark,
+      pasture_id,
+      reported: shown.counts.get(id).map(without_size),
+    }
+  })
+}
+
+fn without_size(count: Count) -> Reported {
+  Reported { differences: count.differences, note: count.note, at: count.sent_at }
 }

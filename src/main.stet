@@ -17,8 +17,13 @@ import ./people
 import ./routes
 import ./state { database }
 
-// Only this function, which tests who is asking, can look at the size of a herd.
-claim never uses private_rows.read_as except [access.numbers]
+// Only these functions, which each take the person who is asking, can look at the size of a herd or
+// at a phone number.
+claim never uses private_rows.read_as except [
+  access.numbers,
+  access.own_phone,
+  access.herders_phone,
+]
 
 fn main() {
   system.private_file_modes()  // so that this machine's other users can't read what it saves

@@ -10,6 +10,7 @@ import ./history
 import ./leads
 import ./pastures
 import ./people
+import ./profile
 import ./reset
 import ./returns
 import ./state { database }
@@ -31,6 +32,7 @@ pub fn add(edit router: backend.Router) {
   leads.add_routes(edit router)
   pastures.add_routes(edit router)
   people.add_routes(edit router)
+  profile.add_routes(edit router)
   reset.add_routes(edit router)
   returns.add_routes(edit router)
   backend.add_sign_out(edit router, database)

@@ -15,6 +15,10 @@ import ./roles { Role }
 pub type UserName = Text
   where not it.is_blank() and it.char_count() <= 100, "Enter a name of up to 100 characters."
 
+pub type Phone = Text
+  where it.size <= 20 and it.bytes.all(byte => byte.is_digit() or byte is ' ' | '+' | '-'),
+    "Enter a phone number in digits, or leave it blank."
+
 pub type Note = Text where it.char_count() <= 200, "Keep the note to 200 characters."
 
 // A herd's count for one evening. It keeps its own differences, so it doesn't change with the
@@ -63,6 +67,7 @@ pub data Dismissal { pairing: Pairing, by_id: Text }
 pub type State {
   // By user id. Show these to others, and not email addresses.
   pub names: store.Table<Text, UserName> = store.Table(),
+  pub phones: store.Table<Text, Private<Phone>> = store.Table(),
 
   // The register as it was left on each evening that it changed, so that an earlier evening is
   // always shown with the herds and the map that it had.
@@ -99,12 +104,15 @@ pub State is saved_state.Stored {
   // This runs after every change, whichever mutation, job or sign-up made it. If a rule is broken,
   // nothing is saved. state.tests breaks each of them on purpose.
   fn rules(before: State, after: State, edit tx: saved_state.Tx) {
-    State { names, registers, counts, returns, dismissals } = after
+    State { names, phones, registers, counts, returns, dismissals } = after
     is_coordinator = tx.role >= Role.coordinator.rank()
     tonight = open_evening(tx.now)
 
     only_own_name = names.all_changes(before.names, (member_id, _, _) => member_id == tx.user_id)
     tx.guard_rule("only a coordinator sets someone else's name", only_own_name or is_coordinator)
+
+    only_own_phone = phones.all_changes(before.phones, (member_id, _, _) => member_id == tx.user_id)
+    tx.guard_rule("nobody sets someone else's phone number", only_own_phone)
 
     register_is_kept =
       registers.all_changes(before.registers, (day, _, _) => { is_coordinator and day == tonight })

@@ -50,6 +50,11 @@ test "only a coordinator sets someone else's name" {
   expect not is_allowed("mateo", db => db.names.put("rosa", "Rosa"))
 }
 
+test "nobody sets someone else's phone number" {
+  expect is_allowed("rosa", db => db.phones.put("rosa", Private("rosa", "951")))
+  expect not is_allowed("julia", db => db.phones.put("rosa", Private("rosa", "951")))
+}
+
 test "only a coordinator changes the register, from tonight on" {
   expect is_allowed("julia", db => db.registers.put(tonight, Register {}))
   expect not is_allowed("rosa", db => db.registers.put(tonight, Register {}))

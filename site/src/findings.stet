@@ -7,7 +7,7 @@ import ../../src/returns { Handover }
 import ./fleece_views { Animals }
 import ./lead_card { LeadCard, RuledOutCard }
 import ./lookup { herd_in, is_party, keeper, pasture_name }
-import ./pair_card { HerdNote }
+import ./pair_card { CallLink, HerdNote }
 import ./return_card { ReturnCard, is_complete }
 
 table Say                   | text: Literal? {
@@ -122,6 +122,9 @@ view GapCard(board: Board, gap: Gap) {
     <HerdNote herd={@herd}/>
     if not @silent.is_empty() {
       <p class="awaited">{say(:not_reported(locale.list(@silent.map(keeper), :disjunction)))}</p>
+      <p class="words">
+        for neighbor in @silent { <CallLink board={board} herd={neighbor}/> }
+      </p>
     }
   </li>
 }

@@ -6,6 +6,12 @@ import ../../src/matching { Pairing }
 import ./fleece_views { Animals }
 import ./lookup { herd_in, keeper, pasture_name }
 
+table Say          | text: Literal? {
+  call(name: Text) | `Call {name}`
+}
+
+Say is translated
+
 pub view PairCard(board: Board, pairing: Pairing, animals: Int, title: Str, children: view()) {
   <li class="card finding">
     <header>
@@ -31,7 +37,23 @@ view Side(board: Board, herd: HerdLine, label: Str) {
     <strong>{keeper(herd)}</strong>
     <small class="muted">{herd.name}</small>
     <small class="muted"><Icon name={icons.map_pin}/> {pasture_name(board, herd.pasture_id)}</small>
+    <CallLink board={board} herd={herd}/>
   </div>
+}
+
+pub view CallLink(board: Board, herd: HerdLine) {
+  if not herd.phone.is_blank() and board.my_herd_id != herd.id {
+    <a class="call" href={dial(herd.phone)} title={herd.phone}>
+      <Icon name={icons.phone}/>
+      {say(:call(keeper(herd)))}
+    </a>
+  }
+}
+
+// A plus sign that's put into an address is escaped, which not every phone undoes.
+fn dial(phone: Str) -> Href {
+  digits = phone.replace(" ", "")
+  if digits.strip_prefix("+") is some(rest) { "tel:+{rest}" } else { "tel:{digits}" }
 }
 
 pub view HerdNote(herd: HerdLine) {

@@ -1,0 +1,33 @@
+import test_tabs { css }
+import server/scenarios { TestClient }
+import ./fixture { cooperative, report }
+import ./main { play }
+
+with scenarios, test_tabs
+
+pub fn set_phone(person: TestClient, phone: Phone) {
+  saved = person.send(Server.profile.mine())
+  _ = person.send(Server.profile.update(Edit.of(saved, Profile { ..saved, phone })))
+}
+
+test "a herder gives a number, and whoever should talk to them can call it" {
+  play(() => {
+    coop = cooperative()
+    mateo = coop.mateo.herder.open_tab("/account")
+    mateo.type("Phone", "ask my son")
+    mateo.click("Save")
+    expect mateo.is_visible("Enter a phone number in digits, or leave it blank.")
+    mateo.type("Phone", "+51 951 000 111")
+    mateo.type("Name", "Mateo M.")
+    mateo.click("Save")
+    set_phone(coop.rosa.herder, "951 000 222")
+
+    report(coop.rosa, white: -3)
+    rosa = coop.rosa.herder.open_tab("/")
+    expect rosa.texts(css(".waiting .call")) == ["Call Mateo M."]
+    report(coop.mateo, white: 3)
+    rosa.reload()
+    expect rosa.texts(css(".suggested .call")) == ["Call Mateo M."]
+    expect rosa.attribute(css(".call"), "href") == "tel:+51951000111"
+  })
+}
