@@ -22,6 +22,10 @@
 .account-link { display: flex; align-items: center; gap: .5rem; color: inherit; text-decoration: none }
 
 .sign-in { width: 100%; max-width: 24rem; margin-inline: auto }
+.sign-in hgroup { padding-top: .75rem; text-align: center }
+.sign-in img { display: block; margin: 0 auto .75rem }
+.people li { flex-wrap: wrap }
+.people li > div { flex: 1 1 12rem; overflow-wrap: anywhere }
 .signed-out { visibility: hidden }
 .sign-in-again { width: 26rem; border: 0; background: none; box-shadow: none }
 .sign-in-again[open] { display: grid; gap: 1rem }

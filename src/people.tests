@@ -1,6 +1,7 @@
-import test_tabs { open_tab }
+import test_tabs { css }
 import server/scenarios { TestClient, anonymous, checkpoint }
 import ./account { mailed_code, signed_in }
+import ./fixture { change_herd, cooperative }
 import ./main { play }
 import ./people
 import ./reset
@@ -56,5 +57,14 @@ test "an admin can disable another, even the first, but not themselves" with sce
     ann.send(Server.people.set_disabled(id_of(ann, "admin"), true))
     expect first.send(Server.people.list()) fails e and e.kind is :signed_out
     expect ann.send(Server.people.set_disabled(ann_id, true)) fails e and e.kind is :forbidden
+  })
+}
+
+test "the list of people says who keeps which herd, and who has none" with scenarios, test_tabs {
+  play(() => {
+    coop = cooperative()
+    change_herd(coop.julia, coop.mateo.herd_id, herd => herd.herder_id = none)
+    expect coop.julia.open_tab("/people").texts(css(".people .badge")).sorted()
+      == ["Admin", "Coordinator", "Keeps Condori", "Keeps Quispe", "No herd"]
   })
 }

@@ -1,5 +1,6 @@
 // The page. Each screen is a view with an address. Its file is imported here.
 import calls { CallError }
+import messages { translate }
 import site
 import ./layout { Layout }
 import ./account_screen
@@ -20,11 +21,11 @@ const config = site.Config {}
 view ErrorPage(error: CallError) at else in Layout {
   // If a session has just ended, the layout is already offering a sign-in.
   if error.kind is :signed_out and not Server.session_ended {
-    <SignInForm/>
+    <main class="flow narrow"><SignInForm/></main>
   } else {
     <main class="flow narrow">
       <h1>{error.message}</h1>
-      <a href="/">"Go to the first screen"</a>
+      <a href="/">{translate("Go to the first screen")}</a>
     </main>
   }
 }
