@@ -4,7 +4,9 @@ import test_tabs { css }
 import server/scenarios { TestClient }
 import ../share/fleece { Tally }
 import ./counts { Report }
-import ./fixture { Family, change_herd, family, full_herd, herd_details, off_by, report, report_at }
+import ./fixture {
+  Family, change_herd, cooperative, family, full_herd, herd_details, off_by, report, report_at,
+}
 import ./herds
 import ./main { play }
 import ./pastures { set_neighbors }
@@ -62,6 +64,25 @@ test "every screen fits a phone" {
       }
 
       tab.close()
+    }
+  })
+}
+
+test "each tab leads to its screen" {
+  play(() => {
+    coop = cooperative()
+    (rosa, julia) = (coop.rosa.herder.open_tab("/account"), coop.julia.open_tab("/account"))
+    for (tab, label, heading) in [
+      (rosa, "My herd", "Quispe"),
+      (rosa, "Board", "Sunday evening, Feb 28"),
+      (rosa, "History", "History"),
+      (julia, "Board", "Sunday evening, Feb 28"),
+      (julia, "Herds", "Herds"),
+      (julia, "Pastures", "Pastures"),
+      (julia, "People", "People"),
+    ] {
+      tab.click(css("nav a", text: label))
+      expect tab.texts(css("h1")) == [heading] and tab.texts(css("[aria-current=page]")) == [label]
     }
   })
 }
