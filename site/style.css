@@ -34,6 +34,7 @@
 fieldset[name=code] { display: contents }
 
 .badge.extra { color: var(--extra); background: color-mix(in oklab, var(--lake) 16%, var(--background)) }
+.centered { text-align: center }
 .tight { --gap: .375rem }
 .with-aside { display: grid; gap: 1.5rem; align-items: start }
 @media (min-width: 60rem) { .with-aside { grid-template-columns: minmax(0, 1fr) 22rem } }

@@ -109,3 +109,14 @@ test "a newcomer waits until the coordinator gives them a herd" {
     expect becomes_true(10s, () => tab.is_visible("Send the count"))
   })
 }
+
+test "a herder who chooses Spanish gets their findings in it" {
+  play(() => {
+    tab = mixed_evening().rosa.herder.open_tab("/account")
+    tab.click("Español")
+    tab.click("Mi rebaño")
+    expect tab.texts(css(".suggested h3")) == ["Hable con Mateo"]
+    expect tab.texts(css(".animals")) == ["3 blancas", "4 blancas", "1 negra"]
+    expect tab.texts(css(".sent-count .badge")) == ["Faltan 7", "Sobra 1"]
+  })
+}

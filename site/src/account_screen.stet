@@ -4,7 +4,7 @@ import messages { translate }
 import widgets/toasts
 import ../../src/account
 import ../../src/profile { Profile }
-import ./layout { Field, Shell }
+import ./layout { Field, LanguageLink, Shell }
 
 view AccountScreen() at "/account" in Shell {
   live saved = await Server.profile.mine()
@@ -12,6 +12,7 @@ view AccountScreen() at "/account" in Shell {
   <title>{translate("Your account")}</title>
   <header>
     <h1>{translate("Your account")}</h1>
+    <LanguageLink/>
     // This waits for unfinished saves itself, and holds even if the tab is closed meanwhile.
     <button on.click={Server.sign_out("/")}>{translate("Sign out")}</button>
   </header>

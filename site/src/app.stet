@@ -2,7 +2,7 @@
 import calls { CallError }
 import messages { translate }
 import site
-import ./layout { Layout }
+import ./layout { LanguageLink, Layout }
 import ./account_screen
 import ./board_screen
 import ./herd_form
@@ -21,7 +21,10 @@ const config = site.Config {}
 view ErrorPage(error: CallError) at else in Layout {
   // If a session has just ended, the layout is already offering a sign-in.
   if error.kind is :signed_out and not Server.session_ended {
-    <main class="flow narrow"><SignInForm/></main>
+    <main class="flow narrow">
+      <SignInForm/>
+      <p class="centered"><LanguageLink/></p>
+    </main>
   } else {
     <main class="flow narrow">
       <h1>{error.message}</h1>

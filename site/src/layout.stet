@@ -1,6 +1,7 @@
 // The frame around the screens.
 import avatar { Avatar }
 import icons { Icon }
+import locale
 import messages { translate }
 import router
 import widgets/dialog
@@ -78,3 +79,12 @@ view Tab(section: Str, label: Str, children: view()) {
 // An input and its label. If what's typed is refused, Stet puts the reason after the label, inside
 // the div.
 pub view Field(label: Str, ...input) {<div><label>{label} <input .../></label></div>}
+
+// Each language is named in its own words, for someone who can't read the other.
+pub view LanguageLink() {
+  if locale.language().starts_with("es") {
+    <a href="?lang=en" lang="en">"English"</a>
+  } else {
+    <a href="?lang=es" lang="es">"Español"</a>
+  }
+}
