@@ -72,7 +72,7 @@ fieldset[name=code] { display: contents }
 .sheet { max-width: 44rem }
 .tally { display: grid; grid-template-columns: repeat(3, minmax(0, 1fr)); gap: 1rem .75rem }
 .heads { display: grid; gap: .25rem; align-content: start }
-.heads label > span { display: flex; align-items: center; gap: .4rem }
+.heads label > span { display: flex; align-items: center; gap: .35rem; font-size: .9rem }
 .heads input { width: 100%; min-height: 3.25rem; font-size: 1.5rem; font-weight: 600; text-align: center }
 .hint { display: flex; flex-wrap: wrap; justify-content: space-between; gap: .25rem; min-height: 1.4rem }
 .sent-count dt { display: flex; align-items: center; gap: .4rem; color: var(--muted-foreground); font-size: .875rem }

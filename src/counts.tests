@@ -63,6 +63,22 @@ test "a count gets through a bad connection, and outlasts a restart" with test_t
   })
 }
 
+test "a count that's typed with no signal is still there after a reload" with test_tabs {
+  play(() => {
+    tab = cooperative().rosa.herder.open_tab("/")
+    tab.set_network(:offline)
+    type_count(tab, 37)
+    tab.click("Send the count")
+    wait(2m)
+    expect tab.has_text(css("body"), "can't be reached")
+    tab.set_network(:ok)
+    tab.reload()
+    expect tab.value("White") == "37"
+    tab.click("Send the count")
+    expect tab.is_visible("66 of 68 counted at Lake")
+  })
+}
+
 test "the coordinator enters a count, and the herder sees who did" with test_tabs {
   play(() => {
     coop = cooperative()

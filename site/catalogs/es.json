@@ -58,7 +58,7 @@
   "site/src/return_card.Say.confirmed: {name} confirmed": "{name} confirmó",
   "site/src/return_card.Say.not_confirmed: {name} hasn''t confirmed": "{name} no ha confirmado",
   "site/src/wording.Say.evening_of: {weekday} evening, {date}": "Tarde del {weekday} {date}",
-  "site/src/wording.Say.open_until: Open until 3 pm on {weekday}": "Abierto hasta las 3 p. m. del {weekday}",
+  "site/src/wording.Say.open_until: Open until 3 pm on {weekday}": "Abierto hasta las 3 p. m. del {weekday}",
   "document: Three Short, Three Over": "Faltan Tres, Sobran Tres",
   "text: Keep mine": "Dejar lo mío",
   "text: Use theirs": "Usar lo otro",
@@ -310,7 +310,7 @@
   "text: That didn't go through, because this has changed since you saw it. Please check it and try again.": "No se hizo, porque esto cambió desde que lo vio. Revíselo e inténtelo de nuevo.",
   "text: That email address already has an account. If it's yours, sign in.": "Ese correo ya tiene una cuenta. Si es suya, inicie sesión.",
   "text: That evening hasn't come yet.": "Esa tarde aún no llega.",
-  "text: That evening isn't open. Each one closes at 3 pm the next day.": "Esa tarde no está abierta. Cada una cierra a las 3 p. m. del día siguiente.",
+  "text: That evening isn't open. Each one closes at 3 pm the next day.": "Esa tarde no está abierta. Cada una cierra a las 3 p. m. del día siguiente.",
   "text: That has been undone already.": "Eso ya se deshizo.",
   "text: That herd has left the cooperative.": "Ese rebaño dejó la cooperativa.",
   "text: That isn't a valid email address.": "Ese correo no es válido.",

@@ -37,7 +37,7 @@ view HerdsScreen() at "/herds" in Shell {
     + Color.all.map(color => data_table.column("expected.{color.name}", color_name(color)))
     + [data_table.column("total", translate("Total"))]
   live table =
-    data_table.table(@rows, row => row.id, @columns, default_sort: "name", is_paged: false)
+    data_table.table(@rows, row => row.id, @columns, default_sort: "name")
 
   <title>{translate("Herds")}</title>
   <header>
@@ -49,7 +49,7 @@ view HerdsScreen() at "/herds" in Shell {
       <Icon name={icons.plus}/>{translate("Add a herd")}
     </a>
   </header>
-  <data_table.Table table={@table} label={translate("Herds")} empty={translate("No herds yet.")}>
+  <data_table.DataTable table={@table} label={translate("Herds")} empty={translate("No herds yet.")}>
     view cell(row, field) {
       match field {
         "name" => {
@@ -60,5 +60,5 @@ view HerdsScreen() at "/herds" in Shell {
         else => "{@table.cell_text(row, field)}"
       }
     }
-  </data_table.Table>
+  </data_table.DataTable>
 }
