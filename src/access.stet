@@ -2,7 +2,7 @@
 // test the user themselves.
 import calls
 import time { Date }
-import server/backend { Staff, User }
+import server/backend { Staff, Tx, User }
 import server/private_rows { Private }
 import ../share/fleece { Tally }
 import ./calendar { open_evening }
@@ -20,6 +20,10 @@ pub check Member {
 }
 
 pub fn find_member(db: State, user_id: Str, rank: Int, now: Moment) -> Member? {
+  claim if result is some(found) {
+    found.id == user_id and found.is_coordinator == (rank >= Role.coordinator.rank())
+  }
+
   herd_id = db.register_on(open_evening(now)).herd_of(user_id)
   is_coordinator = rank >= Role.coordinator.rank()
   if herd_id is none and not is_coordinator { return none }
@@ -31,6 +35,12 @@ pub fn member(db: State, user: User, now: Moment) -> Member {
     else fail calls.forbidden("Ask the coordinator to give you a herd first.")
 }
 
+// The same for a mutation. It asks the transaction who is calling, as the rules do.
+pub fn caller(db: State, tx: Tx) -> Member {
+  find_member(db, tx.user_id, tx.role, tx.now)
+    else fail calls.forbidden("Ask the coordinator to give you a herd first.")
+}
+
 pub fn coordinator(db: State, staff: Staff, now: Moment) -> Member {
   find_member(db, staff.id, staff.role, now) else panic("all staff are coordinators")
 }
@@ -39,7 +49,8 @@ pub fn register_to_keep(db: State, _: Staff, now: Moment) -> Register {
   db.register_on(open_evening(now))
 }
 
-pub fn herd_to_count(register: Register, viewer: Member, herd_id: Str) -> Herd {
+pub fn herd_to_count(db: State, viewer: Member, now: Moment, herd_id: Str) -> Herd {
+  register = db.register_on(open_evening(now))
   if not viewer.is_coordinator and not register.is_herder(viewer.id, herd_id) {
     fail calls.forbidden("That isn't your herd.")
   }
@@ -50,16 +61,16 @@ pub fn herd_to_count(register: Register, viewer: Member, herd_id: Str) -> Herd {
 }
 
 // The side that this person may confirm for. A coordinator has no more say in that than anyone.
-pub fn side_of(db: State, user_id: Str, now: Moment, pairing: Pairing) -> Side {
-  register = db.register_on(open_evening(now))
-  if register.is_herder(user_id, pairing.owner_id) { return :owner }
-  if register.is_herder(user_id, pairing.finder_id) { return :finder }
+pub fn side_of(db: State, tx: Tx, pairing: Pairing) -> Side {
+  register = db.register_on(open_evening(tx.now))
+  if register.is_herder(tx.user_id, pairing.owner_id) { return :owner }
+  if register.is_herder(tx.user_id, pairing.finder_id) { return :finder }
   fail calls.forbidden("Only the two herders can confirm a return.")
 }
 
-pub fn check_has_a_say(db: State, viewer: Member, now: Moment, pairing: Pairing) {
-  is_party = db.register_on(open_evening(now)).is_party(viewer.id, pairing)
-  if not is_party and not viewer.is_coordinator {
+pub fn check_has_a_say(db: State, tx: Tx, pairing: Pairing) {
+  is_party = db.register_on(open_evening(tx.now)).is_party(tx.user_id, pairing)
+  if not is_party and not caller(db, tx).is_coordinator {
     fail calls.forbidden("That's between two other herds.")
   }
 }

@@ -27,18 +27,19 @@ pub data Sheet {
 }
 
 export query sheet(user: User, db: State, now: Now, herd_id: Text) -> Sheet {
-  sheet_for(db, access.member(db, user, now), open_evening(now), herd_id)
+  sheet_for(db, access.member(db, user, now), now, herd_id)
 }
 
 // This is none for someone who keeps no herd.
 export query my_sheet(user: User, db: State, now: Now) -> Sheet? {
   viewer = try access.find_member(db, user.id, user.role, now)
-  sheet_for(db, viewer, open_evening(now), try viewer.herd_id)
+  sheet_for(db, viewer, now, try viewer.herd_id)
 }
 
-fn sheet_for(db: State, viewer: Member, day: Date, herd_id: Str) -> Sheet {
+fn sheet_for(db: State, viewer: Member, now: Moment, herd_id: Str) -> Sheet {
+  herd = access.herd_to_count(db, viewer, now, herd_id)
+  day = open_evening(now)
   register = db.register_on(day)
-  herd = access.herd_to_count(register, viewer, herd_id)
   saved = db.counts.get((day, herd_id))
   Sheet {
     day,
@@ -59,17 +60,16 @@ fn sheet_for(db: State, viewer: Member, day: Date, herd_id: Str) -> Sheet {
 
 // `day` is the evening that the form was for, so a late count can't pass for the next one's.
 export mutation send(
-  user: User,
   edit db: State,
   edit tx: Tx,
   day: Date,
   herd_id: Text,
   change: Edit<Report?>,
 ) -> Report? {
-  viewer = access.member(db, user, tx.now)
+  viewer = access.caller(db, tx)
   access.check_open(day, tx.now)
+  _ = access.herd_to_count(db, viewer, tx.now, herd_id)
   register = db.register_on(day)
-  _ = access.herd_to_count(register, viewer, herd_id)
   saved = db.counts.get((day, herd_id))
   report = change.over(saved.map(count => report_of(viewer, count)))
     else fail calls.invalid("Enter the count.")
@@ -93,16 +93,15 @@ export mutation send(
 
 // Makes the herd silent again, as when its count was entered by mistake.
 export mutation withdraw(
-  user: User,
   edit db: State,
   edit tx: Tx,
   day: Date,
   herd_id: Text,
   seen: Seen<Report>,
 ) {
-  viewer = access.member(db, user, tx.now)
+  viewer = access.caller(db, tx)
   access.check_open(day, tx.now)
-  _ = access.herd_to_count(db.register_on(day), viewer, herd_id)
+  _ = access.herd_to_count(db, viewer, tx.now, herd_id)
   saved = db.counts.get((day, herd_id)) else return
   seen.check_unchanged(report_of(viewer, saved))
   db.counts.remove((day, herd_id))

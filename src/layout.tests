@@ -82,7 +82,8 @@ test "each tab leads to its screen" {
       (julia, "People", "People"),
     ] {
       tab.click(css("nav a", text: label))
-      expect tab.texts(css("h1")) == [heading] and tab.texts(css("[aria-current=page]")) == [label]
+      expect tab.texts(css("h1")) == [heading]
+        and tab.texts(css(".shell > header [aria-current=page]")) == [label]
     }
   })
 }

@@ -42,6 +42,7 @@ fn Plan.serve(edit self, is_served: [Bool]) {
 
 // Finds up to `most` more animals for a shortage, and returns how many. They may be taken from
 // another shortage, but only if as many are found for that one elsewhere.
+// allow(may-not-terminate): each level of the search adds another extra to `tried`.
 fn Plan.find(edit self, shortage: Size, most: Int, edit tried: Set<Size>) -> Int {
   for at in 0..@links.size {
     link = copy @links[at]

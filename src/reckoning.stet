@@ -56,10 +56,16 @@ pub fn reckon(facts: Facts) -> Reckoning {
 type Direction = short | over
 
 fn Facts.gaps(self, direction: Direction) -> List<Gap> {
+  claim every gap in result { is_from_count(self, gap, direction) }
+
   var gaps = List<Gap>()
   for herd in @counted {
+    invariant every gap in gaps { is_from_count(self, gap, direction) }
+
     silent_neighbors = @silent_near(herd.pasture_id)
     for color in Color.all {
+      invariant every gap in gaps { is_from_count(self, gap, direction) }
+
       difference = Int(herd.differences.of(color))
       counted = if direction is :short { -difference } else { difference }
       animals = Animals.of(counted - @spoken_for_by(herd.herd_id, color, direction)) else continue
@@ -77,6 +83,8 @@ fn Facts.gaps(self, direction: Direction) -> List<Gap> {
 }
 
 fn Facts.spoken_for_by(self, herd_id: Str, color: Color, direction: Direction) -> Int {
+  claim result >= 0
+
   @spoken_for.sum(it => {
     party = if direction is :short { it.pairing.owner_id } else { it.pairing.finder_id }
     if party == herd_id and it.pairing.color == color { Int(it.animals) } else { 0 }
@@ -84,12 +92,20 @@ fn Facts.spoken_for_by(self, herd_id: Str, color: Color, direction: Direction) -
 }
 
 fn Facts.silent_near(self, pasture_id: Str) -> List<Text> {
+  claim result.is_empty() != has_silent_neighbor(self, pasture_id)
+
   @silent
     .filter(herd => herd.pasture_ids.any(theirs => are_near(@borders, pasture_id, theirs)))
     .map(herd => herd.herd_id)
 }
 
 fn what_is_left(gaps: [Gap], left: [Int]) -> List<Gap> {
+  claim every rest in result {
+    any gap in gaps {
+      gap.pasture_id == rest.pasture_id and gap.silent_neighbors == rest.silent_neighbors
+    }
+  }
+
   var remaining = List<Gap>()
   for at, gap in gaps {
     if Animals.of(left[at]) is some(animals) { remaining.push(Gap { ..gap, animals }) }
@@ -104,6 +120,19 @@ spec fn has_silent_neighbor(facts: Facts, pasture_id: Str) -> Bool {
   any herd in facts.silent {
     any theirs in herd.pasture_ids { are_near(facts.borders, pasture_id, theirs) }
   }
+}
+
+spec fn is_from_count(facts: Facts, gap: Gap, direction: Direction) -> Bool {
+  gap.silent_neighbors.is_empty() != has_silent_neighbor(facts, gap.pasture_id)
+    and (any herd in facts.counted {
+      herd.herd_id == gap.herd_id
+        and herd.pasture_id == gap.pasture_id
+        and (if direction is :short {
+          herd.differences.of(gap.color) < 0
+        } else {
+          herd.differences.of(gap.color) > 0
+        })
+    })
 }
 
 // One herd reported that it's short of this color, and another nearby that it has too many.

@@ -49,6 +49,12 @@ pub fn Register.herd_of(self, user_id: Str) -> Text? {
 }
 
 pub fn Register.is_herder(self, user_id: Str, herd_id: Str) -> Bool {
+  // The rules and the mutations both call this, so only this claim would notice a slip in it.
+  claim result
+    == (@herds.get(herd_id) is some(kept)
+      and kept.herder_id == some(user_id)
+      and not kept.is_retired)
+
   @herds.get(herd_id) is some(herd) and herd.is_kept_by(user_id)
 }
 
@@ -72,6 +78,11 @@ pub fn Register.is_sound(self) -> Bool {
 
 // Whether an animal could have wandered from one pasture to the other.
 pub fn are_near(borders: [Border], here: Str, there: Str) -> Bool {
+  claim result
+    == (here == there or any it in borders {
+      (it.first, it.second) == (here, there) or (it.second, it.first) == (here, there)
+    })
+
   here == there or borders.any(border => border.joins(here, there))
 }
 

@@ -1,7 +1,7 @@
 // Recording that strays have gone home, which takes the word of both herders.
 import calls { Seen }
 import time { Date }
-import server/backend { Tx, User }
+import server/backend { Tx }
 import ./access
 import ./account
 import ./evening
@@ -31,17 +31,10 @@ pub fn shown(db: State, day: Date, id: Str, saved: Return) -> Handover {
 }
 
 // Gives the first herder's word that some or all of a lead's animals have gone home.
-export mutation begin(
-  user: User,
-  edit db: State,
-  edit tx: Tx,
-  day: Date,
-  seen: Seen<Lead>,
-  animals: Animals,
-) {
-  viewer = access.member(db, user, tx.now)
+export mutation begin(edit db: State, edit tx: Tx, day: Date, seen: Seen<Lead>, animals: Animals) {
+  viewer = access.caller(db, tx)
   pairing = seen.value.pairing
-  side = access.side_of(db, tx.user_id, tx.now, pairing)
+  side = access.side_of(db, tx, pairing)
   access.check_open(day, tx.now)
 
   // Two herders who are standing together may both press at once.
@@ -52,7 +45,7 @@ export mutation begin(
       )
     }
 
-    return give_word(edit db, tx.user_id, day, id, side)
+    return give_word(edit db, tx, day, id)
   }
 
   lead = evening.load(db, viewer, day).lead_for(pairing)
@@ -67,21 +60,19 @@ export mutation begin(
 }
 
 // Gives the second herder's word, which may come after the evening has closed.
-export mutation confirm(user: User, edit db: State, edit tx: Tx, seen: Seen<Handover>) {
-  _ = access.member(db, user, tx.now)
+export mutation confirm(edit db: State, edit tx: Tx, seen: Seen<Handover>) {
+  _ = access.caller(db, tx)
   (day, id) = (seen.value.day, seen.value.id)
-  saved = find(db, day, id)
-  side = access.side_of(db, tx.user_id, tx.now, saved.pairing)
-  seen.check_unchanged(shown(db, day, id, saved))
-  give_word(edit db, tx.user_id, day, id, side)
+  seen.check_unchanged(shown(db, day, id, find(db, day, id)))
+  give_word(edit db, tx, day, id)
 }
 
 // Takes back one's own word, or disputes the other's. The animals are then matched afresh.
-export mutation call_off(user: User, edit db: State, edit tx: Tx, seen: Seen<Handover>) {
-  viewer = access.member(db, user, tx.now)
+export mutation call_off(edit db: State, edit tx: Tx, seen: Seen<Handover>) {
+  _ = access.caller(db, tx)
   (day, id) = (seen.value.day, seen.value.id)
   saved = find(db, day, id)
-  access.check_has_a_say(db, viewer, tx.now, saved.pairing)
+  access.check_has_a_say(db, tx, saved.pairing)
   if saved.is_complete() {
     fail calls.invalid("Both herders have confirmed that already.")
   }
@@ -103,8 +94,9 @@ fn awaiting(db: State, day: Date, pairing: Pairing, side: Side) -> (Text, Return
   none
 }
 
-fn give_word(edit db: State, user_id: Str, day: Date, id: Str, side: Side) {
-  saved = find(db, day, id)
+fn give_word(edit db: State, tx: Tx, day: Date, id: Str) {
+  (saved, user_id) = (find(db, day, id), tx.user_id)
+  side = access.side_of(db, tx, saved.pairing)
 
   // This also stops someone who has since been given the other herd from speaking for both.
   if saved.word_of(side) is not none

@@ -1,9 +1,11 @@
-// What the server saves, and the rules that it follows. Rows are held in memory, and each change is
-// synced to a log on disk before the reply is sent.
+// What the server saves. Rows are held in memory, and each change is synced to a log on disk before
+// the reply is sent. rules.stet has the rules that every change has to follow.
+part rules
+
 import time { Date }
 import server/members
 import server/private_rows { Private }
-import server/saved_state
+import server/saved_state { Tx }
 import server/store
 import ../share/fleece { Color, Differences, Tally }
 import ./calendar { open_evening }
@@ -101,96 +103,80 @@ pub State is saved_state.Stored {
   keeps_jobs = true
   staff_role = Role.coordinator.rank()  // The lowest rank for an export that takes `Staff`.
 
-  // This runs after every change, whichever mutation, job or sign-up made it. If a rule is broken,
-  // nothing is saved. state.tests breaks each of them on purpose.
-  fn rules(before: State, after: State, edit tx: saved_state.Tx) {
-    State { names, phones, registers, counts, returns, dismissals } = after
-    is_coordinator = tx.role >= Role.coordinator.rank()
-    tonight = open_evening(tx.now)
+  // These run after every change, whichever mutation, job or sign-up made it. If a rule is broken,
+  // nothing is saved. Each `proved require` has `stet prove` show that no mutation breaks it.
+  fn rules(before: State, after: State, edit tx: Tx) {
+    // A new table won't compile until it's listed here, as a reminder to give it rules.
+    State { names: _, phones: _, registers: _, counts: _, returns: _, dismissals: _ } = after
 
-    only_own_name = names.all_changes(before.names, (member_id, _, _) => member_id == tx.user_id)
-    tx.guard_rule("only a coordinator sets someone else's name", only_own_name or is_coordinator)
+    kept_names =
+      tx.keeps_rule("only a coordinator sets someone else's name", names_are_own(before, after, tx))
+    proved require kept_names
 
-    only_own_phone = phones.all_changes(before.phones, (member_id, _, _) => member_id == tx.user_id)
-    tx.guard_rule("nobody sets someone else's phone number", only_own_phone)
+    kept_phones =
+      tx.keeps_rule("nobody sets someone else's phone number", phones_are_own(before, after, tx))
+    proved require kept_phones
 
-    register_is_kept =
-      registers.all_changes(before.registers, (day, _, _) => { is_coordinator and day == tonight })
+    kept_register = tx.keeps_rule(
+      "only a coordinator changes the register, from tonight on",
+      register_is_kept(before, after, tx),
+    )
+    proved require kept_register
 
-    tx.guard_rule("only a coordinator changes the register, from tonight on", register_is_kept)
+    kept_counts = tx.keeps_rule(
+      "only its herder or a coordinator changes a herd's count",
+      counts_are_own(before, after, tx),
+    )
+    proved require kept_counts
 
-    register = before.register_on(tonight)
-    counts_are_own = counts.all_changes(before.counts, ((_, herd_id), _, _) => {
-      is_coordinator or register.is_herder(tx.user_id, herd_id)
-    })
+    kept_senders = tx.keeps_rule(
+      "nobody sends a count in someone else's name",
+      counts_are_signed(before, after, tx),
+    )
+    proved require kept_senders
 
-    tx.guard_rule("only its herder or a coordinator changes a herd's count", counts_are_own)
+    kept_closed =
+      tx.keeps_rule("only the open evening's counts change", counts_are_tonights(before, after, tx))
+    proved require kept_closed
 
-    counts_are_signed =
-      counts.all_new_values(before.counts, count => count.sender_id, id => id == tx.user_id)
-    tx.guard_rule("nobody sends a count in someone else's name", counts_are_signed)
+    kept_words =
+      tx.keeps_rule("only a herd's own herder confirms for it", words_are_own(before, after, tx))
+    proved require kept_words
 
-    counts_are_tonights = counts.all_changes(before.counts, ((day, _), _, _) => day == tonight)
-    tx.guard_rule("only the open evening's counts change", counts_are_tonights)
+    kept_terms = tx.keeps_rule(
+      "a return begins on the open evening, and keeps its terms",
+      terms_are_fixed(before, after, tx),
+    )
+    proved require kept_terms
 
-    words_are_own = returns.all_changes(before.returns, (_, old_return, new_return) => {
-      changed = new_return else return true
-      Pairing { owner_id, finder_id, .. } = changed.pairing
-      (changed.owner_word == old_return?.owner_word
-          or (changed.owner_word == tx.user_id and register.is_herder(tx.user_id, owner_id)))
-        and (changed.finder_word == old_return?.finder_word
-          or (changed.finder_word == tx.user_id and register.is_herder(tx.user_id, finder_id)))
-    })
+    kept_final = tx.keeps_rule(
+      "a return that both have confirmed never changes",
+      returns_are_final(before, after),
+    )
+    proved require kept_final
 
-    tx.guard_rule("only a herd's own herder confirms for it", words_are_own)
+    kept_call_offs = tx.keeps_rule(
+      "only its herders or a coordinator call off a return",
+      only_parties_call_off(before, after, tx),
+    )
+    proved require kept_call_offs
 
-    terms_are_fixed = returns.all_changes(before.returns, ((day, _), old_return, new_return) => {
-      changed = new_return else return true
-      begun = old_return else return day == tonight
-      changed.pairing == begun.pairing and changed.animals == begun.animals
-    })
-
-    tx.guard_rule("a return begins on the open evening, and keeps its terms", terms_are_fixed)
-
-    only_unfinished = returns.all_old_rows(before.returns, saved => not saved.is_complete())
-    tx.guard_rule("a return that both have confirmed never changes", only_unfinished)
-
-    only_parties = returns.all_old_rows(before.returns, saved => {
-      is_coordinator or register.is_party(tx.user_id, saved.pairing)
-    })
-
-    tx.guard_rule("only its herders or a coordinator call off a return", only_parties)
-
-    dismissals_are_own = dismissals.all_changes(before.dismissals, ((day, _), old_row, new_row) => {
-      day == tonight
-        and (old_row is not some(was)
-          or is_coordinator
-          or register.is_party(tx.user_id, was.pairing))
-        and (new_row is not some(now)
-          or is_coordinator
-          or register.is_party(tx.user_id, now.pairing))
-    })
-
-    tx.guard_rule("only its herders or a coordinator rule out an open lead", dismissals_are_own)
+    kept_dismissals = tx.keeps_rule(
+      "only its herders or a coordinator rule out an open lead",
+      dismissals_are_own(before, after, tx),
+    )
+    proved require kept_dismissals
   }
 
   fn invariants(before: State, after: State, edit checks: saved_state.Checks) {
-    is_sound = after.registers.all_changes(before.registers, (_, _, register) => {
-      register?.is_sound() != false
-    })
-
-    checks.guard_rule("a person keeps one herd, and every pasture that's named exists", is_sound)
-
-    returns_are_covered = after.returns.all_changes(before.returns, ((day, _), _, new_return) => {
-      pairing = new_return?.pairing else return true
-      after.covers_returns(day, pairing.owner_id) and after.covers_returns(day, pairing.finder_id)
-    })
-      and after.counts.all_changes(
-        before.counts,
-        ((day, herd_id), _, _) => after.covers_returns(day, herd_id),
-      )
-
-    checks.guard_rule("no more are returned than were short, or were extra", returns_are_covered)
+    checks.guard_rule(
+      "a person keeps one herd, and every pasture that's named exists",
+      registers_are_sound(before, after),
+    )
+    checks.guard_rule(
+      "no more are returned than were short, or were extra",
+      returns_are_covered(before, after),
+    )
   }
 }
 

@@ -36,8 +36,7 @@ view HerdsScreen() at "/herds" in Shell {
   ]
     + Color.all.map(color => data_table.column("expected.{color.name}", color_name(color)))
     + [data_table.column("total", translate("Total"))]
-  live table =
-    data_table.table(@rows, row => row.id, @columns, default_sort: "name")
+  live table = data_table.table(@rows, row => row.id, @columns, default_sort: "name")
 
   <title>{translate("Herds")}</title>
   <header>
@@ -49,7 +48,11 @@ view HerdsScreen() at "/herds" in Shell {
       <Icon name={icons.plus}/>{translate("Add a herd")}
     </a>
   </header>
-  <data_table.DataTable table={@table} label={translate("Herds")} empty={translate("No herds yet.")}>
+  <data_table.DataTable
+    table={@table}
+    label={translate("Herds")}
+    empty={translate("No herds yet.")}
+  >
     view cell(row, field) {
       match field {
         "name" => {

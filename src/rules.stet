@@ -1,0 +1,103 @@
+// What each of the State's rules means. state.tests breaks each of them on purpose.
+part of state
+
+fn is_coordinator(tx: Tx) -> Bool { tx.role >= Role.coordinator.rank() }
+
+fn is_herder(before: State, tx: Tx, herd_id: Str) -> Bool {
+  before.register_on(open_evening(tx.now)).is_herder(tx.user_id, herd_id)
+}
+
+fn has_a_say(before: State, tx: Tx, pairing: Pairing) -> Bool {
+  is_coordinator(tx)
+    or is_herder(before, tx, pairing.owner_id)
+    or is_herder(before, tx, pairing.finder_id)
+}
+
+// ## People and the register
+
+fn names_are_own(before: State, after: State, tx: Tx) -> Bool {
+  is_coordinator(tx) or after.names.all_changes(before.names, (id, _, _) => id == tx.user_id)
+}
+
+fn phones_are_own(before: State, after: State, tx: Tx) -> Bool {
+  after.phones.all_changes(before.phones, (id, _, _) => id == tx.user_id)
+}
+
+fn register_is_kept(before: State, after: State, tx: Tx) -> Bool {
+  after.registers.all_changes(before.registers, (day, _, _) => {
+    is_coordinator(tx) and day == open_evening(tx.now)
+  })
+}
+
+// ## Counts
+
+fn counts_are_own(before: State, after: State, tx: Tx) -> Bool {
+  after.counts.all_changes(before.counts, ((_, herd_id), _, _) => {
+    is_coordinator(tx) or is_herder(before, tx, herd_id)
+  })
+}
+
+fn counts_are_signed(before: State, after: State, tx: Tx) -> Bool {
+  after.counts.all_new_values(before.counts, count => count.sender_id, id => id == tx.user_id)
+}
+
+fn counts_are_tonights(before: State, after: State, tx: Tx) -> Bool {
+  after.counts.all_changes(before.counts, ((day, _), _, _) => day == open_evening(tx.now))
+}
+
+// ## Returns, and leads that are ruled out
+
+fn words_are_own(before: State, after: State, tx: Tx) -> Bool {
+  after.returns.all_changes(before.returns, (_, old_return, new_return) => {
+    Return { pairing, owner_word, finder_word, .. } = new_return else return true
+    by_owner = owner_word == tx.user_id and is_herder(before, tx, pairing.owner_id)
+    by_finder = finder_word == tx.user_id and is_herder(before, tx, pairing.finder_id)
+    (by_owner or owner_word == old_return?.owner_word)
+      and (by_finder or finder_word == old_return?.finder_word)
+  })
+}
+
+// Otherwise the first herder's word could be moved to animals that they never spoke of.
+fn terms_are_fixed(before: State, after: State, tx: Tx) -> Bool {
+  after.returns.all_changes(before.returns, ((day, _), old_return, new_return) => {
+    changed = new_return else return true
+    begun = old_return else return day == open_evening(tx.now)
+    changed.pairing == begun.pairing and changed.animals == begun.animals
+  })
+}
+
+fn returns_are_final(before: State, after: State) -> Bool {
+  after.returns.all_old_rows(before.returns, it => it.owner_word is none or it.finder_word is none)
+}
+
+fn only_parties_call_off(before: State, after: State, tx: Tx) -> Bool {
+  after.returns.all_old_rows(before.returns, saved => has_a_say(before, tx, saved.pairing))
+}
+
+fn dismissals_are_own(before: State, after: State, tx: Tx) -> Bool {
+  after.dismissals.all_changes(before.dismissals, ((day, _), old_row, new_row) => {
+    day == open_evening(tx.now)
+      and (old_row is not some(removed) or has_a_say(before, tx, removed.pairing))
+      and (new_row is not some(added) or has_a_say(before, tx, added.pairing))
+  })
+}
+
+// ## Invariants
+
+fn registers_are_sound(before: State, after: State) -> Bool {
+  after.registers.all_changes(before.registers, (_, _, register) => register?.is_sound() != false)
+}
+
+// This can be broken from either side, by adding a return or by changing a count.
+fn returns_are_covered(before: State, after: State) -> Bool {
+  by_returns = after.returns.all_changes(before.returns, ((day, _), _, new_return) => {
+    pairing = new_return?.pairing else return true
+    after.covers_returns(day, pairing.owner_id) and after.covers_returns(day, pairing.finder_id)
+  })
+
+  by_counts = after.counts.all_changes(before.counts, ((day, herd_id), _, _) => {
+    after.covers_returns(day, herd_id)
+  })
+
+  by_returns and by_counts
+}
