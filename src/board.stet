@@ -65,14 +65,17 @@ fn board_for(db: State, viewer: Member, now: Moment, day: Date) -> Board {
     herds: herd_lines(db, viewer, shown, is_open),
     reckoning: shown.reckoning,
     returns: shown.returns.map((id, saved) => returns.shown(db, day, id, saved)),
-    ruled_out: shown.dismissals.map((id, it) => RuledOut {
-      id,
-      pairing: it.pairing,
-      by: account.name_of(db, it.by_id),
-    }),
+    ruled_out: ruled_out(db, shown),
     totals: shown.totals(),
     unconfirmed_days: unconfirmed_days(db, viewer).filter(other => other != day),
   }
+}
+
+// This leaves out one whose herd has withdrawn its count, and so may not be on the board at all.
+fn ruled_out(db: State, shown: Evening) -> List<RuledOut> {
+  shown.dismissals
+    .map((id, it) => RuledOut { id, pairing: it.pairing, by: account.name_of(db, it.by_id) })
+    .filter(it => shown.counts.has(it.pairing.owner_id) and shown.counts.has(it.pairing.finder_id))
 }
 
 fn unconfirmed_days(db: State, viewer: Member) -> List<Date> {

@@ -138,6 +138,19 @@ test "a closed evening takes no count, and the next starts silent where the herd
   })
 }
 
+test "a page that's open at 3 pm moves on to the new evening" with test_tabs {
+  play(() => {
+    rosa = cooperative().rosa
+    report(rosa, white: -3)
+    wait(10h + 59m)
+    tab = rosa.herder.open_tab("/")
+    expect tab.is_visible("65 of 68 counted at Lake")
+    wait(2m)
+    expect tab.is_visible("Monday evening, Mar 1 · Open until 3 pm on Tuesday")
+    expect tab.value("White") == ""
+  })
+}
+
 test "new numbers apply from the next count, unless the coordinator says otherwise" with test_tabs {
   play(() => {
     coop = cooperative()

@@ -1,7 +1,7 @@
 import test_tabs { css }
 import server/scenarios { TestClient, wait }
 import ./board { summary, tonight }
-import ./fixture { report }
+import ./fixture { change_herd, report }
 import ./main { play }
 import ./returns { three_short_three_over }
 
@@ -60,5 +60,17 @@ test "a lead is ruled out for one evening, and only while that's open" {
     report(coop.rosa, white: -3)
     report(coop.mateo, white: 3)
     expect summary(tonight(rosa)) == ["Quispe asks Mamani for 3 white"]
+  })
+}
+
+test "the board still draws once a herd in a ruled-out lead has gone from it" with test_tabs {
+  play(() => {
+    coop = three_short_three_over()
+    rule_out_first(coop.rosa.herder)
+    mateo = coop.mateo.herder.open_tab("/")
+    mateo.click("Withdraw")
+    mateo.click("Withdraw it")
+    change_herd(coop.julia, coop.mateo.herd_id, herd => herd.is_retired = true)
+    expect coop.rosa.herder.open_tab("/").texts(css(".findings h2")) == ["Unexplained losses"]
   })
 }

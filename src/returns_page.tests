@@ -31,6 +31,12 @@ test "Mateo hands two over, Rosa confirms, and the third is still suggested" {
     office.reload()
     expect office.texts(css(".figures dd")) == ["3", "2", "0", "1", "0", "0"]
     expect office.texts(css(".finding button")) == ["Not the same animals"]
+
+    // The last one needs no number.
+    mateo.reload()
+    expect not mateo.is_visible("How many?")
+    mateo.click("I handed them over")
+    expect tonight(coop.julia).totals.half_confirmed == 1
   })
 }
 
