@@ -63,6 +63,21 @@ pub fn match_up(problem: Problem) -> Matching {
   matching
 }
 
+// Offers up to `most` animals, or as many as the rules allow, which may be none.
+fn Matching.offer(edit self, problem: Problem, shortage: Size, extra: Size, most: Int) {
+  proved require is_fair(problem, self)
+  claim is_fair(problem, self) and only_shrank(old self, self)
+  claim if could_be_same(problem, shortage, extra) and most >= (old @missing)[shortage] {
+    @missing[shortage] == 0 or @spare[extra] == 0
+  }
+
+  animals = Animals.of(min(most, min(@missing[shortage], @spare[extra]))) else return
+  if not problem.may_pair(shortage, extra) { return }
+  @offers.push(Offer { shortage, extra, animals })
+  @missing[shortage] -= animals
+  @spare[extra] -= animals
+}
+
 fn Matching.top_up(edit self, problem: Problem, shortage: Size) {
   proved require is_fair(problem, self) and shortage < problem.shortages.size
   claim is_fair(problem, self)
@@ -80,18 +95,36 @@ fn Matching.top_up(edit self, problem: Problem, shortage: Size) {
   }
 }
 
-spec fn only_shrank(before: Matching, after: Matching) -> Bool {
-  (every at, left in after.missing { left <= before.missing[at] })
-    and (every at, left in after.spare { left <= before.spare[at] })
+// Herds on one pasture mix most easily. After that, three short and three over is a better sign
+// than three short and one over.
+fn likeliest_first(problem: Problem) -> List<Link> {
+  var links = List<Link>()
+  for shortage in 0..problem.shortages.size {
+    for extra in 0..problem.extras.size {
+      if problem.may_pair(shortage, extra) { links.push(Link { shortage, extra }) }
+    }
+  }
+
+  links.sort_by(link => {
+    (lost, found) = (problem.shortages[link.shortage], problem.extras[link.extra])
+    (lost.pasture_id != found.pasture_id, (Int(lost.animals) - found.animals).abs())
+  })
+
+  links
 }
 
-// Nothing more can be offered to this shortage.
-spec fn is_served(problem: Problem, matching: Matching, shortage: Int) -> Bool {
-  matching.missing[shortage] == 0
-    or (every extra in 0..problem.extras.size {
-      matching.spare[extra] == 0 or not could_be_same(problem, shortage, extra)
-    })
+fn Problem.may_pair(self, shortage: Size, extra: Size) -> Bool {
+  (lost, found) = (@shortages[shortage], @extras[extra])
+  lost.color == found.color
+    and are_near(@borders, lost.pasture_id, found.pasture_id)
+    and not @ruled_out.has(pairing(lost, found))
 }
+
+pub fn pairing(lost: Gap, found: Gap) -> Pairing {
+  Pairing { owner_id: lost.herd_id, finder_id: found.herd_id, color: lost.color }
+}
+
+// ## What the claims mean
 
 spec fn is_fair(problem: Problem, matching: Matching) -> Bool {
   Matching { offers, missing, spare } = matching
@@ -128,46 +161,15 @@ spec fn could_be_same(problem: Problem, shortage: Int, extra: Int) -> Bool {
   lost.color == found.color and (lost.pasture_id == found.pasture_id or adjoin) and not is_ruled_out
 }
 
-fn Problem.may_pair(self, shortage: Size, extra: Size) -> Bool {
-  (lost, found) = (@shortages[shortage], @extras[extra])
-  lost.color == found.color
-    and are_near(@borders, lost.pasture_id, found.pasture_id)
-    and not @ruled_out.has(pairing(lost, found))
+// Nothing more can be offered to this shortage.
+spec fn is_served(problem: Problem, matching: Matching, shortage: Int) -> Bool {
+  matching.missing[shortage] == 0
+    or (every extra in 0..problem.extras.size {
+      matching.spare[extra] == 0 or not could_be_same(problem, shortage, extra)
+    })
 }
 
-pub fn pairing(lost: Gap, found: Gap) -> Pairing {
-  Pairing { owner_id: lost.herd_id, finder_id: found.herd_id, color: lost.color }
-}
-
-// Offers up to `most` animals, or as many as the rules allow, which may be none.
-fn Matching.offer(edit self, problem: Problem, shortage: Size, extra: Size, most: Int) {
-  proved require is_fair(problem, self)
-  claim is_fair(problem, self) and only_shrank(old self, self)
-  claim if could_be_same(problem, shortage, extra) and most >= (old @missing)[shortage] {
-    @missing[shortage] == 0 or @spare[extra] == 0
-  }
-
-  animals = Animals.of(min(most, min(@missing[shortage], @spare[extra]))) else return
-  if not problem.may_pair(shortage, extra) { return }
-  @offers.push(Offer { shortage, extra, animals })
-  @missing[shortage] -= animals
-  @spare[extra] -= animals
-}
-
-// Herds on one pasture mix most easily. After that, three short and three over is a better sign
-// than three short and one over.
-fn likeliest_first(problem: Problem) -> List<Link> {
-  var links = List<Link>()
-  for shortage in 0..problem.shortages.size {
-    for extra in 0..problem.extras.size {
-      if problem.may_pair(shortage, extra) { links.push(Link { shortage, extra }) }
-    }
-  }
-
-  links.sort_by(link => {
-    (lost, found) = (problem.shortages[link.shortage], problem.extras[link.extra])
-    (lost.pasture_id != found.pasture_id, (Int(lost.animals) - found.animals).abs())
-  })
-
-  links
+spec fn only_shrank(before: Matching, after: Matching) -> Bool {
+  (every at, left in after.missing { left <= before.missing[at] })
+    and (every at, left in after.spare { left <= before.spare[at] })
 }
