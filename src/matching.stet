@@ -47,14 +47,11 @@ pub fn match_up(problem: Problem) -> Matching {
   urgent = problem.shortages.map(gap => gap.silent_neighbors.is_empty())
   planned = planning.share_out(links, matching.missing, matching.spare, urgent)
   for at, link in links {
-    invariant is_fair(problem, matching)
-
     matching.offer(problem, link.shortage, link.extra, planned[at])
   }
 
   // A good plan leaves nothing to add, but the claims don't have to trust it.
   for shortage in 0..problem.shortages.size {
-    invariant is_fair(problem, matching)
     invariant every earlier in 0..shortage { is_served(problem, matching, earlier) }
 
     matching.top_up(problem, shortage)
@@ -84,15 +81,7 @@ fn Matching.top_up(edit self, problem: Problem, shortage: Size) {
     and is_served(problem, self, shortage)
     and only_shrank(old self, self)
 
-  for extra in 0..problem.extras.size {
-    invariant is_fair(problem, self) and only_shrank(old self, self)
-    invariant @missing[shortage] == 0
-      or (every earlier in 0..extra {
-        @spare[earlier] == 0 or not could_be_same(problem, shortage, earlier)
-      })
-
-    @offer(problem, shortage, extra, @missing[shortage])
-  }
+  for extra in 0..problem.extras.size { @offer(problem, shortage, extra, @missing[shortage]) }
 }
 
 // Herds on one pasture mix most easily. After that, three short and three over is a better sign

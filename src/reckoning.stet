@@ -64,8 +64,6 @@ fn Facts.gaps(self, direction: Direction) -> List<Gap> {
 
     silent_neighbors = @silent_near(herd.pasture_id)
     for color in Color.all {
-      invariant every gap in gaps { is_from_count(self, gap, direction) }
-
       difference = Int(herd.differences.of(color))
       counted = if direction is :short { -difference } else { difference }
       animals = Animals.of(counted - @spoken_for_by(herd.herd_id, color, direction)) else continue
