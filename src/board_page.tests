@@ -2,7 +2,7 @@
 import test_tabs { css }
 import server/scenarios { becomes_true }
 import ./account { joined, signed_in }
-import ./fixture { Cooperative, change_herd, cooperative, full_herd, report, report_at }
+import ./fixture { Cooperative, change_herd, cooperative, full_herd, off_by, report, report_at }
 import ./main { play }
 import ./people { id_of }
 
@@ -34,6 +34,7 @@ test "the board's figures and lists say where each missing animal stands" {
     expect tab.texts(css(".unclaimed h3, .unclaimed .animals")) == ["Rosa", "1 black"]
     expect tab.texts(css(".outcome .badge"))
       == ["2 short", "Hasn't reported", "3 over", "7 short", "1 over"]
+    expect tab.texts(css("tbody td:nth-child(3)")) == ["Spring", "", "Ridge", "Lake"]
   })
 }
 
@@ -49,6 +50,20 @@ test "the map has each herd where it grazed, and an arrow from the finder to the
     report_at(coop.julia, coop.huanca_id, coop.far_pampa_id, full_herd)
     tab.reload()
     expect tab.texts(css(".pasture text"))[6..] == ["Far Pampa", "Huanca ✓"]
+  })
+}
+
+test "herds that share a pasture need no arrow, and their notes are on the lead" {
+  play(() => {
+    coop = cooperative()
+    lake = coop.rosa.home_id
+    for id in [coop.elena.herd_id, coop.huanca_id] { report_at(coop.julia, id, lake, full_herd) }
+    report_at(coop.julia, coop.rosa.herd_id, lake, off_by(white: -1), note: "A cria.")
+    report_at(coop.julia, coop.mateo.herd_id, lake, off_by(white: 1), note: "It's limping.")
+    tab = coop.julia.open_tab("/")
+    expect tab.texts(css(".pasture text"))[..4] == ["Lake", "Quispe −1", "Mamani +1", "and 2 more"]
+    expect tab.count(css(".trail")) == 0
+    expect tab.texts(css(".suggested .note")) == ["Rosa: “A cria.”", "Mateo: “It's limping.”"]
   })
 }
 

@@ -11,6 +11,7 @@ import ./herds
 import ./pastures { set_neighbors }
 import ./people { invited }
 import ./register { Name }
+import ./state { Note }
 
 // What every herd is expected to have.
 pub const full_herd: Tally = Tally { white: 40, fawn: 12, brown: 9, gray: 0, black: 5, spotted: 2 }
@@ -64,8 +65,14 @@ pub fn off_by(white: Int = 0, black: Int = 0) -> Tally {
   Tally { ..full_herd, white: full_herd.white + white, black: full_herd.black + black }
 }
 
-pub fn report_at(sender: TestClient, herd_id: Str, pasture_id: Str, counted: Tally) {
+pub fn report_at(
+  sender: TestClient,
+  herd_id: Str,
+  pasture_id: Str,
+  counted: Tally,
+  note: Note = "",
+) {
   sheet = sender.send(Server.counts.sheet(herd_id))
-  change = Edit.of(sheet.sent?.report, some(Report { pasture_id, counted }))
+  change = Edit.of(sheet.sent?.report, some(Report { pasture_id, counted, note }))
   _ = sender.send(Server.counts.send(sheet.day, herd_id, change))
 }

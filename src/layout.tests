@@ -1,9 +1,7 @@
 // A fuller cooperative, to see that each screen fits. `busy_evening` also suits screenshots.
-import calls { Edit }
 import test_tabs { css }
 import server/scenarios { TestClient }
 import ../share/fleece { Tally }
-import ./counts { Report }
 import ./fixture {
   Family, change_herd, cooperative, family, full_herd, herd_details, off_by, report, report_at,
 }
@@ -31,14 +29,8 @@ pub fn busy_evening() -> (TestClient, Family, Family, Family) {
   set_neighbors(julia, "Kuntur Qaqa", [rosa.home_id, mateo.home_id])
   julia.send(Server.pastures.move(justina.home_id, Spot { column: 2, row: 1 }))
 
-  noted = Report {
-    pasture_id: rosa.home_id,
-    counted: off_by(white: -3, black: -1),
-    note: "The fog came down early, by the stream.",
-  }
-
-  day = rosa.herder.send(Server.counts.sheet(rosa.herd_id)).day
-  _ = rosa.herder.send(Server.counts.send(day, rosa.herd_id, Edit.of(none, some(noted))))
+  note = "The fog came down early, by the stream."
+  report_at(rosa.herder, rosa.herd_id, rosa.home_id, off_by(white: -3, black: -1), note: note)
   report(mateo, white: 3)
   report_at(julia, elena.herd_id, elena.home_id, Tally { ..full_herd, brown: 7, fawn: 11 })
   report_at(julia, huanca, mateo.home_id, Tally { ..full_herd, fawn: 13 })

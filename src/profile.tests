@@ -1,11 +1,12 @@
 import test_tabs { css }
-import server/scenarios { TestClient }
+import server/scenarios { TestClient, wait }
+import ./board { tonight }
 import ./fixture { cooperative, report }
 import ./main { play }
 
 with scenarios, test_tabs
 
-pub fn set_phone(person: TestClient, phone: Phone) {
+fn set_phone(person: TestClient, phone: Phone) {
   saved = person.send(Server.profile.mine())
   _ = person.send(Server.profile.update(Edit.of(saved, Profile { ..saved, phone })))
 }
@@ -29,5 +30,16 @@ test "a herder gives a number, and whoever should talk to them can call it" {
     rosa.reload()
     expect rosa.texts(css(".suggested .call")) == ["Call Mateo M."]
     expect rosa.attribute(css(".call"), "href") == "tel:+51951000111"
+  })
+}
+
+test "a closed evening gives out nobody's number" {
+  play(() => {
+    coop = cooperative()
+    set_phone(coop.rosa.herder, "951 000 222")
+    sunday = tonight(coop.mateo.herder)
+    expect sunday.herds.map(herd => herd.phone) == ["951 000 222", "", "", ""]
+    wait(24h)
+    expect coop.mateo.herder.send(Server.board.on(sunday.day)).herds.all(herd => herd.phone == "")
   })
 }

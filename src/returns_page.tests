@@ -44,6 +44,8 @@ test "a herder who disagrees calls the return off, and the suggestion is back" {
   play(() => {
     coop = three_short_three_over()
     coop.rosa.herder.open_tab("/").click("They're back with me")
+    expect coop.rosa.herder.open_tab("/").texts(css(".finding button")) == ["Call it off"]
+    expect coop.elena.herder.open_tab("/").count(css(".finding")) == 0
     mateo = coop.mateo.herder.open_tab("/")
     expect mateo.is_visible("Did you hand these to Rosa?")
     expect coop.elena.herder.open_tab("/board").count(css(".finding button")) == 0

@@ -33,6 +33,7 @@
   "site/src/count_card.Say.counted: {counted, number} of {expected, number} counted at {pasture}": "{counted, number} de {expected, number} contadas en {pasture}",
   "site/src/count_card.Say.sent_by: Sent by {name}, {time}": "Enviado por {name}, {time}",
   "site/src/count_form.Say.expected: {heads, number} expected": "De {heads, number}",
+  "site/src/evening_map.Say.more: and {herds, number} more": "y {herds, number} más",
   "site/src/findings.Say.not_reported: No count from {names}": "Falta el conteo de {names}",
   "site/src/fleece_views.Say.short: {animals, number} short": "{animals, plural, one {Falta #} other {Faltan #}}",
   "site/src/fleece_views.Say.over: {animals, number} over": "{animals, plural, one {Sobra #} other {Sobran #}}",

@@ -7,6 +7,12 @@ import ../../src/reckoning { Lead }
 import ./lookup { herd_in }
 import ./sketch { Patch, Point, Sketch, center, center_of, fitted }
 
+table Say          | text: Literal? {
+  more(herds: Int) | `and {herds, number} more`
+}
+
+Say is translated
+
 // A patch has room for this many lines under its name.
 const most_lines = 3
 
@@ -47,7 +53,7 @@ view PasturePatch(place: Place, herds: List<HerdLine>) {
       </text>
     }
     if @room < herds.size {
-      <text class="herd" y={@top + 20 * most_lines}>"… {herds.size - @room}"</text>
+      <text class="herd" y={@top + 20 * most_lines}>{say(:more(herds.size - @room))}</text>
     }
   </g>
 }
