@@ -26,6 +26,11 @@
   "deps/extra/data_table/data_table.Say.table_clear_selection: Clear selection": "Quitar la selección",
   "deps/extra/data_table/data_table.Say.table_showing: {first, number}–{last, number} of {total, number}": "{first, number}–{last, number} de {total, number}",
   "deps/extra/data_table/data_table.Say.table_page_size: Rows per page": "Filas por página",
+  "deps/extra/data_table/pagination.Say.pagination_pages: Pages": "Páginas",
+  "deps/extra/data_table/pagination.Say.pagination_page: Page {page, number}": "Página {page, number}",
+  "deps/extra/data_table/pagination.Say.pagination_number: {page, number}": "{page, number}",
+  "deps/extra/data_table/pagination.Say.pagination_previous: Previous page": "Página anterior",
+  "deps/extra/data_table/pagination.Say.pagination_next: Next page": "Página siguiente",
   "deps/extra/zoomable/buttons.Say.zoom_in: Zoom in": "Acercar",
   "deps/extra/zoomable/buttons.Say.zoom_out: Zoom out": "Alejar",
   "deps/extra/zoomable/buttons.Say.zoom_fit: Show all": "Ver todo",
