@@ -30,7 +30,8 @@
 - An extra animal is offered against only one shortage, and a missing animal is offered only one
   extra.
 - The two are of the same color, and on the same pasture or adjoining ones.
-- No animal is left missing while a matching extra nearby is offered to nobody.
+- No animal is left missing while a matching extra nearby is offered to nobody, unless someone has
+  ruled that pair out.
 - A loss is never called unexplained while a neighbor hasn't reported.
 - Every missing animal is in exactly one place: returned, half confirmed, suggested, waiting for a
   neighbor, or unexplained.

@@ -33,6 +33,11 @@
 .sign-in-again::backdrop { background: var(--background) }
 fieldset[name=code] { display: contents }
 
+
+/* On a tablet the tabs are still in the top bar, and need its room. */
+@media (max-width: 72rem) { .my-name { display: none } }
+@media (40rem <= width <= 72rem) { .brand span { display: none } }
+
 .badge.extra { color: var(--extra); background: color-mix(in oklab, var(--lake) 16%, var(--background)) }
 .centered { text-align: center }
 .tight { --gap: .375rem }

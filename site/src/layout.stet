@@ -35,9 +35,9 @@ pub view Shell(children: view()) in Layout {
 
   <div class="shell">
     <header>
-      <a class="brand" href="/">
+      <a class="brand" href="/" aria-label={translate("Three Short, Three Over")}>
         <img src="/alpaca.svg" alt="" width="30" height="30"/>
-        {translate("Three Short, Three Over")}
+        <span>{translate("Three Short, Three Over")}</span>
       </a>
       <nav>
         if @me.has_herd {
@@ -59,7 +59,7 @@ pub view Shell(children: view()) in Layout {
         }
       </nav>
       <a class="account-link" href="/account" aria-label={translate("Your account")}>
-        <span class="wide-only">{@me.name}</span>
+        <span class="my-name">{@me.name}</span>
         <Avatar name={@me.name}/>
       </a>
     </header>
