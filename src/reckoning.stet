@@ -1,6 +1,8 @@
 // Works out what one evening's counts add up to.
+part proofs/reckoning
+
 import ../share/fleece { Color, Differences }
-import ./matching { Animals, Gap, Pairing, Problem }
+import ./matching { Animals, Gap, Offer, Pairing, Problem }
 import ./register { Border, are_near }
 
 pub data Counted { herd_id: Text, pasture_id: Text, differences: Differences }
@@ -27,11 +29,10 @@ pub data Reckoning {
 }
 
 pub fn reckon(facts: Facts) -> Reckoning {
-  claim every loss in result.unexplained { not has_silent_neighbor(facts, loss.pasture_id) }
-  claim every loss in result.waiting { has_silent_neighbor(facts, loss.pasture_id) }
-
-  // A silent herd is never said to be short, or to have another's animals.
-  claim every lead in result.leads { is_borne_out(facts, lead.pairing) }
+  claim lists_each_animal_once(facts, result)
+  claim suggests_what_it_may(facts, result)
+  claim leaves_no_match_unsuggested(facts, result)
+  claim tells_losses_apart(facts, result)
 
   (shortages, extras) = (facts.gaps(:short), facts.gaps(:over))
   matched = matching.match_up(Problem {
@@ -41,47 +42,120 @@ pub fn reckon(facts: Facts) -> Reckoning {
     ruled_out: facts.ruled_out,
   })
 
+  leads = matched.offers.map(offer => Lead {
+    pairing: matching.pairing(shortages[offer.shortage], extras[offer.extra]),
+    animals: offer.animals,
+  })
+
   losses = what_is_left(shortages, matched.missing)
-  Reckoning {
-    leads: matched.offers.map(offer => Lead {
-      pairing: matching.pairing(shortages[offer.shortage], extras[offer.extra]),
-      animals: offer.animals,
-    }),
-    waiting: losses.filter(loss => not loss.silent_neighbors.is_empty()),
-    unexplained: losses.filter(loss => loss.silent_neighbors.is_empty()),
-    unclaimed: what_is_left(extras, matched.spare),
+  unclaimed = what_is_left(extras, matched.spare)
+  prove every herd_id: Text {
+    every color: Color {
+      in_leads(leads, herd_id, color, :short) + in_gaps(losses, herd_id, color)
+          == in_gaps(shortages, herd_id, color)
+        and in_leads(leads, herd_id, color, :over) + in_gaps(unclaimed, herd_id, color)
+          == in_gaps(extras, herd_id, color)
+    }
+  } by {
+    none_is_lost(shortages, matched.missing, matched.offers, leads, herd_id, color, :short)
+    none_is_lost(extras, matched.spare, matched.offers, leads, herd_id, color, :over)
   }
+
+  prove every lost, shortage in shortages {
+    every found, extra in extras {
+      matched.missing[lost] == 0
+        or matched.spare[found] == 0
+        or not might_be(facts, shortage, extra)
+    }
+  }
+
+  prove every loss in losses {
+    every extra in unclaimed { not might_be(facts, loss, extra) }
+  }
+
+  waiting = losses.filter(loss => not loss.silent_neighbors.is_empty())
+  unexplained = losses.filter(loss => loss.silent_neighbors.is_empty())
+  prove every herd_id: Text {
+    every color: Color {
+      in_gaps(waiting, herd_id, color) + in_gaps(unexplained, herd_id, color)
+        == in_gaps(losses, herd_id, color)
+    }
+  }
+
+  Reckoning { leads, waiting, unexplained, unclaimed }
 }
 
-type Direction = short | over
+pub type Direction = short | over
 
 fn Facts.gaps(self, direction: Direction) -> List<Gap> {
+  claim every herd_id: Text {
+    every color: Color {
+      in_gaps(result, herd_id, color) == @left_open(herd_id, color, direction)
+    }
+  }
+
   claim every gap in result { is_from_count(self, gap, direction) }
 
   var gaps = List<Gap>()
-  for herd in @counted {
+  for at, herd in @counted {
     invariant every gap in gaps { is_from_count(self, gap, direction) }
-
-    silent_neighbors = @silent_near(herd.pasture_id)
-    for color in Color.all {
-      difference = Int(herd.differences.of(color))
-      counted = if direction is :short { -difference } else { difference }
-      animals = Animals.of(counted - @spoken_for_by(herd.herd_id, color, direction)) else continue
-      gaps.push(Gap {
-        herd_id: herd.herd_id,
-        pasture_id: herd.pasture_id,
-        color,
-        animals,
-        silent_neighbors,
-      })
+    invariant every herd_id: Text {
+      every color: Color {
+        in_gaps(gaps, herd_id, color) == @counted[..at].sum(it => if it.herd_id == herd_id {
+          @left_of(it, color, direction)
+        } else {
+          0
+        })
+      }
     }
+
+    gaps.append(@gaps_of(herd, direction))
+  }
+
+  gaps
+}
+
+fn Facts.gaps_of(self, herd: Counted, direction: Direction) -> List<Gap> {
+  claim every gap in result { is_gap_of(self, herd, gap, direction) }
+  claim every herd_id: Text {
+    every color: Color {
+      in_gaps(result, herd_id, color)
+        == if herd.herd_id == herd_id { @left_of(herd, color, direction) } else { 0 }
+    }
+  }
+
+  var gaps = List<Gap>()
+  silent_neighbors = @silent_near(herd.pasture_id)
+  for at, color in Color.all {
+    invariant every gap in gaps { is_gap_of(self, herd, gap, direction) }
+    invariant every herd_id: Text {
+      every done: Color {
+        in_gaps(gaps, herd_id, done)
+          == if herd.herd_id == herd_id and Int(done) < at {
+            @left_of(herd, done, direction)
+          } else {
+            0
+          }
+      }
+    }
+
+    difference = Int(herd.differences.of(color))
+    counted = if direction is :short { -difference } else { difference }
+    animals = Animals.of(counted - @spoken_for_by(herd.herd_id, color, direction)) else continue
+    gaps.push(Gap {
+      herd_id: herd.herd_id,
+      pasture_id: herd.pasture_id,
+      color,
+      animals,
+      silent_neighbors,
+    })
   }
 
   gaps
 }
 
 fn Facts.spoken_for_by(self, herd_id: Str, color: Color, direction: Direction) -> Int {
-  claim result >= 0
+  claim result == in_leads(@spoken_for, herd_id, color, direction) and result >= 0
 
   @spoken_for.sum(it => {
     party = if direction is :short { it.pairing.owner_id } else { it.pairing.finder_id }
@@ -98,14 +172,27 @@ fn Facts.silent_near(self, pasture_id: Str) -> List<Text> {
 }
 
 fn what_is_left(gaps: [Gap], left: [Int]) -> List<Gap> {
+  proved require left.size == gaps.size and every at, gap in gaps { 0 <= left[at] <= gap.animals }
   claim every rest in result {
-    any gap in gaps {
-      gap.pasture_id == rest.pasture_id and gap.silent_neighbors == rest.silent_neighbors
+    any at in 0..gaps.size {
+      left[at] > 0 and identical(rest, Gap { ..gaps[at], animals: rest.animals })
+    }
+  }
+
+  claim every herd_id: Text {
+    every color: Color {
+      in_gaps(result, herd_id, color) == left_in(gaps, left, gaps.size, herd_id, color)
     }
   }
 
   var remaining = List<Gap>()
   for at, gap in gaps {
+    invariant every herd_id: Text {
+      every color: Color {
+        in_gaps(remaining, herd_id, color) == left_in(gaps, left, at, herd_id, color)
+      }
+    }
+
     if Animals.of(left[at]) is some(animals) { remaining.push(Gap { ..gap, animals }) }
   }
 
@@ -114,6 +201,93 @@ fn what_is_left(gaps: [Gap], left: [Int]) -> List<Gap> {
 
 // ## What the claims mean
 
+// Each missing animal that isn't being returned is listed once, and so is each extra.
+pub spec fn lists_each_animal_once(facts: Facts, reckoning: Reckoning) -> Bool {
+  every herd_id: Text {
+    every color: Color {
+      reckoning.lists(herd_id, color, :short) == facts.left_open(herd_id, color, :short)
+        and reckoning.lists(herd_id, color, :over) == facts.left_open(herd_id, color, :over)
+    }
+  }
+}
+
+// A silent herd is never said to be short, or to have another's animals.
+pub spec fn suggests_what_it_may(facts: Facts, reckoning: Reckoning) -> Bool {
+  every lead in reckoning.leads {
+    is_borne_out(facts, lead.pairing) and not facts.ruled_out.has(lead.pairing)
+  }
+}
+
+// No animal is left missing while a matching extra nearby is offered to nobody.
+pub spec fn leaves_no_match_unsuggested(facts: Facts, reckoning: Reckoning) -> Bool {
+  every extra in reckoning.unclaimed {
+    (every loss in reckoning.waiting { not might_be(facts, loss, extra) })
+      and (every loss in reckoning.unexplained { not might_be(facts, loss, extra) })
+  }
+}
+
+spec fn might_be(facts: Facts, loss: Gap, extra: Gap) -> Bool {
+  loss.color == extra.color
+    and are_near(facts.borders, loss.pasture_id, extra.pasture_id)
+    and not facts.ruled_out.has(Pairing {
+      owner_id: loss.herd_id,
+      finder_id: extra.herd_id,
+      color: loss.color,
+    })
+}
+
+// Each is listed where its herd was counted, and only waits if a herd that's near there is silent.
+pub spec fn tells_losses_apart(facts: Facts, reckoning: Reckoning) -> Bool {
+  (every loss in reckoning.unexplained {
+    is_from_count(facts, loss, :short) and not has_silent_neighbor(facts, loss.pasture_id)
+  })
+    and (every loss in reckoning.waiting {
+      is_from_count(facts, loss, :short) and has_silent_neighbor(facts, loss.pasture_id)
+    })
+    and (every extra in reckoning.unclaimed { is_from_count(facts, extra, :over) })
+}
+
+// How many of a herd's missing animals of one color are listed, or how many of its extras.
+pub spec fn Reckoning.lists(self, herd_id: Str, color: Color, direction: Direction) -> Int {
+  in_leads(@leads, herd_id, color, direction) + match direction {
+    :short => in_gaps(@waiting, herd_id, color) + in_gaps(@unexplained, herd_id, color)
+    :over => in_gaps(@unclaimed, herd_id, color)
+  }
+}
+
+// How many it was short, or had extra, less those that are being returned.
+pub spec fn Facts.left_open(self, herd_id: Str, color: Color, direction: Direction) -> Int {
+  @counted.sum(herd => if herd.herd_id == herd_id { @left_of(herd, color, direction) } else { 0 })
+}
+
+pub spec fn Facts.left_of(self, herd: Counted, color: Color, direction: Direction) -> Int {
+  being_returned = in_leads(@spoken_for, herd.herd_id, color, direction)
+  max(0, off_by(herd.differences, color, direction) - being_returned)
+}
+
+pub spec fn off_by(differences: Differences, color: Color, direction: Direction) -> Int {
+  max(0, if direction is :short { -differences.of(color) } else { differences.of(color) })
+}
+
+pub spec fn in_leads(leads: [Lead], herd_id: Str, color: Color, direction: Direction) -> Int {
+  leads.sum(lead => if is_about(lead.pairing, herd_id, color, direction) {
+    lead.animals
+  } else {
+    0
+  })
+}
+
+pub spec fn is_about(pairing: Pairing, herd_id: Str, color: Color, direction: Direction) -> Bool {
+  pairing.color == color and match direction {
+    :short => pairing.owner_id == herd_id
+    :over => pairing.finder_id == herd_id
+  }
+}
+
+spec fn in_gaps(gaps: [Gap], herd_id: Str, color: Color) -> Int {
+  gaps.sum(gap => if gap.herd_id == herd_id and gap.color == color { gap.animals } else { 0 })
+}
+
 spec fn has_silent_neighbor(facts: Facts, pasture_id: Str) -> Bool {
   any herd in facts.silent {
     any theirs in herd.pasture_ids { are_near(facts.borders, pasture_id, theirs) }
@@ -121,16 +295,14 @@ spec fn has_silent_neighbor(facts: Facts, pasture_id: Str) -> Bool {
 }
 
 spec fn is_from_count(facts: Facts, gap: Gap, direction: Direction) -> Bool {
-  gap.silent_neighbors.is_empty() != has_silent_neighbor(facts, gap.pasture_id)
-    and (any herd in facts.counted {
-      herd.herd_id == gap.herd_id
-        and herd.pasture_id == gap.pasture_id
-        and (if direction is :short {
-          herd.differences.of(gap.color) < 0
-        } else {
-          herd.differences.of(gap.color) > 0
-        })
-    })
+  any herd in facts.counted { is_gap_of(facts, herd, gap, direction) }
+}
+
+spec fn is_gap_of(facts: Facts, herd: Counted, gap: Gap, direction: Direction) -> Bool {
+  gap.herd_id == herd.herd_id
+    and gap.pasture_id == herd.pasture_id
+    and off_by(herd.differences, gap.color, direction) > 0
+    and gap.silent_neighbors.is_empty() != has_silent_neighbor(facts, gap.pasture_id)
 }
 
 // One herd reported that it's short of this color, and another nearby that it has too many.
