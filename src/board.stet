@@ -61,10 +61,10 @@ fn board_for(db: State, viewer: Member, now: Moment, day: Date) -> Board {
     is_open,
     my_herd_id: viewer.herd_id,
     is_coordinator: viewer.is_coordinator,
-    land: pastures.land_of(shown.register),
+    land: pastures.land_of(shown.saved.register),
     herds: herd_lines(db, viewer, shown, is_open),
     reckoning: shown.reckoning,
-    returns: shown.returns.map((id, saved) => returns.shown(db, day, id, saved)),
+    returns: shown.saved.returns.map((id, saved) => returns.shown(db, day, id, saved)),
     ruled_out: ruled_out(db, shown),
     totals: shown.totals(),
     unconfirmed_days: unconfirmed_days(db, viewer).filter(other => other != day),
@@ -73,9 +73,12 @@ fn board_for(db: State, viewer: Member, now: Moment, day: Date) -> Board {
 
 // This leaves out one whose herd has withdrawn its count, and so may not be on the board at all.
 fn ruled_out(db: State, shown: Evening) -> List<RuledOut> {
-  shown.dismissals
+  shown.saved.dismissals
     .map((id, it) => RuledOut { id, pairing: it.pairing, by: account.name_of(db, it.by_id) })
-    .filter(it => shown.counts.has(it.pairing.owner_id) and shown.counts.has(it.pairing.finder_id))
+    .filter(
+      it => shown.saved.counts.has(it.pairing.owner_id)
+        and shown.saved.counts.has(it.pairing.finder_id)
+    )
 }
 
 fn unconfirmed_days(db: State, viewer: Member) -> List<Date> {
@@ -92,7 +95,7 @@ fn herd_lines(db: State, viewer: Member, shown: Evening, is_open: Bool) -> List<
   whereabouts = shown.facts.counted.map(herd => (herd.herd_id, herd.pasture_id))
     + shown.facts.silent.map(herd => (herd.herd_id, herd.pasture_ids[0]))
   whereabouts.map(((id, pasture_id)) => {
-    herd = shown.register.herd(id)
+    herd = shown.saved.register.herd(id)
     HerdLine {
       id,
       name: herd.name,
@@ -101,7 +104,7 @@ fn herd_lines(db: State, viewer: Member, shown: Evening, is_open: Bool) -> List<
       phone: if is_open { access.herders_phone(db, viewer, herd) } else { "" },
       ear_mark: herd.ear_mark,
       pasture_id,
-      reported: shown.counts.get(id).map(without_size),
+      reported: shown.saved.counts.get(id).map(without_size),
     }
   })
 }

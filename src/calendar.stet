@@ -6,7 +6,12 @@ import time { Date }
 const peru_behind_utc = 5h
 const opens_at = 15h
 
-pub fn open_evening(now: Moment) -> Date { time.date(now - peru_behind_utc - opens_at) }
+pub fn open_evening(now: Moment) -> Date {
+  // 3 pm in Peru is 8 pm in UTC.
+  claim if 0 <= now.ms() < 200_000_000_000_000 { 20h <= now - result.start_of_day() < 44h }
+
+  time.date(now - peru_behind_utc - opens_at)
+}
 
 test "an evening opens at 3 pm in Peru, and lasts through the next morning" {
   (moment, evening) = each(

@@ -54,7 +54,7 @@ fn sheet_for(db: State, viewer: Member, now: Moment, herd_id: Str) -> Sheet {
       at: count.sent_at,
     }),
     has_returns: db.returns_on(day)
-      .any(it => it.pairing.owner_id == herd_id or it.pairing.finder_id == herd_id),
+      .any((_, it) => it.pairing.owner_id == herd_id or it.pairing.finder_id == herd_id),
   }
 }
 

@@ -1,49 +1,108 @@
 // Gathers what's saved about one evening, and totals it.
+part proofs/evening
+
 import calls
 import time { Date }
 import ../share/fleece { Color }
 import ./access { Member }
 import ./matching { Pairing }
-import ./reckoning { Counted, Facts, Lead, Reckoning, Silent }
+import ./promises
+import ./reckoning { Counted, Direction, Facts, Lead, Reckoning, Silent }
 import ./register { Register }
-import ./state { Count, Dismissal, Return, State }
+import ./state { Count, Dismissal, Return, State, rows_on }
 
-pub data Evening {
+// All that an evening is worked out from.
+pub data Saved {
   register: Register,
-  counts: Map<Text, Count>,    // by herd
-  returns: Map<Text, Return>,  // by id
+  counts: Map<Text, Count>,          // by herd
+  likely_pastures: Map<Text, Text>,  // by silent herd
+  returns: Map<Text, Return>,        // by id
   dismissals: Map<Text, Dismissal>,
-  facts: Facts,
-  reckoning: Reckoning,
 }
+
+pub type Evening {
+  pub readonly saved: Saved,
+  pub readonly facts: Facts,
+  pub readonly reckoning: Reckoning,
+}
+  claim are_the_facts(@saved, @facts)
+  claim promises.are_kept(@saved, @reckoning)
 
 // Every member may see every evening, and nobody else may see any.
 pub fn load(db: State, _: Member, day: Date) -> Evening {
-  register = db.register_on(day)
-  counts = by_id(db.counts.all().under(day).to_list())
-  returns = by_id(db.returns.all().under(day).to_list())
-  dismissals = by_id(db.dismissals.all().under(day).to_list())
-  spoken_for = returns.map((_, saved) => Lead { pairing: saved.pairing, animals: saved.animals })
-  ruled_out = dismissals.map((_, dismissal) => dismissal.pairing)
-  var facts = Facts { counted: [], silent: [], borders: register.borders, spoken_for, ruled_out }
-  for herd_id, herd in register.herds {
-    if counts.get(herd_id) is some(count) {
-      facts.counted.push(Counted {
+  claim if succeeds { identical(result.saved, saved_on(db, day)) }
+
+  saved = saved_on(db, day)
+  facts = saved.facts()
+  reckoned = reckoning.reckon(facts)
+  proof each_animal_is_listed_once(saved, facts, reckoned)
+  proof just_the_matches_are_suggested(saved, facts, reckoned)
+  proof silent_herds_are_waited_for(saved, facts, reckoned)
+  Evening { saved, facts, reckoning: reckoned }
+}
+
+pub fn saved_on(db: State, day: Date) -> Saved {
+  claim succeeds
+  claim if succeeds { identical(result.register, db.register_on(day)) }
+  claim if succeeds {
+    every id: Text {
+      identical(result.counts.get(id), db.counts.row((day, id)))
+        and identical(result.returns.get(id), db.returns.row((day, id)))
+        and identical(result.dismissals.get(id), db.dismissals.row((day, id)))
+    }
+  }
+
+  claim if succeeds {
+    every id, likely in result.likely_pastures {
+      if db.likely_pasture(result.register, id, day) returns found { likely == found }
+    }
+  }
+
+  (register, counts) = (db.register_on(day), rows_on(db.counts, day))
+  var likely_pastures = Map<Text, Text>()
+  for id, herd in register.herds {
+    invariant every placed, likely in likely_pastures {
+      if db.likely_pasture(register, placed, day) returns found { likely == found }
+    }
+
+    if not herd.is_retired and not counts.has(id) {
+      likely_pastures[id] = db.likely_pasture(register, id, day)
+    }
+  }
+
+  Saved {
+    register,
+    counts,
+    likely_pastures,
+    returns: db.returns_on(day),
+    dismissals: rows_on(db.dismissals, day),
+  }
+}
+
+fn Saved.facts(self) -> Facts {
+  claim are_the_facts(self, result)
+
+  var counted = List<Counted>(), silent = List<Silent>()
+  for herd_id, herd in @register.herds {
+    if @counts.get(herd_id) is some(count) {
+      counted.push(Counted {
         herd_id,
         pasture_id: count.pasture_id,
         differences: count.differences,
       })
     } else if not herd.is_retired {
-      pasture_ids: List<Text> = [db.likely_pasture(register, herd_id, day), herd.home_id]
-      facts.silent.push(Silent { herd_id, pasture_ids })
+      likely = @likely_pastures.get(herd_id) else panic("every silent herd has been placed")
+      silent.push(Silent { herd_id, pasture_ids: [likely, herd.home_id] })
     }
   }
 
-  Evening { register, counts, returns, dismissals, facts, reckoning: reckoning.reckon(facts) }
-}
-
-fn by_id<T: Copy + Owned>(rows: List<((Date, Text), T)>) -> Map<Text, T> {
-  Map.of(rows, ((key, row)) => (key.1, row))
+  Facts {
+    counted,
+    silent,
+    borders: @register.borders,
+    spoken_for: @returns.map((_, it) => Lead { pairing: it.pairing, animals: it.animals }),
+    ruled_out: @dismissals.map((_, it) => it.pairing),
+  }
 }
 
 pub fn Evening.lead_for(self, pairing: Pairing) -> Lead {
@@ -70,10 +129,53 @@ pub fn Evening.totals(self) -> Totals {
     missing: @facts.counted.sum(
       herd => Color.all.sum(color => max(0, -Int(herd.differences.of(color))))
     ),
-    returned: @returns.values().filter(it => it.is_complete()).sum(it => Int(it.animals)),
-    half_confirmed: @returns.values().filter(it => not it.is_complete()).sum(it => Int(it.animals)),
+    returned: @saved.returns.values().filter(it => it.is_complete()).sum(it => Int(it.animals)),
+    half_confirmed: @saved.returns.values()
+      .filter(it => not it.is_complete())
+      .sum(it => Int(it.animals)),
     suggested: @reckoning.leads.sum(lead => Int(lead.animals)),
     waiting: @reckoning.waiting.sum(loss => Int(loss.animals)),
     unexplained: @reckoning.unexplained.sum(loss => Int(loss.animals)),
   }
+}
+
+// ## What the claims mean
+
+spec fn are_the_facts(saved: Saved, facts: Facts) -> Bool {
+  are_the_counted(saved, facts.counted)
+    and are_the_silent(saved, facts.silent)
+    and identical(facts.borders, saved.register.borders)
+    and identical(facts.spoken_for, saved.returns.values()
+      .map(it => Lead { pairing: it.pairing, animals: it.animals }))
+    and identical(facts.ruled_out, saved.dismissals.values().map(it => it.pairing))
+}
+
+spec fn are_the_counted(saved: Saved, counted: [Counted]) -> Bool {
+  counted.all_distinct(herd => herd.herd_id)
+    and (every herd in counted {
+      saved.register.herds.has(herd.herd_id)
+        and saved.counts.get(herd.herd_id) is some(count)
+        and herd.pasture_id == count.pasture_id
+        and herd.differences == count.differences
+    })
+    and (every id, _ in saved.register.herds {
+      if saved.counts.has(id) {
+        any herd in counted { herd.herd_id == id }
+      }
+    })
+}
+
+spec fn are_the_silent(saved: Saved, silent: [Silent]) -> Bool {
+  silent.all_distinct(herd => herd.herd_id)
+    and (every herd in silent {
+      promises.is_silent(saved, herd.herd_id)
+        and herd.pasture_ids.size == 2
+        and saved.likely_pastures.get(herd.herd_id) == some(herd.pasture_ids[0])
+        and saved.register.herds.get(herd.herd_id)?.home_id == some(herd.pasture_ids[1])
+    })
+    and (every id, _ in saved.register.herds {
+      if promises.is_silent(saved, id) {
+        any herd in silent { herd.herd_id == id }
+      }
+    })
 }

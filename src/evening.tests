@@ -87,7 +87,8 @@ test "every missing animal and every extra is in exactly one place" (
   answer_leads(edit db, answers)
   shown = loaded(db)
   Reckoning { leads, waiting, unexplained, unclaimed } = shown.reckoning
-  paired = leads + shown.returns.map((_, it) => Lead { pairing: it.pairing, animals: it.animals })
+  paired =
+    leads + shown.saved.returns.map((_, it) => Lead { pairing: it.pairing, animals: it.animals })
   for at, herd in herds {
     for (color, off) in [(Color.white, herd.white), (Color.black, herd.black)] {
       (id, counted) = ("{at}", if herd.has_reported { Int(off) } else { 0 })

@@ -288,7 +288,7 @@ spec fn in_gaps(gaps: [Gap], herd_id: Str, color: Color) -> Int {
   gaps.sum(gap => if gap.herd_id == herd_id and gap.color == color { gap.animals } else { 0 })
 }
 
-spec fn has_silent_neighbor(facts: Facts, pasture_id: Str) -> Bool {
+pub spec fn has_silent_neighbor(facts: Facts, pasture_id: Str) -> Bool {
   any herd in facts.silent {
     any theirs in herd.pasture_ids { are_near(facts.borders, pasture_id, theirs) }
   }

@@ -180,8 +180,30 @@ pub State is saved_state.Stored {
   }
 }
 
+// The register as it was last left, on that evening or before it.
 pub fn State.register_on(self, day: Date) -> Register {
-  @registers.all().through(day).reversed().limit(1).values().first() else Register {}
+  claim every saved: Date {
+    if @is_last_register(saved, day) { identical(@registers.row(saved), some(result)) }
+  }
+
+  claim if (every saved: Date { saved > day or @registers.row(saved) is none }) {
+    result.herds.is_empty()
+  }
+
+  // This compares the dates itself, since a proof doesn't know which ones `through` would keep.
+  for row in @registers.all().reversed() {
+    if row.key() <= day { return row.value() }
+  }
+
+  Register {}
+}
+
+spec fn State.is_last_register(self, saved: Date, day: Date) -> Bool {
+  saved <= day
+    and @registers.row(saved) is not none
+    and (every later: Date {
+      if saved < later <= day { @registers.row(later) is none }
+    })
 }
 
 // Where the herd was last counted before that evening, or its home if that's no longer on the map.
@@ -191,12 +213,42 @@ pub fn State.likely_pasture(self, register: Register, herd_id: Str, day: Date) -
   if last is some(id) and register.pastures.has(id) { id } else { register.herd(herd_id).home_id }
 }
 
-pub fn State.returns_on(self, day: Date) -> List<Return> { @returns.all().under(day).values() }
+pub fn State.returns_on(self, day: Date) -> Map<Text, Return> { rows_on(@returns, day) }
+
+// One evening's rows, by the rest of their key.
+pub fn rows_on<T: Copy + Owned, By: store.Indexes<(Date, Text), T>>(
+  table: store.Table<(Date, Text), T, store.InMemory, By>,
+  day: Date,
+) -> Map<Text, T> {
+  claim every id: Text { identical(result.get(id), table.row((day, id))) }
+
+  rows = table.all().under(day).to_list()
+  prove every (key, row) in rows {
+    key.0 == day and identical(table.row((day, key.1)), some(row))
+  }
+
+  prove every id: Text {
+    if table.row((day, id)) is not none {
+      any (key, _) in rows { key.1 == id }
+    }
+  }
+
+  by_id(rows)
+}
+
+fn by_id<T: Copy + Owned>(rows: List<((Date, Text), T)>) -> Map<Text, T> {
+  claim every (key, _) in rows { result.has(key.1) }
+  claim every id, found in result {
+    any (key, row) in rows { key.1 == id and identical(row, found) }
+  }
+
+  Map.of(rows, ((key, row)) => (key.1, row))
+}
 
 // Whether the herd was short of all that it got back that evening, and had all that it handed over.
 pub fn State.covers_returns(self, day: Date, herd_id: Str) -> Bool {
   differences = @counts.get((day, herd_id))?.differences
-  returns = @returns_on(day)
+  returns = @returns_on(day).values()
   Color.all.all(color => {
     difference: Int = differences?.of(color) else 0
     of_color = returns.filter(it => it.pairing.color == color)

@@ -1,0 +1,98 @@
+// The brief's rules, as they're claimed of an evening. They speak only of what's saved and what's
+// shown, so that they share no slip with the code that lies between the two.
+import ../share/fleece { Color }
+import ./evening { Saved }
+import ./matching { Gap, Pairing }
+import ./reckoning { Direction, Reckoning, is_about, off_by }
+import ./register { Herd, are_near }
+
+pub spec fn are_kept(saved: Saved, shown: Reckoning) -> Bool {
+  lists_each_animal_once(saved, shown)
+    and suggests_just_the_matches(saved, shown)
+    and waits_for_silent_herds(saved, shown)
+}
+
+// ## An extra animal is offered against only one shortage
+
+// None that's being returned is offered again, and none is left out. A silent herd has none.
+pub spec fn lists_each_animal_once(saved: Saved, shown: Reckoning) -> Bool {
+  every herd_id: Text {
+    every color: Color {
+      every direction: Direction {
+        shown.lists(herd_id, color, direction) == left_to_list(saved, herd_id, color, direction)
+      }
+    }
+  }
+}
+
+pub spec fn left_to_list(saved: Saved, herd_id: Str, color: Color, direction: Direction) -> Int {
+  count = saved.counts.get(herd_id) else return 0
+  if not saved.register.herds.has(herd_id) { return 0 }
+  max(
+    0,
+    off_by(count.differences, color, direction) - being_returned(saved, herd_id, color, direction),
+  )
+}
+
+pub spec fn being_returned(saved: Saved, herd_id: Str, color: Color, direction: Direction) -> Int {
+  saved.returns.values()
+    .sum(it => if is_about(it.pairing, herd_id, color, direction) { it.animals } else { 0 })
+}
+
+// ## It's of the same color, from the same or an adjoining pasture
+
+// Whatever is suggested could be so, and no loss is listed beside an extra that could be it.
+pub spec fn suggests_just_the_matches(saved: Saved, shown: Reckoning) -> Bool {
+  (every lead in shown.leads { could_be_same(saved, lead.pairing) })
+    and (every extra in shown.unclaimed {
+      is_where_counted(saved, extra)
+        and (every loss in shown.waiting { is_no_match(saved, loss, extra) })
+        and (every loss in shown.unexplained { is_no_match(saved, loss, extra) })
+    })
+}
+
+pub spec fn could_be_same(saved: Saved, pairing: Pairing) -> Bool {
+  owner = saved.counts.get(pairing.owner_id) else return false
+  finder = saved.counts.get(pairing.finder_id) else return false
+  owner.differences.of(pairing.color) < 0
+    and finder.differences.of(pairing.color) > 0
+    and are_near(saved.register.borders, owner.pasture_id, finder.pasture_id)
+    and (every _, dismissal in saved.dismissals { dismissal.pairing != pairing })
+}
+
+spec fn is_no_match(saved: Saved, loss: Gap, extra: Gap) -> Bool {
+  pairing = Pairing { owner_id: loss.herd_id, finder_id: extra.herd_id, color: loss.color }
+  loss.color != extra.color or not could_be_same(saved, pairing)
+}
+
+pub spec fn is_where_counted(saved: Saved, gap: Gap) -> Bool {
+  saved.counts.get(gap.herd_id) is some(count) and count.pasture_id == gap.pasture_id
+}
+
+// ## A herd that hasn't reported is never assumed complete
+
+// A loss beside a silent herd is never unexplained, and no other is left waiting.
+pub spec fn waits_for_silent_herds(saved: Saved, shown: Reckoning) -> Bool {
+  (every loss in shown.unexplained {
+    is_where_counted(saved, loss) and not has_silent_neighbor(saved, loss.pasture_id)
+  })
+    and (every loss in shown.waiting {
+      is_where_counted(saved, loss) and has_silent_neighbor(saved, loss.pasture_id)
+    })
+}
+
+pub spec fn has_silent_neighbor(saved: Saved, pasture_id: Str) -> Bool {
+  borders = saved.register.borders
+  any herd_id, herd in saved.register.herds {
+    is_silent(saved, herd_id)
+      and (are_near(borders, pasture_id, herd.home_id)
+        or (saved.likely_pastures.get(herd_id) is some(likely)
+          and are_near(borders, pasture_id, likely)))
+  }
+}
+
+pub spec fn is_silent(saved: Saved, herd_id: Str) -> Bool {
+  saved.register.herds.get(herd_id) is some(herd)
+    and not herd.is_retired
+    and not saved.counts.has(herd_id)
+}
