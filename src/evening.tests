@@ -8,15 +8,29 @@ import ./register { Border, Herd, Pasture, Spot }
 type PastureNumber = Int where 1 <= it <= 4
 type Off = Int where -3 <= it <= 3
 
-data Grazing { pasture: PastureNumber, white: Off, black: Off, has_reported: Bool }
+data Grazing {
+  home: PastureNumber,
+  pasture: PastureNumber,
+  white: Off,
+  black: Off,
+  has_reported: Bool,
+  is_retired: Bool,
+}
 
 const now = time.parse("2027-03-01T18:00:00-05:00") else panic("that's a moment")
 const day = Date.of(2027, 3, 1) else panic("that's a date")
 
-// A herd's id is its place in the list, and it grazes at home.
 fn state_of(herds: [Grazing]) -> State {
-  var db = State {}, register = Register {}
-  for number in 1..=4 {
+  var db = State {}
+  db.registers.insert(day, register_of(herds, 4))
+  add_counts(edit db, day, herds)
+  db
+}
+
+// A herd's id is its place in the list.
+fn register_of(herds: [Grazing], pastures: PastureNumber) -> Register {
+  var register = Register {}
+  for number in 1..=pastures {
     register.pastures["{number}"] = Pasture {
       name: "Pasture",
       spot: Spot { column: number, row: 0 },
@@ -28,8 +42,20 @@ fn state_of(herds: [Grazing]) -> State {
   }
 
   for at, herd in herds {
-    (id, home_id, tally) = ("{at}", "{herd.pasture}", Private("{at}", full_herd))
-    register.herds[id] = Herd { name: "Herd", herder_id: none, home_id, expected: tally }
+    register.herds["{at}"] = Herd {
+      name: "Herd",
+      herder_id: none,
+      home_id: "{herd.home}",
+      expected: Private("{at}", full_herd),
+      is_retired: herd.is_retired,
+    }
+  }
+
+  register
+}
+
+fn add_counts(edit db: State, evening: Date, herds: [Grazing]) {
+  for at, herd in herds {
     if not herd.has_reported { continue }
     differences = Differences {
       white: herd.white,
@@ -41,23 +67,20 @@ fn state_of(herds: [Grazing]) -> State {
     }
 
     count = Count {
-      pasture_id: home_id,
-      counted: tally,
+      pasture_id: "{herd.pasture}",
+      counted: Private("{at}", full_herd),
       differences,
       note: "",
       sender_id: "",
       sent_at: now,
     }
 
-    db.counts.insert((day, id), count)
+    db.counts.insert((evening, "{at}"), count)
   }
-
-  db.registers.insert(day, register)
-  db
 }
 
-fn loaded(db: State) -> Evening {
-  load(db, access.find_member(db, "julia", 1, now) else never, day)
+fn loaded(db: State, evening: Date = day) -> Evening {
+  load(db, access.find_member(db, "julia", 1, now) else never, evening)
 }
 
 // Each answer is given to whichever lead is first by then.
@@ -107,18 +130,94 @@ test "every missing animal and every extra is in exactly one place" (
 test "whatever the silent herds report, there are no fewer unexplained losses" (
   herds: [Grazing; 6],
 ) {
-  before = loaded(state_of(herds)).totals()
-  after = loaded(state_of(herds.map(herd => Grazing { ..herd, has_reported: true }))).totals()
+  // One that turns up away from where it was looked for can clear up a loss that wasn't waiting.
+  at_home = herds.map(herd => Grazing { ..herd, pasture: herd.home, is_retired: false })
+  before = loaded(state_of(at_home)).totals()
+  after = loaded(state_of(at_home.map(herd => Grazing { ..herd, has_reported: true }))).totals()
   expect after.unexplained >= before.unexplained and after.waiting == 0
 }
 
 test "a cooperative of 300 herds, all on the same few pastures, is reckoned" {
   herds = List.filled_by(300, at => Grazing {
+    home: 1,
     pasture: at % 4 + 1,
     white: if at % 2 == 0 { -3 } else { 3 },
     black: 0,
     has_reported: true,
+    is_retired: false,
   })
 
   expect loaded(state_of(herds)).totals().suggested == 450
+}
+
+// ## Several evenings
+
+// `pastures` is how many the coordinator leaves on the map, or none if she changes nothing.
+data Night { herds: [Grazing; 4], pastures: PastureNumber?, days_later: Int where 1 <= it <= 40 }
+
+// A night's herds as they stood, with the homes and the map that were last recorded.
+data Stood { day: Date, herds: List<Grazing>, pastures: PastureNumber }
+
+fn play_nights(edit db: State, nights: [Night]) -> List<Stood> {
+  var played = List<Stood>(), evening = day
+  for night in nights {
+    evening = evening.plus_days(night.days_later) else never
+    kept = if night.pastures is none { played.last() } else { none }
+    pastures = night.pastures else kept?.pastures else 4
+    var herds: List<Grazing> = copy night.herds
+    for at in 0..herds.size {
+      herds[at].pasture = min(herds[at].pasture, pastures)
+      herds[at].home = kept?.herds[at].home else min(herds[at].home, pastures)
+      herds[at].is_retired = kept?.herds[at].is_retired else herds[at].is_retired
+    }
+
+    if kept is none { db.registers.insert(evening, register_of(herds, pastures)) }
+    add_counts(edit db, evening, herds)
+    played.push(Stood { day: evening, herds, pastures })
+  }
+
+  played
+}
+
+// A herd that hasn't reported, with where it last grazed, or else its home again.
+data Unheard { id: Text, likely: Int, home: Int }
+
+// Those of the last of these nights.
+fn unheard(nights: [Stood]) -> List<Unheard> {
+  tonight = nights.last() else panic("there's a night")
+  var silent = List<Unheard>()
+  for at, herd in tonight.herds {
+    if herd.has_reported or herd.is_retired { continue }
+    last = nights.last_where(night => night.herds[at].has_reported)?.herds[at].pasture
+    likely = if last is some(pasture) and pasture <= tonight.pastures { pasture } else { herd.home }
+    silent.push(Unheard { id: "{at}", likely, home: herd.home })
+  }
+
+  silent
+}
+
+fn beside(loss: Gap, silent: [Unheard]) -> List<Text> {
+  here = loss.pasture_id.to_int() else panic("a pasture's id is its number")
+  silent.filter(it => min((it.likely - here).abs(), (it.home - here).abs()) <= 1).map(it => it.id)
+}
+
+// All the nights are saved before any is loaded, so a later one could wrongly change an earlier.
+test "a loss waits for just the silent herds that live, or last grazed, beside it" (
+  nights: [Night; 6],
+) {
+  var db = State {}
+  played = play_nights(edit db, nights)
+  for at, night in played {
+    (shown, silent) = (loaded(db, night.day), unheard(played[..at + 1]))
+    expect shown.facts.silent.map(it => (it.herd_id, it.pasture_ids[0]))
+      == silent.map(it => (it.id, "{it.likely}"))
+    expect shown.reckoning.unexplained.all(loss => beside(loss, silent).is_empty())
+    for loss in shown.reckoning.waiting {
+      expect loss.silent_neighbors == beside(loss, silent) and not loss.silent_neighbors.is_empty()
+    }
+
+    totals = shown.totals()
+    expect totals.reported == night.herds.count(herd => herd.has_reported)
+    expect totals.herds == night.herds.count(herd => herd.has_reported or not herd.is_retired)
+  }
 }
