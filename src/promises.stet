@@ -4,7 +4,9 @@ import ../share/fleece { Color }
 import ./evening { Saved }
 import ./matching { Gap, Pairing }
 import ./reckoning { Direction, Reckoning, is_about, off_by }
-import ./register { Herd, are_near }
+import ./register { are_near }
+import ./returns { Handover }
+import ./state { Return }
 
 pub spec fn are_kept(saved: Saved, shown: Reckoning) -> Bool {
   lists_each_animal_once(saved, shown)
@@ -95,4 +97,23 @@ pub spec fn is_silent(saved: Saved, herd_id: Str) -> Bool {
   saved.register.herds.get(herd_id) is some(herd)
     and not herd.is_retired
     and not saved.counts.has(herd_id)
+}
+
+// ## A stray counts as returned only when both herders confirm it
+
+// The State's rules say that each word is the id of that herd's own herder.
+pub spec fn both_have_confirmed(it: Return) -> Bool {
+  it.owner_word is some(owner) and it.finder_word is some(finder) and owner != finder
+}
+
+pub spec fn shows_return(it: Return, shown: Handover) -> Bool {
+  shown.pairing == it.pairing
+    and shown.animals == it.animals
+    and (shown.owner_name is none) == (it.owner_word is none)
+    and (shown.finder_name is none) == (it.finder_word is none)
+    and match shown.standing {
+      :returned => both_have_confirmed(it)
+      :awaiting(:owner) => it.owner_word is none
+      :awaiting(:finder) => it.finder_word is none
+    }
 }

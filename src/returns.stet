@@ -6,25 +6,31 @@ import ./access
 import ./account
 import ./evening
 import ./matching { Animals, Pairing }
+import ./promises
 import ./reckoning { Lead }
-import ./state { Return, Side, State }
+import ./state { Return, Side, Standing, State }
 
-// A return as it's shown. Each name is that of the person who confirmed for that side.
+// A return as it's shown. Each name is that of the person who confirmed for that side, and is only
+// for reading: the page goes by `standing`.
 pub data Handover {
   key id: Text,
   day: Date,
   pairing: Pairing,
   animals: Animals,
+  standing: Standing,
   owner_name: Text?,
   finder_name: Text?,
 }
 
 pub fn shown(db: State, day: Date, id: Str, saved: Return) -> Handover {
+  claim result.id == id and promises.shows_return(saved, result)
+
   Handover {
     id,
     day,
     pairing: saved.pairing,
     animals: saved.animals,
+    standing: saved.standing(),
     owner_name: saved.owner_word.map(user_id => account.name_of(db, user_id)),
     finder_name: saved.finder_word.map(user_id => account.name_of(db, user_id)),
   }

@@ -1,9 +1,11 @@
 // Two herders see a return through, each on their own screen.
+import calls { Edit }
 import test_tabs { css }
 import server/scenarios { becomes_true, wait }
 import ./board { tonight }
 import ./fixture { report }
 import ./main { play }
+import ./profile { Profile }
 import ./returns { begin_return, three_short_three_over }
 
 with scenarios, test_tabs
@@ -37,6 +39,22 @@ test "Mateo hands two over, Rosa confirms, and the third is still suggested" {
     expect not mateo.is_visible("How many?")
     mateo.click("I handed them over")
     expect tonight(coop.julia).totals.half_confirmed == 1
+  })
+}
+
+test "two herders with one name are still two, and each is asked only for their own word" {
+  play(() => {
+    coop = three_short_three_over()
+    (rosa, mateo) = (coop.rosa.herder, coop.mateo.herder)
+    profile = mateo.send(Server.profile.mine())
+    _ = mateo.send(Server.profile.update(Edit.of(profile, Profile { name: "Rosa" })))
+    (first, second) = each((rosa, mateo), (mateo, rosa))
+    begin_return(first, 3)
+    (waiting, asked) = (first.open_tab("/"), second.open_tab("/"))
+    expect waiting.texts(css(".findings h2, .finding button"))
+      == ["Confirmed by one herder", "Call it off"]
+    asked.click("Yes, I confirm")
+    expect asked.texts(css(".findings h2, .finding button")) == ["Returned"]
   })
 }
 

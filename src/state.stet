@@ -10,6 +10,7 @@ import server/store
 import ../share/fleece { Color, Differences, Tally }
 import ./calendar { open_evening }
 import ./matching { Animals, Pairing }
+import ./promises
 import ./register { Register }
 import ./roles { Role }
 
@@ -48,7 +49,22 @@ pub type Side = owner | finder
 pub data Return { pairing: Pairing, animals: Animals, owner_word: Text?, finder_word: Text? }
   where owner_word != finder_word
 
-pub fn Return.is_complete(self) -> Bool { @owner_word is not none and @finder_word is not none }
+pub type Standing = returned | awaiting(Side)
+
+// The one place that decides whether strays count as returned.
+pub fn Return.standing(self) -> Standing {
+  claim (result is :returned) == promises.both_have_confirmed(self)
+  claim if result is :awaiting(side) { @word_of(side) is none }
+
+  if @owner_word is none { return :awaiting(:owner) }
+  if @finder_word is none { :awaiting(:finder) } else { :returned }
+}
+
+pub fn Return.is_complete(self) -> Bool {
+  claim result == promises.both_have_confirmed(self)
+
+  @standing() is :returned
+}
 
 pub fn Return.word_of(self, side: Side) -> Text? {
   if side is :owner { @owner_word } else { @finder_word }

@@ -8,7 +8,7 @@ import ./fleece_views { Animals }
 import ./lead_card { LeadCard, RuledOutCard }
 import ./lookup { herd_in, is_party, keeper, pasture_name }
 import ./pair_card { CallLink, HerdNote }
-import ./return_card { ReturnCard, is_complete }
+import ./return_card { ReturnCard }
 
 table Say                   | text: Literal? {
   not_reported(names: Text) | `No count from {names}`
@@ -23,7 +23,7 @@ pub view Findings(board: Board, only_herd: Text? = none) {
 
   <Returns
     board={board}
-    handovers={@handovers.filter(handover => not is_complete(handover))}
+    handovers={@handovers.filter(handover => handover.standing is :awaiting(_))}
     kind="half-confirmed"
     title={translate("Confirmed by one herder")}
     detail={translate("These count as returned once the other confirms too.")}
@@ -60,7 +60,7 @@ pub view Findings(board: Board, only_herd: Text? = none) {
   />
   <Returns
     board={board}
-    handovers={@handovers.filter(is_complete)}
+    handovers={@handovers.filter(handover => handover.standing is :returned)}
     kind="returned"
     title={translate("Returned")}
     detail={translate("Both herders have confirmed these.")}

@@ -18,15 +18,19 @@ table Say                             | text: Literal? {
 
 Say is translated
 
-pub fn is_complete(handover: Handover) -> Bool {
-  handover.owner_name is not none and handover.finder_name is not none
+// The herd whose herder has yet to confirm, or none once both have.
+fn awaited_id(handover: Handover) -> Text? {
+  match handover.standing {
+    :returned => none
+    :awaiting(:owner) => handover.pairing.owner_id
+    :awaiting(:finder) => handover.pairing.finder_id
+  }
 }
 
 pub view ReturnCard(board: Board, handover: Handover) {
   live decision = calls.deciding_on(handover)
   live pairing = handover.pairing
-  live is_my_turn = (handover.owner_name is none and board.my_herd_id == @pairing.owner_id)
-    or (handover.finder_name is none and board.my_herd_id == @pairing.finder_id)
+  live is_my_turn = awaited_id(handover) is some(herd_id) and board.my_herd_id == herd_id
 
   <PairCard
     board={board}
@@ -38,7 +42,7 @@ pub view ReturnCard(board: Board, handover: Handover) {
       <Word given_by={handover.owner_name} expected={keeper(herd_in(board, @pairing.owner_id))}/>
       <Word given_by={handover.finder_name} expected={keeper(herd_in(board, @pairing.finder_id))}/>
     </p>
-    if not is_complete(handover) and has_a_say(board, @pairing) {
+    if handover.standing is :awaiting(_) and has_a_say(board, @pairing) {
       <div class="row">
         if @is_my_turn {
           <button class="primary" on.click={await Server.returns.confirm(@decision.seen)}>
@@ -56,8 +60,8 @@ pub view ReturnCard(board: Board, handover: Handover) {
 fn title(board: Board, handover: Handover) -> Text {
   (owner, finder) =
     (herd_in(board, handover.pairing.owner_id), herd_in(board, handover.pairing.finder_id))
-  if is_complete(handover) { return say(:returned(keeper(owner), keeper(finder))) }
-  awaited = if handover.owner_name is none { owner } else { finder }
+  herd_id = awaited_id(handover) else return say(:returned(keeper(owner), keeper(finder)))
+  awaited = herd_in(board, herd_id)
   if board.my_herd_id != awaited.id { return say(:waiting_for(keeper(awaited))) }
   if awaited.id == owner.id {
     say(:did_you_get(keeper(finder)))
