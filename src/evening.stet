@@ -5,7 +5,7 @@ import calls
 import time { Date }
 import ../share/fleece { Color }
 import ./access { Member }
-import ./matching { Pairing }
+import ./matching { Gap, Pairing }
 import ./promises
 import ./reckoning { Counted, Direction, Facts, Lead, Reckoning, Silent }
 import ./register { Register }
@@ -84,6 +84,26 @@ fn Saved.facts(self) -> Facts {
 
   var counted = List<Counted>(), silent = List<Silent>()
   for herd_id, herd in @register.herds {
+    invariant every it in counted { is_as_counted(self, it) and not _rest.has(it.herd_id) }
+    invariant every it in silent { is_as_placed(self, it) and not _rest.has(it.herd_id) }
+    invariant counted.all_distinct(it => it.herd_id) and silent.all_distinct(it => it.herd_id)
+    invariant every id, _ in @register.herds {
+      if @counts.has(id) and not _rest.has(id) {
+        any it in counted { it.herd_id == id }
+      }
+    }
+
+    invariant every id, _ in @register.herds {
+      if promises.is_silent(self, id) and not _rest.has(id) {
+        any it in silent { it.herd_id == id }
+      }
+    }
+
+    invariant counted.size + _rest.keys().count(id => @counts.has(id))
+      == @register.herds.keys().count(id => @counts.has(id))
+    invariant silent.size + _rest.keys().count(id => promises.is_silent(self, id))
+      == @register.herds.keys().count(id => promises.is_silent(self, id))
+
     if @counts.get(herd_id) is some(count) {
       counted.push(Counted {
         herd_id,
@@ -123,7 +143,12 @@ pub data Totals {
 }
 
 pub fn Evening.totals(self) -> Totals {
-  Totals {
+  claim promises.counts_the_herds(@saved, result)
+  claim promises.counts_the_animals(@saved, @reckoning, result)
+  claim promises.adds_up(@saved, result)
+
+  proof the_figures_add_up(@saved, @facts, @reckoning)
+  totals = Totals {
     herds: @facts.counted.size + @facts.silent.size,
     reported: @facts.counted.size,
     missing: @facts.counted.sum(
@@ -137,6 +162,11 @@ pub fn Evening.totals(self) -> Totals {
     waiting: @reckoning.waiting.sum(loss => Int(loss.animals)),
     unexplained: @reckoning.unexplained.sum(loss => Int(loss.animals)),
   }
+
+  prove totals.missing == short_in(@facts.counted)
+  prove totals.returned + totals.half_confirmed == @saved.returns.values().sum(it => it.animals)
+  prove promises.counts_the_animals(@saved, @reckoning, totals)
+  totals
 }
 
 // ## What the claims mean
@@ -150,14 +180,11 @@ spec fn are_the_facts(saved: Saved, facts: Facts) -> Bool {
     and identical(facts.ruled_out, saved.dismissals.values().map(it => it.pairing))
 }
 
+// Each herd that has reported is listed once, and no other.
 spec fn are_the_counted(saved: Saved, counted: [Counted]) -> Bool {
   counted.all_distinct(herd => herd.herd_id)
-    and (every herd in counted {
-      saved.register.herds.has(herd.herd_id)
-        and saved.counts.get(herd.herd_id) is some(count)
-        and herd.pasture_id == count.pasture_id
-        and herd.differences == count.differences
-    })
+    and counted.size == saved.register.herds.keys().count(id => saved.counts.has(id))
+    and (every herd in counted { is_as_counted(saved, herd) })
     and (every id, _ in saved.register.herds {
       if saved.counts.has(id) {
         any herd in counted { herd.herd_id == id }
@@ -165,17 +192,28 @@ spec fn are_the_counted(saved: Saved, counted: [Counted]) -> Bool {
     })
 }
 
+spec fn is_as_counted(saved: Saved, herd: Counted) -> Bool {
+  saved.register.herds.has(herd.herd_id)
+    and saved.counts.get(herd.herd_id) is some(count)
+    and herd.pasture_id == count.pasture_id
+    and herd.differences == count.differences
+}
+
+// The same for those that haven't.
 spec fn are_the_silent(saved: Saved, silent: [Silent]) -> Bool {
   silent.all_distinct(herd => herd.herd_id)
-    and (every herd in silent {
-      promises.is_silent(saved, herd.herd_id)
-        and herd.pasture_ids.size == 2
-        and saved.likely_pastures.get(herd.herd_id) == some(herd.pasture_ids[0])
-        and saved.register.herds.get(herd.herd_id)?.home_id == some(herd.pasture_ids[1])
-    })
+    and silent.size == saved.register.herds.keys().count(id => promises.is_silent(saved, id))
+    and (every herd in silent { is_as_placed(saved, herd) })
     and (every id, _ in saved.register.herds {
       if promises.is_silent(saved, id) {
         any herd in silent { herd.herd_id == id }
       }
     })
+}
+
+spec fn is_as_placed(saved: Saved, herd: Silent) -> Bool {
+  promises.is_silent(saved, herd.herd_id)
+    and herd.pasture_ids.size == 2
+    and saved.likely_pastures.get(herd.herd_id) == some(herd.pasture_ids[0])
+    and saved.register.herds.get(herd.herd_id)?.home_id == some(herd.pasture_ids[1])
 }

@@ -1,12 +1,12 @@
 // The brief's rules, as they're claimed of an evening. They speak only of what's saved and what's
 // shown, so that they share no slip with the code that lies between the two.
 import ../share/fleece { Color }
-import ./evening { Saved }
+import ./evening { Saved, Totals }
 import ./matching { Gap, Pairing }
 import ./reckoning { Direction, Reckoning, is_about, off_by }
 import ./register { are_near }
 import ./returns { Handover }
-import ./state { Return }
+import ./state { Count, Return }
 
 pub spec fn are_kept(saved: Saved, shown: Reckoning) -> Bool {
   lists_each_animal_once(saved, shown)
@@ -32,13 +32,18 @@ pub spec fn left_to_list(saved: Saved, herd_id: Str, color: Color, direction: Di
   if not saved.register.herds.has(herd_id) { return 0 }
   max(
     0,
-    off_by(count.differences, color, direction) - being_returned(saved, herd_id, color, direction),
+    off_by(count.differences, color, direction)
+      - being_returned(saved.returns.values(), herd_id, color, direction),
   )
 }
 
-pub spec fn being_returned(saved: Saved, herd_id: Str, color: Color, direction: Direction) -> Int {
-  saved.returns.values()
-    .sum(it => if is_about(it.pairing, herd_id, color, direction) { it.animals } else { 0 })
+pub spec fn being_returned(
+  begun: [Return],
+  herd_id: Str,
+  color: Color,
+  direction: Direction,
+) -> Int {
+  begun.sum(it => if is_about(it.pairing, herd_id, color, direction) { it.animals } else { 0 })
 }
 
 // ## It's of the same color, from the same or an adjoining pasture
@@ -116,4 +121,63 @@ pub spec fn shows_return(it: Return, shown: Handover) -> Bool {
       :awaiting(:owner) => it.owner_word is none
       :awaiting(:finder) => it.finder_word is none
     }
+}
+
+// ## The figures
+
+// So the page can't say that every herd has reported while one is silent.
+pub spec fn counts_the_herds(saved: Saved, totals: Totals) -> Bool {
+  herd_ids = saved.register.herds.keys()
+  totals.reported == herd_ids.count(id => saved.counts.has(id))
+    and totals.herds == totals.reported + herd_ids.count(id => is_silent(saved, id))
+}
+
+pub spec fn counts_the_animals(saved: Saved, shown: Reckoning, totals: Totals) -> Bool {
+  begun = saved.returns.values()
+  totals.returned == begun.sum(it => if both_have_confirmed(it) { it.animals } else { 0 })
+    and totals.half_confirmed
+      == begun.sum(it => if both_have_confirmed(it) { 0 } else { it.animals })
+    and totals.suggested == shown.leads.sum(lead => lead.animals)
+    and totals.waiting == shown.waiting.sum(loss => loss.animals)
+    and totals.unexplained == shown.unexplained.sum(loss => loss.animals)
+}
+
+// Every missing animal is in exactly one figure. What this supposes is checked on every save.
+pub spec fn adds_up(saved: Saved, totals: Totals) -> Bool {
+  if returns_are_covered(saved) {
+    totals.missing
+      == totals.returned
+        + totals.half_confirmed
+        + totals.suggested
+        + totals.waiting
+        + totals.unexplained
+  } else {
+    true
+  }
+}
+
+pub spec fn returns_are_covered(saved: Saved) -> Bool {
+  (every herd_id, _ in saved.counts { saved.register.herds.has(herd_id) })
+    and (every herd_id: Text {
+      covers(saved.counts.get(herd_id), saved.returns.values(), herd_id)
+    })
+}
+
+// The herd got back no more than it was short, and handed over no more than it had extra.
+pub spec fn covers(count: Count?, begun: [Return], herd_id: Str) -> Bool {
+  every color: Color {
+    covers_color(count, begun, herd_id, color, :short)
+      and covers_color(count, begun, herd_id, color, :over)
+  }
+}
+
+pub spec fn covers_color(
+  count: Count?,
+  begun: [Return],
+  herd_id: Str,
+  color: Color,
+  direction: Direction,
+) -> Bool {
+  being_returned(begun, herd_id, color, direction)
+    <= if count is some(it) { off_by(it.differences, color, direction) } else { 0 }
 }

@@ -284,7 +284,7 @@ pub spec fn is_about(pairing: Pairing, herd_id: Str, color: Color, direction: Di
   }
 }
 
-spec fn in_gaps(gaps: [Gap], herd_id: Str, color: Color) -> Int {
+pub spec fn in_gaps(gaps: [Gap], herd_id: Str, color: Color) -> Int {
   gaps.sum(gap => if gap.herd_id == herd_id and gap.color == color { gap.animals } else { 0 })
 }
 

@@ -263,13 +263,24 @@ fn by_id<T: Copy + Owned>(rows: List<((Date, Text), T)>) -> Map<Text, T> {
 
 // Whether the herd was short of all that it got back that evening, and had all that it handed over.
 pub fn State.covers_returns(self, day: Date, herd_id: Str) -> Bool {
-  differences = @counts.get((day, herd_id))?.differences
-  returns = @returns_on(day).values()
-  Color.all.all(color => {
-    difference: Int = differences?.of(color) else 0
-    of_color = returns.filter(it => it.pairing.color == color)
-    got_back = of_color.filter(it => it.pairing.owner_id == herd_id).sum(it => Int(it.animals))
-    handed_over = of_color.filter(it => it.pairing.finder_id == herd_id).sum(it => Int(it.animals))
-    got_back <= max(0, -difference) and handed_over <= max(0, difference)
-  })
+  // The rules and the mutations both call this, so only this claim would notice a slip in it.
+  claim result == promises.covers(@counts.row((day, herd_id)), @returns_on(day).values(), herd_id)
+
+  (count, begun) = (@counts.get((day, herd_id)), @returns_on(day).values())
+  prove every color: Color { Color.all.has(color) }
+  Color.all.all(color => covers_color(count, begun, herd_id, color))
+}
+
+fn covers_color(count: Count?, begun: [Return], herd_id: Str, color: Color) -> Bool {
+  claim result
+    == (promises.covers_color(count, begun, herd_id, color, :short)
+      and promises.covers_color(count, begun, herd_id, color, :over))
+
+  difference: Int = count?.differences.of(color) else 0
+  of_color = begun.filter(it => it.pairing.color == color)
+  got_back = of_color.filter(it => it.pairing.owner_id == herd_id).sum(it => Int(it.animals))
+  handed_over = of_color.filter(it => it.pairing.finder_id == herd_id).sum(it => Int(it.animals))
+  prove got_back == promises.being_returned(begun, herd_id, color, :short)
+  prove handed_over == promises.being_returned(begun, herd_id, color, :over)
+  got_back <= max(0, -difference) and handed_over <= max(0, difference)
 }
