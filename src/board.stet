@@ -9,6 +9,7 @@ import ./calendar { open_evening }
 import ./evening { Evening, Totals }
 import ./matching { Pairing }
 import ./pastures { Land }
+import ./promises
 import ./reckoning { Reckoning }
 import ./returns { Handover }
 import ./state { Count, State }
@@ -45,15 +46,34 @@ pub data Board {
 
 // With no `day`, this is the open evening.
 export query on(user: User, db: State, now: Now, day: Date?) -> Board {
+  claim if succeeds { result.day == (day else open_evening(now)) }
+  claim if succeeds {
+    promises.shows_evening(evening.saved_on(db, result.day), result)
+  }
+
   board_for(db, access.member(db, user, now), now, day else open_evening(now))
 }
 
 // The open evening, or none for someone who is still waiting to be given a herd.
 export query if_member(user: User, db: State, now: Now) -> Board? {
+  claim if succeeds and result is some(board) {
+    board.day == open_evening(now)
+      and promises.shows_evening(evening.saved_on(db, board.day), board)
+  }
+
   board_for(db, try access.find_member(db, user.id, user.role, now), now, open_evening(now))
 }
 
 fn board_for(db: State, viewer: Member, now: Moment, day: Date) -> Board {
+  claim succeeds == (day <= open_evening(now))
+  claim if succeeds {
+    result.day == day and promises.shows_evening(evening.saved_on(db, day), result)
+  }
+
+  claim if succeeds and day != open_evening(now) {
+    every herd in result.herds { herd.phone == "" }
+  }
+
   if day > open_evening(now) { fail calls.not_found("That evening hasn't come yet.") }
   (shown, is_open) = (evening.load(db, viewer, day), day == open_evening(now))
   Board {
@@ -92,6 +112,12 @@ fn unconfirmed_days(db: State, viewer: Member) -> List<Date> {
 }
 
 fn herd_lines(db: State, viewer: Member, shown: Evening, is_open: Bool) -> List<HerdLine> {
+  claim succeeds
+  claim if succeeds { promises.shows_herds(shown.saved, result) }
+  claim if succeeds and not is_open {
+    every herd in result { herd.phone == "" }
+  }
+
   whereabouts = shown.facts.counted.map(herd => (herd.herd_id, herd.pasture_id))
     + shown.facts.silent.map(herd => (herd.herd_id, herd.pasture_ids[0]))
   whereabouts.map(((id, pasture_id)) => {

@@ -30,6 +30,7 @@ pub type Evening {
 
 // Every member may see every evening, and nobody else may see any.
 pub fn load(db: State, _: Member, day: Date) -> Evening {
+  claim succeeds
   claim if succeeds { identical(result.saved, saved_on(db, day)) }
 
   saved = saved_on(db, day)
@@ -143,9 +144,7 @@ pub data Totals {
 }
 
 pub fn Evening.totals(self) -> Totals {
-  claim promises.counts_the_herds(@saved, result)
-  claim promises.counts_the_animals(@saved, @reckoning, result)
-  claim promises.adds_up(@saved, result)
+  claim promises.are_the_figures(@saved, @reckoning, result)
 
   proof the_figures_add_up(@saved, @facts, @reckoning)
   totals = Totals {

@@ -1,12 +1,21 @@
 // The brief's rules, as they're claimed of an evening. They speak only of what's saved and what's
 // shown, so that they share no slip with the code that lies between the two.
 import ../share/fleece { Color }
+import ./board { Board, HerdLine }
 import ./evening { Saved, Totals }
 import ./matching { Gap, Pairing }
 import ./reckoning { Direction, Reckoning, is_about, off_by }
 import ./register { are_near }
 import ./returns { Handover }
 import ./state { Count, Return }
+
+// All that's below, of what's sent to the page.
+pub spec fn shows_evening(saved: Saved, board: Board) -> Bool {
+  are_kept(saved, board.reckoning)
+    and shows_herds(saved, board.herds)
+    and shows_returns(saved.returns.values(), board.returns)
+    and are_the_figures(saved, board.reckoning, board.totals)
+}
 
 pub spec fn are_kept(saved: Saved, shown: Reckoning) -> Bool {
   lists_each_animal_once(saved, shown)
@@ -104,11 +113,31 @@ pub spec fn is_silent(saved: Saved, herd_id: Str) -> Bool {
     and not saved.counts.has(herd_id)
 }
 
+// Each herd is listed once, with its own count. One that has none is listed as silent.
+pub spec fn shows_herds(saved: Saved, lines: [HerdLine]) -> Bool {
+  lines.all_distinct(line => line.id)
+    and (every line in lines { shows_herd(saved, line) })
+    and (every id, herd in saved.register.herds {
+      if saved.counts.has(id) or not herd.is_retired {
+        any line in lines { line.id == id }
+      }
+    })
+}
+
+pub spec fn shows_herd(saved: Saved, line: HerdLine) -> Bool {
+  count = saved.counts.get(line.id) else return is_silent(saved, line.id) and line.reported is none
+  line.pasture_id == count.pasture_id and line.reported?.differences == some(count.differences)
+}
+
 // ## A stray counts as returned only when both herders confirm it
 
 // The State's rules say that each word is the id of that herd's own herder.
 pub spec fn both_have_confirmed(it: Return) -> Bool {
   it.owner_word is some(owner) and it.finder_word is some(finder) and owner != finder
+}
+
+pub spec fn shows_returns(begun: [Return], shown: [Handover]) -> Bool {
+  shown.size == begun.size and (every at, it in begun { shows_return(it, shown[at]) })
 }
 
 pub spec fn shows_return(it: Return, shown: Handover) -> Bool {
@@ -124,6 +153,12 @@ pub spec fn shows_return(it: Return, shown: Handover) -> Bool {
 }
 
 // ## The figures
+
+pub spec fn are_the_figures(saved: Saved, shown: Reckoning, totals: Totals) -> Bool {
+  counts_the_herds(saved, totals)
+    and counts_the_animals(saved, shown, totals)
+    and adds_up(saved, totals)
+}
 
 // So the page can't say that every herd has reported while one is silent.
 pub spec fn counts_the_herds(saved: Saved, totals: Totals) -> Bool {
