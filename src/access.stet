@@ -19,9 +19,11 @@ pub check Member {
   pub readonly is_coordinator: Bool,
 }
 
-pub fn find_member(db: State, user_id: Str, rank: Int, now: Moment) -> Member? {
+// This is private, since it takes anyone's word for who is asking.
+fn find_member(db: State, user_id: Str, rank: Int, now: Moment) -> Member? {
+  claim (result is not none) == belongs(db.register_on(open_evening(now)), user_id, rank)
   claim if result is some(found) {
-    found.id == user_id and found.is_coordinator == (rank >= Role.coordinator.rank())
+    is_just(db.register_on(open_evening(now)), found, user_id, rank)
   }
 
   herd_id = db.register_on(open_evening(now)).herd_of(user_id)
@@ -30,18 +32,40 @@ pub fn find_member(db: State, user_id: Str, rank: Int, now: Moment) -> Member? {
   Member { id: user_id, herd_id, is_coordinator }
 }
 
-pub fn member(db: State, user: User, now: Moment) -> Member {
+// This is none for someone who is still waiting to be given a herd.
+pub fn if_member(db: State, user: User, now: Moment) -> Member? {
+  claim (result is not none) == belongs(db.register_on(open_evening(now)), user.id, user.role)
+  claim if result is some(found) {
+    is_just(db.register_on(open_evening(now)), found, user.id, user.role)
+  }
+
   find_member(db, user.id, user.role, now)
+}
+
+pub fn member(db: State, user: User, now: Moment) -> Member {
+  claim succeeds == belongs(db.register_on(open_evening(now)), user.id, user.role)
+  claim if succeeds {
+    is_just(db.register_on(open_evening(now)), result, user.id, user.role)
+  }
+
+  if_member(db, user, now)
     else fail calls.forbidden("Ask the coordinator to give you a herd first.")
 }
 
 // The same for a mutation. It asks the transaction who is calling, as the rules do.
 pub fn caller(db: State, tx: Tx) -> Member {
+  claim succeeds == belongs(db.register_on(open_evening(tx.now)), tx.user_id, tx.role)
+  claim if succeeds {
+    is_just(db.register_on(open_evening(tx.now)), result, tx.user_id, tx.role)
+  }
+
   find_member(db, tx.user_id, tx.role, tx.now)
     else fail calls.forbidden("Ask the coordinator to give you a herd first.")
 }
 
 pub fn coordinator(db: State, staff: Staff, now: Moment) -> Member {
+  claim is_just(db.register_on(open_evening(now)), result, staff.id, staff.role)
+
   find_member(db, staff.id, staff.role, now) else panic("all staff are coordinators")
 }
 
@@ -83,9 +107,7 @@ pub fn check_open(day: Date, now: Moment) {
 
 // A herd is its family's savings, so its size is kept from the other herders.
 pub fn numbers(viewer: Member, stored: Private<Tally>) -> Tally {
-  claim if succeeds {
-    viewer.is_coordinator or viewer.herd_id == some(stored.owner)
-  }
+  claim succeeds == (viewer.is_coordinator or viewer.herd_id == some(stored.owner))
 
   if not viewer.is_coordinator and viewer.herd_id != some(stored.owner) {
     fail calls.forbidden("That isn't your herd.")
@@ -103,4 +125,18 @@ pub fn own_phone(db: State, user: User) -> Phone {
 pub fn herders_phone(db: State, _: Member, herd: Herd) -> Phone {
   stored = db.phones.get(herd.herder_id else "") else return ""
   copy (stored.read(private_rows.read_as(stored.owner)) else panic("that's its owner"))
+}
+
+// ## What the claims mean
+
+pub spec fn belongs(register: Register, user_id: Str, rank: Int) -> Bool {
+  rank >= Role.coordinator.rank()
+    or (any herd_id, _ in register.herds { register.is_herder(user_id, herd_id) })
+}
+
+// The member is that person, with no herd or role that isn't theirs.
+spec fn is_just(register: Register, found: Member, user_id: Str, rank: Int) -> Bool {
+  found.id == user_id
+    and found.is_coordinator == (rank >= Role.coordinator.rank())
+    and (found.herd_id is not some(herd_id) or register.is_herder(user_id, herd_id))
 }

@@ -15,6 +15,9 @@ import ./leads
 import ./returns
 import ./counts
 
+// For a test that has a State and no server.
+pub fn a_coordinator() -> Member { Member { id: "julia", herd_id: none, is_coordinator: true } }
+
 // This fails if a user can see or change what's another's, or use what's only for staff. It finds
 // each export by itself.
 test "each route keeps users apart" with scenarios {

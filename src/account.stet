@@ -16,7 +16,7 @@ pub data Me { name: Text, has_herd: Bool, is_coordinator: Bool, is_admin: Bool }
 export query me(user: User, db: State, now: Now) -> Me {
   Me {
     name: name_of(db, user.id),
-    has_herd: access.find_member(db, user.id, user.role, now)?.herd_id is not none,
+    has_herd: access.if_member(db, user, now)?.herd_id is not none,
     is_coordinator: user.role >= Role.coordinator.rank(),
     is_admin: user.role >= Role.admin.rank(),
   }

@@ -46,6 +46,10 @@ pub data Board {
 
 // With no `day`, this is the open evening.
 export query on(user: User, db: State, now: Now, day: Date?) -> Board {
+  claim never uses access.numbers
+  claim succeeds
+    == (access.belongs(db.register_on(open_evening(now)), user.id, user.role)
+      and (day else open_evening(now)) <= open_evening(now))
   claim if succeeds { result.day == (day else open_evening(now)) }
   claim if succeeds {
     promises.shows_evening(evening.saved_on(db, result.day), result)
@@ -56,12 +60,16 @@ export query on(user: User, db: State, now: Now, day: Date?) -> Board {
 
 // The open evening, or none for someone who is still waiting to be given a herd.
 export query if_member(user: User, db: State, now: Now) -> Board? {
+  claim never uses access.numbers
+  claim succeeds
+    and (result is not none)
+      == access.belongs(db.register_on(open_evening(now)), user.id, user.role)
   claim if succeeds and result is some(board) {
     board.day == open_evening(now)
       and promises.shows_evening(evening.saved_on(db, board.day), board)
   }
 
-  board_for(db, try access.find_member(db, user.id, user.role, now), now, open_evening(now))
+  board_for(db, try access.if_member(db, user, now), now, open_evening(now))
 }
 
 fn board_for(db: State, viewer: Member, now: Moment, day: Date) -> Board {

@@ -8,6 +8,7 @@ import ./access { Member }
 import ./account
 import ./calendar { open_evening }
 import ./register { Register }
+import ./roles { Role }
 import ./state { Count, Note, State }
 
 pub data Report { pasture_id: Text, counted: Tally, note: Note = "" }
@@ -27,12 +28,17 @@ pub data Sheet {
 }
 
 export query sheet(user: User, db: State, now: Now, herd_id: Text) -> Sheet {
+  claim if succeeds {
+    user.role >= Role.coordinator.rank()
+      or db.register_on(open_evening(now)).is_herder(user.id, herd_id)
+  }
+
   sheet_for(db, access.member(db, user, now), now, herd_id)
 }
 
 // This is none for someone who keeps no herd.
 export query my_sheet(user: User, db: State, now: Now) -> Sheet? {
-  viewer = try access.find_member(db, user.id, user.role, now)
+  viewer = try access.if_member(db, user, now)
   sheet_for(db, viewer, now, try viewer.herd_id)
 }
 

@@ -79,9 +79,7 @@ fn add_counts(edit db: State, evening: Date, herds: [Grazing]) {
   }
 }
 
-fn loaded(db: State, evening: Date = day) -> Evening {
-  load(db, access.find_member(db, "julia", 1, now) else never, evening)
-}
+fn loaded(db: State, evening: Date = day) -> Evening { load(db, access.a_coordinator(), evening) }
 
 // Each answer is given to whichever lead is first by then.
 type Answer = half_confirm | confirm | rule_out

@@ -15,6 +15,9 @@ pub data History { evenings: List<PastEvening> = [], older: Date? = none }
 
 // An evening on which nobody reported is listed too, so that it can't pass for a good one.
 export query page(user: User, db: State, now: Now, through: Date?) -> History {
+  claim never uses access.numbers
+  claim succeeds == access.belongs(db.register_on(open_evening(now)), user.id, user.role)
+
   (viewer, tonight) = (access.member(db, user, now), open_evening(now))
   first = db.registers.all().limit(1).keys().first() else return History {}
   var history = History {}, next = some(min(through else tonight, tonight))

@@ -41,6 +41,11 @@ pub fn Register.herd(self, id: Str) -> Herd {
 }
 
 pub fn Register.herd_of(self, user_id: Str) -> Text? {
+  claim if result is some(herd_id) { @is_herder(user_id, herd_id) }
+  claim if result is none {
+    every herd_id, _ in @herds { not @is_herder(user_id, herd_id) }
+  }
+
   for id, herd in @herds {
     if herd.is_kept_by(user_id) { return id }
   }
