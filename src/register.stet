@@ -81,6 +81,11 @@ pub fn Register.is_sound(self) -> Bool {
     and @borders.all(border => @pastures.has(border.first) and @pastures.has(border.second))
 }
 
+pub fn Register.has_distinct_names(self) -> Bool {
+  Set.of(@herds.map((_, herd) => unicode.name_key(herd.name))).size == @herds.size
+    and Set.of(@pastures.map((_, pasture) => unicode.name_key(pasture.name))).size == @pastures.size
+}
+
 // Whether an animal could have wandered from one pasture to the other.
 pub fn are_near(borders: [Border], here: Str, there: Str) -> Bool {
   claim result

@@ -20,13 +20,30 @@ fn names_are_own(before: State, after: State, tx: Tx) -> Bool {
 }
 
 fn phones_are_own(before: State, after: State, tx: Tx) -> Bool {
-  after.phones.all_changes(before.phones, (id, _, _) => id == tx.user_id)
+  after.phones.all_changes(before.phones, (id, _, phone) => {
+    id == tx.user_id and (phone is not some(given) or given.owner == id)
+  })
 }
 
 fn register_is_kept(before: State, after: State, tx: Tx) -> Bool {
   after.registers.all_changes(before.registers, (day, _, _) => {
     is_coordinator(tx) and day == open_evening(tx.now)
   })
+}
+
+// Otherwise its count and its returns would drop off the board.
+fn herds_are_kept(before: State, after: State) -> Bool {
+  after.registers.all_changes(before.registers, (day, _, changed) => {
+    register = changed else return false
+    before.register_on(day).herds.all((id, _) => register.herds.has(id))
+  })
+}
+
+fn names_are_distinct(before: State, after: State) -> Bool {
+  after.registers.all_changes(
+    before.registers,
+    (_, _, register) => register?.has_distinct_names() != false,
+  )
 }
 
 // ## Counts
@@ -37,8 +54,27 @@ fn counts_are_own(before: State, after: State, tx: Tx) -> Bool {
   })
 }
 
+// Only a count's differences may change under its sender's name, when it's compared again.
 fn counts_are_signed(before: State, after: State, tx: Tx) -> Bool {
-  after.counts.all_new_values(before.counts, count => count.sender_id, id => id == tx.user_id)
+  after.counts.all_changes(before.counts, (_, old_count, new_count) => {
+    count = new_count else return true
+    count.sender_id == tx.user_id
+      or (old_count is some(sent) and count == Count { ..sent, differences: count.differences })
+  })
+}
+
+// This can be broken from either side, by sending a count or by removing a pasture.
+fn counts_are_on_the_map(before: State, after: State) -> Bool {
+  by_counts = after.counts.all_changes(before.counts, ((day, _), _, new_count) => {
+    new_count is not some(count) or after.register_on(day).pastures.has(count.pasture_id)
+  })
+
+  by_register = after.registers.all_changes(before.registers, (day, _, _) => {
+    pastures = after.register_on(day).pastures
+    after.counts.all().under(day).values().all(count => pastures.has(count.pasture_id))
+  })
+
+  by_counts and by_register
 }
 
 fn counts_are_tonights(before: State, after: State, tx: Tx) -> Bool {
@@ -66,6 +102,15 @@ fn terms_are_fixed(before: State, after: State, tx: Tx) -> Bool {
   })
 }
 
+fn returns_are_between_neighbors(before: State, after: State) -> Bool {
+  after.returns.all_changes(before.returns, ((day, _), old_return, new_return) => {
+    (none, some(begun)) = (old_return, new_return) else return true
+    owner = before.counts.get((day, begun.pairing.owner_id)) else return false
+    finder = before.counts.get((day, begun.pairing.finder_id)) else return false
+    are_near(before.register_on(day).borders, owner.pasture_id, finder.pasture_id)
+  })
+}
+
 fn returns_are_final(before: State, after: State) -> Bool {
   after.returns.all_old_rows(before.returns, it => it.owner_word is none or it.finder_word is none)
 }
@@ -78,7 +123,8 @@ fn dismissals_are_own(before: State, after: State, tx: Tx) -> Bool {
   after.dismissals.all_changes(before.dismissals, ((day, _), old_row, new_row) => {
     day == open_evening(tx.now)
       and (old_row is not some(removed) or has_a_say(before, tx, removed.pairing))
-      and (new_row is not some(added) or has_a_say(before, tx, added.pairing))
+      and (new_row is not some(added)
+        or (added.by_id == tx.user_id and has_a_say(before, tx, added.pairing)))
   })
 }
 
@@ -86,6 +132,15 @@ fn dismissals_are_own(before: State, after: State, tx: Tx) -> Bool {
 
 fn registers_are_sound(before: State, after: State) -> Bool {
   after.registers.all_changes(before.registers, (_, _, register) => register?.is_sound() != false)
+}
+
+// The board leaves out any other count, and `access.numbers` goes by the owner.
+fn counts_are_of_herds(before: State, after: State) -> Bool {
+  after.counts.all_changes(before.counts, ((day, herd_id), old_count, new_count) => {
+    owner = new_count?.counted.owner else return true
+    old_count?.counted.owner == owner
+      or (owner == herd_id and after.register_on(day).herds.has(herd_id))
+  })
 }
 
 // This can be broken from either side, by adding a return or by changing a count.

@@ -11,7 +11,7 @@ import ../share/fleece { Color, Differences, Tally }
 import ./calendar { open_evening }
 import ./matching { Animals, Pairing }
 import ./promises
-import ./register { Register }
+import ./register { Register, are_near }
 import ./roles { Role }
 
 // A form shows the message that follows each `where`.
@@ -139,6 +139,9 @@ pub State is saved_state.Stored {
     )
     proved require kept_register
 
+    kept_herds = tx.keeps_rule("a herd is never deleted", herds_are_kept(before, after))
+    proved require kept_herds
+
     kept_counts = tx.keeps_rule(
       "only its herder or a coordinator changes a herd's count",
       counts_are_own(before, after, tx),
@@ -165,6 +168,12 @@ pub State is saved_state.Stored {
     )
     proved require kept_terms
 
+    kept_neighbors = tx.keeps_rule(
+      "a return begins between herds that grazed near each other",
+      returns_are_between_neighbors(before, after),
+    )
+    proved require kept_neighbors
+
     kept_final = tx.keeps_rule(
       "a return that both have confirmed never changes",
       returns_are_final(before, after),
@@ -182,6 +191,15 @@ pub State is saved_state.Stored {
       dismissals_are_own(before, after, tx),
     )
     proved require kept_dismissals
+
+    tx.guard_rule(
+      "no two herds, and no two pastures, have the same name",
+      names_are_distinct(before, after),
+    )
+    tx.guard_rule(
+      "the open evening's counts are on pastures that exist",
+      counts_are_on_the_map(before, after),
+    )
   }
 
   fn invariants(before: State, after: State, edit checks: saved_state.Checks) {
@@ -189,6 +207,12 @@ pub State is saved_state.Stored {
       "a person keeps one herd, and every pasture that's named exists",
       registers_are_sound(before, after),
     )
+    kept_counts = checks.keeps_rule(
+      "each count is of a herd on its evening's register",
+      counts_are_of_herds(before, after),
+    )
+    proved require kept_counts
+
     checks.guard_rule(
       "no more are returned than were short, or were extra",
       returns_are_covered(before, after),

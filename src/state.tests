@@ -2,7 +2,7 @@
 // would notice if a rule were weakened or removed.
 import server/private_rows { Private }
 import ../share/fleece { Difference }
-import ./fixture { full_herd }
+import ./fixture { full_herd, off_by }
 import ./register { Border, Herd, Pasture, Spot }
 
 const now = time.parse("2027-03-01T18:00:00-05:00") else panic("that's a moment")
@@ -20,26 +20,33 @@ fn is_allowed(user_id: Str, make_edit: fn(edit State)) -> Bool {
 }
 
 // Rosa is three short and Mateo three over. One has gone home, and Rosa says that another has.
+// Elena is three over too, on the pampa.
 fn sample_state() -> State {
   var sample = State {}
   sample.registers.insert(last_night, sample_register())
   for day in [last_night, tonight] {
     sample.counts.insert((day, "quispe"), count_by("rosa", white: -3))
-    sample.counts.insert((day, "mamani"), count_by("mateo", white: 3))
+    sample.counts.insert((day, "mamani"), count_by("mateo", white: 3, herd_id: "mamani"))
   }
+
+  elenas = count_by("elena", white: 3, herd_id: "condori")
+  sample.counts.insert((tonight, "condori"), Count { ..elenas, pasture_id: "pampa" })
 
   sample.returns.insert((tonight, "half"), one_white("rosa", none))
   sample.returns.insert((tonight, "whole"), one_white("rosa", "mateo"))
   sample
 }
 
-// Rosa keeps the Quispe herd, and Mateo the Mamani herd.
+// Rosa keeps the Quispe herd, Mateo the Mamani herd and Elena the Condori herd. No pastures adjoin.
 fn sample_register() -> Register {
   var sample = Register {}
-  sample.pastures["lake"] = Pasture { name: "Lake", spot: Spot { column: 0, row: 0 } }
-  for (id, herder_id) in [("quispe", "rosa"), ("mamani", "mateo")] {
+  for column, id in ["lake", "pampa"] {
+    sample.pastures[id] = Pasture { name: id, spot: Spot { column, row: 0 } }
+  }
+
+  for (id, herder_id) in [("quispe", "rosa"), ("mamani", "mateo"), ("condori", "elena")] {
     expected = Private(id, full_herd)
-    sample.herds[id] = Herd { name: "A herd", herder_id, home_id: "lake", expected }
+    sample.herds[id] = Herd { name: id, herder_id, home_id: "lake", expected }
   }
 
   sample
@@ -53,12 +60,59 @@ test "only a coordinator sets someone else's name" {
 test "nobody sets someone else's phone number" {
   expect is_allowed("rosa", db => db.phones.put("rosa", Private("rosa", "951")))
   expect not is_allowed("julia", db => db.phones.put("rosa", Private("rosa", "951")))
+  expect not is_allowed("rosa", db => db.phones.put("rosa", Private("mateo", "951")))
 }
 
 test "only a coordinator changes the register, from tonight on" {
-  expect is_allowed("julia", db => db.registers.put(tonight, Register {}))
-  expect not is_allowed("rosa", db => db.registers.put(tonight, Register {}))
+  expect is_allowed("julia", db => db.registers.put(tonight, sample_register()))
+  expect not is_allowed("rosa", db => db.registers.put(tonight, sample_register()))
   expect not is_allowed("julia", db => db.registers.remove(last_night))
+  expect not is_allowed(
+    "julia",
+    db => db.registers.put(last_night, with_herd(it => it.is_retired = true)),
+  )
+}
+
+fn with_herd(make_edit: fn(edit Herd)) -> Register {
+  var register = sample_register()
+  edit herd = register.herds.get("mamani") else never
+  make_edit(edit herd)
+  register
+}
+
+fn may_record(register: Register) -> Bool {
+  is_allowed("julia", db => db.registers.put(tonight, register))
+}
+
+test "a herd is retired, and never deleted" {
+  expect may_record(with_herd(it => it.is_retired = true))
+  var register = sample_register()
+  _ = register.herds.swap_remove("mamani")
+  expect not may_record(register)
+}
+
+test "no two herds, and no two pastures, have the same name" {
+  expect not may_record(with_herd(it => it.name = "QUISPE"))
+  var register = sample_register()
+  register.pastures["bog"] = Pasture { name: "Lake ", spot: Spot { column: 5, row: 0 } }
+  expect not may_record(register)
+}
+
+test "the open evening's counts are on pastures that exist" {
+  nowhere = Count { ..count_by("rosa"), pasture_id: "nowhere" }
+  expect not is_allowed("rosa", db => db.counts.put((tonight, "quispe"), nowhere))
+  var register = sample_register()
+  _ = register.pastures.swap_remove("pampa")
+  expect not may_record(register)
+}
+
+test "each count is of a herd on its evening's register" {
+  for (herd_id, owner) in [("huanca", "huanca"), ("quispe", "mamani")] {
+    expect not is_allowed(
+      "julia",
+      db => db.counts.put((tonight, herd_id), count_by("julia", herd_id: owner)),
+    )
+  }
 }
 
 test "a person keeps one herd, and every pasture that's named exists" {
@@ -73,9 +127,9 @@ test "a person keeps one herd, and every pasture that's named exists" {
   expect not is_allowed("julia", db => db.registers.put(tonight, register))
 }
 
-fn count_by(sender_id: Str, white: Difference = -4) -> Count {
+fn count_by(sender_id: Str, white: Difference = -4, herd_id: Str = "quispe") -> Count {
   differences = Differences { white, fawn: 0, brown: 0, gray: 0, black: 0, spotted: 0 }
-  counted = Private("quispe", full_herd)
+  counted = Private(herd_id, full_herd)
   Count { pasture_id: "lake", counted, differences, note: "", sender_id, sent_at: now }
 }
 
@@ -88,6 +142,15 @@ test "only its herder or a coordinator changes a herd's count" {
 
 test "nobody sends a count in someone else's name" {
   expect not is_allowed("julia", db => db.counts.put((tonight, "quispe"), count_by("mateo")))
+  compared_again = count_by("rosa")
+  expect is_allowed("julia", db => db.counts.put((tonight, "quispe"), compared_again))
+  reworded = each(
+    Count { ..compared_again, counted: Private("quispe", off_by(white: -4)) },
+    Count { ..compared_again, pasture_id: "pampa" },
+    Count { ..compared_again, note: "All is well." },
+  )
+
+  expect not is_allowed("julia", db => db.counts.put((tonight, "quispe"), reworded))
 }
 
 test "only the open evening's counts change" {
@@ -117,6 +180,14 @@ test "a return begins on the open evening, and keeps its terms" {
   expect not may_save("mateo", "half", Return { ..one_white("rosa", "mateo"), animals: 2 })
 }
 
+test "a return begins between herds that grazed near each other" {
+  begun = one_white("rosa", none)
+  expect not may_save("rosa", "new", Return {
+    ..begun,
+    pairing: Pairing { ..begun.pairing, finder_id: "condori" },
+  })
+}
+
 test "a return that both have confirmed never changes" {
   expect not is_allowed(each("rosa", "julia"), db => db.returns.remove((tonight, "whole")))
 }
@@ -137,7 +208,13 @@ test "no more are returned than were short, or were extra" {
 
 test "only its herders or a coordinator rule out an open lead" {
   dismissal = Dismissal { pairing: one_white("rosa", none).pairing, by_id: "rosa" }
-  expect is_allowed(each("rosa", "julia"), db => db.dismissals.put((tonight, "1"), dismissal))
-  expect not is_allowed("elena", db => db.dismissals.put((tonight, "1"), dismissal))
+  for by_id in ["rosa", "mateo", "julia", "elena"] {
+    expect is_allowed(by_id, db => db.dismissals.put((tonight, "1"), Dismissal {
+      ..dismissal,
+      by_id,
+    })) == (by_id != "elena")
+  }
+
+  expect not is_allowed("julia", db => db.dismissals.put((tonight, "1"), dismissal))
   expect not is_allowed("rosa", db => db.dismissals.put((last_night, "1"), dismissal))
 }
