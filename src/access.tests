@@ -27,8 +27,6 @@ test "each route keeps users apart" with scenarios {
     :shared("/_calls/reset/*"),
     :shared("/_calls/board/*"),  // The tests below say what it keeps back, and from whom.
     :shared("/_calls/history/*"),
-    // The test would copy the other user's lead from the board. leads.tests covers this instead.
-    :untested("POST /_calls/leads/rule_out"),
   ])
 }
 
@@ -44,6 +42,8 @@ test "only staff can tell what a member's email address is" with scenarios {
       () => admin.post_call(Server.people.invite("Ann", "ann@example.com", :herder)),
       () => admin.post_call(Server.people.invite("Ann", "amy@example.com", :herder)),
     )
+
+    for outsider in [bo, anonymous()] { answer_lead(outsider, admin, made_up_lead) }
   })
 }
 
@@ -52,14 +52,31 @@ test "a herder can't tell how large another's herd is" with scenarios {
   two_worlds.run(play, worlds => {
     (admin, bo) = (signed_in("admin"), invited("bo"))
     lake = admin.send(Server.pastures.add("Lake"))
-    _ = admin.send(Server.herds.add(herd_details("Mamani", bo.1, lake)))
+    mamani = admin.send(Server.herds.add(herd_details("Mamani", bo.1, lake)))
+    report_at(bo.0, mamani, lake, off_by(white: 3))
     _ = worlds.secretly_either(
       owner: admin,
       outsiders: [bo.0],
       () => add_short_herd(admin, lake, 40),
       () => add_short_herd(admin, lake, 90),
     )
+
+    // Bo has the three that it's short, and hands one over.
+    answer_lead(bo.0, admin, tonight(bo.0).reckoning.leads[0])
+    expect tonight(bo.0).totals.half_confirmed == 1
   })
+}
+
+const made_up_lead: Lead = Lead {
+  pairing: Pairing { owner_id: "a", finder_id: "b", color: :white },
+  animals: 3,
+}
+
+// two_worlds can't make up these calls by itself. It compares the replies, refusals included.
+fn answer_lead(outsider: TestClient, admin: TestClient, lead: Lead) {
+  day = tonight(admin).day
+  _ = outsider.post_call(Server.returns.begin(day, Seen.of(lead), 1))
+  _ = outsider.post_call(Server.leads.rule_out(day, Seen.of(Lead { ..lead, animals: 2 })))
 }
 
 // Adds a herd that should have this many white, and counts three fewer.
@@ -74,10 +91,13 @@ fn add_short_herd(admin: TestClient, home_id: Str, white: Heads) -> Reply {
 test "someone with no herd can't tell that the cooperative has any" with scenarios {
   set_time_limit(5m)
   two_worlds.run(play, worlds => {
-    (admin, stranger) = (signed_in("admin"), joined("mal"))
-    _ = worlds.secretly(owner: admin, outsiders: [stranger, anonymous()], () => {
+    admin = signed_in("admin")
+    outsiders = [joined("mal"), invited("bo").0, anonymous()]
+    _ = worlds.secretly(owner: admin, outsiders: outsiders, () => {
       add_short_herd(admin, admin.send(Server.pastures.add("Lake")), 40)
     })
+
+    for outsider in outsiders { answer_lead(outsider, admin, made_up_lead) }
   })
 }
 
@@ -93,13 +113,23 @@ fn set_up_users(name: Str) -> Customer {
   expect signed_out.post("/_calls/sign_out", "").status() == 204
   ((clerk, _), (leaver, leaver_id)) =
     (invited("clerk-{name}", :coordinator), invited("left-{name}", :coordinator))
-  neighbor = joined("next-{name}")
+  (neighbor, bystander) = (joined("next-{name}"), joined("by-{name}"))
+  commons = place_named(admin, "Commons").id
+  _ = admin.send(
+    Server.herds.add(herd_details("by-{name} herd", id_of(admin, "by-{name}"), commons))
+  )
   play_an_evening(admin, user, neighbor, name)
+
   Customer {
     people: [user, neighbor],
     staff: [copy admin, copy clerk],  // They may see every user's data.
     staff_only: ["/_calls/people/*", "/_calls/pastures/*", "/_calls/herds/*"],
-    refused: [(signed_out, "/_calls/account/me"), (clerk, only_for_admins)],
+    refused: [
+      (signed_out, "/_calls/account/me"),
+      (clerk, only_for_admins),
+      // Every id is on the board, so the test wouldn't take one for another user's unless told.
+      (bystander, "/_calls/leads/* /_calls/returns/*"),
+    ],
     leavers: [(leaver, admin.new_call(Server.people.set_disabled(leaver_id, true)))],
   }
 }
@@ -114,8 +144,8 @@ fn play_on_commons(scene: fn()) {
 
 // Gives a herd to this user and one to their neighbor, and takes them through each kind of answer.
 fn play_an_evening(admin: TestClient, user: TestClient, neighbor: TestClient, name: Str) {
-  herd_id = add_counted_herd(admin, user, name, -9)
-  _ = add_counted_herd(admin, neighbor, "next-{name}", 9)
+  herd_id = add_counted_herd(admin, user, name, strays_of(name, -9))
+  _ = add_counted_herd(admin, neighbor, "next-{name}", strays_of(name, 9))
   day = tonight(user).day
   user.send(Server.leads.rule_out(day, lead_of(user, herd_id)))
   user.send(Server.leads.restore(day, tonight(user).ruled_out[0].id))
@@ -127,14 +157,22 @@ fn play_an_evening(admin: TestClient, user: TestClient, neighbor: TestClient, na
   }
 }
 
-fn add_counted_herd(admin: TestClient, herder: TestClient, name: Str, white: Int) -> Text {
+// Each user has colors of their own, so that no lead is between the two.
+fn strays_of(name: Str, by: Int) -> Tally {
+  is_first = name == access_test.names[0]
+  fleece.by_color(color => Heads(if (Int(color) < 3) == is_first { 20 + by } else { 20 }))
+}
+
+fn add_counted_herd(admin: TestClient, herder: TestClient, name: Str, counted: Tally) -> Text {
   home_id = place_named(admin, "Commons").id
-  herd_id = admin.send(Server.herds.add(herd_details("{name} herd", id_of(admin, name), home_id)))
-  report_at(herder, herd_id, home_id, off_by())
+  expected = fleece.by_color(_ => Heads(20))
+  details = herds.Details { ..herd_details("{name} herd", id_of(admin, name), home_id), expected }
+  herd_id = admin.send(Server.herds.add(details))
+  report_at(herder, herd_id, home_id, expected)
   sheet = herder.send(Server.counts.sheet(herd_id))
   mistake = Seen.of(sheet.sent?.report else panic("it has just been sent"))
   herder.send(Server.counts.withdraw(sheet.day, herd_id, mistake))
-  report_at(herder, herd_id, home_id, off_by(white: white))
+  report_at(herder, herd_id, home_id, counted)
   herd_id
 }
 
