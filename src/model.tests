@@ -1,0 +1,156 @@
+// The proofs say what a mutation may save, and that the board shows what's saved. This plays
+// generated calls against the real server and a plain model, to test that each call that should be
+// accepted is, and saves what was asked for.
+import calls { Seen }
+import server/scenarios { TestClient, kill, start, wait }
+import ./board { Board, tonight }
+import ./counts
+import ./fixture { Family, cooperative, off_by, report, report_at }
+import ./main { play }
+import ./returns
+
+type Herder = rosa | mateo | elena
+type Off = Int where -3 <= it <= 3
+type Few = Int where 1 <= it <= 2
+
+// A herder who begins a return does so for the first lead, and the others answer the last return.
+type Step =
+  | count(Herder, white: Off, at: Herder)
+  | withdraw(Herder)
+  | begin(Herder, Few)
+  | confirm(Herder)
+  | call_off(Herder)
+  | restart
+
+data Counted { white: Int, at: Herder }
+data Handed { owner: Herder, finder: Herder, animals: Int, words: List<Herder> }
+data Model { counts: Map<Herder, Counted> = Map(), handed: List<Handed> = [] }
+
+fn Model.would_cover(self, herder: Herder, white: Int) -> Bool {
+  @handed.filter(it => it.owner == herder).sum(it => it.animals) <= max(0, -white)
+    and @handed.filter(it => it.finder == herder).sum(it => it.animals) <= max(0, white)
+}
+
+fn Handed.is_between(self, herder: Herder) -> Bool { herder == @owner or herder == @finder }
+
+fn keeper_of(families: [Family], herd_id: Str) -> Herder {
+  Herder.all[families.find_where(it => it.herd_id == herd_id) else panic("nobody keeps it")]
+}
+
+fn is_accepted(call: fn() fails calls.CallError) -> Bool {
+  call() catch refusal {
+    expect refusal.kind is :invalid | :forbidden
+    return false
+  }
+
+  true
+}
+
+fn Model.play(edit self, families: [Family], board: Board, step: Step) {
+  match step {
+    :count(herder, white, at) => {
+      (family, pasture_id) = (families[Int(herder)], families[Int(at)].home_id)
+      is_sent = is_accepted(
+        () => report_at(family.herder, family.herd_id, pasture_id, off_by(white: white))
+      )
+      expect is_sent == @would_cover(herder, white)
+      if is_sent { @counts[herder] = Counted { white, at } }
+    }
+    :withdraw(herder) => {
+      Family { herder: client, herd_id, .. } = families[Int(herder)]
+      sent = client.send(Server.counts.sheet(herd_id)).sent?.report else return
+      is_gone =
+        is_accepted(() => client.send(Server.counts.withdraw(board.day, herd_id, Seen.of(sent))))
+      expect is_gone == @would_cover(herder, 0)
+      if is_gone { _ = @counts.swap_remove(herder) }
+    }
+    :begin(herder, animals) => @begin(families, board, herder, animals)
+    :confirm(herder) => {
+      seen = Seen.of(board.returns.last() else return)
+      edit last = @handed[@handed.size - 1]
+      is_given = is_accepted(() => families[Int(herder)].herder.send(Server.returns.confirm(seen)))
+      expect is_given == (last.is_between(herder) and not last.words.has(herder))
+      if is_given { last.words.push(herder) }
+    }
+    :call_off(herder) => {
+      seen = Seen.of(board.returns.last() else return)
+      last = copy @handed[@handed.size - 1]
+      is_off = is_accepted(() => families[Int(herder)].herder.send(Server.returns.call_off(seen)))
+      expect is_off == (last.is_between(herder) and last.words.size == 1)
+      if is_off { _ = @handed.pop() }
+    }
+    :restart => {
+      kill()
+      start([])
+    }
+  }
+}
+
+fn Model.begin(edit self, families: [Family], board: Board, herder: Herder, animals: Few) {
+  lead = board.reckoning.leads.first() else return
+  (owner, finder) =
+    (keeper_of(families, lead.pairing.owner_id), keeper_of(families, lead.pairing.finder_id))
+  begun = Handed { owner, finder, animals, words: [herder] }
+  is_given = is_accepted(
+    () => families[Int(herder)].herder.send(Server.returns.begin(board.day, Seen.of(lead), animals))
+  )
+
+  // If the other herder has begun one, this answers it.
+  theirs = @handed.find_where(
+    it => (it.owner, it.finder) == (owner, finder)
+      and it.words.size == 1
+      and not it.words.has(herder)
+  )
+  if theirs is some(at) {
+    expect is_given == (begun.is_between(herder) and animals == @handed[at].animals)
+    if is_given { @handed[at].words.push(herder) }
+  } else {
+    expect is_given == (begun.is_between(herder) and animals <= lead.animals)
+    if is_given { @handed.push(begun) }
+  }
+}
+
+fn Model.expect_shown(self, families: [Family], board: Board) {
+  for herder in Herder.all {
+    line = board.herds.first_where(it => it.id == families[Int(herder)].herd_id)
+      else panic("it isn't listed")
+    counted = @counts.get(herder)
+    expect line.reported.map(it => Int(it.differences.white)) == counted?.white
+    expect line.pasture_id == families[Int(counted?.at else herder)].home_id
+  }
+
+  expect board.returns.map(
+    it => (
+      keeper_of(families, it.pairing.owner_id),
+      keeper_of(families, it.pairing.finder_id),
+      Int(it.animals),
+      it.standing is :returned,
+    )
+  ) == @handed.map(it => (it.owner, it.finder, it.animals, it.words.size == 2))
+  it = board.totals
+  expect it.missing == @counts.values().sum(counted => max(0, -counted.white))
+  expect it.missing == it.returned + it.half_confirmed + it.suggested + it.waiting + it.unexplained
+}
+
+test "the server agrees with a plain model of an evening" (steps: [Step; 24]) with scenarios {
+  set_time_limit(5m)
+  play(() => {
+    coop = cooperative()
+    families = [coop.rosa, coop.mateo, coop.elena]
+    var model = Model {}, board = tonight(coop.julia)
+
+    // Random counts seldom make a lead, so the evening starts with some.
+    opening: List<Step> = [:count(:rosa, -3, :rosa), :count(:mateo, 3, :mateo), :begin(:rosa, 1)]
+    for step in opening + steps {
+      model.play(families, board, step)
+      board = tonight(coop.julia)
+      model.expect_shown(families, board)
+    }
+
+    // The next evening starts afresh, and its counts leave this one as it was.
+    wait(24h)
+    expect tonight(coop.julia).totals.reported == 0 and tonight(coop.julia).returns.is_empty()
+    report(coop.elena, white: -1)
+    expect coop.julia.send(Server.board.on(board.day)) == Board { ..board, is_open: false }
+  })
+}
