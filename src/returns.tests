@@ -1,5 +1,5 @@
 import tasks
-import server/scenarios { TestClient, kill, start, wait }
+import server/scenarios { Reply, TestClient, kill, start, wait }
 import ./board { summary, tonight }
 import ./fixture { Cooperative, change_herd, cooperative, report }
 import ./main { play }
@@ -97,6 +97,45 @@ test "two herders who confirm at the same moment make one return" {
 
     expect progress(coop.julia) == (3, 0, 0) and tonight(coop.julia).returns.size == 1
   })
+}
+
+test "a return that's confirmed and called off at the same moment is one or the other" {
+  play(() => {
+    coop = three_short_three_over()
+    (rosa, mateo) = (coop.rosa.herder, coop.mateo.herder)
+    begin_return(mateo, 3)
+    seen = first_return(rosa)
+    (confirming, calling_off) = (Server.returns.confirm(seen), Server.returns.call_off(seen))
+    accepted = simulate(only: [], () => tasks.map_index(2, at => {
+      is_ok(if at == 0 { rosa.post_call(confirming) } else { mateo.post_call(calling_off) })
+    }))
+
+    expect accepted[0] != accepted[1]
+    expect progress(rosa) == if accepted[0] { (3, 0, 0) } else { (0, 0, 3) }
+  })
+}
+
+test "extras that are claimed and withdrawn at the same moment aren't returned from nowhere" {
+  play(() => {
+    coop = three_short_three_over()
+    (rosa, mateo, mamani) = (coop.rosa.herder, coop.mateo.herder, coop.mateo.herd_id)
+    board = tonight(rosa)
+    sent = (mateo.send(Server.counts.sheet(mamani)).sent else never).report
+    claiming = Server.returns.begin(board.day, Seen.of(board.reckoning.leads[0]), 3)
+    withdrawing = Server.counts.withdraw(board.day, mamani, Seen.of(sent))
+    accepted = simulate(only: [], () => tasks.map_index(2, at => {
+      is_ok(if at == 0 { rosa.post_call(claiming) } else { mateo.post_call(withdrawing) })
+    }))
+
+    expect accepted[0] != accepted[1]
+    totals = tonight(rosa).totals
+    expect (totals.half_confirmed, totals.waiting) == if accepted[0] { (3, 0) } else { (0, 3) }
+  })
+}
+
+fn is_ok(reply: Reply) -> Bool {
+  expect reply.status() < 500
+  reply.status() < 300
 }
 
 test "two herders who give different numbers haven't agreed" {
