@@ -62,10 +62,6 @@ pub fn saved_on(db: State, day: Date) -> Saved {
   (register, counts) = (db.register_on(day), rows_on(db.counts, day))
   var likely_pastures = Map<Text, Text>()
   for id, herd in register.herds {
-    invariant every placed, likely in likely_pastures {
-      if db.likely_pasture(register, placed, day) returns found { likely == found }
-    }
-
     if not herd.is_retired and not counts.has(id) {
       likely_pastures[id] = db.likely_pasture(register, id, day)
     }

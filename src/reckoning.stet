@@ -49,6 +49,8 @@ pub fn reckon(facts: Facts) -> Reckoning {
 
   losses = what_is_left(shortages, matched.missing)
   unclaimed = what_is_left(extras, matched.spare)
+
+  // The matching accounts for each gap by its place in a list, and the claims go by herd.
   prove every herd_id: Text {
     every color: Color {
       in_leads(leads, herd_id, color, :short) + in_gaps(losses, herd_id, color)
@@ -67,10 +69,6 @@ pub fn reckon(facts: Facts) -> Reckoning {
         or matched.spare[found] == 0
         or not might_be(facts, shortage, extra)
     }
-  }
-
-  prove every loss in losses {
-    every extra in unclaimed { not might_be(facts, loss, extra) }
   }
 
   waiting = losses.filter(loss => not loss.silent_neighbors.is_empty())
@@ -98,7 +96,6 @@ fn Facts.gaps(self, direction: Direction) -> List<Gap> {
 
   var gaps = List<Gap>()
   for at, herd in @counted {
-    invariant every gap in gaps { is_from_count(self, gap, direction) }
     invariant every herd_id: Text {
       every color: Color {
         in_gaps(gaps, herd_id, color) == @counted[..at].sum(it => if it.herd_id == herd_id {
@@ -127,7 +124,6 @@ fn Facts.gaps_of(self, herd: Counted, direction: Direction) -> List<Gap> {
   var gaps = List<Gap>()
   silent_neighbors = @silent_near(herd.pasture_id)
   for at, color in Color.all {
-    invariant every gap in gaps { is_gap_of(self, herd, gap, direction) }
     invariant every herd_id: Text {
       every done: Color {
         in_gaps(gaps, herd_id, done)

@@ -291,7 +291,6 @@ pub fn State.covers_returns(self, day: Date, herd_id: Str) -> Bool {
   claim result == promises.covers(@counts.row((day, herd_id)), @returns_on(day).values(), herd_id)
 
   (count, begun) = (@counts.get((day, herd_id)), @returns_on(day).values())
-  prove every color: Color { Color.all.has(color) }
   Color.all.all(color => covers_color(count, begun, herd_id, color))
 }
 

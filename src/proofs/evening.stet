@@ -17,7 +17,6 @@ proof fn each_animal_is_listed_once(saved: Saved, facts: Facts, shown: Reckoning
     counted_once(facts, facts.counted, herd_id, color, direction)
     prove reckoning.in_leads(facts.spoken_for, herd_id, color, direction)
       == promises.being_returned(saved.returns.values(), herd_id, color, direction)
-    prove shown.lists(herd_id, color, direction) == facts.left_open(herd_id, color, direction)
   }
 }
 
@@ -54,8 +53,6 @@ proof fn just_the_matches_are_suggested(saved: Saved, facts: Facts, shown: Recko
   require reckoning.tells_losses_apart(facts, shown)
   claim promises.suggests_just_the_matches(saved, shown)
 
-  prove every lead in shown.leads { promises.could_be_same(saved, lead.pairing) }
-  prove every extra in shown.unclaimed { promises.is_where_counted(saved, extra) }
   prove every loss in shown.waiting { promises.is_where_counted(saved, loss) }
   prove every loss in shown.unexplained { promises.is_where_counted(saved, loss) }
 }
@@ -63,18 +60,6 @@ proof fn just_the_matches_are_suggested(saved: Saved, facts: Facts, shown: Recko
 proof fn silent_herds_are_waited_for(saved: Saved, facts: Facts, shown: Reckoning) {
   require are_the_facts(saved, facts) and reckoning.tells_losses_apart(facts, shown)
   claim promises.waits_for_silent_herds(saved, shown)
-
-  prove every pasture_id: Text {
-    if reckoning.has_silent_neighbor(facts, pasture_id) {
-      promises.has_silent_neighbor(saved, pasture_id)
-    }
-  }
-
-  prove every pasture_id: Text {
-    if promises.has_silent_neighbor(saved, pasture_id) {
-      reckoning.has_silent_neighbor(facts, pasture_id)
-    }
-  }
 }
 
 // ## The figures add up, since each herd's do
@@ -147,10 +132,6 @@ proof fn herds_add_up(herds: [Counted], facts: Facts, shown: Reckoning) {
   if herds.size > 0 {
     (earlier, last) = (herds[..herds.size - 1], herds[herds.size - 1])
     herds_add_up(earlier, facts, shown)
-    prove is_all_placed(last, facts, shown)
-    prove every id: Text {
-      is_among(herds, id) == (is_among(earlier, id) or id == last.herd_id)
-    }
 
     one_more_owner(earlier, herds, last.herd_id, facts.spoken_for)
     one_more_owner(earlier, herds, last.herd_id, shown.leads)

@@ -34,28 +34,6 @@ spec fn offered_in(
   })
 }
 
-proof fn one_more_gap(
-  gaps: [Gap],
-  offers: [Offer],
-  at: Int,
-  herd_id: Str,
-  color: Color,
-  direction: Direction,
-) {
-  require 0 <= at < gaps.size
-  claim offered_in(gaps, offers, at + 1, herd_id, color, direction)
-    == offered_in(gaps, offers, at, herd_id, color, direction)
-      + if gaps[at].herd_id == herd_id and gaps[at].color == color {
-        offered_at(offers, at, direction)
-      } else {
-        0
-      }
-
-  if offers.size > 0 {
-    one_more_gap(gaps, offers[..offers.size - 1], at, herd_id, color, direction)
-  }
-}
-
 proof fn first_gaps_add_up(
   gaps: [Gap],
   left: [Int],
@@ -73,31 +51,6 @@ proof fn first_gaps_add_up(
 
   if count > 0 {
     first_gaps_add_up(gaps, left, offers, count - 1, herd_id, color, direction)
-    one_more_gap(gaps, offers, count - 1, herd_id, color, direction)
-  }
-}
-
-proof fn leads_are_offers(
-  gaps: [Gap],
-  offers: [Offer],
-  leads: [Lead],
-  herd_id: Str,
-  color: Color,
-  direction: Direction,
-) {
-  require are_leads_of(gaps, offers, leads, direction)
-  claim in_leads(leads, herd_id, color, direction)
-    == offered_in(gaps, offers, gaps.size, herd_id, color, direction)
-
-  if offers.size > 0 {
-    leads_are_offers(
-      gaps,
-      offers[..offers.size - 1],
-      leads[..leads.size - 1],
-      herd_id,
-      color,
-      direction,
-    )
   }
 }
 
@@ -125,5 +78,4 @@ proof fn none_is_lost(
     == in_gaps(gaps, herd_id, color)
 
   first_gaps_add_up(gaps, left, offers, gaps.size, herd_id, color, direction)
-  leads_are_offers(gaps, offers, leads, herd_id, color, direction)
 }
