@@ -4,7 +4,8 @@
 - **When does an evening end?** The brief doesn't say. Here it runs from 3 pm in Peru to 3 pm the
   next day, which leaves the morning for late counts and for walking strays home.
 - **Who is a silent herd's neighbor,** when it hasn't said where it grazed? Here it's looked for on
-  its home pasture and on the pasture where it was last counted.
+  its home pasture and on the pasture where it was last counted. If it then reports from
+  somewhere else, it can still clear up a loss that was called unexplained.
 - **What if a herder has no account?** The coordinator can enter their count, but can't confirm a
   return for them, since the brief asks for both herders. Such a stray is never shown as returned.
 - **Do strays carry over?** Here each evening stands on its own counts. An animal that's still away
@@ -38,6 +39,7 @@
 
 ### Returns
 - A stray counts as returned only when both herders have confirmed it, and they're two people.
+- A return is begun only between herds that grazed on the same pasture or adjoining ones.
 - Nobody confirms for someone else's herd, not even the coordinator.
 - A return that both have confirmed is never changed or removed.
 - A herd never gets back more than it was short, or hands over more than it had extra.
@@ -45,6 +47,7 @@
 ## Other rules that a user would notice
 - A count is compared with the numbers that were expected when it was first sent. So a sale that's
   recorded in the morning doesn't change last night's count, unless the coordinator asks for that.
+  A count that's withdrawn and sent again is a new one, and takes the numbers as they are then.
 - The app explains as many missing animals as it can. Where extras are scarce, they go first to
   herds that have no silent neighbor left to hope for, then to the same pasture, then to a shortage
   of the same size.

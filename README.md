@@ -17,41 +17,49 @@ Admins give roles, and can demote or disable each other. A coordinator chooses w
 
 ## What's proved
 
-Of the matching, for any shortages and extras (src/matching.stet):
-- An extra animal is offered against at most one shortage, and a missing animal is offered at most one extra. The two are of the same color, on the same or adjoining pastures, and haven't been ruled out.
-- No animal is left missing while such an extra is offered to nobody.
+Of the board that the server sends, for any evening and whatever is saved (src/promises.stet):
+- Each animal that a herd was counted short is listed once: as being returned, suggested, waiting or unexplained. Each extra is listed once too, so it's offered against only one shortage, and not again once it's being returned.
+- A suggestion is between a herd that reported too few of a color and one that reported too many, on the same or adjoining pastures, and hasn't been ruled out. No loss is listed beside such an extra that's offered to nobody.
+- A herd with no count is listed as not having reported, unless it has retired, and is never counted among those that have. A loss is called waiting if such a herd lives or last grazed nearby, and otherwise unexplained.
+- A return is marked and counted as returned only when it has both confirmations.
+- The figures agree with the lists, and add up to the animals that were counted short.
+- It has the herds and the map that were last recorded by that evening. The open evening runs from 3 pm to 3 pm in Peru.
 
-Of an evening's reckoning, for any counts (src/reckoning.stet):
-- A suggestion is only made between a herd that reported too few of a color and one nearby that reported too many.
-- A loss that's called unexplained has no silent herd nearby, and one that's called waiting has one.
-
-Gathering those counts from the store, placing the silent herds, and taking off the animals that are already being returned are only tested.
+"Listed once" and "add up" suppose that no herd got back more than it was short or handed over more than it had extra, which is checked on every save. Finding where a silent herd last grazed, and naming the herds that a loss waits on, are only tested. The proofs stop at the server's reply, so how the page draws it is only tested.
 
 Of every mutation, including any that's added later (src/rules.stet):
-- Only a herd's own herder confirms a return for it. A return keeps its herds, color and number, and never changes once both have confirmed.
-- Only its herder or a coordinator changes a herd's count, or rules out one of its suggestions, and only for the open evening.
+- Only a herd's own herder confirms a return for it. A return begins between herds that grazed near each other, keeps its herds, color and number, and never changes once both have confirmed.
+- Only its herder or a coordinator changes a herd's count, or rules out one of its suggestions, and only for the open evening. Neither is saved in someone else's name, though comparing a count with new numbers keeps its sender.
+- A count belongs to a herd on the register, and a herd is never deleted.
 - Only a coordinator changes the herds and the pastures, and never for an evening that has closed.
 
-Working out which evening is open, and finding the herds as they stand on it, are only tested.
+A mutation that refused everything would keep these too. That a valid call is accepted, and saves what was asked for, is only tested.
 
-A herd's saved numbers can be read through only one function, which refuses anyone but a coordinator or a member whose herd it is. Finding which herd is a member's is only tested.
+Of who sees what (src/access.stet and src/privacy.stet):
+- Every herder and coordinator is sent the board and the history. Someone who is neither gets the same answer from those and from the count sheets whatever is saved, refusals included.
+- A herd's saved numbers can be opened by only one function, which refuses anyone but a coordinator or the herder of the herd that they're filed under. The board and the history never call it, and a herder who asks for another's sheet gets the same refusal whatever is in it.
+
+These don't cover the replies to mutations, the screens for staff, or how long a reply takes. All of the proofs take the word of Stet's store and sign-in for what they do.
 
 ## What's checked on every save
 - A return's two confirmations come from two accounts.
 - A herd never gets back more than it was short, or hands over more than it had extra.
-- A person keeps one herd, and every home pasture and border names a pasture that exists.
+- A person keeps one herd, and a herd's expected numbers are filed under that herd.
+- Every home pasture, border and count names a pasture that exists.
+- No two herds, and no two pastures, have the same name.
 
 ## What's only tested
-- The matching accounts for as many animals as can be, which is compared with a search of every way.
-- Every missing animal and every extra is in exactly one place on the board, and the totals add up.
-- A silent herd is never shown as complete.
-- Someone with no herd learns nothing of the cooperative, and a herder can't tell the size of another's herd.
+- The matching accounts for as many animals as can be, which is compared with a search of every way. Which of two equal matches it prefers is tested by examples.
+- Where a silent herd last grazed, which is compared with a plain model over several evenings.
+- Sending, withdrawing, confirming and calling off, which are compared with a plain model through the real server (src/model.tests).
+- Which expected numbers a count is compared with, and which evenings the history lists.
+- No reply to a query or a mutation tells someone with no herd anything of the cooperative, or a herder the size of another's herd. Each test changes one secret and compares the replies.
 - Everything on the page, with lost replies, stale screens, two herders pressing at once, restarts and the 3 pm close.
 
 The Spanish hasn't been read by a native speaker, and the mail is in English.
 
 ## Reading the code
-Start with src/state.stet and src/rules.stet for what's saved, and src/access.stet for who may do what. An evening goes from evening.stet through reckoning.stet and matching.stet to board.stet. The other files in src/ are what the screens in site/src/ call. src/fixture.tests has the cooperative that the scenes are played in. After changing any wording, `stet build` lists what site/catalogs/es.json lacks.
+Start with src/state.stet and src/rules.stet for what's saved, and src/access.stet for who may do what. An evening goes from evening.stet through reckoning.stet and matching.stet to board.stet. promises.stet says what's claimed of the result, and src/proofs/ has the lemmas. The other files in src/ are what the screens in site/src/ call. src/fixture.tests has the cooperative that the scenes are played in. After changing any wording, `stet build` lists what site/catalogs/es.json lacks.
 
 The page uses Stet's look, data tables, zoomable, dialog, toasts, MultiSelect, avatars and icons. It leaves extra/sortable, since a pasture is moved to a spot on a map and not into an order, and widgets/tabs, since a herder should see all the kinds of finding at once.
 
