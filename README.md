@@ -23,7 +23,7 @@ Of the board that the server sends, for any evening and whatever is saved (src/p
 - A herd with no count is listed as not having reported, unless it has retired, and is never counted among those that have. A loss is called waiting if such a herd lives or last grazed nearby, and otherwise unexplained.
 - A return is marked and counted as returned only when it has both confirmations.
 - The figures agree with the lists, and add up to the animals that were counted short.
-- It has the herds and the map that were last recorded by that evening. The open evening runs from 3 pm to 3 pm in Peru.
+- It's worked out from the herds and the borders that were last recorded by that evening. The open evening runs from 3 pm to 3 pm in Peru.
 
 "Listed once" and "add up" suppose that no herd got back more than it was short or handed over more than it had extra, which is checked on every save. Finding where a silent herd last grazed, and naming the herds that a loss waits on, are only tested. The proofs stop at the server's reply, so how the page draws it is only tested.
 
