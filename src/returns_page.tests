@@ -1,6 +1,6 @@
 // Two herders see a return through, each on their own screen.
 import calls { Edit }
-import test_tabs { css }
+import test_tabs { BrowserTab, css }
 import server/scenarios { becomes_true, wait }
 import ./board { tonight }
 import ./fixture { report }
@@ -94,5 +94,28 @@ test "a herder is reminded of a return from an earlier evening, and confirms it 
     expect rosa.texts(css(".finding button")) == ["Yes, I confirm", "No, that's not right"]
     rosa.click("Yes, I confirm")
     expect rosa.is_visible("Back with Rosa, from Mateo")
+  })
+}
+
+// The first press after a suggestion has changed on the screen only points that out.
+fn take_back_changed(tab: BrowserTab) {
+  tab.click("They're back with me")
+  wait(1s)
+  if tab.has_text(css(".answer"), "changed") { tab.click("They're back with me") }
+}
+
+test "the last stray can be confirmed after a larger number was typed for it" {
+  play(() => {
+    coop = three_short_three_over()
+    rosa = coop.rosa.herder.open_tab("/")
+    rosa.type("How many?", "2")
+    begin_return(coop.mateo.herder, 2)
+    expect becomes_true(10s, () => rosa.is_visible("Did Mateo bring these back?"))
+    wait(1s)
+    rosa.click("Yes, I confirm")
+    wait(1s)
+    take_back_changed(rosa)
+    expect rosa.texts(css(".field-error")) == []
+    expect tonight(coop.julia).totals.half_confirmed == 1
   })
 }
