@@ -3,7 +3,7 @@ import calls { Edit }
 import test_tabs { BrowserTab, css }
 import server/scenarios { becomes_true, wait }
 import ./board { tonight }
-import ./fixture { report }
+import ./fixture { cooperative, report }
 import ./main { play }
 import ./profile { Profile }
 import ./returns { begin_return, three_short_three_over }
@@ -101,7 +101,7 @@ test "a herder is reminded of a return from an earlier evening, and confirms it 
 fn take_back_changed(tab: BrowserTab) {
   tab.click("They're back with me")
   wait(1s)
-  if tab.has_text(css(".answer"), "changed") { tab.click("They're back with me") }
+  if tab.count(css(".answer"), showing: "changed") > 0 { tab.click("They're back with me") }
 }
 
 test "the last stray can be confirmed after a larger number was typed for it" {
@@ -117,5 +117,23 @@ test "the last stray can be confirmed after a larger number was typed for it" {
     take_back_changed(rosa)
     expect rosa.texts(css(".field-error")) == []
     expect tonight(coop.julia).totals.half_confirmed == 1
+  })
+}
+
+test "whatever was typed before a suggestion changed, what's on the card can be confirmed" {
+  set_time_limit(3m)
+  play(() => {
+    coop = cooperative()
+    report(coop.rosa, white: -4)
+    report(coop.mateo, white: 3)
+    (tab, animals) = (coop.rosa.herder.open_tab("/"), each(1, 2, 4))
+    tab.type("How many?", each("1", "2", "9", ""))
+    report(coop.mateo, white: animals)
+    expect becomes_true(10s, () => tab.texts(css(".suggested .animals")) == ["{animals} white"])
+    wait(1s)
+    if each(false, true) { tab.reload() }
+    if tab.is_visible("How many?") { tab.type("How many?", "{animals}") }
+    take_back_changed(tab)
+    expect tonight(coop.julia).totals.half_confirmed == animals
   })
 }
