@@ -131,6 +131,5 @@ fieldset[name=code] { display: contents }
 .words { display: flex; flex-wrap: wrap; gap: .25rem 1.25rem }
 .answer button { flex: 1 0 auto; min-height: 2.75rem }
 .answer label { flex-basis: 100%; display: flex; align-items: center; gap: .75rem }
-.answer label[hidden] { display: none }
 .answer input { width: 5rem }
 .outcome { display: inline-flex; flex-wrap: wrap; gap: .25rem 1rem }

@@ -55,10 +55,14 @@ view Answer(board: Board, lead: Lead) {
       form.reset()
     }
   >
-    <label hidden={lead.animals == 1}>
-      {translate("How many?")}
-      <input name="animals" type="number" min="1" max={lead.animals} value={lead.animals} required/>
-    </label>
+    if lead.animals == 1 {
+      <input name="animals" type="hidden" value="1"/>
+    } else {
+      <label>
+        {translate("How many?")}
+        <input name="animals" type="number" min="1" max={lead.animals} value={lead.animals} required/>
+      </label>
+    }
     <button class="primary">
       if board.my_herd_id == lead.pairing.owner_id {
         {translate("They're back with me")}
