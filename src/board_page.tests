@@ -2,9 +2,12 @@
 import test_tabs { css }
 import server/scenarios { becomes_true }
 import ./account { joined, signed_in }
-import ./fixture { Cooperative, change_herd, cooperative, full_herd, off_by, report, report_at }
+import ./fixture {
+  Cooperative, Family, change_herd, cooperative, full_herd, off_by, report, report_at,
+}
 import ./main { play }
 import ./people { id_of }
+import ./profile { set_phone }
 
 with scenarios, test_tabs
 
@@ -64,6 +67,19 @@ test "herds that share a pasture need no arrow, and their notes are on the lead"
     expect tab.texts(css(".pasture text"))[..4] == ["Lake", "Quispe −1", "Mamani +1", "and 2 more"]
     expect tab.count(css(".trail")) == 0
     expect tab.texts(css(".suggested .note")) == ["Rosa: “A cria.”", "Mateo: “It's limping.”"]
+  })
+}
+
+test "a herder whose own herd is complete can still be read, and called" {
+  play(() => {
+    coop = cooperative()
+    Family { herder, herd_id, home_id, .. } = coop.mateo
+    set_phone(herder, "951 000 111")
+    report(coop.rosa, white: -3)
+    report_at(herder, herd_id, home_id, full_herd, note: "I saw three white in the gully.")
+    shown = coop.rosa.herder.open_tab("/board").screen()
+    expect shown.contains("I saw three white in the gully.")
+    expect shown.contains("951 000 111")
   })
 }
 

@@ -6,7 +6,7 @@ import ./main { play }
 
 with scenarios, test_tabs
 
-fn set_phone(person: TestClient, phone: Phone) {
+pub fn set_phone(person: TestClient, phone: Phone) {
   saved = person.send(Server.profile.mine())
   _ = person.send(Server.profile.update(Edit.of(saved, Profile { ..saved, phone })))
 }
