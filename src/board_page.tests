@@ -2,12 +2,14 @@
 import test_tabs { css }
 import server/scenarios { becomes_true }
 import ./account { joined, signed_in }
+import ./board { tonight }
 import ./fixture {
   Cooperative, Family, change_herd, cooperative, full_herd, off_by, report, report_at,
 }
 import ./main { play }
 import ./people { id_of }
 import ./profile { set_phone }
+import ./returns { begin_return }
 
 with scenarios, test_tabs
 
@@ -80,6 +82,31 @@ test "a herder whose own herd is complete can still be read, and called" {
     shown = coop.rosa.herder.open_tab("/board").screen()
     expect shown.contains("I saw three white in the gully.")
     expect shown.contains("951 000 111")
+  })
+}
+
+test "however the counts came out, the board has each note and number that it was sent" {
+  set_time_limit(3m)
+  play(() => {
+    coop = cooperative()
+    for at, family in [coop.rosa, coop.mateo, coop.elena] {
+      set_phone(family.herder, "951 000 11{at}")
+    }
+
+    // Elena stays silent.
+    for (family, white) in [(coop.rosa, each(-2, 0)), (coop.mateo, each(2, 0))] {
+      note = "A note from {family.herd_id}."
+      report_at(family.herder, family.herd_id, family.home_id, off_by(white: white), note: note)
+    }
+
+    if tonight(coop.julia).totals.suggested > 0 and each(false, true) {
+      begin_return(coop.rosa.herder, 2)
+    }
+
+    shown = coop.julia.open_tab("/board").screen()
+    for herd in tonight(coop.julia).herds {
+      expect shown.contains(herd.reported?.note else "") and shown.contains(herd.phone)
+    }
   })
 }
 
