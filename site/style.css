@@ -133,3 +133,5 @@ fieldset[name=code] { display: contents }
 .answer label { flex-basis: 100%; display: flex; align-items: center; gap: .75rem }
 .answer input { width: 5rem }
 .outcome { display: inline-flex; flex-wrap: wrap; gap: .25rem 1rem }
+.outcome + .note { margin: .35rem 0 0; max-width: 24rem }
+.phone { display: block; white-space: nowrap }

@@ -1,4 +1,4 @@
-// Every herd on a board, with where it grazed and how its count came out.
+// Every herd on a board, with how to reach its herder, where it grazed and how its count came out.
 import fields
 import messages { translate }
 import extra/data_table
@@ -6,6 +6,7 @@ import ../../share/fleece { Color }
 import ../../src/board { Board, HerdLine }
 import ./fleece_views { Difference, Swatch, color_name }
 import ./lookup { herd_in, pasture_name }
+import ./pair_card { dial }
 import ./wording { clock_time }
 
 table Say               | text: Literal? {
@@ -50,6 +51,7 @@ pub view HerdTable(board: Board) {
   <data_table.Table table={@table} label={translate("Every herd")}>
     view cell(row, field) {
       match field {
+        "herder" => <Herder herd={herd_in(board, row.id)}/>
         "outcome" => <Outcome herd={herd_in(board, row.id)}/>
         "at" => {
           if row.at is some(at) { {clock_time(at)} }
@@ -69,6 +71,11 @@ pub view HerdTable(board: Board) {
   </data_table.Table>
 }
 
+view Herder(herd: HerdLine) {
+  {herd.herder}
+  if not herd.phone.is_blank() { <a class="phone" href={dial(herd.phone)}>{herd.phone}</a> }
+}
+
 view Outcome(herd: HerdLine) {
   <span class="outcome">
     if herd.reported is some(reported) {
@@ -85,4 +92,7 @@ view Outcome(herd: HerdLine) {
       <span class="badge warning">{translate("Hasn't reported")}</span>
     }
   </span>
+  if herd.reported is some(reported) and not reported.note.is_blank() {
+    <p class="note">{reported.note}</p>
+  }
 }

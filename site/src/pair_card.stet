@@ -51,7 +51,7 @@ pub view CallLink(board: Board, herd: HerdLine) {
 }
 
 // A plus sign that's put into an address is escaped, which not every phone undoes.
-fn dial(phone: Str) -> Href {
+pub fn dial(phone: Str) -> Href {
   digits = phone.replace(" ", "")
   if digits.strip_prefix("+") is some(rest) { "tel:+{rest}" } else { "tel:{digits}" }
 }
