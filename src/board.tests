@@ -93,6 +93,20 @@ test "a silent herd is looked for at home and where it last grazed, unless it ha
   })
 }
 
+test "retiring a silent herd in the morning doesn't make last night's count complete" {
+  play(() => {
+    coop = cooperative()
+    report(coop.rosa, white: -3)
+    report(coop.elena)
+    report_at(coop.julia, coop.huanca_id, coop.far_pampa_id, full_herd)
+    wait(5h)
+    change_herd(coop.julia, coop.mateo.herd_id, herd => herd.is_retired = true)
+    sunday = tonight(coop.julia)
+    expect summary(sunday) == ["Quispe waits on Mamani for 3 white"]
+    expect (sunday.totals.reported, sunday.totals.herds) == (3, 4)
+  })
+}
+
 test "a closed evening keeps the herds and the map that it had" {
   play(() => {
     coop = cooperative()
