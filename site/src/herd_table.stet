@@ -73,7 +73,9 @@ pub view HerdTable(board: Board) {
 
 view Herder(herd: HerdLine) {
   {herd.herder}
-  if not herd.phone.is_blank() { <a class="phone" href={dial(herd.phone)}>{herd.phone}</a> }
+  if not herd.phone.is_blank() {
+    <a class="phone" href={dial(herd.phone)}>{herd.phone}</a>
+  }
 }
 
 view Outcome(herd: HerdLine) {

@@ -60,7 +60,14 @@ view Answer(board: Board, lead: Lead) {
     } else {
       <label>
         {translate("How many?")}
-        <input name="animals" type="number" min="1" max={lead.animals} value={lead.animals} required/>
+        <input
+          name="animals"
+          type="number"
+          min="1"
+          max={lead.animals}
+          value={lead.animals}
+          required
+        />
       </label>
     }
     <button class="primary">
