@@ -13,6 +13,7 @@ import ./state { Count, Dismissal, Return, State, rows_on }
 
 // All that an evening is worked out from.
 pub data Saved {
+  day: Date,
   register: Register,
   counts: Map<Text, Count>,          // by herd
   likely_pastures: Map<Text, Text>,  // by silent herd
@@ -44,7 +45,10 @@ pub fn load(db: State, _: Member, day: Date) -> Evening {
 
 pub fn saved_on(db: State, day: Date) -> Saved {
   claim succeeds
-  claim if succeeds { identical(result.register, db.register_on(day)) }
+  claim if succeeds {
+    result.day == day and identical(result.register, db.register_on(day))
+  }
+
   claim if succeeds {
     every id: Text {
       identical(result.counts.get(id), db.counts.row((day, id)))
@@ -62,12 +66,13 @@ pub fn saved_on(db: State, day: Date) -> Saved {
   (register, counts) = (db.register_on(day), rows_on(db.counts, day))
   var likely_pastures = Map<Text, Text>()
   for id, herd in register.herds {
-    if not herd.is_retired and not counts.has(id) {
+    if herd.is_due_on(day) and not counts.has(id) {
       likely_pastures[id] = db.likely_pasture(register, id, day)
     }
   }
 
   Saved {
+    day,
     register,
     counts,
     likely_pastures,
@@ -107,7 +112,7 @@ fn Saved.facts(self) -> Facts {
         pasture_id: count.pasture_id,
         differences: count.differences,
       })
-    } else if not herd.is_retired {
+    } else if herd.is_due_on(@day) {
       likely = @likely_pastures.get(herd_id) else panic("every silent herd has been placed")
       silent.push(Silent { herd_id, pasture_ids: [likely, herd.home_id] })
     }

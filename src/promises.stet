@@ -109,7 +109,7 @@ pub spec fn has_silent_neighbor(saved: Saved, pasture_id: Str) -> Bool {
 
 pub spec fn is_silent(saved: Saved, herd_id: Str) -> Bool {
   saved.register.herds.get(herd_id) is some(herd)
-    and not herd.is_retired
+    and herd.is_due_on(saved.day)
     and not saved.counts.has(herd_id)
 }
 
@@ -118,7 +118,7 @@ pub spec fn shows_herds(saved: Saved, lines: [HerdLine]) -> Bool {
   lines.all_distinct(line => line.id)
     and (every line in lines { shows_herd(saved, line) })
     and (every id, herd in saved.register.herds {
-      if saved.counts.has(id) or not herd.is_retired {
+      if saved.counts.has(id) or herd.is_due_on(saved.day) {
         any line in lines { line.id == id }
       }
     })

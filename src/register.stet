@@ -1,5 +1,6 @@
 // What the coordinator keeps: the cooperative's herds, its pastures, and which of those adjoin.
 import calls
+import time { Date }
 import unicode
 import server/private_rows { Private }
 import ../share/fleece { Tally }
@@ -66,6 +67,9 @@ pub fn Register.is_herder(self, user_id: Str, herd_id: Str) -> Bool {
 pub fn Register.is_party(self, user_id: Str, pairing: Pairing) -> Bool {
   @is_herder(user_id, pairing.owner_id) or @is_herder(user_id, pairing.finder_id)
 }
+
+// Whether that evening's board waits for the herd's count.
+pub fn Herd.is_due_on(self, _day: Date) -> Bool { not @is_retired }
 
 fn Herd.is_kept_by(self, user_id: Str) -> Bool {
   not @is_retired and @herder_id is some(herder_id) and herder_id == user_id

@@ -39,6 +39,16 @@ fn herds_are_kept(before: State, after: State) -> Bool {
   })
 }
 
+// Otherwise a herd that hasn't reported would pass for complete.
+fn herds_stay_due(before: State, after: State) -> Bool {
+  after.registers.all_changes(before.registers, (day, _, changed) => {
+    register = changed else return false
+    before.register_on(day).herds.all((id, herd) => {
+      not herd.is_due_on(day) or (register.herds.get(id) is some(kept) and kept.is_due_on(day))
+    })
+  })
+}
+
 fn names_are_distinct(before: State, after: State) -> Bool {
   after.registers.all_changes(
     before.registers,

@@ -142,6 +142,12 @@ pub State is saved_state.Stored {
     kept_herds = tx.keeps_rule("a herd is never deleted", herds_are_kept(before, after))
     proved require kept_herds
 
+    kept_due = tx.keeps_rule(
+      "a herd that an evening waits for is never let off",
+      herds_stay_due(before, after),
+    )
+    proved require kept_due
+
     kept_counts = tx.keeps_rule(
       "only its herder or a coordinator changes a herd's count",
       counts_are_own(before, after, tx),
