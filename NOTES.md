@@ -24,7 +24,8 @@
 
 ### Counts
 - Nobody but a herd's herder or a coordinator sends, corrects or withdraws its count.
-- A herd that hasn't reported is never shown as complete, or as short.
+- A herd that hasn't reported is never shown as complete, or as short. Retiring it doesn't take it
+  off the open evening.
 - Once an evening has closed, its counts, its herds and its map never change.
 
 ### Matching
@@ -57,7 +58,9 @@
 - A count can't be corrected or withdrawn in a way that leaves a return without its animals.
 - Either herder or a coordinator can rule out a suggestion for the evening, or undo that. The extras
   then go to the next shortage.
-- A herd is retired and never deleted. A pasture can be removed only if it's no herd's home, and
-  nobody has been counted on it this evening.
+- A herd is retired and never deleted. Its herder loses access at once, and the coordinator can
+  enter its count until that evening closes.
+- A pasture can be removed only if it's no herd's home, and nobody has been counted on it this
+  evening.
 - A herder chooses whether to give a phone number. It shows only on the open evening.
 - No two herds, and no two pastures, have the same name.

@@ -20,7 +20,7 @@ Admins give roles, and can demote or disable each other. A coordinator chooses w
 Of the board that the server sends, for any evening and whatever is saved (src/promises.stet):
 - Each animal that a herd was counted short is listed once: as being returned, suggested, waiting or unexplained. Each extra is listed once too, so it's offered against only one shortage, and not again once it's being returned.
 - A suggestion is between a herd that reported too few of a color and one that reported too many, on the same or adjoining pastures, and hasn't been ruled out. No loss is listed beside such an extra that's offered to nobody.
-- A herd with no count is listed as not having reported, unless it has retired, and is never counted among those that have. A loss is called waiting if such a herd lives or last grazed nearby, and otherwise unexplained.
+- A herd with no count is listed as not having reported, unless it retired before that evening, and is never counted among those that have. A loss is called waiting if such a herd lives or last grazed nearby, and otherwise unexplained.
 - A return is marked and counted as returned only when it has both confirmations.
 - The figures agree with the lists, and add up to the animals that were counted short.
 - It's worked out from the herds and the borders that were last recorded by that evening. The open evening runs from 3 pm to 3 pm in Peru.
@@ -30,7 +30,7 @@ Of the board that the server sends, for any evening and whatever is saved (src/p
 Of every mutation, including any that's added later (src/rules.stet):
 - Only a herd's own herder confirms a return for it. A return begins between herds that grazed near each other, keeps its herds, color and number, and never changes once both have confirmed.
 - Only its herder or a coordinator changes a herd's count, or rules out one of its suggestions, and only for the open evening. Neither is saved in someone else's name, though comparing a count with new numbers keeps its sender.
-- A count belongs to a herd on the register, and a herd is never deleted.
+- A count belongs to a herd on the register, and a herd is never deleted, or taken off an evening that waits for it.
 - Only a coordinator changes the herds and the pastures, and never for an evening that has closed.
 
 A mutation that refused everything would keep these too. That a valid call is accepted, and saves what was asked for, is only tested.

@@ -80,7 +80,10 @@ pub fn herd_to_count(db: State, viewer: Member, now: Moment, herd_id: Str) -> He
   }
 
   herd = register.herd(herd_id)
-  if herd.is_retired { fail calls.invalid("That herd has left the cooperative.") }
+  if not herd.is_due_on(open_evening(now)) {
+    fail calls.invalid("That herd has left the cooperative.")
+  }
+
   herd
 }
 

@@ -89,6 +89,8 @@ test "a silent herd is looked for at home and where it last grazed, unless it ha
       change_herd(coop.julia, id, herd => herd.is_retired = true)
     }
 
+    wait(24h)
+    report(coop.rosa, white: -1)
     expect summary(tonight(coop.julia)) == ["Quispe lost 1 white"]
   })
 }
@@ -104,6 +106,13 @@ test "retiring a silent herd in the morning doesn't make last night's count comp
     sunday = tonight(coop.julia)
     expect summary(sunday) == ["Quispe waits on Mamani for 3 white"]
     expect (sunday.totals.reported, sunday.totals.herds) == (3, 4)
+
+    // Editing it again changes nothing, and nor does the evening's close.
+    change_herd(coop.julia, coop.mateo.herd_id, herd => herd.expected.white = 0)
+    wait(24h)
+    change_herd(coop.julia, coop.mateo.herd_id, herd => herd.expected.white = 1)
+    expect coop.julia.send(Server.board.on(sunday.day)) == Board { ..sunday, is_open: false }
+    expect tonight(coop.julia).totals.herds == 3
   })
 }
 
@@ -118,8 +127,9 @@ test "a closed evening keeps the herds and the map that it had" {
     change_herd(coop.julia, coop.rosa.herd_id, herd => herd.expected.white = 37)
     change_herd(coop.julia, coop.huanca_id, herd => herd.is_retired = true)
     expect coop.julia.send(Server.board.on(sunday.day)) == Board { ..sunday, is_open: false }
+    wait(24h)
     expect tonight(coop.julia).herds.map(herd => herd.reported is none) == [true, true, true]
-    expect coop.julia.send(Server.board.on(sunday.day.plus_days(2))) fails e
+    expect coop.julia.send(Server.board.on(sunday.day.plus_days(3))) fails e
       and e.message == "That evening hasn't come yet."
   })
 }

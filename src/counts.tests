@@ -179,6 +179,8 @@ test "a count needs a pasture that exists and a herd that hasn't left" {
 
     change_herd(coop.julia, coop.rosa.herd_id, herd => herd.is_retired = true)
     expect report(coop.rosa) fails e and e.kind is :forbidden
+    report_at(coop.julia, coop.rosa.herd_id, coop.rosa.home_id, full_herd)
+    wait(24h)
     expect report_at(coop.julia, coop.rosa.herd_id, coop.rosa.home_id, full_herd) fails e
       and e.message == "That herd has left the cooperative."
   })

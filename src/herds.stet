@@ -1,5 +1,6 @@
 // The coordinator's list of herds, with each one's herder and expected numbers.
 import calls { Edit }
+import time { Date }
 import server/backend { Now, Staff, Tx }
 import server/private_rows { Private }
 import ../share/fleece { Tally }
@@ -45,7 +46,7 @@ export query one(staff: Staff, db: State, now: Now, id: Text) -> SavedHerd {
 export mutation add(staff: Staff, edit db: State, edit tx: Tx, details: Details) -> Text {
   var register = access.register_to_keep(db, staff, tx.now)
   id = tx.new_id()
-  put_herd(edit register, db, id, details)
+  put_herd(edit register, db, open_evening(tx.now), id, details)
   db.registers.put(open_evening(tx.now), register)
   id
 }
@@ -63,7 +64,7 @@ export mutation update(
   var register = access.register_to_keep(db, staff, tx.now)
   (viewer, tonight) = (access.coordinator(db, staff, tx.now), open_evening(tx.now))
   details = change.over(details_of(viewer, register.herd(id)))
-  put_herd(edit register, db, id, details)
+  put_herd(edit register, db, tonight, id, details)
   db.registers.put(tonight, register)
   if is_for_tonight {
     counts.compare_again(edit db, viewer, tonight, id, details.expected)
@@ -73,7 +74,7 @@ export mutation update(
 }
 
 fn details_of(viewer: Member, herd: Herd) -> Details {
-  Herd { name, herder_id, home_id, ear_mark, expected, is_retired } = herd
+  Herd { name, herder_id, home_id, ear_mark, expected, is_retired, .. } = herd
   Details {
     name,
     herder_id,
@@ -84,7 +85,7 @@ fn details_of(viewer: Member, herd: Herd) -> Details {
   }
 }
 
-fn put_herd(edit register: Register, db: State, id: Str, details: Details) {
+fn put_herd(edit register: Register, db: State, tonight: Date, id: Str, details: Details) {
   Details { name, herder_id, home_id, ear_mark, expected, is_retired } = details
   if register.herds.any((other, herd) => other != id and is_same_name(herd.name, name)) {
     fail calls.invalid("Another herd has that name.", field: "name")
@@ -104,6 +105,7 @@ fn put_herd(edit register: Register, db: State, id: Str, details: Details) {
     }
   }
 
+  was_due = register.herds.get(id) is some(saved) and saved.is_due_on(tonight)
   register.herds[id] = Herd {
     name,
     herder_id,
@@ -111,5 +113,6 @@ fn put_herd(edit register: Register, db: State, id: Str, details: Details) {
     ear_mark,
     expected: Private(id, expected),
     is_retired,
+    last_evening: if is_retired and was_due { tonight } else { none },
   }
 }

@@ -49,6 +49,20 @@ test "a herd needs its own name, its own herder and a real pasture" {
   })
 }
 
+test "a herd that's retired is on the board until the evening closes" with test_tabs {
+  play(() => {
+    coop = cooperative()
+    tab = coop.julia.open_tab("/herds/{coop.mateo.herd_id}")
+    tab.click("This herd has left the cooperative")
+    expect tab.is_visible("It stays on the board until this evening closes.")
+    tab.click("Save")
+    expect tab.is_visible("Retired")
+    tab.click("Board")
+    tab.click("Count for Mamani")
+    expect tab.is_visible("Send the count")
+  })
+}
+
 test "a retired herd's herder can take another, and the first can't then come back" {
   play(() => {
     coop = cooperative()

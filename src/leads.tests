@@ -63,7 +63,8 @@ test "a lead is ruled out for one evening, and only while that's open" {
   })
 }
 
-test "the board still draws once a herd in a ruled-out lead has gone from it" with test_tabs {
+test "the board still draws once a herd in a ruled-out lead has withdrawn and retired"
+    with test_tabs {
   play(() => {
     coop = three_short_three_over()
     rule_out_first(coop.rosa.herder)
@@ -71,6 +72,6 @@ test "the board still draws once a herd in a ruled-out lead has gone from it" wi
     mateo.click("Withdraw")
     mateo.click("Withdraw it")
     change_herd(coop.julia, coop.mateo.herd_id, herd => herd.is_retired = true)
-    expect coop.rosa.herder.open_tab("/").texts(css(".findings h2")) == ["Unexplained losses"]
+    expect coop.rosa.herder.open_tab("/").texts(css(".findings h2")) == ["Waiting on a neighbor"]
   })
 }

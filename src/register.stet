@@ -29,6 +29,7 @@ pub data Herd {
   ear_mark: EarMark = "",
   expected: Private<Tally>,  // Its owner is the herd's id.
   is_retired: Bool = false,
+  last_evening: Date? = none,  // the one during which it was retired, which still waits for it
 }
 
 pub data Register {
@@ -69,7 +70,12 @@ pub fn Register.is_party(self, user_id: Str, pairing: Pairing) -> Bool {
 }
 
 // Whether that evening's board waits for the herd's count.
-pub fn Herd.is_due_on(self, _day: Date) -> Bool { not @is_retired }
+pub fn Herd.is_due_on(self, day: Date) -> Bool {
+  // The board, its promises and the rules all call this, so only this claim would notice a slip.
+  claim result == (not @is_retired or @last_evening == some(day))
+
+  not @is_retired or @last_evening == day
+}
 
 fn Herd.is_kept_by(self, user_id: Str) -> Bool {
   not @is_retired and @herder_id is some(herder_id) and herder_id == user_id

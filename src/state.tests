@@ -67,10 +67,7 @@ test "only a coordinator changes the register, from tonight on" {
   expect is_allowed("julia", db => db.registers.put(tonight, sample_register()))
   expect not is_allowed("rosa", db => db.registers.put(tonight, sample_register()))
   expect not is_allowed("julia", db => db.registers.remove(last_night))
-  expect not is_allowed(
-    "julia",
-    db => db.registers.put(last_night, with_herd(it => it.is_retired = true)),
-  )
+  expect not is_allowed("julia", db => db.registers.put(last_night, with_retired(last_night)))
 }
 
 fn with_herd(make_edit: fn(edit Herd)) -> Register {
@@ -84,8 +81,19 @@ fn may_record(register: Register) -> Bool {
   is_allowed("julia", db => db.registers.put(tonight, register))
 }
 
+fn with_retired(last_evening: Date?) -> Register {
+  with_herd(it => {
+    it.is_retired = true
+    it.last_evening = last_evening
+  })
+}
+
+test "a herd that an evening waits for is never let off" {
+  expect not may_record(with_retired(each(none, some(last_night))))
+}
+
 test "a herd is retired, and never deleted" {
-  expect may_record(with_herd(it => it.is_retired = true))
+  expect may_record(with_retired(tonight))
   var register = sample_register()
   _ = register.herds.swap_remove("mamani")
   expect not may_record(register)

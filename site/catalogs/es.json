@@ -201,6 +201,7 @@
   "text: Expected numbers": "Cuántas debe haber",
   "text: Also use these numbers for the count that's already in": "Usar estos números también para el conteo ya enviado",
   "text: This herd has left the cooperative": "Este rebaño dejó la cooperativa",
+  "text: It stays on the board until this evening closes.": "Sigue en la pizarra hasta que cierre esta tarde.",
   "text: Enter count": "Anotar conteo",
   "text: See count": "Ver conteo",
   "text: Complete": "Completo",

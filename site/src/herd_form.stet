@@ -67,6 +67,9 @@ view HerdScreen(id: Text) at "/herds/{id}" in Shell {
       <input type="checkbox" checked={edit @draft.is_retired}/>
       {translate("This herd has left the cooperative")}
     </label>
+    if @draft.is_retired.value() == true and not @saved.details.is_retired {
+      <small class="muted">{translate("It stays on the board until this evening closes.")}</small>
+    }
     <Buttons/>
   </form>
 }
