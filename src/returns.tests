@@ -3,6 +3,7 @@ import server/scenarios { Reply, TestClient, kill, start, wait }
 import ./board { summary, tonight }
 import ./fixture { Cooperative, change_herd, cooperative, report }
 import ./main { play }
+import ./people { invited }
 import ./counts
 import ./herds
 
@@ -82,6 +83,22 @@ test "one person can't confirm for both herds by changing from one to the other"
     change_herd(coop.julia, coop.mateo.herd_id, herd => herd.herder_id = coop.rosa.user_id)
     expect coop.rosa.herder.send(Server.returns.confirm(first_return(coop.julia))) fails e
       and e.message.starts_with("You've confirmed already.")
+  })
+}
+
+test "someone who takes over a herd can't answer for an evening on which it wasn't theirs" {
+  play(() => {
+    coop = three_short_three_over()
+    begin_return(coop.rosa.herder, 3)
+    (sunday, seen) = (tonight(coop.julia).day, first_return(coop.julia))
+    wait(24h)
+    (nilda, nilda_id) = invited("Nilda")
+    change_herd(coop.julia, coop.mateo.herd_id, herd => herd.herder_id = nilda_id)
+    for answer in [Server.returns.confirm(seen), Server.returns.call_off(seen)] {
+      expect nilda.send(answer) fails e and e.kind is :forbidden
+    }
+
+    expect nilda.send(Server.board.on(sunday)).totals.half_confirmed == 3
   })
 }
 
