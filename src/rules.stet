@@ -7,10 +7,16 @@ fn is_herder(before: State, tx: Tx, herd_id: Str) -> Bool {
   before.register_on(open_evening(tx.now)).is_herder(tx.user_id, herd_id)
 }
 
-fn has_a_say(before: State, tx: Tx, pairing: Pairing) -> Bool {
+// Someone who has taken over a herd can't know what the herder before them got back or handed over.
+fn answers_for(before: State, tx: Tx, day: Date, herd_id: Str) -> Bool {
+  kept_by = before.register_on(day).herds.get(herd_id)?.herder_id
+  is_herder(before, tx, herd_id) and (kept_by is none or kept_by == tx.user_id)
+}
+
+fn has_a_say(before: State, tx: Tx, day: Date, pairing: Pairing) -> Bool {
   is_coordinator(tx)
-    or is_herder(before, tx, pairing.owner_id)
-    or is_herder(before, tx, pairing.finder_id)
+    or answers_for(before, tx, day, pairing.owner_id)
+    or answers_for(before, tx, day, pairing.finder_id)
 }
 
 // ## People and the register
@@ -94,10 +100,10 @@ fn counts_are_tonights(before: State, after: State, tx: Tx) -> Bool {
 // ## Returns, and leads that are ruled out
 
 fn words_are_own(before: State, after: State, tx: Tx) -> Bool {
-  after.returns.all_changes(before.returns, (_, old_return, new_return) => {
+  after.returns.all_changes(before.returns, ((day, _), old_return, new_return) => {
     Return { pairing, owner_word, finder_word, .. } = new_return else return true
-    by_owner = owner_word == tx.user_id and is_herder(before, tx, pairing.owner_id)
-    by_finder = finder_word == tx.user_id and is_herder(before, tx, pairing.finder_id)
+    by_owner = owner_word == tx.user_id and answers_for(before, tx, day, pairing.owner_id)
+    by_finder = finder_word == tx.user_id and answers_for(before, tx, day, pairing.finder_id)
     (by_owner or owner_word == old_return?.owner_word)
       and (by_finder or finder_word == old_return?.finder_word)
   })
@@ -126,15 +132,17 @@ fn returns_are_final(before: State, after: State) -> Bool {
 }
 
 fn only_parties_call_off(before: State, after: State, tx: Tx) -> Bool {
-  after.returns.all_old_rows(before.returns, saved => has_a_say(before, tx, saved.pairing))
+  after.returns.all_changes(before.returns, ((day, _), old_return, _) => {
+    old_return is not some(begun) or has_a_say(before, tx, day, begun.pairing)
+  })
 }
 
 fn dismissals_are_own(before: State, after: State, tx: Tx) -> Bool {
   after.dismissals.all_changes(before.dismissals, ((day, _), old_row, new_row) => {
     day == open_evening(tx.now)
-      and (old_row is not some(removed) or has_a_say(before, tx, removed.pairing))
+      and (old_row is not some(removed) or has_a_say(before, tx, day, removed.pairing))
       and (new_row is not some(added)
-        or (added.by_id == tx.user_id and has_a_say(before, tx, added.pairing)))
+        or (added.by_id == tx.user_id and has_a_say(before, tx, day, added.pairing)))
   })
 }
 

@@ -11,8 +11,11 @@ const last_night = Date.of(2027, 2, 28) else panic("that's a date")
 
 // Returns whether the rules let this person make this edit. Only Julia is a coordinator.
 fn is_allowed(user_id: Str, make_edit: fn(edit State)) -> Bool {
+  is_allowed_in(sample_state(), user_id, make_edit)
+}
+
+fn is_allowed_in(before: State, user_id: Str, make_edit: fn(edit State)) -> Bool {
   role: Role = if user_id == "julia" { :coordinator } else { :herder }
-  before = sample_state()
   var after = copy before, tx = saved_state.fake_tx(user_id, now, role.rank())
   make_edit(edit after)
   saved_state.run_rules(before, after, edit tx)
@@ -181,6 +184,19 @@ test "only a herd's own herder confirms for it" {
   expect not may_save("mateo", "new", one_white("rosa", "mateo"))
   expect not may_save("mateo", "new", one_white("mateo", none))
   expect not may_save("julia", "half", one_white("rosa", "julia"))
+}
+
+test "nobody answers for an evening on which someone else kept the herd" {
+  kept_by = each(some("mateo"), some("nilda"), none)
+  var before = sample_state()
+  before.registers.put(last_night, with_herd(it => it.herder_id = kept_by))
+  before.registers.put(tonight, with_herd(it => it.herder_id = "nilda"))
+  key = (last_night, "half")
+  before.returns.insert(key, one_white("rosa", none))
+  may_confirm =
+    is_allowed_in(before, "nilda", db => db.returns.put(key, one_white("rosa", "nilda")))
+  may_call_off = is_allowed_in(before, "nilda", db => db.returns.remove(key))
+  expect may_confirm == (kept_by != "mateo") and may_call_off == may_confirm
 }
 
 test "a return begins on the open evening, and keeps its terms" {
