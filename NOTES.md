@@ -41,7 +41,8 @@
 ### Returns
 - A stray counts as returned only when both herders have confirmed it, and they're two people.
 - A return is begun only between herds that grazed on the same pasture or adjoining ones.
-- Nobody confirms for someone else's herd, not even the coordinator.
+- Nobody confirms for a herd that they don't keep, not even the coordinator, or answers for a closed
+  evening on which someone else kept it.
 - A return that both have confirmed is never changed or removed.
 - A herd never gets back more than it was short, or hands over more than it had extra.
 

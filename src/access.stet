@@ -87,17 +87,26 @@ pub fn herd_to_count(db: State, viewer: Member, now: Moment, herd_id: Str) -> He
   herd
 }
 
+// The member's herd, unless someone else kept it on that evening. A herder who had no account then
+// can still answer for it.
+pub fn herd_on(db: State, viewer: Member, day: Date) -> Text? {
+  herd_id = try viewer.herd_id
+  kept_by = db.register_on(day).herds.get(herd_id)?.herder_id
+  if kept_by is none or kept_by == viewer.id { herd_id } else { none }
+}
+
 // The side that this person may confirm for. A coordinator has no more say in that than anyone.
-pub fn side_of(db: State, tx: Tx, pairing: Pairing) -> Side {
-  register = db.register_on(open_evening(tx.now))
-  if register.is_herder(tx.user_id, pairing.owner_id) { return :owner }
-  if register.is_herder(tx.user_id, pairing.finder_id) { return :finder }
+pub fn side_of(db: State, tx: Tx, day: Date, pairing: Pairing) -> Side {
+  herd_id = herd_on(db, caller(db, tx), day)
+  if herd_id == pairing.owner_id { return :owner }
+  if herd_id == pairing.finder_id { return :finder }
   fail calls.forbidden("Only the two herders can confirm a return.")
 }
 
-pub fn check_has_a_say(db: State, tx: Tx, pairing: Pairing) {
-  is_party = db.register_on(open_evening(tx.now)).is_party(tx.user_id, pairing)
-  if not is_party and not caller(db, tx).is_coordinator {
+pub fn check_has_a_say(db: State, tx: Tx, day: Date, pairing: Pairing) {
+  viewer = caller(db, tx)
+  herd_id = herd_on(db, viewer, day)
+  if not viewer.is_coordinator and herd_id != pairing.owner_id and herd_id != pairing.finder_id {
     fail calls.forbidden("That's between two other herds.")
   }
 }

@@ -87,7 +87,7 @@ fn board_for(db: State, viewer: Member, now: Moment, day: Date) -> Board {
   Board {
     day,
     is_open,
-    my_herd_id: viewer.herd_id,
+    my_herd_id: access.herd_on(db, viewer, day),
     is_coordinator: viewer.is_coordinator,
     land: pastures.land_of(shown.saved.register),
     herds: herd_lines(db, viewer, shown, is_open),
@@ -116,7 +116,7 @@ fn unconfirmed_days(db: State, viewer: Member) -> List<Date> {
     if not days.has(day) { days.push(day) }
   }
 
-  days
+  days.filter(day => access.herd_on(db, viewer, day) is not none)
 }
 
 fn herd_lines(db: State, viewer: Member, shown: Evening, is_open: Bool) -> List<HerdLine> {

@@ -11,7 +11,7 @@ import ./state { Dismissal, State }
 export mutation rule_out(edit db: State, edit tx: Tx, day: Date, seen: Seen<Lead>) {
   viewer = access.caller(db, tx)
   pairing = seen.value.pairing
-  access.check_has_a_say(db, tx, pairing)
+  access.check_has_a_say(db, tx, day, pairing)
   access.check_open(day, tx.now)
   seen.check_unchanged(evening.load(db, viewer, day).lead_for(pairing))
   db.dismissals.insert((day, tx.new_id()), Dismissal { pairing, by_id: tx.user_id })
@@ -21,6 +21,6 @@ export mutation restore(edit db: State, edit tx: Tx, day: Date, id: Text) {
   _ = access.caller(db, tx)
   access.check_open(day, tx.now)
   saved = db.dismissals.get((day, id)) else fail calls.not_found("That has been undone already.")
-  access.check_has_a_say(db, tx, saved.pairing)
+  access.check_has_a_say(db, tx, day, saved.pairing)
   db.dismissals.remove((day, id))
 }

@@ -4,7 +4,6 @@ import time { Date }
 import unicode
 import server/private_rows { Private }
 import ../share/fleece { Tally }
-import ./matching { Pairing }
 
 // A form shows the message that follows each `where`.
 pub type Name = Text
@@ -63,10 +62,6 @@ pub fn Register.is_herder(self, user_id: Str, herd_id: Str) -> Bool {
       and not kept.is_retired)
 
   @herds.get(herd_id) is some(herd) and herd.is_kept_by(user_id)
-}
-
-pub fn Register.is_party(self, user_id: Str, pairing: Pairing) -> Bool {
-  @is_herder(user_id, pairing.owner_id) or @is_herder(user_id, pairing.finder_id)
 }
 
 // Whether that evening's board waits for the herd's count.

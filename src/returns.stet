@@ -40,7 +40,7 @@ pub fn shown(db: State, day: Date, id: Str, saved: Return) -> Handover {
 export mutation begin(edit db: State, edit tx: Tx, day: Date, seen: Seen<Lead>, animals: Animals) {
   viewer = access.caller(db, tx)
   pairing = seen.value.pairing
-  side = access.side_of(db, tx, pairing)
+  side = access.side_of(db, tx, day, pairing)
   access.check_open(day, tx.now)
 
   // Two herders who are standing together may both press at once.
@@ -78,7 +78,7 @@ export mutation call_off(edit db: State, edit tx: Tx, seen: Seen<Handover>) {
   _ = access.caller(db, tx)
   (day, id) = (seen.value.day, seen.value.id)
   saved = find(db, day, id)
-  access.check_has_a_say(db, tx, saved.pairing)
+  access.check_has_a_say(db, tx, day, saved.pairing)
   if saved.is_complete() {
     fail calls.invalid("Both herders have confirmed that already.")
   }
@@ -102,7 +102,7 @@ fn awaiting(db: State, day: Date, pairing: Pairing, side: Side) -> (Text, Return
 
 fn give_word(edit db: State, tx: Tx, day: Date, id: Str) {
   (saved, user_id) = (find(db, day, id), tx.user_id)
-  side = access.side_of(db, tx, saved.pairing)
+  side = access.side_of(db, tx, day, saved.pairing)
 
   // This also stops someone who has since been given the other herd from speaking for both.
   if saved.word_of(side) is not none

@@ -3,8 +3,9 @@ import calls { Edit }
 import test_tabs { BrowserTab, css }
 import server/scenarios { becomes_true, wait }
 import ./board { tonight }
-import ./fixture { cooperative, report }
+import ./fixture { change_herd, cooperative, report }
 import ./main { play }
+import ./people { invited }
 import ./profile { Profile }
 import ./returns { begin_return, three_short_three_over }
 
@@ -94,6 +95,29 @@ test "a herder is reminded of a return from an earlier evening, and confirms it 
     expect rosa.texts(css(".finding button")) == ["Yes, I confirm", "No, that's not right"]
     rosa.click("Yes, I confirm")
     expect rosa.is_visible("Back with Rosa, from Mateo")
+  })
+}
+
+test "a herd's new herder is asked about an earlier evening only if nobody kept it then" {
+  play(() => {
+    coop = three_short_three_over()
+    (mamani, was_kept, sunday) = (coop.mateo.herd_id, each(true, false), tonight(coop.julia).day)
+    if not was_kept {
+      change_herd(coop.julia, mamani, herd => herd.herder_id = none)
+    }
+
+    begin_return(coop.rosa.herder, 3)
+    wait(24h)
+    (nilda, nilda_id) = invited("Nilda")
+    change_herd(coop.julia, mamani, herd => herd.herder_id = nilda_id)
+    expect tonight(nilda).unconfirmed_days.is_empty() == was_kept
+    tab = nilda.open_tab("/history/{sunday}")
+    if was_kept {
+      expect tab.texts(css(".finding h3, .finding button")) == ["Waiting for Mateo to confirm"]
+    } else {
+      tab.click("Yes, I confirm")
+      expect tab.is_visible("Back with Rosa, from Mamani")
+    }
   })
 }
 
