@@ -1,7 +1,7 @@
 import test_tabs { css }
 import server/scenarios { TestClient, wait }
 import ./board { summary, tonight }
-import ./fixture { change_herd, report }
+import ./fixture { change_herd, cooperative, report }
 import ./main { play }
 import ./returns { three_short_three_over }
 
@@ -26,6 +26,18 @@ test "extras that aren't Rosa's go to Elena, until Rosa undoes that" with test_t
     rosa.click("Undo")
     expect summary(tonight(coop.julia))
       == ["Quispe asks Mamani for 3 white", "Condori lost 2 white"]
+  })
+}
+
+test "ruling out one extra doesn't hide three more that turn up later" {
+  play(() => {
+    coop = cooperative()
+    report(coop.rosa, white: -3)
+    report(coop.mateo, white: 1)
+    rule_out_first(coop.rosa.herder)
+    report(coop.mateo, white: 4)
+    expect summary(tonight(coop.julia))
+      == ["Quispe asks Mamani for 3 white", "Mamani has 1 spare white"]
   })
 }
 
