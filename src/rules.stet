@@ -146,6 +146,18 @@ fn dismissals_are_own(before: State, after: State, tx: Tx) -> Bool {
   })
 }
 
+// Whoever ruled a lead out had looked only at the extras that were counted then.
+fn new_extras_are_not_ruled_out(before: State, after: State) -> Bool {
+  after.counts.all_changes(before.counts, ((day, herd_id), old_count, new_count) => {
+    count = new_count else return true
+    rows_on(after.dismissals, day).all((_, it) => {
+      Pairing { finder_id, color, .. } = it.pairing
+      extras_before: Int = max(0, old_count?.differences.of(color) else 0)
+      finder_id != herd_id or count.differences.of(color) <= extras_before
+    })
+  })
+}
+
 // ## Invariants
 
 fn registers_are_sound(before: State, after: State) -> Bool {

@@ -198,6 +198,12 @@ pub State is saved_state.Stored {
     )
     proved require kept_dismissals
 
+    kept_extras = tx.keeps_rule(
+      "extras that are newly counted aren't ruled out",
+      new_extras_are_not_ruled_out(before, after),
+    )
+    proved require kept_extras
+
     tx.guard_rule(
       "no two herds, and no two pastures, have the same name",
       names_are_distinct(before, after),

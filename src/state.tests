@@ -242,3 +242,13 @@ test "only its herders or a coordinator rule out an open lead" {
   expect not is_allowed("julia", db => db.dismissals.put((tonight, "1"), dismissal))
   expect not is_allowed("rosa", db => db.dismissals.put((last_night, "1"), dismissal))
 }
+
+test "extras that are newly counted aren't ruled out" {
+  var before = sample_state()
+  dismissal = Dismissal { pairing: one_white("rosa", none).pairing, by_id: "rosa" }
+  before.dismissals.insert((tonight, "1"), dismissal)
+  white: Difference = each(2, 3, 4)
+  recount = count_by("mateo", white: white, herd_id: "mamani")
+  expect is_allowed_in(before, "mateo", db => db.counts.put((tonight, "mamani"), recount))
+    == (white <= 3)
+}
