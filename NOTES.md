@@ -58,7 +58,8 @@
 - A return is begun only while its evening is open, but can be confirmed or called off later.
 - A count can't be corrected or withdrawn in a way that leaves a return without its animals.
 - Either herder or a coordinator can rule out a suggestion for the evening, or undo that. The extras
-  then go to the next shortage.
+  then go to the next shortage. It's undone by itself if the finder's count comes to show more
+  extras of that color, or is withdrawn and sent again.
 - A herd is retired and never deleted. Its herder loses access at once, and the coordinator can
   enter its count until that evening closes.
 - A pasture can be removed only if it's no herd's home, and nobody has been counted on it this

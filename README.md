@@ -30,6 +30,7 @@ Of the board that the server sends, for any evening and whatever is saved (src/p
 Of every mutation, including any that's added later (src/rules.stet):
 - Only the account that keeps a herd confirms a return for it, and not for a closed evening on which another kept it. A return begins between herds that grazed near each other, keeps its herds, color and number, and never changes once both have confirmed.
 - Only its herder or a coordinator changes a herd's count, or rules out one of its suggestions, and only for the open evening. Neither is saved in someone else's name, though comparing a count with new numbers keeps its sender.
+- When a herd's count comes to show more extras of a color, no suggestion of those stays ruled out.
 - A count belongs to a herd on the register, and a herd is never deleted, or taken off an evening that waits for it.
 - Only a coordinator changes the herds and the pastures, and never for an evening that has closed.
 

@@ -3,13 +3,14 @@ import calls { Edit, Seen }
 import time { Date }
 import server/backend { Now, Tx, User }
 import server/private_rows { Private }
-import ../share/fleece { Heads, Tally }
+import server/store
+import ../share/fleece { ByColor, Heads, Tally }
 import ./access { Member }
 import ./account
 import ./calendar { open_evening }
 import ./register { Register }
 import ./roles { Role }
-import ./state { Count, Note, State }
+import ./state { Count, Dismissal, Note, State, rows_on }
 
 pub data Report { pasture_id: Text, counted: Tally, note: Note = "" }
 pub data Sent { report: Report, sender: Text, at: Moment }
@@ -92,8 +93,7 @@ export mutation send(
     sent_at: tx.now,
   }
 
-  db.counts.put((day, herd_id), count)
-  check_covers_returns(db, day, herd_id)
+  save(edit db, day, herd_id, count)
   report
 }
 
@@ -118,8 +118,56 @@ export mutation withdraw(
 pub fn compare_again(edit db: State, viewer: Member, day: Date, herd_id: Str, expected: Tally) {
   var count = db.counts.get((day, herd_id)) else return
   count.differences = fleece.differences(access.numbers(viewer, count.counted), expected)
+  save(edit db, day, herd_id, count)
+}
+
+fn save(edit db: State, day: Date, herd_id: Str, count: Count) {
+  earlier = db.counts.get((day, herd_id))
+  has_more = fleece.by_color(
+    color => count.differences.of(color) > max(0, earlier?.differences.of(color) else 0)
+  )
+
+  reopen_leads(edit db.dismissals, day, herd_id, has_more)
   db.counts.put((day, herd_id), count)
   check_covers_returns(db, day, herd_id)
+}
+
+// Nobody has looked at extras that weren't counted before, so leads to those are open again.
+fn reopen_leads(
+  edit dismissals: store.Table<(Date, Text), Dismissal>,
+  day: Date,
+  herd_id: Str,
+  has_more: ByColor<Bool>,
+) {
+  claim every key: (Date, Text) {
+    if key.0 == day
+        and (old dismissals).row(key) is some(it)
+        and is_outdated(it, herd_id, has_more) {
+      dismissals.row(key) is none
+    } else {
+      identical(dismissals.row(key), (old dismissals).row(key))
+    }
+  }
+
+  ruled_out = rows_on(dismissals, day)
+  for id, dismissal in ruled_out {
+    invariant every key: (Date, Text) {
+      if key.0 == day
+          and not _rest.has(key.1)
+          and (old dismissals).row(key) is some(it)
+          and is_outdated(it, herd_id, has_more) {
+        dismissals.row(key) is none
+      } else {
+        identical(dismissals.row(key), (old dismissals).row(key))
+      }
+    }
+
+    if is_outdated(dismissal, herd_id, has_more) { dismissals.remove((day, id)) }
+  }
+}
+
+fn is_outdated(dismissal: Dismissal, herd_id: Str, has_more: ByColor<Bool>) -> Bool {
+  dismissal.pairing.finder_id == herd_id and has_more.of(dismissal.pairing.color)
 }
 
 fn check_covers_returns(db: State, day: Date, herd_id: Str) {

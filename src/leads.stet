@@ -7,7 +7,7 @@ import ./evening
 import ./reckoning { Lead }
 import ./state { Dismissal, State }
 
-// For the rest of the evening, these extras are offered to other shortages instead.
+// These extras are offered to other shortages instead, unless the finder goes on to count more.
 export mutation rule_out(edit db: State, edit tx: Tx, day: Date, seen: Seen<Lead>) {
   viewer = access.caller(db, tx)
   pairing = seen.value.pairing

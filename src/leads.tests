@@ -4,6 +4,8 @@ import ./board { summary, tonight }
 import ./fixture { change_herd, cooperative, report }
 import ./main { play }
 import ./returns { three_short_three_over }
+import ./counts
+import ./herds
 
 with scenarios
 
@@ -38,6 +40,39 @@ test "ruling out one extra doesn't hide three more that turn up later" {
     report(coop.mateo, white: 4)
     expect summary(tonight(coop.julia))
       == ["Quispe asks Mamani for 3 white", "Mamani has 1 spare white"]
+  })
+}
+
+type Recount = same | fewer | another_color | owner_is_shorter | sent_afresh | fewer_expected
+
+test "a lead stays ruled out until its finder has extras that nobody has looked at" {
+  play(() => {
+    coop = three_short_three_over()
+    (julia, mamani) = (coop.julia, coop.mateo.herd_id)
+    rule_out_first(coop.rosa.herder)
+    recount = each(Recount.all)
+    match recount {
+      :same => report(coop.mateo, white: 3)
+      :fewer => report(coop.mateo, white: 2)
+      :another_color => report(coop.mateo, white: 3, black: 1)
+      :owner_is_shorter => report(coop.rosa, white: -4)
+      :sent_afresh => {
+        sheet = julia.send(Server.counts.sheet(mamani))
+        sent = Seen.of((sheet.sent else never).report)
+        julia.send(Server.counts.withdraw(sheet.day, mamani, sent))
+        report(coop.mateo, white: 3)
+      }
+      :fewer_expected => {
+        saved = julia.send(Server.herds.one(mamani)).details
+        var fewer = copy saved
+        fewer.expected.white -= 1
+        _ = julia.send(Server.herds.update(mamani, calls.Edit.of(saved, fewer), true))
+      }
+    }
+
+    (board, is_open_again) = (tonight(julia), recount is :sent_afresh | :fewer_expected)
+    expect (board.totals.suggested, board.ruled_out.size)
+      == if is_open_again { (3, 0) } else { (0, 1) }
   })
 }
 
