@@ -34,6 +34,15 @@ test "the coordinator adds a herd, and the table has its numbers" with test_tabs
   })
 }
 
+// The access test can't try this call as a herder.
+test "a herder can't add a herd" {
+  play(() => {
+    rosa = cooperative().rosa
+    expect rosa.herder.send(Server.herds.add(herd_details("Apaza", none, rosa.home_id))) fails e
+      and e.kind is :forbidden
+  })
+}
+
 test "a herd needs its own name, its own herder and a real pasture" {
   play(() => {
     coop = cooperative()
