@@ -1,13 +1,29 @@
 # Notes
 
 ## Open questions about the spec
+- **Is the coordinator trusted not to confirm in a herder's place?** She can give herself a herd
+  during the open evening, confirm for it and hand it back. The stray then counts as returned, and
+  the only sign is the name on the confirmation, which each person can change for themselves. The
+  alternative is that a change of herder waits for the next evening, even when it mends a mistake.
+- **Which numbers is a late count compared with?** Here it's the newest, as is one that's withdrawn
+  and sent again. So if a sale of three is recorded in the morning, and last night's count comes in
+  after that, it shows three extras, which may be offered against a neighbor's real loss. The
+  alternative is that new numbers wait for the next evening, unless the coordinator says otherwise.
 - **When does an evening end?** The brief doesn't say. Here it runs from 3 pm in Peru to 3 pm the
-  next day, which leaves the morning for late counts and for walking strays home.
+  next day, which leaves the morning for late counts and for walking strays home. A count or a
+  first confirmation that finds no signal until later can't be recorded.
 - **Who is a silent herd's neighbor,** when it hasn't said where it grazed? Here it's looked for on
   its home pasture and on the pasture where it was last counted. If it then reports from
-  somewhere else, it can still clear up a loss that was called unexplained.
+  somewhere else, it can still clear up a loss that was called unexplained. The alternative is that
+  every loss waits until all the herds have reported.
+- **Should a suggestion stay once it's been shown?** Here it's worked out afresh with each count. So
+  until a herder confirms, the same extras can move to a likelier shortage, even while the first
+  owner is walking over. The alternative is that the first to report keeps them.
+- **May a herd's pasture be corrected once a return has begun?** Here it may, and the return stands,
+  even if the two pastures no longer adjoin. The alternative is to refuse until it's called off.
 - **What if a herder has no account?** The coordinator can enter their count, but can't confirm a
-  return for them, since the brief asks for both herders. Such a stray is never shown as returned.
+  return for them, since the brief asks for both herders. Such a stray isn't shown as returned until
+  they have an account, are given the herd and confirm.
 - **Do strays carry over?** Here each evening stands on its own counts. An animal that's still away
   shows up again in the next count, and is matched by where the two herds are then.
 
@@ -49,13 +65,13 @@
 ## Other rules that a user would notice
 - A count is compared with the numbers that were expected when it was first sent. So a sale that's
   recorded in the morning doesn't change last night's count, unless the coordinator asks for that.
-  A count that's withdrawn and sent again is a new one, and takes the numbers as they are then.
 - The app explains as many missing animals as it can. Where extras are scarce, they go first to
   herds that have no silent neighbor left to hope for, then to the same pasture, then to a shortage
   of the same size.
 - Either herder can confirm first, and for fewer animals than were suggested. Those animals are then
   offered to nobody else. Until the second confirms, either herder or a coordinator can call it off.
-- A return is begun only while its evening is open, but can be confirmed or called off later.
+- A return is begun only while its evening is open, but can be confirmed or called off later. If
+  the awaited herder's herd goes to someone else after that evening, it can only be called off.
 - A count can't be corrected or withdrawn in a way that leaves a return without its animals.
 - Either herder or a coordinator can rule out a suggestion for the evening, or undo that. The extras
   then go to the next shortage. It's undone by itself if the finder's count comes to show more
@@ -64,5 +80,6 @@
   enter its count until that evening closes.
 - A pasture can be removed only if it's no herd's home, and nobody has been counted on it this
   evening.
-- A herder chooses whether to give a phone number. It shows only on the open evening.
+- A herder chooses whether to give a phone number. It shows only on the open evening, for as long as
+  the herd is in their name, even if their account is disabled.
 - No two herds, and no two pastures, have the same name.

@@ -10,7 +10,7 @@ NOTES.md has who may do what, the rules, and the questions that the brief leaves
 
 Open http://127.0.0.1:8081 and sign in. Add the pastures and say which adjoin, invite the herders under People, and give each a herd under Herds. People can also join by themselves, and see nothing until they're given a herd. `stet run` prints the mail that it would send. The server starts with no settings too, but then nobody is in charge.
 
-Admins give roles, and can demote or disable each other. A coordinator chooses who keeps each herd, so could give one to an account of their own, and confirm for it under that account's name.
+Admins give roles, and can demote or disable each other. A coordinator chooses who keeps each herd, so could take one during the open evening and confirm for it. NOTES.md asks whether that should be so.
 
     stet prove            # proves the claims
     stet test --scripts   # runs the tests, which need Node 22.15 or later, and Chromium
@@ -25,10 +25,10 @@ Of the board that the server sends, for any evening and whatever is saved (src/p
 - The figures agree with the lists, and add up to the animals that were counted short.
 - It's worked out from the herds and the borders that were last recorded by that evening. The open evening runs from 3 pm to 3 pm in Peru.
 
-"Listed once" and "add up" suppose that no herd got back more than it was short or handed over more than it had extra, which is checked on every save. Finding where a silent herd last grazed, and naming the herds that a loss waits on, are only tested. The proofs stop at the server's reply, so how the page draws it is only tested.
+"Listed once" and "add up" suppose that no herd got back more than it was short or handed over more than it had extra, which is checked on every save. Finding where a silent herd last grazed, and naming the herds that a loss waits on, are only tested. So is reading one color's number out of a count, which the claims share with the code. The proofs stop at the server's reply, so how the page draws it is only tested.
 
 Of every mutation, including any that's added later (src/rules.stet):
-- Only the account that keeps a herd confirms a return for it, and not for a closed evening on which another kept it. A return begins between herds that grazed near each other, keeps its herds, color and number, and never changes once both have confirmed.
+- Only the account that keeps a herd confirms a return for it, and not for a closed evening on which another kept it. A return begins between herds whose counts then put them near each other, keeps its herds, color and number, and never changes once both have confirmed.
 - Only its herder or a coordinator changes a herd's count, or rules out one of its suggestions, and only for the open evening. Neither is saved in someone else's name, though comparing a count with new numbers keeps its sender.
 - When a herd's count comes to show more extras of a color, no suggestion of those stays ruled out.
 - A count belongs to a herd on the register, and a herd is never deleted, or taken off an evening that waits for it.
@@ -53,7 +53,7 @@ These don't cover the replies to mutations, the screens for staff, or how long a
 - The matching accounts for as many animals as can be, which is compared with a search of every way. Which of two equal matches it prefers is tested by examples.
 - Where a silent herd last grazed, which is compared with a plain model over several evenings.
 - Sending, withdrawing, confirming and calling off, which are compared with a plain model through the real server (src/model.tests).
-- Which expected numbers a count is compared with, and which evenings the history lists.
+- That a count's shortages and extras are worked out from the right expected numbers, and which evenings the history lists.
 - No reply to a query or a mutation tells someone with no herd anything of the cooperative, or a herder the size of another's herd. Each test changes one secret and compares the replies.
 - Everything on the page, with lost replies, stale screens, two herders pressing at once, restarts and the 3 pm close.
 
