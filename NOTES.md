@@ -9,21 +9,6 @@
   and sent again. So if a sale of three is recorded in the morning, and last night's count comes in
   after that, it shows three extras, which may be offered against a neighbor's real loss. The
   alternative is that new numbers wait for the next evening, unless the coordinator says otherwise.
-- **When does an evening end?** The brief doesn't say. Here it runs from 3 pm in Peru to 3 pm the
-  next day, which leaves the morning for late counts and for walking strays home. A count or a
-  first confirmation that finds no signal until later can't be recorded.
-- **Who is a silent herd's neighbor,** when it hasn't said where it grazed? Here it's looked for on
-  its home pasture and on the pasture where it was last counted. If it then reports from
-  somewhere else, it can still clear up a loss that was called unexplained. The alternative is that
-  every loss waits until all the herds have reported.
-- **Should a suggestion stay once it's been shown?** Here it's worked out afresh with each count. So
-  until a herder confirms, the same extras can move to a likelier shortage, even while the first
-  owner is walking over. The alternative is that the first to report keeps them.
-- **May a herd's pasture be corrected once a return has begun?** Here it may, and the return stands,
-  even if the two pastures no longer adjoin. The alternative is to refuse until it's called off.
-- **What if a herder has no account?** The coordinator can enter their count, but can't confirm a
-  return for them, since the brief asks for both herders. Such a stray isn't shown as returned until
-  they have an account, are given the herd and confirm.
 - **Do strays carry over?** Here each evening stands on its own counts. An animal that's still away
   shows up again in the next count, and is matched by where the two herds are then.
 
@@ -42,6 +27,8 @@
 - Nobody but a herd's herder or a coordinator sends, corrects or withdraws its count.
 - A herd that hasn't reported is never shown as complete, or as short. Retiring it doesn't take it
   off the open evening.
+- An evening runs from 3 pm in Peru to 3 pm the next day. It takes no count after that, even one
+  that was typed earlier and found no signal.
 - Once an evening has closed, its counts, its herds and its map never change.
 
 ### Matching
@@ -50,13 +37,19 @@
 - The two are of the same color, and on the same pasture or adjoining ones.
 - No animal is left missing while a matching extra nearby is offered to nobody, unless someone has
   ruled that pair out.
-- A loss is never called unexplained while a neighbor hasn't reported.
+- A loss is never called unexplained while a neighbor hasn't reported. A silent herd is looked for
+  at its home and where it was last counted, so one that reports from elsewhere can still clear up
+  a loss that was called unexplained.
+- A suggestion is worked out afresh with each count, so it can move until a herder confirms it.
 - Every missing animal is in exactly one place: returned, half confirmed, suggested, waiting for a
   neighbor, or unexplained.
 
 ### Returns
 - A stray counts as returned only when both herders have confirmed it, and they're two people.
-- A return is begun only between herds that grazed on the same pasture or adjoining ones.
+- A return is begun only between herds that grazed on the same pasture or adjoining ones. A
+  herd's pasture can be corrected after that, and the return stands.
+- Nobody confirms for a herder who has no account. The stray isn't shown as returned until they
+  have one, are given the herd and confirm.
 - Nobody confirms for a herd that they don't keep, not even the coordinator, or answers for a closed
   evening on which someone else kept it.
 - A return that both have confirmed is never changed or removed.
