@@ -1,7 +1,8 @@
 import test_tabs { BrowserTab, css }
 import server/scenarios { anonymous, kill, start, wait }
 import ./account { joined }
-import ./fixture { change_herd, cooperative, full_herd, off_by, report, report_at }
+import ./board { summary, tonight }
+import ./fixture { Family, change_herd, cooperative, full_herd, off_by, report, report_at }
 import ./main { play }
 import ./pastures { place_named }
 
@@ -164,6 +165,31 @@ test "new numbers apply from the next count, unless the coordinator says otherwi
     office.click("Also use these numbers for the count that's already in")
     office.click("Save")
     expect rosa.open_tab("/").texts(css(".sent-count .badge")) == ["5 over", "1 short"]
+  })
+}
+
+fn withdraw_count(family: Family) {
+  sheet = family.herder.send(Server.counts.sheet(family.herd_id))
+  sent = Seen.of(sheet.sent?.report else panic("it hasn't been sent"))
+  family.herder.send(Server.counts.withdraw(sheet.day, family.herd_id, sent))
+}
+
+test "a morning sale makes no extras of last night's count, whether that's late or resent" {
+  play(() => {
+    coop = cooperative()
+    (mateo, is_late) = (coop.mateo, each(true, false))
+    report(coop.rosa, white: -3)
+    if not is_late { report(mateo) }
+    change_herd(coop.julia, mateo.herd_id, herd => herd.expected.white = 37)
+    if not is_late { withdraw_count(mateo) }
+    report(mateo)
+    expect summary(tonight(coop.julia)) == ["Quispe lost 3 white"]
+    expect mateo.herder.send(Server.counts.sheet(mateo.herd_id)).expected.white == 40
+
+    wait(24h)
+    expect mateo.herder.send(Server.counts.sheet(mateo.herd_id)).expected.white == 37
+    report(mateo, white: -3)
+    expect summary(tonight(coop.julia)).is_empty()
   })
 }
 
