@@ -56,6 +56,20 @@ pub fn change_herd(coordinator: TestClient, id: Str, make_edit: fn(edit herds.De
   _ = coordinator.send(Server.herds.update(id, Edit.of(saved, changed)))
 }
 
+pub type Begins = tonight | tomorrow
+
+// Changes how many white a herd is expected to have.
+pub fn set_white(coordinator: TestClient, id: Str, white: Int, begins: Begins) {
+  saved = coordinator.send(Server.herds.one(id)).details
+  var changed = copy saved
+  changed.expected.white = white
+  _ = coordinator.send(Server.herds.update(id, Edit.of(saved, changed), begins is :tonight))
+}
+
+pub fn white_on_sheet(family: Family) -> Int {
+  family.herder.send(Server.counts.sheet(family.herd_id)).expected.white
+}
+
 // Sends or corrects a family's count, on their home pasture.
 pub fn report(family: Family, white: Int = 0, black: Int = 0) {
   report_at(family.herder, family.herd_id, family.home_id, off_by(white: white, black: black))

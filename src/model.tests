@@ -5,13 +5,16 @@ import calls { Seen }
 import server/scenarios { TestClient, kill, start, wait }
 import ./board { Board, tonight }
 import ./counts
-import ./fixture { Family, cooperative, off_by, report, report_at }
+import ./fixture {
+  Family, change_herd, cooperative, off_by, report, report_at, set_white, white_on_sheet,
+}
 import ./main { play }
 import ./returns
 
 type Herder = rosa | mateo | elena
 type Off = Int where -3 <= it <= 3
 type Few = Int where 1 <= it <= 2
+type Change = Int where -1 <= it <= 1
 
 // A herder who begins a return does so for the first lead, and the others answer the last return.
 type Step =
@@ -20,11 +23,25 @@ type Step =
   | begin(Herder, Few)
   | confirm(Herder)
   | call_off(Herder)
+  | expect_from_tonight(Herder, white: Change)
+  | expect_from_tomorrow(Herder, white: Change)
+  | change_ear_mark(Herder)
   | restart
 
+// Each number of white is how many more than 40.
 data Counted { white: Int, at: Herder }
 data Handed { owner: Herder, finder: Herder, animals: Int, words: List<Herder> }
-data Model { counts: Map<Herder, Counted> = Map(), handed: List<Handed> = [] }
+data Expected { tonight: Int = 0, tomorrow: Int = 0 }
+
+data Model {
+  counts: Map<Herder, Counted> = Map(),
+  handed: List<Handed> = [],
+  expected: List<Expected> = List.filled(3, Expected {}),
+}
+
+fn Model.difference(self, herder: Herder) -> Int? {
+  (try @counts.get(herder)).white - @expected[Int(herder)].tonight
+}
 
 fn Model.would_cover(self, herder: Herder, white: Int) -> Bool {
   @handed.filter(it => it.owner == herder).sum(it => it.animals) <= max(0, -white)
@@ -46,14 +63,14 @@ fn is_accepted(call: fn() fails calls.CallError) -> Bool {
   true
 }
 
-fn Model.play(edit self, families: [Family], board: Board, step: Step) {
+fn Model.play(edit self, julia: TestClient, families: [Family], board: Board, step: Step) {
   match step {
     :count(herder, white, at) => {
       (family, pasture_id) = (families[Int(herder)], families[Int(at)].home_id)
       is_sent = is_accepted(
         () => report_at(family.herder, family.herd_id, pasture_id, off_by(white: white))
       )
-      expect is_sent == @would_cover(herder, white)
+      expect is_sent == @would_cover(herder, white - @expected[Int(herder)].tonight)
       if is_sent { @counts[herder] = Counted { white, at } }
     }
     :withdraw(herder) => {
@@ -78,6 +95,22 @@ fn Model.play(edit self, families: [Family], board: Board, step: Step) {
       is_off = is_accepted(() => families[Int(herder)].herder.send(Server.returns.call_off(seen)))
       expect is_off == (last.is_between(herder) and last.words.size == 1)
       if is_off { _ = @handed.pop() }
+    }
+    :expect_from_tonight(herder, white) => {
+      herd_id = families[Int(herder)].herd_id
+      is_set = is_accepted(() => set_white(julia, herd_id, 40 + white, :tonight))
+      expect is_set
+        == (@counts.get(herder) is not some(counted) or @would_cover(herder, counted.white - white))
+      if is_set {
+        @expected[Int(herder)] = Expected { tonight: white, tomorrow: white }
+      }
+    }
+    :expect_from_tomorrow(herder, white) => {
+      set_white(julia, families[Int(herder)].herd_id, 40 + white, :tomorrow)
+      @expected[Int(herder)].tomorrow = white
+    }
+    :change_ear_mark(herder) => {
+      change_herd(julia, families[Int(herder)].herd_id, herd => herd.ear_mark += "!")
     }
     :restart => {
       kill()
@@ -115,7 +148,8 @@ fn Model.expect_shown(self, families: [Family], board: Board) {
     line = board.herds.first_where(it => it.id == families[Int(herder)].herd_id)
       else panic("it isn't listed")
     counted = @counts.get(herder)
-    expect line.reported.map(it => Int(it.differences.white)) == counted?.white
+    expect line.reported.map(it => Int(it.differences.white)) == @difference(herder)
+    expect white_on_sheet(families[Int(herder)]) == 40 + @expected[Int(herder)].tonight
     expect line.pasture_id == families[Int(counted?.at else herder)].home_id
   }
 
@@ -128,11 +162,11 @@ fn Model.expect_shown(self, families: [Family], board: Board) {
     )
   ) == @handed.map(it => (it.owner, it.finder, it.animals, it.words.size == 2))
   it = board.totals
-  expect it.missing == @counts.values().sum(counted => max(0, -counted.white))
+  expect it.missing == Herder.all.sum(herder => max(0, -(@difference(herder) else 0)))
   expect it.missing == it.returned + it.half_confirmed + it.suggested + it.waiting + it.unexplained
 }
 
-test "the server agrees with a plain model of an evening" (steps: [Step; 24]) with scenarios {
+test "the server agrees with a plain model of an evening" (steps: [Step; 36]) with scenarios {
   set_time_limit(5m)
   play(() => {
     coop = cooperative()
@@ -142,7 +176,7 @@ test "the server agrees with a plain model of an evening" (steps: [Step; 24]) wi
     // Random counts seldom make a lead, so the evening starts with some.
     opening: List<Step> = [:count(:rosa, -3, :rosa), :count(:mateo, 3, :mateo), :begin(:rosa, 1)]
     for step in opening + steps {
-      model.play(families, board, step)
+      model.play(coop.julia, families, board, step)
       board = tonight(coop.julia)
       model.expect_shown(families, board)
     }
@@ -150,6 +184,7 @@ test "the server agrees with a plain model of an evening" (steps: [Step; 24]) wi
     // The next evening starts afresh, and its counts leave this one as it was.
     wait(24h)
     expect tonight(coop.julia).totals.reported == 0 and tonight(coop.julia).returns.is_empty()
+    expect families.map(white_on_sheet) == model.expected.map(it => 40 + it.tomorrow)
     report(coop.elena, white: -1)
     expect coop.julia.send(Server.board.on(board.day)) == Board { ..board, is_open: false }
   })
