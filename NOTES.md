@@ -5,10 +5,6 @@
   during the open evening, confirm for it and hand it back. The stray then counts as returned, and
   the only sign is the name on the confirmation, which each person can change for themselves. The
   alternative is that a change of herder waits for the next evening, even when it mends a mistake.
-- **Which numbers is a late count compared with?** Here it's the newest, as is one that's withdrawn
-  and sent again. So if a sale of three is recorded in the morning, and last night's count comes in
-  after that, it shows three extras, which may be offered against a neighbor's real loss. The
-  alternative is that new numbers wait for the next evening, unless the coordinator says otherwise.
 - **Do strays carry over?** Here each evening stands on its own counts. An animal that's still away
   shows up again in the next count, and is matched by where the two herds are then.
 
@@ -18,7 +14,8 @@
 - Anyone can make an account, but sees nothing of the cooperative until they're given a herd.
 - A **herder** keeps one herd. They send its count, and answer for its strays. They see every
   herd's shortages and extras, where it grazed, and how to reach its herder.
-- How many animals a herd has is seen only by its own herder and the coordinator.
+- How many animals a herd has is seen only by its own herder and the coordinator. That goes for
+  numbers that wait for the next evening too.
 - Only a **coordinator** changes the herds, their expected numbers, the pastures and which of them
   adjoin. They can enter a count for any herd, as when it comes by radio, and it says who did.
 - An **admin** is a coordinator who also gives out roles.
@@ -27,6 +24,9 @@
 - Nobody but a herd's herder or a coordinator sends, corrects or withdraws its count.
 - A herd that hasn't reported is never shown as complete, or as short. Retiring it doesn't take it
   off the open evening.
+- A herd has one set of expected numbers for an evening. Its count sheet shows them, and any count
+  for that evening is compared with them, be it late, corrected or resent.
+- Numbers that begin with the next evening never change how the open evening comes out.
 - An evening runs from 3 pm in Peru to 3 pm the next day. It takes no count after that, even one
   that was typed earlier and found no signal.
 - Once an evening has closed, its counts, its herds and its map never change.
@@ -56,8 +56,15 @@
 - A herd never gets back more than it was short, or hands over more than it had extra.
 
 ## Other rules that a user would notice
-- A count is compared with the numbers that were expected when it was first sent. So a sale that's
-  recorded in the morning doesn't change last night's count, unless the coordinator asks for that.
+- Whenever the coordinator changes a herd's numbers, she chooses whether they begin with the open
+  evening or the next, and nothing is saved until she has. A new herd's begin at once.
+- Choosing the open evening compares a count that's in afresh, and is refused if that would leave a
+  return without its animals.
+- Her choice is of a date. If 3 pm passes before she saves, an evening that has closed is refused,
+  and the one that has opened is taken as the open evening.
+- A herd has at most one set of numbers waiting. Its form shows them beside those in force, and the
+  table of herds shows those in force and says that others wait. Any new numbers replace them,
+  whichever evening she chooses, and saving another detail leaves them waiting.
 - The app explains as many missing animals as it can. Where extras are scarce, they go first to
   herds that have no silent neighbor left to hope for, then to the same pasture, then to a shortage
   of the same size.

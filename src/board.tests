@@ -1,6 +1,6 @@
 import server/scenarios { TestClient, anonymous, wait }
 import ./account { joined }
-import ./fixture { change_herd, cooperative, full_herd, off_by, report, report_at }
+import ./fixture { change_herd, cooperative, full_herd, off_by, report, report_at, set_white }
 import ./main { play }
 import ./pastures { set_neighbors }
 
@@ -108,9 +108,9 @@ test "retiring a silent herd in the morning doesn't make last night's count comp
     expect (sunday.totals.reported, sunday.totals.herds) == (3, 4)
 
     // Editing it again changes nothing, and nor does the evening's close.
-    change_herd(coop.julia, coop.mateo.herd_id, herd => herd.expected.white = 0)
+    set_white(coop.julia, coop.mateo.herd_id, 0, :tonight)
     wait(24h)
-    change_herd(coop.julia, coop.mateo.herd_id, herd => herd.expected.white = 1)
+    set_white(coop.julia, coop.mateo.herd_id, 1, :tonight)
     expect coop.julia.send(Server.board.on(sunday.day)) == Board { ..sunday, is_open: false }
     expect tonight(coop.julia).totals.herds == 3
   })
@@ -124,7 +124,7 @@ test "a closed evening keeps the herds and the map that it had" {
     sunday = tonight(coop.julia)
     wait(24h)
     set_neighbors(coop.julia, "Lake", [])
-    change_herd(coop.julia, coop.rosa.herd_id, herd => herd.expected.white = 37)
+    set_white(coop.julia, coop.rosa.herd_id, 37, :tonight)
     change_herd(coop.julia, coop.huanca_id, herd => herd.is_retired = true)
     expect coop.julia.send(Server.board.on(sunday.day)) == Board { ..sunday, is_open: false }
     wait(24h)

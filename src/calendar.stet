@@ -13,6 +13,8 @@ pub fn open_evening(now: Moment) -> Date {
   time.date(now - peru_behind_utc - opens_at)
 }
 
+pub fn next_evening(now: Moment) -> Date { open_evening(now + 24h) }
+
 test "an evening opens at 3 pm in Peru, and lasts through the next morning" {
   (moment, evening) = each(
     ("2027-03-01T14:59:59-05:00", "2027-02-28"),

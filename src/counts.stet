@@ -8,9 +8,9 @@ import ../share/fleece { ByColor, Heads, Tally }
 import ./access { Member }
 import ./account
 import ./calendar { open_evening }
-import ./register { Register }
+import ./register { Herd }
 import ./roles { Role }
-import ./state { Count, Dismissal, Note, State, rows_on }
+import ./state { Count, Dismissal, HeldNumbers, Note, State, rows_on }
 
 pub data Report { pasture_id: Text, counted: Tally, note: Note = "" }
 pub data Sent { report: Report, sender: Text, at: Moment }
@@ -52,7 +52,7 @@ fn sheet_for(db: State, viewer: Member, now: Moment, herd_id: Str) -> Sheet {
     day,
     herd_id,
     herd_name: herd.name,
-    expected: expected_for(viewer, register, herd_id, saved),
+    expected: expected_for(db, viewer, day, herd_id, herd),
     likely_pasture_id: db.likely_pasture(register, herd_id, day),
     pastures: register.pastures.map((id, pasture) => PastureChoice { id, name: pasture.name }),
     sent: saved.map(count => Sent {
@@ -75,7 +75,7 @@ export mutation send(
 ) -> Report? {
   viewer = access.caller(db, tx)
   access.check_open(day, tx.now)
-  _ = access.herd_to_count(db, viewer, tx.now, herd_id)
+  herd = access.herd_to_count(db, viewer, tx.now, herd_id)
   register = db.register_on(day)
   saved = db.counts.get((day, herd_id))
   report = change.over(saved.map(count => report_of(viewer, count)))
@@ -87,7 +87,7 @@ export mutation send(
   count = Count {
     pasture_id: report.pasture_id,
     counted: Private(herd_id, report.counted),
-    differences: fleece.differences(report.counted, expected_for(viewer, register, herd_id, saved)),
+    differences: fleece.differences(report.counted, expected_for(db, viewer, day, herd_id, herd)),
     note: report.note,
     sender_id: tx.user_id,
     sent_at: tx.now,
@@ -107,15 +107,23 @@ export mutation withdraw(
 ) {
   viewer = access.caller(db, tx)
   access.check_open(day, tx.now)
-  _ = access.herd_to_count(db, viewer, tx.now, herd_id)
+  herd = access.herd_to_count(db, viewer, tx.now, herd_id)
   saved = db.counts.get((day, herd_id)) else return
   seen.check_unchanged(report_of(viewer, saved))
+  hold_numbers(edit db, viewer, day, herd_id, herd)
   db.counts.remove((day, herd_id))
   check_covers_returns(db, day, herd_id)
 }
 
-// Compares the open evening's count, if there is one, with numbers that have been corrected.
+// Keeps the evening to the numbers that it has now, whatever becomes of the register or the count.
+pub fn hold_numbers(edit db: State, viewer: Member, day: Date, herd_id: Str, herd: Herd) {
+  expected = expected_for(db, viewer, day, herd_id, herd)
+  db.held_numbers.put((day, herd_id), HeldNumbers { expected: Private(herd_id, expected) })
+}
+
+// Gives the evening the register's numbers, and compares a count that's in with them afresh.
 pub fn compare_again(edit db: State, viewer: Member, day: Date, herd_id: Str, expected: Tally) {
+  db.held_numbers.remove((day, herd_id))
   var count = db.counts.get((day, herd_id)) else return
   count.differences = fleece.differences(access.numbers(viewer, count.counted), expected)
   save(edit db, day, herd_id, count)
@@ -183,10 +191,13 @@ fn report_of(viewer: Member, count: Count) -> Report {
   Report { pasture_id: count.pasture_id, counted, note: count.note }
 }
 
-// A correction is compared with the same numbers as the first count was. Otherwise a sale that's
-// recorded in the morning would turn last night's animals into extras.
-fn expected_for(viewer: Member, register: Register, herd_id: Str, saved: Count?) -> Tally {
-  count = saved else return access.numbers(viewer, register.herd(herd_id).expected)
+// The herd's one set of numbers for that evening. A count that's in has them in its differences.
+pub fn expected_for(db: State, viewer: Member, day: Date, herd_id: Str, herd: Herd) -> Tally {
+  count = db.counts.get((day, herd_id)) else {
+    held = db.held_numbers.get((day, herd_id))
+    return access.numbers(viewer, held?.expected else herd.expected)
+  }
+
   counted = access.numbers(viewer, count.counted)
   fleece.by_color(color => Heads(counted.of(color) - count.differences.of(color)))
 }

@@ -2,7 +2,9 @@ import test_tabs { BrowserTab, css }
 import server/scenarios { anonymous, kill, start, wait }
 import ./account { joined }
 import ./board { summary, tonight }
-import ./fixture { Family, change_herd, cooperative, full_herd, off_by, report, report_at }
+import ./fixture {
+  Family, change_herd, cooperative, full_herd, off_by, report, report_at, set_white, white_on_sheet,
+}
 import ./main { play }
 import ./pastures { place_named }
 
@@ -152,17 +154,17 @@ test "a page that's open at 3 pm moves on to the new evening" with test_tabs {
   })
 }
 
-test "new numbers apply from the next count, unless the coordinator says otherwise" with test_tabs {
+test "a correction keeps the evening's numbers, until new ones are brought forward" with test_tabs {
   play(() => {
     coop = cooperative()
     (rosa, quispe) = (coop.rosa.herder, coop.rosa.herd_id)
     report(coop.rosa)
-    change_herd(coop.julia, quispe, herd => herd.expected.white = 35)
+    set_white(coop.julia, quispe, 35, :tomorrow)
     report(coop.rosa, black: -1)
     expect rosa.send(Server.counts.sheet(quispe)).expected == full_herd
 
     office = coop.julia.open_tab("/herds/{quispe}")
-    office.click("Also use these numbers for the count that's already in")
+    office.click("Sunday evening, Feb 28")
     office.click("Save")
     expect rosa.open_tab("/").texts(css(".sent-count .badge")) == ["5 over", "1 short"]
   })
@@ -180,14 +182,14 @@ test "a morning sale makes no extras of last night's count, whether that's late 
     (mateo, is_late) = (coop.mateo, each(true, false))
     report(coop.rosa, white: -3)
     if not is_late { report(mateo) }
-    change_herd(coop.julia, mateo.herd_id, herd => herd.expected.white = 37)
+    set_white(coop.julia, mateo.herd_id, 37, :tomorrow)
     if not is_late { withdraw_count(mateo) }
     report(mateo)
     expect summary(tonight(coop.julia)) == ["Quispe lost 3 white"]
-    expect mateo.herder.send(Server.counts.sheet(mateo.herd_id)).expected.white == 40
+    expect white_on_sheet(mateo) == 40
 
     wait(24h)
-    expect mateo.herder.send(Server.counts.sheet(mateo.herd_id)).expected.white == 37
+    expect white_on_sheet(mateo) == 37
     report(mateo, white: -3)
     expect summary(tonight(coop.julia)).is_empty()
   })

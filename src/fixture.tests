@@ -60,10 +60,11 @@ pub type Begins = tonight | tomorrow
 
 // Changes how many white a herd is expected to have.
 pub fn set_white(coordinator: TestClient, id: Str, white: Int, begins: Begins) {
-  saved = coordinator.send(Server.herds.one(id)).details
-  var changed = copy saved
+  saved = coordinator.send(Server.herds.one(id))
+  var changed = copy saved.details
   changed.expected.white = white
-  _ = coordinator.send(Server.herds.update(id, Edit.of(saved, changed), begins is :tonight))
+  day = if begins is :tonight { saved.tonight } else { saved.tomorrow }
+  _ = coordinator.send(Server.herds.update(id, Edit.of(saved.details, changed), day))
 }
 
 pub fn white_on_sheet(family: Family) -> Int {

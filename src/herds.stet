@@ -6,7 +6,7 @@ import server/private_rows { Private }
 import ../share/fleece { Tally }
 import ./access { Member }
 import ./account
-import ./calendar { open_evening }
+import ./calendar { next_evening, open_evening }
 import ./counts
 import ./register { EarMark, Herd, Name, Register, is_same_name }
 import ./state { State }
@@ -20,7 +20,8 @@ pub data Details {
   is_retired: Bool = false,
 }
 
-pub data ListedHerd { key id: Text, details: Details, herder: Text, home: Text }
+// `details` has the newest numbers. If those aren't in force, they wait for the next evening.
+pub data ListedHerd { key id: Text, details: Details, in_force: Tally, herder: Text, home: Text }
 
 export query list(staff: Staff, db: State, now: Now) -> List<ListedHerd> {
   viewer = access.coordinator(db, staff, now)
@@ -28,18 +29,22 @@ export query list(staff: Staff, db: State, now: Now) -> List<ListedHerd> {
   register.herds.map((id, herd) => ListedHerd {
     id,
     details: details_of(viewer, herd),
+    in_force: counts.expected_for(db, viewer, open_evening(now), id, herd),
     herder: account.name_of(db, herd.herder_id else ""),
     home: register.pasture_name(herd.home_id),
   })
 }
 
-pub data SavedHerd { details: Details, has_reported: Bool }
+pub data SavedHerd { details: Details, in_force: Tally, tonight: Date, tomorrow: Date }
 
 export query one(staff: Staff, db: State, now: Now, id: Text) -> SavedHerd {
   herd = access.register_to_keep(db, staff, now).herd(id)
+  (viewer, tonight) = (access.coordinator(db, staff, now), open_evening(now))
   SavedHerd {
-    details: details_of(access.coordinator(db, staff, now), herd),
-    has_reported: db.counts.has((open_evening(now), id)),
+    details: details_of(viewer, herd),
+    in_force: counts.expected_for(db, viewer, tonight, id, herd),
+    tonight,
+    tomorrow: next_evening(now),
   }
 }
 
@@ -51,25 +56,31 @@ export mutation add(staff: Staff, edit db: State, edit tx: Tx, details: Details)
   id
 }
 
-// New numbers apply from the herd's next count. If the old ones were a mistake, `is_for_tonight`
-// applies them to the count that's already in.
+// Only the coordinator knows whether a herd changed before its count or after, so she says with
+// which evening its numbers begin. That's a date, so it means the same if it arrives after 3 pm.
 export mutation update(
   staff: Staff,
   edit db: State,
   edit tx: Tx,
   id: Text,
   change: Edit<Details>,
-  is_for_tonight: Bool = false,
+  begins: Date? = none,
 ) -> Details {
   var register = access.register_to_keep(db, staff, tx.now)
   (viewer, tonight) = (access.coordinator(db, staff, tx.now), open_evening(tx.now))
-  details = change.over(details_of(viewer, register.herd(id)))
+  herd = register.herd(id)
+  saved = details_of(viewer, herd)
+  details = change.over(saved)
   put_herd(edit register, db, tonight, id, details)
-  db.registers.put(tonight, register)
-  if is_for_tonight {
+  if begins == tonight {
     counts.compare_again(edit db, viewer, tonight, id, details.expected)
+  } else if begins == next_evening(tx.now) {
+    counts.hold_numbers(edit db, viewer, tonight, id, herd)
+  } else if begins is not none or details.expected != saved.expected {
+    fail calls.invalid("Choose the evening that these numbers begin with.", field: "begins")
   }
 
+  db.registers.put(tonight, register)
   details
 }
 

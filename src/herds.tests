@@ -28,6 +28,7 @@ test "the coordinator adds a herd, and the table has its numbers" with test_tabs
 
     tab.click("Quispe")
     tab.type("Spotted", "3")
+    tab.click("Sunday evening, Feb 28")
     tab.type("Herder", "Nobody")
     tab.click("Save")
     expect tab.texts(css("tbody td")).join(" ") == "Quispe Nobody Lake 40 0 0 0 5 3 48"
@@ -54,6 +55,20 @@ test "a herd needs its own name, its own herder and a real pasture" {
       (herd_details("Apaza", none, "nowhere"), "Choose one of the pastures."),
     ] {
       expect coop.julia.send(Server.herds.add(details)) fails e and e.message == refusal
+    }
+  })
+}
+
+test "numbers begin with the open evening or the next, and no other" {
+  play(() => {
+    coop = cooperative()
+    saved = coop.julia.send(Server.herds.one(coop.mateo.herd_id))
+    var fewer = copy saved.details
+    fewer.expected.white = 37
+    for day in [none, saved.tonight.plus_days(-1), saved.tonight.plus_days(2)] {
+      change = Edit.of(saved.details, fewer)
+      expect coop.julia.send(Server.herds.update(coop.mateo.herd_id, change, day)) fails e
+        and e.message == "Choose the evening that these numbers begin with."
     }
   })
 }

@@ -1,11 +1,10 @@
 import test_tabs { css }
 import server/scenarios { TestClient, wait }
 import ./board { summary, tonight }
-import ./fixture { change_herd, cooperative, report }
+import ./fixture { change_herd, cooperative, report, set_white }
 import ./main { play }
 import ./returns { three_short_three_over }
 import ./counts
-import ./herds
 
 with scenarios
 
@@ -62,12 +61,7 @@ test "a lead stays ruled out until its finder has extras that nobody has looked 
         julia.send(Server.counts.withdraw(sheet.day, mamani, sent))
         report(coop.mateo, white: 3)
       }
-      :fewer_expected => {
-        saved = julia.send(Server.herds.one(mamani)).details
-        var fewer = copy saved
-        fewer.expected.white -= 1
-        _ = julia.send(Server.herds.update(mamani, calls.Edit.of(saved, fewer), true))
-      }
+      :fewer_expected => set_white(julia, mamani, 39, :tonight)
     }
 
     (board, is_open_again) = (tonight(julia), recount is :sent_afresh | :fewer_expected)

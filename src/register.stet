@@ -26,7 +26,7 @@ pub data Herd {
   herder_id: Text?,
   home_id: Text,
   ear_mark: EarMark = "",
-  expected: Private<Tally>,  // Its owner is the herd's id.
+  expected: Private<Tally>,  // the newest, which may not have begun. Its owner is the herd's id.
   is_retired: Bool = false,
   last_evening: Date? = none,  // the one during which it was retired, which still waits for it
 }

@@ -1,11 +1,10 @@
 import tasks
 import server/scenarios { Reply, TestClient, kill, start, wait }
 import ./board { summary, tonight }
-import ./fixture { Cooperative, change_herd, cooperative, report }
+import ./fixture { Cooperative, change_herd, cooperative, report, set_white }
 import ./main { play }
 import ./people { invited }
 import ./counts
-import ./herds
 
 with scenarios
 
@@ -221,10 +220,7 @@ test "a count can't be changed so as to leave a return without its animals" {
     expect rosa.send(Server.counts.withdraw(sheet.day, quispe, sent)) fails e
       and e.message.starts_with("A return is recorded")
 
-    saved = coop.julia.send(Server.herds.one(quispe)).details
-    var fewer = copy saved
-    fewer.expected.white -= 1
-    expect coop.julia.send(Server.herds.update(quispe, calls.Edit.of(saved, fewer), true)) fails e
+    expect set_white(coop.julia, quispe, 39, :tonight) fails e
       and e.message.starts_with("A return is recorded")
   })
 }

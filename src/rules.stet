@@ -97,6 +97,14 @@ fn counts_are_tonights(before: State, after: State, tx: Tx) -> Bool {
   after.counts.all_changes(before.counts, ((day, _), _, _) => day == open_evening(tx.now))
 }
 
+fn held_numbers_are_own(before: State, after: State, tx: Tx) -> Bool {
+  after.held_numbers.all_changes(before.held_numbers, ((day, herd_id), _, numbers) => {
+    day == open_evening(tx.now)
+      and (is_coordinator(tx) or is_herder(before, tx, herd_id))
+      and (numbers is not some(held) or held.expected.owner == herd_id)
+  })
+}
+
 // ## Returns, and leads that are ruled out
 
 fn words_are_own(before: State, after: State, tx: Tx) -> Bool {

@@ -41,6 +41,9 @@ pub CountIndexes is store.Indexes<(Date, Text), Count> {
   fn add_keys(edit self, key: (Date, Text), _count: Count) { @herd.add(key.1) }
 }
 
+// The numbers that an evening keeps for a herd, while newer ones wait in the register.
+pub data HeldNumbers { expected: Private<Tally> }  // Its owner is the herd's id.
+
 // The herd that was short, and the herd that had its animals.
 pub type Side = owner | finder
 
@@ -94,6 +97,9 @@ pub type State {
   // By evening and herd. A herd that has no row here is silent.
   pub counts: store.Table<(Date, Text), Count, store.InMemory, CountIndexes> = store.Table(),
 
+  // By evening and herd. A silent herd that has no row here is held to the register's numbers.
+  pub held_numbers: store.Table<(Date, Text), HeldNumbers> = store.Table(),
+
   // By evening and id.
   pub returns: store.Table<(Date, Text), Return, store.InMemory, ReturnIndexes> = store.Table(),
   pub dismissals: store.Table<(Date, Text), Dismissal> = store.Table(),
@@ -123,7 +129,15 @@ pub State is saved_state.Stored {
   // nothing is saved. Each `proved require` has `stet prove` show that no mutation breaks it.
   fn rules(before: State, after: State, edit tx: Tx) {
     // A new table won't compile until it's listed here, as a reminder to give it rules.
-    State { names: _, phones: _, registers: _, counts: _, returns: _, dismissals: _ } = after
+    State {
+      names: _,
+      phones: _,
+      registers: _,
+      counts: _,
+      held_numbers: _,
+      returns: _,
+      dismissals: _,
+    } = after
 
     kept_names =
       tx.keeps_rule("only a coordinator sets someone else's name", names_are_own(before, after, tx))
@@ -163,6 +177,12 @@ pub State is saved_state.Stored {
     kept_closed =
       tx.keeps_rule("only the open evening's counts change", counts_are_tonights(before, after, tx))
     proved require kept_closed
+
+    kept_held = tx.keeps_rule(
+      "only its herder or a coordinator holds a herd's numbers, for the open evening",
+      held_numbers_are_own(before, after, tx),
+    )
+    proved require kept_held
 
     kept_words =
       tx.keeps_rule("only a herd's own herder confirms for it", words_are_own(before, after, tx))

@@ -168,6 +168,17 @@ test "only the open evening's counts change" {
   expect not is_allowed("rosa", db => db.counts.put((last_night, "quispe"), count_by("rosa")))
 }
 
+test "only its herder or a coordinator holds a herd's numbers, for the open evening" {
+  held = HeldNumbers { expected: Private("quispe", full_herd) }
+  for user_id in ["rosa", "julia", "mateo"] {
+    expect is_allowed(user_id, db => db.held_numbers.put((tonight, "quispe"), held))
+      == (user_id != "mateo")
+  }
+
+  key = each((last_night, "quispe"), (tonight, "mamani"))
+  expect not is_allowed("julia", db => db.held_numbers.put(key, held))
+}
+
 fn one_white(owner_word: Text?, finder_word: Text?) -> Return {
   pairing = Pairing { owner_id: "quispe", finder_id: "mamani", color: :white }
   Return { pairing, animals: 1, owner_word, finder_word }

@@ -43,6 +43,8 @@
   "site/src/fleece_views.Say.short: {animals, number} short": "{animals, plural, one {Falta #} other {Faltan #}}",
   "site/src/fleece_views.Say.over: {animals, number} over": "{animals, plural, one {Sobra #} other {Sobran #}}",
   "site/src/fleece_views.Say.animals: {count, number} {color, select, white {white} fawn {fawn} brown {brown} gray {gray} black {black} other {spotted}}": "{count, plural, one {# {color, select, white {blanca} fawn {color vicuña} brown {café} gray {gris} black {negra} other {manchada}}} other {# {color, select, white {blancas} fawn {color vicuña} brown {cafés} gray {grises} black {negras} other {manchadas}}}}",
+  "site/src/herd_form.Say.waiting: These numbers are waiting for {evening}. Under each is the one that''s in force until then.": "Estos números están en espera. Rigen desde: {evening}. Debajo de cada uno está el que rige hasta entonces.",
+  "site/src/herd_form.Say.in_force: {heads, number} in force": "Vigente: {heads, number}",
   "site/src/herd_table.Say.count_for: Count for {herd}": "Conteo de {herd}",
   "site/src/home_screen.Say.awaited_by: Animals are missing near you. Your count could help {names}.": "Faltan animales cerca de usted. Su conteo podría ayudar a {names}.",
   "site/src/home_screen.Say.unconfirmed: A return from {evening} is waiting for your answer.": "{evening}: una devolución espera su respuesta.",
@@ -199,7 +201,9 @@
   "text: Home pasture": "Pastizal habitual",
   "text: Choose…": "Elija…",
   "text: Expected numbers": "Cuántas debe haber",
-  "text: Also use these numbers for the count that's already in": "Usar estos números también para el conteo ya enviado",
+  "text: With which evening do these numbers begin?": "¿Desde qué tarde rigen estos números?",
+  "text: If the herd changed after it was counted, choose the later one.": "Si el rebaño cambió después de contarlo, elija la segunda.",
+  "text: New numbers waiting": "Números nuevos en espera",
   "text: This herd has left the cooperative": "Este rebaño dejó la cooperativa",
   "text: It stays on the board until this evening closes.": "Sigue en la pizarra hasta que cierre esta tarde.",
   "text: Enter count": "Anotar conteo",
@@ -306,6 +310,8 @@
   "text: Ask the coordinator to give you a herd first.": "Primero pida a la coordinación que le asigne un rebaño.",
   "text: Both herders have confirmed that already.": "Los dos pastores ya lo confirmaron.",
   "text: Choose one of the pastures.": "Elija uno de los pastizales.",
+  "text: Choose the evening that these numbers begin with.": "Elija la tarde desde la que rigen estos números.",
+  "text: Enter a date.": "Escriba una fecha.",
   "text: Enter the count.": "Anote el conteo.",
   "text: It's a herd's home. Give that herd another first.": "Es el pastizal habitual de un rebaño. Asígnele otro primero.",
   "text: One of those pastures has been removed.": "Uno de esos pastizales fue quitado.",

@@ -2,12 +2,21 @@
 import editing { Draft }
 import messages { translate }
 import router
+import time { Date }
 import ../../share/fleece { Heads }
 import ../../src/herds { Details }
 import ../../src/pastures { Place }
 import ../../src/people { Person }
 import ./fleece_views { TallyFields }
 import ./layout { Field, Shell }
+import ./wording { evening_name }
+
+table Say                | text: Literal? {
+  waiting(evening: Text) | `These numbers are waiting for {evening}. Under each is the one that''s in force until then.`
+  in_force(heads: Int)   | `{heads, number} in force`
+}
+
+Say is translated
 
 view NewHerdScreen() at "/herds/new" in Shell {
   live land = await Server.pastures.land()
@@ -34,6 +43,8 @@ view NewHerdScreen() at "/herds/new" in Shell {
       }
     >
       <HerdFields herd={edit @draft} places={@land.places} everyone={@everyone}/>
+      <h2>{translate("Expected numbers")}</h2>
+      <TallyFields tally={edit @draft.expected}/>
       <Buttons/>
     </form>
   }
@@ -43,6 +54,7 @@ view HerdScreen(id: Text) at "/herds/{id}" in Shell {
   live saved = await Server.herds.one(id)
   live land = await Server.pastures.land()
   live everyone = await Server.people.list()
+  live is_waiting = @saved.in_force != @saved.details.expected
   var draft = Draft.of(@saved.details)
 
   <title>{@saved.details.name}</title>
@@ -57,11 +69,19 @@ view HerdScreen(id: Text) at "/herds/{id}" in Shell {
     }
   >
     <HerdFields herd={edit @draft} places={@land.places} everyone={@everyone}/>
-    if @saved.has_reported {
-      <label>
-        <input type="checkbox" name="is_for_tonight"/>
-        {translate("Also use these numbers for the count that's already in")}
-      </label>
+    <h2>{translate("Expected numbers")}</h2>
+    if @is_waiting {
+      <p class="alert">{say(:waiting(evening_name(@saved.tomorrow)))}</p>
+    }
+    <TallyFields tally={edit @draft.expected}>
+      view hint(color, _) {
+        if @is_waiting {
+          <small class="hint muted">{say(:in_force(@saved.in_force.of(color)))}</small>
+        }
+      }
+    </TallyFields>
+    if @is_waiting or @draft.expected.value() != @saved.details.expected {
+      <EveningChoice tonight={@saved.tonight} tomorrow={@saved.tomorrow}/>
     }
     <label>
       <input type="checkbox" checked={edit @draft.is_retired}/>
@@ -105,8 +125,19 @@ view HerdFields(edit herd: Draft<Details>, places: List<Place>, everyone: List<P
       </label>
     </div>
   </div>
-  <h2>{translate("Expected numbers")}</h2>
-  <TallyFields tally={edit @herd.expected}/>
+}
+
+// Neither is chosen for her, since a wrong guess makes strays out of nothing.
+view EveningChoice(tonight: Date, tomorrow: Date) {
+  <fieldset name="begins" class="stack tight">
+    <legend>{translate("With which evening do these numbers begin?")}</legend>
+    for day in [tonight, tomorrow] key day {
+      <label><input type="radio" name="begins" value={day}/> {evening_name(day)}</label>
+    }
+    <small class="muted">
+      {translate("If the herd changed after it was counted, choose the later one.")}
+    </small>
+  </fieldset>
 }
 
 view Buttons() {

@@ -16,14 +16,23 @@ data Row {
   expected: Tally,
   total: Int,
   is_retired: Bool,
+  is_waiting: Bool,
 }
 
 Row is fields.Fields
 
 fn row_of(herd: ListedHerd) -> Row {
-  ListedHerd { id, details, herder, home } = herd
-  (name, expected, is_retired) = (details.name, details.expected, details.is_retired)
-  Row { id, name, herder, home, expected, total: fleece.total(expected), is_retired }
+  ListedHerd { id, details, in_force, herder, home } = herd
+  Row {
+    id,
+    name: details.name,
+    herder,
+    home,
+    expected: in_force,
+    total: fleece.total(in_force),
+    is_retired: details.is_retired,
+    is_waiting: details.expected != in_force,
+  }
 }
 
 view HerdsScreen() at "/herds" in Shell {
@@ -58,6 +67,9 @@ view HerdsScreen() at "/herds" in Shell {
         "name" => {
           <a class="row-link" href="/herds/{row.id}">{row.name}</a>
           if row.is_retired { " " <span class="badge">{translate("Retired")}</span> }
+          if row.is_waiting {
+            " " <span class="badge">{translate("New numbers waiting")}</span>
+          }
         }
         "herder" if row.herder.is_empty() => <span class="muted">{translate("Nobody")}</span>
         else => "{@table.cell_text(row, field)}"
