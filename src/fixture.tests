@@ -20,6 +20,7 @@ pub data Family { herder: TestClient, user_id: Text, herd_id: Text, home_id: Tex
 
 pub data Cooperative {
   julia: TestClient,
+  julia_id: Text,
   rosa: Family,
   mateo: Family,
   elena: Family,
@@ -28,14 +29,14 @@ pub data Cooperative {
 }
 
 pub fn cooperative() -> Cooperative {
-  (julia, _) = invited("Julia", :coordinator)
+  (julia, julia_id) = invited("Julia", :coordinator)
   rosa = family(julia, "Rosa", "Quispe", "Lake")
   mateo = family(julia, "Mateo", "Mamani", "Ridge")
   elena = family(julia, "Elena", "Condori", "Spring")
   set_neighbors(julia, "Ridge", [rosa.home_id, elena.home_id])
   far_pampa_id = julia.send(Server.pastures.add("Far Pampa"))
   huanca_id = julia.send(Server.herds.add(herd_details("Huanca", none, far_pampa_id)))
-  Cooperative { julia, rosa, mateo, elena, huanca_id, far_pampa_id }
+  Cooperative { julia, julia_id, rosa, mateo, elena, huanca_id, far_pampa_id }
 }
 
 pub fn family(coordinator: TestClient, name: Str, herd: Name, home: Name) -> Family {

@@ -101,6 +101,21 @@ test "someone who takes over a herd can't answer for an evening on which it wasn
   })
 }
 
+test "a coordinator can't confirm in a herder's place by borrowing the herd" {
+  play(() => {
+    coop = three_short_three_over()
+    (julia, rosa, quispe) = (coop.julia, coop.rosa.herder, coop.rosa.herd_id)
+    begin_return(coop.mateo.herder, 3)
+    change_herd(julia, quispe, herd => herd.herder_id = coop.julia_id)
+    expect julia.send(Server.returns.confirm(first_return(julia))) fails e and e.kind is :forbidden
+    expect progress(julia) == (0, 3, 0)
+
+    change_herd(julia, quispe, herd => herd.herder_id = coop.rosa.user_id)
+    rosa.send(Server.returns.confirm(first_return(rosa)))
+    expect progress(julia) == (3, 0, 0)
+  })
+}
+
 test "two herders who confirm at the same moment make one return" {
   play(() => {
     coop = three_short_three_over()
