@@ -117,6 +117,18 @@ fn words_are_own(before: State, after: State, tx: Tx) -> Bool {
   })
 }
 
+// She chooses who keeps each herd, so keeping one now doesn't show that she saw its animals.
+fn no_word_for_a_borrowed_herd(before: State, after: State, tx: Tx) -> Bool {
+  not is_coordinator(tx)
+    or after.returns.all_changes(before.returns, ((day, _), old_return, new_return) => {
+      Return { pairing, owner_word, finder_word, .. } = new_return else return true
+      opening = before.register_before(day)
+      (owner_word == old_return?.owner_word or opening.is_herder(tx.user_id, pairing.owner_id))
+        and (finder_word == old_return?.finder_word
+          or opening.is_herder(tx.user_id, pairing.finder_id))
+    })
+}
+
 // Otherwise the first herder's word could be moved to animals that they never spoke of.
 fn terms_are_fixed(before: State, after: State, tx: Tx) -> Bool {
   after.returns.all_changes(before.returns, ((day, _), old_return, new_return) => {

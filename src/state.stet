@@ -188,6 +188,12 @@ pub State is saved_state.Stored {
       tx.keeps_rule("only a herd's own herder confirms for it", words_are_own(before, after, tx))
     proved require kept_words
 
+    kept_takers = tx.keeps_rule(
+      "a coordinator confirms only for a herd that was hers when the evening opened",
+      no_word_for_a_borrowed_herd(before, after, tx),
+    )
+    proved require kept_takers
+
     kept_terms = tx.keeps_rule(
       "a return begins on the open evening, and keeps its terms",
       terms_are_fixed(before, after, tx),
@@ -268,6 +274,11 @@ pub fn State.register_on(self, day: Date) -> Register {
   }
 
   Register {}
+}
+
+// The register as that evening found it, which nothing can change once the evening has opened.
+pub fn State.register_before(self, day: Date) -> Register {
+  @register_on(day.plus_days(-1) else return Register {})
 }
 
 spec fn State.is_last_register(self, saved: Date, day: Date) -> Bool {

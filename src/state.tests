@@ -210,6 +210,20 @@ test "nobody answers for an evening on which someone else kept the herd" {
   expect may_confirm == (kept_by != "mateo") and may_call_off == may_confirm
 }
 
+test "a coordinator confirms only for a herd that was hers when the evening opened" {
+  (kept_by, was_retired) = (each(some("julia"), some("mateo"), none), each(false, true))
+  var before = sample_state()
+  before.registers.put(last_night, with_herd(it => {
+    it.herder_id = kept_by
+    it.is_retired = was_retired
+  }))
+
+  before.registers.put(tonight, with_herd(it => it.herder_id = "julia"))
+  (id, saved) = each(("new", one_white(none, "julia")), ("half", one_white("rosa", "julia")))
+  expect is_allowed_in(before, "julia", db => db.returns.put((tonight, id), saved))
+    == (kept_by == "julia" and not was_retired)
+}
+
 test "a return begins on the open evening, and keeps its terms" {
   expect not is_allowed("rosa", db => db.returns.put((last_night, "new"), one_white("rosa", none)))
   expect not may_save("mateo", "half", Return { ..one_white("rosa", "mateo"), animals: 2 })
