@@ -1,10 +1,6 @@
 # Notes
 
 ## Open questions about the spec
-- **Is the coordinator trusted not to confirm in a herder's place?** She can give herself a herd
-  during the open evening, confirm for it and hand it back. The stray then counts as returned, and
-  the only sign is the name on the confirmation, which each person can change for themselves. The
-  alternative is that a change of herder waits for the next evening, even when it mends a mistake.
 - **Do strays carry over?** Here each evening stands on its own counts. An animal that's still away
   shows up again in the next count, and is matched by where the two herds are then.
 
@@ -52,6 +48,9 @@
   have one, are given the herd and confirm.
 - Nobody confirms for a herd that they don't keep, not even the coordinator, or answers for a closed
   evening on which someone else kept it.
+- A coordinator or an admin confirms for a herd, first or second, only if it was hers when that
+  return's evening opened and still is. That goes for a herd that nobody kept, too. So taking a herd
+  after an evening has opened never lets her confirm that evening's returns.
 - A return that both have confirmed is never changed or removed.
 - A herd never gets back more than it was short, or hands over more than it had extra.
 
@@ -72,6 +71,9 @@
   offered to nobody else. Until the second confirms, either herder or a coordinator can call it off.
 - A return is begun only while its evening is open, but can be confirmed or called off later. If
   the awaited herder's herd goes to someone else after that evening, it can only be called off.
+- A coordinator who can't confirm for her herd is told why in place of the button, and isn't
+  reminded of the return on later evenings. She can still call it off, or rule a suggestion out. An
+  ordinary herder who's given a herd can confirm at once.
 - A count can't be corrected or withdrawn in a way that leaves a return without its animals.
 - Either herder or a coordinator can rule out a suggestion for the evening, or undo that. The extras
   then go to the next shortage. It's undone by itself if the finder's count comes to show more

@@ -10,7 +10,7 @@ NOTES.md has who may do what, the rules, and the questions that the brief leaves
 
 Open http://127.0.0.1:8081 and sign in. Add the pastures and say which adjoin, invite the herders under People, and give each a herd under Herds. People can also join by themselves, and see nothing until they're given a herd. `stet run` prints the mail that it would send. The server starts with no settings too, but then nobody is in charge.
 
-Admins give roles, and can demote or disable each other. A coordinator chooses who keeps each herd, so could take one during the open evening and confirm for it. NOTES.md asks whether that should be so.
+Admins give roles, and can demote or disable each other. A coordinator can't confirm for a herd that she took after the evening opened, but she's still trusted to give each herd to its real herder. The app can't tell if she gives one to a friend, to a second account of her own, or to herself ahead of the evening.
 
     stet prove            # proves the claims
     stet test --scripts   # runs the tests, which need Node 22.15 or later, and Chromium

@@ -95,9 +95,24 @@ pub fn herd_on(db: State, viewer: Member, day: Date) -> Text? {
   if kept_by is none or kept_by == viewer.id { herd_id } else { none }
 }
 
+// A coordinator's herd, if it wasn't hers when that evening opened. She may have given it to
+// herself, so she can't confirm for it.
+pub fn borrowed_herd(db: State, viewer: Member, day: Date) -> Text? {
+  herd_id = try viewer.herd_id
+  is_borrowed = viewer.is_coordinator and not db.register_before(day).is_herder(viewer.id, herd_id)
+  if is_borrowed { herd_id } else { none }
+}
+
 // The side that this person may confirm for. A coordinator has no more say in that than anyone.
 pub fn side_of(db: State, tx: Tx, day: Date, pairing: Pairing) -> Side {
-  herd_id = herd_on(db, caller(db, tx), day)
+  viewer = caller(db, tx)
+  if borrowed_herd(db, viewer, day) is not none {
+    fail calls.forbidden(
+      "A coordinator can confirm only for a herd that was theirs when the evening opened."
+    )
+  }
+
+  herd_id = herd_on(db, viewer, day)
   if herd_id == pairing.owner_id { return :owner }
   if herd_id == pairing.finder_id { return :finder }
   fail calls.forbidden("Only the two herders can confirm a return.")

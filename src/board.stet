@@ -34,6 +34,8 @@ pub data Board {
   day: Date,
   is_open: Bool,
   my_herd_id: Text?,
+  // the viewer's, if she's a coordinator who came by it too late to confirm
+  borrowed_herd_id: Text?,
   is_coordinator: Bool,
   land: Land,
   herds: List<HerdLine>,
@@ -88,6 +90,7 @@ fn board_for(db: State, viewer: Member, now: Moment, day: Date) -> Board {
     day,
     is_open,
     my_herd_id: access.herd_on(db, viewer, day),
+    borrowed_herd_id: access.borrowed_herd(db, viewer, day),
     is_coordinator: viewer.is_coordinator,
     land: pastures.land_of(shown.saved.register),
     herds: herd_lines(db, viewer, shown, is_open),
@@ -116,7 +119,10 @@ fn unconfirmed_days(db: State, viewer: Member) -> List<Date> {
     if not days.has(day) { days.push(day) }
   }
 
-  days.filter(day => access.herd_on(db, viewer, day) is not none)
+  days.filter(
+    day => access.herd_on(db, viewer, day) is not none
+      and access.borrowed_herd(db, viewer, day) is none
+  )
 }
 
 fn herd_lines(db: State, viewer: Member, shown: Evening, is_open: Bool) -> List<HerdLine> {

@@ -1,7 +1,7 @@
 import tasks
 import server/scenarios { Reply, TestClient, kill, start, wait }
 import ./board { summary, tonight }
-import ./fixture { Cooperative, change_herd, cooperative, report, set_white }
+import ./fixture { Cooperative, change_herd, cooperative, off_by, report, report_at, set_white }
 import ./main { play }
 import ./people { invited }
 import ./counts
@@ -113,6 +113,42 @@ test "a coordinator can't confirm in a herder's place by borrowing the herd" {
     change_herd(julia, quispe, herd => herd.herder_id = coop.rosa.user_id)
     rosa.send(Server.returns.confirm(first_return(rosa)))
     expect progress(julia) == (3, 0, 0)
+  })
+}
+
+test "a coordinator or an admin confirms, first or second, only for a herd that she already had" {
+  play(() => {
+    coop = cooperative()
+    (taker, taker_id) = invited("Tomasa", each(:coordinator, :admin))
+    (taken, other) = each((coop.rosa, coop.mateo), (coop.mateo, coop.rosa))
+    (had_it, is_first) = (each(false, true), each(false, true))
+    change_herd(taker, taken.herd_id, herd => herd.herder_id = taker_id)
+    if had_it { wait(24h) }
+    for (family, white) in [(coop.rosa, -3), (coop.mateo, 3)] {
+      report_at(coop.julia, family.herd_id, family.home_id, off_by(white: white))
+    }
+
+    if not is_first { begin_return(other.herder, 2) }
+    if had_it {
+      begin_return(taker, 2)
+      expect progress(taker) == if is_first { (0, 2, 1) } else { (2, 0, 1) }
+    } else {
+      expect begin_return(taker, 2) fails e and e.message.starts_with("A coordinator can confirm")
+    }
+  })
+}
+
+test "an ordinary herder who's given a herd confirms that same evening" {
+  play(() => {
+    coop = cooperative()
+    report_at(coop.julia, coop.huanca_id, coop.rosa.home_id, off_by(black: -2))
+    report(coop.rosa, black: 2)
+    (pedro, pedro_id) = invited("Pedro")
+    change_herd(coop.julia, coop.huanca_id, herd => herd.herder_id = pedro_id)
+    (first, second) = each((pedro, coop.rosa.herder), (coop.rosa.herder, pedro))
+    begin_return(first, 2)
+    second.send(Server.returns.confirm(first_return(second)))
+    expect progress(coop.julia) == (2, 0, 0)
   })
 }
 

@@ -1,9 +1,9 @@
 // Two herders see a return through, each on their own screen.
-import calls { Edit }
+import calls { Edit, Seen }
 import test_tabs { BrowserTab, css }
 import server/scenarios { becomes_true, wait }
 import ./board { tonight }
-import ./fixture { change_herd, cooperative, report }
+import ./fixture { Cooperative, change_herd, cooperative, off_by, report, report_at }
 import ./main { play }
 import ./people { invited }
 import ./profile { Profile }
@@ -119,6 +119,61 @@ test "a herd's new herder is asked about an earlier evening only if nobody kept 
       expect tab.is_visible("Back with Rosa, from Mamani")
     }
   })
+}
+
+const too_late =
+  "A coordinator can confirm only for a herd that was theirs when the evening opened."
+
+test "a coordinator who takes Rosa's herd is told why she can't confirm, then or a day later" {
+  play(() => {
+    (coop, is_later) = (three_short_three_over(), each(false, true))
+    begin_return(coop.mateo.herder, 3)
+    sunday = tonight(coop.julia).day
+    if is_later { wait(24h) }
+    change_herd(coop.julia, coop.rosa.herd_id, herd => herd.herder_id = coop.julia_id)
+    tab = coop.julia.open_tab(if is_later { "/history/{sunday}" } else { "/" })
+    expect tab.texts(css(".finding h3, .finding .alert, .finding button")) == [
+      if is_later { "Waiting for Rosa to confirm" } else { "Waiting for Quispe to confirm" },
+      too_late,
+      "Call it off",
+    ]
+  })
+}
+
+test "a coordinator who takes a herd that nobody kept confirms for it from the next evening" {
+  play(() => {
+    coop = cooperative()
+    (julia, rosa) = (coop.julia, coop.rosa.herder)
+    change_herd(julia, coop.huanca_id, herd => herd.herder_id = coop.julia_id)
+    count_two_black_strays(coop)
+    tab = julia.open_tab("/")
+    expect tab.texts(css(".finding .alert, .finding button")) == [too_late, "They aren't mine"]
+    tab.close()
+    begin_return(rosa, 2)
+    sunday = tonight(julia)
+    confirming = Server.returns.confirm(Seen.of(sunday.returns[0]))
+    expect julia.send(confirming) fails e and e.message == too_late
+
+    wait(24h)
+    expect julia.send(confirming) fails e and e.message == too_late
+    expect tonight(julia).unconfirmed_days.is_empty()
+    office = julia.open_tab("/history/{sunday.day}")
+    expect office.texts(css(".finding .alert, .finding button")) == [too_late, "Call it off"]
+    office.click("Call it off")
+    expect julia.send(Server.board.on(sunday.day)).returns.is_empty()
+
+    count_two_black_strays(coop)
+    begin_return(rosa, 2)
+    office.visit("/")
+    office.click("Yes, I confirm")
+    expect tonight(julia).totals.returned == 2
+  })
+}
+
+// Two of the Huanca herd are with Rosa.
+fn count_two_black_strays(coop: Cooperative) {
+  report_at(coop.julia, coop.huanca_id, coop.rosa.home_id, off_by(black: -2))
+  report(coop.rosa, black: 2)
 }
 
 // The first press after a suggestion has changed on the screen only points that out.

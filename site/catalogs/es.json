@@ -300,6 +300,7 @@
   "text: OK": "Aceptar",
   "text: Notifications": "Avisos",
   "text: This browser is too old for this page, so parts of it may not work.": "Este navegador es muy antiguo, y puede que partes de la página no funcionen.",
+  "text: A coordinator can confirm only for a herd that was theirs when the evening opened.": "Quien coordina solo puede confirmar por un rebaño que ya era suyo cuando se abrió esa tarde.",
   "text: A herd was counted there this evening.": "Esta tarde se contó un rebaño allí.",
   "text: A password has to be 1 to 4,096 bytes.": "La contraseña debe tener de 1 a 4096 bytes.",
   "text: A return is recorded against this count, so it has to go on showing those animals as they were before they went home.": "Este conteo tiene una devolución registrada, así que debe seguir mostrando esos animales como estaban antes de devolverlos.",

@@ -8,7 +8,7 @@ import ../../src/reckoning { Lead }
 import ../../src/returns
 import ./fleece_views { Alpaca, color_name }
 import ./lookup { has_a_say, herd_in, is_party, keeper }
-import ./pair_card { HerdNote, PairCard }
+import ./pair_card { BorrowedHerdNotice, HerdNote, PairCard }
 
 table Say                                | text: Literal? {
   talk_to(name: Text)                    | `Talk to {name}`
@@ -23,6 +23,7 @@ Say is translated
 pub view LeadCard(board: Board, lead: Lead) {
   live owner = herd_in(board, lead.pairing.owner_id)
   live finder = herd_in(board, lead.pairing.finder_id)
+  live is_borrowed = is_party(lead.pairing, board.borrowed_herd_id)
   live title = if board.my_herd_id == lead.pairing.owner_id {
     say(:talk_to(keeper(@finder)))
   } else if board.my_herd_id == lead.pairing.finder_id {
@@ -37,9 +38,10 @@ pub view LeadCard(board: Board, lead: Lead) {
     }
     <HerdNote herd={@owner}/>
     <HerdNote herd={@finder}/>
-    if board.is_open and is_party(lead.pairing, board.my_herd_id) {
+    if board.is_open and is_party(lead.pairing, board.my_herd_id) and not @is_borrowed {
       <Answer board={board} lead={lead}/>
     } else if board.is_open and board.is_coordinator {
+      if @is_borrowed { <BorrowedHerdNotice/> }
       <div class="row"><RuleOutButton board={board} lead={lead}/></div>
     }
   </PairCard>

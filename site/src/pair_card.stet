@@ -56,6 +56,15 @@ pub fn dial(phone: Str) -> Href {
   if digits.strip_prefix("+") is some(rest) { "tel:+{rest}" } else { "tel:{digits}" }
 }
 
+// This stands where the button to confirm would be.
+pub view BorrowedHerdNotice() {
+  <p class="alert warning">
+    {translate(
+      "A coordinator can confirm only for a herd that was theirs when the evening opened."
+    )}
+  </p>
+}
+
 pub view HerdNote(herd: HerdLine) {
   if herd.reported is some(reported) and not reported.note.is_blank() {
     <p class="note">"{keeper(herd)}: “{reported.note}”"</p>

@@ -5,7 +5,7 @@ import messages { translate }
 import ../../src/board { Board }
 import ../../src/returns { Handover }
 import ./lookup { has_a_say, herd_in, keeper }
-import ./pair_card { PairCard }
+import ./pair_card { BorrowedHerdNotice, PairCard }
 
 table Say                             | text: Literal? {
   returned(owner: Text, finder: Text) | `Back with {owner}, from {finder}`
@@ -30,7 +30,9 @@ fn awaited_id(handover: Handover) -> Text? {
 pub view ReturnCard(board: Board, handover: Handover) {
   live decision = calls.deciding_on(handover)
   live pairing = handover.pairing
-  live is_my_turn = awaited_id(handover) is some(herd_id) and board.my_herd_id == herd_id
+  live is_borrowed = awaited_id(handover) is some(herd_id) and board.borrowed_herd_id == herd_id
+  live is_my_turn =
+    awaited_id(handover) is some(herd_id) and board.my_herd_id == herd_id and not @is_borrowed
 
   <PairCard
     board={board}
@@ -42,6 +44,7 @@ pub view ReturnCard(board: Board, handover: Handover) {
       <Word given_by={handover.owner_name} expected={keeper(herd_in(board, @pairing.owner_id))}/>
       <Word given_by={handover.finder_name} expected={keeper(herd_in(board, @pairing.finder_id))}/>
     </p>
+    if @is_borrowed { <BorrowedHerdNotice/> }
     if handover.standing is :awaiting(_) and has_a_say(board, @pairing) {
       <div class="row">
         if @is_my_turn {
@@ -63,6 +66,7 @@ fn title(board: Board, handover: Handover) -> Text {
   herd_id = awaited_id(handover) else return say(:returned(keeper(owner), keeper(finder)))
   awaited = herd_in(board, herd_id)
   if board.my_herd_id != awaited.id { return say(:waiting_for(keeper(awaited))) }
+  if board.borrowed_herd_id == awaited.id { return say(:waiting_for(awaited.name)) }
   if awaited.id == owner.id {
     say(:did_you_get(keeper(finder)))
   } else {
