@@ -4,7 +4,7 @@ import calls
 import time { Date }
 import server/backend { Staff, Tx, User }
 import server/private_rows { Private }
-import ../share/fleece { Tally }
+import ../share/fleece { Color, Tally }
 import ./calendar { open_evening }
 import ./matching { Pairing }
 import ./register { Herd, Register }
@@ -74,6 +74,10 @@ pub fn register_to_keep(db: State, _: Staff, now: Moment) -> Register {
 }
 
 pub fn herd_to_count(db: State, viewer: Member, now: Moment, herd_id: Str) -> Herd {
+  claim if succeeds {
+    identical(db.register_on(open_evening(now)).herds.get(herd_id), some(result))
+  }
+
   register = db.register_on(open_evening(now))
   if not viewer.is_coordinator and not register.is_herder(viewer.id, herd_id) {
     fail calls.forbidden("That isn't your herd.")
@@ -135,6 +139,9 @@ pub fn check_open(day: Date, now: Moment) {
 // A herd is its family's savings, so its size is kept from the other herders.
 pub fn numbers(viewer: Member, stored: Private<Tally>) -> Tally {
   claim succeeds == (viewer.is_coordinator or viewer.herd_id == some(stored.owner))
+  claim if succeeds {
+    every color: Color { result.of(color) == heads_in(stored, color) }
+  }
 
   if not viewer.is_coordinator and viewer.herd_id != some(stored.owner) {
     fail calls.forbidden("That isn't your herd.")
@@ -159,6 +166,10 @@ pub fn herders_phone(db: State, _: Member, herd: Herd) -> Phone {
 pub spec fn belongs(register: Register, user_id: Str, rank: Int) -> Bool {
   rank >= Role.coordinator.rank()
     or (any herd_id, _ in register.herds { register.is_herder(user_id, herd_id) })
+}
+
+pub spec fn heads_in(stored: Private<Tally>, color: Color) -> Int {
+  stored.read(private_rows.read_as(stored.owner))?.of(color) else 0
 }
 
 // The member is that person, with no herd or role that isn't theirs.

@@ -4,7 +4,7 @@ import time { Date }
 import server/backend { Now, Tx, User }
 import server/private_rows { Private }
 import server/store
-import ../share/fleece { ByColor, Heads, Tally }
+import ../share/fleece { ByColor, Color, Heads, Tally }
 import ./access { Member }
 import ./account
 import ./calendar { open_evening }
@@ -73,6 +73,8 @@ export mutation send(
   herd_id: Text,
   change: Edit<Report?>,
 ) -> Report? {
+  claim if succeeds { keeps_numbers(old db, db, (day, herd_id)) }
+
   viewer = access.caller(db, tx)
   access.check_open(day, tx.now)
   herd = access.herd_to_count(db, viewer, tx.now, herd_id)
@@ -93,6 +95,10 @@ export mutation send(
     sent_at: tx.now,
   }
 
+  prove every color: Color {
+    compared_with(count, color) == expected_on(db, (day, herd_id), herd, color)
+  }
+
   save(edit db, day, herd_id, count)
   report
 }
@@ -105,6 +111,8 @@ export mutation withdraw(
   herd_id: Text,
   seen: Seen<Report>,
 ) {
+  claim if succeeds { keeps_numbers(old db, db, (day, herd_id)) }
+
   viewer = access.caller(db, tx)
   access.check_open(day, tx.now)
   herd = access.herd_to_count(db, viewer, tx.now, herd_id)
@@ -117,12 +125,27 @@ export mutation withdraw(
 
 // Keeps the evening to the numbers that it has now, whatever becomes of the register or the count.
 pub fn hold_numbers(edit db: State, viewer: Member, day: Date, herd_id: Str, herd: Herd) {
+  claim if succeeds {
+    db.held_numbers.row((day, herd_id)) is some(held)
+      and (every color: Color {
+        access.heads_in(held.expected, color) == expected_on(old db, (day, herd_id), herd, color)
+      })
+  }
+
   expected = expected_for(db, viewer, day, herd_id, herd)
   db.held_numbers.put((day, herd_id), HeldNumbers { expected: Private(herd_id, expected) })
 }
 
 // Gives the evening the register's numbers, and compares a count that's in with them afresh.
 pub fn compare_again(edit db: State, viewer: Member, day: Date, herd_id: Str, expected: Tally) {
+  claim if succeeds {
+    identical(db.registers, (old db).registers) and db.held_numbers.row((day, herd_id)) is none
+  }
+
+  claim if succeeds and db.counts.row((day, herd_id)) is some(compared) {
+    every color: Color { compared_with(compared, color) == expected.of(color) }
+  }
+
   db.held_numbers.remove((day, herd_id))
   var count = db.counts.get((day, herd_id)) else return
   count.differences = fleece.differences(access.numbers(viewer, count.counted), expected)
@@ -130,6 +153,8 @@ pub fn compare_again(edit db: State, viewer: Member, day: Date, herd_id: Str, ex
 }
 
 fn save(edit db: State, day: Date, herd_id: Str, count: Count) {
+  claim if succeeds { identical(db.counts.row((day, herd_id)), some(count)) }
+
   earlier = db.counts.get((day, herd_id))
   has_more = fleece.by_color(
     color => count.differences.of(color) > max(0, earlier?.differences.of(color) else 0)
@@ -193,6 +218,12 @@ fn report_of(viewer: Member, count: Count) -> Report {
 
 // The herd's one set of numbers for that evening. A count that's in has them in its differences.
 pub fn expected_for(db: State, viewer: Member, day: Date, herd_id: Str, herd: Herd) -> Tally {
+  claim if succeeds {
+    every color: Color {
+      result.of(color) == expected_on(db, (day, herd_id), herd, color)
+    }
+  }
+
   count = db.counts.get((day, herd_id)) else {
     held = db.held_numbers.get((day, herd_id))
     return access.numbers(viewer, held?.expected else herd.expected)
@@ -200,4 +231,25 @@ pub fn expected_for(db: State, viewer: Member, day: Date, herd_id: Str, herd: He
 
   counted = access.numbers(viewer, count.counted)
   fleece.by_color(color => Heads(counted.of(color) - count.differences.of(color)))
+}
+
+// ## What the claims mean
+
+// How many of that color the herd is expected to have, for that evening and id.
+pub spec fn expected_on(db: State, key: (Date, Text), herd: Herd, color: Color) -> Int {
+  if db.counts.row(key) is some(count) { return compared_with(count, color) }
+  access.heads_in(db.held_numbers.row(key)?.expected else herd.expected, color)
+}
+
+spec fn compared_with(count: Count, color: Color) -> Int {
+  access.heads_in(count.counted, color) - count.differences.of(color)
+}
+
+// The herd has the numbers that it had for that evening, and so any count was compared with those.
+spec fn keeps_numbers(before: State, after: State, key: (Date, Text)) -> Bool {
+  identical(after.registers, before.registers)
+    and before.register_on(key.0).herds.get(key.1) is some(herd)
+    and (every color: Color {
+      expected_on(after, key, herd, color) == expected_on(before, key, herd, color)
+    })
 }

@@ -3,7 +3,7 @@ import calls { Edit }
 import time { Date }
 import server/backend { Now, Staff, Tx }
 import server/private_rows { Private }
-import ../share/fleece { Tally }
+import ../share/fleece { Color, Tally }
 import ./access { Member }
 import ./account
 import ./calendar { next_evening, open_evening }
@@ -66,6 +66,26 @@ export mutation update(
   change: Edit<Details>,
   begins: Date? = none,
 ) -> Details {
+  spec day = open_evening((old tx).now)
+  claim if succeeds {
+    (old db).register_on(day).herds.get(id) is some(was)
+      and db.registers.row(day) is some(changed)
+      and changed.herds.get(id) is some(kept)
+      and (every color: Color {
+        counts.expected_on(db, (day, id), kept, color)
+          == if begins == day {
+            Int(result.expected.of(color))
+          } else {
+            counts.expected_on(old db, (day, id), was, color)
+          }
+      })
+  }
+
+  // Numbers that begin with the next evening never change how the open one comes out.
+  claim if succeeds and begins != day {
+    identical(db, State { ..old db, registers: db.registers, held_numbers: db.held_numbers })
+  }
+
   var register = access.register_to_keep(db, staff, tx.now)
   (viewer, tonight) = (access.coordinator(db, staff, tx.now), open_evening(tx.now))
   herd = register.herd(id)
@@ -97,6 +117,13 @@ fn details_of(viewer: Member, herd: Herd) -> Details {
 }
 
 fn put_herd(edit register: Register, db: State, tonight: Date, id: Str, details: Details) {
+  claim if succeeds {
+    register.herds.get(id) is some(put)
+      and (every color: Color {
+        access.heads_in(put.expected, color) == details.expected.of(color)
+      })
+  }
+
   Details { name, herder_id, home_id, ear_mark, expected, is_retired } = details
   if register.herds.any((other, herd) => other != id and is_same_name(herd.name, name)) {
     fail calls.invalid("Another herd has that name.", field: "name")
