@@ -5,7 +5,7 @@ import server/two_worlds
 import ../share/fleece { Heads, Tally }
 import ./account { joined, signed_in }
 import ./board { tonight }
-import ./fixture { herd_details, off_by, report_at }
+import ./fixture { herd_details, off_by, report_at, set_white }
 import ./main { play }
 import ./people { id_of, invited }
 import ./reckoning { Lead }
@@ -65,6 +65,31 @@ test "a herder can't tell how large another's herd is" with scenarios {
     answer_lead(bo.0, admin, tonight(bo.0).reckoning.leads[0])
     expect tonight(bo.0).totals.half_confirmed == 1
   })
+}
+
+test "a herder can't tell which numbers are waiting for another's herd" with scenarios {
+  set_time_limit(5m)
+  two_worlds.run(play, worlds => {
+    (admin, bo) = (signed_in("admin"), invited("bo"))
+    lake = admin.send(Server.pastures.add("Lake"))
+    mamani = admin.send(Server.herds.add(herd_details("Mamani", bo.1, lake)))
+    quispe = admin.send(Server.herds.add(herd_details("Quispe", none, lake)))
+    report_at(bo.0, mamani, lake, off_by(white: 3))
+    report_at(admin, quispe, lake, off_by(white: -3))
+    _ = worlds.secretly_either(
+      owner: admin,
+      outsiders: [bo.0],
+      () => set_waiting(admin, quispe, 37),
+      () => set_waiting(admin, quispe, 90),
+    )
+
+    answer_lead(bo.0, admin, tonight(bo.0).reckoning.leads[0])
+  })
+}
+
+fn set_waiting(admin: TestClient, herd_id: Str, white: Heads) -> Reply {
+  set_white(admin, herd_id, white, :tomorrow)
+  admin.post_call(Server.herds.list())
 }
 
 const made_up_lead: Lead = Lead {

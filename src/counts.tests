@@ -1,12 +1,16 @@
+import tasks
 import test_tabs { BrowserTab, css }
+import server/saved_state
 import server/scenarios { anonymous, kill, start, wait }
 import ./account { joined }
 import ./board { summary, tonight }
 import ./fixture {
   Family, change_herd, cooperative, full_herd, off_by, report, report_at, set_white, white_on_sheet,
 }
+import ./herds
 import ./main { play }
 import ./pastures { place_named }
+import ./register { Pasture, Register, Spot }
 
 with scenarios
 
@@ -193,6 +197,52 @@ test "a morning sale makes no extras of last night's count, whether that's late 
     report(mateo, white: -3)
     expect summary(tonight(coop.julia)).is_empty()
   })
+}
+
+test "a count and new numbers that are sent at the same moment agree, whichever comes first" {
+  play(() => {
+    coop = cooperative()
+    (mateo, is_from_tonight) = (coop.mateo, each(false, true))
+    saved = coop.julia.send(Server.herds.one(mateo.herd_id))
+    fewer = herds.Details { ..saved.details, expected: off_by(white: -3) }
+    begins = if is_from_tonight { saved.tonight } else { saved.tomorrow }
+    selling = Server.herds.update(mateo.herd_id, Edit.of(saved.details, fewer), begins)
+    counted = Edit.of(none, some(Report { pasture_id: mateo.home_id, counted: full_herd }))
+    sending = Server.counts.send(saved.tonight, mateo.herd_id, counted)
+    simulate(only: [], () => {
+      _ = tasks.map_index(2, at => {
+        if at == 0 { coop.julia.post_call(selling) } else { mateo.herder.post_call(sending) }
+      })
+    })
+
+    board = tonight(coop.julia)
+    expect board.totals.reported == 1
+    expect summary(board) == if is_from_tonight { ["Mamani has 3 spare white"] } else { [] }
+  })
+}
+
+// Earlier releases saved a morning sale in the register alone, and held no numbers.
+test "a count from an earlier release keeps its numbers, even when it's withdrawn and resent" {
+  now = time.parse("2027-03-01T08:00:00-05:00") else never
+  (day, sent) = (open_evening(now), Report { pasture_id: "ridge", counted: full_herd })
+  var db = State {}, register = Register {}, tx = saved_state.fake_tx("mateo", now, 0)
+  register.pastures["ridge"] = Pasture { name: "Ridge", spot: Spot { column: 0, row: 0 } }
+  herd = Herd {
+    name: "Mamani",
+    herder_id: "mateo",
+    home_id: "ridge",
+    expected: Private("mamani", full_herd),
+  }
+
+  register.herds["mamani"] = herd
+  db.registers.put(day, register)
+  _ = send(edit db, edit tx, day, "mamani", Edit.of(none, some(sent)))
+  register.herds["mamani"] = Herd { ..herd, expected: Private("mamani", off_by(white: -3)) }
+  db.registers.put(day, register)
+
+  withdraw(edit db, edit tx, day, "mamani", Seen.of(sent))
+  _ = send(edit db, edit tx, day, "mamani", Edit.of(none, some(sent)))
+  expect db.counts.get((day, "mamani"))?.differences.white == 0
 }
 
 test "a count needs a pasture that exists and a herd that hasn't left" {
