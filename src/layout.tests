@@ -1,9 +1,10 @@
 // A fuller cooperative, to see that each screen fits. `busy_evening` also suits screenshots.
-import test_tabs { css }
+import test_tabs { BrowserTab, css }
 import server/scenarios { TestClient }
 import ../share/fleece { Tally }
 import ./fixture {
-  Family, change_herd, cooperative, family, full_herd, herd_details, off_by, report, report_at,
+  Cooperative, Family, change_herd, cooperative, family, full_herd, herd_details, off_by, report,
+  report_at,
 }
 import ./herds
 import ./main { play }
@@ -76,6 +77,49 @@ test "each tab leads to its screen" {
       tab.click(css("nav a", text: label))
       expect tab.texts(css("h1")) == [heading]
         and tab.texts(css(".shell > header [aria-current=page]")) == [label]
+    }
+  })
+}
+
+// The fixture's four pastures, and more up to this many.
+fn with_pastures(count: Int) -> Cooperative {
+  coop = cooperative()
+  for number in 5..=count { _ = coop.julia.send(Server.pastures.add("Pampa {number}")) }
+  coop
+}
+
+// How large the map's smallest names are on the screen. style.css draws them 15 units high.
+fn name_pixels(tab: BrowserTab) -> F64 {
+  view_box = (tab.attribute(css(".drawing"), "viewBox") else never).words().list()
+  (width, height) = (view_box[2].to_float() else never, view_box[3].to_float() else never)
+  drawn = tab.bounding_box(css(".drawing"))
+  15.0 * min(drawn.width / width, drawn.height / height)
+}
+
+fn expect_readable(tab: BrowserTab) {
+  expect name_pixels(tab) >= 12.0
+  expect not tab.overflows_horizontally(css("html"))
+  frame = tab.bounding_box(css(".sketch"))
+  expect tab.bounding_boxes(css(".pasture-name")).any(name => name.overlaps(frame))
+}
+
+test "on a phone, both maps can be read from the start, however the pastures are spread" {
+  set_time_limit(3m)
+  play(() => {
+    (count, spot) = each(
+      (12, Spot { column: 3, row: 0 }),
+      (12, Spot { column: 50, row: -50 }),
+      (4, Spot { column: 3, row: 0 }),
+      (4, Spot { column: 0, row: 30 }),
+    )
+
+    coop = with_pastures(count)
+    coop.julia.send(Server.pastures.move(coop.far_pampa_id, spot))
+    tab = coop.julia.open_tab("/account")
+    tab.resize(390, 800)
+    for path in ["/board", "/pastures", "/pastures?chosen={coop.far_pampa_id}"] {
+      tab.visit(path)
+      expect_readable(tab)
     }
   })
 }
