@@ -85,3 +85,5 @@
 - A herder chooses whether to give a phone number. It shows only on the open evening, for as long as
   the herd is in their name, even if their account is disabled.
 - No two herds, and no two pastures, have the same name.
+- On a phone or a narrow window, both maps start with their names at 12 pixels or more, and pan.
+  They start at the chosen pasture, or where the viewer's own herd is, or else at the first.

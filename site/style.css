@@ -45,11 +45,14 @@ fieldset[name=code] { display: contents }
 @media (min-width: 60rem) { .with-aside { grid-template-columns: minmax(0, 1fr) 22rem } }
 
 /* The sketch map. */
-.sketch { padding-bottom: 2rem; border: 1px solid var(--border); border-radius: var(--radius); background: color-mix(in oklab, var(--straw) 16%, var(--background)) }
+.sketch { border: 1px solid var(--border); border-radius: var(--radius); background: color-mix(in oklab, var(--straw) 16%, var(--background)) }
 .sketch .drawing { display: block; width: 100%; margin-inline: auto }
+@media (width < 60rem) { .sketch { height: min(var(--readable-height) + 4rem, 26rem) } }
+@media (width >= 60rem) { .sketch .pane { padding-bottom: 2rem } }
 .sketch text { text-anchor: middle; fill: var(--foreground) }
 .sketch .path { stroke: color-mix(in oklab, var(--straw) 70%, var(--muted-foreground)); stroke-width: 7; stroke-linecap: round; stroke-dasharray: 1 13 }
 .sketch .patch { fill: color-mix(in oklab, var(--grass) 32%, var(--background)); stroke: color-mix(in oklab, var(--grass) 70%, var(--background)); stroke-width: 2 }
+/* sketch.stet's readable_scale goes by the smaller of these two. */
 .sketch .pasture-name { font-size: 17px; font-weight: 650 }
 .sketch .herd { font-size: 15px }
 .sketch .herd.silent { font-style: italic }

@@ -1,6 +1,6 @@
 // A fuller cooperative, to see that each screen fits. `busy_evening` also suits screenshots.
 import test_tabs { BrowserTab, css }
-import server/scenarios { TestClient }
+import server/scenarios { TestClient, wait }
 import ../share/fleece { Tally }
 import ./fixture {
   Cooperative, Family, change_herd, cooperative, family, full_herd, herd_details, off_by, report,
@@ -121,5 +121,23 @@ test "on a phone, both maps can be read from the start, however the pastures are
       tab.visit(path)
       expect_readable(tab)
     }
+  })
+}
+
+test "on a phone, the map pans to a pasture that's out of sight, and a tap opens it" {
+  play(() => {
+    tab = with_pastures(12).julia.open_tab("/account")
+    tab.resize(390, 800)
+    tab.visit("/pastures")
+    (map, spring) = (css(".sketch"), css("[aria-label=Spring]"))
+    expect not tab.bounding_box(spring).overlaps(tab.bounding_box(map))
+    tab.finger_down(map, 330.0, 150.0)
+    for x in [250.0, 150.0, 40.0] { tab.finger_move(map, x, 150.0) }
+    wait(1s)
+    tab.finger_up()
+    expect tab.bounding_box(spring).overlaps(tab.bounding_box(map))
+    tab.tap(spring)
+    expect tab.value("Name") == "Spring"
+    expect_readable(tab)
   })
 }

@@ -24,6 +24,7 @@ pub view EveningMap(board: Board) {
     <Sketch
       land={board.land}
       spots={board.land.places.map(place => place.spot)}
+      focus_id={board.herds.first_where(herd => herd.id == board.my_herd_id)?.pasture_id else ""}
       label={translate("Map of the evening")}
     >
       for place in board.land.places {

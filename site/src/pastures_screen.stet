@@ -53,7 +53,12 @@ view EditableSketch(land: Land, edit chosen: Text) {
   live taken = land.places.map(place => place.spot)
   live free = if land.places.any(it => it.id == @chosen) { free_spots(@taken) } else { [] }
 
-  <Sketch land={land} spots={@taken + @free} label={translate("Map of the pastures")}>
+  <Sketch
+    land={land}
+    spots={@taken + @free}
+    focus_id={@chosen}
+    label={translate("Map of the pastures")}
+  >
     for spot in @free key (spot.column, spot.row) {
       <MapButton
         spot={spot}
