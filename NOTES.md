@@ -87,3 +87,5 @@
 - No two herds, and no two pastures, have the same name.
 - On a phone or a narrow window, both maps start with their names at 12 pixels or more, and pan.
   They start at the chosen pasture, or where the viewer's own herd is, or else at the first.
+- The Pastures screen lists every pasture by name, with those that it adjoins, and opens it from
+  there.

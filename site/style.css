@@ -66,6 +66,8 @@ fieldset[name=code] { display: contents }
 .sketch .free-spot { fill: transparent; stroke: var(--muted-foreground); stroke-width: 2; stroke-dasharray: 5 6 }
 .sketch [role=button] { cursor: pointer; outline: none }
 .sketch [role=button]:is(:hover, :focus-visible, [aria-pressed=true]) :is(.patch, .free-spot) { stroke: var(--primary); stroke-width: 4 }
+.pasture-list :is(div, strong, small) { min-width: 0; white-space: normal; overflow-wrap: anywhere }
+#pasture-forms { min-width: 0; outline: none; overflow-wrap: anywhere }
 
 /* Fleece. */
 .fleece-white { --fleece: #fffaf0 }

@@ -141,3 +141,41 @@ test "on a phone, the map pans to a pasture that's out of sight, and a tap opens
     expect_readable(tab)
   })
 }
+
+test "on a phone, the list has each pasture's borders, and brings its form into sight" {
+  play(() => {
+    tab = with_pastures(12).julia.open_tab("/pastures")
+    tab.resize(390, 800)
+    listed = tab.texts(css(".pasture-list :is(strong, small)"))
+    expect listed.size == 24
+    expect listed[..4] == ["Far Pampa", "Adjoins nothing", "Lake", "Adjoins Ridge"]
+    expect listed[20..] == ["Ridge", "Adjoins Lake and Spring", "Spring", "Adjoins Ridge"]
+    for name in ["Spring", "Far Pampa"] {
+      tab.click(css(".pasture-list strong", text: name))
+      wait(1s)
+      expect tab.value("Name") == name and 60.0 < tab.bounding_box("Name").y < 700.0
+      expect_readable(tab)
+    }
+
+    tab.type("Adjoins", "spr")
+    tab.click(css("[role=option]", text: "Spring"))
+    tab.click("Save")
+    borders = tab.texts(css(".pasture-list small"))
+    expect (borders[0], borders[11]) == ("Adjoins Spring", "Adjoins Far Pampa and Ridge")
+  })
+}
+
+test "on a phone, a pasture with the longest name and many borders still fits" {
+  play(() => {
+    (julia, name) = (with_pastures(12).julia, "W".repeat(40))
+    others = julia.send(Server.pastures.land()).places.map(place => place.id)
+    id = julia.send(Server.pastures.add(name))
+    set_neighbors(julia, name, others)
+    tab = julia.open_tab("/pastures")
+    tab.resize(390, 800)
+    for path in ["/pastures", "/pastures?chosen={id}", "/board"] {
+      tab.visit(path)
+      expect_readable(tab)
+    }
+  })
+}

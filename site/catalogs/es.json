@@ -56,6 +56,7 @@
   "site/src/pair_card.Say.call: Call {name}": "Llamar a {name}",
   "site/src/pasture_form.Say.remove: Remove {name}?": "¿Quitar {name}?",
   "site/src/pastures_screen.Say.move_to: Move to column {column}, row {row}": "Mover a la columna {column}, fila {row}",
+  "site/src/pastures_screen.Say.adjoins: Adjoins {names}": "Colinda con {names}",
   "site/src/people_screen.Say.keeps: Keeps {herd}": "Cuida {herd}",
   "site/src/people_screen.Say.make: Make {role, select, herder {herder} coordinator {coordinator} other {admin}}": "Nombrar {role, select, herder {pastor(a)} coordinator {coordinador(a)} other {administrador(a)}}",
   "site/src/people_screen.Say.make_person: Make {email} {role, select, herder {herder} coordinator {coordinator} other {admin}}": "Nombrar a {email} {role, select, herder {pastor(a)} coordinator {coordinador(a)} other {administrador(a)}}",
@@ -250,7 +251,8 @@
   "text: Remove": "Quitar",
   "text: Strays are looked for on the same pasture, and on those that adjoin it.": "Los animales perdidos se buscan en el mismo pastizal y en los colindantes.",
   "text: Add the cooperative's pastures, and they'll be drawn here.": "Agregue los pastizales de la cooperativa y aparecerán aquí.",
-  "text: Choose a pasture on the map to say what it adjoins, or to move it.": "Elija un pastizal en el mapa para indicar con cuáles colinda, o para moverlo.",
+  "text: Choose a pasture on the map or in the list to say what it adjoins, or to move it.": "Elija un pastizal en el mapa o en la lista para indicar con cuáles colinda, o para moverlo.",
+  "text: Adjoins nothing": "No colinda con ninguno",
   "text: New pasture": "Nuevo pastizal",
   "text: Add": "Agregar",
   "text: Map of the pastures": "Mapa de los pastizales",

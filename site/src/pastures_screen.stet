@@ -1,4 +1,6 @@
 // Where the coordinator keeps the pastures, and records which of them adjoin.
+import icons { Icon }
+import locale
 import messages { translate }
 import ../../src/pastures { Land, Place }
 import ../../src/register { Coordinate, Spot }
@@ -8,6 +10,7 @@ import ./sketch { Patch, Sketch, center, fitted }
 
 table Say                        | text: Literal? {
   move_to(column: Int, row: Int) | `Move to column {column}, row {row}`
+  adjoins(names: Text) | `Adjoins {names}`
 }
 
 Say is translated
@@ -27,12 +30,12 @@ view PasturesScreen(edit chosen: Text = "") at "/pastures" in Shell {
     } else {
       <EditableSketch land={@land} chosen={edit @chosen}/>
     }
-    <div class="stack">
+    <div class="stack" id="pasture-forms" tabindex="-1">
       if @place is some(place) {
         <PastureForm key={place.id} place={place} land={@land} on.close={@chosen = ""}/>
       } else if not @land.places.is_empty() {
         <p class="muted">
-          {translate("Choose a pasture on the map to say what it adjoins, or to move it.")}
+          {translate("Choose a pasture on the map or in the list to say what it adjoins, or to move it.")}
         </p>
       }
       <form
@@ -46,7 +49,47 @@ view PasturesScreen(edit chosen: Text = "") at "/pastures" in Shell {
         <button>{translate("Add")}</button>
       </form>
     </div>
+    if not @land.places.is_empty() {
+      <PastureList
+        land={@land}
+        on.choose={
+          @chosen = value
+          Window.focus("pasture-forms")
+          Window.scroll_into_view("pasture-forms")
+        }
+      />
+    }
   </div>
+}
+
+view PastureList(land: Land, on.choose: Text) {
+  live places = by_name(land.places)
+
+  <ul class="list pasture-list" aria-label={translate("Pastures")}>
+    for place in @places {
+      neighbors = @places.filter(other => place.details.neighbors.has(other.id))
+      <li>
+        <button class="plain" on.click={on.choose(place.id)}>
+          <div>
+            <strong>{place.details.name}</strong>
+            <small>
+              if neighbors.is_empty() {
+                {translate("Adjoins nothing")}
+              } else {
+                {say(:adjoins(locale.list(neighbors.map(other => other.details.name))))}
+              }
+            </small>
+          </div>
+          <Icon name={icons.chevron_right}/>
+        </button>
+      </li>
+    }
+  </ul>
+}
+
+fn by_name(take places: List<Place>) -> List<Place> {
+  locale.sort_by(edit places, place => place.details.name)
+  places
 }
 
 view EditableSketch(land: Land, edit chosen: Text) {
