@@ -2,7 +2,7 @@
 
 An alpaca cooperative's evening count. Each herder sends their count by fleece color, with the pasture that they grazed. The app sets one herd's missing animals against a neighbor's extras, says who should talk to whom, and keeps unexplained losses apart from those that wait on a silent neighbor. A stray counts as returned once both herders confirm it. The page is made for phones, in English and Spanish.
 
-NOTES.md has who may do what, the rules, and the questions that the brief leaves open.
+NOTES.md has who may do what, the rules, and the question that's still open.
 
 ## Starting it
 
@@ -29,16 +29,24 @@ Of the board that the server sends, for any evening and whatever is saved (src/p
 
 Of every mutation, including any that's added later (src/rules.stet):
 - Only the account that keeps a herd confirms a return for it, and not for a closed evening on which another kept it. A return begins between herds whose counts then put them near each other, keeps its herds, color and number, and never changes once both have confirmed.
+- A coordinator or an admin confirms only for a herd that was also hers in the last register from before that return's evening.
 - Only its herder or a coordinator changes a herd's count, or rules out one of its suggestions, and only for the open evening. Neither is saved in someone else's name, though comparing a count with new numbers keeps its sender.
+- Only its herder or a coordinator changes which numbers are held for a herd, and only for the open evening.
 - When a herd's count comes to show more extras of a color, no suggestion of those stays ruled out.
 - A count belongs to a herd on the register, and a herd is never deleted, or taken off an evening that waits for it.
 - Only a coordinator changes the herds and the pastures, and never for an evening that has closed.
 
 A mutation that refused everything would keep these too. That a valid call is accepted, and saves what was asked for, is only tested.
 
+Of a herd's expected numbers (src/counts.stet and src/herds.stet):
+- Sending, correcting or withdrawing its count leaves its numbers for that evening as they were, and a count's shortages and extras are its differences from those.
+- When the coordinator saves the herd and chooses the open evening, its numbers for that evening become the ones that she gave, and a count that's in differs from those. Otherwise they stay as they were, and so does every count, return and ruling.
+
+These cover the three mutations that there are today. That the sheet and the herd's form show those numbers, that nothing is saved until she chooses, that the other herds keep theirs, and that waiting numbers do begin with the next evening are only tested.
+
 Of who sees what (src/access.stet and src/privacy.stet):
 - Every herder and coordinator is sent the board and the history. Someone who is neither gets the same answer from those and from the count sheets whatever is saved, refusals included.
-- A herd's saved numbers can be opened by only one function, which refuses anyone but a coordinator or the herder of the herd that they're filed under. The board and the history never call it, and a herder who asks for another's sheet gets the same refusal whatever is in it.
+- A herd's saved numbers, waiting or in force, can be opened by only one function, which refuses anyone but a coordinator or the herder of the herd that they're filed under. The board and the history never call it, and a herder who asks for another's sheet gets the same refusal whatever is in it.
 
 These don't cover the replies to mutations, the screens for staff, or how long a reply takes. All of the proofs take the word of Stet's store and sign-in for what they do.
 
@@ -52,17 +60,17 @@ These don't cover the replies to mutations, the screens for staff, or how long a
 ## What's only tested
 - The matching accounts for as many animals as can be, which is compared with a search of every way. Which of two equal matches it prefers is tested by examples.
 - Where a silent herd last grazed, which is compared with a plain model over several evenings.
-- Sending, withdrawing, confirming and calling off, which are compared with a plain model through the real server (src/model.tests).
-- That a count's shortages and extras are worked out from the right expected numbers, and which evenings the history lists.
-- No reply to a query or a mutation tells someone with no herd anything of the cooperative, or a herder the size of another's herd. Each test changes one secret and compares the replies.
-- Everything on the page, with lost replies, stale screens, two herders pressing at once, restarts and the 3 pm close.
+- Sending, withdrawing, confirming, calling off and changing a herd's numbers, which are compared with a plain model through the real server (src/model.tests).
+- Which evenings the history lists.
+- No reply to a query or a mutation tells someone with no herd anything of the cooperative, or a herder the size of another's herd or the numbers that wait for it. Each test changes one secret and compares the replies.
+- Everything on the page, with lost replies, stale screens, two herders pressing at once, restarts and the 3 pm close. The size of the maps' names on a phone is measured in Chromium.
 
 The Spanish hasn't been read by a native speaker, and the mail is in English.
 
 ## Reading the code
 Start with src/state.stet and src/rules.stet for what's saved, and src/access.stet for who may do what. An evening goes from evening.stet through reckoning.stet and matching.stet to board.stet. promises.stet says what's claimed of the result, and src/proofs/ has the lemmas. The other files in src/ are what the screens in site/src/ call. src/fixture.tests has the cooperative that the scenes are played in. After changing any wording, `stet build` lists what site/catalogs/es.json lacks.
 
-The page uses Stet's look, data tables, zoomable, dialog, toasts, MultiSelect, avatars and icons. It leaves extra/sortable, since a pasture is moved to a spot on a map and not into an order, and widgets/tabs, since a herder should see all the kinds of finding at once.
+The page uses Stet's look, data tables, zoomable, dialog, toasts, MultiSelect, avatars and icons. It leaves extra/sortable, since a pasture is moved to a spot on a map and not into an order, and widgets/tabs, since a herder should see all the kinds of finding at once. The pastures are a list and not a data table, since each row is one button.
 
 ## Putting it online
 Stet's pages are experimental.
