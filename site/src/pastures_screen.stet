@@ -10,7 +10,7 @@ import ./sketch { Patch, Sketch, center, fitted }
 
 table Say                        | text: Literal? {
   move_to(column: Int, row: Int) | `Move to column {column}, row {row}`
-  adjoins(names: Text) | `Adjoins {names}`
+  adjoins(names: Text)           | `Adjoins {names}`
 }
 
 Say is translated
@@ -35,7 +35,9 @@ view PasturesScreen(edit chosen: Text = "") at "/pastures" in Shell {
         <PastureForm key={place.id} place={place} land={@land} on.close={@chosen = ""}/>
       } else if not @land.places.is_empty() {
         <p class="muted">
-          {translate("Choose a pasture on the map or in the list to say what it adjoins, or to move it.")}
+          {translate(
+            "Choose a pasture on the map or in the list to say what it adjoins, or to move it."
+          )}
         </p>
       }
       <form

@@ -67,11 +67,7 @@ pub view Sketch(land: Land, spots: List<Spot>, focus_id: Str, label: Str, childr
       most={max(8.0, 2.0 * @first_zoom.scale)}
       fills={@narrow_frame is not none}
     >
-      <svg
-        class="drawing"
-        viewBox="{@left} {@top} {@width} {@height}"
-        style.max-width="{@width}px"
-      >
+      <svg class="drawing" viewBox="{@left} {@top} {@width} {@height}" style.max-width="{@width}px">
         for border in land.borders key (border.first, border.second) {
           from = center_of(land, border.first) else continue
           to = center_of(land, border.second) else continue
