@@ -278,6 +278,9 @@ pub fn State.register_on(self, day: Date) -> Register {
 
 // The register as that evening found it, which nothing can change once the evening has opened.
 pub fn State.register_before(self, day: Date) -> Register {
+  // The rules and the mutations both call this, so only this claim would notice a slip in it.
+  claim day.plus_days(-1) is not some(eve) or (eve < day and identical(result, @register_on(eve)))
+
   @register_on(day.plus_days(-1) else return Register {})
 }
 
