@@ -1,8 +1,13 @@
 # Notes
 
 ## Open questions about the spec
-- **Do strays carry over?** Here each evening stands on its own counts. An animal that's still away
-  shows up again in the next count, and is matched by where the two herds are then.
+- **Does "left with after returns" take off a return that only one herder has confirmed?** Here it
+  doesn't, since a stray isn't returned until both have. That goes for how long a ruling lasts, and
+  for what a silent herd was last left with.
+- **Does a kept suggestion reserve the finder's extras while its owner is silent?** Here it doesn't.
+  They can be suggested for a neighbor, and the older suggestion goes first once its owner reports.
+- **Is a return's hold in the figure while its owner is silent?** Here it's listed but isn't in the
+  figure, so that the figures still add up to what was counted short.
 
 ## Rules that always hold
 
@@ -25,25 +30,45 @@
 - Numbers that begin with the next evening never change how the open evening comes out.
 - An evening runs from 3 pm in Peru to 3 pm the next day. It takes no count after that, even one
   that was typed earlier and found no signal.
-- Once an evening has closed, its counts, its herds and its map never change.
+- Once an evening has closed, its counts, its herds and its map never change, and no later count
+  changes how it came out.
 
 ### Matching
 - An extra animal is offered against only one shortage, and a missing animal is offered only one
   extra.
-- The two are of the same color, and on the same pasture or adjoining ones.
+- The two are of the same color, and were on the same pasture or adjoining ones when they were first
+  matched. Herds that grazed apart are offered only strays that were matched while they were near,
+  and that every count since has still shown.
 - No animal is left missing while a matching extra nearby is offered to nobody, unless someone has
   ruled that pair out.
 - A loss is never called unexplained while a neighbor hasn't reported. A silent herd is looked for
   at its home and where it was last counted, so one that reports from elsewhere can still clear up
-  a loss that was called unexplained.
+  a loss that was called unexplained. Nor is it while a finder who was suggested for that color is
+  silent, wherever he is.
 - A suggestion is worked out afresh with each count, so it can move until a herder confirms it.
-- Every missing animal is in exactly one place: returned, half confirmed, suggested, waiting for a
-  neighbor, or unexplained.
+- Every missing animal is in exactly one place on an evening's board: returned, half confirmed, in
+  an earlier return, suggested, waiting for a neighbor, or unexplained. So is every extra.
+
+### Carrying over
+- What an evening opened with never changes.
+- A suggestion that stands when its evening closes carries over. It's suggested again once both
+  herds report, and is kept while either is silent.
+- A return that lacks a confirmation when an evening opens holds its animals on that evening too,
+  even while a herd is silent, and even if it's then confirmed. If it's called off, they become a
+  carried suggestion.
+- An animal that a return holds is never offered again, and each return is counted as returned only
+  on the evening when it began.
+- Whatever carries over shrinks to the shortage and the extras that each new count still shows, and
+  doesn't grow back on a later evening. Only the count that stands decides.
+- An evening's own returns take their animals first, then earlier returns, then carried suggestions,
+  then new matches. Older goes before newer, and ties go by the owner's herd's name and then the
+  finder's.
+- Nothing carries for a retired herd after its last evening.
 
 ### Returns
 - A stray counts as returned only when both herders have confirmed it, and they're two people.
-- A return is begun only between herds that grazed on the same pasture or adjoining ones. A
-  herd's pasture can be corrected after that, and the return stands.
+- A return is begun only between herds that grazed on the same pasture or adjoining ones, or whose
+  strays have carried over. A herd's pasture can be corrected after that, and the return stands.
 - Nobody confirms for a herder who has no account. The stray isn't shown as returned until they
   have one, are given the herd and confirm.
 - Nobody confirms for a herd that they don't keep, not even the coordinator, or answers for a closed
@@ -64,20 +89,38 @@
 - A herd has at most one set of numbers waiting. Its form shows them beside those in force, and the
   table of herds shows those in force and says that others wait. Any new numbers replace them,
   whichever evening she chooses, and saving another detail leaves them waiting.
-- The app explains as many missing animals as it can. Where extras are scarce, they go first to
-  herds that have no silent neighbor left to hope for, then to the same pasture, then to a shortage
-  of the same size.
+- New matches explain as many of the remaining animals as they can. Where extras are scarce, they go
+  first to herds that have no silent herd left to hope for, then to the same pasture, then to a
+  shortage of the same size.
+- A pair of herds has one suggestion for a color, with the evening and the pastures of its first
+  match. New matches join it, and carry over as if they were as old. The pastures keep the names that
+  they had then.
+- A kept suggestion shrinks to what the herd that did report has left when its turn comes.
 - Either herder can confirm first, and for fewer animals than were suggested. Those animals are then
   offered to nobody else. Until the second confirms, either herder or a coordinator can call it off.
 - A return is begun only while its evening is open, but can be confirmed or called off later. If
   the awaited herder's herd goes to someone else after that evening, it can only be called off.
+- An earlier return is listed for as long as it holds any animals, and keeps its own number. If it's
+  called off, the evening when it began is matched afresh, and the closed evenings since go on
+  listing what it held, and say that it was called off later.
 - A coordinator who can't confirm for her herd is told why in place of the button, and isn't
   reminded of the return on later evenings. She can still call it off, or rule a suggestion out. An
   ordinary herder who's given a herd can confirm at once.
 - A count can't be corrected or withdrawn in a way that leaves a return without its animals.
-- Either herder or a coordinator can rule out a suggestion for the evening, or undo that. The extras
-  then go to the next shortage. It's undone by itself if the finder's count comes to show more
-  extras of that color, or is withdrawn and sent again.
+- Either herder or a coordinator can rule out a suggestion, or undo that on the open evening. The
+  extras then go to the next shortage. On the evening when it's made, a ruling is undone for good if
+  the finder's count comes to show more extras of that color, or is withdrawn and sent again.
+- After that evening, a ruling lasts until the finder counts no extras of that color, or more than
+  he was last left with after returns. Correcting that count restores it. It's listed only while both
+  herds have reported.
+- Every shortage and extra says since which evening the herd has been short, or over, in that color.
+  The run ends if an evening closes with a count that shows none, or with all of them returned.
+  Unexplained losses are listed longest first.
+- A silent herd's page and its line on the board say what it was last left short or over, with the
+  date of that count. That's in none of the figures.
+- Evenings that closed before strays carried over read as they did, with no dates. The first evening
+  after them opens with the last one's suggestions and rulings, and with the unfinished returns and
+  the runs that all of their counts still show.
 - A herd is retired and never deleted. Its herder loses access at once, and the coordinator can
   enter its count until that evening closes.
 - A pasture can be removed only if it's no herd's home, and nobody has been counted on it this
