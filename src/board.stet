@@ -2,7 +2,7 @@
 import calls
 import time { Date }
 import server/backend { Now, User }
-import ../share/fleece { Differences }
+import ../share/fleece { Color, Differences }
 import ./access { Member }
 import ./account
 import ./calendar { open_evening }
@@ -12,10 +12,14 @@ import ./pastures { Land }
 import ./promises
 import ./reckoning { Reckoning }
 import ./returns { Handover }
+import ./runs
 import ./state { Count, State }
 
 // A count as the neighbors see it, which is without the herd's size.
 pub data Reported { differences: Differences, note: Text, at: Moment }
+
+// A color that a herd is short or over in. For a silent herd, `by` is what its last count left.
+pub data Off { key color: Color, by: Int, since: Date, counted_on: Date }
 
 // For a silent herd, `reported` is none, and the pasture is where it was last counted, or its home.
 pub data HerdLine {
@@ -26,6 +30,7 @@ pub data HerdLine {
   ear_mark: Text,
   pasture_id: Text,
   reported: Reported?,
+  off: List<Off>,
 }
 
 pub data RuledOut { key id: Text, pairing: Pairing, by: Text }
@@ -145,8 +150,15 @@ fn herd_lines(db: State, viewer: Member, shown: Evening, is_open: Bool) -> List<
       ear_mark: herd.ear_mark,
       pasture_id,
       reported: shown.saved.counts.get(id).map(without_size),
+      off: Color.all.filter_map(color => off_in(db, shown, id, color)),
     }
   })
+}
+
+fn off_in(db: State, shown: Evening, herd_id: Str, color: Color) -> Off? {
+  run = try runs.on(db, shown.saved, herd_id, color)
+  by = if run.direction is :short { -Int(run.animals) } else { Int(run.animals) }
+  Off { color, by, since: run.since, counted_on: run.counted_on }
 }
 
 fn without_size(count: Count) -> Reported {

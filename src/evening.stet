@@ -6,6 +6,7 @@ import time { Date }
 import ../share/fleece { Color }
 import ./access { Member }
 import ./matching { Gap, Pairing }
+import ./opening { Opening }
 import ./promises
 import ./reckoning { Counted, Direction, Facts, Lead, Reckoning, Silent }
 import ./register { Register }
@@ -19,6 +20,7 @@ pub data Saved {
   likely_pastures: Map<Text, Text>,  // by silent herd
   returns: Map<Text, Return>,        // by id
   dismissals: Map<Text, Dismissal>,
+  opening: Opening?,
 }
 
 pub type Evening {
@@ -43,10 +45,14 @@ pub fn load(db: State, _: Member, day: Date) -> Evening {
   Evening { saved, facts, reckoning: reckoned }
 }
 
-pub fn saved_on(db: State, day: Date) -> Saved {
+pub fn saved_on(db: State, day: Date) -> Saved { saved_with(db, day, opening.of(db, day)) }
+
+pub fn saved_with(db: State, day: Date, take opened_with: Opening?) -> Saved {
   claim succeeds
   claim if succeeds {
-    result.day == day and identical(result.register, db.register_on(day))
+    result.day == day
+      and identical(result.register, db.register_on(day))
+      and identical(result.opening, opened_with)
   }
 
   claim if succeeds {
@@ -78,6 +84,7 @@ pub fn saved_on(db: State, day: Date) -> Saved {
     likely_pastures,
     returns: db.returns_on(day),
     dismissals: rows_on(db.dismissals, day),
+    opening: opened_with,
   }
 }
 

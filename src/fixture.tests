@@ -4,6 +4,7 @@
 //     Lake ------------ Ridge ------------ Spring            Far Pampa
 //     Quispe (Rosa)     Mamani (Mateo)     Condori (Elena)   Huanca
 import calls { Edit }
+import time { Date }
 import server/scenarios { TestClient }
 import ../share/fleece { Tally }
 import ./counts { Report }
@@ -28,15 +29,51 @@ pub data Cooperative {
   far_pampa_id: Text,
 }
 
+// The same without the Huanca herd, for scenes that go on for several evenings.
+pub data Valley {
+  julia: TestClient,
+  julia_id: Text,
+  rosa: Family,
+  mateo: Family,
+  elena: Family,
+  far_pampa_id: Text,
+}
+
 pub fn cooperative() -> Cooperative {
+  Valley { julia, julia_id, rosa, mateo, elena, far_pampa_id } = valley()
+  huanca_id = julia.send(Server.herds.add(herd_details("Huanca", none, far_pampa_id)))
+  Cooperative { julia, julia_id, rosa, mateo, elena, huanca_id, far_pampa_id }
+}
+
+pub fn valley() -> Valley {
   (julia, julia_id) = invited("Julia", :coordinator)
   rosa = family(julia, "Rosa", "Quispe", "Lake")
   mateo = family(julia, "Mateo", "Mamani", "Ridge")
   elena = family(julia, "Elena", "Condori", "Spring")
   set_neighbors(julia, "Ridge", [rosa.home_id, elena.home_id])
   far_pampa_id = julia.send(Server.pastures.add("Far Pampa"))
-  huanca_id = julia.send(Server.herds.add(herd_details("Huanca", none, far_pampa_id)))
-  Cooperative { julia, julia_id, rosa, mateo, elena, huanca_id, far_pampa_id }
+  Valley { julia, julia_id, rosa, mateo, elena, far_pampa_id }
+}
+
+// Every herd sends this many white, from home unless Mateo's pasture is given.
+pub fn Valley.count(
+  self,
+  rosa: Int = 40,
+  mateo: Int = 40,
+  elena: Int = 40,
+  mateo_at: Text? = none,
+) {
+  count_white(@rosa, rosa)
+  count_white(@mateo, mateo, at: mateo_at)
+  count_white(@elena, elena)
+}
+
+pub fn count_white(family: Family, white: Int, at: Text? = none) {
+  report_at(family.herder, family.herd_id, at else family.home_id, off_by(white: white - 40))
+}
+
+pub fn weekday(day: Date) -> Str {
+  ["Monday", "Tuesday", "Wednesday", "Thursday", "Friday", "Saturday", "Sunday"][day.weekday() - 1]
 }
 
 pub fn family(coordinator: TestClient, name: Str, herd: Name, home: Name) -> Family {

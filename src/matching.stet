@@ -18,6 +18,10 @@ pub data Gap {
 // The herd that's short of a color, and the herd that may have found those animals.
 pub data Pairing { owner_id: Text, finder_id: Text, color: Color }
 
+pub fn Pairing.concerns(self, herd_id: Str, color: Color) -> Bool {
+  @color == color and (@owner_id == herd_id or @finder_id == herd_id)
+}
+
 pub data Problem {
   shortages: List<Gap>,
   extras: List<Gap>,

@@ -178,6 +178,14 @@ fn new_extras_are_not_ruled_out(before: State, after: State) -> Bool {
   })
 }
 
+// ## What carries over
+
+fn openings_are_final(before: State, after: State, tx: Tx) -> Bool {
+  after.openings.all_changes(before.openings, (day, old_opening, _) => {
+    old_opening is none and day == open_evening(tx.now)
+  })
+}
+
 // ## Invariants
 
 fn registers_are_sound(before: State, after: State) -> Bool {

@@ -10,6 +10,7 @@ import server/store
 import ../share/fleece { Color, Differences, Tally }
 import ./calendar { open_evening }
 import ./matching { Animals, Pairing }
+import ./opening { Opening }
 import ./promises
 import ./register { Register, are_near }
 import ./roles { Role }
@@ -103,6 +104,9 @@ pub type State {
   // By evening and id.
   pub returns: store.Table<(Date, Text), Return, store.InMemory, ReturnIndexes> = store.Table(),
   pub dismissals: store.Table<(Date, Text), Dismissal> = store.Table(),
+
+  // For each evening on which anything was changed.
+  pub openings: store.Table<Date, Opening> = store.Table(),
 }
 
 pub State is store.Tables
@@ -125,6 +129,12 @@ pub State is saved_state.Stored {
   keeps_jobs = true
   staff_role = Role.coordinator.rank()  // The lowest rank for an export that takes `Staff`.
 
+  // This goes by the State as it was, since the change may answer a return from a closed evening.
+  fn add_to_change(before: State, edit after: State, edit tx: Tx) {
+    day = open_evening(tx.now)
+    if not before.openings.has(day) { after.openings.put(day, opening.worked_out(before, day)) }
+  }
+
   // These run after every change, whichever mutation, job or sign-up made it. If a rule is broken,
   // nothing is saved. Each `proved require` has `stet prove` show that no mutation breaks it.
   fn rules(before: State, after: State, edit tx: Tx) {
@@ -137,6 +147,7 @@ pub State is saved_state.Stored {
       held_numbers: _,
       returns: _,
       dismissals: _,
+      openings: _,
     } = after
 
     kept_names =
@@ -230,6 +241,12 @@ pub State is saved_state.Stored {
     )
     proved require kept_extras
 
+    kept_openings = tx.keeps_rule(
+      "what an evening opened with never changes",
+      openings_are_final(before, after, tx),
+    )
+    proved require kept_openings
+
     tx.guard_rule(
       "no two herds, and no two pastures, have the same name",
       names_are_distinct(before, after),
@@ -296,7 +313,8 @@ spec fn State.is_last_register(self, saved: Date, day: Date) -> Bool {
 pub fn State.likely_pasture(self, register: Register, herd_id: Str, day: Date) -> Text {
   earlier = @counts.all_with_key(it => it.herd, herd_id).before(day)
   last = earlier.reversed().limit(1).values().first()?.pasture_id
-  if last is some(id) and register.pastures.has(id) { id } else { register.herd(herd_id).home_id }
+  if last is some(id) and register.pastures.has(id) { return id }
+  register.herds.get(herd_id)?.home_id else panic("it's on that register")
 }
 
 pub fn State.returns_on(self, day: Date) -> Map<Text, Return> { rows_on(@returns, day) }

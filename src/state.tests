@@ -277,3 +277,11 @@ test "extras that are newly counted aren't ruled out" {
   expect is_allowed_in(before, "mateo", db => db.counts.put((tonight, "mamani"), recount))
     == (white <= 3)
 }
+
+test "what an evening opened with never changes" {
+  expect is_allowed("rosa", db => db.openings.put(tonight, Opening {}))
+  expect not is_allowed("julia", db => db.openings.put(last_night, Opening {}))
+  var before = sample_state()
+  before.openings.insert(tonight, Opening {})
+  expect not is_allowed_in(before, "julia", db => db.openings.remove(tonight))
+}

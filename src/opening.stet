@@ -1,0 +1,40 @@
+// What an evening opens with, which is whatever the one before it left unsettled. It's saved along
+// with the evening's first change, so nothing that happens later can alter it, and no reply has to
+// go back over more than one evening.
+import time { Date }
+import server/rules
+import ../share/fleece { Color }
+import ./evening
+import ./runs { Run }
+import ./state { State, database }
+
+pub data Opening {
+  runs: Map<(Text, Color), Run> = Map(),  // by herd and color
+}
+
+// This is none for an evening that closed before strays carried over.
+pub fn of(db: State, day: Date) -> Opening? {
+  if db.openings.get(day) is some(saved) { return saved }
+  if db.openings.all().before(day).count() == 0 { return none }
+
+  // Nothing was changed on this evening, so it opened as the next one that had a change did.
+  db.openings.all().after(day).limit(1).values().first() else worked_out(db, day)
+}
+
+// This is only right until the first change on that evening, or a later one.
+pub fn worked_out(db: State, day: Date) -> Opening {
+  earlier = db.openings.all().before(day).reversed().limit(1).to_list()
+  (last_day, last) = earlier.first() else return Opening {}
+  left_by(db, last_day, last)
+}
+
+fn left_by(db: State, day: Date, opening: Opening) -> Opening {
+  saved = evening.saved_with(db, day, opening)
+  Opening { runs: runs.left_by(db, saved) }
+}
+
+// Strays carry over from the evening on which this release first starts, changed or not.
+pub fn save_the_first() {
+  if database.state().openings.size() > 0 { return }
+  database.change(rules.no_caller(), (_, _) => {})  // `State.add_to_change` does the rest.
+}

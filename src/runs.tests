@@ -1,0 +1,78 @@
+import calls { Seen }
+import server/scenarios { kill, start, wait }
+import ./board { Board, tonight }
+import ./fixture { Valley, change_herd, count_white, report, valley, weekday }
+import ./main { play }
+import ./returns { begin_return }
+
+with scenarios
+
+// What the board says of each herd's runs, with the date of a silent herd's last count.
+pub fn how_long(board: Board) -> List<Text> {
+  board.herds.flat_map(herd => herd.off.map(it => {
+    counted = if herd.reported is none { " on {weekday(it.counted_on)}" } else { "" }
+    "{herd.name} {it.by} {it.color.name}{counted} since {weekday(it.since)}"
+  }))
+}
+
+test "a run goes on through silence and a restart, until a count shows none" {
+  play(() => {
+    coop = valley()
+    count_white(coop.rosa, 37)
+    wait(24h)
+    count_white(coop.rosa, 38)
+    wait(48h)
+    kill()
+    start([])
+    wednesday = tonight(coop.julia)
+    expect how_long(wednesday) == ["Quispe -2 white on Monday since Sunday"]
+    expect wednesday.totals.missing == 0
+
+    // Only the count that stands decides.
+    count_white(coop.rosa, 40)
+    expect how_long(tonight(coop.julia)) == []
+    count_white(coop.rosa, 35)
+    expect how_long(tonight(coop.julia)) == ["Quispe -5 white since Sunday"]
+    tuesday = coop.julia.send(Server.board.on(wednesday.day.plus_days(-1)))
+    expect how_long(tuesday) == ["Quispe -2 white on Monday since Sunday"]
+
+    count_white(coop.rosa, each(40, 41))
+    wait(24h)
+    count_white(coop.rosa, 37)
+    expect how_long(tonight(coop.julia)) == ["Quispe -3 white since Thursday"]
+  })
+}
+
+test "a silent herd was last left with what both herders haven't confirmed, however late they do" {
+  play(() => {
+    (coop, animals) = (valley(), each(1, 3))
+    coop.count(rosa: 37, mateo: 43)
+    begin_return(coop.mateo.herder, animals)
+    seen = Seen.of(tonight(coop.julia).returns[0])
+    wait(24h)
+    count_white(coop.mateo, 40)
+    wait(24h)
+    expect how_long(tonight(coop.julia)) == ["Quispe -3 white on Sunday since Sunday"]
+
+    coop.rosa.herder.send(Server.returns.confirm(seen))
+    expect how_long(tonight(coop.julia))
+      == if animals == 3 { [] } else { ["Quispe -2 white on Sunday since Sunday"] }
+    wait(24h)
+    count_white(coop.rosa, 38)
+    expect how_long(tonight(coop.julia))
+      == ["Quispe -2 white since {if animals == 3 { "Wednesday" } else { "Sunday" }}"]
+  })
+}
+
+test "a herd that retires and comes back starts afresh" {
+  play(() => {
+    coop = valley()
+    count_white(coop.rosa, 37)
+    wait(24h)
+    change_herd(coop.julia, coop.rosa.herd_id, herd => herd.is_retired = true)
+    expect how_long(tonight(coop.julia)) == ["Quispe -3 white on Sunday since Sunday"]
+    wait(24h)
+    change_herd(coop.julia, coop.rosa.herd_id, herd => herd.is_retired = false)
+    expect how_long(tonight(coop.julia)) == []
+  })
+}
