@@ -139,4 +139,8 @@ fieldset[name=code] { display: contents }
 .answer input { width: 5rem }
 .outcome { display: inline-flex; flex-wrap: wrap; gap: .25rem 1rem }
 .outcome + .note { margin: .35rem 0 0; max-width: 24rem }
+.since { color: var(--muted-foreground); font-weight: 600 }
+.outcome .since { display: block; font-weight: 400 }
+.last-left { display: grid; gap: .15rem }
+.outcome + .last-left { margin-top: .35rem }
 .phone { display: block; white-space: nowrap }

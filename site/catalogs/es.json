@@ -66,8 +66,13 @@
   "site/src/return_card.Say.waiting_for: Waiting for {name} to confirm": "Falta que {name} confirme",
   "site/src/return_card.Say.confirmed: {name} confirmed": "{name} confirmó",
   "site/src/return_card.Say.not_confirmed: {name} hasn''t confirmed": "{name} no ha confirmado",
+  "site/src/run_views.Say.short_since: Short since {day}": "Faltante desde el {day}",
+  "site/src/run_views.Say.over_since: Over since {day}": "Sobrante desde el {day}",
+  "site/src/run_views.Say.was_short: {animals, number} short on {day}": "{animals, plural, one {faltaba #} other {faltaban #}} el {day}",
+  "site/src/run_views.Say.was_over: {animals, number} over on {day}": "{animals, plural, one {sobraba #} other {sobraban #}} el {day}",
   "site/src/wording.Say.evening_of: {weekday} evening, {date}": "Tarde del {weekday} {date}",
   "site/src/wording.Say.open_until: Open until 3 pm on {weekday}": "Abierto hasta las 3 p. m. del {weekday}",
+  "site/src/wording.Say.day_of: {weekday}, {date}": "{weekday} {date}",
   "document: Three Short, Three Over": "Faltan Tres, Sobran Tres",
   "text: Keep mine": "Dejar lo mío",
   "text: Use theirs": "Usar lo otro",
@@ -317,6 +322,7 @@
   "text: Enter a date.": "Escriba una fecha.",
   "text: Enter the count.": "Anote el conteo.",
   "text: It's a herd's home. Give that herd another first.": "Es el pastizal habitual de un rebaño. Asígnele otro primero.",
+  "text: Left from its last count": "Pendiente de su último conteo",
   "text: One of those pastures has been removed.": "Uno de esos pastizales fue quitado.",
   "text: Only the two herders can confirm a return.": "Solo los dos pastores pueden confirmar una devolución.",
   "text: Sign in again first.": "Primero inicie sesión de nuevo.",

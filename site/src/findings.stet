@@ -9,6 +9,7 @@ import ./lead_card { LeadCard, RuledOutCard }
 import ./lookup { herd_in, is_party, keeper, pasture_name }
 import ./pair_card { CallLink, HerdNote }
 import ./return_card { ReturnCard }
+import ./run_views { Since, off_in }
 
 table Say                   | text: Literal? {
   not_reported(names: Text) | `No count from {names}`
@@ -39,7 +40,7 @@ pub view Findings(board: Board, only_herd: Text? = none) {
   }
   <Gaps
     board={board}
-    gaps={of_herd(board.reckoning.unexplained, only_herd)}
+    gaps={longest_first(board, of_herd(board.reckoning.unexplained, only_herd))}
     kind="unexplained"
     title={translate("Unexplained losses")}
     detail={translate("Every neighbor has reported, and nobody has these to spare.")}
@@ -84,6 +85,10 @@ fn of_herd(gaps: [Gap], herd_id: Text?) -> List<Gap> {
   gaps.filter(gap => herd_id is none or herd_id == gap.herd_id)
 }
 
+fn longest_first(board: Board, losses: [Gap]) -> List<Gap> {
+  losses.sorted_by(loss => off_in(herd_in(board, loss.herd_id), loss.color)?.since else board.day)
+}
+
 view Group(kind: Literal, title: Str, detail: Str, children: view()) {
   <div class="group stack {kind}" role="group" aria-label={title}>
     <hgroup><h2>{title}</h2><p>{detail}</p></hgroup>
@@ -116,6 +121,7 @@ view GapCard(board: Board, gap: Gap) {
       <div class="party">
         <h3>{keeper(@herd)}</h3>
         <small class="muted">"{@herd.name} · {pasture_name(board, gap.pasture_id)}"</small>
+        <Since herd={@herd} color={gap.color}/>
       </div>
       <Animals color={gap.color} count={gap.animals}/>
     </header>

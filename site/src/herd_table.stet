@@ -7,6 +7,7 @@ import ../../src/board { Board, HerdLine }
 import ./fleece_views { Difference, Swatch, color_name }
 import ./lookup { herd_in, pasture_name }
 import ./pair_card { dial }
+import ./run_views { LastLeft, Since }
 import ./wording { clock_time }
 
 table Say               | text: Literal? {
@@ -88,12 +89,14 @@ view Outcome(herd: HerdLine) {
           <Swatch color={color}/>
           " {color_name(color)} "
           <Difference by={reported.differences.of(color)}/>
+          <Since herd={herd} color={color}/>
         </span>
       }
     } else {
       <span class="badge warning">{translate("Hasn't reported")}</span>
     }
   </span>
+  <LastLeft herd={herd}/>
   if herd.reported is some(reported) and not reported.note.is_blank() {
     <p class="note">{reported.note}</p>
   }

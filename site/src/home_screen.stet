@@ -9,6 +9,7 @@ import ./count_card { CountCard }
 import ./findings { Findings }
 import ./layout { Shell }
 import ./lookup { keeper }
+import ./run_views { LastLeft }
 import ./wording { evening_name, open_until }
 
 table Say                    | text: Literal? {
@@ -38,7 +39,7 @@ view MyHerd(sheet: Sheet, board: Board) {
   live hopeful = waiting_on(board, sheet.herd_id)
 
   <title>{sheet.herd_name}</title>
-  <SheetHeading sheet={sheet}/>
+  <SheetHeading sheet={sheet} board={board}/>
   if not @hopeful.is_empty() {
     <p class="alert warning">{say(:awaited_by(locale.list(@hopeful)))}</p>
   }
@@ -60,19 +61,21 @@ fn waiting_on(board: Board, herd_id: Str) -> List<Text> {
 // Where the coordinator enters a count that has come by radio, or on foot.
 view CountScreen(herd_id: Text) at "/herds/{herd_id}/count" in Shell {
   live sheet = await Server.counts.sheet(herd_id)
+  live board = await Server.board.on(none)
   live me = await Server.account.me()
 
   <title>{@sheet.herd_name}</title>
-  <SheetHeading sheet={@sheet}/>
+  <SheetHeading sheet={@sheet} board={@board}/>
   <div class="sheet"><CountCard key={@sheet.day} sheet={@sheet}/></div>
   <a href={if @me.has_herd { "/board" } else { "/" }}>
     {translate("Back to the board")}
   </a>
 }
 
-view SheetHeading(sheet: Sheet) {
+view SheetHeading(sheet: Sheet, board: Board) {
   <hgroup>
     <h1>{sheet.herd_name}</h1>
     <p>"{evening_name(sheet.day)} · {open_until(sheet.day)}"</p>
   </hgroup>
+  if board.herds.first_where(it => it.id == sheet.herd_id) is some(herd) { <LastLeft herd={herd}/> }
 }

@@ -1,10 +1,12 @@
 // The card for two herds, one of which may have the other's animals.
 import icons { Icon }
 import messages { translate }
+import ../../share/fleece { Color }
 import ../../src/board { Board, HerdLine }
 import ../../src/matching { Pairing }
 import ./fleece_views { Animals }
 import ./lookup { herd_in, keeper, pasture_name }
+import ./run_views { Since }
 
 table Say          | text: Literal? {
   call(name: Text) | `Call {name}`
@@ -22,21 +24,28 @@ pub view PairCard(board: Board, pairing: Pairing, animals: Int, title: Str, chil
       <Side
         board={board}
         herd={herd_in(board, pairing.owner_id)}
+        color={pairing.color}
         label={translate("Missing from")}
       />
       <Icon name={icons.arrow_left}/>
-      <Side board={board} herd={herd_in(board, pairing.finder_id)} label={translate("Extra with")}/>
+      <Side
+        board={board}
+        herd={herd_in(board, pairing.finder_id)}
+        color={pairing.color}
+        label={translate("Extra with")}
+      />
     </div>
     children()
   </li>
 }
 
-view Side(board: Board, herd: HerdLine, label: Str) {
+view Side(board: Board, herd: HerdLine, color: Color, label: Str) {
   <div class="party">
     <small class="eyebrow">{label}</small>
     <strong>{keeper(herd)}</strong>
     <small class="muted">{herd.name}</small>
     <small class="muted"><Icon name={icons.map_pin}/> {pasture_name(board, herd.pasture_id)}</small>
+    <Since herd={herd} color={color}/>
     <CallLink board={board} herd={herd}/>
   </div>
 }

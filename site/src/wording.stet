@@ -5,6 +5,7 @@ import time { Date }
 
 table Say                               | text: Literal? {
   evening_of(weekday: Text, date: Text) | `{weekday} evening, {date}`
+  day_of(weekday: Text, date: Text)     | `{weekday}, {date}`
   open_until(weekday: Text)             | `Open until 3 pm on {weekday}`
 }
 
@@ -12,6 +13,10 @@ Say is translated
 
 pub fn evening_name(day: Date) -> Text {
   say(:evening_of(locale.date(day, :weekday), locale.date(day, :month_and_day)))
+}
+
+pub fn day_name(day: Date) -> Text {
+  say(:day_of(locale.date(day, :weekday), locale.date(day, :month_and_day)))
 }
 
 pub fn open_until(day: Date) -> Text {

@@ -1,0 +1,78 @@
+// Reads back what the page shows of whatever has carried over from earlier evenings.
+import calls { Edit }
+import test_tabs { css }
+import server/scenarios { wait }
+import ./board { Board, tonight }
+import ./fixture { count_white, off_by, report, report_at, valley }
+import ./main { play }
+import ./herds
+
+with scenarios, test_tabs
+
+const losses = ".unexplained h3, .unexplained .since, .unexplained .animals"
+
+test "unexplained losses say since when, and the longest is first" {
+  play(() => {
+    (coop, is_rosa_first) = (valley(), each(true, false))
+    (first, second) = if is_rosa_first { (coop.rosa, coop.elena) } else { (coop.elena, coop.rosa) }
+    (first_name, second_name) = if is_rosa_first { ("Rosa", "Elena") } else { ("Elena", "Rosa") }
+    for white in [0, -3, -3] {
+      if white != 0 { wait(24h) }
+      report(first, black: -1)
+      report(coop.mateo)
+      report(second, white: white)
+    }
+
+    (tab, tuesday) = (coop.julia.open_tab("/"), tonight(coop.julia))
+    black: List<Text> = [first_name, "Short since Sunday, Feb 28", "1 black"]
+    white: List<Text> = [second_name, "Short since Monday, Mar 1", "3 white"]
+    expect tab.texts(css(losses)) == black + white
+    tab.close()
+
+    saved = coop.julia.send(Server.herds.one(first.herd_id))
+    var changed = copy saved.details
+    changed.expected.black = 4
+    change = Edit.of(saved.details, changed)
+    _ = coop.julia.send(Server.herds.update(first.herd_id, change, saved.tomorrow))
+    wait(24h)
+    report(first, black: -1)
+    report(coop.mateo)
+    report(second, white: -3)
+    later = coop.julia.open_tab("/")
+    expect later.texts(css(losses)) == white
+    later.visit("/history/{tuesday.day}")
+    expect later.texts(css(losses)) == black + white
+    expect coop.julia.send(Server.board.on(tuesday.day)) == Board { ..tuesday, is_open: false }
+  })
+}
+
+test "a silent herd's page and its line say what it was last left with, and no figure does" {
+  play(() => {
+    coop = valley()
+    coop.count(rosa: 37, mateo: 43)
+    wait(24h)
+    count_white(coop.rosa, 37, at: coop.far_pampa_id)
+    monday = coop.julia.open_tab("/")
+    expect monday.texts(css("tbody .badge, tbody .since, .last-left > span")) == [
+      "Hasn't reported",
+      "Hasn't reported",
+      "White: 3 over on Sunday, Feb 28",
+      "3 short",
+      "Short since Sunday, Feb 28",
+    ]
+    monday.close()
+
+    wait(24h)
+    (rosa, julia) = (coop.rosa.herder.open_tab("/"), coop.julia.open_tab("/"))
+    (left, hers) = (css(".last-left > span"), "White: 3 short on Monday, Mar 1")
+    expect rosa.texts(left) == [hers]
+    expect julia.texts(left) == ["White: 3 over on Sunday, Feb 28", hers]
+    expect julia.texts(css(".figures dd")).all(figure => figure == "0")
+    julia.click("Count for Quispe")
+    expect julia.texts(left) == [hers]
+
+    count_white(coop.rosa, 38)
+    rosa.reload()
+    expect rosa.count(left) == 0
+  })
+}
