@@ -6,6 +6,7 @@ import ../share/fleece { Color, Differences }
 import ./access { Member }
 import ./account
 import ./calendar { open_evening }
+import ./carry { Strays }
 import ./evening { Evening, Totals }
 import ./matching { Pairing }
 import ./pastures { Land }
@@ -45,6 +46,7 @@ pub data Board {
   land: Land,
   herds: List<HerdLine>,
   reckoning: Reckoning,
+  strays: List<Strays>,  // the leads, with their first matches, on an evening that can tell
   returns: List<Handover>,
   ruled_out: List<RuledOut>,
   totals: Totals,
@@ -100,6 +102,11 @@ fn board_for(db: State, viewer: Member, now: Moment, day: Date) -> Board {
     land: pastures.land_of(shown.saved.register),
     herds: herd_lines(db, viewer, shown, is_open),
     reckoning: shown.reckoning,
+    strays: if shown.saved.opening is none {
+      []
+    } else {
+      shown.reckoning.leads.map(lead => shown.strays_of(lead))
+    },
     returns: shown.saved.returns.map((id, saved) => returns.shown(db, day, id, saved)),
     ruled_out: ruled_out(db, shown),
     totals: shown.totals(),

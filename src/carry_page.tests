@@ -76,3 +76,24 @@ test "a silent herd's page and its line say what it was last left with, and no f
     expect rosa.count(left) == 0
   })
 }
+
+test "a carried suggestion's card gives its first match, and is answered like any other" {
+  play(() => {
+    coop = valley()
+    coop.count(rosa: 37, mateo: 43)
+    wait(24h)
+    coop.count(rosa: 37, mateo: 43, mateo_at: coop.elena.home_id)
+    rosa = coop.rosa.herder.open_tab("/")
+    expect rosa.texts(css(".suggested :is(h3, .animals, .since, .first-match)")) == [
+      "Talk to Mateo",
+      "3 white",
+      "Short since Sunday, Feb 28",
+      "Over since Sunday, Feb 28",
+      "First matched on Sunday, Feb 28, at Lake and Ridge",
+    ]
+    expect rosa.texts(css(".pair .muted")) == ["Quispe", "Lake", "Mamani", "Spring"]
+    rosa.click("They're back with me")
+    coop.mateo.herder.open_tab("/").click("Yes, I confirm")
+    expect tonight(coop.julia).totals.returned == 3
+  })
+}

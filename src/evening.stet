@@ -5,6 +5,7 @@ import calls
 import time { Date }
 import ../share/fleece { Color }
 import ./access { Member }
+import ./carry { Carried, FirstMatch, Strays }
 import ./matching { Gap, Pairing }
 import ./opening { Opening }
 import ./promises
@@ -25,6 +26,7 @@ pub data Saved {
 
 pub type Evening {
   pub readonly saved: Saved,
+  pub readonly carried: Carried,
   pub readonly facts: Facts,
   pub readonly reckoning: Reckoning,
 }
@@ -36,13 +38,18 @@ pub fn load(db: State, _: Member, day: Date) -> Evening {
   claim succeeds
   claim if succeeds { identical(result.saved, saved_on(db, day)) }
 
-  saved = saved_on(db, day)
-  facts = saved.facts()
-  reckoned = reckoning.reckon(facts)
+  work_out(saved_on(db, day))
+}
+
+pub fn work_out(take saved: Saved) -> Evening {
+  carried = carry.share_out(saved)
+  facts = saved.facts(carried)
+  afresh = reckoning.reckon(facts)
+  reckoned = Reckoning { ..afresh, leads: carry.join(carried.suggested, afresh.leads) }
   proof each_animal_is_listed_once(saved, facts, reckoned)
   proof just_the_matches_are_suggested(saved, facts, reckoned)
   proof silent_herds_are_waited_for(saved, facts, reckoned)
-  Evening { saved, facts, reckoning: reckoned }
+  Evening { saved, carried, facts, reckoning: reckoned }
 }
 
 pub fn saved_on(db: State, day: Date) -> Saved { saved_with(db, day, opening.of(db, day)) }
@@ -88,7 +95,11 @@ pub fn saved_with(db: State, day: Date, take opened_with: Opening?) -> Saved {
   }
 }
 
-fn Saved.facts(self) -> Facts {
+pub fn Saved.has_reported(self, herd_id: Str) -> Bool {
+  @counts.has(herd_id) and @register.herds.has(herd_id)
+}
+
+fn Saved.facts(self, carried: Carried) -> Facts {
   claim are_the_facts(self, result)
 
   var counted = List<Counted>(), silent = List<Silent>()
@@ -129,9 +140,32 @@ fn Saved.facts(self) -> Facts {
     counted,
     silent,
     borders: @register.borders,
-    spoken_for: @returns.map((_, it) => Lead { pairing: it.pairing, animals: it.animals }),
+    spoken_for: carried.taken,
     ruled_out: @dismissals.map((_, it) => it.pairing),
+    awaited: carried.kept.map(it => it.pairing).filter(it => not @has_reported(it.finder_id)),
   }
+}
+
+// A lead, with when and where it was first matched.
+pub fn Evening.strays_of(self, lead: Lead) -> Strays {
+  earlier = @carried.suggested.first_where(it => it.pairing == lead.pairing)?.first_match
+  Strays {
+    pairing: lead.pairing,
+    animals: lead.animals,
+    first_match: earlier else @saved.match_of(lead.pairing),
+  }
+}
+
+pub fn Saved.match_of(self, pairing: Pairing) -> FirstMatch {
+  FirstMatch {
+    day: @day,
+    owner_pasture: @grazed_by(pairing.owner_id),
+    finder_pasture: @grazed_by(pairing.finder_id),
+  }
+}
+
+fn Saved.grazed_by(self, herd_id: Str) -> Text {
+  @register.pasture_name(@counts.get(herd_id)?.pasture_id else panic("a matched herd has a count"))
 }
 
 pub fn Evening.lead_for(self, pairing: Pairing) -> Lead {

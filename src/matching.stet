@@ -6,7 +6,7 @@ import ./register { Border, are_near }
 pub type Animals = Int where 1 <= it <= 9_999, "Enter a number from 1 to 9,999."
 
 // The animals of one color that a herd is short of, or has too many of. `silent_neighbors` are the
-// herds nearby that haven't reported.
+// herds that haven't reported, and are nearby or were suggested for it on an earlier evening.
 pub data Gap {
   herd_id: Text,
   pasture_id: Text,

@@ -4,12 +4,19 @@
 import time { Date }
 import server/rules
 import ../share/fleece { Color }
-import ./evening
+import ./carry { Strays }
+import ./evening { Saved }
+import ./matching { Pairing }
 import ./runs { Run }
 import ./state { State, database }
 
 pub data Opening {
+  suggestions: List<Strays> = [],
   runs: Map<(Text, Color), Run> = Map(),  // by herd and color
+}
+
+pub fn Opening.has_strays(self, pairing: Pairing) -> Bool {
+  @suggestions.any(it => it.pairing == pairing)
 }
 
 // This is none for an evening that closed before strays carried over.
@@ -29,8 +36,16 @@ pub fn worked_out(db: State, day: Date) -> Opening {
 }
 
 fn left_by(db: State, day: Date, opening: Opening) -> Opening {
-  saved = evening.saved_with(db, day, opening)
-  Opening { runs: runs.left_by(db, saved) }
+  closed = evening.work_out(evening.saved_with(db, day, opening))
+  standing = closed.reckoning.leads.map(lead => closed.strays_of(lead)) + closed.carried.kept
+  Opening {
+    suggestions: standing.filter(it => both_stay(closed.saved, it.pairing)),
+    runs: runs.left_by(db, closed.saved),
+  }
+}
+
+fn both_stay(saved: Saved, pairing: Pairing) -> Bool {
+  [pairing.owner_id, pairing.finder_id].all(id => saved.register.herds.get(id)?.is_retired == false)
 }
 
 // Strays carry over from the evening on which this release first starts, changed or not.

@@ -17,8 +17,9 @@ pub data Facts {
   counted: List<Counted>,
   silent: List<Silent>,
   borders: List<Border>,
-  spoken_for: List<Lead>,  // the animals of each return that either herder has confirmed
+  spoken_for: List<Lead>,  // the animals that are in a return, or in a carried suggestion
   ruled_out: List<Pairing>,
+  awaited: List<Pairing>,  // the carried suggestions whose finder is silent
 }
 
 pub data Reckoning {
@@ -122,7 +123,7 @@ fn Facts.gaps_of(self, herd: Counted, direction: Direction) -> List<Gap> {
   }
 
   var gaps = List<Gap>()
-  silent_neighbors = @silent_near(herd.pasture_id)
+  nearby = @silent_near(herd.pasture_id)
   for at, color in Color.all {
     invariant every herd_id: Text {
       every done: Color {
@@ -137,23 +138,28 @@ fn Facts.gaps_of(self, herd: Counted, direction: Direction) -> List<Gap> {
 
     difference = Int(herd.differences.of(color))
     counted = if direction is :short { -difference } else { difference }
-    animals = Animals.of(counted - @spoken_for_by(herd.herd_id, color, direction)) else continue
+    animals =
+      Animals.of(counted - spoken_for_by(@spoken_for, herd.herd_id, color, direction)) else continue
     gaps.push(Gap {
       herd_id: herd.herd_id,
       pasture_id: herd.pasture_id,
       color,
       animals,
-      silent_neighbors,
+      silent_neighbors: if direction is :short {
+        @waited_on(nearby, herd.herd_id, color)
+      } else {
+        nearby
+      },
     })
   }
 
   gaps
 }
 
-fn Facts.spoken_for_by(self, herd_id: Str, color: Color, direction: Direction) -> Int {
-  claim result == in_leads(@spoken_for, herd_id, color, direction) and result >= 0
+pub fn spoken_for_by(taken: [Lead], herd_id: Str, color: Color, direction: Direction) -> Int {
+  claim result == in_leads(taken, herd_id, color, direction) and result >= 0
 
-  @spoken_for.sum(it => {
+  taken.sum(it => {
     party = if direction is :short { it.pairing.owner_id } else { it.pairing.finder_id }
     if party == herd_id and it.pairing.color == color { Int(it.animals) } else { 0 }
   })
@@ -165,6 +171,13 @@ fn Facts.silent_near(self, pasture_id: Str) -> List<Text> {
   @silent
     .filter(herd => herd.pasture_ids.any(theirs => are_near(@borders, pasture_id, theirs)))
     .map(herd => herd.herd_id)
+}
+
+// A shortage also waits on a silent herd that was found to have its color, wherever that is now.
+fn Facts.waited_on(self, nearby: [Text], herd_id: Str, color: Color) -> List<Text> {
+  finders =
+    @awaited.filter(it => it.owner_id == herd_id and it.color == color).map(it => it.finder_id)
+  nearby + finders.filter(id => not nearby.has(id))
 }
 
 fn what_is_left(gaps: [Gap], left: [Int]) -> List<Gap> {

@@ -54,12 +54,14 @@ export mutation begin(edit db: State, edit tx: Tx, day: Date, seen: Seen<Lead>, 
     return give_word(edit db, tx, day, id)
   }
 
-  lead = evening.load(db, viewer, day).lead_for(pairing)
+  tonight = evening.load(db, viewer, day)
+  lead = tonight.lead_for(pairing)
   seen.check_unchanged(lead)
   if animals > lead.animals { fail calls.invalid("That's more than were suggested.") }
+  first_match = tonight.strays_of(lead).first_match
   begun = match side {
-    :owner => Return { pairing, animals, owner_word: tx.user_id, finder_word: none }
-    :finder => Return { pairing, animals, owner_word: none, finder_word: tx.user_id }
+    :owner => Return { pairing, animals, owner_word: tx.user_id, finder_word: none, first_match }
+    :finder => Return { pairing, animals, owner_word: none, finder_word: tx.user_id, first_match }
   }
 
   db.returns.insert((day, tx.new_id()), begun)

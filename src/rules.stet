@@ -122,10 +122,10 @@ fn no_word_for_a_borrowed_herd(before: State, after: State, tx: Tx) -> Bool {
   not is_coordinator(tx)
     or after.returns.all_changes(before.returns, ((day, _), old_return, new_return) => {
       Return { pairing, owner_word, finder_word, .. } = new_return else return true
-      opening = before.register_before(day)
-      (owner_word == old_return?.owner_word or opening.is_herder(tx.user_id, pairing.owner_id))
+      register = before.register_before(day)
+      (owner_word == old_return?.owner_word or register.is_herder(tx.user_id, pairing.owner_id))
         and (finder_word == old_return?.finder_word
-          or opening.is_herder(tx.user_id, pairing.finder_id))
+          or register.is_herder(tx.user_id, pairing.finder_id))
     })
 }
 
@@ -134,7 +134,9 @@ fn terms_are_fixed(before: State, after: State, tx: Tx) -> Bool {
   after.returns.all_changes(before.returns, ((day, _), old_return, new_return) => {
     changed = new_return else return true
     begun = old_return else return day == open_evening(tx.now)
-    changed.pairing == begun.pairing and changed.animals == begun.animals
+    changed.pairing == begun.pairing
+      and changed.animals == begun.animals
+      and changed.first_match == begun.first_match
   })
 }
 
@@ -144,6 +146,7 @@ fn returns_are_between_neighbors(before: State, after: State) -> Bool {
     owner = before.counts.get((day, begun.pairing.owner_id)) else return false
     finder = before.counts.get((day, begun.pairing.finder_id)) else return false
     are_near(before.register_on(day).borders, owner.pasture_id, finder.pasture_id)
+      or opening.of(before, day)?.has_strays(begun.pairing) == true
   })
 }
 

@@ -9,6 +9,7 @@ import server/saved_state { Tx }
 import server/store
 import ../share/fleece { Color, Differences, Tally }
 import ./calendar { open_evening }
+import ./carry { FirstMatch }
 import ./matching { Animals, Pairing }
 import ./opening { Opening }
 import ./promises
@@ -50,8 +51,13 @@ pub type Side = owner | finder
 
 // Strays that one herder, or both, say have gone home. Each word is the id of whoever gave it, so
 // the `where` means that someone has, and that two words are two people's.
-pub data Return { pairing: Pairing, animals: Animals, owner_word: Text?, finder_word: Text? }
-  where owner_word != finder_word
+pub data Return {
+  pairing: Pairing,
+  animals: Animals,
+  owner_word: Text?,
+  finder_word: Text?,
+  first_match: FirstMatch? = none,  // which is none if it began before strays carried over
+} where owner_word != finder_word
 
 pub type Standing = returned | awaiting(Side)
 
@@ -212,7 +218,7 @@ pub State is saved_state.Stored {
     proved require kept_terms
 
     kept_neighbors = tx.keeps_rule(
-      "a return begins between herds that grazed near each other",
+      "a return begins between herds that grazed near each other, or whose strays carried over",
       returns_are_between_neighbors(before, after),
     )
     proved require kept_neighbors

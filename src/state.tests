@@ -227,14 +227,25 @@ test "a coordinator confirms only for a herd that was hers when the evening open
 test "a return begins on the open evening, and keeps its terms" {
   expect not is_allowed("rosa", db => db.returns.put((last_night, "new"), one_white("rosa", none)))
   expect not may_save("mateo", "half", Return { ..one_white("rosa", "mateo"), animals: 2 })
+  expect not may_save("mateo", "half", Return {
+    ..one_white("rosa", "mateo"),
+    first_match: at_the_lake,
+  })
 }
 
-test "a return begins between herds that grazed near each other" {
+const at_the_lake = FirstMatch { day: last_night, owner_pasture: "lake", finder_pasture: "lake" }
+
+test "a return begins between herds that grazed near each other, or whose strays carried over" {
   begun = one_white("rosa", none)
-  expect not may_save("rosa", "new", Return {
-    ..begun,
-    pairing: Pairing { ..begun.pairing, finder_id: "condori" },
-  })
+  apart = Return { ..begun, pairing: Pairing { ..begun.pairing, finder_id: "condori" } }
+  expect not may_save("rosa", "new", apart)
+
+  pairing = each(apart.pairing, begun.pairing, Pairing { ..apart.pairing, color: :black })
+  var before = sample_state()
+  suggestions: List<carry.Strays> = [carry.Strays { pairing, animals: 1, first_match: at_the_lake }]
+  before.openings.insert(tonight, Opening { suggestions })
+  expect is_allowed_in(before, "rosa", db => db.returns.put((tonight, "new"), apart))
+    == (pairing == apart.pairing)
 }
 
 test "a return that both have confirmed never changes" {

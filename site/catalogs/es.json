@@ -53,6 +53,7 @@
   "site/src/lead_card.Say.not_theirs: {finder} doesn''t have {owner}''s": "{finder} no tiene las de {owner}",
   "site/src/lead_card.Say.look_for: Look for: {mark}": "Señal: {mark}",
   "site/src/lead_card.Say.ruled_out_by: Ruled out by {name}": "Descartado por {name}",
+  "site/src/lead_card.Say.first_matched: First matched on {day}, at {pastures}": "Sugerido por primera vez el {day}, en {pastures}",
   "site/src/pair_card.Say.call: Call {name}": "Llamar a {name}",
   "site/src/pasture_form.Say.remove: Remove {name}?": "¿Quitar {name}?",
   "site/src/pastures_screen.Say.move_to: Move to column {column}, row {row}": "Mover a la columna {column}, fila {row}",
@@ -186,7 +187,7 @@
   "text: A neighbor has extras of the missing color.": "A un vecino le sobran alpacas del color que falta.",
   "text: Unexplained losses": "Pérdidas sin explicación",
   "text: Every neighbor has reported, and nobody has these to spare.": "Todos los vecinos reportaron, y a nadie le quedan de sobra.",
-  "text: These may be with a herd nearby that hasn't reported.": "Pueden estar con un rebaño cercano que no ha reportado.",
+  "text: These may be with a herd that hasn't reported.": "Pueden estar con un rebaño que no ha reportado.",
   "text: Unclaimed extras": "Sobrantes sin dueño",
   "text: Nobody nearby has been matched with these.": "No corresponden a ningún faltante cercano.",
   "text: Both herders have confirmed these.": "Los dos pastores lo confirmaron.",

@@ -50,7 +50,7 @@ pub view Findings(board: Board, only_herd: Text? = none) {
     gaps={of_herd(board.reckoning.waiting, only_herd)}
     kind="waiting"
     title={translate("Waiting on a neighbor")}
-    detail={translate("These may be with a herd nearby that hasn't reported.")}
+    detail={translate("These may be with a herd that hasn't reported.")}
   />
   <Gaps
     board={board}

@@ -1,21 +1,25 @@
 // A suggestion that two herders talk.
 import calls
 import icons { Icon }
+import locale
 import messages { translate }
 import ../../src/board { Board, RuledOut }
+import ../../src/carry { FirstMatch }
 import ../../src/leads
 import ../../src/reckoning { Lead }
 import ../../src/returns
 import ./fleece_views { Alpaca, color_name }
 import ./lookup { has_a_say, herd_in, is_party, keeper }
 import ./pair_card { BorrowedHerdNotice, HerdNote, PairCard }
+import ./wording { day_name }
 
-table Say                                | text: Literal? {
-  talk_to(name: Text)                    | `Talk to {name}`
-  should_talk(owner: Text, finder: Text) | `{owner} should talk to {finder}`
-  not_theirs(owner: Text, finder: Text)  | `{finder} doesn''t have {owner}''s`
-  look_for(mark: Text)                   | `Look for: {mark}`
-  ruled_out_by(name: Text)               | `Ruled out by {name}`
+table Say                                  | text: Literal? {
+  talk_to(name: Text)                      | `Talk to {name}`
+  should_talk(owner: Text, finder: Text)   | `{owner} should talk to {finder}`
+  not_theirs(owner: Text, finder: Text)    | `{finder} doesn''t have {owner}''s`
+  look_for(mark: Text)                     | `Look for: {mark}`
+  first_matched(day: Text, pastures: Text) | `First matched on {day}, at {pastures}`
+  ruled_out_by(name: Text)                 | `Ruled out by {name}`
 }
 
 Say is translated
@@ -33,6 +37,9 @@ pub view LeadCard(board: Board, lead: Lead) {
   }
 
   <PairCard board={board} pairing={lead.pairing} animals={lead.animals} title={@title}>
+    if board.strays.first_where(it => it.pairing == lead.pairing) is some(strays) {
+      <p class="first-match"><Icon name={icons.calendar_days}/> {described(strays.first_match)}</p>
+    }
     if not @owner.ear_mark.is_blank() {
       <p><Icon name={icons.ribbon}/> {say(:look_for(@owner.ear_mark))}</p>
     }
@@ -45,6 +52,17 @@ pub view LeadCard(board: Board, lead: Lead) {
       <div class="row"><RuleOutButton board={board} lead={lead}/></div>
     }
   </PairCard>
+}
+
+fn described(first_match: FirstMatch) -> Text {
+  FirstMatch { day, owner_pasture, finder_pasture } = first_match
+  pastures = if owner_pasture == finder_pasture {
+    owner_pasture
+  } else {
+    locale.list([owner_pasture, finder_pasture])
+  }
+
+  say(:first_matched(day_name(day), pastures))
 }
 
 view Answer(board: Board, lead: Lead) {

@@ -1,0 +1,170 @@
+// Strays that aren't fetched on the evening when they're found. Each number is of white.
+import calls { Seen }
+import server/scenarios { kill, start, wait }
+import ./board { Board, summary, tonight }
+import ./fixture { Valley, change_herd, count_white, valley, weekday }
+import ./history
+import ./main { play }
+import ./pastures { set_neighbors }
+import ./returns { begin_return }
+import ./runs { how_long }
+
+with scenarios
+
+// Rosa counted 37 on Sunday and Mateo 43.
+pub fn three_suggested() -> Valley {
+  coop = valley()
+  coop.count(rosa: 37, mateo: 43)
+  coop
+}
+
+pub fn lines(coop: Valley) -> List<Text> { summary(tonight(coop.julia)) }
+
+pub fn first_matches(coop: Valley) -> List<Text> {
+  tonight(coop.julia).strays.map(it => {
+    FirstMatch { day, owner_pasture, finder_pasture } = it.first_match
+    "{weekday(day)} at {owner_pasture} and {finder_pasture}"
+  })
+}
+
+// The figures of each evening in the history, with Sunday's first.
+pub fn figures(coop: Valley) -> List<evening.Totals> {
+  coop.julia.send(Server.history.page(none)).evenings.map(it => it.totals).reversed()
+}
+
+test "a suggestion follows its herds apart, and its return belongs to the open evening" {
+  play(() => {
+    coop = three_suggested()
+    (sunday, spring) = (tonight(coop.julia), coop.elena.home_id)
+    wait(24h)
+    coop.count(rosa: 37, mateo: 43, mateo_at: spring)
+    expect lines(coop) == ["Quispe asks Mamani for 3 white"]
+    expect first_matches(coop) == ["Sunday at Lake and Ridge"]
+    begin_return(coop.rosa.herder, 3)
+    coop.mateo.herder.send(Server.returns.confirm(Seen.of(tonight(coop.julia).returns[0])))
+    expect figures(coop).map(it => (it.suggested, it.returned)) == [(3, 0), (0, 3)]
+    expect coop.julia.send(Server.board.on(sunday.day)) == Board { ..sunday, is_open: false }
+
+    wait(24h)
+    coop.count(rosa: 37, mateo: 43, mateo_at: spring)
+    expect lines(coop) == ["Quispe lost 3 white", "Mamani has 3 spare white"]
+    expect how_long(tonight(coop.julia))
+      == ["Quispe -3 white since Tuesday", "Mamani 3 white since Tuesday"]
+  })
+}
+
+test "a carried suggestion shrinks with the counts, and doesn't grow back" {
+  play(() => {
+    coop = three_suggested()
+    for (mateo, suggested, unexplained, spare) in [(44, 3, 2, 1), (41, 1, 4, 0), (43, 1, 4, 2)] {
+      wait(24h)
+      coop.count(rosa: 35, mateo: mateo, mateo_at: coop.elena.home_id)
+      board = tonight(coop.julia)
+      expect (board.totals.suggested, board.totals.unexplained) == (suggested, unexplained)
+      expect board.reckoning.unclaimed.sum(it => Int(it.animals)) == spare
+      expect how_long(board)[0] == "Quispe -5 white since Sunday"
+    }
+  })
+}
+
+test "a suggestion is kept through silence and a restart, and a corrected slip restores it" {
+  play(() => {
+    coop = three_suggested()
+    wait(24h)
+    count_white(coop.rosa, 37, at: coop.far_pampa_id)
+    count_white(coop.elena, 40)
+    expect lines(coop) == ["Quispe waits on Mamani for 3 white"]
+    wait(24h)
+    expect lines(coop) == [] and tonight(coop.julia).totals.missing == 0
+    kill()
+    start([])
+
+    wait(24h)
+    count_white(coop.rosa, 37, at: coop.far_pampa_id)
+    count_white(coop.elena, 40)
+    for mateo in [43, 40, 43] {
+      count_white(coop.mateo, mateo)
+      if mateo == 40 {
+        expect lines(coop) == ["Quispe lost 3 white"]
+      } else {
+        expect lines(coop) == ["Quispe asks Mamani for 3 white"]
+        expect first_matches(coop) == ["Sunday at Lake and Ridge"]
+      }
+    }
+  })
+}
+
+test "a return uses up the carried suggestion that it was begun from" {
+  play(() => {
+    coop = three_suggested()
+    wait(24h)
+    coop.count(rosa: 35, mateo: 45, mateo_at: coop.elena.home_id)
+    begin_return(coop.rosa.herder, 2)
+    expect lines(coop)
+      == ["Quispe asks Mamani for 1 white", "Quispe lost 2 white", "Mamani has 2 spare white"]
+    begin_return(coop.rosa.herder, 1)
+    expect lines(coop) == ["Quispe lost 2 white", "Mamani has 2 spare white"]
+  })
+}
+
+test "a new match joins the carried suggestion, whose pastures keep the names that they had" {
+  play(() => {
+    coop = three_suggested()
+    wait(24h)
+    ridge = pastures.place_named(coop.julia, "Ridge")
+    renamed = pastures.Details { ..ridge.details, name: "Crest" }
+    _ = coop.julia.send(Server.pastures.update(ridge.id, calls.Edit.of(ridge.details, renamed)))
+    for pasture_id in [coop.rosa.home_id, coop.far_pampa_id] {
+      coop.count(rosa: 35, mateo: 45, mateo_at: pasture_id)
+      expect lines(coop) == ["Quispe asks Mamani for 5 white"]
+      expect first_matches(coop) == ["Sunday at Lake and Ridge"]
+      wait(24h)
+    }
+  })
+}
+
+test "a kept suggestion reserves nothing, but goes first once its owner reports" {
+  play(() => {
+    coop = three_suggested()
+    wait(24h)
+    count_white(coop.mateo, 43, at: coop.elena.home_id)
+    count_white(coop.elena, 37)
+    expect lines(coop) == ["Condori asks Mamani for 3 white"]
+    wait(24h)
+    coop.count(rosa: 38, mateo: 43, elena: 37, mateo_at: coop.far_pampa_id)
+    expect lines(coop) == [
+      "Quispe asks Mamani for 2 white",
+      "Condori asks Mamani for 1 white",
+      "Condori lost 2 white",
+    ]
+  })
+}
+
+test "suggestions that are as old go by herd name, whatever its case or accents" {
+  play(() => {
+    (coop, (name, is_first)) = (valley(), each(("Quispe", false), ("apaza", true), ("Ávila", true)))
+    coop.count(rosa: 37, mateo: 46, elena: 37)
+    wait(24h)
+    change_herd(coop.julia, coop.rosa.herd_id, herd => herd.name = name)
+    coop.count(rosa: 37, mateo: 43, elena: 37)
+    (first, second) = if is_first { (name, "Condori") } else { ("Condori", name) }
+    expect lines(coop) == ["{first} asks Mamani for 3 white", "{second} lost 3 white"]
+  })
+}
+
+test "nothing waits on a finder after his herd's last evening" {
+  play(() => {
+    coop = three_suggested()
+    wait(24h)
+    change_herd(coop.julia, coop.mateo.herd_id, herd => herd.is_retired = true)
+    count_white(coop.rosa, 37, at: coop.far_pampa_id)
+    expect lines(coop) == ["Quispe waits on Mamani for 3 white"]
+    wait(24h)
+    if each(false, true) {
+      change_herd(coop.julia, coop.mateo.herd_id, herd => herd.is_retired = false)
+    }
+
+    count_white(coop.rosa, 37, at: coop.far_pampa_id)
+    expect lines(coop) == ["Quispe lost 3 white"]
+  })
+}
