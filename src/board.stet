@@ -163,7 +163,7 @@ fn herd_lines(db: State, viewer: Member, shown: Evening, is_open: Bool) -> List<
 }
 
 fn off_in(db: State, shown: Evening, herd_id: Str, color: Color) -> Off? {
-  run = try runs.on(db, shown.saved, herd_id, color)
+  run = try runs.on(db, shown, herd_id, color)
   by = if run.direction is :short { -Int(run.animals) } else { Int(run.animals) }
   Off { color, by, since: run.since, counted_on: run.counted_on }
 }

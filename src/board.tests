@@ -10,8 +10,14 @@ pub fn tonight(viewer: TestClient) -> Board { viewer.send(Server.board.on(none))
 
 // All that the reckoning says, in a few words for each line.
 pub fn summary(board: Board) -> List<Text> {
-  Reckoning { leads, waiting, unexplained, unclaimed } = board.reckoning
+  Reckoning { leads, waiting, unexplained, unclaimed, .. } = board.reckoning
   var lines = List<Text>()
+  for hold in board.reckoning.held {
+    Strays { pairing, animals, .. } = hold.strays
+    (owner, finder) = (name(board, pairing.owner_id), name(board, pairing.finder_id))
+    lines.push("{finder} holds {animals} {pairing.color.name} for {owner}")
+  }
+
   for lead in leads {
     (owner, finder) = (name(board, lead.pairing.owner_id), name(board, lead.pairing.finder_id))
     lines.push("{owner} asks {finder} for {lead.animals} {lead.pairing.color.name}")
@@ -58,6 +64,7 @@ test "a loss waits for a silent neighbor, and is then matched or unexplained" {
       missing: 4,
       returned: 0,
       half_confirmed: 0,
+      in_earlier_returns: 0,
       suggested: 2,
       waiting: 0,
       unexplained: 2,

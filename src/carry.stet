@@ -13,8 +13,12 @@ pub data Strays { pairing: Pairing, animals: Animals, first_match: FirstMatch }
 
 pub fn Strays.lead(self) -> Lead { Lead { pairing: @pairing, animals: @animals } }
 
+// The animals that an unfinished return holds. `day` and `id` are its key.
+pub data Hold { day: Date, id: Text, strays: Strays }
+
 // What the evening's counts still show of those that it opened with.
 pub data Carried {
+  held: List<Hold> = [],
   suggested: List<Strays> = [],
   kept: List<Strays> = [],  // while a herd is silent. These reserve nothing.
   taken: List<Lead>,        // all that no new match may have
@@ -23,6 +27,12 @@ pub data Carried {
 pub fn share_out(saved: Saved) -> Carried {
   var carried = Carried {
     taken: saved.returns.values().map(it => Lead { pairing: it.pairing, animals: it.animals }),
+  }
+
+  for hold in holds(saved) {
+    shown = still_shown(saved, carried.taken, hold.strays) else continue
+    carried.taken.push(shown.lead())
+    carried.held.push(Hold { ..hold, strays: shown })
   }
 
   for strays in suggestions(saved) {
@@ -38,16 +48,29 @@ pub fn share_out(saved: Saved) -> Carried {
   carried
 }
 
-// The suggestions that have carried over and haven't been answered, in the order of their turns.
-pub fn suggestions(saved: Saved) -> List<Strays> {
+// The earlier returns, in the order of their turns. One that's confirmed tonight still has its
+// turn.
+fn holds(saved: Saved) -> List<Hold> {
   opening = saved.opening else return []
-  in_turn = opening.suggestions.sorted_by(it => (it.first_match.day, by_name(saved, it.pairing)))
+  standing = opening.holds.filter(it => not saved.call_offs.has(it.id))
+  standing.sorted_by(it => (it.day, by_name(saved, it.strays.pairing), it.id[..]))
+}
+
+// The suggestions that have carried over and haven't been answered, in the order of their turns.
+// There's one for a pair and color, which includes what any return that's called off had held.
+fn suggestions(saved: Saved) -> List<Strays> {
+  opening = saved.opening else return []
+  let_go = opening.holds.filter(it => saved.call_offs.has(it.id)).map(it => it.strays)
+  all = (opening.suggestions + let_go).sorted_by(
+    it => (it.first_match.day, by_name(saved, it.pairing))
+  )
   ruled_out = saved.dismissals.values().map(it => it.pairing)
   var open = List<Strays>()
-  for strays in in_turn {
-    if ruled_out.has(strays.pairing) { continue }
-    animals = Animals.of(strays.animals - begun_from(saved, strays.pairing)) else continue
-    open.push(Strays { ..strays, animals })
+  for Strays { pairing, first_match, .. } in all {
+    if ruled_out.has(pairing) or open.any(it => it.pairing == pairing) { continue }
+    animals = all.sum(it => if it.pairing == pairing { Int(it.animals) } else { 0 })
+      - begun_from(saved, pairing)
+    if animals > 0 { open.push(Strays { pairing, animals, first_match }) }
   }
 
   open

@@ -5,13 +5,13 @@ import calls
 import time { Date }
 import ../share/fleece { Color }
 import ./access { Member }
-import ./carry { Carried, FirstMatch, Strays }
+import ./carry { Carried, FirstMatch, Hold, Strays }
 import ./matching { Gap, Pairing }
 import ./opening { Opening }
 import ./promises
 import ./reckoning { Counted, Direction, Facts, Lead, Reckoning, Silent }
 import ./register { Register }
-import ./state { Count, Dismissal, Return, State, rows_on }
+import ./state { CallOff, Count, Dismissal, Return, State, rows_on }
 
 // All that an evening is worked out from.
 pub data Saved {
@@ -22,6 +22,7 @@ pub data Saved {
   returns: Map<Text, Return>,        // by id
   dismissals: Map<Text, Dismissal>,
   opening: Opening?,
+  call_offs: Map<Text, CallOff>,  // by the id of the earlier return
 }
 
 pub type Evening {
@@ -29,6 +30,7 @@ pub type Evening {
   pub readonly carried: Carried,
   pub readonly facts: Facts,
   pub readonly reckoning: Reckoning,
+  pub readonly in_returns: List<Hold>,  // both the earlier ones and its own
 }
   claim are_the_facts(@saved, @facts)
   claim promises.are_kept(@saved, @reckoning)
@@ -45,11 +47,17 @@ pub fn work_out(take saved: Saved) -> Evening {
   carried = carry.share_out(saved)
   facts = saved.facts(carried)
   afresh = reckoning.reckon(facts)
-  reckoned = Reckoning { ..afresh, leads: carry.join(carried.suggested, afresh.leads) }
+  reckoned = Reckoning {
+    ..afresh,
+    held: carried.held,
+    leads: carry.join(carried.suggested, afresh.leads),
+  }
+
   proof each_animal_is_listed_once(saved, facts, reckoned)
   proof just_the_matches_are_suggested(saved, facts, reckoned)
   proof silent_herds_are_waited_for(saved, facts, reckoned)
-  Evening { saved, carried, facts, reckoning: reckoned }
+  in_returns = carried.held + saved.own_returns()
+  Evening { saved, carried, facts, reckoning: reckoned, in_returns }
 }
 
 pub fn saved_on(db: State, day: Date) -> Saved { saved_with(db, day, opening.of(db, day)) }
@@ -67,6 +75,7 @@ pub fn saved_with(db: State, day: Date, take opened_with: Opening?) -> Saved {
       identical(result.counts.get(id), db.counts.row((day, id)))
         and identical(result.returns.get(id), db.returns.row((day, id)))
         and identical(result.dismissals.get(id), db.dismissals.row((day, id)))
+        and identical(result.call_offs.get(id), db.call_offs.row((day, id)))
     }
   }
 
@@ -92,6 +101,7 @@ pub fn saved_with(db: State, day: Date, take opened_with: Opening?) -> Saved {
     returns: db.returns_on(day),
     dismissals: rows_on(db.dismissals, day),
     opening: opened_with,
+    call_offs: rows_on(db.call_offs, day),
   }
 }
 
@@ -156,7 +166,15 @@ pub fn Evening.strays_of(self, lead: Lead) -> Strays {
   }
 }
 
-pub fn Saved.match_of(self, pairing: Pairing) -> FirstMatch {
+fn Saved.own_returns(self) -> List<Hold> {
+  @returns.map((id, begun) => {
+    Return { pairing, animals, .. } = begun
+    first_match = begun.first_match else @match_of(pairing)
+    Hold { day: @day, id, strays: Strays { pairing, animals, first_match } }
+  })
+}
+
+fn Saved.match_of(self, pairing: Pairing) -> FirstMatch {
   FirstMatch {
     day: @day,
     owner_pasture: @grazed_by(pairing.owner_id),
@@ -180,6 +198,7 @@ pub data Totals {
   missing: Int,
   returned: Int,
   half_confirmed: Int,
+  in_earlier_returns: Int,
   suggested: Int,
   waiting: Int,
   unexplained: Int,
@@ -199,6 +218,9 @@ pub fn Evening.totals(self) -> Totals {
     half_confirmed: @saved.returns.values()
       .filter(it => not it.is_complete())
       .sum(it => Int(it.animals)),
+    in_earlier_returns: @reckoning.held.sum(
+      it => if @saved.has_reported(it.strays.pairing.owner_id) { Int(it.strays.animals) } else { 0 }
+    ),
     suggested: @reckoning.leads.sum(lead => Int(lead.animals)),
     waiting: @reckoning.waiting.sum(loss => Int(loss.animals)),
     unexplained: @reckoning.unexplained.sum(loss => Int(loss.animals)),

@@ -107,7 +107,7 @@ test "every missing animal and every extra is in exactly one place" (
   var db = state_of(herds)
   answer_leads(edit db, answers)
   shown = loaded(db)
-  Reckoning { leads, waiting, unexplained, unclaimed } = shown.reckoning
+  Reckoning { leads, waiting, unexplained, unclaimed, .. } = shown.reckoning
   paired =
     leads + shown.saved.returns.map((_, it) => Lead { pairing: it.pairing, animals: it.animals })
   for at, herd in herds {

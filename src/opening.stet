@@ -4,19 +4,20 @@
 import time { Date }
 import server/rules
 import ../share/fleece { Color }
-import ./carry { Strays }
-import ./evening { Saved }
+import ./carry { Hold, Strays }
+import ./evening { Evening, Saved }
 import ./matching { Pairing }
 import ./runs { Run }
 import ./state { State, database }
 
 pub data Opening {
+  holds: List<Hold> = [],
   suggestions: List<Strays> = [],
   runs: Map<(Text, Color), Run> = Map(),  // by herd and color
 }
 
 pub fn Opening.has_strays(self, pairing: Pairing) -> Bool {
-  @suggestions.any(it => it.pairing == pairing)
+  @suggestions.any(it => it.pairing == pairing) or @holds.any(it => it.strays.pairing == pairing)
 }
 
 // This is none for an evening that closed before strays carried over.
@@ -39,9 +40,14 @@ fn left_by(db: State, day: Date, opening: Opening) -> Opening {
   closed = evening.work_out(evening.saved_with(db, day, opening))
   standing = closed.reckoning.leads.map(lead => closed.strays_of(lead)) + closed.carried.kept
   Opening {
+    holds: unfinished(db, closed).filter(it => both_stay(closed.saved, it.strays.pairing)),
     suggestions: standing.filter(it => both_stay(closed.saved, it.pairing)),
-    runs: runs.left_by(db, closed.saved),
+    runs: runs.left_by(db, closed),
   }
+}
+
+fn unfinished(db: State, closed: Evening) -> List<Hold> {
+  closed.in_returns.filter(it => db.returns.get((it.day, it.id))?.is_complete() == false)
 }
 
 fn both_stay(saved: Saved, pairing: Pairing) -> Bool {

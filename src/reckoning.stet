@@ -2,6 +2,7 @@
 part proofs/reckoning
 
 import ../share/fleece { Color, Differences }
+import ./carry { Hold }
 import ./matching { Animals, Gap, Offer, Pairing, Problem }
 import ./register { Border, are_near }
 
@@ -23,6 +24,7 @@ pub data Facts {
 }
 
 pub data Reckoning {
+  held: List<Hold> = [],  // in a return from an earlier evening
   leads: List<Lead>,
   waiting: List<Gap>,      // missing, but a silent neighbor may have them
   unexplained: List<Gap>,  // missing, though every neighbor has reported

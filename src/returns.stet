@@ -4,11 +4,12 @@ import time { Date }
 import server/backend { Tx }
 import ./access
 import ./account
+import ./calendar { open_evening }
 import ./evening
 import ./matching { Animals, Pairing }
 import ./promises
 import ./reckoning { Lead }
-import ./state { Return, Side, Standing, State }
+import ./state { CallOff, Return, Side, Standing, State }
 
 // A return as it's shown. Each name is that of the person who confirmed for that side, and is only
 // for reading: the page goes by `standing`.
@@ -75,7 +76,8 @@ export mutation confirm(edit db: State, edit tx: Tx, seen: Seen<Handover>) {
   give_word(edit db, tx, day, id)
 }
 
-// Takes back one's own word, or disputes the other's. The animals are then matched afresh.
+// Takes back one's own word, or disputes the other's. The animals are then matched afresh, and
+// those that it holds on a later evening become a carried suggestion.
 export mutation call_off(edit db: State, edit tx: Tx, seen: Seen<Handover>) {
   _ = access.caller(db, tx)
   (day, id) = (seen.value.day, seen.value.id)
@@ -87,6 +89,8 @@ export mutation call_off(edit db: State, edit tx: Tx, seen: Seen<Handover>) {
 
   seen.check_unchanged(shown(db, day, id, saved))
   db.returns.remove((day, id))
+  tonight = open_evening(tx.now)
+  if day != tonight { db.call_offs.put((tonight, id), CallOff { begun_on: day }) }
 }
 
 fn find(db: State, day: Date, id: Str) -> Return {

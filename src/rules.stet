@@ -189,6 +189,13 @@ fn openings_are_final(before: State, after: State, tx: Tx) -> Bool {
   })
 }
 
+fn call_offs_are_true(before: State, after: State, tx: Tx) -> Bool {
+  after.call_offs.all_changes(before.call_offs, ((day, id), _, new_row) => {
+    key = (new_row?.begun_on else return false, id)
+    day == open_evening(tx.now) and before.returns.has(key) and not after.returns.has(key)
+  })
+}
+
 // ## Invariants
 
 fn registers_are_sound(before: State, after: State) -> Bool {

@@ -1,7 +1,7 @@
 // How long each herd has been short, or over, in each color.
 import time { Date }
 import ../share/fleece { Color }
-import ./evening { Saved }
+import ./evening { Evening }
 import ./matching { Animals }
 import ./reckoning { Direction }
 import ./state { State }
@@ -20,7 +20,8 @@ pub data Run {
 }
 
 // For a silent herd, this is what its last count left. Otherwise no return has been taken off.
-pub fn on(db: State, saved: Saved, herd_id: Str, color: Color) -> Run? {
+pub fn on(db: State, shown: Evening, herd_id: Str, color: Color) -> Run? {
+  saved = shown.saved
   earlier = (try saved.opening).runs.get((herd_id, color))
   count = saved.counts.get(herd_id) else return after_returns(db, try earlier)
   difference = Int(count.differences.of(color))
@@ -31,17 +32,17 @@ pub fn on(db: State, saved: Saved, herd_id: Str, color: Color) -> Run? {
     since: if earlier is some(run) and run.direction == direction { run.since } else { saved.day },
     counted_on: saved.day,
     animals,
-    shares: shares_of(saved, herd_id, color),
+    shares: shares_of(shown, herd_id, color),
   }
 }
 
 // The runs that go on after that evening.
-pub fn left_by(db: State, saved: Saved) -> Map<(Text, Color), Run> {
+pub fn left_by(db: State, closed: Evening) -> Map<(Text, Color), Run> {
   var left = Map<(Text, Color), Run>()
-  for herd_id, herd in saved.register.herds {
+  for herd_id, herd in closed.saved.register.herds {
     if herd.is_retired { continue }
     for color in Color.all {
-      run = on(db, saved, herd_id, color) else continue
+      run = on(db, closed, herd_id, color) else continue
       left[(herd_id, color)] = after_returns(db, run) else continue
     }
   }
@@ -49,15 +50,10 @@ pub fn left_by(db: State, saved: Saved) -> Map<(Text, Color), Run> {
   left
 }
 
-fn shares_of(saved: Saved, herd_id: Str, color: Color) -> List<Share> {
-  var shares = List<Share>()
-  for id, begun in saved.returns {
-    if begun.pairing.concerns(herd_id, color) {
-      shares.push(Share { day: saved.day, id, animals: begun.animals })
-    }
-  }
-
-  shares
+fn shares_of(shown: Evening, herd_id: Str, color: Color) -> List<Share> {
+  shown.in_returns
+    .filter(it => it.strays.pairing.concerns(herd_id, color))
+    .map(it => Share { day: it.day, id: it.id, animals: it.strays.animals })
 }
 
 // This is none once all have been returned.

@@ -92,6 +92,9 @@ pub ReturnIndexes is store.Indexes<(Date, Text), Return> {
 // Someone has looked, and says that the finder's extras aren't the owner's animals.
 pub data Dismissal { pairing: Pairing, by_id: Text }
 
+// A return from a closed evening was called off. Its own row is gone.
+pub data CallOff { begun_on: Date }
+
 pub type State {
   // By user id. Show these to others, and not email addresses.
   pub names: store.Table<Text, UserName> = store.Table(),
@@ -113,6 +116,9 @@ pub type State {
 
   // For each evening on which anything was changed.
   pub openings: store.Table<Date, Opening> = store.Table(),
+
+  // By the evening on which it was called off, and the return's id.
+  pub call_offs: store.Table<(Date, Text), CallOff> = store.Table(),
 }
 
 pub State is store.Tables
@@ -154,6 +160,7 @@ pub State is saved_state.Stored {
       returns: _,
       dismissals: _,
       openings: _,
+      call_offs: _,
     } = after
 
     kept_names =
@@ -252,6 +259,12 @@ pub State is saved_state.Stored {
       openings_are_final(before, after, tx),
     )
     proved require kept_openings
+
+    kept_holds = tx.keeps_rule(
+      "an earlier return lets go of its animals only when it's called off",
+      call_offs_are_true(before, after, tx),
+    )
+    proved require kept_holds
 
     tx.guard_rule(
       "no two herds, and no two pastures, have the same name",

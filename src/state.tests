@@ -296,3 +296,16 @@ test "what an evening opened with never changes" {
   before.openings.insert(tonight, Opening {})
   expect not is_allowed_in(before, "julia", db => db.openings.remove(tonight))
 }
+
+test "an earlier return lets go of its animals only when it's called off" {
+  var before = sample_state()
+  before.returns.insert((last_night, "old"), one_white("rosa", none))
+  (day, is_removed) = (each(tonight, last_night), each(true, false))
+  expect is_allowed_in(before, "rosa", db => {
+    if is_removed { db.returns.remove((last_night, "old")) }
+    db.call_offs.put((day, "old"), CallOff { begun_on: last_night })
+  }) == (day == tonight and is_removed)
+
+  before.call_offs.insert((tonight, "gone"), CallOff { begun_on: last_night })
+  expect not is_allowed_in(before, "julia", db => db.call_offs.remove((tonight, "gone")))
+}
