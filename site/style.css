@@ -97,6 +97,7 @@ fieldset[name=code] { display: contents }
 .missing { --tone: var(--foreground) }
 .returned { --tone: var(--success-mark) }
 .half-confirmed { --tone: var(--grass) }
+.earlier { --tone: var(--straw) }
 .suggested { --tone: var(--lake) }
 .waiting { --tone: var(--warning-mark) }
 .unexplained { --tone: var(--destructive) }

@@ -6,12 +6,13 @@ import ../share/fleece { Color, Differences }
 import ./access { Member }
 import ./account
 import ./calendar { open_evening }
-import ./carry { Strays }
+import ./carry { Hold, Strays }
 import ./evening { Evening, Totals }
 import ./matching { Pairing }
 import ./pastures { Land }
 import ./promises
 import ./reckoning { Reckoning }
+import ./register { Herd }
 import ./returns { Handover }
 import ./runs
 import ./state { Count, State }
@@ -36,6 +37,11 @@ pub data HerdLine {
 
 pub data RuledOut { key id: Text, pairing: Pairing, by: Text }
 
+// Who answers for a return, which goes by the evening when it began. The ids are as on a Board.
+pub data Parties { owner: Text, finder: Text, my_herd_id: Text?, borrowed_herd_id: Text? }
+
+pub data EarlierReturn { handover: Handover, parties: Parties }
+
 pub data Board {
   day: Date,
   is_open: Bool,
@@ -48,6 +54,7 @@ pub data Board {
   reckoning: Reckoning,
   strays: List<Strays>,  // the leads, with their first matches, on an evening that can tell
   returns: List<Handover>,
+  earlier_returns: List<EarlierReturn>,  // for what's held, unless it was called off later
   ruled_out: List<RuledOut>,
   totals: Totals,
   unconfirmed_days: List<Date>,  // other evenings with a return that waits for the viewer
@@ -108,10 +115,30 @@ fn board_for(db: State, viewer: Member, now: Moment, day: Date) -> Board {
       shown.reckoning.leads.map(lead => shown.strays_of(lead))
     },
     returns: shown.saved.returns.map((id, saved) => returns.shown(db, day, id, saved)),
+    earlier_returns: shown.reckoning.held.filter_map(hold => earlier_return(db, viewer, hold)),
     ruled_out: ruled_out(db, shown),
     totals: shown.totals(),
     unconfirmed_days: unconfirmed_days(db, viewer).filter(other => other != day),
   }
+}
+
+fn earlier_return(db: State, viewer: Member, hold: Hold) -> EarlierReturn? {
+  saved = try db.returns.get((hold.day, hold.id))
+  herds = db.register_on(hold.day).herds
+  EarlierReturn {
+    handover: returns.shown(db, hold.day, hold.id, saved),
+    parties: Parties {
+      owner: keeper(db, herds, saved.pairing.owner_id),
+      finder: keeper(db, herds, saved.pairing.finder_id),
+      my_herd_id: access.herd_on(db, viewer, hold.day),
+      borrowed_herd_id: access.borrowed_herd(db, viewer, hold.day),
+    },
+  }
+}
+
+fn keeper(db: State, herds: Map<Text, Herd>, herd_id: Str) -> Text {
+  herd = herds.get(herd_id) else panic("a return's herds are on its evening's register")
+  if herd.herder_id is some(id) { account.name_of(db, id) } else { herd.name }
 }
 
 // This leaves out one whose herd has withdrawn its count, and so may not be on the board at all.

@@ -27,7 +27,7 @@ test "the board's figures and lists say where each missing animal stands" {
   play(() => {
     tab = mixed_evening().julia.open_tab("/")
     expect tab.is_visible("3 of 4 herds counted · Open until 3 pm on Monday")
-    expect tab.texts(css(".figures dd")) == ["9", "0", "0", "3", "2", "4"]
+    expect tab.texts(css(".figures dd")) == ["9", "0", "0", "0", "3", "2", "4"]
     expect tab.texts(css(".suggested h3, .suggested .animals"))
       == ["Rosa should talk to Mateo", "3 white"]
     expect tab.texts(css(".pair strong, .pair .muted"))

@@ -3,9 +3,12 @@ import calls { Edit }
 import test_tabs { css }
 import server/scenarios { wait }
 import ./board { Board, tonight }
-import ./fixture { count_white, off_by, report, report_at, valley }
+import ./earlier_returns { left_unfinished }
+import ./fixture { change_herd, count_white, report, valley }
 import ./main { play }
+import ./people { invited }
 import ./herds
+import ./roles
 
 with scenarios, test_tabs
 
@@ -95,5 +98,57 @@ test "a carried suggestion's card gives its first match, and is answered like an
     rosa.click("They're back with me")
     coop.mateo.herder.open_tab("/").click("Yes, I confirm")
     expect tonight(coop.julia).totals.returned == 3
+  })
+}
+
+const held = ".earlier :is(h3, .animals, p.muted, .begun, .alert, button)"
+
+test "Rosa confirms an earlier return from the open evening, and the history counts it once" {
+  play(() => {
+    (coop, _) = left_unfinished()
+    coop.count(rosa: 38, mateo: 43)
+    rosa = coop.rosa.herder.open_tab("/")
+    begun = "Begun on Sunday, Feb 28, as a return of 3"
+    expect rosa.texts(css(held))
+      == ["Did Mateo bring these back?", "2 white", begun, "Yes, I confirm", "No, that's not right"]
+    rosa.click("Yes, I confirm")
+    expect rosa.texts(css(held)) == ["Back with Rosa, from Mateo", "2 white", begun]
+    rosa.click("Board")
+    expect rosa.texts(css(".figures dd")) == ["2", "0", "0", "2", "0", "0", "0"]
+    expect rosa.texts(css(".figures .earlier dt")) == ["In an earlier return"]
+    rosa.click("History")
+    expect rosa.texts(css("thead th"))[2..5]
+      == ["Counted short", "Returned", "In an earlier return"]
+    expect rosa.texts(css("tbody td")).join(" | ")
+      == "Monday evening, Mar 1 | 3 / 3 | 2 | 0 | 2 | 0 | 0 | Sunday evening, Feb 28 | 3 / 3 | 3 | 3 | 0 | 0 | 0"
+  })
+}
+
+test "a closed evening goes on listing what a return held there, after it's called off" {
+  play(() => {
+    (coop, _) = left_unfinished()
+    count_white(coop.mateo, 43)
+    monday = tonight(coop.julia).day
+    wait(24h)
+    mateo = coop.mateo.herder.open_tab("/")
+    mateo.click("Call it off")
+    expect mateo.texts(css(held)) == []
+    mateo.visit("/history/{monday}")
+    expect mateo.texts(css(held)) == [
+      "Called off on a later evening",
+      "3 white",
+      "Quispe hasn't reported, so these aren't in this evening's figures.",
+    ]
+  })
+}
+
+test "whoever has taken a herd since can't answer its earlier return from the open evening" {
+  play(() => {
+    ((coop, _), role) = (left_unfinished(), each(roles.Role.herder, :coordinator))
+    (nilda, nilda_id) = invited("Nilda", role)
+    change_herd(coop.julia, coop.rosa.herd_id, herd => herd.herder_id = nilda_id)
+    tab = nilda.open_tab("/")
+    expect tab.texts(css(".earlier h3")) == ["Waiting for Rosa to confirm"]
+    expect tab.texts(css(".earlier button")) == if role is :herder { [] } else { ["Call it off"] }
   })
 }

@@ -16,7 +16,7 @@ test "the history has each evening's figures, and a silent evening isn't shown a
     wait(24h)
     tab = coop.elena.herder.open_tab("/history")
     expect tab.texts(css("tbody td")).join(" | ")
-      == "Monday evening, Mar 1 | 0 / 4 | – | – | – | – | Sunday evening, Feb 28 | 2 / 4 | 10 | 2 | 3 | 5"
+      == "Monday evening, Mar 1 | 0 / 4 | – | – | – | – | – | Sunday evening, Feb 28 | 2 / 4 | 10 | 2 | 0 | 3 | 5"
 
     tab.click("Sunday evening, Feb 28")
     expect tab.is_visible("2 of 4 herds counted · Closed")

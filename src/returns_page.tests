@@ -21,7 +21,7 @@ test "Mateo hands two over, Rosa confirms, and the third is still suggested" {
       == ["Waiting for Rosa to confirm", "2 white", "Rosa hasn't confirmed", "Mateo confirmed"]
     expect not mateo.is_visible("Yes, I confirm")
     office = coop.julia.open_tab("/")
-    expect office.texts(css(".figures dd")) == ["3", "0", "2", "1", "0", "0"]
+    expect office.texts(css(".figures dd")) == ["3", "0", "2", "0", "1", "0", "0"]
     expect office.texts(css(".finding button")) == ["Call it off", "Not the same animals"]
 
     expect becomes_true(10s, () => rosa.is_visible("Did Mateo bring these back?"))
@@ -32,7 +32,7 @@ test "Mateo hands two over, Rosa confirms, and the third is still suggested" {
     rosa.click("Correct the count")
     expect rosa.has_text(css("form .alert"), "before any strays went home")
     office.reload()
-    expect office.texts(css(".figures dd")) == ["3", "2", "0", "1", "0", "0"]
+    expect office.texts(css(".figures dd")) == ["3", "2", "0", "0", "1", "0", "0"]
     expect office.texts(css(".finding button")) == ["Not the same animals"]
 
     // The last one needs no number.

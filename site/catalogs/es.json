@@ -67,6 +67,8 @@
   "site/src/return_card.Say.waiting_for: Waiting for {name} to confirm": "Falta que {name} confirme",
   "site/src/return_card.Say.confirmed: {name} confirmed": "{name} confirmó",
   "site/src/return_card.Say.not_confirmed: {name} hasn''t confirmed": "{name} no ha confirmado",
+  "site/src/return_card.Say.begun: Begun on {day}, as a return of {animals, number}": "Iniciada el {day}, como devolución de {animals, number}",
+  "site/src/return_card.Say.not_counted: {herd} hasn''t reported, so these aren''t in this evening''s figures.": "{herd} no ha reportado, así que no entran en las cifras de esta tarde.",
   "site/src/run_views.Say.short_since: Short since {day}": "Faltante desde el {day}",
   "site/src/run_views.Say.over_since: Over since {day}": "Sobrante desde el {day}",
   "site/src/run_views.Say.was_short: {animals, number} short on {day}": "{animals, plural, one {faltaba #} other {faltaban #}} el {day}",
@@ -318,10 +320,12 @@
   "text: Another pasture is already there.": "Ya hay otro pastizal allí.",
   "text: Ask the coordinator to give you a herd first.": "Primero pida a la coordinación que le asigne un rebaño.",
   "text: Both herders have confirmed that already.": "Los dos pastores ya lo confirmaron.",
+  "text: Called off on a later evening": "Anulada en una tarde posterior",
   "text: Choose one of the pastures.": "Elija uno de los pastizales.",
   "text: Choose the evening that these numbers begin with.": "Elija la tarde desde la que rigen estos números.",
   "text: Enter a date.": "Escriba una fecha.",
   "text: Enter the count.": "Anote el conteo.",
+  "text: In an earlier return": "En una devolución anterior",
   "text: It's a herd's home. Give that herd another first.": "Es el pastizal habitual de un rebaño. Asígnele otro primero.",
   "text: Left from its last count": "Pendiente de su último conteo",
   "text: One of those pastures has been removed.": "Uno de esos pastizales fue quitado.",
@@ -358,6 +362,7 @@
   "text: The password is too short. It needs at least {count} characters.": "La contraseña es muy corta. Necesita al menos {count} caracteres.",
   "text: There have been too many attempts. Try again later.": "Hubo demasiados intentos. Inténtelo más tarde.",
   "text: There's no such herd.": "Ese rebaño no existe.",
+  "text: These are offered to nobody. A return counts on the evening when it began.": "No se ofrecen a nadie. Una devolución cuenta en la tarde en que se inició.",
   "text: They already keep another herd.": "Esa persona ya cuida otro rebaño.",
   "text: They keep a herd. Give it to someone else first.": "Esa persona cuida un rebaño. Asígnelo primero a otra.",
   "text: This link has been used or has expired.": "Este enlace ya se usó o venció.",

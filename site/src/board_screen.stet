@@ -74,6 +74,11 @@ view Figures(totals: Totals) {
       label={translate("Confirmed by one")}
       animals={totals.half_confirmed}
     />
+    <Figure
+      kind="earlier"
+      label={translate("In an earlier return")}
+      animals={totals.in_earlier_returns}
+    />
     <Figure kind="suggested" label={translate("Probably nearby")} animals={totals.suggested}/>
     <Figure kind="waiting" label={translate("Waiting on a neighbor")} animals={totals.waiting}/>
     <Figure kind="unexplained" label={translate("Unexplained")} animals={totals.unexplained}/>

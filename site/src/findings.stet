@@ -8,7 +8,7 @@ import ./fleece_views { Animals }
 import ./lead_card { LeadCard, RuledOutCard }
 import ./lookup { herd_in, is_party, keeper, pasture_name }
 import ./pair_card { CallLink, HerdNote }
-import ./return_card { ReturnCard }
+import ./return_card { HoldCard, ReturnCard }
 import ./run_views { Since, off_in }
 
 table Say                   | text: Literal? {
@@ -20,6 +20,7 @@ Say is translated
 pub view Findings(board: Board, only_herd: Text? = none) {
   live leads = board.reckoning.leads.filter(lead => concerns(lead.pairing, only_herd))
   live handovers = board.returns.filter(handover => concerns(handover.pairing, only_herd))
+  live held = board.reckoning.held.filter(hold => concerns(hold.strays.pairing, only_herd))
   live ruled_out = board.ruled_out.filter(it => concerns(it.pairing, only_herd))
 
   <Returns
@@ -29,6 +30,17 @@ pub view Findings(board: Board, only_herd: Text? = none) {
     title={translate("Confirmed by one herder")}
     detail={translate("These count as returned once the other confirms too.")}
   />
+  if not @held.is_empty() {
+    <Group
+      kind="earlier"
+      title={translate("In an earlier return")}
+      detail={translate(
+        "These are offered to nobody. A return counts on the evening when it began."
+      )}
+    >
+      for hold in @held key hold.id { <HoldCard board={board} hold={hold}/> }
+    </Group>
+  }
   if not @leads.is_empty() {
     <Group
       kind="suggested"

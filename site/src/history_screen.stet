@@ -20,6 +20,7 @@ view HistoryScreen(through: Date? = none) at "/history" in Shell {
     data_table.column("totals.reported", translate("Herds counted")),
     data_table.column("totals.missing", translate("Counted short")),
     data_table.column("totals.returned", translate("Returned")),
+    data_table.column("totals.in_earlier_returns", translate("In an earlier return")),
     data_table.column("totals.unexplained", translate("Unexplained")),
     data_table.column("unsettled", translate("Not settled"), numeric: true, has_data: false),
   ]

@@ -2,10 +2,12 @@
 import calls
 import icons { Icon }
 import messages { translate }
-import ../../src/board { Board }
+import ../../src/board { Board, Parties }
+import ../../src/carry { Hold }
 import ../../src/returns { Handover }
-import ./lookup { has_a_say, herd_in, keeper }
+import ./lookup { herd_in, is_party, keeper }
 import ./pair_card { BorrowedHerdNotice, PairCard }
+import ./wording { day_name }
 
 table Say                             | text: Literal? {
   returned(owner: Text, finder: Text) | `Back with {owner}, from {finder}`
@@ -14,6 +16,8 @@ table Say                             | text: Literal? {
   waiting_for(name: Text)             | `Waiting for {name} to confirm`
   confirmed(name: Text)               | `{name} confirmed`
   not_confirmed(name: Text)           | `{name} hasn''t confirmed`
+  begun(day: Text, animals: Int)      | `Begun on {day}, as a return of {animals, number}`
+  not_counted(herd: Text)             | `{herd} hasn''t reported, so these aren''t in this evening''s figures.`
 }
 
 Say is translated
@@ -28,50 +32,85 @@ fn awaited_id(handover: Handover) -> Text? {
 }
 
 pub view ReturnCard(board: Board, handover: Handover) {
-  live decision = calls.deciding_on(handover)
-  live pairing = handover.pairing
-  live is_borrowed = awaited_id(handover) is some(herd_id) and board.borrowed_herd_id == herd_id
-  live is_my_turn =
-    awaited_id(handover) is some(herd_id) and board.my_herd_id == herd_id and not @is_borrowed
+  live parties = Parties {
+    owner: keeper(herd_in(board, handover.pairing.owner_id)),
+    finder: keeper(herd_in(board, handover.pairing.finder_id)),
+    my_herd_id: board.my_herd_id,
+    borrowed_herd_id: board.borrowed_herd_id,
+  }
 
   <PairCard
     board={board}
-    pairing={@pairing}
+    pairing={handover.pairing}
     animals={handover.animals}
-    title={title(board, handover)}
+    title={title(board, @parties, handover)}
   >
-    <p class="words">
-      <Word given_by={handover.owner_name} expected={keeper(herd_in(board, @pairing.owner_id))}/>
-      <Word given_by={handover.finder_name} expected={keeper(herd_in(board, @pairing.finder_id))}/>
-    </p>
-    if @is_borrowed { <BorrowedHerdNotice/> }
-    if handover.standing is :awaiting(_) and has_a_say(board, @pairing) {
-      <div class="row">
-        if @is_my_turn {
-          <button class="primary" on.click={await Server.returns.confirm(@decision.seen)}>
-            {translate("Yes, I confirm")}
-          </button>
-        }
-        <button on.click={await Server.returns.call_off(@decision.seen)}>
-          if @is_my_turn { {translate("No, that's not right")} } else { {translate("Call it off")} }
-        </button>
-      </div>
+    <Words board={board} parties={@parties} handover={handover}/>
+  </PairCard>
+}
+
+// The animals that a return from an earlier evening holds, which may be fewer than it's for.
+pub view HoldCard(board: Board, hold: Hold) {
+  live earlier = board.earlier_returns.first_where(it => it.handover.id == hold.id)
+  live owner = herd_in(board, hold.strays.pairing.owner_id)
+
+  <PairCard
+    board={board}
+    pairing={hold.strays.pairing}
+    animals={hold.strays.animals}
+    title={
+      @earlier.map(it => title(board, it.parties, it.handover))
+        else translate("Called off on a later evening")
+    }
+  >
+    if @owner.reported is none { <p class="muted">{say(:not_counted(@owner.name))}</p> }
+    if @earlier is some(earlier) {
+      <p class="begun">
+        <Icon name={icons.calendar_days}/>
+        {say(:begun(day_name(hold.day), earlier.handover.animals))}
+      </p>
+      <Words board={board} parties={earlier.parties} handover={earlier.handover}/>
     }
   </PairCard>
 }
 
-fn title(board: Board, handover: Handover) -> Text {
-  (owner, finder) =
-    (herd_in(board, handover.pairing.owner_id), herd_in(board, handover.pairing.finder_id))
-  herd_id = awaited_id(handover) else return say(:returned(keeper(owner), keeper(finder)))
-  awaited = herd_in(board, herd_id)
-  if board.my_herd_id != awaited.id { return say(:waiting_for(keeper(awaited))) }
-  if board.borrowed_herd_id == awaited.id { return say(:waiting_for(awaited.name)) }
-  if awaited.id == owner.id {
-    say(:did_you_get(keeper(finder)))
-  } else {
-    say(:did_you_give(keeper(owner)))
+// Who has confirmed, and the viewer's buttons.
+view Words(board: Board, parties: Parties, handover: Handover) {
+  live decision = calls.deciding_on(handover)
+  live is_borrowed = awaited_id(handover) is some(herd_id) and parties.borrowed_herd_id == herd_id
+  live is_my_turn =
+    awaited_id(handover) is some(herd_id) and parties.my_herd_id == herd_id and not @is_borrowed
+  live has_a_say = board.is_coordinator or is_party(handover.pairing, parties.my_herd_id)
+
+  <p class="words">
+    <Word given_by={handover.owner_name} expected={parties.owner}/>
+    <Word given_by={handover.finder_name} expected={parties.finder}/>
+  </p>
+  if @is_borrowed { <BorrowedHerdNotice/> }
+  if handover.standing is :awaiting(_) and @has_a_say {
+    <div class="row">
+      if @is_my_turn {
+        <button class="primary" on.click={await Server.returns.confirm(@decision.seen)}>
+          {translate("Yes, I confirm")}
+        </button>
+      }
+      <button on.click={await Server.returns.call_off(@decision.seen)}>
+        if @is_my_turn { {translate("No, that's not right")} } else { {translate("Call it off")} }
+      </button>
+    </div>
   }
+}
+
+fn title(board: Board, parties: Parties, handover: Handover) -> Text {
+  Parties { owner, finder, my_herd_id, borrowed_herd_id } = parties
+  herd_id = awaited_id(handover) else return say(:returned(owner, finder))
+  is_owner = herd_id == handover.pairing.owner_id
+  if my_herd_id != herd_id {
+    return say(:waiting_for(if is_owner { owner } else { finder }))
+  }
+
+  if borrowed_herd_id == herd_id { return say(:waiting_for(herd_in(board, herd_id).name)) }
+  say(if is_owner { :did_you_get(finder) } else { :did_you_give(owner) })
 }
 
 view Word(given_by: Text?, expected: Str) {
