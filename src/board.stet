@@ -141,10 +141,10 @@ fn keeper(db: State, herds: Map<Text, Herd>, herd_id: Str) -> Text {
   if herd.herder_id is some(id) { account.name_of(db, id) } else { herd.name }
 }
 
-// This leaves out one whose herd has withdrawn its count, and so may not be on the board at all.
+// This leaves out one whose herd has no count, and so may not be on the board at all.
 fn ruled_out(db: State, shown: Evening) -> List<RuledOut> {
-  shown.saved.dismissals
-    .map((id, it) => RuledOut { id, pairing: it.pairing, by: account.name_of(db, it.by_id) })
+  shown.saved.all_rulings()
+    .map(((id, it)) => RuledOut { id, pairing: it.pairing, by: account.name_of(db, it.by_id) })
     .filter(
       it => shown.saved.counts.has(it.pairing.owner_id)
         and shown.saved.counts.has(it.pairing.finder_id)

@@ -16,12 +16,31 @@ pub fn Strays.lead(self) -> Lead { Lead { pairing: @pairing, animals: @animals }
 // The animals that an unfinished return holds. `day` and `id` are its key.
 pub data Hold { day: Date, id: Text, strays: Strays }
 
+// A lead that was ruled out on an earlier evening. `extras` is what its finder was last left with.
+pub data Ruling { id: Text, pairing: Pairing, by_id: Text, extras: Animals }
+
 // What the evening's counts still show of those that it opened with.
 pub data Carried {
   held: List<Hold> = [],
   suggested: List<Strays> = [],
   kept: List<Strays> = [],  // while a herd is silent. These reserve nothing.
   taken: List<Lead>,        // all that no new match may have
+}
+
+// The earlier rulings that still stand, unless the same has been ruled again on this evening.
+pub fn rulings(saved: Saved) -> List<Ruling> {
+  opening = saved.opening else return []
+  opening.rulings.filter(ruling => {
+    Pairing { finder_id, color, .. } = ruling.pairing
+    (saved.counts.get(finder_id) is not some(count)
+        or 0 < count.differences.of(color) <= ruling.extras)
+      and not saved.undone.any((_, it) => it.pairing == ruling.pairing)
+      and not saved.dismissals.any((_, it) => it.pairing == ruling.pairing)
+  })
+}
+
+pub fn ruled_out(saved: Saved) -> List<Pairing> {
+  saved.dismissals.values().map(it => it.pairing) + rulings(saved).map(it => it.pairing)
 }
 
 pub fn share_out(saved: Saved) -> Carried {
@@ -64,10 +83,10 @@ fn suggestions(saved: Saved) -> List<Strays> {
   all = (opening.suggestions + let_go).sorted_by(
     it => (it.first_match.day, by_name(saved, it.pairing))
   )
-  ruled_out = saved.dismissals.values().map(it => it.pairing)
+  barred = ruled_out(saved)
   var open = List<Strays>()
   for Strays { pairing, first_match, .. } in all {
-    if ruled_out.has(pairing) or open.any(it => it.pairing == pairing) { continue }
+    if barred.has(pairing) or open.any(it => it.pairing == pairing) { continue }
     animals = all.sum(it => if it.pairing == pairing { Int(it.animals) } else { 0 })
       - begun_from(saved, pairing)
     if animals > 0 { open.push(Strays { pairing, animals, first_match }) }

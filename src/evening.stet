@@ -23,6 +23,7 @@ pub data Saved {
   dismissals: Map<Text, Dismissal>,
   opening: Opening?,
   call_offs: Map<Text, CallOff>,  // by the id of the earlier return
+  undone: Map<Text, Dismissal>,
 }
 
 pub type Evening {
@@ -76,6 +77,7 @@ pub fn saved_with(db: State, day: Date, take opened_with: Opening?) -> Saved {
         and identical(result.returns.get(id), db.returns.row((day, id)))
         and identical(result.dismissals.get(id), db.dismissals.row((day, id)))
         and identical(result.call_offs.get(id), db.call_offs.row((day, id)))
+        and identical(result.undone.get(id), db.undone.row((day, id)))
     }
   }
 
@@ -102,7 +104,14 @@ pub fn saved_with(db: State, day: Date, take opened_with: Opening?) -> Saved {
     dismissals: rows_on(db.dismissals, day),
     opening: opened_with,
     call_offs: rows_on(db.call_offs, day),
+    undone: rows_on(db.undone, day),
   }
+}
+
+// The rulings that stand, be they this evening's or an earlier one's, by id.
+pub fn Saved.all_rulings(self) -> List<(Text, Dismissal)> {
+  carry.rulings(self).map(it => (it.id, Dismissal { pairing: it.pairing, by_id: it.by_id }))
+    + @dismissals.map((id, it) => (id, it))
 }
 
 pub fn Saved.has_reported(self, herd_id: Str) -> Bool {
@@ -151,7 +160,7 @@ fn Saved.facts(self, carried: Carried) -> Facts {
     silent,
     borders: @register.borders,
     spoken_for: carried.taken,
-    ruled_out: @dismissals.map((_, it) => it.pairing),
+    ruled_out: carry.ruled_out(self),
     awaited: carried.kept.map(it => it.pairing).filter(it => not @has_reported(it.finder_id)),
   }
 }

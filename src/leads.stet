@@ -3,6 +3,7 @@ import calls { Seen }
 import time { Date }
 import server/backend { Tx }
 import ./access
+import ./carry
 import ./evening
 import ./reckoning { Lead }
 import ./state { Dismissal, State }
@@ -20,7 +21,16 @@ export mutation rule_out(edit db: State, edit tx: Tx, day: Date, seen: Seen<Lead
 export mutation restore(edit db: State, edit tx: Tx, day: Date, id: Text) {
   _ = access.caller(db, tx)
   access.check_open(day, tx.now)
-  saved = db.dismissals.get((day, id)) else fail calls.not_found("That has been undone already.")
-  access.check_has_a_say(db, tx, day, saved.pairing)
+  saved = evening.saved_on(db, day)
+  pairing = db.dismissals.get((day, id))?.pairing
+    else carry.rulings(saved).first_where(it => it.id == id)?.pairing
+    else fail calls.not_found("That has been undone already.")
+  access.check_has_a_say(db, tx, day, pairing)
   db.dismissals.remove((day, id))
+
+  // An earlier ruling goes too, even if a count has ended it, since that count may be corrected.
+  earlier = saved.opening?.rulings.first_where(it => it.pairing == pairing) else return
+  if not db.undone.has((day, earlier.id)) {
+    db.undone.insert((day, earlier.id), Dismissal { pairing, by_id: tx.user_id })
+  }
 }

@@ -1,9 +1,10 @@
 import test_tabs { css }
 import server/scenarios { TestClient, wait }
-import ./board { summary, tonight }
-import ./fixture { change_herd, cooperative, report, set_white }
+import ./board { Board, summary, tonight }
+import ./carry { lines, three_suggested }
+import ./fixture { change_herd, cooperative, count_white, report, set_white, valley }
 import ./main { play }
-import ./returns { three_short_three_over }
+import ./returns { begin_return, three_short_three_over }
 import ./counts
 
 with scenarios
@@ -84,7 +85,7 @@ test "only its herders or a coordinator rule a lead out, or restore it" {
   })
 }
 
-test "a lead is ruled out for one evening, and only while that's open" {
+test "a lead is ruled out or restored only on the open evening" {
   play(() => {
     coop = three_short_three_over()
     (rosa, lead) = (coop.rosa.herder, Seen.of(tonight(coop.julia).reckoning.leads[0]))
@@ -100,7 +101,14 @@ test "a lead is ruled out for one evening, and only while that's open" {
 
     report(coop.rosa, white: -3)
     report(coop.mateo, white: 3)
+    monday = tonight(rosa)
+    expect summary(monday) == ["Quispe lost 3 white", "Mamani has 3 spare white"]
+    restoring = Server.leads.restore(monday.day, monday.ruled_out[0].id)
+    expect coop.elena.herder.send(restoring) fails e and e.kind is :forbidden
+    each(rosa, coop.mateo.herder, coop.julia).send(restoring)
+    expect rosa.send(restoring) fails e and e.message == "That has been undone already."
     expect summary(tonight(rosa)) == ["Quispe asks Mamani for 3 white"]
+    expect rosa.send(Server.board.on(sunday.day)) == Board { ..sunday, is_open: false }
   })
 }
 
@@ -114,5 +122,80 @@ test "the board still draws once a herd in a ruled-out lead has withdrawn and re
     mateo.click("Withdraw it")
     change_herd(coop.julia, coop.mateo.herd_id, herd => herd.is_retired = true)
     expect coop.rosa.herder.open_tab("/").texts(css(".findings h2")) == ["Waiting on a neighbor"]
+  })
+}
+
+test "a ruling carries over until its finder counts more than he was left with" with test_tabs {
+  play(() => {
+    coop = three_suggested()
+    wait(24h)
+    coop.count(rosa: 37, mateo: 43, elena: 37, mateo_at: coop.elena.home_id)
+    expect lines(coop) == ["Quispe asks Mamani for 3 white", "Condori lost 3 white"]
+    rule_out_first(coop.rosa.herder)
+    expect lines(coop) == ["Condori asks Mamani for 3 white", "Quispe lost 3 white"]
+
+    wait(24h)
+    coop.count(rosa: 37, mateo: 43)
+    expect lines(coop) == ["Quispe lost 3 white", "Mamani has 3 spare white"]
+    rosa = coop.rosa.herder.open_tab("/")
+    expect rosa.is_visible("Ruled out by Rosa") and rosa.is_visible("Undo")
+    rosa.close()
+
+    wait(24h)
+    coop.count(rosa: 37, mateo: 44)
+    expect lines(coop) == ["Quispe asks Mamani for 3 white", "Mamani has 1 spare white"]
+    expect tonight(coop.julia).ruled_out.is_empty()
+  })
+}
+
+test "a carried ruling goes by the count that stands, and by what its finder was last left with" {
+  play(() => {
+    coop = three_suggested()
+    rule_out_first(coop.rosa.herder)
+    wait(24h)
+    (on_monday, most) =
+      each((none, 43), (some(43), 43), (some(42), 42), (some(40), 40), (some(44), 40))
+    if on_monday is some(white) { count_white(coop.mateo, white) }
+    wait(24h)
+    count_white(coop.rosa, 37)
+    for white in [44, 43, 40, 42, 41, 43] {
+      count_white(coop.mateo, white)
+      (board, stands) = (tonight(coop.julia), 40 < white <= most)
+      expect board.ruled_out.size == if stands { 1 } else { 0 }
+      expect board.totals.suggested == if stands { 0 } else { min(3, white - 40) }
+    }
+  })
+}
+
+test "extras that have been returned don't count toward what a ruling covers" {
+  play(() => {
+    (coop, is_confirmed) = (valley(), each(true, false))
+    coop.count(rosa: 35, mateo: 45)
+    begin_return(coop.mateo.herder, 2)
+    if is_confirmed { begin_return(coop.rosa.herder, 2) }
+    rule_out_first(coop.rosa.herder)
+    wait(24h)
+    coop.count(rosa: 35, mateo: 44)
+    expect tonight(coop.julia).totals.suggested == if is_confirmed { 4 } else { 0 }
+  })
+}
+
+test "a pair that's ruled out twice is listed once, and undone at one press" {
+  play(() => {
+    coop = three_suggested()
+    rule_out_first(coop.rosa.herder)
+    wait(24h)
+    coop.count(rosa: 37, mateo: 44)
+    rule_out_first(coop.rosa.herder)
+    is_corrected_first = each(true, false)
+    if is_corrected_first { count_white(coop.mateo, 43) }
+    board = tonight(coop.julia)
+    expect board.ruled_out.size == 1
+    coop.julia.send(Server.leads.restore(board.day, board.ruled_out[0].id))
+    for _ in 0..2 {
+      coop.count(rosa: 37, mateo: 43)
+      expect lines(coop) == ["Quispe asks Mamani for 3 white"]
+      wait(24h)
+    }
   })
 }

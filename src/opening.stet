@@ -4,7 +4,7 @@
 import time { Date }
 import server/rules
 import ../share/fleece { Color }
-import ./carry { Hold, Strays }
+import ./carry { Hold, Ruling, Strays }
 import ./evening { Evening, Saved }
 import ./matching { Pairing }
 import ./runs { Run }
@@ -13,6 +13,7 @@ import ./state { State, database }
 pub data Opening {
   holds: List<Hold> = [],
   suggestions: List<Strays> = [],
+  rulings: List<Ruling> = [],
   runs: Map<(Text, Color), Run> = Map(),  // by herd and color
 }
 
@@ -39,15 +40,26 @@ pub fn worked_out(db: State, day: Date) -> Opening {
 fn left_by(db: State, day: Date, opening: Opening) -> Opening {
   closed = evening.work_out(evening.saved_with(db, day, opening))
   standing = closed.reckoning.leads.map(lead => closed.strays_of(lead)) + closed.carried.kept
+  left = runs.left_by(db, closed)
   Opening {
     holds: unfinished(db, closed).filter(it => both_stay(closed.saved, it.strays.pairing)),
     suggestions: standing.filter(it => both_stay(closed.saved, it.pairing)),
-    runs: runs.left_by(db, closed),
+    rulings: lasting(closed.saved, left).filter(it => both_stay(closed.saved, it.pairing)),
+    runs: left,
   }
 }
 
 fn unfinished(db: State, closed: Evening) -> List<Hold> {
   closed.in_returns.filter(it => db.returns.get((it.day, it.id))?.is_complete() == false)
+}
+
+// The rulings whose finders are left with extras.
+fn lasting(saved: Saved, left: Map<(Text, Color), Run>) -> List<Ruling> {
+  saved.all_rulings().filter_map(((id, it)) => {
+    run = try left.get((it.pairing.finder_id, it.pairing.color))
+    if run.direction is :short { return none }
+    Ruling { id, pairing: it.pairing, by_id: it.by_id, extras: run.animals }
+  })
 }
 
 fn both_stay(saved: Saved, pairing: Pairing) -> Bool {

@@ -196,6 +196,15 @@ fn call_offs_are_true(before: State, after: State, tx: Tx) -> Bool {
   })
 }
 
+fn undoings_are_own(before: State, after: State, tx: Tx) -> Bool {
+  after.undone.all_changes(before.undone, ((day, _), old_row, new_row) => {
+    (none, some(added)) = (old_row, new_row) else return false
+    day == open_evening(tx.now)
+      and added.by_id == tx.user_id
+      and has_a_say(before, tx, day, added.pairing)
+  })
+}
+
 // ## Invariants
 
 fn registers_are_sound(before: State, after: State) -> Bool {

@@ -119,6 +119,9 @@ pub type State {
 
   // By the evening on which it was called off, and the return's id.
   pub call_offs: store.Table<(Date, Text), CallOff> = store.Table(),
+
+  // The rulings that an evening opened with, and that someone undid on it. `by_id` is who did.
+  pub undone: store.Table<(Date, Text), Dismissal> = store.Table(),
 }
 
 pub State is store.Tables
@@ -161,6 +164,7 @@ pub State is saved_state.Stored {
       dismissals: _,
       openings: _,
       call_offs: _,
+      undone: _,
     } = after
 
     kept_names =
@@ -247,6 +251,12 @@ pub State is saved_state.Stored {
       dismissals_are_own(before, after, tx),
     )
     proved require kept_dismissals
+
+    kept_undoings = tx.keeps_rule(
+      "only its herders or a coordinator undo an earlier ruling, on the open evening",
+      undoings_are_own(before, after, tx),
+    )
+    proved require kept_undoings
 
     kept_extras = tx.keeps_rule(
       "extras that are newly counted aren't ruled out",

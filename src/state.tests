@@ -309,3 +309,17 @@ test "an earlier return lets go of its animals only when it's called off" {
   before.call_offs.insert((tonight, "gone"), CallOff { begun_on: last_night })
   expect not is_allowed_in(before, "julia", db => db.call_offs.remove((tonight, "gone")))
 }
+
+test "only its herders or a coordinator undo an earlier ruling, on the open evening" {
+  undoing = Dismissal { pairing: one_white("rosa", none).pairing, by_id: "rosa" }
+  for by_id in ["rosa", "mateo", "julia", "elena"] {
+    expect is_allowed(by_id, db => db.undone.put((tonight, "1"), Dismissal { ..undoing, by_id }))
+      == (by_id != "elena")
+  }
+
+  expect not is_allowed("julia", db => db.undone.put((tonight, "1"), undoing))
+  expect not is_allowed("rosa", db => db.undone.put((last_night, "1"), undoing))
+  var before = sample_state()
+  before.undone.insert((tonight, "1"), undoing)
+  expect not is_allowed_in(before, "rosa", db => db.undone.remove((tonight, "1")))
+}
