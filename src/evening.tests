@@ -4,6 +4,7 @@ import ../share/fleece { Differences }
 import ./fixture { full_herd }
 import ./matching { Gap }
 import ./register { Border, Herd, Pasture, Spot }
+import ./runs
 
 type PastureNumber = Int where 1 <= it <= 4
 type Off = Int where -3 <= it <= 3
@@ -218,4 +219,39 @@ test "a loss waits for just the silent herds that live, or last grazed, beside i
     expect totals.reported == night.herds.count(herd => herd.has_reported)
     expect totals.herds == night.herds.count(herd => herd.has_reported or not herd.is_retired)
   }
+}
+
+// ## Evenings from before strays carried over
+
+fn white_at(pasture: PastureNumber, white: Off) -> Grazing {
+  Grazing { home: pasture, pasture, white, black: 0, has_reported: true, is_retired: false }
+}
+
+test "earlier evenings keep their figures, and the first since opens with what they left" {
+  days = day.through(day.plus_days(4) else never)
+  (near, apart) = ([white_at(1, -3), white_at(2, 3)], [white_at(1, -3), white_at(4, 3)])
+  var db = state_of(near)
+  pairing = Pairing { owner_id: "0", finder_id: "1", color: :white }
+  db.returns.insert((day, "half"), Return {
+    pairing,
+    animals: 1,
+    owner_word: "a",
+    finder_word: none,
+  })
+
+  was_near = each(true, false)
+  add_counts(edit db, days[2], if was_near { near } else { apart })
+  add_counts(edit db, days[3], apart)
+  as_they_were = days[..3].map(it => loaded(db, it).reckoning)
+  expect days[..3].map(it => loaded(db, it).totals().suggested)
+    == [2, 0, if was_near { 3 } else { 0 }]
+
+  db.openings.insert(days[3], opening.worked_out(db, days[3]))
+  expect days[..3].map(it => loaded(db, it).reckoning) == as_they_were
+  first = loaded(db, days[3])
+  totals = first.totals()
+  expect (totals.in_earlier_returns, totals.suggested, totals.unexplained)
+    == if was_near { (1, 2, 0) } else { (1, 0, 2) }
+  expect runs.on(db, first, "0", :white)?.since == day
+  expect runs.on(db, loaded(db, days[2]), "0", :white) is none
 }

@@ -33,8 +33,19 @@ pub fn of(db: State, day: Date) -> Opening? {
 // This is only right until the first change on that evening, or a later one.
 pub fn worked_out(db: State, day: Date) -> Opening {
   earlier = db.openings.all().before(day).reversed().limit(1).to_list()
-  (last_day, last) = earlier.first() else return Opening {}
+  (last_day, last) = earlier.first() else return after_earlier_release(db, day)
   left_by(db, last_day, last)
+}
+
+// An earlier release dropped each evening's suggestions and rulings, so only the last one's are left.
+fn after_earlier_release(db: State, day: Date) -> Opening {
+  var opening = Opening {}, next = db.registers.all().limit(1).keys().first()
+  while next is some(closed) and closed < day {
+    opening = left_by(db, closed, Opening { holds: opening.holds, runs: opening.runs })
+    next = closed.plus_days(1)
+  }
+
+  opening
 }
 
 fn left_by(db: State, day: Date, opening: Opening) -> Opening {
