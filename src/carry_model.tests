@@ -1,0 +1,376 @@
+// Plays several evenings of generated calls against the real server, and against a plain model of
+// the ticket's words. Only white is counted. The model takes the server's word for which new
+// matches are made, once it has seen that they're allowed and that no more could be.
+import calls { Seen }
+import server/scenarios { kill, start, wait }
+import ./board { Board, tonight }
+import ./counts
+import ./fixture { Family, Valley, count_white, valley }
+import ./main { play }
+import ./returns { Handover }
+import ./matching
+import ./leads
+
+// These are in the order of their herds' names: Condori, Mamani and Quispe.
+type Herder = elena | mateo | rosa
+
+// Each of the first three is the home of the herder in the same place.
+type Pasture = spring | ridge | lake | pampa
+type Off = Int where -4 <= it <= 4
+type Pick = Int where 0 <= it <= 2
+type Few = Int where 1 <= it <= 2
+type Change = Int where -1 <= it <= 1
+type Grazed = Pasture?
+
+// On the next evening, those who `repeat` send their last counts again, from those pastures.
+type Step =
+  | count(Herder, Off, Pasture)
+  | drift(Herder, by: Change)
+  | withdraw(Herder)
+  | begin(Pick, Few)
+  | confirm(Pick)
+  | call_off(Pick)
+  | rule_out(Pick)
+  | restore(Pick)
+  | next_evening(repeat: [Grazed; 3])
+  | restart
+
+type Pair = (Herder, Herder)
+data Counted { off: Int, at: Pasture }
+data Offer { pair: Pair, animals: Int, first: Int }
+
+// `holds` is how many it came into this evening with, and `in_count` how many of each herd's last
+// count are in it.
+data Handed {
+  shown: Handover,
+  offer: Offer,
+  begun: Int,
+  holds: Int,
+  in_count: List<Int> = List.filled(3, 0),
+  confirmed: Int? = none,
+  is_off: Bool = false,
+}
+
+data Run { off: Int, since: Int }
+
+// Evenings are numbered from 0. `carried`, `old_rulings` and `runs` are from the evening before.
+data Model {
+  evening: Int = 0,
+  counts: Map<Herder, Counted> = Map(),
+  last_sent: List<Int> = [-2, 4, -3],
+  handed: List<Handed> = [],
+  carried: List<Offer> = [],
+  old_rulings: List<Pair> = [],
+  new_rulings: List<Pair> = [],
+  runs: Map<Herder, Run> = Map(),
+}
+
+// `left` is what each herd that has reported is still off by.
+data Outcome {
+  left: Map<Herder, Int>,
+  held: Map<Text, Int> = Map(),
+  suggested: List<Offer> = [],
+  kept: List<Offer> = [],
+}
+
+fn are_near(here: Pasture, there: Pasture) -> Bool {
+  here == there or (here != :pampa and there != :pampa and (here == :ridge or there == :ridge))
+}
+
+fn Outcome.fits(self, pair: Pair, most: Int) -> Int {
+  short = @left.get(pair.0).map(off => -off) else most
+  max(0, min(most, min(short, @left.get(pair.1) else most)))
+}
+
+fn Outcome.use_up(edit self, pair: Pair, animals: Int) {
+  if @left.get(pair.0) is some(off) { @left[pair.0] = off + animals }
+  if @left.get(pair.1) is some(off) { @left[pair.1] = off - animals }
+}
+
+fn Model.rulings(self) -> Set<Pair> {
+  Set.of(
+    @new_rulings + @old_rulings.filter(((_, finder)) => {
+      @counts.get(finder) is not some(counted) or 0 < counted.off <= (@runs.get(finder)?.off else 0)
+    })
+  )
+}
+
+fn Model.own(self) -> List<Handed> { @handed.filter(it => it.begun == @evening) }
+
+fn Model.carry_over(self) -> Outcome {
+  var outcome = Outcome { left: Map.of(@counts.keys(), it => (it, @counts.get(it)?.off else 0)) }
+  for it in @own() { outcome.use_up(it.offer.pair, it.offer.animals) }
+  earlier = @handed.filter(it => it.begun < @evening and it.holds > 0)
+  for it in earlier.sorted_by(it => (it.begun, Int(it.offer.pair.0), Int(it.offer.pair.1))) {
+    animals = if it.is_off { 0 } else { outcome.fits(it.offer.pair, it.holds) }
+    outcome.use_up(it.offer.pair, animals)
+    if animals > 0 { outcome.held[it.shown.id] = animals }
+  }
+
+  offers =
+    @carried + earlier.filter(it => it.is_off).map(it => Offer { ..it.offer, animals: it.holds })
+  var seen = @rulings()
+  for Offer { pair, first, .. } in offers.sorted_by(
+    it => (it.first, Int(it.pair.0), Int(it.pair.1))
+  ) {
+    if seen.has(pair) { continue }
+    seen.add(pair)
+    answered = @own().filter(it => it.offer.pair == pair and it.offer.first < @evening)
+    most = offers.filter(it => it.pair == pair).sum(it => it.animals)
+      - answered.sum(it => it.offer.animals)
+    animals = outcome.fits(pair, most)
+    if animals == 0 { continue }
+    if @counts.has(pair.0) and @counts.has(pair.1) {
+      outcome.use_up(pair, animals)
+      outcome.suggested.push(Offer { pair, animals, first })
+    } else {
+      outcome.kept.push(Offer { pair, animals, first })
+    }
+  }
+
+  outcome
+}
+
+fn Model.may_match(self, pair: Pair) -> Bool {
+  (some(owner), some(finder)) = (@counts.get(pair.0), @counts.get(pair.1)) else return false
+  are_near(owner.at, finder.at) and not @rulings().has(pair)
+}
+
+fn Model.outcome(self, coop: Valley, board: Board) -> Outcome {
+  var outcome = @carry_over()
+  for lead in board.reckoning.leads {
+    pair = pair_of(coop, lead.pairing)
+    at = outcome.suggested.find_where(it => it.pair == pair) else outcome.suggested.size
+    if at == outcome.suggested.size {
+      outcome.suggested.push(Offer { pair, animals: 0, first: @evening })
+    }
+
+    added = lead.animals - outcome.suggested[at].animals
+    expect added == 0 or (@may_match(pair) and outcome.fits(pair, added) == added)
+    outcome.use_up(pair, added)
+    outcome.suggested[at].animals += added
+  }
+
+  for owner in Herder.all {
+    for finder in Herder.all {
+      expect not @may_match((owner, finder)) or outcome.fits((owner, finder), 1) == 0
+    }
+  }
+
+  outcome
+}
+
+// What's left of a silent herd's last count, or else the run that its count is in.
+fn Model.run(self, herder: Herder) -> Run? {
+  earlier = @runs.get(herder)
+  counted = @counts.get(herder) else return @less_returned(herder, try earlier)
+  if counted.off == 0 { return none }
+  goes_on = earlier is some(run) and run.off * counted.off > 0
+  Run { off: counted.off, since: if goes_on { earlier?.since else 0 } else { @evening } }
+}
+
+fn Model.less_returned(self, herder: Herder, run: Run) -> Run? {
+  returned = @handed.filter(it => it.confirmed == @evening).sum(it => it.in_count[Int(herder)])
+  off = if run.off < 0 { run.off + returned } else { run.off - returned }
+  if off == 0 { none } else { Run { ..run, off } }
+}
+
+fn Model.close(edit self, outcome: Outcome) {
+  for edit it in @handed {
+    holds = if it.begun == @evening {
+      it.offer.animals
+    } else {
+      outcome.held.get(it.shown.id) else 0
+    }
+
+    for herder in [it.offer.pair.0, it.offer.pair.1] {
+      if @counts.has(herder) { it.in_count[Int(herder)] = holds }
+    }
+
+    it.holds = if it.confirmed is none { holds } else { 0 }
+  }
+
+  var runs = Map<Herder, Run>()
+  for herder in Herder.all {
+    run = @run(herder) else continue
+    runs[herder] =
+      (if @counts.has(herder) { @less_returned(herder, run) } else { some(run) }) else continue
+  }
+
+  var rulings = List<Pair>()
+  for pair in @rulings() {
+    if (runs.get(pair.1)?.off else 0) > 0 { rulings.push(pair) }
+  }
+
+  self = Model {
+    evening: @evening + 1,
+    last_sent: @last_sent,
+    handed: @handed,
+    carried: outcome.suggested + outcome.kept,
+    old_rulings: rulings,
+    runs,
+  }
+}
+
+fn family_of(coop: Valley, herder: Herder) -> Family {
+  [coop.elena, coop.mateo, coop.rosa][Int(herder)]
+}
+
+fn keeper_of(coop: Valley, herd_id: Str) -> Herder {
+  Herder.all.first_where(it => family_of(coop, it).herd_id == herd_id) else panic("nobody keeps it")
+}
+
+fn pair_of(coop: Valley, pairing: matching.Pairing) -> Pair {
+  (keeper_of(coop, pairing.owner_id), keeper_of(coop, pairing.finder_id))
+}
+
+fn picked<T: Copy + Owned>(items: [T], pick: Pick) -> T? {
+  if items.is_empty() { none } else { items[pick % items.size] }
+}
+
+// Whether this evening's returns would still have their animals.
+fn Model.covers(self, herder: Herder, off: Int) -> Bool {
+  @own().filter(it => it.offer.pair.0 == herder).sum(it => it.offer.animals) <= max(0, -off)
+    and @own().filter(it => it.offer.pair.1 == herder).sum(it => it.offer.animals) <= max(0, off)
+}
+
+fn Model.count(edit self, coop: Valley, herder: Herder, off: Int, at: Pasture) {
+  if not @covers(herder, off) { return }
+  pasture_id = if at is :pampa {
+    coop.far_pampa_id
+  } else {
+    family_of(coop, Herder.all[Int(at)]).home_id
+  }
+
+  count_white(family_of(coop, herder), 40 + off, at: pasture_id)
+  if off > max(0, @counts.get(herder)?.off else 0) { @new_rulings.retain(pair => pair.1 != herder) }
+  @counts[herder] = Counted { off, at }
+  @last_sent[Int(herder)] = off
+}
+
+// The finder always confirms first.
+fn Model.play(edit self, coop: Valley, board: Board, step: Step) {
+  unfinished = List
+    .filled_by(@handed.size, at => at)
+    .filter(at => @handed[at].confirmed is none and not @handed[at].is_off)
+  match step {
+    :count(herder, off, at) => @count(coop, herder, off, at)
+    :drift(herder, by) => {
+      @count(coop, herder, @last_sent[Int(herder)] + by, Pasture.all[Int(herder)])
+    }
+    :withdraw(herder) => {
+      Family { herder: client, herd_id, .. } = family_of(coop, herder)
+      sent = client.send(Server.counts.sheet(herd_id)).sent?.report else return
+      if not @covers(herder, 0) { return }
+      client.send(Server.counts.withdraw(board.day, herd_id, Seen.of(sent)))
+      _ = @counts.swap_remove(herder)
+    }
+    :begin(pick, few) => {
+      lead = picked(board.reckoning.leads, pick) else return
+      (pair, animals) = (pair_of(coop, lead.pairing), min(few, lead.animals))
+      offer = @outcome(coop, board).suggested.first_where(it => it.pair == pair) else never
+      family_of(coop, pair.1).herder.send(Server.returns.begin(board.day, Seen.of(lead), animals))
+      shown = tonight(coop.julia).returns.last() else never
+      @handed.push(Handed { shown, offer: Offer { ..offer, animals }, begun: @evening, holds: 0 })
+    }
+    :confirm(pick) => {
+      edit it = @handed[picked(unfinished, pick) else return]
+      family_of(coop, it.offer.pair.0).herder.send(Server.returns.confirm(Seen.of(it.shown)))
+      it.confirmed = @evening
+    }
+    :call_off(pick) => {
+      at = picked(unfinished, pick) else return
+      coop.julia.send(Server.returns.call_off(Seen.of(@handed[at].shown)))
+      if @handed[at].begun == @evening { _ = @handed.remove(at) } else { @handed[at].is_off = true }
+    }
+    :rule_out(pick) => {
+      lead = picked(board.reckoning.leads, pick) else return
+      coop.julia.send(Server.leads.rule_out(board.day, Seen.of(lead)))
+      @new_rulings.push(pair_of(coop, lead.pairing))
+    }
+    :restore(pick) => {
+      ruling = picked(board.ruled_out, pick) else return
+      coop.julia.send(Server.leads.restore(board.day, ruling.id))
+      @new_rulings.retain(pair => pair != pair_of(coop, ruling.pairing))
+      @old_rulings.retain(pair => pair != pair_of(coop, ruling.pairing))
+    }
+    :next_evening(repeat) => {
+      @close(@outcome(coop, board))
+      wait(24h)
+      for at, herder in Herder.all {
+        @count(coop, herder, @last_sent[at], repeat[at] else continue)
+      }
+    }
+    :restart => {
+      kill()
+      start([])
+    }
+  }
+}
+
+fn Model.expect_shown(self, coop: Valley, board: Board) {
+  (outcome, shown) = (@outcome(coop, board), board.reckoning)
+  number_of = board.day.day_number() - @evening
+  expect Map.of(shown.held, it => (it.id, Int(it.strays.animals))) == outcome.held
+  expect Set.of(board.strays.map(it => Offer {
+    pair: pair_of(coop, it.pairing),
+    animals: it.animals,
+    first: it.first_match.day.day_number() - number_of,
+  })) == Set.of(outcome.suggested)
+
+  expect board.ruled_out.map(it => pair_of(coop, it.pairing)).size
+    == @rulings().count(pair => @counts.has(pair.0) and @counts.has(pair.1))
+
+  for line in board.herds {
+    herder = keeper_of(coop, line.id)
+    expect line.off.first().map(it => Run { off: it.by, since: it.since.day_number() - number_of })
+      == @run(herder)
+    (lost, waiting) = (animals_of(shown.unexplained, line.id), animals_of(shown.waiting, line.id))
+    expect animals_of(shown.unclaimed, line.id) - lost - waiting
+      == (outcome.left.get(herder) else 0)
+    if outcome.kept.any(it => it.pair.0 == herder) { expect lost == 0 }
+  }
+
+  it = board.totals
+  expect it.missing
+    == it.returned
+      + it.half_confirmed
+      + it.in_earlier_returns
+      + it.suggested
+      + it.waiting
+      + it.unexplained
+}
+
+fn animals_of(gaps: [matching.Gap], herd_id: Str) -> Int {
+  gaps.filter(gap => gap.herd_id == herd_id).sum(gap => Int(gap.animals))
+}
+
+// Each round is a few steps and then a new evening.
+data Round { steps: [Step; 4], repeat: [Grazed; 3] }
+
+test "the server agrees with a plain model of several evenings" (rounds: [Round; 6])
+    with scenarios {
+  set_time_limit(5m)
+  play(() => {
+    coop = valley()
+    var model = Model {}, board = tonight(coop.julia), closed = List<Board>()
+
+    // Random counts seldom make a lead, so the first evening starts with two, and a return.
+    opening = Herder.all.map(herder => Step.drift(herder, 0)) + [Step.begin(0, 1)]
+    for step in opening + rounds.flat_map(it => it.steps + [Step.next_evening(it.repeat)]) {
+      if step is :next_evening(_) { closed.push(board) }
+      model.play(coop, board, step)
+      board = tonight(coop.julia)
+      model.expect_shown(coop, board)
+    }
+
+    // Only calling off one of its own returns can change how a closed evening came out.
+    for evening, was in closed {
+      is_now = coop.julia.send(Server.board.on(was.day))
+      begun = model.handed.filter(it => it.begun == evening)
+      expect begun.any(it => it.is_off) or is_now.reckoning == was.reckoning
+      expect is_now.totals.returned
+        == begun.filter(it => it.confirmed is not none).sum(it => it.offer.animals)
+    }
+  })
+}
