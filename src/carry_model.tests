@@ -3,6 +3,7 @@
 // matches are made, once it has seen that they're allowed and that no more could be.
 import calls { Seen }
 import server/scenarios { kill, start, wait }
+import ./account { signed_in }
 import ./board { Board, tonight }
 import ./counts
 import ./fixture { Family, Valley, count_white, valley }
@@ -345,6 +346,14 @@ fn animals_of(gaps: [matching.Gap], herd_id: Str) -> Int {
   gaps.filter(gap => gap.herd_id == herd_id).sum(gap => Int(gap.animals))
 }
 
+// A session lasts for 30 days, and a run of this test can too.
+fn sign_in_again(edit coop: Valley) {
+  coop.julia = signed_in("Julia")
+  coop.rosa.herder = signed_in("Rosa")
+  coop.mateo.herder = signed_in("Mateo")
+  coop.elena.herder = signed_in("Elena")
+}
+
 // Each round is a few steps and then a new evening.
 data Round { steps: [Step; 4], repeat: [Grazed; 3] }
 
@@ -352,13 +361,17 @@ test "the server agrees with a plain model of several evenings" (rounds: [Round;
     with scenarios {
   set_time_limit(5m)
   play(() => {
-    coop = valley()
+    var coop = valley()
     var model = Model {}, board = tonight(coop.julia), closed = List<Board>()
 
     // Random counts seldom make a lead, so the first evening starts with two, and a return.
     opening = Herder.all.map(herder => Step.drift(herder, 0)) + [Step.begin(0, 1)]
     for step in opening + rounds.flat_map(it => it.steps + [Step.next_evening(it.repeat)]) {
-      if step is :next_evening(_) { closed.push(board) }
+      if step is :next_evening(_) {
+        closed.push(board)
+        if closed.size % 20 == 0 { sign_in_again(edit coop) }
+      }
+
       model.play(coop, board, step)
       board = tonight(coop.julia)
       model.expect_shown(coop, board)
