@@ -2,9 +2,11 @@
 // own returns and before any new match.
 import time { Date }
 import extra/text_order
+import ../share/fleece { Color }
 import ./evening { Saved }
 import ./matching { Animals, Pairing }
-import ./reckoning { Direction, Lead }
+import ./promises { being_returned, carried_over, in_holds }
+import ./reckoning { Direction, Lead, in_leads, is_about, off_by }
 
 // When two herds were near enough to be matched, and the names that their pastures had then.
 pub data FirstMatch { day: Date, owner_pasture: Text, finder_pasture: Text }
@@ -23,8 +25,9 @@ pub data Ruling { id: Text, pairing: Pairing, by_id: Text, extras: Animals }
 pub data Carried {
   held: List<Hold> = [],
   suggested: List<Strays> = [],
-  kept: List<Strays> = [],  // while a herd is silent. These reserve nothing.
-  taken: List<Lead>,        // all that no new match may have
+  kept: List<Strays> = [],      // while a herd is silent. These reserve nothing.
+  awaited: List<Pairing> = [],  // the suggestions whose finder is silent
+  taken: List<Lead>,            // all that no new match may have
 }
 
 // The earlier rulings that still stand, unless the same has been ruled again on this evening.
@@ -40,59 +43,168 @@ pub fn rulings(saved: Saved) -> List<Ruling> {
 }
 
 pub fn ruled_out(saved: Saved) -> List<Pairing> {
+  claim every pairing: Pairing { result.has(pairing) == promises.is_ruled_out(saved, pairing) }
+
   saved.dismissals.values().map(it => it.pairing) + rulings(saved).map(it => it.pairing)
 }
 
 pub fn share_out(saved: Saved) -> Carried {
-  var carried = Carried {
-    taken: saved.returns.values().map(it => Lead { pairing: it.pairing, animals: it.animals }),
-  }
+  claim is_shared_out(saved, result)
 
-  for hold in holds(saved) {
-    shown = still_shown(saved, carried.taken, hold.strays) else continue
-    carried.taken.push(shown.lead())
-    carried.held.push(Hold { ..hold, strays: shown })
-  }
-
-  for strays in suggestions(saved) {
-    shown = still_shown(saved, carried.taken, strays) else continue
-    if saved.has_reported(shown.pairing.owner_id) and saved.has_reported(shown.pairing.finder_id) {
-      carried.taken.push(shown.lead())
-      carried.suggested.push(shown)
-    } else {
-      carried.kept.push(shown)
+  var taken = saved.returns.values().map(it => Lead { pairing: it.pairing, animals: it.animals })
+  prove every herd_id: Text {
+    every color: Color {
+      every direction: Direction {
+        in_leads(taken, herd_id, color, direction)
+          == being_returned(saved.returns.values(), herd_id, color, direction)
+      }
     }
   }
 
-  carried
+  held = take_holds(saved, edit taken)
+  open = suggestions(saved)
+  (suggested, kept) = take_suggestions(saved, open, edit taken)
+  awaited = open.map(it => it.pairing).filter(it => not saved.has_reported(it.finder_id))
+  Carried { held, suggested, kept, awaited, taken }
+}
+
+fn take_holds(saved: Saved, edit taken: List<Lead>) -> List<Hold> {
+  claim takes_holds(saved, old taken, taken, result)
+  claim promises.lists_just_the_holds(saved, result)
+  claim every hold: Hold {
+    if promises.is_standing(saved, hold) {
+      result.has(hold) or is_used_up(saved, taken, hold.strays.pairing)
+    }
+  }
+
+  var held = List<Hold>()
+  in_turn = holds(saved)
+  for at, hold in in_turn {
+    invariant takes_holds(saved, old taken, taken, held)
+    invariant promises.lists_just_the_holds(saved, held)
+    invariant every done in in_turn[..at] {
+      held.has(done) or is_used_up(saved, taken, done.strays.pairing)
+    }
+
+    shown = still_shown(saved, taken, hold.strays) else continue
+    taken.push(shown.lead())
+    held.push(Hold { ..hold, strays: shown })
+  }
+
+  held
+}
+
+// Returns those that are suggested, and those that are only kept.
+fn take_suggestions(
+  saved: Saved,
+  open: [Strays],
+  edit taken: List<Lead>,
+) -> (List<Strays>, List<Strays>) {
+  proved require open.all_distinct(it => it.pairing)
+  proved require every it in open { it.animals <= carried_over(saved, it.pairing) }
+  claim takes_suggestions(saved, old taken, taken, result.0)
+  claim are_suggested(saved, result.0)
+  claim every it in result.1 { has_carried(saved, it) }
+  claim every it in open {
+    has_had_its_turn(saved, taken, result.0, it.pairing, it.animals)
+  }
+
+  var suggested = List<Strays>(), kept = List<Strays>()
+  for at, strays in open {
+    invariant takes_suggestions(saved, old taken, taken, suggested)
+    invariant are_suggested(saved, suggested)
+    invariant every it in suggested {
+      any done in open[..at] { done.pairing == it.pairing }
+    }
+
+    invariant every it in kept { has_carried(saved, it) }
+    invariant every it in open[..at] {
+      has_had_its_turn(saved, taken, suggested, it.pairing, it.animals)
+    }
+
+    shown = still_shown(saved, taken, strays) else continue
+    if saved.has_reported(shown.pairing.owner_id) and saved.has_reported(shown.pairing.finder_id) {
+      taken.push(shown.lead())
+      suggested.push(shown)
+    } else {
+      kept.push(shown)
+    }
+  }
+
+  (suggested, kept)
 }
 
 // The earlier returns, in the order of their turns. One that's confirmed tonight still has its
 // turn.
 fn holds(saved: Saved) -> List<Hold> {
+  claim every hold: Hold { result.has(hold) == promises.is_standing(saved, hold) }
+
   opening = saved.opening else return []
   standing = opening.holds.filter(it => not saved.call_offs.has(it.id))
   standing.sorted_by(it => (it.day, by_name(saved, it.strays.pairing), it.id[..]))
 }
 
 // The suggestions that have carried over and haven't been answered, in the order of their turns.
-// There's one for a pair and color, which includes what any return that's called off had held.
+// There's one for each pair and color.
 fn suggestions(saved: Saved) -> List<Strays> {
-  opening = saved.opening else return []
-  let_go = opening.holds.filter(it => saved.call_offs.has(it.id)).map(it => it.strays)
-  all = (opening.suggestions + let_go).sorted_by(
-    it => (it.first_match.day, by_name(saved, it.pairing))
-  )
+  claim result.all_distinct(it => it.pairing)
+  claim every it in result { it.animals == carried_over(saved, it.pairing) }
+  claim every pairing: Pairing {
+    if carried_over(saved, pairing) > 0 {
+      any it in result { it.pairing == pairing }
+    }
+  }
+
+  all = offered_again(saved).sorted_by(it => (it.first_match.day, by_name(saved, it.pairing)))
   barred = ruled_out(saved)
   var open = List<Strays>()
-  for Strays { pairing, first_match, .. } in all {
+  prove every pairing: Pairing {
+    barred.has(pairing)
+      or carried_over(saved, pairing) == of_pair(all, pairing) - begun_from(saved, pairing)
+      or saved.opening is none
+  }
+
+  prove every pairing: Pairing {
+    if carried_over(saved, pairing) > 0 {
+      any it in all { it.pairing == pairing }
+    }
+  }
+
+  for at, strays in all {
+    invariant every done in all[..at] {
+      carried_over(saved, done.pairing) <= 0 or any it in open { it.pairing == done.pairing }
+    }
+
+    Strays { pairing, first_match, .. } = strays
     if barred.has(pairing) or open.any(it => it.pairing == pairing) { continue }
-    animals = all.sum(it => if it.pairing == pairing { Int(it.animals) } else { 0 })
-      - begun_from(saved, pairing)
+    animals = of_pair(all, pairing) - begun_from(saved, pairing)
     if animals > 0 { open.push(Strays { pairing, animals, first_match }) }
   }
 
   open
+}
+
+// The suggestions that the evening opened with, and what each return that it called off had held.
+fn offered_again(saved: Saved) -> List<Strays> {
+  claim saved.opening is not none or result.is_empty()
+  claim if saved.opening is some(opened) {
+    every pairing: Pairing {
+      of_pair(result, pairing)
+        == of_pair(opened.suggestions, pairing)
+          + opened.holds.sum(it => if it.strays.pairing == pairing and saved.call_offs.has(it.id) {
+            it.strays.animals
+          } else {
+            0
+          })
+    }
+  }
+
+  opening = saved.opening else return []
+  opening.suggestions + opening.holds.filter(it => saved.call_offs.has(it.id)).map(it => it.strays)
+}
+
+fn of_pair(all: [Strays], pairing: Pairing) -> Int {
+  all.sum(it => if it.pairing == pairing { Int(it.animals) } else { 0 })
 }
 
 // How many of a carried suggestion's animals have gone into this evening's returns.
@@ -114,6 +226,14 @@ fn name_key(saved: Saved, herd_id: Str) -> Text {
 
 // These strays, shrunk to what each count has left. Silence shrinks nothing.
 fn still_shown(saved: Saved, taken: [Lead], strays: Strays) -> Strays? {
+  claim if result is some(shown) {
+    identical(shown, Strays { ..strays, animals: shown.animals })
+      and shown.animals <= strays.animals
+      and has_room(saved, taken, strays.pairing, shown.animals)
+  }
+
+  claim result == strays or not has_room(saved, taken, strays.pairing, (result?.animals else 0) + 1)
+
   missing = left_in_count(saved, taken, strays.pairing, :short) else strays.animals
   extras = left_in_count(saved, taken, strays.pairing, :over) else strays.animals
   Strays { ..strays, animals: try Animals.of(min(strays.animals, min(missing, extras))) }
@@ -129,8 +249,13 @@ fn left_in_count(saved: Saved, taken: [Lead], pairing: Pairing, direction: Direc
 
 // A new match joins the carried suggestion for the same pair and color.
 pub fn join(suggested: [Strays], new_matches: [Lead]) -> List<Lead> {
+  proved require suggested.all_distinct(it => it.pairing)
+  claim are_joined(suggested, new_matches, result)
+
   var leads = suggested.map(it => it.lead())
-  for lead in new_matches {
+  for done, lead in new_matches {
+    invariant are_joined(suggested, new_matches[..done], leads)
+
     if leads.find_where(it => it.pairing == lead.pairing) is some(at) {
       leads[at].animals += lead.animals
     } else {
@@ -139,4 +264,198 @@ pub fn join(suggested: [Strays], new_matches: [Lead]) -> List<Lead> {
   }
 
   leads
+}
+
+// ## What the claims mean
+
+pub spec fn is_shared_out(saved: Saved, carried: Carried) -> Bool {
+  accounts_for_each(saved, carried)
+    and are_suggested(saved, carried.suggested)
+    and (every it in carried.kept { has_carried(saved, it) })
+    and promises.lists_just_the_holds(saved, carried.held)
+    and holds_go_first(saved, carried.held)
+    and suggests_each(saved, carried)
+    and (every pairing: Pairing {
+      carried.awaited.has(pairing) == promises.is_awaited(saved, pairing)
+    })
+}
+
+// What's taken is what's in returns and suggestions, and what has carried over fits in the counts.
+pub spec fn accounts_for_each(saved: Saved, carried: Carried) -> Bool {
+  every herd_id: Text {
+    every color: Color {
+      every direction: Direction {
+        own = being_returned(saved.returns.values(), herd_id, color, direction)
+        earlier = in_holds(carried.held, herd_id, color, direction)
+          + in_strays(carried.suggested, herd_id, color, direction)
+        in_leads(carried.taken, herd_id, color, direction) == own + earlier
+          and (earlier == 0 or fits(saved, herd_id, color, direction, own + earlier))
+      }
+    }
+  }
+}
+
+pub spec fn holds_go_first(saved: Saved, held: [Hold]) -> Bool {
+  every hold: Hold {
+    if promises.is_standing(saved, hold) {
+      Pairing { owner_id, finder_id, color } = hold.strays.pairing
+      held.has(hold)
+        or is_all_in_returns(saved, held, owner_id, color, :short)
+        or is_all_in_returns(saved, held, finder_id, color, :over)
+    }
+  }
+}
+
+pub spec fn is_all_in_returns(
+  saved: Saved,
+  held: [Hold],
+  herd_id: Str,
+  color: Color,
+  direction: Direction,
+) -> Bool {
+  own = being_returned(saved.returns.values(), herd_id, color, direction)
+  not fits(saved, herd_id, color, direction, own + in_holds(held, herd_id, color, direction) + 1)
+}
+
+pub spec fn suggests_each(saved: Saved, carried: Carried) -> Bool {
+  every pairing: Pairing {
+    carried_over(saved, pairing) <= 0
+      or has_had_its_turn(
+        saved,
+        carried.taken,
+        carried.suggested,
+        pairing,
+        carried_over(saved, pairing),
+      )
+  }
+}
+
+spec fn has_had_its_turn(
+  saved: Saved,
+  taken: [Lead],
+  suggested: [Strays],
+  pairing: Pairing,
+  animals: Int,
+) -> Bool {
+  not promises.has_reported(saved, pairing.owner_id)
+    or not promises.has_reported(saved, pairing.finder_id)
+    or is_used_up(saved, taken, pairing)
+    or (any it in suggested { it.pairing == pairing and it.animals == animals })
+}
+
+pub spec fn are_suggested(saved: Saved, suggested: [Strays]) -> Bool {
+  suggested.all_distinct(it => it.pairing)
+    and (every it in suggested {
+      has_carried(saved, it)
+        and promises.has_reported(saved, it.pairing.owner_id)
+        and promises.has_reported(saved, it.pairing.finder_id)
+    })
+}
+
+pub spec fn has_carried(saved: Saved, strays: Strays) -> Bool {
+  strays.animals <= carried_over(saved, strays.pairing)
+    and promises.is_shown_by_counts(saved, strays)
+}
+
+// Whether the herd's count shows this many, if it has one.
+pub spec fn fits(
+  saved: Saved,
+  herd_id: Str,
+  color: Color,
+  direction: Direction,
+  animals: Int,
+) -> Bool {
+  saved.counts.get(herd_id) is not some(count)
+    or animals <= off_by(count.differences, color, direction)
+}
+
+spec fn has_room(saved: Saved, taken: [Lead], pairing: Pairing, animals: Int) -> Bool {
+  Pairing { owner_id, finder_id, color } = pairing
+  fits(saved, owner_id, color, :short, in_leads(taken, owner_id, color, :short) + animals)
+    and fits(saved, finder_id, color, :over, in_leads(taken, finder_id, color, :over) + animals)
+}
+
+spec fn is_used_up(saved: Saved, taken: [Lead], pairing: Pairing) -> Bool {
+  not has_room(saved, taken, pairing, 1)
+}
+
+spec fn takes_holds(saved: Saved, before: [Lead], after: [Lead], held: [Hold]) -> Bool {
+  every herd_id: Text {
+    every color: Color {
+      every direction: Direction {
+        takes(
+          saved,
+          before,
+          after,
+          herd_id,
+          color,
+          direction,
+          in_holds(held, herd_id, color, direction),
+        )
+      }
+    }
+  }
+}
+
+spec fn takes_suggestions(
+  saved: Saved,
+  before: [Lead],
+  after: [Lead],
+  suggested: [Strays],
+) -> Bool {
+  every herd_id: Text {
+    every color: Color {
+      every direction: Direction {
+        takes(
+          saved,
+          before,
+          after,
+          herd_id,
+          color,
+          direction,
+          in_strays(suggested, herd_id, color, direction),
+        )
+      }
+    }
+  }
+}
+
+spec fn takes(
+  saved: Saved,
+  before: [Lead],
+  after: [Lead],
+  herd_id: Str,
+  color: Color,
+  direction: Direction,
+  animals: Int,
+) -> Bool {
+  total = in_leads(after, herd_id, color, direction)
+  total == in_leads(before, herd_id, color, direction) + animals
+    and (animals == 0 or fits(saved, herd_id, color, direction, total))
+}
+
+pub spec fn in_strays(all: [Strays], herd_id: Str, color: Color, direction: Direction) -> Int {
+  all.sum(it => if is_about(it.pairing, herd_id, color, direction) { it.animals } else { 0 })
+}
+
+// No animal is lost or added, and a lead is larger than what was carried only by a new match.
+pub spec fn are_joined(suggested: [Strays], new_matches: [Lead], leads: [Lead]) -> Bool {
+  leads.all_distinct(it => it.pairing)
+    and leads.size >= suggested.size
+    and (every at, it in suggested {
+      leads[at].pairing == it.pairing and leads[at].animals >= it.animals
+    })
+    and (every lead in leads {
+      (any it in new_matches { it.pairing == lead.pairing })
+        or (any it in suggested { it.pairing == lead.pairing and it.animals == lead.animals })
+    })
+    and (every herd_id: Text {
+      every color: Color {
+        every direction: Direction {
+          in_leads(leads, herd_id, color, direction)
+            == in_strays(suggested, herd_id, color, direction)
+              + in_leads(new_matches, herd_id, color, direction)
+        }
+      }
+    })
 }

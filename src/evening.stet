@@ -34,7 +34,9 @@ pub type Evening {
   pub readonly in_returns: List<Hold>,  // both the earlier ones and its own
 }
   claim are_the_facts(@saved, @facts)
+  claim carry.is_shared_out(@saved, @carried)
   claim promises.are_kept(@saved, @reckoning)
+  claim lists_own_returns(@saved, @in_returns)
 
 // Every member may see every evening, and nobody else may see any.
 pub fn load(db: State, _: Member, day: Date) -> Evening {
@@ -45,23 +47,28 @@ pub fn load(db: State, _: Member, day: Date) -> Evening {
 }
 
 pub fn work_out(take saved: Saved) -> Evening {
+  claim identical(result.saved, old saved)
+
   carried = carry.share_out(saved)
   facts = saved.facts(carried)
-  afresh = reckoning.reckon(facts)
-  reckoned = Reckoning {
-    ..afresh,
-    held: carried.held,
-    leads: carry.join(carried.suggested, afresh.leads),
-  }
-
-  proof each_animal_is_listed_once(saved, facts, reckoned)
-  proof just_the_matches_are_suggested(saved, facts, reckoned)
-  proof silent_herds_are_waited_for(saved, facts, reckoned)
+  var reckoned = reckoning.reckon(facts)
+  spec afresh = reckoned
+  reckoned.held = carried.held
+  reckoned.leads = carry.join(carried.suggested, reckoned.leads)
+  proof each_animal_is_listed_once(saved, carried, facts, afresh, reckoned)
+  proof held_animals_are_not_offered(saved, carried, reckoned)
+  proof just_the_matches_are_suggested(saved, carried, facts, afresh, reckoned)
+  proof carried_strays_are_suggested(saved, carried, afresh, reckoned)
+  proof silent_herds_are_waited_for(saved, facts, afresh)
   in_returns = carried.held + saved.own_returns()
   Evening { saved, carried, facts, reckoning: reckoned, in_returns }
 }
 
-pub fn saved_on(db: State, day: Date) -> Saved { saved_with(db, day, opening.of(db, day)) }
+pub fn saved_on(db: State, day: Date) -> Saved {
+  claim identical(result, saved_with(db, day, opening.of(db, day)))
+
+  saved_with(db, day, opening.of(db, day))
+}
 
 pub fn saved_with(db: State, day: Date, take opened_with: Opening?) -> Saved {
   claim succeeds
@@ -119,7 +126,8 @@ pub fn Saved.has_reported(self, herd_id: Str) -> Bool {
 }
 
 fn Saved.facts(self, carried: Carried) -> Facts {
-  claim are_the_facts(self, result)
+  proved require carry.is_shared_out(self, carried)
+  claim are_the_facts(self, result) and identical(result.spoken_for, carried.taken)
 
   var counted = List<Counted>(), silent = List<Silent>()
   for herd_id, herd in @register.herds {
@@ -161,21 +169,28 @@ fn Saved.facts(self, carried: Carried) -> Facts {
     borders: @register.borders,
     spoken_for: carried.taken,
     ruled_out: carry.ruled_out(self),
-    awaited: carried.kept.map(it => it.pairing).filter(it => not @has_reported(it.finder_id)),
+    awaited: carried.awaited,
   }
 }
 
 // A lead, with when and where it was first matched.
 pub fn Evening.strays_of(self, lead: Lead) -> Strays {
+  claim if @reckoning.leads.has(lead) { promises.may_carry(@saved, result) }
+  claim result.pairing == lead.pairing and result.animals == lead.animals
+
   earlier = @carried.suggested.first_where(it => it.pairing == lead.pairing)?.first_match
-  Strays {
-    pairing: lead.pairing,
-    animals: lead.animals,
-    first_match: earlier else @saved.match_of(lead.pairing),
+  first_match = earlier else @saved.match_of(lead.pairing)
+  strays = Strays { pairing: lead.pairing, animals: lead.animals, first_match }
+  prove if @reckoning.leads.has(lead) { promises.may_carry(@saved, strays) } by {
+    if @reckoning.leads.has(lead) { a_lead_may_carry(@saved, @reckoning, lead, strays) }
   }
+
+  strays
 }
 
 fn Saved.own_returns(self) -> List<Hold> {
+  claim lists_own_returns(self, result)
+
   @returns.map((id, begun) => {
     Return { pairing, animals, .. } = begun
     first_match = begun.first_match else @match_of(pairing)
@@ -196,6 +211,12 @@ fn Saved.grazed_by(self, herd_id: Str) -> Text {
 }
 
 pub fn Evening.lead_for(self, pairing: Pairing) -> Lead {
+  claim if succeeds {
+    promises.could_be_same(@saved, pairing)
+      or (promises.are_short_and_over(@saved, pairing)
+        and @saved.opening?.has_strays(pairing) == true)
+  }
+
   lead = @reckoning.leads.first_where(it => it.pairing == pairing)
   copy (lead else fail calls.invalid("That's no longer suggested, since something has changed."))
 }
@@ -243,13 +264,24 @@ pub fn Evening.totals(self) -> Totals {
 
 // ## What the claims mean
 
+spec fn lists_own_returns(saved: Saved, holds: [Hold]) -> Bool {
+  every id, begun in saved.returns {
+    any hold in holds {
+      (hold.day, hold.id) == (saved.day, id)
+        and hold.strays.pairing == begun.pairing
+        and hold.strays.animals == begun.animals
+    }
+  }
+}
+
 spec fn are_the_facts(saved: Saved, facts: Facts) -> Bool {
   are_the_counted(saved, facts.counted)
     and are_the_silent(saved, facts.silent)
     and identical(facts.borders, saved.register.borders)
-    and identical(facts.spoken_for, saved.returns.values()
-      .map(it => Lead { pairing: it.pairing, animals: it.animals }))
-    and identical(facts.ruled_out, saved.dismissals.values().map(it => it.pairing))
+    and (every pairing: Pairing {
+      facts.ruled_out.has(pairing) == promises.is_ruled_out(saved, pairing)
+        and facts.awaited.has(pairing) == promises.is_awaited(saved, pairing)
+    })
 }
 
 // Each herd that has reported is listed once, and no other.

@@ -7,6 +7,7 @@ import ../share/fleece { Color }
 import ./carry { Hold, Ruling, Strays }
 import ./evening { Evening, Saved }
 import ./matching { Pairing }
+import ./promises
 import ./runs { Run }
 import ./state { State, database }
 
@@ -23,6 +24,8 @@ pub fn Opening.has_strays(self, pairing: Pairing) -> Bool {
 
 // This is none for an evening that closed before strays carried over.
 pub fn of(db: State, day: Date) -> Opening? {
+  claim if db.openings.row(day) is some(kept) { identical(result, some(kept)) }
+
   if db.openings.get(day) is some(saved) { return saved }
   if db.openings.all().before(day).count() == 0 { return none }
 
@@ -37,7 +40,8 @@ pub fn worked_out(db: State, day: Date) -> Opening {
   left_by(db, last_day, last)
 }
 
-// An earlier release dropped each evening's suggestions and rulings, so only the last one's are left.
+// An earlier release dropped each evening's suggestions and rulings, so only the last one's are
+// left.
 fn after_earlier_release(db: State, day: Date) -> Opening {
   var opening = Opening {}, next = db.registers.all().limit(1).keys().first()
   while next is some(closed) and closed < day {
@@ -49,15 +53,37 @@ fn after_earlier_release(db: State, day: Date) -> Opening {
 }
 
 fn left_by(db: State, day: Date, opening: Opening) -> Opening {
+  claim every strays in result.suggestions {
+    promises.may_carry(evening.saved_with(db, day, opening), strays)
+  }
+
+  // Each of the evening's own returns that lacks a confirmation holds all its animals on the next.
+  claim every id: Text {
+    if db.returns.row((day, id)) is some(begun)
+        and not promises.both_have_confirmed(begun)
+        and both_stay(evening.saved_with(db, day, opening), begun.pairing) {
+      any hold in result.holds {
+        hold.id == id
+          and hold.strays.pairing == begun.pairing
+          and hold.strays.animals == begun.animals
+      }
+    }
+  }
+
   closed = evening.work_out(evening.saved_with(db, day, opening))
-  standing = closed.reckoning.leads.map(lead => closed.strays_of(lead)) + closed.carried.kept
   left = runs.left_by(db, closed)
   Opening {
     holds: unfinished(db, closed).filter(it => both_stay(closed.saved, it.strays.pairing)),
-    suggestions: standing.filter(it => both_stay(closed.saved, it.pairing)),
+    suggestions: standing(closed).filter(it => both_stay(closed.saved, it.pairing)),
     rulings: lasting(closed.saved, left).filter(it => both_stay(closed.saved, it.pairing)),
     runs: left,
   }
+}
+
+fn standing(closed: Evening) -> List<Strays> {
+  claim every strays in result { promises.may_carry(closed.saved, strays) }
+
+  closed.reckoning.leads.map(lead => closed.strays_of(lead)) + closed.carried.kept
 }
 
 fn unfinished(db: State, closed: Evening) -> List<Hold> {

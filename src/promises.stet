@@ -2,9 +2,10 @@
 // shown, so that they share no slip with the code that lies between the two.
 import ../share/fleece { Color }
 import ./board { Board, HerdLine }
+import ./carry { Hold, Strays }
 import ./evening { Saved, Totals }
 import ./matching { Gap, Pairing }
-import ./reckoning { Direction, Reckoning, is_about, off_by }
+import ./reckoning { Direction, Lead, Reckoning, in_gaps, is_about, off_by }
 import ./register { are_near }
 import ./returns { Handover }
 import ./state { Count, Return }
@@ -21,6 +22,9 @@ pub spec fn are_kept(saved: Saved, shown: Reckoning) -> Bool {
   lists_each_animal_once(saved, shown)
     and suggests_just_the_matches(saved, shown)
     and waits_for_silent_herds(saved, shown)
+    and lists_just_the_holds(saved, shown.held)
+    and offers_nothing_that_is_held(saved, shown)
+    and suggests_what_has_carried(saved, shown)
 }
 
 // ## An extra animal is offered against only one shortage
@@ -30,10 +34,28 @@ pub spec fn lists_each_animal_once(saved: Saved, shown: Reckoning) -> Bool {
   every herd_id: Text {
     every color: Color {
       every direction: Direction {
-        shown.lists(herd_id, color, direction) == left_to_list(saved, herd_id, color, direction)
+        shown.lists(herd_id, color, direction)
+            + (if has_reported(saved, herd_id) {
+              in_holds(shown.held, herd_id, color, direction)
+            } else {
+              0
+            })
+          == left_to_list(saved, herd_id, color, direction)
       }
     }
   }
+}
+
+pub spec fn has_reported(saved: Saved, herd_id: Str) -> Bool {
+  saved.register.herds.has(herd_id) and saved.counts.has(herd_id)
+}
+
+pub spec fn in_holds(held: [Hold], herd_id: Str, color: Color, direction: Direction) -> Int {
+  held.sum(it => if is_about(it.strays.pairing, herd_id, color, direction) {
+    it.strays.animals
+  } else {
+    0
+  })
 }
 
 pub spec fn left_to_list(saved: Saved, herd_id: Str, color: Color, direction: Direction) -> Int {
@@ -55,11 +77,42 @@ pub spec fn being_returned(
   begun.sum(it => if is_about(it.pairing, herd_id, color, direction) { it.animals } else { 0 })
 }
 
-// ## It's of the same color, from the same or an adjoining pasture
+// ## An animal that a return holds is never offered again
+
+// The earlier returns that the evening opened with, and that weren't called off on it.
+pub spec fn is_standing(saved: Saved, hold: Hold) -> Bool {
+  saved.opening is some(opening) and opening.holds.has(hold) and not saved.call_offs.has(hold.id)
+}
+
+// What's listed as held came from the evening before, and hasn't grown.
+pub spec fn lists_just_the_holds(saved: Saved, held: [Hold]) -> Bool {
+  every shown in held {
+    saved.opening is some(opening) and any hold in opening.holds {
+      is_standing(saved, hold)
+        and (shown.day, shown.id, shown.strays.pairing) == (hold.day, hold.id, hold.strays.pairing)
+        and shown.strays.animals <= hold.strays.animals
+    }
+  }
+}
+
+// Each holds all that it did, or else one of its herds has no animals left but those in returns.
+pub spec fn offers_nothing_that_is_held(saved: Saved, shown: Reckoning) -> Bool {
+  every hold: Hold {
+    if is_standing(saved, hold) {
+      Pairing { owner_id, finder_id, color } = hold.strays.pairing
+      shown.held.has(hold)
+        or (saved.counts.has(owner_id) and shown.lists(owner_id, color, :short) == 0)
+        or (saved.counts.has(finder_id) and shown.lists(finder_id, color, :over) == 0)
+    }
+  }
+}
+
+// ## It's of the same color, from the same or an adjoining pasture, or else it has carried over
 
 // Whatever is suggested could be so, and no loss is listed beside an extra that could be it.
 pub spec fn suggests_just_the_matches(saved: Saved, shown: Reckoning) -> Bool {
-  (every lead in shown.leads { could_be_same(saved, lead.pairing) })
+  shown.leads.all_distinct(lead => lead.pairing)
+    and (every lead in shown.leads { may_be_suggested(saved, lead) })
     and (every extra in shown.unclaimed {
       is_where_counted(saved, extra)
         and (every loss in shown.waiting { is_no_match(saved, loss, extra) })
@@ -67,13 +120,84 @@ pub spec fn suggests_just_the_matches(saved: Saved, shown: Reckoning) -> Bool {
     })
 }
 
+// Once both herds report, it's suggested in full, or else one of them has nothing left unmatched.
+pub spec fn suggests_what_has_carried(saved: Saved, shown: Reckoning) -> Bool {
+  every pairing: Pairing {
+    Pairing { owner_id, finder_id, color } = pairing
+    animals = carried_over(saved, pairing)
+    if animals > 0 and has_reported(saved, owner_id) and has_reported(saved, finder_id) {
+      (any lead in shown.leads { lead.pairing == pairing and lead.animals >= animals })
+        or in_gaps(shown.waiting, owner_id, color) + in_gaps(shown.unexplained, owner_id, color)
+          == 0
+        or in_gaps(shown.unclaimed, finder_id, color) == 0
+    }
+  }
+}
+
+pub spec fn may_be_suggested(saved: Saved, lead: Lead) -> Bool {
+  could_be_same(saved, lead.pairing)
+    or (are_short_and_over(saved, lead.pairing)
+      and lead.animals <= carried_over(saved, lead.pairing))
+}
+
 pub spec fn could_be_same(saved: Saved, pairing: Pairing) -> Bool {
   owner = saved.counts.get(pairing.owner_id) else return false
   finder = saved.counts.get(pairing.finder_id) else return false
-  owner.differences.of(pairing.color) < 0
-    and finder.differences.of(pairing.color) > 0
+  are_short_and_over(saved, pairing)
     and are_near(saved.register.borders, owner.pasture_id, finder.pasture_id)
-    and (every _, dismissal in saved.dismissals { dismissal.pairing != pairing })
+    and not is_ruled_out(saved, pairing)
+}
+
+pub spec fn are_short_and_over(saved: Saved, pairing: Pairing) -> Bool {
+  owner = saved.counts.get(pairing.owner_id) else return false
+  finder = saved.counts.get(pairing.finder_id) else return false
+  owner.differences.of(pairing.color) < 0 and finder.differences.of(pairing.color) > 0
+}
+
+// What the evening opened with for this pair, as a suggestion or in a return that's now called off,
+// less what has gone from there into its own returns.
+pub spec fn carried_over(saved: Saved, pairing: Pairing) -> Int {
+  opening = saved.opening else return 0
+  if is_ruled_out(saved, pairing) { return 0 }
+  opening.suggestions.sum(it => if it.pairing == pairing { it.animals } else { 0 })
+    + opening.holds.sum(it => if it.strays.pairing == pairing and saved.call_offs.has(it.id) {
+      it.strays.animals
+    } else {
+      0
+    })
+    - saved.returns.values()
+      .sum(it => if it.pairing == pairing and it.first_match?.day != saved.day {
+        it.animals
+      } else {
+        0
+      })
+}
+
+pub spec fn is_ruled_out(saved: Saved, pairing: Pairing) -> Bool {
+  (any _, dismissal in saved.dismissals { dismissal.pairing == pairing })
+    or (saved.opening is some(opening)
+      and (every _, undoing in saved.undone { undoing.pairing != pairing })
+      and (any ruling in opening.rulings {
+        ruling.pairing == pairing
+          and (saved.counts.get(pairing.finder_id) is not some(count)
+            or 1 <= off_by(count.differences, pairing.color, :over) <= ruling.extras)
+      }))
+}
+
+// What's suggested on the next evening is still shown by this one's counts, and is either matched
+// on it or no more than it opened with.
+pub spec fn may_carry(saved: Saved, strays: Strays) -> Bool {
+  is_shown_by_counts(saved, strays)
+    and (could_be_same(saved, strays.pairing)
+      or strays.animals <= carried_over(saved, strays.pairing))
+}
+
+pub spec fn is_shown_by_counts(saved: Saved, strays: Strays) -> Bool {
+  Pairing { owner_id, finder_id, color } = strays.pairing
+  (saved.counts.get(owner_id) is not some(owner)
+      or strays.animals <= off_by(owner.differences, color, :short))
+    and (saved.counts.get(finder_id) is not some(finder)
+      or strays.animals <= off_by(finder.differences, color, :over))
 }
 
 spec fn is_no_match(saved: Saved, loss: Gap, extra: Gap) -> Bool {
@@ -87,14 +211,27 @@ pub spec fn is_where_counted(saved: Saved, gap: Gap) -> Bool {
 
 // ## A herd that hasn't reported is never assumed complete
 
-// A loss beside a silent herd is never unexplained, and no other is left waiting.
+// A loss is never unexplained beside a silent herd, or while its finder is silent. No other waits.
 pub spec fn waits_for_silent_herds(saved: Saved, shown: Reckoning) -> Bool {
   (every loss in shown.unexplained {
-    is_where_counted(saved, loss) and not has_silent_neighbor(saved, loss.pasture_id)
+    is_where_counted(saved, loss) and not may_be_cleared_up(saved, loss)
   })
     and (every loss in shown.waiting {
-      is_where_counted(saved, loss) and has_silent_neighbor(saved, loss.pasture_id)
+      is_where_counted(saved, loss) and may_be_cleared_up(saved, loss)
     })
+}
+
+pub spec fn may_be_cleared_up(saved: Saved, loss: Gap) -> Bool {
+  has_silent_neighbor(saved, loss.pasture_id)
+    or (any pairing: Pairing {
+      pairing.owner_id == loss.herd_id
+        and pairing.color == loss.color
+        and is_awaited(saved, pairing)
+    })
+}
+
+pub spec fn is_awaited(saved: Saved, pairing: Pairing) -> Bool {
+  carried_over(saved, pairing) > 0 and not has_reported(saved, pairing.finder_id)
 }
 
 pub spec fn has_silent_neighbor(saved: Saved, pasture_id: Str) -> Bool {
@@ -172,6 +309,12 @@ pub spec fn counts_the_animals(saved: Saved, shown: Reckoning, totals: Totals) -
   totals.returned == begun.sum(it => if both_have_confirmed(it) { it.animals } else { 0 })
     and totals.half_confirmed
       == begun.sum(it => if both_have_confirmed(it) { 0 } else { it.animals })
+    and totals.in_earlier_returns
+      == shown.held.sum(it => if has_reported(saved, it.strays.pairing.owner_id) {
+        it.strays.animals
+      } else {
+        0
+      })
     and totals.suggested == shown.leads.sum(lead => lead.animals)
     and totals.waiting == shown.waiting.sum(loss => loss.animals)
     and totals.unexplained == shown.unexplained.sum(loss => loss.animals)
@@ -183,6 +326,7 @@ pub spec fn adds_up(saved: Saved, totals: Totals) -> Bool {
     totals.missing
       == totals.returned
         + totals.half_confirmed
+        + totals.in_earlier_returns
         + totals.suggested
         + totals.waiting
         + totals.unexplained

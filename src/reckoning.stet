@@ -177,6 +177,8 @@ fn Facts.silent_near(self, pasture_id: Str) -> List<Text> {
 
 // A shortage also waits on a silent herd that was found to have its color, wherever that is now.
 fn Facts.waited_on(self, nearby: [Text], herd_id: Str, color: Color) -> List<Text> {
+  claim result.is_empty() == (nearby.is_empty() and not awaits_finder(self, herd_id, color))
+
   finders =
     @awaited.filter(it => it.owner_id == herd_id and it.color == color).map(it => it.finder_id)
   nearby + finders.filter(id => not nearby.has(id))
@@ -247,13 +249,13 @@ spec fn might_be(facts: Facts, loss: Gap, extra: Gap) -> Bool {
     })
 }
 
-// Each is listed where its herd was counted, and only waits if a herd that's near there is silent.
+// Each is listed where its herd was counted, and only waits if a neighbor or its finder is silent.
 pub spec fn tells_losses_apart(facts: Facts, reckoning: Reckoning) -> Bool {
   (every loss in reckoning.unexplained {
-    is_from_count(facts, loss, :short) and not has_silent_neighbor(facts, loss.pasture_id)
+    is_from_count(facts, loss, :short) and not has_hope(facts, loss, :short)
   })
     and (every loss in reckoning.waiting {
-      is_from_count(facts, loss, :short) and has_silent_neighbor(facts, loss.pasture_id)
+      is_from_count(facts, loss, :short) and has_hope(facts, loss, :short)
     })
     and (every extra in reckoning.unclaimed { is_from_count(facts, extra, :over) })
 }
@@ -299,6 +301,15 @@ pub spec fn in_gaps(gaps: [Gap], herd_id: Str, color: Color) -> Int {
   gaps.sum(gap => if gap.herd_id == herd_id and gap.color == color { gap.animals } else { 0 })
 }
 
+pub spec fn has_hope(facts: Facts, gap: Gap, direction: Direction) -> Bool {
+  has_silent_neighbor(facts, gap.pasture_id)
+    or (direction is :short and awaits_finder(facts, gap.herd_id, gap.color))
+}
+
+pub spec fn awaits_finder(facts: Facts, herd_id: Str, color: Color) -> Bool {
+  any pairing in facts.awaited { pairing.owner_id == herd_id and pairing.color == color }
+}
+
 pub spec fn has_silent_neighbor(facts: Facts, pasture_id: Str) -> Bool {
   any herd in facts.silent {
     any theirs in herd.pasture_ids { are_near(facts.borders, pasture_id, theirs) }
@@ -313,7 +324,7 @@ spec fn is_gap_of(facts: Facts, herd: Counted, gap: Gap, direction: Direction) -
   gap.herd_id == herd.herd_id
     and gap.pasture_id == herd.pasture_id
     and off_by(herd.differences, gap.color, direction) > 0
-    and gap.silent_neighbors.is_empty() != has_silent_neighbor(facts, gap.pasture_id)
+    and gap.silent_neighbors.is_empty() != has_hope(facts, gap, direction)
 }
 
 // One herd reported that it's short of this color, and another nearby that it has too many.

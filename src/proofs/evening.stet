@@ -2,21 +2,86 @@
 // the saved rows.
 part of evening
 
-proof fn each_animal_is_listed_once(saved: Saved, facts: Facts, shown: Reckoning) {
-  require are_the_facts(saved, facts) and reckoning.lists_each_animal_once(facts, shown)
+// `afresh` has only the new matches, and `shown` has what has carried over too.
+spec fn is_put_together(carried: Carried, afresh: Reckoning, shown: Reckoning) -> Bool {
+  identical(shown, Reckoning { ..afresh, held: carried.held, leads: shown.leads })
+    and carry.are_joined(carried.suggested, afresh.leads, shown.leads)
+}
+
+proof fn each_animal_is_listed_once(
+  saved: Saved,
+  carried: Carried,
+  facts: Facts,
+  afresh: Reckoning,
+  shown: Reckoning,
+) {
+  require are_the_facts(saved, facts) and reckoning.lists_each_animal_once(facts, afresh)
+  require carry.accounts_for_each(saved, carried) and carry.are_suggested(saved, carried.suggested)
+  require identical(facts.spoken_for, carried.taken) and is_put_together(carried, afresh, shown)
   claim promises.lists_each_animal_once(saved, shown)
 
   prove every herd_id: Text {
     every color: Color {
       every direction: Direction {
         shown.lists(herd_id, color, direction)
+            + (if promises.has_reported(saved, herd_id) {
+              promises.in_holds(shown.held, herd_id, color, direction)
+            } else {
+              0
+            })
           == promises.left_to_list(saved, herd_id, color, direction)
       }
     }
   } by {
     counted_once(facts, facts.counted, herd_id, color, direction)
-    prove reckoning.in_leads(facts.spoken_for, herd_id, color, direction)
-      == promises.being_returned(saved.returns.values(), herd_id, color, direction)
+    prove afresh.lists(herd_id, color, direction) == facts.left_open(herd_id, color, direction)
+    prove shown.lists(herd_id, color, direction)
+      == afresh.lists(herd_id, color, direction)
+        + carry.in_strays(carried.suggested, herd_id, color, direction)
+    if promises.has_reported(saved, herd_id) {
+      prove saved.counts.get(herd_id) is some(count)
+        and facts.left_open(herd_id, color, direction) == max(
+          0,
+          reckoning.off_by(count.differences, color, direction)
+            - reckoning.in_leads(carried.taken, herd_id, color, direction),
+        )
+    } else {
+      prove facts.left_open(herd_id, color, direction) == 0
+      prove every it in carried.suggested {
+        not reckoning.is_about(it.pairing, herd_id, color, direction)
+      }
+
+      prove carry.in_strays(carried.suggested, herd_id, color, direction) == 0
+    }
+  }
+}
+
+proof fn held_animals_are_not_offered(saved: Saved, carried: Carried, shown: Reckoning) {
+  require promises.lists_each_animal_once(saved, shown)
+  require carry.holds_go_first(saved, carried.held) and identical(shown.held, carried.held)
+  claim promises.offers_nothing_that_is_held(saved, shown)
+}
+
+proof fn carried_strays_are_suggested(
+  saved: Saved,
+  carried: Carried,
+  afresh: Reckoning,
+  shown: Reckoning,
+) {
+  require promises.lists_each_animal_once(saved, shown) and is_put_together(carried, afresh, shown)
+  require carry.accounts_for_each(saved, carried) and carry.suggests_each(saved, carried)
+  claim promises.suggests_what_has_carried(saved, shown)
+
+  prove every herd_id: Text {
+    every color: Color {
+      every direction: Direction {
+        taken = reckoning.in_leads(carried.taken, herd_id, color, direction)
+        not promises.has_reported(saved, herd_id)
+          or carry.fits(saved, herd_id, color, direction, taken + 1)
+          or shown.lists(herd_id, color, direction)
+            == reckoning.in_leads(shown.leads, herd_id, color, direction)
+      }
+    }
   }
 }
 
@@ -46,13 +111,21 @@ proof fn counted_once(
   }
 }
 
-proof fn just_the_matches_are_suggested(saved: Saved, facts: Facts, shown: Reckoning) {
+proof fn just_the_matches_are_suggested(
+  saved: Saved,
+  carried: Carried,
+  facts: Facts,
+  afresh: Reckoning,
+  shown: Reckoning,
+) {
   require are_the_facts(saved, facts)
-  require reckoning.suggests_what_it_may(facts, shown)
-  require reckoning.leaves_no_match_unsuggested(facts, shown)
-  require reckoning.tells_losses_apart(facts, shown)
+  require carry.are_suggested(saved, carried.suggested) and is_put_together(carried, afresh, shown)
+  require reckoning.suggests_what_it_may(facts, afresh)
+  require reckoning.leaves_no_match_unsuggested(facts, afresh)
+  require reckoning.tells_losses_apart(facts, afresh)
   claim promises.suggests_just_the_matches(saved, shown)
 
+  prove every lead in afresh.leads { promises.could_be_same(saved, lead.pairing) }
   prove every loss in shown.waiting { promises.is_where_counted(saved, loss) }
   prove every loss in shown.unexplained { promises.is_where_counted(saved, loss) }
 }
@@ -60,6 +133,28 @@ proof fn just_the_matches_are_suggested(saved: Saved, facts: Facts, shown: Recko
 proof fn silent_herds_are_waited_for(saved: Saved, facts: Facts, shown: Reckoning) {
   require are_the_facts(saved, facts) and reckoning.tells_losses_apart(facts, shown)
   claim promises.waits_for_silent_herds(saved, shown)
+}
+
+// The counts show all of a lead's animals, since each is listed once.
+pub proof fn a_lead_may_carry(saved: Saved, shown: Reckoning, lead: Lead, strays: Strays) {
+  require promises.lists_each_animal_once(saved, shown)
+    and promises.suggests_just_the_matches(saved, shown)
+  require shown.leads.has(lead)
+    and strays.pairing == lead.pairing
+    and strays.animals == lead.animals
+  claim promises.may_carry(saved, strays)
+
+  Pairing { owner_id, finder_id, color } = lead.pairing
+  prove lead.animals
+    <= reckoning.in_leads(shown.leads, owner_id, color, :short)
+    <= shown.lists(owner_id, color, :short)
+  prove lead.animals
+    <= reckoning.in_leads(shown.leads, finder_id, color, :over)
+    <= shown.lists(finder_id, color, :over)
+  prove shown.lists(owner_id, color, :short)
+    <= promises.left_to_list(saved, owner_id, color, :short)
+  prove shown.lists(finder_id, color, :over)
+    <= promises.left_to_list(saved, finder_id, color, :over)
 }
 
 // ## The figures add up, since each herd's do
@@ -80,8 +175,17 @@ spec fn short_in(herds: [Counted]) -> Int {
   herds.sum(herd => Color.all.sum(color => max(0, -Int(herd.differences.of(color)))))
 }
 
-spec fn placed(herds: [Counted], facts: Facts, shown: Reckoning) -> Int {
-  owed_to(herds, facts.spoken_for)
+spec fn begun(saved: Saved) -> [Lead] {
+  saved.returns.values().map(it => Lead { pairing: it.pairing, animals: it.animals })
+}
+
+spec fn held(shown: Reckoning) -> [Lead] {
+  shown.held.map(it => Lead { pairing: it.strays.pairing, animals: it.strays.animals })
+}
+
+spec fn placed(herds: [Counted], saved: Saved, shown: Reckoning) -> Int {
+  owed_to(herds, begun(saved))
+    + owed_to(herds, held(shown))
     + owed_to(herds, shown.leads)
     + lost_by(herds, shown.waiting)
     + lost_by(herds, shown.unexplained)
@@ -116,24 +220,26 @@ proof fn one_more_loser(earlier: [Counted], herds: [Counted], herd_id: Str, gaps
   }
 }
 
-spec fn is_all_placed(herd: Counted, facts: Facts, shown: Reckoning) -> Bool {
+spec fn is_all_placed(herd: Counted, saved: Saved, shown: Reckoning) -> Bool {
   every color: Color {
-    reckoning.in_leads(facts.spoken_for, herd.herd_id, color, :short)
+    reckoning.in_leads(begun(saved), herd.herd_id, color, :short)
+        + reckoning.in_leads(held(shown), herd.herd_id, color, :short)
         + shown.lists(herd.herd_id, color, :short)
       == max(0, -Int(herd.differences.of(color)))
   }
 }
 
-proof fn herds_add_up(herds: [Counted], facts: Facts, shown: Reckoning) {
+proof fn herds_add_up(herds: [Counted], saved: Saved, shown: Reckoning) {
   require herds.all_distinct(herd => herd.herd_id)
-  require every herd in herds { is_all_placed(herd, facts, shown) }
-  claim short_in(herds) == placed(herds, facts, shown)
+  require every herd in herds { is_all_placed(herd, saved, shown) }
+  claim short_in(herds) == placed(herds, saved, shown)
 
   if herds.size > 0 {
     (earlier, last) = (herds[..herds.size - 1], herds[herds.size - 1])
-    herds_add_up(earlier, facts, shown)
+    herds_add_up(earlier, saved, shown)
 
-    one_more_owner(earlier, herds, last.herd_id, facts.spoken_for)
+    one_more_owner(earlier, herds, last.herd_id, begun(saved))
+    one_more_owner(earlier, herds, last.herd_id, held(shown))
     one_more_owner(earlier, herds, last.herd_id, shown.leads)
     one_more_loser(earlier, herds, last.herd_id, shown.waiting)
     one_more_loser(earlier, herds, last.herd_id, shown.unexplained)
@@ -145,25 +251,31 @@ proof fn the_figures_add_up(saved: Saved, facts: Facts, shown: Reckoning) {
   claim if promises.returns_are_covered(saved) {
     short_in(facts.counted)
       == saved.returns.values().sum(it => it.animals)
+        + shown.held.sum(it => if promises.has_reported(saved, it.strays.pairing.owner_id) {
+          it.strays.animals
+        } else {
+          0
+        })
         + shown.leads.sum(lead => lead.animals)
         + shown.waiting.sum(loss => loss.animals)
         + shown.unexplained.sum(loss => loss.animals)
   }
 
   if promises.returns_are_covered(saved) {
-    prove every herd in facts.counted { is_all_placed(herd, facts, shown) } by {
+    prove every herd in facts.counted { is_all_placed(herd, saved, shown) } by {
       prove every color: Color {
-        reckoning.in_leads(facts.spoken_for, herd.herd_id, color, :short)
-          == promises.being_returned(saved.returns.values(), herd.herd_id, color, :short)
+        reckoning.in_leads(begun(saved), herd.herd_id, color, :short)
+            == promises.being_returned(saved.returns.values(), herd.herd_id, color, :short)
+          and reckoning.in_leads(held(shown), herd.herd_id, color, :short)
+            == promises.in_holds(shown.held, herd.herd_id, color, :short)
       }
 
       prove promises.covers(saved.counts.get(herd.herd_id), saved.returns.values(), herd.herd_id)
     }
 
-    herds_add_up(facts.counted, facts, shown)
-    prove every lead in facts.spoken_for { is_among(facts.counted, lead.pairing.owner_id) } by {
-      prove reckoning.in_leads(facts.spoken_for, lead.pairing.owner_id, lead.pairing.color, :short)
-        > 0
+    herds_add_up(facts.counted, saved, shown)
+    prove every lead in begun(saved) { is_among(facts.counted, lead.pairing.owner_id) } by {
+      prove reckoning.in_leads(begun(saved), lead.pairing.owner_id, lead.pairing.color, :short) > 0
       prove promises.being_returned(
         saved.returns.values(),
         lead.pairing.owner_id,
@@ -181,7 +293,18 @@ proof fn the_figures_add_up(saved: Saved, facts: Facts, shown: Reckoning) {
     prove every lead in shown.leads { is_among(facts.counted, lead.pairing.owner_id) }
     prove every loss in shown.waiting { is_among(facts.counted, loss.herd_id) }
     prove every loss in shown.unexplained { is_among(facts.counted, loss.herd_id) }
-    prove owed_to(facts.counted, facts.spoken_for) == saved.returns.values().sum(it => it.animals)
+    prove owed_to(facts.counted, begun(saved)) == saved.returns.values().sum(it => it.animals)
+    prove every id: Text {
+      is_among(facts.counted, id) == promises.has_reported(saved, id)
+    }
+
+    prove owed_to(facts.counted, held(shown))
+      == shown.held.sum(it => if promises.has_reported(saved, it.strays.pairing.owner_id) {
+        it.strays.animals
+      } else {
+        0
+      })
+
     prove owed_to(facts.counted, shown.leads) == shown.leads.sum(lead => lead.animals)
     prove lost_by(facts.counted, shown.waiting) == shown.waiting.sum(loss => loss.animals)
     prove lost_by(facts.counted, shown.unexplained) == shown.unexplained.sum(loss => loss.animals)
