@@ -11,6 +11,7 @@ import ./main { play }
 import ./pastures { set_neighbors }
 import ./people { invited }
 import ./register { Spot }
+import ./returns { begin_return }
 
 with scenarios, test_tabs
 
@@ -40,10 +41,20 @@ pub fn busy_evening() -> (TestClient, Family, Family, Family) {
   (julia, rosa, mateo, justina)
 }
 
+// The same a day later. Mateo has moved away with two of Rosa's, and says that he gave one back.
+pub fn busy_next_evening() -> (TestClient, Family, Family, Family) {
+  (julia, rosa, mateo, justina) = busy_evening()
+  begin_return(mateo.herder, 1)
+  wait(24h)
+  report(rosa, white: -4, black: -1)
+  report_at(mateo.herder, mateo.herd_id, justina.home_id, off_by(white: 3))
+  (julia, rosa, mateo, justina)
+}
+
 test "every screen fits a phone" {
   set_time_limit(3m)
   play(() => {
-    (julia, rosa, _, justina) = busy_evening()
+    (julia, rosa, _, justina) = if each(true, false) { busy_evening() } else { busy_next_evening() }
     for (person, paths) in [
       (rosa.herder, "/ /board /history /account"),
       (justina.herder, "/"),
