@@ -3,6 +3,7 @@ import calls { Edit }
 import test_tabs { css }
 import server/scenarios { wait }
 import ./board { Board, tonight }
+import ./carry { three_suggested }
 import ./earlier_returns { left_unfinished }
 import ./fixture { change_herd, count_white, report, valley }
 import ./main { play }
@@ -98,6 +99,19 @@ test "a carried suggestion's card gives its first match, and is answered like an
     rosa.click("They're back with me")
     coop.mateo.herder.open_tab("/").click("Yes, I confirm")
     expect tonight(coop.julia).totals.returned == 3
+  })
+}
+
+test "the arrow between herds that have moved apart doesn't cover the pasture between them" {
+  play(() => {
+    coop = three_suggested()
+    wait(24h)
+    coop.count(rosa: 37, mateo: 43, mateo_at: coop.elena.home_id)
+    count_white(coop.elena, 40, at: coop.mateo.home_id)
+    tab = coop.julia.open_tab("/")
+    expect tab.texts(css(".trail text")) == ["3"]
+    arrow = tab.bounding_box(css(".trail"))
+    expect not tab.bounding_boxes(css(".pasture text")).any(name => name.overlaps(arrow))
   })
 }
 

@@ -5,7 +5,7 @@ import ../../src/board { Board, HerdLine }
 import ../../src/pastures { Place }
 import ../../src/reckoning { Lead }
 import ./lookup { herd_in }
-import ./sketch { Patch, Point, Sketch, center, center_of, fitted }
+import ./sketch { Patch, Point, Sketch, center, center_of, column_width, fitted }
 
 table Say          | text: Literal? {
   more(herds: Int) | `and {herds, number} more`
@@ -17,7 +17,7 @@ Say is translated
 const most_lines = 3
 
 // All the animals that are suggested to go from one pasture to another.
-data Trail { from: Point, to: Point, animals: Int }
+data Trail { from: Point, to: Point, has_path: Bool, animals: Int }
 
 pub view EveningMap(board: Board) {
   <figure class="stack tight evening-map">
@@ -73,25 +73,31 @@ view Marks(herd: HerdLine) {
 }
 
 fn trails(board: Board) -> List<Trail> {
-  var animals = Map<(Point, Point), Int>()
+  var animals = Map<(Point, Point, Bool), Int>()
   for Lead { pairing, animals: count } in board.reckoning.leads {
-    from = center_of(board.land, herd_in(board, pairing.finder_id).pasture_id) else continue
-    to = center_of(board.land, herd_in(board, pairing.owner_id).pasture_id) else continue
-    if from != to { animals.get_or_insert((from, to), 0) += count }
+    (here, there) =
+      (herd_in(board, pairing.finder_id).pasture_id, herd_in(board, pairing.owner_id).pasture_id)
+    from = center_of(board.land, here) else continue
+    to = center_of(board.land, there) else continue
+    has_path = board.land.places.any(it => it.id == here and it.details.neighbors.has(there))
+    if from != to { animals.get_or_insert((from, to, has_path), 0) += count }
   }
 
-  animals.map(((from, to), count) => Trail { from, to, animals: count })
+  animals.map(((from, to, has_path), count) => Trail { from, to, has_path, animals: count })
 }
 
-// It's set to one side of the path, so that arrows in both directions can be told apart.
+// It's set to one side of the path, so that arrows in both directions can be told apart. With no
+// path, it's beside the finder's pasture, since another may lie halfway.
 view TrailArrow(trail: Trail) {
   live dx = F64(trail.to.x - trail.from.x)
   live dy = F64(trail.to.y - trail.from.y)
   live length = (@dx * @dx + @dy * @dy).sqrt()
   live cos = @dx / @length
   live sin = @dy / @length
-  live x = F64(trail.from.x) + @dx / 2.0 + @sin * 20.0
-  live y = F64(trail.from.y) + @dy / 2.0 - @cos * 20.0
+  live along = if trail.has_path { @length / 2.0 } else { F64(column_width) / 2.0 }
+  live aside = if trail.has_path { 20.0 } else { 60.0 }
+  live x = F64(trail.from.x) + @cos * @along + @sin * @aside
+  live y = F64(trail.from.y) + @sin * @along - @cos * @aside
 
   <g class="trail" transform="translate({@x} {@y})">
     <path d="M-30-11H8V-19L32 0 8 19V11H-30Z" transform="matrix({@cos} {@sin} {-@sin} {@cos} 0 0)"/>

@@ -6,7 +6,7 @@ import ../../src/register { Spot }
 
 pub data Point { x: Int, y: Int }
 
-const column_width = 230
+pub const column_width = 230
 const row_height = 170
 
 // The pixels to a unit at which the smallest names, of 15 units in style.css, are over 12 pixels.
