@@ -1,8 +1,10 @@
 # Three Short, Three Over
 
-An alpaca cooperative's evening count. Each herder sends their count by fleece color, with the pasture that they grazed. The app sets one herd's missing animals against a neighbor's extras, says who should talk to whom, and keeps unexplained losses apart from those that wait on a silent neighbor. A stray counts as returned once both herders confirm it. The page is made for phones, in English and Spanish.
+An alpaca cooperative's evening count. Each herder sends their count by fleece color, with the pasture that they grazed. The app sets one herd's missing animals against a neighbor's extras, says who should talk to whom, and keeps unexplained losses apart from those that wait on a silent neighbor. A stray counts as returned once both herders confirm it. Suggestions, unfinished returns and rulings carry over to the evenings that follow, and each shortage says how long it has lasted. The page is made for phones, in English and Spanish.
 
-NOTES.md has who may do what, the rules, and the question that's still open.
+Counts can't tell old strays from new, so a shortage that goes on is taken to be the same animals. If three come home unrecorded and three others wander off before the next count, the app sees no change.
+
+NOTES.md has who may do what, the rules, and the questions that are still open.
 
 ## Starting it
 
@@ -18,21 +20,30 @@ Admins give roles, and can demote or disable each other. A coordinator can't con
 ## What's proved
 
 Of the board that the server sends, for any evening and whatever is saved (src/promises.stet):
-- Each animal that a herd was counted short is listed once: as being returned, suggested, waiting or unexplained. Each extra is listed once too, so it's offered against only one shortage, and not again once it's being returned.
-- A suggestion is between a herd that reported too few of a color and one that reported too many, on the same or adjoining pastures, and hasn't been ruled out. No loss is listed beside such an extra that's offered to nobody.
-- A herd with no count is listed as not having reported, unless it retired before that evening, and is never counted among those that have. A loss is called waiting if such a herd lives or last grazed nearby, and otherwise unexplained.
-- A return is marked and counted as returned only when it has both confirmations.
+- Each animal that a herd was counted short is listed once: as being returned, in an earlier return, suggested, waiting or unexplained. Each extra is listed once too, so it's offered against only one shortage, and not again once it's being returned.
+- A suggestion is between a herd that reported too few of a color and one that reported too many, and hasn't been ruled out, on that evening or by an earlier ruling that still stands. If they grazed apart, it's for no more than the evening opened with for them, less what has gone from that into its returns. No loss is listed beside a nearby extra that could be suggested and is offered to nobody.
+- A suggestion that the evening opened with is made in full once both herds report, unless it's ruled out or one of them has nothing left unmatched.
+- An earlier return that the evening opened with, and that wasn't called off on it, holds no more than it did. If it holds fewer, one of its herds has reported and has none of that color left to be offered.
+- A herd with no count is listed as not having reported, unless it retired before that evening, and is never counted among those that have. A loss is called waiting if such a herd lives or last grazed nearby, or is the finder in its carried suggestion, and otherwise unexplained.
+- A return is marked and counted as returned only when it has both confirmations, and is counted only on the evening when it began.
 - The figures agree with the lists, and add up to the animals that were counted short.
 - It's worked out from the herds and the borders that were last recorded by that evening. The open evening runs from 3 pm to 3 pm in Peru.
 
 "Listed once" and "add up" suppose that no herd got back more than it was short or handed over more than it had extra, which is checked on every save. Finding where a silent herd last grazed, and naming the herds that a loss waits on, are only tested. So is reading one color's number out of a count, which the claims share with the code. The proofs stop at the server's reply, so how the page draws it is only tested.
 
+Of what a closed evening leaves for the next (src/opening.stet):
+- Each suggestion is still shown by whichever of its herds reported. Either they were near on that evening, or it's for no more than that evening opened with.
+- Each of its own returns that lacks a confirmation holds all its animals, unless one of the herds has retired.
+
+Those are about one evening at a time. That each evening does open with what the one before left is only tested, and so is the rest of what's left: the suggestions that stood, older returns, rulings and dates.
+
 Of every mutation, including any that's added later (src/rules.stet):
-- Only the account that keeps a herd confirms a return for it, and not for a closed evening on which another kept it. A return begins between herds whose counts then put them near each other, keeps its herds, color and number, and never changes once both have confirmed.
+- Only the account that keeps a herd confirms a return for it, and not for a closed evening on which another kept it. A return begins between herds whose counts then put them near each other, or whose strays the evening opened with. It keeps its herds, color, number and first match, and never changes once both have confirmed.
 - A coordinator or an admin confirms only for a herd that was also hers in the last register from before that return's evening.
-- Only its herder or a coordinator changes a herd's count, or rules out one of its suggestions, and only for the open evening. Neither is saved in someone else's name, though comparing a count with new numbers keeps its sender.
+- Only its herder or a coordinator changes a herd's count, or rules out one of its suggestions or undoes that, and only for the open evening. Neither is saved in someone else's name, though comparing a count with new numbers keeps its sender.
 - Only its herder or a coordinator changes which numbers are held for a herd, and only for the open evening.
-- When a herd's count comes to show more extras of a color, no suggestion of those stays ruled out.
+- When a herd's count comes to show more extras of a color, no ruling on those that was made on that evening stays.
+- What an evening opened with never changes once it's saved, and an earlier return is recorded as called off only as it's removed.
 - A count belongs to a herd on the register, and a herd is never deleted, or taken off an evening that waits for it.
 - Only a coordinator changes the herds and the pastures, and never for an evening that has closed.
 
@@ -61,19 +72,25 @@ These don't cover the replies to mutations, the screens for staff, or how long a
 - The matching accounts for as many animals as can be, which is compared with a search of every way. Which of two equal matches it prefers is tested by examples.
 - Where a silent herd last grazed, which is compared with a plain model over several evenings.
 - Sending, withdrawing, confirming, calling off and changing a herd's numbers, which are compared with a plain model through the real server (src/model.tests).
+- Who goes first among the strays that carry over, when and where they were first matched, how long a herd has been short or over, and what a silent one was left with. These, and that later counts leave a closed evening alone, are compared with a plain model over several evenings (src/carry_model.tests).
+- That evenings from before strays carried over keep their figures, and what the first one since opens with.
 - Which evenings the history lists.
 - No reply to a query or a mutation tells someone with no herd anything of the cooperative, or a herder the size of another's herd or the numbers that wait for it. Each test changes one secret and compares the replies.
 - Everything on the page, with lost replies, stale screens, two herders pressing at once, restarts and the 3 pm close. The size of the maps' names on a phone is measured in Chromium.
 
+With 100 herds and a year of evenings, measured by hand, the board took under 0.1 s and the history under 0.5 s, even with every herd off in every color.
+
 The Spanish hasn't been read by a native speaker, and the mail is in English.
 
 ## Reading the code
-Start with src/state.stet and src/rules.stet for what's saved, and src/access.stet for who may do what. An evening goes from evening.stet through reckoning.stet and matching.stet to board.stet. promises.stet says what's claimed of the result, and src/proofs/ has the lemmas. The other files in src/ are what the screens in site/src/ call. src/fixture.tests has the cooperative that the scenes are played in. After changing any wording, `stet build` lists what site/catalogs/es.json lacks.
+Start with src/state.stet and src/rules.stet for what's saved, and src/access.stet for who may do what. An evening goes from evening.stet through carry.stet, reckoning.stet and matching.stet to board.stet. opening.stet and runs.stet work out what it leaves for the next. promises.stet says what's claimed of the result, and src/proofs/ has the lemmas. The other files in src/ are what the screens in site/src/ call. src/fixture.tests has the cooperative that the scenes are played in. After changing any wording, `stet build` lists what site/catalogs/es.json lacks.
 
 The page uses Stet's look, data tables, zoomable, dialog, toasts, MultiSelect, avatars and icons. It leaves extra/sortable, since a pasture is moved to a spot on a map and not into an order, and widgets/tabs, since a herder should see all the kinds of finding at once. The pastures are a list and not a data table, since each row is one button.
 
 ## Putting it online
 Stet's pages are experimental.
+
+The first start on data from before strays carried over goes through its evenings once, which took 3 to 17 s for a year of 100 herds. Take a backup first, since the earlier release won't start on the data after that.
 
 For a hosting service, run `stet release --verify --target x86_64-linux-gnu` and then `stet deploy docker`, which adds a Dockerfile and out/backup. Ship everything in out/, and give it these settings. `stet doc DEPLOY BACKUPS` has the rest.
 - HOST=0.0.0.0 serves other machines, and PORT is 8080 by default. HOSTS lists the names that people call it by, separated by commas, such as notes.example.com or a router's nas.lan or nas.fritz.box. The server refuses any other, apart from an address or a local name such as localhost.
