@@ -1,13 +1,9 @@
 # Notes
 
 ## Open questions about the spec
-- **Does "left with after returns" take off a return that only one herder has confirmed?** Here it
-  doesn't, since a stray isn't returned until both have. That goes for how long a ruling lasts, and
-  for what a silent herd was last left with.
-- **Does a kept suggestion reserve the finder's extras while its owner is silent?** Here it doesn't.
-  They can be suggested for a neighbor, and the older suggestion goes first once its owner reports.
-- **Is a return's hold in the figure while its owner is silent?** Here it's listed but isn't in the
-  figure, so that the figures still add up to what was counted short.
+- **What becomes of the first confirmation when the other herder corrects the number?** The ticket
+  doesn't say. Here it's dropped, since it was for another number. The correction counts as the
+  corrector's confirmation, and the first herder is asked again.
 
 ## Rules that always hold
 
@@ -67,8 +63,15 @@
 
 ### Returns
 - A stray counts as returned only when both herders have confirmed it, and they're two people.
-- A return is begun only between herds that grazed on the same pasture or adjoining ones, or whose
-  strays have carried over. A herd's pasture can be corrected after that, and the return stands.
+- A confirmation is of one number, and never stands for another. Whoever corrects a return's number
+  confirms the new one, and the other herder has yet to. So only someone who may confirm for one of
+  its herds can correct it.
+- A return's number changes only while its evening is open.
+- A correction never changes a return's herds or color, any count, or another of that evening's
+  returns. One that's refused changes nothing.
+- A return is begun, or added to, only between herds that grazed on the same pasture or adjoining
+  ones, or whose strays have carried over. A herd's pasture can be corrected after that, and the
+  return stands.
 - Nobody confirms for a herder who has no account. The stray isn't shown as returned until they
   have one, are given the herd and confirm.
 - Nobody confirms for a herd that they don't keep, not even the coordinator, or answers for a closed
@@ -96,13 +99,24 @@
   match. New matches join it, and carry over as if they were as old. The pastures keep the names that
   they had then.
 - A kept suggestion shrinks to what the herd that did report has left when its turn comes.
+- A suggestion that's kept while its owner is silent doesn't reserve the finder's extras. They can
+  be suggested for a neighbor, and the older suggestion goes first once its owner reports.
 - Either herder can confirm first, and for fewer animals than were suggested. Those animals are then
   offered to nobody else. Until the second confirms, either herder or a coordinator can call it off.
+- Until the second confirms, either herder can correct a return to a whole number from 1 up to its
+  own plus what's still suggested for that pair and color. Anything else is refused, with that range.
+  Saving the same number changes nothing, and confirms nothing.
+- Animals that a correction adds come out of that suggestion, its carried ones first. Those that it
+  takes off are matched again, as when a return is called off. It's still one return, with the same
+  first match, and it carries over with its new number.
+- If a return has both carried strays and new matches, the kind that it began with comes off last.
 - A return is begun only while its evening is open, but can be confirmed or called off later. If
   the awaited herder's herd goes to someone else after that evening, it can only be called off.
 - An earlier return is listed for as long as it holds any animals, and keeps its own number. If it's
   called off, the evening when it began is matched afresh, and the closed evenings since go on
   listing what it held, and say that it was called off later.
+- An earlier return whose owner is silent is listed but isn't in the figure, so that the figures
+  still add up to what was counted short.
 - A coordinator who can't confirm for her herd is told why in place of the button, and isn't
   reminded of the return on later evenings. She can still call it off, or rule a suggestion out. An
   ordinary herder who's given a herd can confirm at once.
@@ -113,11 +127,17 @@
 - After that evening, a ruling lasts until the finder counts no extras of that color, or more than
   he was last left with after returns. Correcting that count restores it. It's listed only while both
   herds have reported.
+- What a herd is left with after returns takes off only those that both herders have confirmed. That
+  goes for how long a ruling lasts, and for what a silent herd was last left with.
 - Every shortage and extra says since which evening the herd has been short, or over, in that color.
   The run ends if an evening closes with a count that shows none, or with all of them returned.
   Unexplained losses are listed longest first.
 - A silent herd's page and its line on the board say what it was last left short or over, with the
   date of that count. That's in none of the figures.
+- A silent herder is told whom their count could help. They're told that animals are missing near
+  them only of a loss on or beside their home pasture, or the one where they were last counted.
+- While some herds are silent and none that has reported is short, the board says that no count so
+  far is short. It doesn't say that nothing is missing.
 - Evenings that closed before strays carried over read as they did, with no dates. The first evening
   after them opens with the last one's suggestions and rulings, and with the unfinished returns and
   the runs that all of their counts still show.
