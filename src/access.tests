@@ -175,7 +175,8 @@ fn play_an_evening(admin: TestClient, user: TestClient, neighbor: TestClient, na
   user.send(Server.leads.rule_out(day, lead_of(user, herd_id)))
   user.send(Server.leads.restore(day, tonight(user).ruled_out[0].id))
   for step in 0..3 {
-    user.send(Server.returns.begin(day, lead_of(user, herd_id), 1))
+    user.send(Server.returns.begin(day, lead_of(user, herd_id), 2))
+    user.send(Server.returns.correct(Seen.of(tonight(user).returns.last() else never), "1"))
     begun = Seen.of(tonight(user).returns.last() else panic("it has just begun"))
     if step == 0 { neighbor.send(Server.returns.confirm(begun)) }
     if step == 1 { neighbor.send(Server.returns.call_off(begun)) }

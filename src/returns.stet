@@ -76,6 +76,35 @@ export mutation confirm(edit db: State, edit tx: Tx, seen: Seen<Handover>) {
   give_word(edit db, tx, day, id)
 }
 
+// Gives this herder's word for another number. The other's was for the old one, so they're asked
+// again. `typed` is text so that a blank or a fraction is refused with the range too.
+export mutation correct(edit db: State, edit tx: Tx, seen: Seen<Handover>, typed: Text) {
+  viewer = access.caller(db, tx)
+  (day, id) = (seen.value.day, seen.value.id)
+  saved = find(db, day, id)
+  side = access.side_of(db, tx, day, saved.pairing)
+  access.check_open(day, tx.now)
+  check_unfinished(saved)
+  seen.check_unchanged(shown(db, day, id, saved))
+
+  tonight = evening.load(db, viewer, day)
+  lead = tonight.reckoning.leads.first_where(it => it.pairing == saved.pairing)
+  animals = number_up_to(saved.animals + (lead?.animals else 0), typed)
+  if animals == saved.animals { return }
+  corrected = match side {
+    :owner => Return { ..saved, animals, owner_word: tx.user_id, finder_word: none }
+    :finder => Return { ..saved, animals, owner_word: none, finder_word: tx.user_id }
+  }
+
+  db.returns.put((day, id), corrected)
+}
+
+fn number_up_to(most: Int, typed: Str) -> Animals {
+  if typed.trim().to_int() is some(number) and 1 <= number <= most { return Animals(number) }
+  fail calls.invalid(`It must be a whole number from 1 to {most}.`, field: "typed")
+    .with_value("most", "{most}")
+}
+
 // Takes back one's own word, or disputes the other's. The animals are then matched afresh, and
 // those that it holds on a later evening become a carried suggestion.
 export mutation call_off(edit db: State, edit tx: Tx, seen: Seen<Handover>) {
@@ -83,10 +112,7 @@ export mutation call_off(edit db: State, edit tx: Tx, seen: Seen<Handover>) {
   (day, id) = (seen.value.day, seen.value.id)
   saved = find(db, day, id)
   access.check_has_a_say(db, tx, day, saved.pairing)
-  if saved.is_complete() {
-    fail calls.invalid("Both herders have confirmed that already.")
-  }
-
+  check_unfinished(saved)
   seen.check_unchanged(shown(db, day, id, saved))
   db.returns.remove((day, id))
   tonight = open_evening(tx.now)
@@ -95,6 +121,12 @@ export mutation call_off(edit db: State, edit tx: Tx, seen: Seen<Handover>) {
 
 fn find(db: State, day: Date, id: Str) -> Return {
   db.returns.get((day, id)) else fail calls.not_found("That return has been called off.")
+}
+
+fn check_unfinished(saved: Return) {
+  if saved.is_complete() {
+    fail calls.invalid("Both herders have confirmed that already.")
+  }
 }
 
 // The return for this pairing that lacks only this side's word, and its id.

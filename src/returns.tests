@@ -22,10 +22,10 @@ pub fn begin_return(herder: TestClient, animals: Animals) {
   herder.send(Server.returns.begin(board.day, Seen.of(board.reckoning.leads[0]), animals))
 }
 
-fn first_return(viewer: TestClient) -> Seen<Handover> { Seen.of(tonight(viewer).returns[0]) }
+pub fn first_return(viewer: TestClient) -> Seen<Handover> { Seen.of(tonight(viewer).returns[0]) }
 
 // How many are returned, half confirmed and suggested.
-fn progress(viewer: TestClient) -> (Int, Int, Int) {
+pub fn progress(viewer: TestClient) -> (Int, Int, Int) {
   totals = tonight(viewer).totals
   (totals.returned, totals.half_confirmed, totals.suggested)
 }
@@ -200,7 +200,7 @@ test "extras that are claimed and withdrawn at the same moment aren't returned f
   })
 }
 
-fn is_ok(reply: Reply) -> Bool {
+pub fn is_ok(reply: Reply) -> Bool {
   expect reply.status() < 500
   reply.status() < 300
 }

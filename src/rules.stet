@@ -107,13 +107,19 @@ fn held_numbers_are_own(before: State, after: State, tx: Tx) -> Bool {
 
 // ## Returns, and leads that are ruled out
 
+// A word is given for one number. So once that changes, none of the earlier words can stay.
+fn for_same_number(old_return: Return?, animals: Animals) -> Return? {
+  if old_return?.animals == animals { old_return } else { none }
+}
+
 fn words_are_own(before: State, after: State, tx: Tx) -> Bool {
   after.returns.all_changes(before.returns, ((day, _), old_return, new_return) => {
-    Return { pairing, owner_word, finder_word, .. } = new_return else return true
+    Return { pairing, animals, owner_word, finder_word, .. } = new_return else return true
+    earlier = for_same_number(old_return, animals)
     by_owner = owner_word == tx.user_id and answers_for(before, tx, day, pairing.owner_id)
     by_finder = finder_word == tx.user_id and answers_for(before, tx, day, pairing.finder_id)
-    (by_owner or owner_word == old_return?.owner_word)
-      and (by_finder or finder_word == old_return?.finder_word)
+    (by_owner or owner_word == earlier?.owner_word)
+      and (by_finder or finder_word == earlier?.finder_word)
   })
 }
 
@@ -121,28 +127,30 @@ fn words_are_own(before: State, after: State, tx: Tx) -> Bool {
 fn no_word_for_a_borrowed_herd(before: State, after: State, tx: Tx) -> Bool {
   not is_coordinator(tx)
     or after.returns.all_changes(before.returns, ((day, _), old_return, new_return) => {
-      Return { pairing, owner_word, finder_word, .. } = new_return else return true
-      register = before.register_before(day)
-      (owner_word == old_return?.owner_word or register.is_herder(tx.user_id, pairing.owner_id))
-        and (finder_word == old_return?.finder_word
+      Return { pairing, animals, owner_word, finder_word, .. } = new_return else return true
+      (earlier, register) = (for_same_number(old_return, animals), before.register_before(day))
+      (owner_word == earlier?.owner_word or register.is_herder(tx.user_id, pairing.owner_id))
+        and (finder_word == earlier?.finder_word
           or register.is_herder(tx.user_id, pairing.finder_id))
     })
 }
 
-// Otherwise the first herder's word could be moved to animals that they never spoke of.
+// Otherwise the first herder's word could be moved to animals that they never spoke of, or a closed
+// evening could disagree with what the next one opened with.
 fn terms_are_fixed(before: State, after: State, tx: Tx) -> Bool {
   after.returns.all_changes(before.returns, ((day, _), old_return, new_return) => {
     changed = new_return else return true
     begun = old_return else return day == open_evening(tx.now)
     changed.pairing == begun.pairing
-      and changed.animals == begun.animals
+      and (changed.animals == begun.animals or day == open_evening(tx.now))
       and changed.first_match == begun.first_match
   })
 }
 
 fn returns_are_between_neighbors(before: State, after: State) -> Bool {
   after.returns.all_changes(before.returns, ((day, _), old_return, new_return) => {
-    (none, some(begun)) = (old_return, new_return) else return true
+    begun = new_return else return true
+    if old_return is some(earlier) and begun.animals <= earlier.animals { return true }
     owner = before.counts.get((day, begun.pairing.owner_id)) else return false
     finder = before.counts.get((day, begun.pairing.finder_id)) else return false
     are_near(before.register_on(day).borders, owner.pasture_id, finder.pasture_id)

@@ -212,8 +212,10 @@ pub State is saved_state.Stored {
     )
     proved require kept_held
 
-    kept_words =
-      tx.keeps_rule("only a herd's own herder confirms for it", words_are_own(before, after, tx))
+    kept_words = tx.keeps_rule(
+      "only a herd's own herder confirms a number for it",
+      words_are_own(before, after, tx),
+    )
     proved require kept_words
 
     kept_takers = tx.keeps_rule(
@@ -223,13 +225,13 @@ pub State is saved_state.Stored {
     proved require kept_takers
 
     kept_terms = tx.keeps_rule(
-      "a return begins on the open evening, and keeps its terms",
+      "a return begins or is corrected on the open evening, and keeps its other terms",
       terms_are_fixed(before, after, tx),
     )
     proved require kept_terms
 
     kept_neighbors = tx.keeps_rule(
-      "a return begins between herds that grazed near each other, or whose strays carried over",
+      "a return begins or grows only between herds that grazed near, or whose strays carried over",
       returns_are_between_neighbors(before, after),
     )
     proved require kept_neighbors

@@ -188,13 +188,25 @@ fn may_save(user_id: Str, id: Str, saved: Return) -> Bool {
   is_allowed(user_id, db => db.returns.put((tonight, id), saved))
 }
 
-test "only a herd's own herder confirms for it" {
+test "only a herd's own herder confirms a number for it" {
   expect may_save("rosa", "new", one_white("rosa", none))
   expect may_save("mateo", "half", one_white("rosa", "mateo"))
   expect not may_save("rosa", each("new", "half"), one_white("rosa", "mateo"))
   expect not may_save("mateo", "new", one_white("rosa", "mateo"))
   expect not may_save("mateo", "new", one_white("mateo", none))
   expect not may_save("julia", "half", one_white("rosa", "julia"))
+}
+
+fn two_white(owner_word: Text?, finder_word: Text?) -> Return {
+  Return { ..one_white(owner_word, finder_word), animals: 2 }
+}
+
+test "a corrected return has the word of the herder who corrected it, and no other" {
+  user_id = each("rosa", "mateo", "elena", "julia")
+  expect may_save(user_id, "half", two_white("rosa", none)) == (user_id == "rosa")
+  expect may_save(user_id, "half", two_white(none, user_id)) == (user_id == "mateo")
+  expect not may_save(user_id, "half", two_white("rosa", "mateo"))
+  expect not may_save(user_id, "half", one_white(none, user_id))
 }
 
 test "nobody answers for an evening on which someone else kept the herd" {
@@ -224,7 +236,25 @@ test "a coordinator confirms only for a herd that was hers when the evening open
     == (kept_by == "julia" and not was_retired)
 }
 
-test "a return begins on the open evening, and keeps its terms" {
+test "a coordinator can't move her word to another number for a herd that she took tonight" {
+  var before = sample_state()
+  before.registers.put(tonight, with_herd(it => it.herder_id = "julia"))
+  before.returns.put((tonight, "half"), one_white(none, "julia"))
+  corrected = two_white(none, "julia")
+  expect not is_allowed_in(before, "julia", db => db.returns.put((tonight, "half"), corrected))
+}
+
+test "a return begins or is corrected on the open evening, and keeps its other terms" {
+  var before = sample_state()
+  before.returns.insert((last_night, "half"), one_white("rosa", none))
+  (day, corrected) = (each(tonight, last_night), two_white("rosa", none))
+  expect is_allowed_in(before, "rosa", db => db.returns.put((day, "half"), corrected))
+    == (day == tonight)
+
+  before.counts.put((tonight, "condori"), count_by("elena", white: 3, herd_id: "condori"))
+  moved = Return { ..corrected, pairing: Pairing { ..corrected.pairing, finder_id: "condori" } }
+  expect not is_allowed_in(before, "rosa", db => db.returns.put((tonight, "half"), moved))
+
   expect not is_allowed("rosa", db => db.returns.put((last_night, "new"), one_white("rosa", none)))
   expect not may_save("mateo", "half", Return { ..one_white("rosa", "mateo"), animals: 2 })
   expect not may_save("mateo", "half", Return {
@@ -248,7 +278,20 @@ test "a return begins between herds that grazed near each other, or whose strays
     == (pairing == apart.pairing)
 }
 
+test "a return between herds that turn out to have grazed apart can shrink, but not grow" {
+  pairing = Pairing { owner_id: "quispe", finder_id: "condori", color: :white }
+  key = (tonight, "half")
+  apart = Return { ..two_white("rosa", none), pairing }
+  var before = sample_state()
+  before.returns.remove((tonight, "whole"))
+  before.returns.put(key, apart)
+  animals: Animals = each(1, 3)
+  expect is_allowed_in(before, "rosa", db => db.returns.put(key, Return { ..apart, animals }))
+    == (animals == 1)
+}
+
 test "a return that both have confirmed never changes" {
+  expect not may_save("rosa", "whole", two_white("rosa", none))
   expect not is_allowed(each("rosa", "julia"), db => db.returns.remove((tonight, "whole")))
 }
 

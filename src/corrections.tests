@@ -1,0 +1,172 @@
+// Correcting the number on a return. Each number is of white.
+import calls { Seen }
+import tasks
+import server/scenarios { TestClient, kill, start, wait }
+import ./board { tonight }
+import ./carry { figures, first_matches, lines, three_suggested }
+import ./fixture { change_herd, count_white }
+import ./leads
+import ./main { play }
+import ./returns { begin_return, first_return, is_ok, progress }
+
+with scenarios
+
+pub fn correct_return(herder: TestClient, typed: Str) {
+  herder.send(Server.returns.correct(first_return(herder), typed))
+}
+
+test "a return that's raised takes from its suggestion, and is one return through a restart" {
+  play(() => {
+    coop = three_suggested()
+    (rosa, mateo) = (coop.rosa.herder, coop.mateo.herder)
+    begin_return(rosa, 1)
+    id = first_return(rosa).value.id
+    correct_return(rosa, "3")
+    expect tonight(rosa).returns.map(it => (it.id, Int(it.animals))) == [(id, 3)]
+    expect lines(coop).is_empty()
+    kill()
+    start([])
+    mateo.send(Server.returns.confirm(first_return(mateo)))
+    expect progress(rosa) == (3, 0, 0)
+    expect correct_return(rosa, "2") fails e
+      and e.message == "Both herders have confirmed that already."
+  })
+}
+
+test "a number outside the range is refused with the range, and the same one changes nothing" {
+  play(() => {
+    coop = three_suggested()
+    begin_return(coop.mateo.herder, 2)
+    (herder, before) = (each(coop.mateo.herder, coop.rosa.herder), tonight(coop.julia))
+    for typed in "0 4 -1 1.5 two 10000 99999999999999999999 ".split(' ') {
+      expect correct_return(herder, typed) fails e
+        and e.message == "It must be a whole number from 1 to 3."
+    }
+
+    correct_return(herder, " 2 ")
+    expect tonight(coop.julia) == before and progress(herder) == (0, 2, 1)
+  })
+}
+
+test "animals that are taken off may be suggested for someone else, and can't then be put back" {
+  play(() => {
+    coop = three_suggested()
+    mateo = coop.mateo.herder
+    begin_return(mateo, 3)
+    count_white(coop.elena, 38, at: coop.mateo.home_id)
+    expect lines(coop) == ["Condori lost 2 white"]
+    correct_return(mateo, "1")
+    expect lines(coop) == ["Condori asks Mamani for 2 white", "Quispe lost 2 white"]
+    expect correct_return(mateo, "3") fails e and e.message.ends_with("from 1 to 1.")
+  })
+}
+
+test "a return can't be raised into a suggestion that has been ruled out" {
+  play(() => {
+    coop = three_suggested()
+    begin_return(coop.mateo.herder, 2)
+    board = tonight(coop.julia)
+    coop.julia.send(Server.leads.rule_out(board.day, Seen.of(board.reckoning.leads[0])))
+    expect correct_return(coop.mateo.herder, "3") fails e and e.message.ends_with("from 1 to 2.")
+  })
+}
+
+test "when the awaited herder corrects the number, the first is asked again" {
+  play(() => {
+    coop = three_suggested()
+    (first, second) =
+      each((coop.rosa.herder, coop.mateo.herder), (coop.mateo.herder, coop.rosa.herder))
+    begin_return(first, 2)
+    animals = each(1, 3)
+    correct_return(second, "{animals}")
+    expect second.send(Server.returns.confirm(first_return(second))) fails e
+      and e.message.starts_with("You've confirmed already.")
+    expect progress(first) == (0, animals, 3 - animals)
+    first.send(Server.returns.confirm(first_return(first)))
+    expect progress(first) == (animals, 0, 3 - animals)
+  })
+}
+
+test "only its two herders correct a return, and only until its evening closes" {
+  play(() => {
+    coop = three_suggested()
+    begin_return(coop.mateo.herder, 3)
+    correcting = Server.returns.correct(first_return(coop.julia), "2")
+    for other in [coop.elena.herder, coop.julia] {
+      expect other.send(correcting) fails e and e.kind is :forbidden
+    }
+
+    wait(24h)
+    for herder in [coop.mateo.herder, coop.rosa.herder] {
+      expect herder.send(correcting) fails e and e.message.starts_with("That evening isn't open")
+    }
+
+    expect lines(coop) == ["Mamani holds 3 white for Quispe"]
+    expect figures(coop)[0].half_confirmed == 3
+  })
+}
+
+test "a coordinator can't correct a return by borrowing either herd" {
+  play(() => {
+    coop = three_suggested()
+    begin_return(coop.mateo.herder, 2)
+    herd_id = each(coop.rosa.herd_id, coop.mateo.herd_id)
+    change_herd(coop.julia, herd_id, herd => herd.herder_id = coop.julia_id)
+    expect correct_return(coop.julia, "3") fails e
+      and e.message.starts_with("A coordinator can confirm")
+  })
+}
+
+test "what's taken off a carried suggestion's return goes back to it, and both carry over" {
+  play(() => {
+    coop = three_suggested()
+    wait(24h)
+    coop.count(rosa: 37, mateo: 43, mateo_at: coop.elena.home_id)
+    begin_return(coop.mateo.herder, 3)
+    correct_return(coop.mateo.herder, "1")
+    expect lines(coop) == ["Quispe asks Mamani for 2 white"]
+    expect first_matches(coop) == ["Sunday at Lake and Ridge"]
+    wait(24h)
+    coop.count(rosa: 37, mateo: 43, mateo_at: coop.elena.home_id)
+    expect lines(coop) == ["Mamani holds 1 white for Quispe", "Quispe asks Mamani for 2 white"]
+  })
+}
+
+test "of a correction and the other herder's answer at the same moment, only one is saved" {
+  play(() => {
+    coop = three_suggested()
+    (rosa, mateo) = (coop.rosa.herder, coop.mateo.herder)
+    begin_return(mateo, 3)
+    seen = first_return(rosa)
+    (answer, outcome) = each(
+      (Server.returns.confirm(seen), (3, 0, 0)),
+      (Server.returns.call_off(seen), (0, 0, 3)),
+      (Server.returns.correct(seen, "1"), (0, 1, 2)),
+    )
+
+    correcting = Server.returns.correct(seen, "2")
+    accepted = simulate(only: [], () => tasks.map_index(2, at => {
+      is_ok(if at == 0 { mateo.post_call(correcting) } else { rosa.post_call(answer) })
+    }))
+
+    expect accepted[0] != accepted[1]
+    expect progress(rosa) == if accepted[0] { (0, 2, 1) } else { outcome }
+  })
+}
+
+test "a suggested animal that's added to a return and begun in another is in only one" {
+  play(() => {
+    coop = three_suggested()
+    mateo = coop.mateo.herder
+    begin_return(mateo, 2)
+    board = tonight(mateo)
+    presses = [
+      Server.returns.correct(first_return(mateo), "3"),
+      Server.returns.begin(board.day, Seen.of(board.reckoning.leads[0]), 1),
+    ]
+
+    accepted =
+      simulate(only: [], () => tasks.map_index(2, at => is_ok(mateo.post_call(presses[at]))))
+    expect accepted[0] != accepted[1] and progress(mateo) == (0, 3, 0)
+  })
+}
