@@ -2,11 +2,12 @@
 // own returns and before any new match.
 import time { Date }
 import extra/text_order
-import ../share/fleece { Color }
+import ../share/fleece { Color, Heads }
 import ./evening { Saved }
 import ./matching { Animals, Pairing }
 import ./promises { being_returned, carried_over, in_holds }
 import ./reckoning { Direction, Lead, in_leads, is_about, off_by }
+import ./state { Return }
 
 // When two herds were near enough to be matched, and the names that their pastures had then.
 pub data FirstMatch { day: Date, owner_pasture: Text, finder_pasture: Text }
@@ -209,11 +210,26 @@ fn of_pair(all: [Strays], pairing: Pairing) -> Int {
 
 // How many of a carried suggestion's animals have gone into this evening's returns.
 fn begun_from(saved: Saved, pairing: Pairing) -> Int {
-  saved.returns.values().sum(it => if it.pairing == pairing and it.first_match?.day != saved.day {
-    Int(it.animals)
-  } else {
-    0
-  })
+  saved.returns.values()
+    .sum(it => if it.pairing == pairing { carried_in(it, saved.day) } else { 0 })
+}
+
+// How many of the animals in one of that evening's returns came out of a carried suggestion.
+fn carried_in(begun: Return, day: Date) -> Int {
+  if begun.carried is some(carried) { return carried }
+  if begun.first_match?.day != day { begun.animals } else { 0 }
+}
+
+// The same once its number is corrected. A suggestion gives up its carried strays first, and a
+// return gives up last the kind that it began with.
+pub fn Carried.in_corrected(self, begun: Return, day: Date, animals: Animals) -> Heads {
+  (carried, added) = (carried_in(begun, day), animals - begun.animals)
+  if added > 0 {
+    on_offer: Int = @suggested.first_where(it => it.pairing == begun.pairing)?.animals else 0
+    return Heads(carried + min(added, on_offer))
+  }
+
+  Heads(if begun.first_match?.day != day { min(carried, animals) } else { max(0, carried + added) })
 }
 
 fn by_name(saved: Saved, pairing: Pairing) -> (Text, Text) {

@@ -4,10 +4,10 @@ import tasks
 import server/scenarios { TestClient, kill, start, wait }
 import ./board { tonight }
 import ./carry { figures, first_matches, lines, three_suggested }
-import ./fixture { change_herd, count_white }
+import ./fixture { Valley, change_herd, count_white, valley }
 import ./leads
 import ./main { play }
-import ./returns { begin_return, first_return, is_ok, progress }
+import ./returns { Handover, begin_return, first_return, is_ok, progress }
 
 with scenarios
 
@@ -168,5 +168,47 @@ test "a suggested animal that's added to a return and begun in another is in onl
     accepted =
       simulate(only: [], () => tasks.map_index(2, at => is_ok(mateo.post_call(presses[at]))))
     expect accepted[0] != accepted[1] and progress(mateo) == (0, 3, 0)
+  })
+}
+
+// Sunday's return of 2 is unfinished, and on Monday another `more` of Rosa's are with Mateo.
+fn with_a_return_held(more: Int, suggested: Int = 0) -> (Valley, Seen<Handover>) {
+  coop = valley()
+  coop.count(rosa: 38 - suggested, mateo: 42 + suggested)
+  begin_return(coop.mateo.herder, 2)
+  sundays = first_return(coop.julia)
+  wait(24h)
+  coop.count(rosa: 38 - suggested - more, mateo: 42 + suggested + more)
+  (coop, sundays)
+}
+
+test "carried strays that are added to a newly matched return aren't suggested a second time" {
+  play(() => {
+    (coop, sundays) = with_a_return_held(4)
+    mateo = coop.mateo.herder
+    begin_return(mateo, 1)
+    count_white(coop.mateo, 46, at: coop.far_pampa_id)
+    mateo.send(Server.returns.call_off(sundays))
+    expect progress(mateo) == (0, 1, 2)
+    for animals in [2, 3, 2, 1, 3] {
+      correct_return(mateo, "{animals}")
+      expect progress(mateo) == (0, animals, 3 - animals)
+    }
+
+    expect correct_return(mateo, "4") fails e and e.message.ends_with("from 1 to 3.")
+  })
+}
+
+test "new matches that are added to a return of carried strays use up no others that carry" {
+  play(() => {
+    (coop, sundays) = with_a_return_held(2, suggested: 1)
+    mateo = coop.mateo.herder
+    begin_return(mateo, 1)
+    correct_return(mateo, "3")
+    if each(false, true) { correct_return(mateo, "1") }
+    count_white(coop.mateo, 45, at: coop.far_pampa_id)
+    expect tonight(mateo).totals.suggested == 0
+    mateo.send(Server.returns.call_off(sundays))
+    expect lines(coop)[0] == "Quispe asks Mamani for 2 white"
   })
 }

@@ -1,5 +1,6 @@
 // The brief's rules, as they're claimed of an evening. They speak only of what's saved and what's
 // shown, so that they share no slip with the code that lies between the two.
+import time { Date }
 import ../share/fleece { Color }
 import ./board { Board, HerdLine }
 import ./carry { Hold, Strays }
@@ -166,11 +167,14 @@ pub spec fn carried_over(saved: Saved, pairing: Pairing) -> Int {
       0
     })
     - saved.returns.values()
-      .sum(it => if it.pairing == pairing and it.first_match?.day != saved.day {
-        it.animals
-      } else {
-        0
-      })
+      .sum(it => if it.pairing == pairing { taken_from_carried(it, saved.day) } else { 0 })
+}
+
+pub spec fn taken_from_carried(it: Return, day: Date) -> Int {
+  match it.carried {
+    some(carried) => carried
+    none => if it.first_match?.day == day { 0 } else { it.animals }
+  }
 }
 
 pub spec fn is_ruled_out(saved: Saved, pairing: Pairing) -> Bool {

@@ -91,9 +91,10 @@ export mutation correct(edit db: State, edit tx: Tx, seen: Seen<Handover>, typed
   lead = tonight.reckoning.leads.first_where(it => it.pairing == saved.pairing)
   animals = number_up_to(saved.animals + (lead?.animals else 0), typed)
   if animals == saved.animals { return }
+  carried = tonight.carried.in_corrected(saved, day, animals)
   corrected = match side {
-    :owner => Return { ..saved, animals, owner_word: tx.user_id, finder_word: none }
-    :finder => Return { ..saved, animals, owner_word: none, finder_word: tx.user_id }
+    :owner => Return { ..saved, animals, carried, owner_word: tx.user_id, finder_word: none }
+    :finder => Return { ..saved, animals, carried, owner_word: none, finder_word: tx.user_id }
   }
 
   db.returns.put((day, id), corrected)

@@ -142,7 +142,11 @@ fn terms_are_fixed(before: State, after: State, tx: Tx) -> Bool {
     changed = new_return else return true
     begun = old_return else return day == open_evening(tx.now)
     changed.pairing == begun.pairing
-      and (changed.animals == begun.animals or day == open_evening(tx.now))
+      and (if changed.animals == begun.animals {
+        changed.carried == begun.carried
+      } else {
+        day == open_evening(tx.now)
+      })
       and changed.first_match == begun.first_match
   })
 }

@@ -7,7 +7,7 @@ import server/members
 import server/private_rows { Private }
 import server/saved_state { Tx }
 import server/store
-import ../share/fleece { Color, Differences, Tally }
+import ../share/fleece { Color, Differences, Heads, Tally }
 import ./calendar { open_evening }
 import ./carry { FirstMatch }
 import ./matching { Animals, Pairing }
@@ -57,6 +57,8 @@ pub data Return {
   owner_word: Text?,
   finder_word: Text?,
   first_match: FirstMatch? = none,  // which is none if it began before strays carried over
+  // How many came out of a carried suggestion. Until it's corrected, its first match tells.
+  carried: Heads? = none,
 } where owner_word != finder_word
 
 pub type Standing = returned | awaiting(Side)

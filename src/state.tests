@@ -257,6 +257,7 @@ test "a return begins or is corrected on the open evening, and keeps its other t
 
   expect not is_allowed("rosa", db => db.returns.put((last_night, "new"), one_white("rosa", none)))
   expect not may_save("mateo", "half", Return { ..one_white("rosa", "mateo"), animals: 2 })
+  expect not may_save("mateo", "half", Return { ..one_white("rosa", "mateo"), carried: 1 })
   expect not may_save("mateo", "half", Return {
     ..one_white("rosa", "mateo"),
     first_match: at_the_lake,
