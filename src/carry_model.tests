@@ -29,6 +29,7 @@ type Step =
   | drift(Herder, by: Change)
   | withdraw(Herder)
   | begin(Pick, Few)
+  | correct(Pick, to: Pick)
   | confirm(Pick)
   | call_off(Pick)
   | rule_out(Pick)
@@ -41,12 +42,13 @@ data Counted { off: Int, at: Pasture }
 data Offer { pair: Pair, animals: Int, first: Int }
 
 // `holds` is how many it came into this evening with, and `in_count` how many of each herd's last
-// count are in it.
+// count are in it. `were_carried` says of each animal whether it came out of a carried suggestion.
 data Handed {
   shown: Handover,
   offer: Offer,
   begun: Int,
   holds: Int,
+  were_carried: List<Bool>,
   in_count: List<Int> = List.filled(3, 0),
   confirmed: Int? = none,
   is_off: Bool = false,
@@ -116,9 +118,9 @@ fn Model.carry_over(self) -> Outcome {
   ) {
     if seen.has(pair) { continue }
     seen.add(pair)
-    answered = @own().filter(it => it.offer.pair == pair and it.offer.first < @evening)
+    answered = @own().filter(it => it.offer.pair == pair)
     most = offers.filter(it => it.pair == pair).sum(it => it.animals)
-      - answered.sum(it => it.offer.animals)
+      - answered.sum(it => it.were_carried.count(was => was))
     animals = outcome.fits(pair, most)
     if animals == 0 { continue }
     if @counts.has(pair.0) and @counts.has(pair.1) {
@@ -249,7 +251,30 @@ fn Model.count(edit self, coop: Valley, herder: Herder, off: Int, at: Pasture) {
   @last_sent[Int(herder)] = off
 }
 
-// The finder always confirms first.
+fn offered(outcome: Outcome, pair: Pair) -> Int {
+  outcome.suggested.filter(it => it.pair == pair).sum(it => it.animals)
+}
+
+fn Model.correct(edit self, coop: Valley, board: Board, at: Int, animals: Int) {
+  var it = copy @handed[at]
+  pair = it.offer.pair
+  (carried, suggested) = (offered(@carry_over(), pair), offered(@outcome(coop, board), pair))
+  (finder, most) = (family_of(coop, pair.1).herder, it.offer.animals + suggested)
+  correcting = Server.returns.correct(Seen.of(it.shown), "{animals}")
+  if animals > most {
+    expect finder.send(correcting) fails e and e.message.ends_with("from 1 to {most}.")
+    return
+  }
+
+  finder.send(correcting)
+  it.were_carried.sort_by(was => was != (it.offer.first < @evening))
+  it.were_carried.append(List.filled_by(suggested, place => place < carried))
+  it.were_carried.truncate(animals)
+  (it.offer.animals, it.shown.animals) = (animals, animals)
+  @handed[at] = it
+}
+
+// The finder always confirms first, and makes the corrections.
 fn Model.play(edit self, coop: Valley, board: Board, step: Step) {
   unfinished = List
     .filled_by(@handed.size, at => at)
@@ -272,7 +297,18 @@ fn Model.play(edit self, coop: Valley, board: Board, step: Step) {
       offer = @outcome(coop, board).suggested.first_where(it => it.pair == pair) else never
       family_of(coop, pair.1).herder.send(Server.returns.begin(board.day, Seen.of(lead), animals))
       shown = tonight(coop.julia).returns.last() else never
-      @handed.push(Handed { shown, offer: Offer { ..offer, animals }, begun: @evening, holds: 0 })
+      were_carried = List.filled(animals, offer.first < @evening)
+      @handed.push(Handed {
+        shown,
+        offer: Offer { ..offer, animals },
+        begun: @evening,
+        holds: 0,
+        were_carried,
+      })
+    }
+    :correct(pick, to) => {
+      at = picked(unfinished.filter(at => @handed[at].begun == @evening), pick) else return
+      @correct(coop, board, at, to + 1)
     }
     :confirm(pick) => {
       edit it = @handed[picked(unfinished, pick) else return]

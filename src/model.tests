@@ -21,6 +21,7 @@ type Step =
   | count(Herder, white: Off, at: Herder)
   | withdraw(Herder)
   | begin(Herder, Few)
+  | correct(Herder, by: Change)
   | confirm(Herder)
   | call_off(Herder)
   | expect_from_tonight(Herder, white: Change)
@@ -82,6 +83,7 @@ fn Model.play(edit self, julia: TestClient, families: [Family], board: Board, st
       if is_gone { _ = @counts.swap_remove(herder) }
     }
     :begin(herder, animals) => @begin(families, board, herder, animals)
+    :correct(herder, by) => @correct(families, board, herder, by)
     :confirm(herder) => {
       seen = Seen.of(board.returns.last() else return)
       edit last = @handed[@handed.size - 1]
@@ -141,6 +143,21 @@ fn Model.begin(edit self, families: [Family], board: Board, herder: Herder, anim
     expect is_given == (begun.is_between(herder) and animals <= lead.animals)
     if is_given { @handed.push(begun) }
   }
+}
+
+fn Model.correct(edit self, families: [Family], board: Board, herder: Herder, by: Change) {
+  shown = board.returns.last() else return
+  edit last = @handed[@handed.size - 1]
+  animals = last.animals + by
+  suggested =
+    board.reckoning.leads.filter(it => it.pairing == shown.pairing).sum(it => Int(it.animals))
+  correcting = Server.returns.correct(Seen.of(shown), "{animals}")
+  is_saved = is_accepted(() => families[Int(herder)].herder.send(correcting))
+  expect is_saved
+    == (last.is_between(herder)
+      and last.words.size == 1
+      and 1 <= animals <= last.animals + suggested)
+  if is_saved and by != 0 { (last.animals, last.words) = (animals, [herder]) }
 }
 
 fn Model.expect_shown(self, families: [Family], board: Board) {
