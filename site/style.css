@@ -138,6 +138,9 @@ fieldset[name=code] { display: contents }
 .answer button { flex: 1 0 auto; min-height: 2.75rem }
 .answer label { flex-basis: 100%; display: flex; align-items: center; gap: .75rem }
 .answer input { width: 5rem }
+.correction { gap: .75rem }
+.correction label { display: flex; align-items: center; gap: .75rem }
+.correction input { width: 5rem }
 .outcome { display: inline-flex; flex-wrap: wrap; gap: .25rem 1rem }
 .outcome + .note { margin: .35rem 0 0; max-width: 24rem }
 .since { color: var(--muted-foreground); font-weight: 600 }

@@ -53,7 +53,7 @@ test "two herders with one name are still two, and each is asked only for their 
     begin_return(first, 3)
     (waiting, asked) = (first.open_tab("/"), second.open_tab("/"))
     expect waiting.texts(css(".findings h2, .finding button"))
-      == ["Confirmed by one herder", "Call it off"]
+      == ["Confirmed by one herder", "Correct the number", "Call it off"]
     asked.click("Yes, I confirm")
     expect asked.texts(css(".findings h2, .finding button")) == ["Returned"]
   })
@@ -63,7 +63,8 @@ test "a herder who disagrees calls the return off, and the suggestion is back" {
   play(() => {
     coop = three_short_three_over()
     coop.rosa.herder.open_tab("/").click("They're back with me")
-    expect coop.rosa.herder.open_tab("/").texts(css(".finding button")) == ["Call it off"]
+    expect coop.rosa.herder.open_tab("/").texts(css(".finding button"))
+      == ["Correct the number", "Call it off"]
     expect coop.elena.herder.open_tab("/").count(css(".finding")) == 0
     mateo = coop.mateo.herder.open_tab("/")
     expect mateo.is_visible("Did you hand these to Rosa?")

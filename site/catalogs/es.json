@@ -67,6 +67,7 @@
   "site/src/return_card.Say.waiting_for: Waiting for {name} to confirm": "Falta que {name} confirme",
   "site/src/return_card.Say.confirmed: {name} confirmed": "{name} confirmó",
   "site/src/return_card.Say.not_confirmed: {name} hasn''t confirmed": "{name} no ha confirmado",
+  "site/src/return_card.Say.asked_again: Saving a new number confirms it. {name} is then asked to confirm it too.": "Al guardar un número nuevo, usted lo confirma. Luego se le pide a {name} que también lo confirme.",
   "site/src/return_card.Say.begun: Begun on {day}, as a return of {animals, number}": "Iniciada el {day}, como devolución de {animals, number}",
   "site/src/return_card.Say.not_counted: {herd} hasn''t reported, so these aren''t in this evening''s figures.": "{herd} no ha reportado, así que no entran en las cifras de esta tarde.",
   "site/src/run_views.Say.short_since: Short since {day}": "Faltante desde el {day}",
@@ -293,6 +294,8 @@
   "text: Yes, I confirm": "Sí, confirmo",
   "text: No, that's not right": "No, no es así",
   "text: Call it off": "Anular",
+  "text: Correct the number": "Corregir el número",
+  "text: The right number": "El número correcto",
   "text: Send your evening count, and find out which neighbor has your strays.": "Envíe su conteo de la tarde y sepa qué vecino tiene sus alpacas.",
   "text: Sign in": "Entrar",
   "text: Create an account": "Crear una cuenta",
@@ -326,6 +329,7 @@
   "text: Enter a date.": "Escriba una fecha.",
   "text: Enter the count.": "Anote el conteo.",
   "text: In an earlier return": "En una devolución anterior",
+  "text: It must be a whole number from 1 to {most}.": "Debe ser un número entero del 1 al {most}.",
   "text: It's a herd's home. Give that herd another first.": "Es el pastizal habitual de un rebaño. Asígnele otro primero.",
   "text: Left from its last count": "Pendiente de su último conteo",
   "text: One of those pastures has been removed.": "Uno de esos pastizales fue quitado.",

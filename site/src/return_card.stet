@@ -1,5 +1,5 @@
 // A return that one herder has confirmed, or both.
-import calls
+import calls { Seen }
 import icons { Icon }
 import messages { translate }
 import ../../src/board { Board, Parties }
@@ -16,6 +16,7 @@ table Say                             | text: Literal? {
   waiting_for(name: Text)             | `Waiting for {name} to confirm`
   confirmed(name: Text)               | `{name} confirmed`
   not_confirmed(name: Text)           | `{name} hasn''t confirmed`
+  asked_again(name: Text)             | `Saving a new number confirms it. {name} is then asked to confirm it too.`
   begun(day: Text, animals: Int)      | `Begun on {day}, as a return of {animals, number}`
   not_counted(herd: Text)             | `{herd} hasn''t reported, so these aren''t in this evening''s figures.`
 }
@@ -76,29 +77,75 @@ pub view HoldCard(board: Board, hold: Hold) {
 
 // Who has confirmed, and the viewer's buttons.
 view Words(board: Board, parties: Parties, handover: Handover) {
+  var is_correcting = false
   live decision = calls.deciding_on(handover)
   live is_borrowed = awaited_id(handover) is some(herd_id) and parties.borrowed_herd_id == herd_id
   live is_my_turn =
     awaited_id(handover) is some(herd_id) and parties.my_herd_id == herd_id and not @is_borrowed
   live has_a_say = board.is_coordinator or is_party(handover.pairing, parties.my_herd_id)
+  live may_correct = board.is_open
+    and handover.day == board.day
+    and is_party(handover.pairing, parties.my_herd_id)
+    and parties.borrowed_herd_id is none
+  live other = if parties.my_herd_id == handover.pairing.owner_id {
+    parties.finder
+  } else {
+    parties.owner
+  }
 
   <p class="words">
     <Word given_by={handover.owner_name} expected={parties.owner}/>
     <Word given_by={handover.finder_name} expected={parties.finder}/>
   </p>
   if @is_borrowed { <BorrowedHerdNotice/> }
-  if handover.standing is :awaiting(_) and @has_a_say {
-    <div class="row">
+  if handover.standing is :returned or not @has_a_say { return }
+  if @is_correcting {
+    <Correction seen={@decision.seen} other={@other} on.close={@is_correcting = false}/>
+  } else {
+    <div class="row" class.answer={@may_correct}>
       if @is_my_turn {
         <button class="primary" on.click={await Server.returns.confirm(@decision.seen)}>
           {translate("Yes, I confirm")}
         </button>
+      }
+      if @may_correct {
+        <button on.click={@is_correcting = true}>{translate("Correct the number")}</button>
       }
       <button on.click={await Server.returns.call_off(@decision.seen)}>
         if @is_my_turn { {translate("No, that's not right")} } else { {translate("Call it off")} }
       </button>
     </div>
   }
+}
+
+view Correction(seen: Seen<Handover>, other: Str, on.close) {
+  <form
+    class="correction"
+    key={seen.value.id}
+    on.submit={
+      await Server.returns.correct(seen, form)
+      on.close()
+    }
+  >
+    <div>
+      <label>
+        {translate("The right number")}
+        // The server tests it, so that any refusal gives the range.
+        <input
+          name="typed"
+          inputmode="numeric"
+          autocomplete="off"
+          value="{seen.value.animals}"
+          autofocus
+        />
+      </label>
+    </div>
+    <p class="muted">{say(:asked_again(other))}</p>
+    <div class="row">
+      <button class="primary">{translate("Save")}</button>
+      <button type="button" on.click={on.close()}>{translate("Cancel")}</button>
+    </div>
+  </form>
 }
 
 fn title(board: Board, parties: Parties, handover: Handover) -> Text {
