@@ -11,7 +11,7 @@ import ./evening { Evening, Totals }
 import ./matching { Pairing }
 import ./pastures { Land }
 import ./promises
-import ./reckoning { Reckoning }
+import ./reckoning { Facts, Reckoning }
 import ./register { Herd }
 import ./returns { Handover }
 import ./runs
@@ -58,6 +58,7 @@ pub data Board {
   ruled_out: List<RuledOut>,
   totals: Totals,
   unconfirmed_days: List<Date>,  // other evenings with a return that waits for the viewer
+  near_me: List<Text>,  // the herds that were counted near the viewer's, while that's silent
 }
 
 // With no `day`, this is the open evening.
@@ -119,7 +120,13 @@ fn board_for(db: State, viewer: Member, now: Moment, day: Date) -> Board {
     ruled_out: ruled_out(db, shown),
     totals: shown.totals(),
     unconfirmed_days: unconfirmed_days(db, viewer).filter(other => other != day),
+    near_me: counted_near(shown.facts, access.herd_on(db, viewer, day)),
   }
+}
+
+fn counted_near(facts: Facts, herd_id: Text?) -> List<Text> {
+  silent = facts.silent.first_where(it => it.herd_id == herd_id) else return []
+  facts.counted.filter(it => silent.may_be_near(facts.borders, it.pasture_id)).map(it => it.herd_id)
 }
 
 fn earlier_return(db: State, viewer: Member, hold: Hold) -> EarlierReturn? {

@@ -115,6 +115,38 @@ test "the arrow between herds that have moved apart doesn't cover the pasture be
   })
 }
 
+test "a silent finder is told that animals are missing near him only while they are" {
+  play(() => {
+    coop = three_suggested()
+    wait(24h)
+    count_white(coop.rosa, 37, at: coop.far_pampa_id)
+    (mateo, alerts) = (coop.mateo.herder.open_tab("/"), css("main > .alert"))
+    expect mateo.texts(alerts) == ["Your count could help Rosa."]
+    count_white(coop.elena, 39)
+    mateo.reload()
+    expect mateo.texts(alerts) == [
+      "Animals are missing near you. Your count could help Elena.",
+      "Your count could help Rosa.",
+    ]
+
+    count_white(coop.elena, 40)
+    count_white(coop.rosa, 37)
+    mateo.reload()
+    expect mateo.texts(alerts) == ["Animals are missing near you. Your count could help Rosa."]
+  })
+}
+
+test "a loss is near a silent herd if it's by its home, or by where it was last counted" {
+  play(() => {
+    coop = valley()
+    coop.count(mateo_at: coop.far_pampa_id)
+    wait(24h)
+    count_white(coop.rosa, 37, at: each(coop.rosa.home_id, coop.far_pampa_id))
+    expect coop.mateo.herder.open_tab("/").texts(css("main > .alert"))
+      == ["Animals are missing near you. Your count could help Rosa."]
+  })
+}
+
 const held = ".earlier :is(h3, .animals, p.muted, .begun, .alert, button)"
 
 test "Rosa confirms an earlier return from the open evening, and the history counts it once" {

@@ -11,6 +11,10 @@ pub data Counted { herd_id: Text, pasture_id: Text, differences: Differences }
 // A herd that hasn't reported, and the pastures where it may be, with the likeliest first.
 pub data Silent { herd_id: Text, pasture_ids: List<Text> }
 
+pub fn Silent.may_be_near(self, borders: [Border], pasture_id: Str) -> Bool {
+  @pasture_ids.any(theirs => are_near(borders, pasture_id, theirs))
+}
+
 // A suggestion that two herders talk, since one may have this many of the other's animals.
 pub data Lead { pairing: Pairing, animals: Animals }
 
@@ -170,9 +174,7 @@ pub fn spoken_for_by(taken: [Lead], herd_id: Str, color: Color, direction: Direc
 fn Facts.silent_near(self, pasture_id: Str) -> List<Text> {
   claim result.is_empty() != has_silent_neighbor(self, pasture_id)
 
-  @silent
-    .filter(herd => herd.pasture_ids.any(theirs => are_near(@borders, pasture_id, theirs)))
-    .map(herd => herd.herd_id)
+  @silent.filter(herd => herd.may_be_near(@borders, pasture_id)).map(herd => herd.herd_id)
 }
 
 // A shortage also waits on a silent herd that was found to have its color, wherever that is now.

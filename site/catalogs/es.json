@@ -47,6 +47,7 @@
   "site/src/herd_form.Say.in_force: {heads, number} in force": "Vigente: {heads, number}",
   "site/src/herd_table.Say.count_for: Count for {herd}": "Conteo de {herd}",
   "site/src/home_screen.Say.awaited_by: Animals are missing near you. Your count could help {names}.": "Faltan animales cerca de usted. Su conteo podría ayudar a {names}.",
+  "site/src/home_screen.Say.awaited_from_afar: Your count could help {names}.": "Su conteo podría ayudar a {names}.",
   "site/src/home_screen.Say.unconfirmed: A return from {evening} is waiting for your answer.": "{evening}: una devolución espera su respuesta.",
   "site/src/lead_card.Say.talk_to: Talk to {name}": "Hable con {name}",
   "site/src/lead_card.Say.should_talk: {owner} should talk to {finder}": "{owner} debería hablar con {finder}",

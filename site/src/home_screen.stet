@@ -2,7 +2,7 @@
 import locale
 import messages { translate }
 import ../../src/account
-import ../../src/board { Board }
+import ../../src/board { Board, HerdLine }
 import ../../src/counts { Sheet }
 import ./board_screen { BoardView }
 import ./count_card { CountCard }
@@ -12,9 +12,10 @@ import ./lookup { keeper }
 import ./run_views { LastLeft }
 import ./wording { evening_name, open_until }
 
-table Say                    | text: Literal? {
-  awaited_by(names: Text)    | `Animals are missing near you. Your count could help {names}.`
-  unconfirmed(evening: Text) | `A return from {evening} is waiting for your answer.`
+table Say                        | text: Literal? {
+  awaited_by(names: Text)        | `Animals are missing near you. Your count could help {names}.`
+  awaited_from_afar(names: Text) | `Your count could help {names}.`
+  unconfirmed(evening: Text)     | `A return from {evening} is waiting for your answer.`
 }
 
 Say is translated
@@ -37,11 +38,16 @@ view HomeScreen() at "/" in Shell {
 
 view MyHerd(sheet: Sheet, board: Board) {
   live hopeful = waiting_on(board, sheet.herd_id)
+  live near = @hopeful.filter(herd => board.near_me.has(herd.id)).map(keeper)
+  live far = @hopeful.filter(herd => not board.near_me.has(herd.id)).map(keeper)
 
   <title>{sheet.herd_name}</title>
   <SheetHeading sheet={sheet} board={board}/>
-  if not @hopeful.is_empty() {
-    <p class="alert warning">{say(:awaited_by(locale.list(@hopeful)))}</p>
+  if not @near.is_empty() {
+    <p class="alert warning">{say(:awaited_by(locale.list(@near)))}</p>
+  }
+  if not @far.is_empty() {
+    <p class="alert warning">{say(:awaited_from_afar(locale.list(@far)))}</p>
   }
   for day in board.unconfirmed_days key day {
     <p class="alert warning"><a href="/history/{day}">{say(:unconfirmed(evening_name(day)))}</a></p>
@@ -52,10 +58,10 @@ view MyHerd(sheet: Sheet, board: Board) {
   </div>
 }
 
-// The herders whose losses this herd's count might clear up.
-fn waiting_on(board: Board, herd_id: Str) -> List<Text> {
+// The herds whose losses this herd's count might clear up.
+fn waiting_on(board: Board, herd_id: Str) -> List<HerdLine> {
   losses = board.reckoning.waiting.filter(loss => loss.silent_neighbors.has(herd_id))
-  board.herds.filter(herd => losses.any(loss => loss.herd_id == herd.id)).map(keeper)
+  board.herds.filter(herd => losses.any(loss => loss.herd_id == herd.id))
 }
 
 // Where the coordinator enters a count that has come by radio, or on foot.
