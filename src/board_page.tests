@@ -148,7 +148,7 @@ test "all is only said to be well once every herd has reported" {
     expect tab.is_visible("No counts have come in.")
     for family in [coop.rosa, coop.mateo, coop.elena] { report(family) }
     tab.reload()
-    expect tab.is_visible("Nothing is missing so far, but some herds haven't reported.")
+    expect tab.is_visible("No count so far is short, but some herds haven't reported.")
     expect tab.texts(css(".outcome")) == ["Complete", "Hasn't reported", "Complete", "Complete"]
     expect tab.is_visible("Count for Huanca")
 

@@ -170,6 +170,15 @@ test "Rosa confirms an earlier return from the open evening, and the history cou
   })
 }
 
+test "above an earlier return whose owner is silent, the board doesn't say that nothing is missing" {
+  play(() => {
+    (coop, _) = left_unfinished()
+    count_white(coop.mateo, 43)
+    expect coop.julia.open_tab("/").texts(css(".findings :is(.empty, .animals)"))
+      == ["No count so far is short, but some herds haven't reported.", "3 white"]
+  })
+}
+
 test "a closed evening goes on listing what a return held there, after it's called off" {
   play(() => {
     (coop, _) = left_unfinished()

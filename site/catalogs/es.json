@@ -168,7 +168,7 @@
   "text: Unexplained": "Sin explicación",
   "text: Every herd": "Todos los rebaños",
   "text: No counts have come in.": "No ha llegado ningún conteo.",
-  "text: Nothing is missing so far, but some herds haven't reported.": "Por ahora no falta nada, pero hay rebaños sin reportar.",
+  "text: No count so far is short, but some herds haven't reported.": "Por ahora ningún conteo tiene faltantes, pero hay rebaños sin reportar.",
   "text: Every herd has reported, and no animal is missing.": "Todos los rebaños reportaron y no falta ningún animal.",
   "text: Closed": "Cerrado",
   "text: The cooperative has no herds on this evening.": "La cooperativa no tiene rebaños en esta fecha.",

@@ -96,7 +96,7 @@ view NothingMissing(totals: Totals) {
   if totals.reported == 0 {
     <p class="empty">{translate("No counts have come in.")}</p>
   } else if totals.reported < totals.herds {
-    <p class="empty">{translate("Nothing is missing so far, but some herds haven't reported.")}</p>
+    <p class="empty">{translate("No count so far is short, but some herds haven't reported.")}</p>
   } else {
     <p class="alert success">{translate("Every herd has reported, and no animal is missing.")}</p>
   }
