@@ -141,6 +141,11 @@ fieldset[name=code] { display: contents }
 .correction { gap: .75rem }
 .correction label { display: flex; align-items: center; gap: .75rem }
 .correction input { width: 5rem }
+/* Equal columns would wrap the Count's dates, and leave the others half empty. */
+@media (min-width: 60rem) {
+  .every-herd table { table-layout: auto }
+  .every-herd td:not(.wrap) { max-width: min(12rem, 15vw) }
+}
 .outcome { display: inline-flex; flex-wrap: wrap; gap: .25rem 1rem }
 .outcome + .note { margin: .35rem 0 0; max-width: 24rem }
 .since { color: var(--muted-foreground); font-weight: 600 }

@@ -72,6 +72,28 @@ test "every screen fits a phone" {
   })
 }
 
+test "in a wide window, each date in the table of herds is on one line, however long the names" {
+  play(() => {
+    (julia, rosa, _, _) = busy_next_evening()
+    if each(false, true) {
+      (long, (_, herder_id)) = ("W".repeat(40), invited("w".repeat(40)))
+      home_id = julia.send(Server.pastures.add(long))
+      report_at(
+        julia,
+        julia.send(Server.herds.add(herd_details(long, herder_id, home_id))),
+        home_id,
+        full_herd,
+      )
+    }
+
+    tab = each(julia, rosa.herder).open_tab("/board?lang={each("en", "es")}")
+    tab.resize(1280, 900)
+    dates = tab.bounding_boxes(css(".every-herd :is(.since, .last-left > span)"))
+    expect dates.size >= 7 and dates.all(date => date.height < 30.0)
+    expect not tab.overflows_horizontally(css(".every-herd"))
+  })
+}
+
 test "each tab leads to its screen" {
   play(() => {
     coop = cooperative()

@@ -49,7 +49,7 @@ pub view HerdTable(board: Board) {
   live table =
     data_table.table(@rows, row => row.id, @columns, default_sort: "name", is_paged: false)
 
-  <data_table.Table table={@table} label={translate("Every herd")}>
+  <data_table.Table table={@table} label={translate("Every herd")} class="every-herd">
     view cell(row, field) {
       match field {
         "herder" => <Herder herd={herd_in(board, row.id)}/>
