@@ -221,6 +221,16 @@ pub fn Evening.lead_for(self, pairing: Pairing) -> Lead {
   copy (lead else fail calls.invalid("That's no longer suggested, since something has changed."))
 }
 
+pub fn Evening.suggested_for(self, pairing: Pairing) -> Int {
+  claim result == 0
+    or any lead in @reckoning.leads { lead.pairing == pairing and lead.animals == result }
+  claim result == 0
+    or promises.could_be_same(@saved, pairing)
+    or @saved.opening?.has_strays(pairing) == true
+
+  @reckoning.leads.first_where(it => it.pairing == pairing)?.animals else 0
+}
+
 // `missing` is taken straight from the counts, and the figures after it add up to it.
 pub data Totals {
   herds: Int,

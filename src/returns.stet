@@ -79,6 +79,12 @@ export mutation confirm(edit db: State, edit tx: Tx, seen: Seen<Handover>) {
 // Gives this herder's word for another number. The other's was for the old one, so they're asked
 // again. `typed` is text so that a blank or a fraction is refused with the range too.
 export mutation correct(edit db: State, edit tx: Tx, seen: Seen<Handover>, typed: Text) {
+  claim if fails { identical(db, old db) }
+  claim changes_only(old db, db, (seen.value.day, seen.value.id))
+  claim if succeeds {
+    is_corrected(old db, db, (seen.value.day, seen.value.id), typed)
+  }
+
   viewer = access.caller(db, tx)
   (day, id) = (seen.value.day, seen.value.id)
   saved = find(db, day, id)
@@ -88,8 +94,7 @@ export mutation correct(edit db: State, edit tx: Tx, seen: Seen<Handover>, typed
   seen.check_unchanged(shown(db, day, id, saved))
 
   tonight = evening.load(db, viewer, day)
-  lead = tonight.reckoning.leads.first_where(it => it.pairing == saved.pairing)
-  animals = number_up_to(saved.animals + (lead?.animals else 0), typed)
+  animals = number_up_to(saved.animals + tonight.suggested_for(saved.pairing), typed)
   if animals == saved.animals { return }
   carried = tonight.carried.in_corrected(saved, day, animals)
   corrected = match side {
@@ -156,4 +161,28 @@ fn give_word(edit db: State, tx: Tx, day: Date, id: Str) {
   }
 
   db.returns.put((day, id), confirmed)
+}
+
+// ## What the claims mean
+
+// No count has changed, nor any other return, nor anything else that's saved.
+spec fn changes_only(before: State, after: State, key: (Date, Text)) -> Bool {
+  identical(after, State { ..before, returns: after.returns })
+    and (every other: (Date, Text) {
+      other == key or identical(after.returns.row(other), before.returns.row(other))
+    })
+}
+
+// It's for the number that was typed, between the same herds, and doesn't count as returned yet.
+spec fn is_corrected(before: State, after: State, key: (Date, Text), typed: Str) -> Bool {
+  (some(was), some(now)) = (before.returns.row(key), after.returns.row(key)) else return false
+  now.pairing == was.pairing
+    and typed.trim().to_int() == some(Int(now.animals))
+    and not promises.both_have_confirmed(now)
+    and (now.animals != was.animals or identical(after, before))
+    and (now.animals <= was.animals
+      or promises.may_be_suggested(evening.saved_on(before, key.0), Lead {
+        pairing: was.pairing,
+        animals: Animals(now.animals - was.animals),
+      }))
 }
