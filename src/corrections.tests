@@ -4,7 +4,7 @@ import tasks
 import server/scenarios { TestClient, kill, start, wait }
 import ./board { tonight }
 import ./carry { figures, first_matches, lines, three_suggested }
-import ./fixture { Valley, change_herd, count_white, valley }
+import ./fixture { Valley, change_herd, count_white, set_white, valley }
 import ./leads
 import ./main { play }
 import ./returns { Handover, begin_return, first_return, is_ok, progress }
@@ -58,6 +58,24 @@ test "animals that are taken off may be suggested for someone else, and can't th
     correct_return(mateo, "1")
     expect lines(coop) == ["Condori asks Mamani for 2 white", "Quispe lost 2 white"]
     expect correct_return(mateo, "3") fails e and e.message.ends_with("from 1 to 1.")
+  })
+}
+
+test "a return can be raised to the largest herd, and lowered again" {
+  play(() => {
+    coop = valley()
+    set_white(coop.julia, coop.rosa.herd_id, 9_999, :tonight)
+    set_white(coop.julia, coop.mateo.herd_id, 0, :tonight)
+    coop.count(rosa: 0, mateo: 9_999)
+    wait(24h)
+    coop.count(rosa: 0, mateo: 9_999)
+    mateo = coop.mateo.herder
+    begin_return(mateo, 1)
+    for animals in [9_999, 1] {
+      correct_return(mateo, "{animals}")
+      expect progress(mateo) == (0, animals, 9_999 - animals)
+      expect correct_return(mateo, "10000") fails e and e.message.ends_with("from 1 to 9999.")
+    }
   })
 }
 
