@@ -109,6 +109,8 @@
 - Animals that a correction adds come out of that suggestion, its carried ones first. Those that it
   takes off are matched again, as when a return is called off. It's still one return, with the same
   first match, and it carries over with its new number.
+- If 3 pm passes while a correction is being typed, a screen that moves on to the new evening drops
+  it and says so. Saving it from any other is refused.
 - If a return has both carried strays and new matches, the kind that it began with comes off last.
 - A return is begun only while its evening is open, but can be confirmed or called off later. If
   the awaited herder's herd goes to someone else after that evening, it can only be called off.
@@ -118,8 +120,8 @@
 - An earlier return whose owner is silent is listed but isn't in the figure, so that the figures
   still add up to what was counted short.
 - A coordinator who can't confirm for her herd is told why in place of the button, and isn't
-  reminded of the return on later evenings. She can still call it off, or rule a suggestion out. An
-  ordinary herder who's given a herd can confirm at once.
+  reminded of the return on later evenings. She isn't offered the correction, but can still call it
+  off, or rule a suggestion out. An ordinary herder who's given a herd can confirm at once.
 - A count can't be corrected or withdrawn in a way that leaves a return without its animals.
 - Either herder or a coordinator can rule out a suggestion, or undo that on the open evening. The
   extras then go to the next shortage. On the evening when it's made, a ruling is undone for good if

@@ -1,6 +1,6 @@
 # Three Short, Three Over
 
-An alpaca cooperative's evening count. Each herder sends their count by fleece color, with the pasture that they grazed. The app sets one herd's missing animals against a neighbor's extras, says who should talk to whom, and keeps unexplained losses apart from those that wait on a silent neighbor. A stray counts as returned once both herders confirm it. Suggestions, unfinished returns and rulings carry over to the evenings that follow, and each shortage says how long it has lasted. The page is made for phones, in English and Spanish.
+An alpaca cooperative's evening count. Each herder sends their count by fleece color, with the pasture that they grazed. The app sets one herd's missing animals against a neighbor's extras, says who should talk to whom, and keeps unexplained losses apart from those that wait on a silent neighbor. A stray counts as returned once both herders confirm it. Until then either can correct the number on that evening, and the other is asked about the new one. Suggestions, unfinished returns and rulings carry over to the evenings that follow, and each shortage says how long it has lasted. The page is made for phones, in English and Spanish.
 
 Counts can't tell old strays from new, so a shortage that goes on is taken to be the same animals. If three come home unrecorded and three others wander off before the next count, the app sees no change.
 
@@ -29,7 +29,7 @@ Of the board that the server sends, for any evening and whatever is saved (src/p
 - The figures agree with the lists, and add up to the animals that were counted short.
 - It's worked out from the herds and the borders that were last recorded by that evening. The open evening runs from 3 pm to 3 pm in Peru.
 
-"Listed once" and "add up" suppose that no herd got back more than it was short or handed over more than it had extra, which is checked on every save. Finding where a silent herd last grazed, and naming the herds that a loss waits on, are only tested. So is reading one color's number out of a count, which the claims share with the code. The proofs stop at the server's reply, so how the page draws it is only tested.
+"Listed once" and "add up" suppose that no herd got back more than it was short or handed over more than it had extra, which is checked on every save. Finding where a silent herd last grazed, and naming the herds that a loss waits on, are only tested. So is reading one color's number out of a count, which the claims share with the code, and how many of a corrected return's animals came out of a carried suggestion. The proofs stop at the server's reply, so how the page draws it is only tested.
 
 Of what a closed evening leaves for the next (src/opening.stet):
 - Each suggestion is still shown by whichever of its herds reported. Either they were near on that evening, or it's for no more than that evening opened with.
@@ -38,8 +38,9 @@ Of what a closed evening leaves for the next (src/opening.stet):
 Those are about one evening at a time. That each evening does open with what the one before left is only tested, and so is the rest of what's left: the suggestions that stood, older returns, rulings and dates.
 
 Of every mutation, including any that's added later (src/rules.stet):
-- Only the account that keeps a herd confirms a return for it, and not for a closed evening on which another kept it. A return begins between herds whose counts then put them near each other, or whose strays the evening opened with. It keeps its herds, color, number and first match, and never changes once both have confirmed.
-- A coordinator or an admin confirms only for a herd that was also hers in the last register from before that return's evening.
+- Only the account that keeps a herd confirms a return for it, and not for a closed evening on which another kept it. A return begins, or grows, only between herds whose counts then put them near each other, or whose strays the evening opened with. It keeps its herds, color and first match, and never changes once both have confirmed.
+- A return's number changes only while its evening is open, and only by one of its two herders. It then has that herder's confirmation and no other, so nobody's confirmation stands for a number that they didn't give.
+- A coordinator or an admin confirms or corrects only for a herd that was also hers in the last register from before that return's evening.
 - Only its herder or a coordinator changes a herd's count, or rules out one of its suggestions or undoes that, and only for the open evening. Neither is saved in someone else's name, though comparing a count with new numbers keeps its sender.
 - Only its herder or a coordinator changes which numbers are held for a herd, and only for the open evening.
 - When a herd's count comes to show more extras of a color, no ruling on those that was made on that evening stays.
@@ -48,6 +49,13 @@ Of every mutation, including any that's added later (src/rules.stet):
 - Only a coordinator changes the herds and the pastures, and never for an evening that has closed.
 
 A mutation that refused everything would keep these too. That a valid call is accepted, and saves what was asked for, is only tested.
+
+Of correcting a return's number (src/returns.stet):
+- A correction that's refused changes nothing, and nor does saving the same number.
+- One that's accepted gives the return the number that was typed. It keeps its herds and color, and still lacks a confirmation. No count changes, nor any other return.
+- Animals are added only for a pair that the board may suggest. If they grazed apart, it's no more than is left of what the evening opened with for them.
+
+That a number is accepted just when it's from 1 up to the return's own plus what's suggested, and that a refusal gives this range, are only tested.
 
 Of a herd's expected numbers (src/counts.stet and src/herds.stet):
 - Sending, correcting or withdrawing its count leaves its numbers for that evening as they were, and a count's shortages and extras are its differences from those.
@@ -71,14 +79,14 @@ These don't cover the replies to mutations, the screens for staff, or how long a
 ## What's only tested
 - The matching accounts for as many animals as can be, which is compared with a search of every way. Which of two equal matches it prefers is tested by examples.
 - Where a silent herd last grazed, which is compared with a plain model over several evenings.
-- Sending, withdrawing, confirming, calling off and changing a herd's numbers, which are compared with a plain model through the real server (src/model.tests).
-- Who goes first among the strays that carry over, when and where they were first matched, how long a herd has been short or over, and what a silent one was left with. These, and that later counts leave a closed evening alone, are compared with a plain model over several evenings (src/carry_model.tests).
+- Sending, withdrawing, confirming, correcting a return, calling off and changing a herd's numbers, which are compared with a plain model through the real server (src/model.tests).
+- Who goes first among the strays that carry over, which of them a correction adds or takes off, when and where they were first matched, how long a herd has been short or over, and what a silent one was left with. These, and that later counts leave a closed evening alone, are compared with a plain model over several evenings (src/carry_model.tests).
 - That evenings from before strays carried over keep their figures, and what the first one since opens with.
 - Which evenings the history lists.
 - No reply to a query or a mutation tells someone with no herd anything of the cooperative, or a herder the size of another's herd or the numbers that wait for it. Each test changes one secret and compares the replies.
-- Everything on the page, with lost replies, stale screens, two herders pressing at once, restarts and the 3 pm close. The size of the maps' names on a phone is measured in Chromium.
+- Everything on the page, with lost replies, stale screens, two herders pressing at once, restarts and the 3 pm close. The size of the maps' names on a phone, and the Count column's dates in a wide window, are measured in Chromium.
 
-With 100 herds and a year of evenings, measured by hand, the board took under 0.1 s and the history under 0.5 s, even with every herd off in every color.
+With 100 herds and a year of evenings, measured by hand, the board took under 0.1 s and the history under 0.5 s, even with every herd off in every color. On one such evening, a correction took under 0.01 s.
 
 The Spanish hasn't been read by a native speaker, and the mail is in English.
 
@@ -90,7 +98,7 @@ The page uses Stet's look, data tables, zoomable, dialog, toasts, MultiSelect, a
 ## Putting it online
 Stet's pages are experimental.
 
-The first start on data from before strays carried over goes through its evenings once, which took 3 to 17 s for a year of 100 herds. Take a backup first, since the earlier release won't start on the data after that.
+The first start on data from before strays carried over goes through its evenings once, which took 3 to 17 s for a year of 100 herds. Take a backup first, since the earlier release won't start on the data after that. Take one before the release that corrects returns too, since earlier ones refuse its data.
 
 For a hosting service, run `stet release --verify --target x86_64-linux-gnu` and then `stet deploy docker`, which adds a Dockerfile and out/backup. Ship everything in out/, and give it these settings. `stet doc DEPLOY BACKUPS` has the rest.
 - HOST=0.0.0.0 serves other machines, and PORT is 8080 by default. HOSTS lists the names that people call it by, separated by commas, such as notes.example.com or a router's nas.lan or nas.fritz.box. The server refuses any other, apart from an address or a local name such as localhost.
