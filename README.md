@@ -19,55 +19,64 @@ Admins give roles, and can demote or disable each other. A coordinator can't con
 
 ## What's proved
 
-Of the board that the server sends, for any evening and whatever is saved (src/promises.stet):
-- Each animal that a herd was counted short is listed once: as being returned, in an earlier return, suggested, waiting or unexplained. Each extra is listed once too, so it's offered against only one shortage, and not again once it's being returned.
-- A suggestion is between a herd that reported too few of a color and one that reported too many, and hasn't been ruled out, on that evening or by an earlier ruling that still stands. If they grazed apart, it's for no more than the evening opened with for them, less what has gone from that into its returns. No loss is listed beside a nearby extra that could be suggested and is offered to nobody.
-- A suggestion that the evening opened with is made in full once both herds report, unless it's ruled out or one of them has nothing left unmatched.
-- An earlier return that the evening opened with, and that wasn't called off on it, holds no more than it did. If it holds fewer, one of its herds has reported and has none of that color left to be offered.
-- A herd with no count is listed as not having reported, unless it retired before that evening, and is never counted among those that have. A loss is called waiting if such a herd lives or last grazed nearby, or is the finder in its carried suggestion, and otherwise unexplained.
-- A return is marked and counted as returned only when it has both confirmations, and is counted only on the evening when it began.
-- The figures agree with the lists, and add up to the animals that were counted short.
-- It's worked out from the herds and the borders that were last recorded by that evening. The open evening runs from 3 pm to 3 pm in Peru.
+The proofs are about the server, and take the word of Stet's store and sign-in for what they do. How the page draws a reply is only tested. "The evening opened with" means the suggestions, unfinished returns and rulings that earlier evenings left for it.
 
-"Listed once" and "add up" suppose that no herd got back more than it was short or handed over more than it had extra, which is checked on every save. Finding where a silent herd last grazed, and naming the herds that a loss waits on, are only tested. So is reading one color's number out of a count, which the claims share with the code, and how many of a corrected return's animals came out of a carried suggestion. The proofs stop at the server's reply, so how the page draws it is only tested.
+Of the board that the server sends, for any evening (src/promises.stet):
+- Each animal that a herd was counted short is listed once: as being returned, in an earlier return, suggested, waiting or unexplained. Each extra is listed once too, so it's offered against only one shortage, and not again once it's being returned.
+- A suggestion is between a herd that reported too few of a color and one that reported too many, and hasn't been ruled out. They grazed on the same pasture or adjoining ones, or else it's for no more than their carried strays.
+- No loss is listed beside a nearby extra that could be suggested and is offered to nobody.
+- A pair's carried strays are all suggested once both herds report, unless they're ruled out or one herd has nothing left unmatched.
+- An earlier return that hasn't been called off holds no more animals than the evening opened with. It holds fewer only if one of its herds has reported and has none of that color left to be offered.
+- A herd with no count is listed as not having reported, unless it retired before that evening, and is never counted among those that have.
+- A loss is called waiting if a silent herd lives or last grazed nearby, or is the finder of its carried strays. Otherwise it's unexplained.
+- A return is counted as returned only when it has both confirmations, and only on the evening when it began.
+- The figures agree with the lists, and add up to the animals that were counted short.
+- The board uses the herds and the borders as that evening had them. An evening runs from 3 pm to 3 pm in Peru.
+
+A pair's carried strays are those that the evening opened with as a suggestion, or in a return that's now called off, less those that have gone into the evening's own returns. How many went into each return isn't proved, and is sometimes too high, so strays that should be suggested can be listed as lost (REVIEWS.md, bug 1).
+
+"Listed once" and "add up" suppose that no herd got back more than it was short or handed over more than it had extra, which is checked on every save. These are only tested: reading one color's number out of a count, finding where a silent herd last grazed, naming the herds that a loss waits on, what an earlier return's card says, and the figures in History.
 
 Of what a closed evening leaves for the next (src/opening.stet):
-- Each suggestion is still shown by whichever of its herds reported. Either they were near on that evening, or it's for no more than that evening opened with.
-- Each of its own returns that lacks a confirmation holds all its animals, unless one of the herds has retired.
+- A suggestion carries over for no more animals than the closed evening's counts showed. Its herds were near on that evening, or else it's for no more than their carried strays.
+- A return that began on that evening and lacks a confirmation holds all its animals, unless one of its herds has retired. Telling whether one has is only tested.
 
-Those are about one evening at a time. That each evening does open with what the one before left is only tested, and so is the rest of what's left: the suggestions that stood, older returns, rulings and dates.
+That each evening does open with what the one before left is only tested. So is that every standing suggestion is left for it, along with older returns, rulings and dates.
 
-Of every mutation, including any that's added later (src/rules.stet):
-- Only the account that keeps a herd confirms a return for it, and not for a closed evening on which another kept it. A return begins, or grows, only between herds whose counts then put them near each other, or whose strays the evening opened with. It keeps its herds, color and first match, and never changes once both have confirmed.
+Of every change to what's saved, including any that's added later (src/rules.stet):
+- Only the account that keeps a herd confirms a return for it, and not for a closed evening on which another kept it.
+- A coordinator or an admin confirms or corrects only for a herd that was already hers when that return's evening opened.
+- A return begins, or grows, only between herds that were counted near each other, or whose strays the evening opened with. It keeps its herds, color and first match, and never changes once both have confirmed.
 - A return's number changes only while its evening is open, and only by one of its two herders. It then has that herder's confirmation and no other, so nobody's confirmation stands for a number that they didn't give.
-- A coordinator or an admin confirms or corrects only for a herd that was also hers in the last register from before that return's evening.
-- Only its herder or a coordinator changes a herd's count, or rules out one of its suggestions or undoes that, and only for the open evening. Neither is saved in someone else's name, though comparing a count with new numbers keeps its sender.
-- Only its herder or a coordinator changes which numbers are held for a herd, and only for the open evening.
-- When a herd's count comes to show more extras of a color, no ruling on those that was made on that evening stays.
-- What an evening opened with never changes once it's saved, and an earlier return is recorded as called off only as it's removed.
-- A count belongs to a herd on the register, and a herd is never deleted, or taken off an evening that waits for it.
+- Only its herder or a coordinator changes a herd's count, rules out one of its suggestions or undoes that, and only for the open evening. None of those is saved in someone else's name, though a count keeps its sender when it's compared with new numbers.
+- Only its herder or a coordinator keeps a herd to its old numbers while new ones wait, and only for the open evening.
+- When a herd's count comes to show more extras of a color, that evening's rulings on those extras are undone.
+- What an evening opened with never changes once it's saved. An earlier return is marked as called off only when it really is.
+- A count belongs to one of the cooperative's herds. A herd is never deleted, or taken off an evening that waits for it.
 - Only a coordinator changes the herds and the pastures, and never for an evening that has closed.
 
-A mutation that refused everything would keep these too. That a valid call is accepted, and saves what was asked for, is only tested.
+A server that refused everything would keep these too, and the two lists below. That a valid request is accepted is only tested. So is that it saves what was typed, apart from a return's corrected number.
 
 Of correcting a return's number (src/returns.stet):
 - A correction that's refused changes nothing, and nor does saving the same number.
 - One that's accepted gives the return the number that was typed. It keeps its herds and color, and still lacks a confirmation. No count changes, nor any other return.
-- Animals are added only for a pair that the board may suggest. If they grazed apart, it's no more than is left of what the evening opened with for them.
+- Animals are added only for a pair that the board may suggest. If they grazed apart, it's no more than their carried strays.
 
-That a number is accepted just when it's from 1 up to the return's own plus what's suggested, and that a refusal gives this range, are only tested.
+That the range is from 1 up to the return's own number plus what's suggested, and that a refusal gives it, are only tested.
 
 Of a herd's expected numbers (src/counts.stet and src/herds.stet):
 - Sending, correcting or withdrawing its count leaves its numbers for that evening as they were, and a count's shortages and extras are its differences from those.
-- When the coordinator saves the herd and chooses the open evening, its numbers for that evening become the ones that she gave, and a count that's in differs from those. Otherwise they stay as they were, and so does every count, return and ruling.
+- When the coordinator saves the herd and chooses the open evening, the numbers in the server's reply take effect at once, and a count that's in is compared with them.
+- When she saves it without choosing the open evening, its numbers for that evening stay as they were, and so does every count, return and ruling.
 
-These cover the three mutations that there are today. That the sheet and the herd's form show those numbers, that nothing is saved until she chooses, that the other herds keep theirs, and that waiting numbers do begin with the next evening are only tested.
+These cover only today's ways of sending a count, withdrawing it and saving a herd. That the sheet and the herd's form show those numbers, that nothing is saved until she chooses, that the other herds keep theirs, and that waiting numbers do begin with the next evening are only tested.
 
-Of who sees what (src/access.stet and src/privacy.stet):
-- Every herder and coordinator is sent the board and the history. Someone who is neither gets the same answer from those and from the count sheets whatever is saved, refusals included.
-- A herd's saved numbers, waiting or in force, can be opened by only one function, which refuses anyone but a coordinator or the herder of the herd that they're filed under. The board and the history never call it, and a herder who asks for another's sheet gets the same refusal whatever is in it.
+Of who sees what (src/access.stet, src/privacy.stet and src/main.stet):
+- Every herder and coordinator is sent the board and the history. Someone who is neither learns nothing from those or from the count sheets, even by how they're refused.
+- The function that gives out a herd's numbers, waiting or in force, refuses anyone but its herder or a coordinator. The board and the history never call it, and a herder who asks for another's sheet learns nothing from the refusal.
+- Nothing else can open those numbers, apart from the two functions that look up phone numbers. That those two leave them alone isn't proved.
 
-These don't cover the replies to mutations, the screens for staff, or how long a reply takes. All of the proofs take the word of Stet's store and sign-in for what they do.
+These don't cover the replies to changes, the screens for staff, or how long a reply takes.
 
 ## What's checked on every save
 - A return's two confirmations come from two accounts.
