@@ -1,13 +1,13 @@
 // Who answers for a herd on a closed evening, once it has changed hands. Each number is of white.
 import calls { Seen }
 import test_tabs { css }
-import server/scenarios { kill, start, wait }
+import server/scenarios { TestClient, kill, start, wait }
 import ./board { tonight }
 import ./carry { figures, three_suggested }
-import ./fixture { change_herd, count_white, off_by, report_at, valley }
+import ./fixture { Valley, change_herd, count_white, off_by, report_at, valley }
 import ./main { play }
 import ./people { invited }
-import ./returns { begin_return, first_return }
+import ./returns { Handover, begin_return, first_return, is_ok }
 
 with scenarios
 
@@ -61,5 +61,82 @@ test "a later herder answers for an evening on which nobody kept the herd at any
     expect tonight(pedro).unconfirmed_days == [seen.value.day]
     pedro.send(Server.returns.confirm(seen))
     expect figures(coop)[2].returned == 3
+  })
+}
+
+// ## Against a plain model
+
+type Person = mateo | pedro | nilda
+type Change = give(Person) | give_to_nobody | retire(naming: Person?)
+type Changes = List<Change> where it.size <= 3
+
+// A return that waits for Mamani's word, and all who kept that herd on its evening, in order.
+data Waiting { shown: Handover, kept_by: List<Person> }
+
+fn keeper_after(change: Change) -> List<Person> {
+  if change is :give(person) { [person] } else { [] }
+}
+
+test "only its last keeper answers for a herd's evening, or anyone if it had none" (
+  evenings: [Changes; 4],
+  first_to_try: Person,
+  is_confirming: Bool,
+) {
+  set_time_limit(5m)
+  play(() => {
+    coop = valley()
+    (julia, mamani) = (coop.julia, coop.mateo.herd_id)
+    people = [(coop.mateo.herder, coop.mateo.user_id), invited("Pedro"), invited("Nilda")]
+    var keeper: List<Person> = [:mateo], waiting = List<Waiting>()
+    for changes in evenings {
+      var kept_by = copy keeper
+      for change in changes {
+        change_mamani(coop, people, change)
+        keeper = keeper_after(change)
+        kept_by += keeper
+      }
+
+      if tonight(julia).herds.any(it => it.id == mamani) {
+        count_white(coop.rosa, 30)
+        report_at(julia, mamani, coop.mateo.home_id, off_by(white: 10))
+        begin_return(coop.rosa.herder, 1)
+        waiting.push(Waiting { shown: first_return(julia).value, kept_by })
+      }
+
+      wait(24h)
+    }
+
+    for person in [first_to_try, :mateo, :pedro, :nilda] {
+      change_mamani(coop, people, :give(person))
+      herder = people[Int(person)].0
+      theirs = waiting.filter(it => it.kept_by.is_empty() or it.kept_by.last() == person)
+      expect tonight(herder).unconfirmed_days == theirs.map(it => it.shown.day)
+      for it in waiting {
+        shown = herder.send(Server.board.on(it.shown.day))
+        expect (shown.my_herd_id == mamani) == theirs.has(it)
+        answer = if is_confirming {
+          Server.returns.confirm(Seen.of(it.shown))
+        } else {
+          Server.returns.call_off(Seen.of(it.shown))
+        }
+
+        expect is_ok(herder.post_call(answer)) == theirs.has(it)
+      }
+
+      waiting.retain(it => not theirs.has(it))
+    }
+  })
+}
+
+fn change_mamani(coop: Valley, people: [(TestClient, Text)], change: Change) {
+  named = match change {
+    :give(person) => some(person)
+    :give_to_nobody => none
+    :retire(person) => person
+  }
+
+  change_herd(coop.julia, coop.mateo.herd_id, herd => {
+    herd.herder_id = named.map(person => people[Int(person)].1)
+    herd.is_retired = change is :retire(_)
   })
 }
