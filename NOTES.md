@@ -74,8 +74,10 @@
   return stands.
 - Nobody confirms for a herder who has no account. The stray isn't shown as returned until they
   have one, are given the herd and confirm.
-- Nobody confirms for a herd that they don't keep, not even the coordinator, or answers for a closed
-  evening on which someone else kept it.
+- Nobody confirms for a herd that they don't keep, not even the coordinator.
+- Nobody answers for a herd on a closed evening when others kept it and they didn't. Only the last
+  person who kept it during that evening may, or a later herder if nobody kept it at any time. A
+  retired herd is kept by nobody.
 - A coordinator or an admin confirms for a herd, first or second, only if it was hers when that
   return's evening opened and still is. That goes for a herd that nobody kept, too. So taking a herd
   after an evening has opened never lets her confirm that evening's returns.
@@ -113,7 +115,8 @@
   it and says so. Saving it from any other is refused.
 - If a return has both carried strays and new matches, the kind that it began with comes off last.
 - A return is begun only while its evening is open, but can be confirmed or called off later. If
-  the awaited herder's herd goes to someone else after that evening, it can only be called off.
+  the awaited herder's herd goes to someone else after that evening, it can only be called off,
+  unless he's given the herd back.
 - An earlier return is listed for as long as it holds any animals, and keeps its own number. If it's
   called off, the evening when it began is matched afresh, and the closed evenings since go on
   listing what it held, and say that it was called off later.

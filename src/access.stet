@@ -91,11 +91,11 @@ pub fn herd_to_count(db: State, viewer: Member, now: Moment, herd_id: Str) -> He
   herd
 }
 
-// The member's herd, unless someone else kept it on that evening. A herder who had no account then
-// can still answer for it.
+// The member's herd, unless someone else was the last to keep it on that evening. A herder who had
+// no account then can still answer for it.
 pub fn herd_on(db: State, viewer: Member, day: Date) -> Text? {
   herd_id = try viewer.herd_id
-  kept_by = db.register_on(day).herds.get(herd_id)?.herder_id
+  kept_by = db.last_keeper(day, herd_id)
   if kept_by is none or kept_by == viewer.id { herd_id } else { none }
 }
 

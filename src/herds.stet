@@ -83,15 +83,24 @@ export mutation update(
 
   // Numbers that begin with the next evening never change how the open one comes out.
   claim if succeeds and begins != day {
-    identical(db, State { ..old db, registers: db.registers, held_numbers: db.held_numbers })
+    identical(db, State {
+      ..old db,
+      registers: db.registers,
+      former_keepers: db.former_keepers,
+      held_numbers: db.held_numbers,
+    })
   }
 
   var register = access.register_to_keep(db, staff, tx.now)
   (viewer, tonight) = (access.coordinator(db, staff, tx.now), open_evening(tx.now))
   herd = register.herd(id)
   saved = details_of(viewer, herd)
-  details = change.over(saved)
+  (details, keeper) = (change.over(saved), register.keeper_of(id))
   put_herd(edit register, db, tonight, id, details)
+  if keeper is some(user_id) and register.keeper_of(id) is none {
+    db.former_keepers.put((tonight, id), user_id)
+  }
+
   if begins == tonight {
     counts.compare_again(edit db, viewer, tonight, id, details.expected)
   } else if begins == next_evening(tx.now) {

@@ -64,6 +64,14 @@ pub fn Register.is_herder(self, user_id: Str, herd_id: Str) -> Bool {
   @herds.get(herd_id) is some(herd) and herd.is_kept_by(user_id)
 }
 
+// A retired herd has nobody, whoever's name it's in.
+pub fn Register.keeper_of(self, herd_id: Str) -> Text? {
+  claim every user_id: Text { (result == some(user_id)) == @is_herder(user_id, herd_id) }
+
+  herd = try @herds.get(herd_id)
+  if herd.is_retired { none } else { herd.herder_id }
+}
+
 // Whether that evening's board waits for the herd's count.
 pub fn Herd.is_due_on(self, day: Date) -> Bool {
   // The board, its promises and the rules all call this, so only this claim would notice a slip.

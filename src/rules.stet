@@ -9,7 +9,7 @@ fn is_herder(before: State, tx: Tx, herd_id: Str) -> Bool {
 
 // Someone who has taken over a herd can't know what the herder before them got back or handed over.
 fn answers_for(before: State, tx: Tx, day: Date, herd_id: Str) -> Bool {
-  kept_by = before.register_on(day).herds.get(herd_id)?.herder_id
+  kept_by = before.last_keeper(day, herd_id)
   is_herder(before, tx, herd_id) and (kept_by is none or kept_by == tx.user_id)
 }
 
@@ -53,6 +53,26 @@ fn herds_stay_due(before: State, after: State) -> Bool {
       not herd.is_due_on(day) or (register.herds.get(id) is some(kept) and kept.is_due_on(day))
     })
   })
+}
+
+// Otherwise a herd that's left with nobody would pass for one that nobody had kept all evening.
+fn keepers_are_remembered(before: State, after: State, tx: Tx) -> Bool {
+  none_is_forgotten = after.registers.all_changes(before.registers, (day, _, changed) => {
+    (was, register) = (before.register_on(day), changed else return false)
+    was.herds.all((id, _) => {
+      was.keeper_of(id) is none
+        or register.keeper_of(id) is not none
+        or after.former_keepers.get((day, id)) == was.keeper_of(id)
+    })
+  })
+
+  none_is_made_up = after.former_keepers.all_changes(before.former_keepers, ((day, id), _, row) => {
+    day == open_evening(tx.now)
+      and row is some(user_id)
+      and before.register_on(day).is_herder(user_id, id)
+  })
+
+  none_is_forgotten and none_is_made_up
 }
 
 fn names_are_distinct(before: State, after: State) -> Bool {

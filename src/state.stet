@@ -106,6 +106,10 @@ pub type State {
   // always shown with the herds and the map that it had.
   pub registers: store.Table<Date, Register> = store.Table(),
 
+  // By evening and herd, the id of whoever kept it until it was left with nobody on that evening.
+  // Read it with `last_keeper`.
+  pub former_keepers: store.Table<(Date, Text), Text> = store.Table(),
+
   // By evening and herd. A herd that has no row here is silent.
   pub counts: store.Table<(Date, Text), Count, store.InMemory, CountIndexes> = store.Table(),
 
@@ -160,6 +164,7 @@ pub State is saved_state.Stored {
       names: _,
       phones: _,
       registers: _,
+      former_keepers: _,
       counts: _,
       held_numbers: _,
       returns: _,
@@ -191,6 +196,12 @@ pub State is saved_state.Stored {
       herds_stay_due(before, after),
     )
     proved require kept_due
+
+    kept_keepers = tx.keeps_rule(
+      "an evening remembers who last kept each herd",
+      keepers_are_remembered(before, after, tx),
+    )
+    proved require kept_keepers
 
     kept_counts = tx.keeps_rule(
       "only its herder or a coordinator changes a herd's count",
@@ -332,6 +343,11 @@ pub fn State.register_before(self, day: Date) -> Register {
   claim day.plus_days(-1) is not some(eve) or (eve < day and identical(result, @register_on(eve)))
 
   @register_on(day.plus_days(-1) else return Register {})
+}
+
+// The last person who kept the herd during that evening, or none if nobody did at any time.
+pub fn State.last_keeper(self, day: Date, herd_id: Str) -> Text? {
+  @register_on(day).keeper_of(herd_id) else @former_keepers.get((day, herd_id))
 }
 
 spec fn State.is_last_register(self, saved: Date, day: Date) -> Bool {

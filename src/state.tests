@@ -70,7 +70,10 @@ test "only a coordinator changes the register, from tonight on" {
   expect is_allowed("julia", db => db.registers.put(tonight, sample_register()))
   expect not is_allowed("rosa", db => db.registers.put(tonight, sample_register()))
   expect not is_allowed("julia", db => db.registers.remove(last_night))
-  expect not is_allowed("julia", db => db.registers.put(last_night, with_retired(last_night)))
+  expect not is_allowed(
+    "julia",
+    db => db.registers.put(last_night, with_herd(it => it.ear_mark = "Red")),
+  )
 }
 
 fn with_herd(make_edit: fn(edit Herd)) -> Register {
@@ -81,7 +84,10 @@ fn with_herd(make_edit: fn(edit Herd)) -> Register {
 }
 
 fn may_record(register: Register) -> Bool {
-  is_allowed("julia", db => db.registers.put(tonight, register))
+  is_allowed("julia", db => {
+    db.registers.put(tonight, register)
+    db.former_keepers.put((tonight, "mamani"), "mateo")
+  })
 }
 
 fn with_retired(last_evening: Date?) -> Register {
@@ -93,6 +99,21 @@ fn with_retired(last_evening: Date?) -> Register {
 
 test "a herd that an evening waits for is never let off" {
   expect not may_record(with_retired(each(none, some(last_night))))
+}
+
+test "an evening remembers who last kept each herd" {
+  register = each(with_herd(it => it.herder_id = none), with_retired(tonight))
+  (day, remembered) = (each(tonight, last_night), each(some("mateo"), some("rosa"), none))
+  expect is_allowed("julia", db => {
+    db.registers.put(tonight, register)
+    if remembered is some(user_id) { db.former_keepers.put((day, "mamani"), user_id) }
+  }) == (day == tonight and remembered == "mateo")
+
+  var before = sample_state()
+  before.former_keepers.insert((day, "mamani"), "nilda")
+  expect not is_allowed_in(before, "julia", db => db.former_keepers.remove((day, "mamani")))
+  expect is_allowed_in(before, "julia", db => db.former_keepers.put((day, "mamani"), "mateo"))
+    == (day == tonight)
 }
 
 test "a herd is retired, and never deleted" {
@@ -212,7 +233,12 @@ test "a corrected return has the word of the herder who corrected it, and no oth
 test "nobody answers for an evening on which someone else kept the herd" {
   kept_by = each(some("mateo"), some("nilda"), none)
   var before = sample_state()
-  before.registers.put(last_night, with_herd(it => it.herder_id = kept_by))
+  at_close = each(kept_by, none)
+  before.registers.put(last_night, with_herd(it => it.herder_id = at_close))
+  if at_close is none and kept_by is some(user_id) {
+    before.former_keepers.insert((last_night, "mamani"), user_id)
+  }
+
   before.registers.put(tonight, with_herd(it => it.herder_id = "nilda"))
   key = (last_night, "half")
   before.returns.insert(key, one_white("rosa", none))
