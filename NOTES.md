@@ -146,6 +146,8 @@
 - Evenings that closed before strays carried over read as they did, with no dates. The first evening
   after them opens with the last one's suggestions and rulings, and with the unfinished returns and
   the runs that all of their counts still show.
+- Earlier releases didn't save who kept a herd until it was left with nobody. For their evenings,
+  it's the herder who sent its count, or else whoever had it as the evening opened.
 - A herd is retired and never deleted. Its herder loses access at once, and the coordinator can
   enter its count until that evening closes.
 - A pasture can be removed only if it's no herd's home, and nobody has been counted on it this

@@ -13,11 +13,11 @@ import server/http
 import server/private_rows
 import server/saved_state
 import ./access
-import ./opening
 import ./people
 import ./privacy
 import ./routes
 import ./state { database }
+import ./upgrade
 
 // Only these functions, which each take the person who is asking, can look at the size of a herd or
 // at a phone number.
@@ -36,7 +36,7 @@ fn main() {
   with saved_state.Store = database.open(state.store_options) {
     // After a deploy, a returning visitor then downloads only what has changed in the scripts.
     earlier_pages.remember(edit page, database.upload_folder().path)
-    opening.save_the_first()
+    upgrade.run_once()
     people.add_first_admin()
 
     // Up to four cores serve requests. They share what's provided above, and each has its own

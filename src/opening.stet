@@ -2,14 +2,13 @@
 // with the evening's first change, so nothing that happens later can alter it, and no reply has to
 // go back over more than one evening.
 import time { Date }
-import server/rules
 import ../share/fleece { Color }
 import ./carry { Hold, Ruling, Strays }
 import ./evening { Evening, Saved }
 import ./matching { Pairing }
 import ./promises
 import ./runs { Run }
-import ./state { State, database }
+import ./state { State }
 
 pub data Opening {
   holds: List<Hold> = [],
@@ -101,10 +100,4 @@ fn lasting(saved: Saved, left: Map<(Text, Color), Run>) -> List<Ruling> {
 
 fn both_stay(saved: Saved, pairing: Pairing) -> Bool {
   [pairing.owner_id, pairing.finder_id].all(id => saved.register.herds.get(id)?.is_retired == false)
-}
-
-// Strays carry over from the evening on which this release first starts, changed or not.
-pub fn save_the_first() {
-  if database.state().openings.size() > 0 { return }
-  database.change(rules.no_caller(), (_, _) => {})  // `State.add_to_change` does the rest.
 }

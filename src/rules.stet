@@ -19,6 +19,15 @@ fn has_a_say(before: State, tx: Tx, day: Date, pairing: Pairing) -> Bool {
     or answers_for(before, tx, day, pairing.finder_id)
 }
 
+// The one change that may fill in what earlier releases didn't save.
+fn is_the_upgrade(before: State, after: State, tx: Tx) -> Bool {
+  before.upgraded_on is none and after.upgraded_on == open_evening(tx.now)
+}
+
+fn is_upgraded_once(before: State, after: State, tx: Tx) -> Bool {
+  after.upgraded_on == before.upgraded_on or is_the_upgrade(before, after, tx)
+}
+
 // ## People and the register
 
 fn names_are_own(before: State, after: State, tx: Tx) -> Bool {
@@ -72,7 +81,7 @@ fn keepers_are_remembered(before: State, after: State, tx: Tx) -> Bool {
       and before.register_on(day).is_herder(user_id, id)
   })
 
-  none_is_forgotten and none_is_made_up
+  none_is_forgotten and (none_is_made_up or is_the_upgrade(before, after, tx))
 }
 
 fn names_are_distinct(before: State, after: State) -> Bool {

@@ -128,6 +128,9 @@ pub type State {
 
   // The rulings that an evening opened with, and that someone undid on it. `by_id` is who did.
   pub undone: store.Table<(Date, Text), Dismissal> = store.Table(),
+
+  // The evening on which upgrade.stet ran.
+  pub upgraded_on: Date? = none,
 }
 
 pub State is store.Tables
@@ -172,6 +175,7 @@ pub State is saved_state.Stored {
       openings: _,
       call_offs: _,
       undone: _,
+      upgraded_on: _,
     } = after
 
     kept_names =
@@ -290,6 +294,10 @@ pub State is saved_state.Stored {
       call_offs_are_true(before, after, tx),
     )
     proved require kept_holds
+
+    kept_upgrade =
+      tx.keeps_rule("the data is upgraded only once", is_upgraded_once(before, after, tx))
+    proved require kept_upgrade
 
     tx.guard_rule(
       "no two herds, and no two pastures, have the same name",

@@ -6,8 +6,8 @@ import ./fixture { full_herd, off_by }
 import ./register { Border, Herd, Pasture, Spot }
 
 const now = time.parse("2027-03-01T18:00:00-05:00") else panic("that's a moment")
-const tonight = Date.of(2027, 3, 1) else panic("that's a date")
-const last_night = Date.of(2027, 2, 28) else panic("that's a date")
+pub const tonight = Date.of(2027, 3, 1) else panic("that's a date")
+pub const last_night = Date.of(2027, 2, 28) else panic("that's a date")
 
 // Returns whether the rules let this person make this edit. Only Julia is a coordinator.
 fn is_allowed(user_id: Str, make_edit: fn(edit State)) -> Bool {
@@ -24,7 +24,7 @@ fn is_allowed_in(before: State, user_id: Str, make_edit: fn(edit State)) -> Bool
 
 // Rosa is three short and Mateo three over. One has gone home, and Rosa says that another has.
 // Elena is three over too, on the pampa.
-fn sample_state() -> State {
+pub fn sample_state() -> State {
   var sample = State {}
   sample.registers.insert(last_night, sample_register())
   for day in [last_night, tonight] {
@@ -76,7 +76,7 @@ test "only a coordinator changes the register, from tonight on" {
   )
 }
 
-fn with_herd(make_edit: fn(edit Herd)) -> Register {
+pub fn with_herd(make_edit: fn(edit Herd)) -> Register {
   var register = sample_register()
   edit herd = register.herds.get("mamani") else never
   make_edit(edit herd)
@@ -159,7 +159,7 @@ test "a person keeps one herd, and every pasture that's named exists" {
   expect not is_allowed("julia", db => db.registers.put(tonight, register))
 }
 
-fn count_by(sender_id: Str, white: Difference = -4, herd_id: Str = "quispe") -> Count {
+pub fn count_by(sender_id: Str, white: Difference = -4, herd_id: Str = "quispe") -> Count {
   differences = Differences { white, fawn: 0, brown: 0, gray: 0, black: 0, spotted: 0 }
   counted = Private(herd_id, full_herd)
   Count { pasture_id: "lake", counted, differences, note: "", sender_id, sent_at: now }
@@ -392,4 +392,16 @@ test "only its herders or a coordinator undo an earlier ruling, on the open even
   var before = sample_state()
   before.undone.insert((tonight, "1"), undoing)
   expect not is_allowed_in(before, "rosa", db => db.undone.remove((tonight, "1")))
+}
+
+test "the data is upgraded only once" {
+  var before = sample_state()
+  before.upgraded_on = each(none, some(last_night))
+  day = each(tonight, last_night)
+  expect is_allowed_in(before, "", db => {
+    db.upgraded_on = day
+    db.former_keepers.put((last_night, "condori"), "nilda")
+  }) == (before.upgraded_on is none and day == tonight)
+
+  expect is_allowed_in(before, "julia", db => db.upgraded_on = none) == (before.upgraded_on is none)
 }
