@@ -230,3 +230,36 @@ test "new matches that are added to a return of carried strays use up no others 
     expect lines(coop)[0] == "Quispe asks Mamani for 2 white"
   })
 }
+
+test "new matches that a return begins with use up no strays that an earlier return lets go of" {
+  play(() => {
+    (coop, sundays) = with_a_return_held(2, suggested: 1)
+    (mateo, has_moved) = (coop.mateo.herder, each(true, false))
+    begin_return(mateo, 3)
+    if has_moved {
+      count_white(coop.mateo, 45, at: coop.far_pampa_id)
+    } else {
+      count_white(coop.elena, 38, at: coop.mateo.home_id)
+    }
+
+    mateo.send(Server.returns.call_off(sundays))
+    expect progress(mateo) == (0, 3, 2)
+    expect lines(coop).join(", ")
+      == "Quispe asks Mamani for 2 white{if has_moved { "" } else { ", Condori lost 2 white" }}"
+    expect first_matches(coop) == ["Sunday at Lake and Ridge"]
+  })
+}
+
+test "a carried stray that's taken off one return is its owner's, whatever a second began with" {
+  play(() => {
+    coop = three_suggested()
+    mateo = coop.mateo.herder
+    wait(24h)
+    coop.count(rosa: 35, mateo: 45)
+    for animals in [2, 3] { begin_return(mateo, animals) }
+    count_white(coop.elena, 38, at: coop.mateo.home_id)
+    correct_return(mateo, "1")
+    expect progress(mateo) == (0, 4, 1)
+    expect lines(coop) == ["Quispe asks Mamani for 1 white", "Condori lost 2 white"]
+  })
+}
