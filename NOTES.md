@@ -52,6 +52,7 @@
 - A return that lacks a confirmation when an evening opens holds its animals on that evening too,
   even while a herd is silent, and even if it's then confirmed. If it's called off, they become a
   carried suggestion.
+- A return uses up only the carried strays that were on offer when it was begun or added to.
 - An animal that a return holds is never offered again, and each return is counted as returned only
   on the evening when it began.
 - Whatever carries over shrinks to the shortage and the extras that each new count still shows, and

@@ -215,20 +215,21 @@ fn begun_from(saved: Saved, pairing: Pairing) -> Int {
 }
 
 // How many of the animals in one of that evening's returns came out of a carried suggestion.
-fn carried_in(begun: Return, day: Date) -> Int {
+pub fn carried_in(begun: Return, day: Date) -> Int {
   if begun.carried is some(carried) { return carried }
   if begun.first_match?.day != day { begun.animals } else { 0 }
 }
 
-// The same once its number is corrected. A suggestion gives up its carried strays first, and a
-// return gives up last the kind that it began with.
+// How many of this pair's suggested animals are carried strays.
+pub fn Carried.on_offer(self, pairing: Pairing) -> Heads {
+  @suggested.first_where(it => it.pairing == pairing)?.animals else 0
+}
+
+// How many carried strays a return has once its number is corrected. A suggestion gives up its
+// carried strays first, and a return gives up last the kind that it began with.
 pub fn Carried.in_corrected(self, begun: Return, day: Date, animals: Animals) -> Heads {
   (carried, added) = (carried_in(begun, day), animals - begun.animals)
-  if added > 0 {
-    on_offer: Int = @suggested.first_where(it => it.pairing == begun.pairing)?.animals else 0
-    return Heads(carried + min(added, on_offer))
-  }
-
+  if added > 0 { return Heads(carried + min(added, @on_offer(begun.pairing))) }
   Heads(if begun.first_match?.day != day { min(carried, animals) } else { max(0, carried + added) })
 }
 

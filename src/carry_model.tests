@@ -297,7 +297,7 @@ fn Model.play(edit self, coop: Valley, board: Board, step: Step) {
       offer = @outcome(coop, board).suggested.first_where(it => it.pair == pair) else never
       family_of(coop, pair.1).herder.send(Server.returns.begin(board.day, Seen.of(lead), animals))
       shown = tonight(coop.julia).returns.last() else never
-      were_carried = List.filled(animals, offer.first < @evening)
+      were_carried = List.filled_by(animals, place => place < offered(@carry_over(), pair))
       @handed.push(Handed {
         shown,
         offer: Offer { ..offer, animals },

@@ -34,7 +34,7 @@ pub type Evening {
   pub readonly in_returns: List<Hold>,  // both the earlier ones and its own
 }
   claim are_the_facts(@saved, @facts)
-  claim carry.is_shared_out(@saved, @carried)
+  claim identical(@carried, carry.share_out(@saved)) and carry.is_shared_out(@saved, @carried)
   claim promises.are_kept(@saved, @reckoning)
   claim lists_own_returns(@saved, @in_returns)
 

@@ -10,6 +10,7 @@ import server/store
 import ../share/fleece { Color, Differences, Heads, Tally }
 import ./calendar { open_evening }
 import ./carry { FirstMatch }
+import ./evening
 import ./matching { Animals, Pairing }
 import ./opening { Opening }
 import ./promises
@@ -252,6 +253,12 @@ pub State is saved_state.Stored {
       returns_are_between_neighbors(before, after),
     )
     proved require kept_neighbors
+
+    kept_carried = tx.keeps_rule(
+      "a return uses up only the carried strays that are on offer",
+      returns_use_what_is_on_offer(before, after),
+    )
+    proved require kept_carried
 
     kept_final = tx.keeps_rule(
       "a return that both have confirmed never changes",

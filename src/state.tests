@@ -202,7 +202,7 @@ test "only its herder or a coordinator holds a herd's numbers, for the open even
 
 fn one_white(owner_word: Text?, finder_word: Text?) -> Return {
   pairing = Pairing { owner_id: "quispe", finder_id: "mamani", color: :white }
-  Return { pairing, animals: 1, owner_word, finder_word }
+  Return { pairing, animals: 1, owner_word, finder_word, carried: 0 }
 }
 
 fn may_save(user_id: Str, id: Str, saved: Return) -> Bool {
@@ -303,6 +303,26 @@ test "a return begins between herds that grazed near each other, or whose strays
   before.openings.insert(tonight, Opening { suggestions })
   expect is_allowed_in(before, "rosa", db => db.returns.put((tonight, "new"), apart))
     == (pairing == apart.pairing)
+}
+
+test "a return uses up only the carried strays that are on offer" {
+  var before = sample_state()
+  before.returns.remove((tonight, "whole"))
+  (on_offer, carried) = (each(0, 1, 2), each(0, 1, 2))
+  if Animals.of(on_offer) is some(animals) {
+    strays = carry.Strays {
+      pairing: one_white("rosa", none).pairing,
+      animals,
+      first_match: at_the_lake,
+    }
+
+    before.openings.insert(tonight, Opening { suggestions: [strays] })
+  }
+
+  (id, animals) = each(("new", 2), ("half", 3))
+  saved = Return { ..one_white("rosa", none), animals, carried }
+  expect is_allowed_in(before, "rosa", db => db.returns.put((tonight, id), saved))
+    == (carried <= on_offer)
 }
 
 test "a return between herds that turn out to have grazed apart can shrink, but not grow" {
