@@ -114,7 +114,8 @@
   first match, and it carries over with its new number.
 - If 3 pm passes while a correction is being typed, a screen that moves on to the new evening drops
   it and says so. Saving it from any other is refused.
-- If a return has both carried strays and new matches, the kind that it began with comes off last.
+- A return is begun with its suggestion's carried strays first. If it has both those and new
+  matches, the carried ones come off last if it began with any, and first if it didn't.
 - A return is begun only while its evening is open, but can be confirmed or called off later. If
   the awaited herder's herd goes to someone else after that evening, it can only be called off,
   unless he's given the herd back.

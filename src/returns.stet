@@ -2,6 +2,7 @@
 import calls { Seen }
 import time { Date }
 import server/backend { Tx }
+import ../share/fleece { Heads }
 import ./access
 import ./account
 import ./calendar { open_evening }
@@ -60,11 +61,10 @@ export mutation begin(edit db: State, edit tx: Tx, day: Date, seen: Seen<Lead>, 
   seen.check_unchanged(lead)
   if animals > lead.animals { fail calls.invalid("That's more than were suggested.") }
   first_match = tonight.strays_of(lead).first_match
-  begun = match side {
-    :owner => Return { pairing, animals, owner_word: tx.user_id, finder_word: none, first_match }
-    :finder => Return { pairing, animals, owner_word: none, finder_word: tx.user_id, first_match }
-  }
-
+  carried = Heads(min(animals, tonight.carried.on_offer(pairing)))
+  owner_word: Text? = if side is :owner { tx.user_id } else { none }
+  finder_word: Text? = if side is :finder { tx.user_id } else { none }
+  begun = Return { pairing, animals, owner_word, finder_word, first_match, carried }
   db.returns.insert((day, tx.new_id()), begun)
 }
 

@@ -58,7 +58,8 @@ pub data Return {
   owner_word: Text?,
   finder_word: Text?,
   first_match: FirstMatch? = none,  // which is none if it began before strays carried over
-  // How many came out of a carried suggestion. Until it's corrected, its first match tells.
+  // How many came out of a carried suggestion. If an earlier release left this out, its first match
+  // tells whether all did or none.
   carried: Heads? = none,
 } where owner_word != finder_word
 
