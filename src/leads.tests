@@ -2,9 +2,9 @@ import test_tabs { css }
 import server/scenarios { TestClient, wait }
 import ./board { Board, summary, tonight }
 import ./carry { lines, three_suggested }
-import ./fixture { change_herd, cooperative, count_white, report, set_white, valley }
+import ./fixture { Valley, change_herd, cooperative, count_white, report, set_white, valley }
 import ./main { play }
-import ./returns { begin_return, three_short_three_over }
+import ./returns { Handover, begin_return, first_return, three_short_three_over }
 import ./counts
 
 with scenarios
@@ -197,5 +197,68 @@ test "a pair that's ruled out twice is listed once, and undone at one press" {
       expect lines(coop) == ["Quispe asks Mamani for 3 white"]
       wait(24h)
     }
+  })
+}
+
+// On Sunday Rosa ruled out Mateo's extras, and he confirmed handing three of them to Elena.
+fn handed_to_elena(extras: Int) -> (Valley, Seen<Handover>) {
+  coop = valley()
+  count_white(coop.rosa, 40 - extras)
+  count_white(coop.mateo, 40 + extras)
+  rule_out_first(coop.rosa.herder)
+  count_white(coop.elena, 37)
+  begin_return(coop.mateo.herder, 3)
+  (coop, first_return(coop.julia))
+}
+
+type Confirms = at_2_pm | at_4_pm | after_the_counts | once_closed
+
+test "a ruling doesn't hide new strays once the old ones are returned, before 3 pm or after" {
+  play(() => {
+    ((coop, seen), when) = (handed_to_elena(3), each(Confirms.all))
+    (elena, confirming) = (coop.elena.herder, Server.returns.confirm(seen))
+    wait(10h)
+    if when is :at_2_pm { elena.send(confirming) }
+    wait(2h)
+    if when is :at_4_pm { elena.send(confirming) }
+    coop.count(rosa: 35, mateo: 42)
+    if when is :after_the_counts { elena.send(confirming) }
+    monday = tonight(coop.julia)
+    wait(24h)
+    if when is :once_closed {
+      elena.send(confirming)
+      expect summary(monday) == ["Quispe lost 5 white", "Mamani has 2 spare white"]
+      expect monday.ruled_out.size == 1
+    } else {
+      coop.count(rosa: 35, mateo: 42)
+      for board in [monday, tonight(coop.julia)] {
+        expect summary(board) == ["Quispe asks Mamani for 2 white", "Quispe lost 3 white"]
+        expect board.ruled_out.is_empty()
+      }
+    }
+
+    closed = coop.julia.send(Server.board.on(monday.day))
+    expect closed.reckoning == monday.reckoning and closed.ruled_out == monday.ruled_out
+  })
+}
+
+test "animals that a confirmed return still holds aren't new, and don't end a ruling" {
+  play(() => {
+    (coop, seen) = handed_to_elena(5)
+    wait(24h)
+    coop.count(rosa: 35, mateo: 45, elena: 37)
+    coop.elena.herder.send(Server.returns.confirm(seen))
+    expect lines(coop)
+      == ["Mamani holds 3 white for Condori", "Quispe lost 5 white", "Mamani has 2 spare white"]
+    expect tonight(coop.julia).ruled_out.size == 1
+
+    count_white(coop.elena, 40)
+    count_white(coop.mateo, 42)
+    expect lines(coop) == ["Quispe lost 5 white", "Mamani has 2 spare white"]
+    expect tonight(coop.julia).ruled_out.size == 1
+
+    count_white(coop.mateo, 44)
+    expect lines(coop) == ["Quispe asks Mamani for 4 white", "Quispe lost 1 white"]
+    expect tonight(coop.julia).ruled_out.is_empty()
   })
 }
