@@ -93,25 +93,41 @@ fn Outcome.use_up(edit self, pair: Pair, animals: Int) {
 fn Model.rulings(self) -> Set<Pair> {
   Set.of(
     @new_rulings + @old_rulings.filter(((_, finder)) => {
-      @counts.get(finder) is not some(counted) or 0 < counted.off <= (@runs.get(finder)?.off else 0)
+      @counts.get(finder) is not some(counted) or 0 < counted.off <= @not_new(finder)
     })
   )
 }
 
+// What the finder was last left with after returns, and what those that came off it still hold.
+fn Model.not_new(self, finder: Herder) -> Int {
+  last = @runs.get(finder) else return 0
+  held = @take_returns().held
+  returned = @handed.filter(it => it.confirmed == @evening and it.offer.pair.1 == finder)
+  (@less_returned(finder, last)?.off else 0) + returned.sum(it => held.get(it.shown.id) else 0)
+}
+
 fn Model.own(self) -> List<Handed> { @handed.filter(it => it.begun == @evening) }
 
-fn Model.carry_over(self) -> Outcome {
+fn Model.earlier(self) -> List<Handed> {
+  @handed.filter(it => it.begun < @evening and it.holds > 0)
+}
+
+fn Model.take_returns(self) -> Outcome {
   var outcome = Outcome { left: Map.of(@counts.keys(), it => (it, @counts.get(it)?.off else 0)) }
   for it in @own() { outcome.use_up(it.offer.pair, it.offer.animals) }
-  earlier = @handed.filter(it => it.begun < @evening and it.holds > 0)
-  for it in earlier.sorted_by(it => (it.begun, Int(it.offer.pair.0), Int(it.offer.pair.1))) {
+  for it in @earlier().sorted_by(it => (it.begun, Int(it.offer.pair.0), Int(it.offer.pair.1))) {
     animals = if it.is_off { 0 } else { outcome.fits(it.offer.pair, it.holds) }
     outcome.use_up(it.offer.pair, animals)
     if animals > 0 { outcome.held[it.shown.id] = animals }
   }
 
+  outcome
+}
+
+fn Model.carry_over(self) -> Outcome {
+  var outcome = @take_returns()
   offers =
-    @carried + earlier.filter(it => it.is_off).map(it => Offer { ..it.offer, animals: it.holds })
+    @carried + @earlier().filter(it => it.is_off).map(it => Offer { ..it.offer, animals: it.holds })
   var seen = @rulings()
   for Offer { pair, first, .. } in offers.sorted_by(
     it => (it.first, Int(it.pair.0), Int(it.pair.1))
@@ -179,6 +195,7 @@ fn Model.less_returned(self, herder: Herder, run: Run) -> Run? {
 }
 
 fn Model.close(edit self, outcome: Outcome) {
+  standing = @rulings()
   for edit it in @handed {
     holds = if it.begun == @evening {
       it.offer.animals
@@ -201,7 +218,7 @@ fn Model.close(edit self, outcome: Outcome) {
   }
 
   var rulings = List<Pair>()
-  for pair in @rulings() {
+  for pair in standing {
     if (runs.get(pair.1)?.off else 0) > 0 { rulings.push(pair) }
   }
 
@@ -390,36 +407,76 @@ fn sign_in_again(edit coop: Valley) {
   coop.elena.herder = signed_in("Elena")
 }
 
+fn expect_agreement(steps: [Step]) {
+  var coop = valley()
+  var model = Model {}, board = tonight(coop.julia), closed = List<Board>()
+  for step in steps {
+    if step is :next_evening(_) {
+      closed.push(board)
+      if closed.size % 20 == 0 { sign_in_again(edit coop) }
+    }
+
+    model.play(coop, board, step)
+    board = tonight(coop.julia)
+    model.expect_shown(coop, board)
+  }
+
+  // Only calling off one of its own returns can change how a closed evening came out.
+  for evening, was in closed {
+    is_now = coop.julia.send(Server.board.on(was.day))
+    begun = model.handed.filter(it => it.begun == evening)
+    expect begun.any(it => it.is_off)
+      or (is_now.reckoning == was.reckoning and is_now.ruled_out == was.ruled_out)
+    expect is_now.totals.returned
+      == begun.filter(it => it.confirmed is not none).sum(it => it.offer.animals)
+  }
+}
+
 // Each round is a few steps and then a new evening.
 data Round { steps: [Step; 4], repeat: [Grazed; 3] }
 
 test "the server agrees with a plain model of several evenings" (rounds: [Round; 6])
     with scenarios {
   set_time_limit(5m)
-  play(() => {
-    var coop = valley()
-    var model = Model {}, board = tonight(coop.julia), closed = List<Board>()
 
-    // Random counts seldom make a lead, so the first evening starts with two, and a return.
-    opening = Herder.all.map(herder => Step.drift(herder, 0)) + [Step.begin(0, 1)]
-    for step in opening + rounds.flat_map(it => it.steps + [Step.next_evening(it.repeat)]) {
-      if step is :next_evening(_) {
-        closed.push(board)
-        if closed.size % 20 == 0 { sign_in_again(edit coop) }
-      }
+  // Random counts seldom make a lead, so the first evening starts with two, and a return.
+  opening = Herder.all.map(herder => Step.drift(herder, 0)) + [Step.begin(0, 1)]
+  play(
+    () => expect_agreement(
+      opening + rounds.flat_map(it => it.steps + [Step.next_evening(it.repeat)])
+    )
+  )
+}
 
-      model.play(coop, board, step)
-      board = tonight(coop.julia)
-      model.expect_shown(coop, board)
-    }
+type UpToFour = Int where 0 <= it <= 4
 
-    // Only calling off one of its own returns can change how a closed evening came out.
-    for evening, was in closed {
-      is_now = coop.julia.send(Server.board.on(was.day))
-      begun = model.handed.filter(it => it.begun == evening)
-      expect begun.any(it => it.is_off) or is_now.reckoning == was.reckoning
-      expect is_now.totals.returned
-        == begun.filter(it => it.confirmed is not none).sum(it => it.offer.animals)
-    }
-  })
+// Mateo's and Elena's counts, if they send any, and how many of the three counts are in when a
+// return is confirmed.
+data Aftermath { over: UpToFour?, short: UpToFour?, confirmed_after: UpToFour }
+
+// Random steps seldom have a ruling meet its finder's return, so here they always do.
+test "the server agrees with it on how long a ruling outlasts its finder's returns" (
+  handed: [Few; 2],
+  evenings: [Aftermath; 3],
+) with scenarios {
+  set_time_limit(5m)
+  var steps: List<Step> = [
+    :count(:rosa, -4, :lake),
+    :count(:mateo, 4, :ridge),
+    :rule_out(0),
+    :count(:elena, -4, :spring),
+    :begin(0, handed[0]),
+    :begin(0, handed[1]),
+  ]
+
+  for it in evenings {
+    var sent: List<Step> = [:count(:rosa, -4, :lake)]
+    if it.over is some(over) { sent.push(:count(:mateo, over, :ridge)) }
+    if it.short is some(short) { sent.push(:count(:elena, -short, :spring)) }
+    if it.confirmed_after <= sent.size { sent.insert(it.confirmed_after, :confirm(0)) }
+    steps.push(:next_evening([none; 3]))
+    steps.append(sent)
+  }
+
+  play(() => expect_agreement(steps))
 }
