@@ -1,9 +1,11 @@
 # Notes
 
 ## Open questions about the spec
-- **What becomes of the first confirmation when the other herder corrects the number?** The ticket
-  doesn't say. Here it's dropped, since it was for another number. The correction counts as the
-  corrector's confirmation, and the first herder is asked again.
+- **Does a return that's confirmed late come off extras that it had stopped holding?** Sunday's 3
+  are in an unfinished return. On Monday their owner is complete and the finder counts 2 over, so it
+  holds none. It's confirmed once Monday has closed. Here only the part of his last count that was in
+  the return comes off, which is none. So a ruling goes on covering those 2 until someone undoes it.
+  Otherwise a return from long ago could end a ruling on other animals.
 
 ## Rules that always hold
 
@@ -83,6 +85,7 @@
   return's evening opened and still is. That goes for a herd that nobody kept, too. So taking a herd
   after an evening has opened never lets her confirm that evening's returns.
 - A return that both have confirmed is never changed or removed.
+- Confirming a return never changes what a closed evening suggested or ruled out.
 - A herd never gets back more than it was short, or hands over more than it had extra.
 
 ## Other rules that a user would notice
@@ -136,6 +139,8 @@
   herds have reported.
 - What a herd is left with after returns takes off only those that both herders have confirmed. That
   goes for how long a ruling lasts, and for what a silent herd was last left with.
+- For a ruling, a return comes off as soon as both have confirmed it, be that before this evening's
+  counts or after. Animals that it still holds on this evening don't, since those aren't new.
 - Every shortage and extra says since which evening the herd has been short, or over, in that color.
   The run ends if an evening closes with a count that shows none, or with all of them returned.
   Unexplained losses are listed longest first.

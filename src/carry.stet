@@ -19,7 +19,8 @@ pub fn Strays.lead(self) -> Lead { Lead { pairing: @pairing, animals: @animals }
 // The animals that an unfinished return holds. `day` and `id` are its key.
 pub data Hold { day: Date, id: Text, strays: Strays }
 
-// A lead that was ruled out on an earlier evening. `extras` is what its finder was last left with.
+// A lead that was ruled out on an earlier evening. `extras` is what its finder had left as this one
+// opened.
 pub data Ruling { id: Text, pairing: Pairing, by_id: Text, extras: Animals }
 
 // What the evening's counts still show of those that it opened with.
@@ -34,13 +35,30 @@ pub data Carried {
 // The earlier rulings that still stand, unless the same has been ruled again on this evening.
 pub fn rulings(saved: Saved) -> List<Ruling> {
   opening = saved.opening else return []
+  gone = gone_home(saved)
   opening.rulings.filter(ruling => {
     Pairing { finder_id, color, .. } = ruling.pairing
     (saved.counts.get(finder_id) is not some(count)
-        or 0 < count.differences.of(color) <= ruling.extras)
+        or 0 < count.differences.of(color) <= ruling.extras - (gone.get((finder_id, color)) else 0))
       and not saved.undone.any((_, it) => it.pairing == ruling.pairing)
       and not saved.dismissals.any((_, it) => it.pairing == ruling.pairing)
   })
+}
+
+// By herd and color, how many of the animals that it was last left with are in returns that were
+// completed on this evening, and that no longer hold them.
+pub fn gone_home(saved: Saved) -> Map<(Text, Color), Int> {
+  opening = saved.opening else return Map()
+  if saved.completions.is_empty() { return Map() }
+  var taken = in_own_returns(saved)
+  held = Map.of(take_holds(saved, edit taken), it => (it.id, Int(it.strays.animals)))
+  var gone = Map<(Text, Color), Int>()
+  for key, run in opening.runs {
+    returned = run.shares.filter(it => saved.completions.has(it.id))
+    gone[key] = returned.sum(it => it.animals - (held.get(it.id) else 0))
+  }
+
+  gone
 }
 
 pub fn ruled_out(saved: Saved) -> List<Pairing> {
@@ -52,7 +70,7 @@ pub fn ruled_out(saved: Saved) -> List<Pairing> {
 pub fn share_out(saved: Saved) -> Carried {
   claim is_shared_out(saved, result)
 
-  var taken = saved.returns.values().map(it => Lead { pairing: it.pairing, animals: it.animals })
+  var taken = in_own_returns(saved)
   prove every herd_id: Text {
     every color: Color {
       every direction: Direction {
@@ -67,6 +85,10 @@ pub fn share_out(saved: Saved) -> Carried {
   (suggested, kept) = take_suggestions(saved, open, edit taken)
   awaited = open.map(it => it.pairing).filter(it => not saved.has_reported(it.finder_id))
   Carried { held, suggested, kept, awaited, taken }
+}
+
+fn in_own_returns(saved: Saved) -> List<Lead> {
+  saved.returns.values().map(it => Lead { pairing: it.pairing, animals: it.animals })
 }
 
 fn take_holds(saved: Saved, edit taken: List<Lead>) -> List<Hold> {

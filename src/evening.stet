@@ -11,7 +11,7 @@ import ./opening { Opening }
 import ./promises
 import ./reckoning { Counted, Direction, Facts, Lead, Reckoning, Silent }
 import ./register { Register }
-import ./state { CallOff, Count, Dismissal, Return, State, rows_on }
+import ./state { CallOff, Completion, Count, Dismissal, Return, State, rows_on }
 
 // All that an evening is worked out from.
 pub data Saved {
@@ -23,6 +23,7 @@ pub data Saved {
   dismissals: Map<Text, Dismissal>,
   opening: Opening?,
   call_offs: Map<Text, CallOff>,  // by the id of the earlier return
+  completions: Map<Text, Completion>,  // likewise
   undone: Map<Text, Dismissal>,
 }
 
@@ -84,6 +85,7 @@ pub fn saved_with(db: State, day: Date, take opened_with: Opening?) -> Saved {
         and identical(result.returns.get(id), db.returns.row((day, id)))
         and identical(result.dismissals.get(id), db.dismissals.row((day, id)))
         and identical(result.call_offs.get(id), db.call_offs.row((day, id)))
+        and identical(result.completions.get(id), db.completions.row((day, id)))
         and identical(result.undone.get(id), db.undone.row((day, id)))
     }
   }
@@ -111,6 +113,7 @@ pub fn saved_with(db: State, day: Date, take opened_with: Opening?) -> Saved {
     dismissals: rows_on(db.dismissals, day),
     opening: opened_with,
     call_offs: rows_on(db.call_offs, day),
+    completions: rows_on(db.completions, day),
     undone: rows_on(db.undone, day),
   }
 }

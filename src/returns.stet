@@ -10,7 +10,7 @@ import ./evening
 import ./matching { Animals, Pairing }
 import ./promises
 import ./reckoning { Lead }
-import ./state { CallOff, Return, Side, Standing, State }
+import ./state { CallOff, Completion, Return, Side, Standing, State }
 
 // A return as it's shown. Each name is that of the person who confirmed for that side, and is only
 // for reading: the page goes by `standing`.
@@ -161,6 +161,8 @@ fn give_word(edit db: State, tx: Tx, day: Date, id: Str) {
   }
 
   db.returns.put((day, id), confirmed)
+  tonight = open_evening(tx.now)
+  if day != tonight { db.completions.put((tonight, id), Completion { begun_on: day }) }
 }
 
 // ## What the claims mean

@@ -247,6 +247,23 @@ fn call_offs_are_true(before: State, after: State, tx: Tx) -> Bool {
   })
 }
 
+// A ruling goes by its own evening's completions, so a later one can't change a closed evening.
+fn completions_are_true(before: State, after: State, tx: Tx) -> Bool {
+  tonight = open_evening(tx.now)
+  none_is_forgotten = after.returns.all_changes(before.returns, ((day, id), _, new_return) => {
+    day == tonight or new_return?.is_complete() != true or after.completions.has((tonight, id))
+  })
+
+  none_is_made_up = after.completions.all_changes(before.completions, ((day, id), _, new_row) => {
+    key = (new_row?.begun_on else return false, id)
+    day == tonight
+      and after.returns.get(key)?.is_complete() == true
+      and (before.returns.get(key)?.is_complete() == false or is_the_upgrade(before, after, tx))
+  })
+
+  none_is_forgotten and none_is_made_up
+}
+
 fn undoings_are_own(before: State, after: State, tx: Tx) -> Bool {
   after.undone.all_changes(before.undone, ((day, _), old_row, new_row) => {
     (none, some(added)) = (old_row, new_row) else return false

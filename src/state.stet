@@ -99,6 +99,9 @@ pub data Dismissal { pairing: Pairing, by_id: Text }
 // A return from a closed evening was called off. Its own row is gone.
 pub data CallOff { begun_on: Date }
 
+// A return from a closed evening got its second confirmation.
+pub data Completion { begun_on: Date }
+
 pub type State {
   // By user id. Show these to others, and not email addresses.
   pub names: store.Table<Text, UserName> = store.Table(),
@@ -127,6 +130,9 @@ pub type State {
 
   // By the evening on which it was called off, and the return's id.
   pub call_offs: store.Table<(Date, Text), CallOff> = store.Table(),
+
+  // By the evening on which it was completed, and the return's id.
+  pub completions: store.Table<(Date, Text), Completion> = store.Table(),
 
   // The rulings that an evening opened with, and that someone undid on it. `by_id` is who did.
   pub undone: store.Table<(Date, Text), Dismissal> = store.Table(),
@@ -176,6 +182,7 @@ pub State is saved_state.Stored {
       dismissals: _,
       openings: _,
       call_offs: _,
+      completions: _,
       undone: _,
       upgraded_on: _,
     } = after
@@ -302,6 +309,12 @@ pub State is saved_state.Stored {
       call_offs_are_true(before, after, tx),
     )
     proved require kept_holds
+
+    kept_completions = tx.keeps_rule(
+      "an earlier return's second confirmation belongs to the evening on which it's given",
+      completions_are_true(before, after, tx),
+    )
+    proved require kept_completions
 
     kept_upgrade =
       tx.keeps_rule("the data is upgraded only once", is_upgraded_once(before, after, tx))

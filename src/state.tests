@@ -200,7 +200,7 @@ test "only its herder or a coordinator holds a herd's numbers, for the open even
   expect not is_allowed("julia", db => db.held_numbers.put(key, held))
 }
 
-fn one_white(owner_word: Text?, finder_word: Text?) -> Return {
+pub fn one_white(owner_word: Text?, finder_word: Text?) -> Return {
   pairing = Pairing { owner_id: "quispe", finder_id: "mamani", color: :white }
   Return { pairing, animals: 1, owner_word, finder_word, carried: 0 }
 }
@@ -242,8 +242,11 @@ test "nobody answers for an evening on which someone else kept the herd" {
   before.registers.put(tonight, with_herd(it => it.herder_id = "nilda"))
   key = (last_night, "half")
   before.returns.insert(key, one_white("rosa", none))
-  may_confirm =
-    is_allowed_in(before, "nilda", db => db.returns.put(key, one_white("rosa", "nilda")))
+  may_confirm = is_allowed_in(before, "nilda", db => {
+    db.returns.put(key, one_white("rosa", "nilda"))
+    db.completions.put((tonight, "half"), Completion { begun_on: last_night })
+  })
+
   may_call_off = is_allowed_in(before, "nilda", db => db.returns.remove(key))
   expect may_confirm == (kept_by != "mateo") and may_call_off == may_confirm
 }
@@ -398,6 +401,23 @@ test "an earlier return lets go of its animals only when it's called off" {
 
   before.call_offs.insert((tonight, "gone"), CallOff { begun_on: last_night })
   expect not is_allowed_in(before, "julia", db => db.call_offs.remove((tonight, "gone")))
+}
+
+test "an earlier return's second confirmation belongs to the evening on which it's given" {
+  var before = sample_state()
+  key = (last_night, "old")
+  completion = Completion { begun_on: last_night }
+  before.returns.insert(key, one_white("rosa", none))
+  (day, is_confirmed) = (each(some(tonight), some(last_night), none), each(true, false))
+  expect is_allowed_in(before, "mateo", db => {
+    if is_confirmed { db.returns.put(key, one_white("rosa", "mateo")) }
+    if day is some(evening) { db.completions.put((evening, "old"), completion) }
+  }) == if is_confirmed { day == tonight } else { day is none }
+
+  before.returns.put(key, one_white("rosa", "mateo"))
+  expect not is_allowed_in(before, "mateo", db => db.completions.put((tonight, "old"), completion))
+  before.completions.insert((tonight, "old"), completion)
+  expect not is_allowed_in(before, "julia", db => db.completions.remove((tonight, "old")))
 }
 
 test "only its herders or a coordinator undo an earlier ruling, on the open evening" {

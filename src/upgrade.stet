@@ -3,7 +3,8 @@ import time { Date }
 import server/rules
 import ./calendar { open_evening }
 import ./roles { Role }
-import ./state { State, database }
+import ./runs { Share }
+import ./state { Completion, State, database }
 
 // This is the open evening's first change too, if it has had none, so strays carry over from it.
 pub fn run_once() {
@@ -17,7 +18,18 @@ pub fn run_once() {
 fn fill_in(edit db: State, tonight: Date, herder_ids: [Text]) {
   if db.upgraded_on is not none { return }
   for (key, user_id) in former_keepers(db, herder_ids) { db.former_keepers.put(key, user_id) }
+  for it in completed_on(db, tonight) {
+    db.completions.put((tonight, it.id), Completion { begun_on: it.day })
+  }
+
   db.upgraded_on = tonight
+}
+
+// Whatever was unfinished when the open evening opened, and is complete now, was completed on it.
+fn completed_on(db: State, tonight: Date) -> List<Share> {
+  opening = db.openings.get(tonight) else return []
+  shares = opening.runs.values().flat_map(run => run.shares)
+  shares.filter(it => db.returns.get((it.day, it.id))?.is_complete() == true)
 }
 
 // An ordinary herder who sent a herd's count was keeping it. Failing that, this goes by who had it

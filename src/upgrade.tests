@@ -1,5 +1,8 @@
 // Data as earlier releases left it. Only Julia is a coordinator.
-import ./state { count_by, last_night, sample_state, tonight, with_herd }
+import ./carry
+import ./evening
+import ./opening
+import ./state { count_by, last_night, one_white, sample_state, tonight, with_herd }
 
 const herder_ids: List<Text> = ["rosa", "mateo", "elena", "pedro"]
 
@@ -26,4 +29,17 @@ test "a herd that was left with nobody is remembered as the last who's known to 
   fill_in(edit db, each(tonight, tomorrow), herder_ids)
   expect db.last_keeper(tonight, "mamani") == last and db.last_keeper(tomorrow, "mamani") is none
   expect db.last_keeper(tonight, "quispe") == "rosa"
+}
+
+test "an earlier return that was completed on the open evening comes off its finder's extras" {
+  var db = sample_state()
+  finder_word = each(some("mateo"), none)
+  db.returns.remove((tonight, "half"))
+  db.returns.insert((last_night, "old"), one_white("rosa", none))
+  db.openings.insert(tonight, opening.worked_out(db, tonight))
+  db.returns.put((last_night, "old"), one_white("rosa", finder_word))
+  db.counts.put((tonight, "quispe"), count_by("rosa", white: -1))
+  fill_in(edit db, tonight, herder_ids)
+  expect (carry.gone_home(evening.saved_on(db, tonight)).get(("mamani", :white)) else 0)
+    == if finder_word is none { 0 } else { 1 }
 }
