@@ -1,9 +1,11 @@
 // Whose words a count's note is shown as. Each number is of white.
+import calls { Seen }
 import test_tabs { css }
 import server/scenarios { TestClient }
-import ./fixture { Family, change_herd, count_white, off_by, report_at, valley }
+import ./fixture { Family, change_herd, count_white, off_by, report_at, set_white, valley }
 import ./main { play }
 import ./people { invited }
+import ./counts
 
 with scenarios, test_tabs
 
@@ -35,5 +37,58 @@ test "a note names whoever last changed it, through a correction and a change of
     expect board.texts(css(".unclaimed .note")) == [mateos]
     expect board.texts(css(".every-herd .note")) == [mateos, julias]
     expect coop.rosa.herder.open_tab("/").texts(css(".note")) == [julias, julias, mateos]
+  })
+}
+
+// ## Against a plain model
+
+type Wording = blank | fox | fog
+type White = Int where 37 <= it <= 38
+
+type Step =
+  | by_herder(Wording, White)
+  | by_julia(Wording, White)
+  | withdraw
+  | change_hands
+  | compare_again
+
+test "whoever sends or corrects a count, its note is in the name of who last changed it" (
+  steps: [Step; 6],
+) {
+  set_time_limit(5m)
+  play(() => {
+    coop = valley()
+    count_white(coop.mateo, 42)
+    (pedro, pedro_id) = invited("Pedro")
+    herders = [(coop.rosa.herder, coop.rosa.user_id, "Rosa"), (pedro, pedro_id, "Pedro")]
+    var keeper = 0, wording = Wording.blank, writer = ""
+    for step in steps {
+      match step {
+        :by_herder(sent, white) | :by_julia(sent, white) => {
+          (sender, _, name) = if step is :by_julia(_, _) {
+            (coop.julia, coop.julia_id, "Julia")
+          } else {
+            herders[keeper]
+          }
+
+          send_note(sender, coop.rosa, white, if sent is :blank { "" } else { sent.name })
+          if sent != wording { (wording, writer) = (sent, name) }
+        }
+        :withdraw => {
+          sheet = coop.julia.send(Server.counts.sheet(coop.rosa.herd_id))
+          seen = Seen.of(sheet.sent?.report else continue)
+          coop.julia.send(Server.counts.withdraw(sheet.day, sheet.herd_id, seen))
+          wording = :blank
+        }
+        :change_hands => {
+          keeper = 1 - keeper
+          change_herd(coop.julia, coop.rosa.herd_id, herd => herd.herder_id = herders[keeper].1)
+        }
+        :compare_again => set_white(coop.julia, coop.rosa.herd_id, 41, :tonight)
+      }
+    }
+
+    shown = Set.of(herders[keeper].0.open_tab("/").texts(css(".note")))
+    expect shown == if wording is :blank { Set() } else { Set.of(["{writer}: “{wording.name}”"]) }
   })
 }
