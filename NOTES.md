@@ -21,6 +21,8 @@
 
 ### Counts
 - Nobody but a herd's herder or a coordinator sends, corrects or withdraws its count.
+- Wherever a count's note is shown, it names whoever wrote it or last changed it, and nobody else.
+  Correcting the numbers or the pasture leaves that name, and so does a change of herder.
 - A herd that hasn't reported is never shown as complete, or as short. Retiring it doesn't take it
   off the open evening.
 - A herd has one set of expected numbers for an evening. Its count sheet shows them, and any count
@@ -153,6 +155,8 @@
 - Evenings that closed before strays carried over read as they did, with no dates. The first evening
   after them opens with the last one's suggestions and rulings, and with the unfinished returns and
   the runs that all of their counts still show.
+- A note that an earlier release saved names nobody until it's changed, since its sender may have
+  corrected only the numbers. On a suggestion's card, each note says which herd's count it came with.
 - Earlier releases didn't save who kept a herd until it was left with nobody. For their evenings,
   it's the herder who sent its count, or else whoever had it as the evening opened.
 - A herd is retired and never deleted. Its herder loses access at once, and the coordinator can

@@ -127,6 +127,7 @@ fieldset[name=code] { display: contents }
 .finding > header { margin: 0; display: flex; flex-wrap: nowrap; align-items: start; justify-content: space-between; gap: .75rem }
 .finding h3 { margin: 0; font-size: 1.05rem; overflow-wrap: anywhere }
 .finding p { margin: 0; font-size: .9rem }
+.note-of { margin-bottom: -.5rem }
 .finding :is(p, small, a) svg { display: inline; width: 1em; height: 1em; margin-inline-end: .3em; vertical-align: -.15em }
 .pair { display: grid; grid-template-columns: minmax(0, 1fr) auto minmax(0, 1fr); gap: .75rem; align-items: start }
 .pair > svg { margin-top: 1.4rem; color: var(--tone) }

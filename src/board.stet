@@ -7,6 +7,7 @@ import ./access { Member }
 import ./account
 import ./calendar { open_evening }
 import ./carry { Hold, Strays }
+import ./counts
 import ./evening { Evening, Totals }
 import ./matching { Pairing }
 import ./pastures { Land }
@@ -18,7 +19,7 @@ import ./runs
 import ./state { Count, State }
 
 // A count as the neighbors see it, which is without the herd's size.
-pub data Reported { differences: Differences, note: Text, at: Moment }
+pub data Reported { differences: Differences, note: Text, note_writer: Text?, at: Moment }
 
 // A color that a herd is short or over in. For a silent herd, `by` is what its last count left.
 pub data Off { key color: Color, by: Int, since: Date, counted_on: Date }
@@ -190,7 +191,7 @@ fn herd_lines(db: State, viewer: Member, shown: Evening, is_open: Bool) -> List<
       phone: if is_open { access.herders_phone(db, viewer, herd) } else { "" },
       ear_mark: herd.ear_mark,
       pasture_id,
-      reported: shown.saved.counts.get(id).map(without_size),
+      reported: shown.saved.counts.get(id).map(count => without_size(db, count)),
       off: Color.all.filter_map(color => off_in(db, shown, id, color)),
     }
   })
@@ -202,6 +203,11 @@ fn off_in(db: State, shown: Evening, herd_id: Str, color: Color) -> Off? {
   Off { color, by, since: run.since, counted_on: run.counted_on }
 }
 
-fn without_size(count: Count) -> Reported {
-  Reported { differences: count.differences, note: count.note, at: count.sent_at }
+fn without_size(db: State, count: Count) -> Reported {
+  Reported {
+    differences: count.differences,
+    note: count.note,
+    note_writer: counts.note_writer(db, count),
+    at: count.sent_at,
+  }
 }

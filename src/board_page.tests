@@ -68,7 +68,8 @@ test "herds that share a pasture need no arrow, and their notes are on the lead"
     tab = coop.julia.open_tab("/")
     expect tab.texts(css(".pasture text"))[..4] == ["Lake", "Quispe −1", "Mamani +1", "and 2 more"]
     expect tab.count(css(".trail")) == 0
-    expect tab.texts(css(".suggested .note")) == ["Rosa: “A cria.”", "Mateo: “It's limping.”"]
+    expect tab.texts(css(".suggested .note")) == ["Julia: “A cria.”", "Julia: “It's limping.”"]
+    expect tab.texts(css(".note-of")) == ["With the count for Quispe", "With the count for Mamani"]
   })
 }
 

@@ -13,7 +13,7 @@ import ./roles { Role }
 import ./state { Count, Dismissal, HeldNumbers, Note, State, rows_on }
 
 pub data Report { pasture_id: Text, counted: Tally, note: Note = "" }
-pub data Sent { report: Report, sender: Text, at: Moment }
+pub data Sent { report: Report, sender: Text, at: Moment, note_writer: Text? }
 pub data PastureChoice { key id: Text, name: Text }
 
 // What the form for a herd's count needs. `sent` is none while the herd is silent.
@@ -59,6 +59,7 @@ fn sheet_for(db: State, viewer: Member, now: Moment, herd_id: Str) -> Sheet {
       report: report_of(viewer, count),
       sender: account.name_of(db, count.sender_id),
       at: count.sent_at,
+      note_writer: note_writer(db, count),
     }),
     has_returns: db.returns_on(day)
       .any((_, it) => it.pairing.owner_id == herd_id or it.pairing.finder_id == herd_id),
@@ -93,6 +94,7 @@ export mutation send(
     note: report.note,
     sender_id: tx.user_id,
     sent_at: tx.now,
+    note_writer_id: if saved?.note == report.note { saved?.note_writer_id } else { tx.user_id },
   }
 
   prove every color: Color {
@@ -209,6 +211,10 @@ fn check_covers_returns(db: State, day: Date, herd_id: Str) {
       "A return is recorded against this count, so it has to go on showing those animals as they were before they went home."
     )
   }
+}
+
+pub fn note_writer(db: State, count: Count) -> Text? {
+  count.note_writer_id.map(user_id => account.name_of(db, user_id))
 }
 
 fn report_of(viewer: Member, count: Count) -> Report {

@@ -22,7 +22,7 @@ pub data Saved {
   returns: Map<Text, Return>,        // by id
   dismissals: Map<Text, Dismissal>,
   opening: Opening?,
-  call_offs: Map<Text, CallOff>,  // by the id of the earlier return
+  call_offs: Map<Text, CallOff>,       // by the id of the earlier return
   completions: Map<Text, Completion>,  // likewise
   undone: Map<Text, Dismissal>,
 }

@@ -184,7 +184,10 @@ pub spec fn is_ruled_out(saved: Saved, pairing: Pairing) -> Bool {
       and (any ruling in opening.rulings {
         ruling.pairing == pairing
           and (saved.counts.get(pairing.finder_id) is not some(count)
-            or 1 <= off_by(count.differences, pairing.color, :over) <= ruling.extras - (carry.gone_home(saved).get((pairing.finder_id, pairing.color)) else 0))
+            or 1
+              <= off_by(count.differences, pairing.color, :over)
+              <= ruling.extras
+                - (carry.gone_home(saved).get((pairing.finder_id, pairing.color)) else 0))
       }))
 }
 

@@ -162,7 +162,9 @@ fn give_word(edit db: State, tx: Tx, day: Date, id: Str) {
 
   db.returns.put((day, id), confirmed)
   tonight = open_evening(tx.now)
-  if day != tonight { db.completions.put((tonight, id), Completion { begun_on: day }) }
+  if day != tonight {
+    db.completions.put((tonight, id), Completion { begun_on: day })
+  }
 }
 
 // ## What the claims mean

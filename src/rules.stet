@@ -108,6 +108,17 @@ fn counts_are_signed(before: State, after: State, tx: Tx) -> Bool {
   })
 }
 
+fn notes_are_signed(before: State, after: State, tx: Tx) -> Bool {
+  after.counts.all_changes(before.counts, (_, old_count, new_count) => {
+    count = new_count else return true
+    if old_count is some(sent) and sent.note == count.note {
+      count.note_writer_id == sent.note_writer_id
+    } else {
+      count.note_writer_id == tx.user_id
+    }
+  })
+}
+
 // This can be broken from either side, by sending a count or by removing a pasture.
 fn counts_are_on_the_map(before: State, after: State) -> Bool {
   by_counts = after.counts.all_changes(before.counts, ((day, _), _, new_count) => {

@@ -36,6 +36,7 @@ pub data Count {
   note: Note,
   sender_id: Text,
   sent_at: Moment,
+  note_writer_id: Text? = none,  // who last changed the note, which earlier releases didn't save
 }
 
 pub data CountIndexes { herd: store.Index<Text> }
@@ -227,6 +228,12 @@ pub State is saved_state.Stored {
       counts_are_signed(before, after, tx),
     )
     proved require kept_senders
+
+    kept_notes = tx.keeps_rule(
+      "a note is in the name of whoever last changed it",
+      notes_are_signed(before, after, tx),
+    )
+    proved require kept_notes
 
     kept_closed =
       tx.keeps_rule("only the open evening's counts change", counts_are_tonights(before, after, tx))

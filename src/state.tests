@@ -179,10 +179,21 @@ test "nobody sends a count in someone else's name" {
   reworded = each(
     Count { ..compared_again, counted: Private("quispe", off_by(white: -4)) },
     Count { ..compared_again, pasture_id: "pampa" },
-    Count { ..compared_again, note: "All is well." },
+    Count { ..compared_again, note: "All is well.", note_writer_id: "julia" },
   )
 
   expect not is_allowed("julia", db => db.counts.put((tonight, "quispe"), reworded))
+}
+
+test "a note is in the name of whoever last changed it" {
+  var before = sample_state()
+  key = (tonight, "quispe")
+  sent = Count { ..count_by("rosa"), note: "Fox.", note_writer_id: each(some("rosa"), none) }
+  before.counts.put(key, sent)
+  (note, note_writer_id) = (each("Fox.", "Fog."), each(some("rosa"), some("julia"), none))
+  corrected = Count { ..count_by("julia"), note, note_writer_id }
+  expect is_allowed_in(before, "julia", db => db.counts.put(key, corrected))
+    == (note_writer_id == if note == "Fox." { sent.note_writer_id } else { some("julia") })
 }
 
 test "only the open evening's counts change" {

@@ -53,6 +53,7 @@
   "site/src/lead_card.Say.should_talk: {owner} should talk to {finder}": "{owner} debería hablar con {finder}",
   "site/src/lead_card.Say.not_theirs: {finder} doesn''t have {owner}''s": "{finder} no tiene las de {owner}",
   "site/src/lead_card.Say.look_for: Look for: {mark}": "Señal: {mark}",
+  "site/src/lead_card.Say.note_of: With the count for {herd}": "Con el conteo de {herd}",
   "site/src/lead_card.Say.ruled_out_by: Ruled out by {name}": "Descartado por {name}",
   "site/src/lead_card.Say.first_matched: First matched on {day}, at {pastures}": "Sugerido por primera vez el {day}, en {pastures}",
   "site/src/pair_card.Say.call: Call {name}": "Llamar a {name}",

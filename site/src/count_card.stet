@@ -7,6 +7,7 @@ import ../../share/fleece { Color }
 import ../../src/counts { Sent, Sheet }
 import ./count_form { CountForm }
 import ./fleece_views { Difference, Swatch, color_name }
+import ./note_views { Note }
 import ./wording { clock_time }
 
 table Say                         | text: Literal? {
@@ -51,7 +52,7 @@ view SentCount(sheet: Sheet, sent: Sent, on.correct) {
         </div>
       }
     </dl>
-    if not @report.note.is_blank() { <p class="note">{@report.note}</p> }
+    <Note text={@report.note} writer={sent.note_writer}/>
     <div class="row">
       <button on.click={on.correct()}>{translate("Correct the count")}</button>
       <button

@@ -7,7 +7,8 @@ import ../../src/returns { Handover }
 import ./fleece_views { Animals }
 import ./lead_card { LeadCard, RuledOutCard }
 import ./lookup { herd_in, is_party, keeper, pasture_name }
-import ./pair_card { CallLink, HerdNote }
+import ./note_views { HerdNote }
+import ./pair_card { CallLink }
 import ./return_card { HoldCard, ReturnCard }
 import ./run_views { Since, off_in }
 

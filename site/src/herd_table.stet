@@ -6,6 +6,7 @@ import ../../share/fleece { Color }
 import ../../src/board { Board, HerdLine }
 import ./fleece_views { Difference, Swatch, color_name }
 import ./lookup { herd_in, pasture_name }
+import ./note_views { HerdNote }
 import ./pair_card { dial }
 import ./run_views { LastLeft, Since }
 import ./wording { clock_time }
@@ -97,7 +98,5 @@ view Outcome(herd: HerdLine) {
     }
   </span>
   <LastLeft herd={herd}/>
-  if herd.reported is some(reported) and not reported.note.is_blank() {
-    <p class="note">{reported.note}</p>
-  }
+  <HerdNote herd={herd}/>
 }

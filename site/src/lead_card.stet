@@ -3,14 +3,15 @@ import calls
 import icons { Icon }
 import locale
 import messages { translate }
-import ../../src/board { Board, RuledOut }
+import ../../src/board { Board, HerdLine, RuledOut }
 import ../../src/carry { FirstMatch }
 import ../../src/leads
 import ../../src/reckoning { Lead }
 import ../../src/returns
 import ./fleece_views { Alpaca, color_name }
 import ./lookup { has_a_say, herd_in, is_party, keeper }
-import ./pair_card { BorrowedHerdNotice, HerdNote, PairCard }
+import ./note_views { HerdNote }
+import ./pair_card { BorrowedHerdNotice, PairCard }
 import ./wording { day_name }
 
 table Say                                  | text: Literal? {
@@ -19,6 +20,7 @@ table Say                                  | text: Literal? {
   not_theirs(owner: Text, finder: Text)    | `{finder} doesn''t have {owner}''s`
   look_for(mark: Text)                     | `Look for: {mark}`
   first_matched(day: Text, pastures: Text) | `First matched on {day}, at {pastures}`
+  note_of(herd: Text)                      | `With the count for {herd}`
   ruled_out_by(name: Text)                 | `Ruled out by {name}`
 }
 
@@ -43,8 +45,8 @@ pub view LeadCard(board: Board, lead: Lead) {
     if not @owner.ear_mark.is_blank() {
       <p><Icon name={icons.ribbon}/> {say(:look_for(@owner.ear_mark))}</p>
     }
-    <HerdNote herd={@owner}/>
-    <HerdNote herd={@finder}/>
+    <SideNote herd={@owner}/>
+    <SideNote herd={@finder}/>
     if board.is_open and is_party(lead.pairing, board.my_herd_id) and not @is_borrowed {
       <Answer board={board} lead={lead}/>
     } else if board.is_open and board.is_coordinator {
@@ -52,6 +54,14 @@ pub view LeadCard(board: Board, lead: Lead) {
       <div class="row"><RuleOutButton board={board} lead={lead}/></div>
     }
   </PairCard>
+}
+
+// Its writer's name may not show which of the two counts a note came with.
+view SideNote(herd: HerdLine) {
+  if herd.reported is some(it) and not it.note.is_blank() {
+    <small class="muted note-of">{say(:note_of(herd.name))}</small>
+  }
+  <HerdNote herd={herd}/>
 }
 
 fn described(first_match: FirstMatch) -> Text {

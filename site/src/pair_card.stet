@@ -73,9 +73,3 @@ pub view BorrowedHerdNotice() {
     )}
   </p>
 }
-
-pub view HerdNote(herd: HerdLine) {
-  if herd.reported is some(reported) and not reported.note.is_blank() {
-    <p class="note">"{keeper(herd)}: “{reported.note}”"</p>
-  }
-}
