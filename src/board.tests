@@ -1,8 +1,13 @@
 import server/scenarios { TestClient, anonymous, wait }
 import ./account { joined }
-import ./fixture { change_herd, cooperative, full_herd, off_by, report, report_at, set_white }
+import ./fixture {
+  Valley, change_herd, cooperative, full_herd, herd_details, off_by, report, report_at, set_white,
+  valley,
+}
 import ./main { play }
 import ./pastures { set_neighbors }
+import ./register { Name }
+import ./herds
 
 with scenarios
 
@@ -150,5 +155,43 @@ test "someone with no herd isn't shown the board" {
     }
 
     expect tonight(anonymous()) fails e and e.kind is :signed_out
+  })
+}
+
+// Adds a herd that nobody keeps, and counts it at home.
+fn add_counted(coop: Valley, name: Name, home_id: Str, white: Int) {
+  herd_id = coop.julia.send(Server.herds.add(herd_details(name, none, home_id)))
+  report_at(coop.julia, herd_id, home_id, off_by(white: white - 40))
+}
+
+test "extras that one herd gives up for others go to the shortage of the same size" {
+  play(() => {
+    coop = valley()
+    add_counted(coop, "Huanca", coop.rosa.home_id, 37)
+    add_counted(coop, "Ticona", coop.mateo.home_id, 37)
+    coop.count(rosa: 35, mateo: 43, elena: 43)
+    expect summary(tonight(coop.julia)).sorted() == [
+      "Huanca asks Mamani for 3 white",
+      "Quispe lost 5 white",
+      "Ticona asks Condori for 3 white",
+    ]
+  })
+}
+
+test "extras that one herd gives up for others go to the shortage on the same pasture" {
+  play(() => {
+    coop = valley()
+    set_neighbors(coop.julia, "Far Pampa", [coop.elena.home_id])
+    add_counted(coop, "Huanca", coop.mateo.home_id, 37)
+    add_counted(coop, "Ticona", coop.mateo.home_id, 37)
+    add_counted(coop, "Apaza", coop.elena.home_id, 37)
+    add_counted(coop, "Yupanqui", coop.far_pampa_id, 43)
+    coop.count(rosa: 37, mateo: 43, elena: 43)
+    expect summary(tonight(coop.julia)).sorted() == [
+      "Apaza asks Yupanqui for 3 white",
+      "Huanca asks Condori for 3 white",
+      "Quispe lost 3 white",
+      "Ticona asks Mamani for 3 white",
+    ]
   })
 }
