@@ -41,6 +41,9 @@ pub fn match_up(problem: Problem) -> Matching {
   // No animal is left missing while a matching extra nearby is offered to nobody.
   claim every shortage in 0..problem.shortages.size { is_served(problem, result, shortage) }
 
+  // No extra goes to one herd while a likelier one could have it, and is left short.
+  claim every offer in result.offers { passes_nobody_over(problem, result, offer) }
+
   var matching = Matching {
     offers: [],
     missing: problem.shortages.map(gap => Int(gap.animals)),
@@ -160,6 +163,31 @@ spec fn is_served(problem: Problem, matching: Matching, shortage: Int) -> Bool {
     or (every extra in 0..problem.extras.size {
       matching.spare[extra] == 0 or not could_be_same(problem, shortage, extra)
     })
+}
+
+spec fn passes_nobody_over(problem: Problem, matching: Matching, offer: Offer) -> Bool {
+  every other in 0..problem.shortages.size { not is_passed_over(problem, matching, offer, other) }
+}
+
+spec fn is_passed_over(problem: Problem, matching: Matching, offer: Offer, other: Int) -> Bool {
+  matching.missing[other] > 0
+    and could_be_same(problem, other, offer.extra)
+    and is_likelier(
+      problem.shortages[other],
+      problem.shortages[offer.shortage],
+      problem.extras[offer.extra],
+    )
+}
+
+// First a herd with no silent one to hope for, then the same pasture, and then the same size.
+spec fn is_likelier(one: Gap, other: Gap, found: Gap) -> Bool {
+  if one.silent_neighbors.is_empty() != other.silent_neighbors.is_empty() {
+    one.silent_neighbors.is_empty()
+  } else if (one.pasture_id == found.pasture_id) != (other.pasture_id == found.pasture_id) {
+    one.pasture_id == found.pasture_id
+  } else {
+    one.animals == found.animals and other.animals != found.animals
+  }
 }
 
 spec fn only_shrank(before: Matching, after: Matching) -> Bool {

@@ -1,3 +1,5 @@
+import random
+
 // The pastures are in a line, so that 1 adjoins 2, which adjoins 3, which adjoins 4.
 const line: List<Border> = [
   Border { first: "1", second: "2" },
@@ -99,4 +101,35 @@ test "as many animals are accounted for as can be, and so are those with no othe
   expect to_hopeless.sum(offer => Int(offer.animals))
     == most_explained(one_by_one(hopeless), one_by_one(extras))
   expect Set.of(made.map(offer => (offer.shortage, offer.extra))).size == made.size
+}
+
+// Higher is likelier.
+fn score(lost: Gap, found: Gap) -> Int {
+  (if lost.silent_neighbors.is_empty() { 4 } else { 0 })
+    + (if lost.pasture_id == found.pasture_id { 2 } else { 0 })
+    + (if lost.animals == found.animals { 1 } else { 0 })
+}
+
+// It takes five herds or more to go wrong, and then seldom does, so each run draws many evenings.
+test "no extra goes to one herd while a likelier one could have it, and is left short" (seed: u32) {
+  var draws = random.new(seed)
+  for _ in 0..50 {
+    shortages = List.filled_by(5, _ => Gap {
+      ..white("owner", 1 + draws.below(4), 1 + draws.below(3)),
+      silent_neighbors: if draws.below(5) == 0 { ["s"] } else { [] },
+    })
+
+    extras = List.filled_by(3, _ => white("finder", 1 + draws.below(4), 1 + draws.below(3)))
+    made = match_up(Problem { shortages, extras, borders: line })
+    expect made.offers.sum(offer => Int(offer.animals))
+      == most_explained(one_by_one(shortages), one_by_one(extras))
+    expect Set.of(made.offers.map(offer => (offer.shortage, offer.extra))).size == made.offers.size
+    for Offer { shortage, extra, .. } in made.offers {
+      for at, other in shortages {
+        if made.missing[at] > 0 and are_near(line, other.pasture_id, extras[extra].pasture_id) {
+          expect score(other, extras[extra]) <= score(shortages[shortage], extras[extra])
+        }
+      }
+    }
+  }
 }
