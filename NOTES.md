@@ -41,6 +41,7 @@
   and that every count since has still shown.
 - No animal is left missing while a matching extra nearby is offered to nobody, unless someone has
   ruled that pair out.
+- No new match goes to one herd while a likelier one could have that extra and is left short.
 - A loss is never called unexplained while a neighbor hasn't reported. A silent herd is looked for
   at its home and where it was last counted, so one that reports from elsewhere can still clear up
   a loss that was called unexplained. Nor is it while a finder who was suggested for that color is
@@ -100,9 +101,9 @@
 - A herd has at most one set of numbers waiting. Its form shows them beside those in force, and the
   table of herds shows those in force and says that others wait. Any new numbers replace them,
   whichever evening she chooses, and saving another detail leaves them waiting.
-- New matches explain as many of the remaining animals as they can. Where extras are scarce, they go
-  first to herds that have no silent herd left to hope for, then to the same pasture, then to a
-  shortage of the same size.
+- New matches explain as many of the remaining animals as they can. Where extras are scarce, the
+  likelier herd is one that has no silent herd left to hope for, then one on the same pasture, then
+  one whose shortage is the same size.
 - A pair of herds has one suggestion for a color, with the evening and the pastures of its first
   match. New matches join it, and carry over as if they were as old. The pastures keep the names that
   they had then.

@@ -64,7 +64,55 @@ pub fn match_up(problem: Problem) -> Matching {
     matching.top_up(problem, shortage)
   }
 
+  // To explain more, the plan may have moved extras to a less likely herd. Each round gives some a
+  // likelier one and takes none back, so this ends.
+  while matching.passed_over(problem) is some((at, likelier)) {
+    invariant every shortage in 0..problem.shortages.size { is_served(problem, matching, shortage) }
+
+    matching.give_way(problem, at, likelier)
+  }
+
   matching
+}
+
+// The place of an offer, and a likelier shortage that could have its extras and is left short.
+fn Matching.passed_over(self, problem: Problem) -> (Size, Size)? {
+  proved require is_fair(problem, self)
+  claim match result {
+    some((at, other)) => at < @offers.size
+      and other < @missing.size
+      and is_passed_over(problem, self, @offers[at], other)
+    none => every offer in @offers { passes_nobody_over(problem, self, offer) }
+  }
+
+  for other, left in @missing {
+    invariant every offer in @offers {
+      every done in 0..other { not is_passed_over(problem, self, offer, done) }
+    }
+
+    if left == 0 { continue }
+    at = @offers.find_where(it => problem.prefers(other, it)) else continue
+    return (at, other)
+  }
+
+  none
+}
+
+// Moves as much of an offer as the likelier shortage still lacks.
+fn Matching.give_way(edit self, problem: Problem, at: Size, likelier: Size) {
+  proved require is_fair(problem, self) and at < @offers.size and likelier < @missing.size
+  proved require is_passed_over(problem, self, @offers[at], likelier)
+  proved require every shortage in 0..@missing.size { is_served(problem, self, shortage) }
+  claim is_fair(problem, self)
+  claim every shortage in 0..@missing.size { is_served(problem, self, shortage) }
+
+  Offer { shortage, extra, animals } = copy @offers[at]
+  moved = min(animals, @missing[likelier])
+  if moved == animals { _ = @offers.remove(at) } else { @offers[at].animals -= moved }
+  @missing[shortage] += moved
+  @spare[extra] += moved
+  @offer(problem, likelier, extra, moved)
+  @top_up(problem, shortage)
 }
 
 // Offers up to `most` animals, or as many as the rules allow, which may be none.
@@ -77,7 +125,12 @@ fn Matching.offer(edit self, problem: Problem, shortage: Size, extra: Size, most
 
   animals = Animals.of(min(most, min(@missing[shortage], @spare[extra]))) else return
   if not problem.may_pair(shortage, extra) { return }
-  @offers.push(Offer { shortage, extra, animals })
+  if @offers.find_where(it => it.shortage == shortage and it.extra == extra) is some(at) {
+    @offers[at].animals += animals
+  } else {
+    @offers.push(Offer { shortage, extra, animals })
+  }
+
   @missing[shortage] -= animals
   @spare[extra] -= animals
 }
@@ -114,6 +167,23 @@ fn Problem.may_pair(self, shortage: Size, extra: Size) -> Bool {
   lost.color == found.color
     and are_near(@borders, lost.pasture_id, found.pasture_id)
     and not @ruled_out.has(pairing(lost, found))
+}
+
+// Whether this shortage could have the offer's extras, and is likelier than the one that does.
+fn Problem.prefers(self, shortage: Size, offer: Offer) -> Bool {
+  found = @extras[offer.extra]
+  @shortages[shortage].color == found.color
+    and doubts(@shortages[shortage], found) < doubts(@shortages[offer.shortage], found)
+    and @may_pair(shortage, offer.extra)
+}
+
+// The reasons to think that these aren't the same animals, with the weightiest first.
+fn doubts(lost: Gap, found: Gap) -> (Bool, Bool, Bool) {
+  (
+    not lost.silent_neighbors.is_empty(),
+    lost.pasture_id != found.pasture_id,
+    lost.animals != found.animals,
+  )
 }
 
 pub fn pairing(lost: Gap, found: Gap) -> Pairing {
