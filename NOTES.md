@@ -156,6 +156,8 @@
 - Evenings that closed before strays carried over read as they did, with no dates. The first evening
   after them opens with the last one's suggestions and rulings, and with the unfinished returns and
   the runs that all of their counts still show.
+- An evening that closed under an earlier release keeps its suggestions and rulings, even where a
+  likelier herd was passed over, and what it left carries over as usual.
 - A note that an earlier release saved names nobody until it's changed, since its sender may have
   corrected only the numbers. On a suggestion's card, each note says which herd's count it came with.
 - Earlier releases didn't save who kept a herd until it was left with nobody. For their evenings,

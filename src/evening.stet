@@ -25,6 +25,7 @@ pub data Saved {
   call_offs: Map<Text, CallOff>,       // by the id of the earlier return
   completions: Map<Text, Completion>,  // likewise
   undone: Map<Text, Dismissal>,
+  closed_before_upgrade: Bool,
 }
 
 pub type Evening {
@@ -115,6 +116,7 @@ pub fn saved_with(db: State, day: Date, take opened_with: Opening?) -> Saved {
     call_offs: rows_on(db.call_offs, day),
     completions: rows_on(db.completions, day),
     undone: rows_on(db.undone, day),
+    closed_before_upgrade: db.upgraded_on is not some(first) or day < first,
   }
 }
 
@@ -173,6 +175,7 @@ fn Saved.facts(self, carried: Carried) -> Facts {
     spoken_for: carried.taken,
     ruled_out: carry.ruled_out(self),
     awaited: carried.awaited,
+    closed_before_upgrade: @closed_before_upgrade,
   }
 }
 

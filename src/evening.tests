@@ -22,7 +22,7 @@ const now = time.parse("2027-03-01T18:00:00-05:00") else panic("that's a moment"
 const day = Date.of(2027, 3, 1) else panic("that's a date")
 
 fn state_of(herds: [Grazing]) -> State {
-  var db = State {}
+  var db = State { upgraded_on: day }
   db.registers.insert(day, register_of(herds, 4))
   add_counts(edit db, day, herds)
   db
@@ -221,7 +221,7 @@ test "a loss waits for just the silent herds that live, or last grazed, beside i
   }
 }
 
-// ## Evenings from before strays carried over
+// ## Evenings that earlier releases closed
 
 fn white_at(pasture: PastureNumber, white: Off) -> Grazing {
   Grazing { home: pasture, pasture, white, black: 0, has_reported: true, is_retired: false }
@@ -254,4 +254,15 @@ test "earlier evenings keep their figures, and the first since opens with what t
     == if was_near { (1, 2, 0) } else { (1, 0, 2) }
   expect runs.on(db, first, "0", :white)?.since == day
   expect runs.on(db, loaded(db, days[2]), "0", :white) is none
+}
+
+test "an evening that closed before the upgrade keeps its matches, and leaves them for the next" {
+  var db =
+    state_of([white_at(1, -2), white_at(1, -3), white_at(2, -3), white_at(2, 3), white_at(3, 3)])
+  next = day.plus_days(1) else never
+  db.upgraded_on = each(some(day), some(next), none)
+  leads = loaded(db).reckoning.leads
+  expect leads.map(it => (it.pairing.owner_id, Int(it.animals))).sorted()
+    == if db.upgraded_on == day { [("1", 3), ("2", 3)] } else { [("0", 2), ("1", 1), ("2", 3)] }
+  expect opening.worked_out(db, next).suggestions.map(it => it.lead()) == leads
 }

@@ -27,6 +27,7 @@ pub data Problem {
   extras: List<Gap>,
   borders: List<Border>,
   ruled_out: List<Pairing> = [],
+  closed_before_upgrade: Bool = false,
 }
 
 // `shortage` and `extra` are places in the problem's lists.
@@ -42,7 +43,7 @@ pub fn match_up(problem: Problem) -> Matching {
   claim every shortage in 0..problem.shortages.size { is_served(problem, result, shortage) }
 
   // No extra goes to one herd while a likelier one could have it, and is left short.
-  claim every offer in result.offers { passes_nobody_over(problem, result, offer) }
+  claim problem.closed_before_upgrade or every offer in result.offers { passes_nobody_over(problem, result, offer) }
 
   var matching = Matching {
     offers: [],
@@ -63,6 +64,9 @@ pub fn match_up(problem: Problem) -> Matching {
 
     matching.top_up(problem, shortage)
   }
+
+  // Such an evening keeps the suggestions that its herders saw, and that the next one opened with.
+  if problem.closed_before_upgrade { return matching }
 
   // To explain more, the plan may have moved extras to a less likely herd. Each round gives some a
   // likelier one and takes none back, so this ends.

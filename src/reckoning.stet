@@ -25,6 +25,7 @@ pub data Facts {
   spoken_for: List<Lead>,  // the animals that are in a return, or in a carried suggestion
   ruled_out: List<Pairing>,
   awaited: List<Pairing>,  // the carried suggestions whose finder is silent
+  closed_before_upgrade: Bool,
 }
 
 pub data Reckoning {
@@ -47,6 +48,7 @@ pub fn reckon(facts: Facts) -> Reckoning {
     extras,
     borders: facts.borders,
     ruled_out: facts.ruled_out,
+    closed_before_upgrade: facts.closed_before_upgrade,
   })
 
   leads = matched.offers.map(offer => Lead {

@@ -138,7 +138,7 @@ pub type State {
   // The rulings that an evening opened with, and that someone undid on it. `by_id` is who did.
   pub undone: store.Table<(Date, Text), Dismissal> = store.Table(),
 
-  // The evening on which upgrade.stet ran.
+  // The evening on which upgrade.stet ran. Those before it are matched as they were then.
   pub upgraded_on: Date? = none,
 }
 
