@@ -51,7 +51,7 @@ export query one(staff: Staff, db: State, now: Now, id: Text) -> SavedHerd {
 export mutation add(staff: Staff, edit db: State, edit tx: Tx, details: Details) -> Text {
   var register = access.register_to_keep(db, staff, tx.now)
   id = tx.new_id()
-  put_herd(edit register, db, open_evening(tx.now), id, details)
+  put_herd(edit register, edit db, open_evening(tx.now), id, details)
   db.registers.put(open_evening(tx.now), register)
   id
 }
@@ -95,12 +95,8 @@ export mutation update(
   (viewer, tonight) = (access.coordinator(db, staff, tx.now), open_evening(tx.now))
   herd = register.herd(id)
   saved = details_of(viewer, herd)
-  (details, keeper) = (change.over(saved), register.keeper_of(id))
-  put_herd(edit register, db, tonight, id, details)
-  if keeper is some(user_id) and register.keeper_of(id) is none {
-    db.former_keepers.put((tonight, id), user_id)
-  }
-
+  details = change.over(saved)
+  put_herd(edit register, edit db, tonight, id, details)
   if begins == tonight {
     counts.compare_again(edit db, viewer, tonight, id, details.expected)
   } else if begins == next_evening(tx.now) {
@@ -125,7 +121,7 @@ fn details_of(viewer: Member, herd: Herd) -> Details {
   }
 }
 
-fn put_herd(edit register: Register, db: State, tonight: Date, id: Str, details: Details) {
+fn put_herd(edit register: Register, edit db: State, tonight: Date, id: Str, details: Details) {
   claim if succeeds {
     register.herds.get(id) is some(put)
       and (every color: Color {
@@ -150,6 +146,10 @@ fn put_herd(edit register: Register, db: State, tonight: Date, id: Str, details:
     if not is_retired and register.herd_of(herder) is some(kept) and kept != id {
       fail calls.invalid("They already keep another herd.", field: "herder_id")
     }
+  }
+
+  if register.keeper_of(id) is some(keeper) and (herder_id is none or is_retired) {
+    db.former_keepers.put((tonight, id), keeper)
   }
 
   was_due = register.herds.get(id) is some(saved) and saved.is_due_on(tonight)

@@ -43,7 +43,8 @@ pub fn match_up(problem: Problem) -> Matching {
   claim every shortage in 0..problem.shortages.size { is_served(problem, result, shortage) }
 
   // No extra goes to one herd while a likelier one could have it, and is left short.
-  claim problem.closed_before_upgrade or every offer in result.offers { passes_nobody_over(problem, result, offer) }
+  claim problem.closed_before_upgrade
+    or every offer in result.offers { passes_nobody_over(problem, result, offer) }
 
   var matching = Matching {
     offers: [],

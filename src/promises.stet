@@ -3,7 +3,7 @@
 import time { Date }
 import ../share/fleece { Color }
 import ./board { Board, HerdLine }
-import ./carry { Hold, Strays }
+import ./carry { Hold, Ruling, Strays }
 import ./evening { Saved, Totals }
 import ./matching { Gap, Pairing }
 import ./reckoning { Direction, Lead, Reckoning, in_gaps, is_about, off_by }
@@ -182,13 +182,18 @@ pub spec fn is_ruled_out(saved: Saved, pairing: Pairing) -> Bool {
     or (saved.opening is some(opening)
       and (every _, undoing in saved.undone { undoing.pairing != pairing })
       and (any ruling in opening.rulings {
-        ruling.pairing == pairing
-          and (saved.counts.get(pairing.finder_id) is not some(count)
-            or 1
-              <= off_by(count.differences, pairing.color, :over)
-              <= ruling.extras
-                - (carry.gone_home(saved).get((pairing.finder_id, pairing.color)) else 0))
+        ruling.pairing == pairing and covers_the_extras(saved, ruling)
       }))
+}
+
+// Its finder is silent, or has extras and none that are new. `gone_home` is only tested.
+pub spec fn covers_the_extras(saved: Saved, ruling: Ruling) -> Bool {
+  opaque
+
+  Pairing { finder_id, color, .. } = ruling.pairing
+  count = saved.counts.get(finder_id) else return true
+  gone = carry.gone_home(saved).get((finder_id, color)) else 0
+  1 <= off_by(count.differences, color, :over) <= ruling.extras - gone
 }
 
 // What's suggested on the next evening is still shown by this one's counts, and is either matched

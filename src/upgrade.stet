@@ -3,7 +3,6 @@ import time { Date }
 import server/rules
 import ./calendar { open_evening }
 import ./roles { Role }
-import ./runs { Share }
 import ./state { Completion, State, database }
 
 // This is the open evening's first change too, if it has had none, so strays carry over from it.
@@ -18,18 +17,25 @@ pub fn run_once() {
 fn fill_in(edit db: State, tonight: Date, herder_ids: [Text]) {
   if db.upgraded_on is not none { return }
   for (key, user_id) in former_keepers(db, herder_ids) { db.former_keepers.put(key, user_id) }
-  for it in completed_on(db, tonight) {
-    db.completions.put((tonight, it.id), Completion { begun_on: it.day })
-  }
-
+  add_completions(edit db, tonight)
   db.upgraded_on = tonight
 }
 
 // Whatever was unfinished when the open evening opened, and is complete now, was completed on it.
-fn completed_on(db: State, tonight: Date) -> List<Share> {
-  opening = db.openings.get(tonight) else return []
-  shares = opening.runs.values().flat_map(run => run.shares)
-  shares.filter(it => db.returns.get((it.day, it.id))?.is_complete() == true)
+fn add_completions(edit db: State, tonight: Date) {
+  opening = db.openings.get(tonight) else return
+  for share in opening.runs.values().flat_map(run => run.shares) {
+    invariant every key: (Date, Text) {
+      identical(db.completions.row(key), (old db).completions.row(key))
+        or (key.0 == tonight
+          and db.completions.row(key) is some(added)
+          and db.returns.row((added.begun_on, key.1))?.is_complete() == true)
+    }
+
+    if db.returns.get((share.day, share.id))?.is_complete() == true {
+      db.completions.put((tonight, share.id), Completion { begun_on: share.day })
+    }
+  }
 }
 
 // An ordinary herder who sent a herd's count was keeping it. Failing that, this goes by who had it
