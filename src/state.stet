@@ -383,6 +383,13 @@ pub fn State.register_before(self, day: Date) -> Register {
 
 // The last person who kept the herd during that evening, or none if nobody did at any time.
 pub fn State.last_keeper(self, day: Date, herd_id: Str) -> Text? {
+  // The rules and the mutations both call this, so only this claim would notice a slip in it.
+  claim if @register_on(day).keeper_of(herd_id) is some(at_close) {
+    result == at_close
+  } else {
+    result == @former_keepers.row((day, herd_id))
+  }
+
   @register_on(day).keeper_of(herd_id) else @former_keepers.get((day, herd_id))
 }
 

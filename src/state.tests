@@ -5,7 +5,7 @@ import ../share/fleece { Difference }
 import ./fixture { full_herd, off_by }
 import ./register { Border, Herd, Pasture, Spot }
 
-const now = time.parse("2027-03-01T18:00:00-05:00") else panic("that's a moment")
+pub const now = time.parse("2027-03-01T18:00:00-05:00") else panic("that's a moment")
 pub const tonight = Date.of(2027, 3, 1) else panic("that's a date")
 pub const last_night = Date.of(2027, 2, 28) else panic("that's a date")
 

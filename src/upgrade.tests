@@ -1,8 +1,12 @@
 // Data as earlier releases left it. Only Julia is a coordinator.
+import calls { Edit }
+import server/saved_state
 import ./carry
+import ./counts { Report }
 import ./evening
+import ./fixture { full_herd, off_by }
 import ./opening
-import ./state { count_by, last_night, one_white, sample_state, tonight, with_herd }
+import ./state { Count, count_by, last_night, now, one_white, sample_state, tonight, with_herd }
 
 const herder_ids: List<Text> = ["rosa", "mateo", "elena", "pedro"]
 
@@ -42,4 +46,18 @@ test "an earlier return that was completed on the open evening comes off its fin
   fill_in(edit db, tonight, herder_ids)
   expect (carry.gone_home(evening.saved_on(db, tonight)).get(("mamani", :white)) else 0)
     == if finder_word is none { 0 } else { 1 }
+}
+
+test "a note whose writer wasn't saved names nobody, until someone changes it" {
+  var db = sample_state(), tx = saved_state.fake_tx("rosa", now, 0)
+  key = (tonight, "quispe")
+  db.names.put("rosa", "Rosa")
+  db.counts.put(key, Count { ..count_by("rosa", white: -3), note: "Fox." })
+  expect counts.note_writer(db, db.counts.get(key) else never) is none
+
+  was = Report { pasture_id: "lake", counted: full_herd, note: "Fox." }
+  corrected = Report { ..was, counted: off_by(white: -1), note: each("Fox.", "Fog.") }
+  _ = counts.send(edit db, edit tx, tonight, "quispe", Edit.of(some(was), some(corrected)))
+  expect counts.note_writer(db, db.counts.get(key) else never)
+    == if corrected.note == was.note { none } else { some("Rosa") }
 }
