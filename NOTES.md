@@ -3,9 +3,9 @@
 ## Open questions about the spec
 - **Does a return that's confirmed late come off extras that it had stopped holding?** Sunday's 3
   are in an unfinished return. On Monday their owner is complete and the finder counts 2 over, so it
-  holds none. It's confirmed once Monday has closed. Here only the part of his last count that was in
-  the return comes off, which is none. So a ruling goes on covering those 2 until someone undoes it.
-  Otherwise a return from long ago could end a ruling on other animals.
+  holds none. It's confirmed once Monday has closed. Here only the part of his last count that was
+  in the return comes off, which is none. So on Tuesday a ruling still covers those 2, though it can
+  be undone. Otherwise a return from long ago could end a ruling on other animals.
 
 ## Rules that always hold
 
@@ -158,10 +158,13 @@
   the runs that all of their counts still show.
 - An evening that closed under an earlier release keeps its suggestions and rulings, even where a
   likelier herd was passed over, and what it left carries over as usual.
+- A return that an earlier release began from a carried suggestion counts as all carried strays.
 - A note that an earlier release saved names nobody until it's changed, since its sender may have
-  corrected only the numbers. On a suggestion's card, each note says which herd's count it came with.
+  corrected only the numbers.
+- On a suggestion's card, each note says which herd's count it came with.
 - Earlier releases didn't save who kept a herd until it was left with nobody. For their evenings,
-  it's the herder who sent its count, or else whoever had it as the evening opened.
+  it's the herder who sent its count, or else whoever had it as the evening opened, or else
+  whoever's name it was retired in.
 - A herd is retired and never deleted. Its herder loses access at once, and the coordinator can
   enter its count until that evening closes.
 - A pasture can be removed only if it's no herd's home, and nobody has been counted on it this

@@ -33,9 +33,12 @@ Of the board that the server sends, for any evening (src/promises.stet):
 - The figures agree with the lists, and add up to the animals that were counted short.
 - The board uses the herds and the borders as that evening had them. An evening runs from 3 pm to 3 pm in Peru.
 
-A pair's carried strays are those that the evening opened with as a suggestion, or in a return that's now called off, less those that have gone into the evening's own returns. How many went into each return isn't proved, and is sometimes too high, so strays that should be suggested can be listed as lost (REVIEWS.md, bug 1).
+A pair's carried strays are those that the evening opened with as a suggestion, or in a return that's now called off, less those that have gone into the evening's own returns. A pair is ruled out by a ruling of that evening, or by an earlier one if its finder is silent or has extras and none that are new. How many of his extras a confirmed return has taken home is only tested.
 
 "Listed once" and "add up" suppose that no herd got back more than it was short or handed over more than it had extra, which is checked on every save. These are only tested: reading one color's number out of a count, finding where a silent herd last grazed, naming the herds that a loss waits on, what an earlier return's card says, and the figures in History.
+
+Of the new matches (src/matching.stet):
+- No extra is matched with one herd while a likelier one could have it and is left short. That leaves out evenings that closed under an earlier release, and telling which those are is only tested.
 
 Of what a closed evening leaves for the next (src/opening.stet):
 - A suggestion carries over for no more animals than the closed evening's counts showed. Its herds were near on that evening, or else it's for no more than their carried strays.
@@ -44,11 +47,15 @@ Of what a closed evening leaves for the next (src/opening.stet):
 That each evening does open with what the one before left is only tested. So is that every standing suggestion is left for it, along with older returns, rulings and dates.
 
 Of every change to what's saved, including any that's added later (src/rules.stet):
-- Only the account that keeps a herd confirms a return for it, and not for a closed evening on which another kept it.
+- Only the account that keeps a herd confirms a return for it. For a closed evening, it also has to be the last that kept the herd during it, if any did. The same goes for a herder who calls one off.
+- Whoever kept a herd until it was left with nobody, or retired, is saved with that evening. Working that out for an earlier release's evenings is only tested.
 - A coordinator or an admin confirms or corrects only for a herd that was already hers when that return's evening opened.
 - A return begins, or grows, only between herds that were counted near each other, or whose strays the evening opened with. It keeps its herds, color and first match, and never changes once both have confirmed.
+- When a return is begun or added to, it uses up no more carried strays than are on offer then.
+- The second confirmation of an earlier return is saved with the open evening, and never with a closed one.
 - A return's number changes only while its evening is open, and only by one of its two herders. It then has that herder's confirmation and no other, so nobody's confirmation stands for a number that they didn't give.
 - Only its herder or a coordinator changes a herd's count, rules out one of its suggestions or undoes that, and only for the open evening. None of those is saved in someone else's name, though a count keeps its sender when it's compared with new numbers.
+- A note is saved in the name of whoever last changed its words, and keeps that name until they change again.
 - Only its herder or a coordinator keeps a herd to its old numbers while new ones wait, and only for the open evening.
 - When a herd's count comes to show more extras of a color, that evening's rulings on those extras are undone.
 - What an evening opened with never changes once it's saved. An earlier return is marked as called off only when it really is.
@@ -86,28 +93,29 @@ These don't cover the replies to changes, the screens for staff, or how long a r
 - No two herds, and no two pastures, have the same name.
 
 ## What's only tested
-- The matching accounts for as many animals as can be, which is compared with a search of every way. Which of two equal matches it prefers is tested by examples.
+- The matching accounts for as many animals as can be, which is compared with a search of every way. Which of two finders a shortage is matched with is tested by examples.
 - Where a silent herd last grazed, which is compared with a plain model over several evenings.
 - Sending, withdrawing, confirming, correcting a return, calling off and changing a herd's numbers, which are compared with a plain model through the real server (src/model.tests).
-- Who goes first among the strays that carry over, which of them a correction adds or takes off, when and where they were first matched, how long a herd has been short or over, and what a silent one was left with. These, and that later counts leave a closed evening alone, are compared with a plain model over several evenings (src/carry_model.tests).
-- That evenings from before strays carried over keep their figures, and what the first one since opens with.
+- Who goes first among the strays that carry over, which of them a return begins with and a correction adds or takes off, when and where they were first matched, how long a ruling lasts, how long a herd has been short or over, and what a silent one was left with. These, and that later counts and confirmations leave a closed evening's suggestions and rulings alone, are compared with a plain model over several evenings (src/carry_model.tests).
+- That a herd's last keeper is reminded of its returns and may answer them, and that each note is shown with its writer's name. Both are compared with plain models (src/keepers.tests and src/notes.tests).
+- That evenings from earlier releases keep their figures and matches, what the first one since opens with, and what src/upgrade.stet fills in.
 - Which evenings the history lists.
 - No reply to a query or a mutation tells someone with no herd anything of the cooperative, or a herder the size of another's herd or the numbers that wait for it. Each test changes one secret and compares the replies.
 - Everything on the page, with lost replies, stale screens, two herders pressing at once, restarts and the 3 pm close. The size of the maps' names on a phone, and the Count column's dates in a wide window, are measured in Chromium.
 
-With 100 herds and a year of evenings, measured by hand, the board took under 0.1 s and the history under 0.5 s, even with every herd off in every color. On one such evening, a correction took under 0.01 s.
+With 100 herds and a year of evenings, measured by hand, the board took under 0.1 s and the history under 0.5 s, even with every herd off in every color. With each off by thousands, the board took about 0.2 s. On an evening of the first kind, a correction took under 0.02 s.
 
 The Spanish hasn't been read by a native speaker, and the mail is in English.
 
 ## Reading the code
-Start with src/state.stet and src/rules.stet for what's saved, and src/access.stet for who may do what. An evening goes from evening.stet through carry.stet, reckoning.stet and matching.stet to board.stet. opening.stet and runs.stet work out what it leaves for the next. promises.stet says what's claimed of the result, and src/proofs/ has the lemmas. The other files in src/ are what the screens in site/src/ call. src/fixture.tests has the cooperative that the scenes are played in. After changing any wording, `stet build` lists what site/catalogs/es.json lacks.
+Start with src/state.stet and src/rules.stet for what's saved, and src/access.stet for who may do what. An evening goes from evening.stet through carry.stet, reckoning.stet and matching.stet to board.stet. opening.stet and runs.stet work out what it leaves for the next, and upgrade.stet fills in once what earlier releases didn't save. promises.stet says what's claimed of the result, and src/proofs/ has the lemmas. The other files in src/ are what the screens in site/src/ call. src/fixture.tests has the cooperative that the scenes are played in. After changing any wording, `stet build` lists what site/catalogs/es.json lacks.
 
 The page uses Stet's look, data tables, zoomable, dialog, toasts, MultiSelect, avatars and icons. It leaves extra/sortable, since a pasture is moved to a spot on a map and not into an order, and widgets/tabs, since a herder should see all the kinds of finding at once. The pastures are a list and not a data table, since each row is one button.
 
 ## Putting it online
 Stet's pages are experimental.
 
-The first start on data from before strays carried over goes through its evenings once, which took 3 to 17 s for a year of 100 herds. Take a backup first, since the earlier release won't start on the data after that. Take one before the release that corrects returns too, since earlier ones refuse its data.
+The first start on data from before strays carried over goes through its evenings once, which took 3 to 17 s for a year of 100 herds. Take a backup first, since the earlier release won't start on the data after that. Take one before each later release too, since so far every one has saved something that those before it refuse.
 
 For a hosting service, run `stet release --verify --target x86_64-linux-gnu` and then `stet deploy docker`, which adds a Dockerfile and out/backup. Ship everything in out/, and give it these settings. `stet doc DEPLOY BACKUPS` has the rest.
 - HOST=0.0.0.0 serves other machines, and PORT is 8080 by default. HOSTS lists the names that people call it by, separated by commas, such as notes.example.com or a router's nas.lan or nas.fritz.box. The server refuses any other, apart from an address or a local name such as localhost.

@@ -1,5 +1,7 @@
 # Reviews
 
+Bug 1 of the first review, and bugs 1 to 4 of the second, have been fixed. Bug 2 of the first, and bugs 5 and 6 of the second, are still open. The owner has decided that the other points stay as the program has them.
+
 ## 2027-01-09, of 29c156b
 
 Two bugs, and five things for the owner to decide. Each was seen in the program as it's committed.
