@@ -102,17 +102,21 @@ test "a herder is reminded of a return from an earlier evening, and confirms it 
 test "a herd's new herder is asked about an earlier evening only if nobody kept it then" {
   play(() => {
     coop = three_short_three_over()
-    (mamani, was_kept, sunday) = (coop.mateo.herd_id, each(true, false), tonight(coop.julia).day)
+    (mamani, was_kept) = (coop.mateo.herd_id, each(true, false))
     if not was_kept {
       change_herd(coop.julia, mamani, herd => herd.herder_id = none)
+      wait(24h)
+      report(coop.rosa, white: -3)
+      report_at(coop.julia, mamani, coop.mateo.home_id, off_by(white: 3))
     }
 
     begin_return(coop.rosa.herder, 3)
+    begun_on = tonight(coop.julia).day
     wait(24h)
     (nilda, nilda_id) = invited("Nilda")
     change_herd(coop.julia, mamani, herd => herd.herder_id = nilda_id)
     expect tonight(nilda).unconfirmed_days.is_empty() == was_kept
-    tab = nilda.open_tab("/history/{sunday}")
+    tab = nilda.open_tab("/history/{begun_on}")
     if was_kept {
       expect tab.texts(css(".finding h3, .finding button")) == ["Waiting for Mateo to confirm"]
     } else {
