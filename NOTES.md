@@ -1,12 +1,5 @@
 # Notes
 
-## Open questions about the spec
-- **Does a return that's confirmed late come off extras that it had stopped holding?** Sunday's 3
-  are in an unfinished return. On Monday their owner is complete and the finder counts 2 over, so it
-  holds none. It's confirmed once Monday has closed. Here only the part of his last count that was
-  in the return comes off, which is none. So on Tuesday a ruling still covers those 2, though it can
-  be undone. Otherwise a return from long ago could end a ruling on other animals.
-
 ## Rules that always hold
 
 ### Who may see and do what
@@ -143,7 +136,8 @@
 - What a herd is left with after returns takes off only those that both herders have confirmed. That
   goes for how long a ruling lasts, and for what a silent herd was last left with.
 - For a ruling, a return comes off as soon as both have confirmed it, be that before this evening's
-  counts or after. Animals that it still holds on this evening don't, since those aren't new.
+  counts or after. Only the part of the finder's last count that was in the return comes off.
+  Animals that it still holds on this evening don't, since those aren't new.
 - Every shortage and extra says since which evening the herd has been short, or over, in that color.
   The run ends if an evening closes with a count that shows none, or with all of them returned.
   Unexplained losses are listed longest first.
