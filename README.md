@@ -108,7 +108,7 @@ With 100 herds and a year of evenings, measured by hand, the board took under 0.
 The Spanish hasn't been read by a native speaker, and the mail is in English.
 
 ## Reading the code
-Start with src/state.stet and src/rules.stet for what's saved, and src/access.stet for who may do what. An evening goes from evening.stet through carry.stet, reckoning.stet and matching.stet to board.stet. opening.stet and runs.stet work out what it leaves for the next, and upgrade.stet fills in once what earlier releases didn't save. promises.stet says what's claimed of the result, and src/proofs/ has the lemmas. The other files in src/ are what the screens in site/src/ call. src/fixture.tests has the cooperative that the scenes are played in. After changing any wording, `stet build` lists what site/catalogs/es.json lacks.
+Start with src/state.stet and src/rules.stet for what's saved, and src/access.stet for who may do what. An evening goes from evening.stet through carry.stet, reckoning.stet and matching.stet to board.stet. opening.stet and runs.stet work out what it leaves for the next, and upgrade.stet fills in once what earlier releases didn't save. promises.stet says what's claimed of the result, and src/proofs/ has the lemmas. The other files in src/ are what the screens in site/src/ call. src/helpers/fixture.tests has the cooperative that the scenes are played in. After changing any wording, `stet build` lists what site/catalogs/es.json lacks.
 
 The page uses Stet's look, data tables, zoomable, dialog, toasts, MultiSelect, avatars and icons. It leaves extra/sortable, since a pasture is moved to a spot on a map and not into an order, and widgets/tabs, since a herder should see all the kinds of finding at once. The pastures are a list and not a data table, since each row is one button.
 

@@ -4,16 +4,17 @@ import server/scenarios { Reply, TestClient, anonymous }
 import server/two_worlds
 import ../share/fleece { Heads, Tally }
 import ./account { joined, signed_in }
-import ./board { tonight }
-import ./fixture { herd_details, off_by, report_at, set_white }
-import ./main { play }
-import ./people { id_of, invited }
-import ./reckoning { Lead }
-import ./pastures { place_named }
+import ./counts
+import ./helpers/actions { report_at, set_white }
+import ./helpers/fixture { herd_details, off_by }
+import ./helpers/readings { place_named, tonight }
 import ./herds
 import ./leads
+import ./main { play }
+import ./pastures
+import ./people { id_of, invited }
+import ./reckoning { Lead }
 import ./returns
-import ./counts
 
 // For a test that has a State and no server.
 pub fn a_coordinator() -> Member { Member { id: "julia", herd_id: none, is_coordinator: true } }

@@ -1,52 +1,13 @@
-import server/scenarios { TestClient, anonymous, wait }
+import server/scenarios { anonymous, wait }
 import ./account { joined }
-import ./fixture {
-  Valley, change_herd, cooperative, full_herd, herd_details, off_by, report, report_at, set_white,
-  valley,
-}
-import ./main { play }
-import ./pastures { set_neighbors }
-import ./register { Name }
+import ./helpers/actions { change_herd, report, report_at, set_neighbors, set_white }
+import ./helpers/fixture { Valley, cooperative, full_herd, herd_details, off_by, valley }
+import ./helpers/readings { summary, tonight }
 import ./herds
+import ./main { play }
+import ./register { Name }
 
 with scenarios
-
-pub fn tonight(viewer: TestClient) -> Board { viewer.send(Server.board.on(none)) }
-
-// All that the reckoning says, in a few words for each line.
-pub fn summary(board: Board) -> List<Text> {
-  Reckoning { leads, waiting, unexplained, unclaimed, .. } = board.reckoning
-  var lines = List<Text>()
-  for hold in board.reckoning.held {
-    Strays { pairing, animals, .. } = hold.strays
-    (owner, finder) = (name(board, pairing.owner_id), name(board, pairing.finder_id))
-    lines.push("{finder} holds {animals} {pairing.color.name} for {owner}")
-  }
-
-  for lead in leads {
-    (owner, finder) = (name(board, lead.pairing.owner_id), name(board, lead.pairing.finder_id))
-    lines.push("{owner} asks {finder} for {lead.animals} {lead.pairing.color.name}")
-  }
-
-  for gap in waiting {
-    silent = gap.silent_neighbors.map(id => name(board, id)).join(" and ")
-    lines.push("{name(board, gap.herd_id)} waits on {silent} for {gap.animals} {gap.color.name}")
-  }
-
-  for gap in unexplained {
-    lines.push("{name(board, gap.herd_id)} lost {gap.animals} {gap.color.name}")
-  }
-
-  for gap in unclaimed {
-    lines.push("{name(board, gap.herd_id)} has {gap.animals} spare {gap.color.name}")
-  }
-
-  lines
-}
-
-fn name(board: Board, herd_id: Str) -> Text {
-  copy (board.herds.first_where(herd => herd.id == herd_id) else panic("it isn't listed")).name
-}
 
 test "a loss waits for a silent neighbor, and is then matched or unexplained" {
   play(() => {

@@ -2,14 +2,11 @@
 import test_tabs { css }
 import server/scenarios { becomes_true }
 import ./account { joined, signed_in }
-import ./board { tonight }
-import ./fixture {
-  Cooperative, Family, change_herd, cooperative, full_herd, off_by, report, report_at,
-}
+import ./helpers/actions { begin_return, change_herd, report, report_at, set_phone }
+import ./helpers/fixture { Cooperative, Family, cooperative, full_herd, off_by }
+import ./helpers/readings { tonight }
 import ./main { play }
 import ./people { id_of }
-import ./profile { set_phone }
-import ./returns { begin_return }
 
 with scenarios, test_tabs
 

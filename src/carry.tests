@@ -1,36 +1,16 @@
 // Strays that aren't fetched on the evening when they're found. Each number is of white.
 import calls { Seen }
 import server/scenarios { kill, start, wait }
-import ./board { Board, summary, tonight }
-import ./fixture { Valley, change_herd, count_white, valley, weekday }
-import ./history
+import ./board { Board }
+import ./helpers/actions { begin_return, change_herd, count_white }
+import ./helpers/fixture { valley }
+import ./helpers/readings { figures, first_matches, how_long, lines, place_named, tonight }
+import ./helpers/stories { three_suggested }
 import ./main { play }
-import ./pastures { set_neighbors }
-import ./returns { begin_return }
-import ./runs { how_long }
+import ./pastures
+import ./returns
 
 with scenarios
-
-// Rosa counted 37 on Sunday and Mateo 43.
-pub fn three_suggested() -> Valley {
-  coop = valley()
-  coop.count(rosa: 37, mateo: 43)
-  coop
-}
-
-pub fn lines(coop: Valley) -> List<Text> { summary(tonight(coop.julia)) }
-
-pub fn first_matches(coop: Valley) -> List<Text> {
-  tonight(coop.julia).strays.map(it => {
-    FirstMatch { day, owner_pasture, finder_pasture } = it.first_match
-    "{weekday(day)} at {owner_pasture} and {finder_pasture}"
-  })
-}
-
-// The figures of each evening in the history, with Sunday's first.
-pub fn figures(coop: Valley) -> List<evening.Totals> {
-  coop.julia.send(Server.history.page(none)).evenings.map(it => it.totals).reversed()
-}
 
 test "a suggestion follows its herds apart, and its return belongs to the open evening" {
   play(() => {
@@ -111,7 +91,7 @@ test "a new match joins the carried suggestion, whose pastures keep the names th
   play(() => {
     coop = three_suggested()
     wait(24h)
-    ridge = pastures.place_named(coop.julia, "Ridge")
+    ridge = place_named(coop.julia, "Ridge")
     renamed = pastures.Details { ..ridge.details, name: "Crest" }
     _ = coop.julia.send(Server.pastures.update(ridge.id, calls.Edit.of(ridge.details, renamed)))
     for pasture_id in [coop.rosa.home_id, coop.far_pampa_id] {

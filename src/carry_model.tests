@@ -4,13 +4,15 @@
 import calls { Seen }
 import server/scenarios { kill, start, wait }
 import ./account { signed_in }
-import ./board { Board, tonight }
+import ./board { Board }
 import ./counts
-import ./fixture { Family, Valley, count_white, valley }
-import ./main { play }
-import ./returns { Handover }
-import ./matching
+import ./helpers/actions { count_white }
+import ./helpers/fixture { Family, Valley, valley }
+import ./helpers/readings { tonight }
 import ./leads
+import ./main { play }
+import ./matching
+import ./returns { Handover }
 
 // These are in the order of their herds' names: Condori, Mamani and Quispe.
 type Herder = elena | mateo | rosa

@@ -2,13 +2,14 @@
 import calls { Edit }
 import test_tabs { css }
 import server/scenarios { wait }
-import ./board { Board, tonight }
-import ./carry { three_suggested }
-import ./earlier_returns { left_unfinished }
-import ./fixture { change_herd, count_white, report, valley }
+import ./board { Board }
+import ./helpers/actions { change_herd, count_white, report }
+import ./helpers/fixture { valley }
+import ./helpers/readings { tonight }
+import ./helpers/stories { left_unfinished, three_suggested }
+import ./herds
 import ./main { play }
 import ./people { invited }
-import ./herds
 import ./roles
 
 with scenarios, test_tabs

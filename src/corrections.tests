@@ -1,19 +1,16 @@
 // Correcting the number on a return. Each number is of white.
 import calls { Seen }
 import tasks
-import server/scenarios { TestClient, kill, start, wait }
-import ./board { tonight }
-import ./carry { figures, first_matches, lines, three_suggested }
-import ./fixture { Valley, change_herd, count_white, set_white, valley }
+import server/scenarios { kill, start, wait }
+import ./helpers/actions { begin_return, change_herd, correct_return, count_white, set_white }
+import ./helpers/fixture { Valley, valley }
+import ./helpers/readings { figures, first_matches, first_return, is_ok, lines, progress, tonight }
+import ./helpers/stories { three_suggested }
 import ./leads
 import ./main { play }
-import ./returns { Handover, begin_return, first_return, is_ok, progress }
+import ./returns { Handover }
 
 with scenarios
-
-pub fn correct_return(herder: TestClient, typed: Str) {
-  herder.send(Server.returns.correct(first_return(herder), typed))
-}
 
 test "a return that's raised takes from its suggestion, and is one return through a restart" {
   play(() => {

@@ -2,12 +2,10 @@
 import test_tabs { BrowserTab, css }
 import time
 import server/scenarios { becomes_true, wait }
-import ./board { tonight }
-import ./carry { figures, three_suggested }
-import ./corrections { correct_return }
-import ./fixture { change_herd }
+import ./helpers/actions { begin_return, change_herd, correct_return }
+import ./helpers/readings { figures, progress, tonight }
+import ./helpers/stories { three_suggested }
 import ./main { play }
-import ./returns { begin_return, progress }
 
 with scenarios, test_tabs
 

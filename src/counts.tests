@@ -3,13 +3,12 @@ import test_tabs { BrowserTab, css }
 import server/saved_state
 import server/scenarios { anonymous, kill, start, wait }
 import ./account { joined }
-import ./board { summary, tonight }
-import ./fixture {
-  Family, change_herd, cooperative, full_herd, off_by, report, report_at, set_white, white_on_sheet,
-}
+import ./helpers/actions { change_herd, report, report_at, set_white, withdraw_count }
+import ./helpers/fixture { cooperative, full_herd, off_by }
+import ./helpers/readings { place_named, summary, tonight, white_on_sheet }
 import ./herds
 import ./main { play }
-import ./pastures { place_named }
+import ./pastures
 import ./register { Pasture, Register, Spot }
 
 with scenarios
@@ -172,12 +171,6 @@ test "a correction keeps the evening's numbers, until new ones are brought forwa
     office.click("Save")
     expect rosa.open_tab("/").texts(css(".sent-count .badge")) == ["5 over", "1 short"]
   })
-}
-
-fn withdraw_count(family: Family) {
-  sheet = family.herder.send(Server.counts.sheet(family.herd_id))
-  sent = Seen.of(sheet.sent?.report else panic("it hasn't been sent"))
-  family.herder.send(Server.counts.withdraw(sheet.day, family.herd_id, sent))
 }
 
 test "a morning sale makes no extras of last night's count, whether that's late or resent" {

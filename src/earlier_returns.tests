@@ -2,23 +2,15 @@
 import calls { Seen }
 import tasks
 import server/scenarios { wait }
-import ./board { Board, tonight }
-import ./carry { figures, first_matches, lines, three_suggested }
-import ./fixture { Valley, count_white, valley }
+import ./board
+import ./helpers/actions { begin_return, count_white }
+import ./helpers/fixture { valley }
+import ./helpers/readings { figures, first_matches, how_long, lines, tonight }
+import ./helpers/stories { left_unfinished, three_suggested }
 import ./main { play }
-import ./returns { Handover, begin_return }
-import ./runs { how_long }
+import ./returns
 
 with scenarios
-
-// On Sunday Mateo confirmed handing over three. It's now Monday, and nobody has reported.
-pub fn left_unfinished() -> (Valley, Seen<Handover>) {
-  coop = three_suggested()
-  begin_return(coop.mateo.herder, 3)
-  seen = Seen.of(tonight(coop.julia).returns[0])
-  wait(24h)
-  (coop, seen)
-}
 
 test "an earlier return holds its animals all evening, and is counted on the one when it began" {
   play(() => {

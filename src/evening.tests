@@ -1,7 +1,7 @@
 // Generated evenings, on four pastures in a line, checked against the brief's own words.
 import server/private_rows { Private }
 import ../share/fleece { Differences }
-import ./fixture { full_herd }
+import ./helpers/fixture { full_herd }
 import ./matching { Gap }
 import ./register { Border, Herd, Pasture, Spot }
 import ./runs

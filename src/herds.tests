@@ -1,9 +1,11 @@
 import calls { Seen }
 import test_tabs { css }
 import server/scenarios
-import ./fixture { change_herd, cooperative, full_herd, herd_details }
+import ./helpers/actions { change_herd }
+import ./helpers/fixture { cooperative, herd_details }
+import ./helpers/readings { place_named }
 import ./main { play }
-import ./pastures { place_named }
+import ./pastures
 import ./people { invited }
 
 with scenarios

@@ -1,11 +1,12 @@
 // The coordinator changes a herd's numbers, and says with which evening they begin.
 import test_tabs { BrowserTab, css }
 import server/scenarios { becomes_true, kill, start, wait }
-import ./board { summary, tonight }
-import ./fixture { Cooperative, cooperative, report, set_white, white_on_sheet }
+import ./helpers/actions { begin_return, report, set_white }
+import ./helpers/fixture { Cooperative, cooperative }
+import ./helpers/readings { summary, tonight, white_on_sheet }
+import ./helpers/stories { three_short_three_over }
 import ./herds
 import ./main { play }
-import ./returns { begin_return, three_short_three_over }
 
 with scenarios, test_tabs
 

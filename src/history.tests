@@ -1,8 +1,8 @@
 import test_tabs { css }
 import server/scenarios { wait }
-import ./fixture { cooperative, report }
+import ./helpers/actions { begin_return, report }
+import ./helpers/fixture { cooperative }
 import ./main { play }
-import ./returns { begin_return }
 
 with scenarios, test_tabs
 

@@ -2,12 +2,14 @@
 import calls { Seen }
 import test_tabs { css }
 import server/scenarios { TestClient, kill, start, wait }
-import ./board { tonight }
-import ./carry { figures, three_suggested }
-import ./fixture { Valley, change_herd, count_white, off_by, report_at, valley }
+import ./board
+import ./helpers/actions { begin_return, change_herd, count_white, report_at }
+import ./helpers/fixture { Valley, off_by, valley }
+import ./helpers/readings { figures, first_return, is_ok, tonight }
+import ./helpers/stories { three_suggested }
 import ./main { play }
 import ./people { invited }
-import ./returns { Handover, begin_return, first_return, is_ok }
+import ./returns { Handover }
 
 with scenarios
 

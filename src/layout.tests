@@ -2,16 +2,15 @@
 import test_tabs { BrowserTab, css }
 import server/scenarios { TestClient, wait }
 import ../share/fleece { Tally }
-import ./fixture {
-  Cooperative, Family, change_herd, cooperative, family, full_herd, herd_details, off_by, report,
-  report_at,
+import ./helpers/actions { begin_return, change_herd, report, report_at, set_neighbors }
+import ./helpers/fixture {
+  Cooperative, Family, cooperative, family, full_herd, herd_details, off_by,
 }
 import ./herds
 import ./main { play }
-import ./pastures { set_neighbors }
+import ./pastures
 import ./people { invited }
 import ./register { Spot }
-import ./returns { begin_return }
 
 with scenarios, test_tabs
 

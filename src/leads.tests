@@ -1,18 +1,17 @@
 import test_tabs { css }
-import server/scenarios { TestClient, wait }
-import ./board { Board, summary, tonight }
-import ./carry { lines, three_suggested }
-import ./fixture { Valley, change_herd, cooperative, count_white, report, set_white, valley }
-import ./main { play }
-import ./returns { Handover, begin_return, first_return, three_short_three_over }
+import server/scenarios { wait }
+import ./board { Board }
 import ./counts
+import ./helpers/actions {
+  begin_return, change_herd, count_white, report, rule_out_first, set_white,
+}
+import ./helpers/fixture { Valley, cooperative, valley }
+import ./helpers/readings { first_return, lines, summary, tonight }
+import ./helpers/stories { three_short_three_over, three_suggested }
+import ./main { play }
+import ./returns { Handover }
 
 with scenarios
-
-fn rule_out_first(person: TestClient) {
-  board = tonight(person)
-  person.send(Server.leads.rule_out(board.day, Seen.of(board.reckoning.leads[0])))
-}
 
 test "extras that aren't Rosa's go to Elena, until Rosa undoes that" with test_tabs {
   play(() => {

@@ -3,11 +3,11 @@
 // accepted is, and saves what was asked for.
 import calls { Seen }
 import server/scenarios { TestClient, kill, start, wait }
-import ./board { Board, tonight }
+import ./board { Board }
 import ./counts
-import ./fixture {
-  Family, change_herd, cooperative, off_by, report, report_at, set_white, white_on_sheet,
-}
+import ./helpers/actions { change_herd, report, report_at, set_white }
+import ./helpers/fixture { Family, cooperative, off_by }
+import ./helpers/readings { tonight, white_on_sheet }
 import ./main { play }
 import ./returns
 

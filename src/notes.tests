@@ -2,10 +2,11 @@
 import calls { Seen }
 import test_tabs { css }
 import server/scenarios { TestClient }
-import ./fixture { Family, change_herd, count_white, off_by, report_at, set_white, valley }
+import ./counts
+import ./helpers/actions { change_herd, count_white, report_at, set_white }
+import ./helpers/fixture { Family, off_by, valley }
 import ./main { play }
 import ./people { invited }
-import ./counts
 
 with scenarios, test_tabs
 

@@ -1,21 +1,12 @@
-import calls { Edit, Seen }
+import calls { Seen }
 import test_tabs { css }
-import server/scenarios { TestClient }
+import server/scenarios
 import ./account { signed_in }
+import ./helpers/actions { set_neighbors }
+import ./helpers/readings { place_named }
 import ./main { play }
 
 with scenarios
-
-pub fn place_named(coordinator: TestClient, name: Str) -> Place {
-  places = coordinator.send(Server.pastures.land()).places
-  copy (places.first_where(it => it.details.name == name) else panic("no pasture is {name}"))
-}
-
-pub fn set_neighbors(coordinator: TestClient, name: Name, neighbors: List<Text>) {
-  saved = place_named(coordinator, name)
-  change = Edit.of(saved.details, Details { name, neighbors })
-  _ = coordinator.send(Server.pastures.update(saved.id, change))
-}
 
 test "the coordinator adds pastures, but not two with one name" with test_tabs {
   play(() => {

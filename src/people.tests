@@ -1,7 +1,8 @@
 import test_tabs { css }
 import server/scenarios { TestClient, anonymous, checkpoint }
 import ./account { mailed_code, signed_in }
-import ./fixture { change_herd, cooperative }
+import ./helpers/actions { change_herd }
+import ./helpers/fixture { cooperative }
 import ./main { play }
 import ./people
 import ./reset

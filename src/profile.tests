@@ -1,15 +1,12 @@
 import test_tabs { css }
-import server/scenarios { TestClient, wait }
-import ./board { tonight }
-import ./fixture { cooperative, report }
+import server/scenarios { wait }
+import ./board
+import ./helpers/actions { report, set_phone }
+import ./helpers/fixture { cooperative }
+import ./helpers/readings { tonight }
 import ./main { play }
 
 with scenarios, test_tabs
-
-pub fn set_phone(person: TestClient, phone: Phone) {
-  saved = person.send(Server.profile.mine())
-  _ = person.send(Server.profile.update(Edit.of(saved, Profile { ..saved, phone })))
-}
 
 test "a herder gives a number, and whoever should talk to them can call it" {
   play(() => {

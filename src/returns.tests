@@ -1,34 +1,15 @@
 import tasks
-import server/scenarios { Reply, TestClient, kill, start, wait }
-import ./board { summary, tonight }
-import ./fixture { Cooperative, change_herd, cooperative, off_by, report, report_at, set_white }
+import server/scenarios { kill, start, wait }
+import ./board
+import ./counts
+import ./helpers/actions { begin_return, change_herd, report, report_at, set_white }
+import ./helpers/fixture { cooperative, off_by }
+import ./helpers/readings { first_return, is_ok, progress, summary, tonight }
+import ./helpers/stories { three_short_three_over }
 import ./main { play }
 import ./people { invited }
-import ./counts
 
 with scenarios
-
-// Rosa is three white short, and Mateo three over.
-pub fn three_short_three_over() -> Cooperative {
-  coop = cooperative()
-  report(coop.rosa, white: -3)
-  report(coop.mateo, white: 3)
-  coop
-}
-
-// Confirms this many of the first lead's animals.
-pub fn begin_return(herder: TestClient, animals: Animals) {
-  board = tonight(herder)
-  herder.send(Server.returns.begin(board.day, Seen.of(board.reckoning.leads[0]), animals))
-}
-
-pub fn first_return(viewer: TestClient) -> Seen<Handover> { Seen.of(tonight(viewer).returns[0]) }
-
-// How many are returned, half confirmed and suggested.
-pub fn progress(viewer: TestClient) -> (Int, Int, Int) {
-  totals = tonight(viewer).totals
-  (totals.returned, totals.half_confirmed, totals.suggested)
-}
 
 test "a stray is returned once both herders have confirmed, in either order" {
   play(() => {
@@ -198,11 +179,6 @@ test "extras that are claimed and withdrawn at the same moment aren't returned f
     totals = tonight(rosa).totals
     expect (totals.half_confirmed, totals.waiting) == if accepted[0] { (3, 0) } else { (0, 3) }
   })
-}
-
-pub fn is_ok(reply: Reply) -> Bool {
-  expect reply.status() < 500
-  reply.status() < 300
 }
 
 test "two herders who give different numbers haven't agreed" {

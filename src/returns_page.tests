@@ -2,12 +2,15 @@
 import calls { Edit, Seen }
 import test_tabs { BrowserTab, css }
 import server/scenarios { becomes_true, wait }
-import ./board { tonight }
-import ./fixture { Cooperative, change_herd, cooperative, off_by, report, report_at }
+import ./board
+import ./helpers/actions { begin_return, change_herd, report, report_at }
+import ./helpers/fixture { Cooperative, cooperative, off_by }
+import ./helpers/readings { tonight }
+import ./helpers/stories { three_short_three_over }
 import ./main { play }
 import ./people { invited }
 import ./profile { Profile }
-import ./returns { begin_return, three_short_three_over }
+import ./returns
 
 with scenarios, test_tabs
 

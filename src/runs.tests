@@ -1,19 +1,13 @@
 import calls { Seen }
 import server/scenarios { kill, start, wait }
-import ./board { Board, tonight }
-import ./fixture { Valley, change_herd, count_white, report, valley, weekday }
+import ./board
+import ./helpers/actions { begin_return, change_herd, count_white }
+import ./helpers/fixture { valley }
+import ./helpers/readings { how_long, tonight }
 import ./main { play }
-import ./returns { begin_return }
+import ./returns
 
 with scenarios
-
-// What the board says of each herd's runs, with the date of a silent herd's last count.
-pub fn how_long(board: Board) -> List<Text> {
-  board.herds.flat_map(herd => herd.off.map(it => {
-    counted = if herd.reported is none { " on {weekday(it.counted_on)}" } else { "" }
-    "{herd.name} {it.by} {it.color.name}{counted} since {weekday(it.since)}"
-  }))
-}
 
 test "a run goes on through silence and a restart, until a count shows none" {
   play(() => {

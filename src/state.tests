@@ -2,12 +2,11 @@
 // would notice if a rule were weakened or removed.
 import server/private_rows { Private }
 import ../share/fleece { Difference }
-import ./fixture { full_herd, off_by }
-import ./register { Border, Herd, Pasture, Spot }
-
-pub const now = time.parse("2027-03-01T18:00:00-05:00") else panic("that's a moment")
-pub const tonight = Date.of(2027, 3, 1) else panic("that's a date")
-pub const last_night = Date.of(2027, 2, 28) else panic("that's a date")
+import ./helpers/fixture { full_herd, off_by }
+import ./helpers/samples {
+  count_by, last_night, now, one_white, sample_register, sample_state, tonight, with_herd,
+}
+import ./register { Border, Pasture, Spot }
 
 // Returns whether the rules let this person make this edit. Only Julia is a coordinator.
 fn is_allowed(user_id: Str, make_edit: fn(edit State)) -> Bool {
@@ -20,39 +19,6 @@ fn is_allowed_in(before: State, user_id: Str, make_edit: fn(edit State)) -> Bool
   make_edit(edit after)
   saved_state.run_rules(before, after, edit tx)
   tx.broken_rule is none
-}
-
-// Rosa is three short and Mateo three over. One has gone home, and Rosa says that another has.
-// Elena is three over too, on the pampa.
-pub fn sample_state() -> State {
-  var sample = State {}
-  sample.registers.insert(last_night, sample_register())
-  for day in [last_night, tonight] {
-    sample.counts.insert((day, "quispe"), count_by("rosa", white: -3))
-    sample.counts.insert((day, "mamani"), count_by("mateo", white: 3, herd_id: "mamani"))
-  }
-
-  elenas = count_by("elena", white: 3, herd_id: "condori")
-  sample.counts.insert((tonight, "condori"), Count { ..elenas, pasture_id: "pampa" })
-
-  sample.returns.insert((tonight, "half"), one_white("rosa", none))
-  sample.returns.insert((tonight, "whole"), one_white("rosa", "mateo"))
-  sample
-}
-
-// Rosa keeps the Quispe herd, Mateo the Mamani herd and Elena the Condori herd. No pastures adjoin.
-fn sample_register() -> Register {
-  var sample = Register {}
-  for column, id in ["lake", "pampa"] {
-    sample.pastures[id] = Pasture { name: id, spot: Spot { column, row: 0 } }
-  }
-
-  for (id, herder_id) in [("quispe", "rosa"), ("mamani", "mateo"), ("condori", "elena")] {
-    expected = Private(id, full_herd)
-    sample.herds[id] = Herd { name: id, herder_id, home_id: "lake", expected }
-  }
-
-  sample
 }
 
 test "only a coordinator sets someone else's name" {
@@ -74,13 +40,6 @@ test "only a coordinator changes the register, from tonight on" {
     "julia",
     db => db.registers.put(last_night, with_herd(it => it.ear_mark = "Red")),
   )
-}
-
-pub fn with_herd(make_edit: fn(edit Herd)) -> Register {
-  var register = sample_register()
-  edit herd = register.herds.get("mamani") else never
-  make_edit(edit herd)
-  register
 }
 
 fn may_record(register: Register) -> Bool {
@@ -159,12 +118,6 @@ test "a person keeps one herd, and every pasture that's named exists" {
   expect not is_allowed("julia", db => db.registers.put(tonight, register))
 }
 
-pub fn count_by(sender_id: Str, white: Difference = -4, herd_id: Str = "quispe") -> Count {
-  differences = Differences { white, fawn: 0, brown: 0, gray: 0, black: 0, spotted: 0 }
-  counted = Private(herd_id, full_herd)
-  Count { pasture_id: "lake", counted, differences, note: "", sender_id, sent_at: now }
-}
-
 test "only its herder or a coordinator changes a herd's count" {
   for sender in ["rosa", "julia", "mateo", "mal"] {
     expect is_allowed(sender, db => db.counts.put((tonight, "quispe"), count_by(sender)))
@@ -209,11 +162,6 @@ test "only its herder or a coordinator holds a herd's numbers, for the open even
 
   key = each((last_night, "quispe"), (tonight, "mamani"))
   expect not is_allowed("julia", db => db.held_numbers.put(key, held))
-}
-
-pub fn one_white(owner_word: Text?, finder_word: Text?) -> Return {
-  pairing = Pairing { owner_id: "quispe", finder_id: "mamani", color: :white }
-  Return { pairing, animals: 1, owner_word, finder_word, carried: 0 }
 }
 
 fn may_save(user_id: Str, id: Str, saved: Return) -> Bool {

@@ -4,9 +4,10 @@ import server/saved_state
 import ./carry
 import ./counts { Report }
 import ./evening
-import ./fixture { full_herd, off_by }
+import ./helpers/fixture { full_herd, off_by }
+import ./helpers/samples { count_by, last_night, now, one_white, sample_state, tonight, with_herd }
 import ./opening
-import ./state { Count, count_by, last_night, now, one_white, sample_state, tonight, with_herd }
+import ./state { Count }
 
 const herder_ids: List<Text> = ["rosa", "mateo", "elena", "pedro"]
 

@@ -3,16 +3,14 @@
 //
 //     Lake ------------ Ridge ------------ Spring            Far Pampa
 //     Quispe (Rosa)     Mamani (Mateo)     Condori (Elena)   Huanca
-import calls { Edit }
-import time { Date }
+import calls
 import server/scenarios { TestClient }
-import ../share/fleece { Tally }
-import ./counts { Report }
-import ./herds
-import ./pastures { set_neighbors }
-import ./people { invited }
-import ./register { Name }
-import ./state { Note }
+import ../../share/fleece { Tally }
+import ../herds
+import ../pastures
+import ../people { invited }
+import ../register { Name }
+import ./actions { count_white, set_neighbors }
 
 // What every herd is expected to have.
 pub const full_herd: Tally = Tally { white: 40, fawn: 12, brown: 9, gray: 0, black: 5, spotted: 2 }
@@ -68,14 +66,6 @@ pub fn Valley.count(
   count_white(@elena, elena)
 }
 
-pub fn count_white(family: Family, white: Int, at: Text? = none) {
-  report_at(family.herder, family.herd_id, at else family.home_id, off_by(white: white - 40))
-}
-
-pub fn weekday(day: Date) -> Str {
-  ["Monday", "Tuesday", "Wednesday", "Thursday", "Friday", "Saturday", "Sunday"][day.weekday() - 1]
-}
-
 pub fn family(coordinator: TestClient, name: Str, herd: Name, home: Name) -> Family {
   (herder, user_id) = invited(name)
   home_id = coordinator.send(Server.pastures.add(home))
@@ -87,45 +77,6 @@ pub fn herd_details(name: Name, herder_id: Text?, home_id: Text) -> herds.Detail
   herds.Details { name, herder_id, home_id, ear_mark: "{name} ribbons", expected: full_herd }
 }
 
-pub fn change_herd(coordinator: TestClient, id: Str, make_edit: fn(edit herds.Details)) {
-  saved = coordinator.send(Server.herds.one(id)).details
-  var changed = copy saved
-  make_edit(edit changed)
-  _ = coordinator.send(Server.herds.update(id, Edit.of(saved, changed)))
-}
-
-pub type Begins = tonight | tomorrow
-
-// Changes how many white a herd is expected to have.
-pub fn set_white(coordinator: TestClient, id: Str, white: Int, begins: Begins) {
-  saved = coordinator.send(Server.herds.one(id))
-  var changed = copy saved.details
-  changed.expected.white = white
-  day = if begins is :tonight { saved.tonight } else { saved.tomorrow }
-  _ = coordinator.send(Server.herds.update(id, Edit.of(saved.details, changed), day))
-}
-
-pub fn white_on_sheet(family: Family) -> Int {
-  family.herder.send(Server.counts.sheet(family.herd_id)).expected.white
-}
-
-// Sends or corrects a family's count, on their home pasture.
-pub fn report(family: Family, white: Int = 0, black: Int = 0) {
-  report_at(family.herder, family.herd_id, family.home_id, off_by(white: white, black: black))
-}
-
 pub fn off_by(white: Int = 0, black: Int = 0) -> Tally {
   Tally { ..full_herd, white: full_herd.white + white, black: full_herd.black + black }
-}
-
-pub fn report_at(
-  sender: TestClient,
-  herd_id: Str,
-  pasture_id: Str,
-  counted: Tally,
-  note: Note = "",
-) {
-  sheet = sender.send(Server.counts.sheet(herd_id))
-  change = Edit.of(sheet.sent?.report, some(Report { pasture_id, counted, note }))
-  _ = sender.send(Server.counts.send(sheet.day, herd_id, change))
 }
