@@ -1,7 +1,7 @@
 import server/scenarios { anonymous, wait }
 import ./account { joined }
 import ./helpers/actions { change_herd, report, report_at, set_neighbors, set_white }
-import ./helpers/fixture { Valley, cooperative, full_herd, herd_details, off_by, valley }
+import ./helpers/fixture { Cooperative, add_huanca, cooperative, full_herd, herd_details, off_by }
 import ./helpers/readings { summary, tonight }
 import ./herds
 import ./main { play }
@@ -12,6 +12,7 @@ with scenarios
 test "a loss waits for a silent neighbor, and is then matched or unexplained" {
   play(() => {
     coop = cooperative()
+    _ = add_huanca(coop)
     report(coop.rosa, white: -3, black: -1)
     expect summary(tonight(coop.julia))
       == ["Quispe waits on Mamani for 3 white", "Quispe waits on Mamani for 1 black"]
@@ -41,6 +42,7 @@ test "a loss waits for a silent neighbor, and is then matched or unexplained" {
 test "herds are matched by where they grazed, and not by where they live" {
   play(() => {
     coop = cooperative()
+    _ = add_huanca(coop)
     report(coop.rosa, white: -3)
     report_at(coop.mateo.herder, coop.mateo.herd_id, coop.far_pampa_id, off_by(white: 3))
     report_at(coop.elena.herder, coop.elena.herd_id, coop.rosa.home_id, off_by(white: 1))
@@ -52,13 +54,14 @@ test "herds are matched by where they grazed, and not by where they live" {
 test "a silent herd is looked for at home and where it last grazed, unless it has left" {
   play(() => {
     coop = cooperative()
-    report_at(coop.julia, coop.huanca_id, coop.rosa.home_id, full_herd)
+    huanca = add_huanca(coop)
+    report_at(coop.julia, huanca, coop.rosa.home_id, full_herd)
     report_at(coop.julia, coop.mateo.herd_id, coop.far_pampa_id, full_herd)
     wait(24h)
     report(coop.rosa, white: -1)
     expect summary(tonight(coop.julia)) == ["Quispe waits on Mamani and Huanca for 1 white"]
 
-    for id in [coop.huanca_id, coop.mateo.herd_id] {
+    for id in [huanca, coop.mateo.herd_id] {
       change_herd(coop.julia, id, herd => herd.is_retired = true)
     }
 
@@ -71,9 +74,10 @@ test "a silent herd is looked for at home and where it last grazed, unless it ha
 test "retiring a silent herd in the morning doesn't make last night's count complete" {
   play(() => {
     coop = cooperative()
+    huanca = add_huanca(coop)
     report(coop.rosa, white: -3)
     report(coop.elena)
-    report_at(coop.julia, coop.huanca_id, coop.far_pampa_id, full_herd)
+    report_at(coop.julia, huanca, coop.far_pampa_id, full_herd)
     wait(5h)
     change_herd(coop.julia, coop.mateo.herd_id, herd => herd.is_retired = true)
     sunday = tonight(coop.julia)
@@ -92,13 +96,14 @@ test "retiring a silent herd in the morning doesn't make last night's count comp
 test "a closed evening keeps the herds and the map that it had" {
   play(() => {
     coop = cooperative()
+    huanca = add_huanca(coop)
     report(coop.rosa, white: -3)
     report(coop.mateo, white: 3)
     sunday = tonight(coop.julia)
     wait(24h)
     set_neighbors(coop.julia, "Lake", [])
     set_white(coop.julia, coop.rosa.herd_id, 37, :tonight)
-    change_herd(coop.julia, coop.huanca_id, herd => herd.is_retired = true)
+    change_herd(coop.julia, huanca, herd => herd.is_retired = true)
     expect coop.julia.send(Server.board.on(sunday.day)) == Board { ..sunday, is_open: false }
     wait(24h)
     expect tonight(coop.julia).herds.map(herd => herd.reported is none) == [true, true, true]
@@ -120,14 +125,14 @@ test "someone with no herd isn't shown the board" {
 }
 
 // Adds a herd that nobody keeps, and counts it at home.
-fn add_counted(coop: Valley, name: Name, home_id: Str, white: Int) {
+fn add_counted(coop: Cooperative, name: Name, home_id: Str, white: Int) {
   herd_id = coop.julia.send(Server.herds.add(herd_details(name, none, home_id)))
   report_at(coop.julia, herd_id, home_id, off_by(white: white - 40))
 }
 
 test "extras that one herd gives up for others go to the shortage of the same size" {
   play(() => {
-    coop = valley()
+    coop = cooperative()
     add_counted(coop, "Huanca", coop.rosa.home_id, 37)
     add_counted(coop, "Ticona", coop.mateo.home_id, 37)
     coop.count(rosa: 35, mateo: 43, elena: 43)
@@ -141,7 +146,7 @@ test "extras that one herd gives up for others go to the shortage of the same si
 
 test "extras that one herd gives up for others go to the shortage on the same pasture" {
   play(() => {
-    coop = valley()
+    coop = cooperative()
     set_neighbors(coop.julia, "Far Pampa", [coop.elena.home_id])
     add_counted(coop, "Huanca", coop.mateo.home_id, 37)
     add_counted(coop, "Ticona", coop.mateo.home_id, 37)

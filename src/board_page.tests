@@ -3,7 +3,7 @@ import test_tabs { css }
 import server/scenarios { becomes_true }
 import ./account { joined, signed_in }
 import ./helpers/actions { begin_return, change_herd, report, report_at, set_phone }
-import ./helpers/fixture { Cooperative, Family, cooperative, full_herd, off_by }
+import ./helpers/fixture { Cooperative, Family, add_huanca, cooperative, full_herd, off_by }
 import ./helpers/readings { tonight }
 import ./main { play }
 import ./people { id_of }
@@ -13,7 +13,8 @@ with scenarios, test_tabs
 // Rosa's white are partly with Mateo. Huanca is silent, beside Elena's pasture.
 fn mixed_evening() -> Cooperative {
   coop = cooperative()
-  change_herd(coop.julia, coop.huanca_id, herd => herd.home_id = coop.elena.home_id)
+  huanca = add_huanca(coop)
+  change_herd(coop.julia, huanca, herd => herd.home_id = coop.elena.home_id)
   report(coop.rosa, white: -7, black: 1)
   report(coop.mateo, white: 3)
   report(coop.elena, black: -2)
@@ -43,13 +44,14 @@ test "the board's figures and lists say where each missing animal stands" {
 test "the map has each herd where it grazed, and an arrow from the finder to the owner" {
   play(() => {
     coop = mixed_evening()
+    huanca = tonight(coop.julia).herds.first_where(it => it.name == "Huanca")?.id else never
     tab = coop.julia.open_tab("/")
     expect tab.texts(css(".pasture text")).join(", ")
       == "Lake, Quispe −7 +1, Ridge, Mamani +3, Spring, Condori −2, Huanca ?, Far Pampa"
     expect tab.texts(css(".trail text")) == ["3"]
     expect (tab.attribute(css(".trail path"), "transform") else "").starts_with("matrix(-1")
 
-    report_at(coop.julia, coop.huanca_id, coop.far_pampa_id, full_herd)
+    report_at(coop.julia, huanca, coop.far_pampa_id, full_herd)
     tab.reload()
     expect tab.texts(css(".pasture text"))[6..] == ["Far Pampa", "Huanca ✓"]
   })
@@ -58,8 +60,9 @@ test "the map has each herd where it grazed, and an arrow from the finder to the
 test "herds that share a pasture need no arrow, and their notes are on the lead" {
   play(() => {
     coop = cooperative()
+    huanca = add_huanca(coop)
     lake = coop.rosa.home_id
-    for id in [coop.elena.herd_id, coop.huanca_id] { report_at(coop.julia, id, lake, full_herd) }
+    for id in [coop.elena.herd_id, huanca] { report_at(coop.julia, id, lake, full_herd) }
     report_at(coop.julia, coop.rosa.herd_id, lake, off_by(white: -1), note: "A cria.")
     report_at(coop.julia, coop.mateo.herd_id, lake, off_by(white: 1), note: "It's limping.")
     tab = coop.julia.open_tab("/")
@@ -87,6 +90,7 @@ test "however the counts came out, the board has each note and number that it wa
   set_time_limit(3m)
   play(() => {
     coop = cooperative()
+    _ = add_huanca(coop)
     for at, family in [coop.rosa, coop.mateo, coop.elena] {
       set_phone(family.herder, "951 000 11{at}")
     }
@@ -142,6 +146,7 @@ test "a silent herder is told who is waiting, and their count reaches that herde
 test "all is only said to be well once every herd has reported" {
   play(() => {
     coop = cooperative()
+    huanca = add_huanca(coop)
     tab = coop.julia.open_tab("/board")
     expect tab.is_visible("No counts have come in.")
     for family in [coop.rosa, coop.mateo, coop.elena] { report(family) }
@@ -150,7 +155,7 @@ test "all is only said to be well once every herd has reported" {
     expect tab.texts(css(".outcome")) == ["Complete", "Hasn't reported", "Complete", "Complete"]
     expect tab.is_visible("Count for Huanca")
 
-    report_at(coop.julia, coop.huanca_id, coop.far_pampa_id, full_herd)
+    report_at(coop.julia, huanca, coop.far_pampa_id, full_herd)
     tab.reload()
     expect tab.is_visible("Every herd has reported, and no animal is missing.")
   })
@@ -159,9 +164,10 @@ test "all is only said to be well once every herd has reported" {
 test "a newcomer waits until the coordinator gives them a herd" {
   play(() => {
     (coop, tab) = (cooperative(), joined("nilda").open_tab("/"))
+    huanca = add_huanca(coop)
     expect tab.is_visible("You don't have a herd yet") and not tab.is_visible("Board")
     nilda = id_of(coop.julia, "nilda")
-    change_herd(coop.julia, coop.huanca_id, herd => herd.herder_id = nilda)
+    change_herd(coop.julia, huanca, herd => herd.herder_id = nilda)
     expect becomes_true(10s, () => tab.is_visible("Send the count"))
   })
 }

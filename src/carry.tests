@@ -3,7 +3,7 @@ import calls { Seen }
 import server/scenarios { kill, start, wait }
 import ./board { Board }
 import ./helpers/actions { begin_return, change_herd, count_white }
-import ./helpers/fixture { valley }
+import ./helpers/fixture { cooperative }
 import ./helpers/readings { figures, first_matches, how_long, lines, place_named, tonight }
 import ./helpers/stories { three_suggested }
 import ./main { play }
@@ -122,7 +122,8 @@ test "a kept suggestion reserves nothing, but goes first once its owner reports"
 
 test "suggestions that are as old go by herd name, whatever its case or accents" {
   play(() => {
-    (coop, (name, is_first)) = (valley(), each(("Quispe", false), ("apaza", true), ("Ávila", true)))
+    (coop, (name, is_first)) =
+      (cooperative(), each(("Quispe", false), ("apaza", true), ("Ávila", true)))
     coop.count(rosa: 37, mateo: 46, elena: 37)
     wait(24h)
     change_herd(coop.julia, coop.rosa.herd_id, herd => herd.name = name)

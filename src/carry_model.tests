@@ -7,7 +7,7 @@ import ./account { signed_in }
 import ./board { Board }
 import ./counts
 import ./helpers/actions { count_white }
-import ./helpers/fixture { Family, Valley, valley }
+import ./helpers/fixture { Cooperative, Family, cooperative }
 import ./helpers/readings { tonight }
 import ./leads
 import ./main { play }
@@ -157,7 +157,7 @@ fn Model.may_match(self, pair: Pair) -> Bool {
   are_near(owner.at, finder.at) and not @rulings().has(pair)
 }
 
-fn Model.outcome(self, coop: Valley, board: Board) -> Outcome {
+fn Model.outcome(self, coop: Cooperative, board: Board) -> Outcome {
   var outcome = @carry_over()
   for lead in board.reckoning.leads {
     pair = pair_of(coop, lead.pairing)
@@ -234,15 +234,15 @@ fn Model.close(edit self, outcome: Outcome) {
   }
 }
 
-fn family_of(coop: Valley, herder: Herder) -> Family {
+fn family_of(coop: Cooperative, herder: Herder) -> Family {
   [coop.elena, coop.mateo, coop.rosa][Int(herder)]
 }
 
-fn keeper_of(coop: Valley, herd_id: Str) -> Herder {
+fn keeper_of(coop: Cooperative, herd_id: Str) -> Herder {
   Herder.all.first_where(it => family_of(coop, it).herd_id == herd_id) else panic("nobody keeps it")
 }
 
-fn pair_of(coop: Valley, pairing: matching.Pairing) -> Pair {
+fn pair_of(coop: Cooperative, pairing: matching.Pairing) -> Pair {
   (keeper_of(coop, pairing.owner_id), keeper_of(coop, pairing.finder_id))
 }
 
@@ -256,7 +256,7 @@ fn Model.covers(self, herder: Herder, off: Int) -> Bool {
     and @own().filter(it => it.offer.pair.1 == herder).sum(it => it.offer.animals) <= max(0, off)
 }
 
-fn Model.count(edit self, coop: Valley, herder: Herder, off: Int, at: Pasture) {
+fn Model.count(edit self, coop: Cooperative, herder: Herder, off: Int, at: Pasture) {
   if not @covers(herder, off) { return }
   pasture_id = if at is :pampa {
     coop.far_pampa_id
@@ -274,7 +274,7 @@ fn offered(outcome: Outcome, pair: Pair) -> Int {
   outcome.suggested.filter(it => it.pair == pair).sum(it => it.animals)
 }
 
-fn Model.correct(edit self, coop: Valley, board: Board, at: Int, animals: Int) {
+fn Model.correct(edit self, coop: Cooperative, board: Board, at: Int, animals: Int) {
   var it = copy @handed[at]
   pair = it.offer.pair
   (carried, suggested) = (offered(@carry_over(), pair), offered(@outcome(coop, board), pair))
@@ -294,7 +294,7 @@ fn Model.correct(edit self, coop: Valley, board: Board, at: Int, animals: Int) {
 }
 
 // The finder always confirms first, and makes the corrections.
-fn Model.play(edit self, coop: Valley, board: Board, step: Step) {
+fn Model.play(edit self, coop: Cooperative, board: Board, step: Step) {
   unfinished = List
     .filled_by(@handed.size, at => at)
     .filter(at => @handed[at].confirmed is none and not @handed[at].is_off)
@@ -364,7 +364,7 @@ fn Model.play(edit self, coop: Valley, board: Board, step: Step) {
   }
 }
 
-fn Model.expect_shown(self, coop: Valley, board: Board) {
+fn Model.expect_shown(self, coop: Cooperative, board: Board) {
   (outcome, shown) = (@outcome(coop, board), board.reckoning)
   number_of = board.day.day_number() - @evening
   expect Map.of(shown.held, it => (it.id, Int(it.strays.animals))) == outcome.held
@@ -402,7 +402,7 @@ fn animals_of(gaps: [matching.Gap], herd_id: Str) -> Int {
 }
 
 // A session lasts for 30 days, and a run of this test can too.
-fn sign_in_again(edit coop: Valley) {
+fn sign_in_again(edit coop: Cooperative) {
   coop.julia = signed_in("Julia")
   coop.rosa.herder = signed_in("Rosa")
   coop.mateo.herder = signed_in("Mateo")
@@ -410,7 +410,7 @@ fn sign_in_again(edit coop: Valley) {
 }
 
 fn expect_agreement(steps: [Step]) {
-  var coop = valley()
+  var coop = cooperative()
   var model = Model {}, board = tonight(coop.julia), closed = List<Board>()
   for step in steps {
     if step is :next_evening(_) {

@@ -4,7 +4,7 @@ import test_tabs { css }
 import server/scenarios { wait }
 import ./board { Board }
 import ./helpers/actions { change_herd, count_white, report }
-import ./helpers/fixture { valley }
+import ./helpers/fixture { cooperative }
 import ./helpers/readings { tonight }
 import ./helpers/stories { left_unfinished, three_suggested }
 import ./herds
@@ -18,7 +18,7 @@ const losses = ".unexplained h3, .unexplained .since, .unexplained .animals"
 
 test "unexplained losses say since when, and the longest is first" {
   play(() => {
-    (coop, is_rosa_first) = (valley(), each(true, false))
+    (coop, is_rosa_first) = (cooperative(), each(true, false))
     (first, second) = if is_rosa_first { (coop.rosa, coop.elena) } else { (coop.elena, coop.rosa) }
     (first_name, second_name) = if is_rosa_first { ("Rosa", "Elena") } else { ("Elena", "Rosa") }
     for white in [0, -3, -3] {
@@ -53,7 +53,7 @@ test "unexplained losses say since when, and the longest is first" {
 
 test "a silent herd's page and its line say what it was last left with, and no figure does" {
   play(() => {
-    coop = valley()
+    coop = cooperative()
     coop.count(rosa: 37, mateo: 43)
     wait(24h)
     count_white(coop.rosa, 37, at: coop.far_pampa_id)
@@ -84,7 +84,7 @@ test "a silent herd's page and its line say what it was last left with, and no f
 
 test "a carried suggestion's card gives its first match, and is answered like any other" {
   play(() => {
-    coop = valley()
+    coop = cooperative()
     coop.count(rosa: 37, mateo: 43)
     wait(24h)
     coop.count(rosa: 37, mateo: 43, mateo_at: coop.elena.home_id)
@@ -139,7 +139,7 @@ test "a silent finder is told that animals are missing near him only while they 
 
 test "a loss is near a silent herd if it's by its home, or by where it was last counted" {
   play(() => {
-    coop = valley()
+    coop = cooperative()
     coop.count(mateo_at: coop.far_pampa_id)
     wait(24h)
     count_white(coop.rosa, 37, at: each(coop.rosa.home_id, coop.far_pampa_id))

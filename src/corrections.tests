@@ -3,7 +3,7 @@ import calls { Seen }
 import tasks
 import server/scenarios { kill, start, wait }
 import ./helpers/actions { begin_return, change_herd, correct_return, count_white, set_white }
-import ./helpers/fixture { Valley, valley }
+import ./helpers/fixture { Cooperative, cooperative }
 import ./helpers/readings { figures, first_matches, first_return, is_ok, lines, progress, tonight }
 import ./helpers/stories { three_suggested }
 import ./leads
@@ -60,7 +60,7 @@ test "animals that are taken off may be suggested for someone else, and can't th
 
 test "a return can be raised to the largest herd, and lowered again" {
   play(() => {
-    coop = valley()
+    coop = cooperative()
     set_white(coop.julia, coop.rosa.herd_id, 9_999, :tonight)
     set_white(coop.julia, coop.mateo.herd_id, 0, :tonight)
     coop.count(rosa: 0, mateo: 9_999)
@@ -187,8 +187,8 @@ test "a suggested animal that's added to a return and begun in another is in onl
 }
 
 // Sunday's return of 2 is unfinished, and on Monday another `more` of Rosa's are with Mateo.
-fn with_a_return_held(more: Int, suggested: Int = 0) -> (Valley, Seen<Handover>) {
-  coop = valley()
+fn with_a_return_held(more: Int, suggested: Int = 0) -> (Cooperative, Seen<Handover>) {
+  coop = cooperative()
   coop.count(rosa: 38 - suggested, mateo: 42 + suggested)
   begin_return(coop.mateo.herder, 2)
   sundays = first_return(coop.julia)

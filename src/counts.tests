@@ -4,7 +4,7 @@ import server/saved_state
 import server/scenarios { anonymous, kill, start, wait }
 import ./account { joined }
 import ./helpers/actions { change_herd, report, report_at, set_white, withdraw_count }
-import ./helpers/fixture { cooperative, full_herd, off_by }
+import ./helpers/fixture { add_huanca, cooperative, full_herd, off_by }
 import ./helpers/readings { place_named, summary, tonight, white_on_sheet }
 import ./herds
 import ./main { play }
@@ -241,10 +241,11 @@ test "a count from an earlier release keeps its numbers, even when it's withdraw
 test "a count needs a pasture that exists and a herd that hasn't left" {
   play(() => {
     coop = cooperative()
-    expect report_at(coop.julia, coop.huanca_id, "nowhere", full_herd) fails e
+    huanca = add_huanca(coop)
+    expect report_at(coop.julia, huanca, "nowhere", full_herd) fails e
       and e.message == "Choose one of the pastures."
 
-    report_at(coop.julia, coop.huanca_id, coop.julia.send(Server.pastures.add("Bog")), full_herd)
+    report_at(coop.julia, huanca, coop.julia.send(Server.pastures.add("Bog")), full_herd)
     expect coop.julia.send(Server.pastures.remove(Seen.of(place_named(coop.julia, "Bog")))) fails e
       and e.message == "A herd was counted there this evening."
 

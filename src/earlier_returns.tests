@@ -4,7 +4,7 @@ import tasks
 import server/scenarios { wait }
 import ./board
 import ./helpers/actions { begin_return, count_white }
-import ./helpers/fixture { valley }
+import ./helpers/fixture { cooperative }
 import ./helpers/readings { figures, first_matches, how_long, lines, tonight }
 import ./helpers/stories { left_unfinished, three_suggested }
 import ./main { play }
@@ -100,7 +100,7 @@ test "a return remembers its first match, though its evening's pastures were apa
 
 test "an evening's own returns go first, then earlier ones, then carried suggestions" {
   play(() => {
-    coop = valley()
+    coop = cooperative()
     coop.count(rosa: 37, mateo: 46, elena: 37)
     begin_return(coop.rosa.herder, 3)
     wait(24h)

@@ -2,7 +2,7 @@ import calls { Seen }
 import test_tabs { css }
 import server/scenarios
 import ./helpers/actions { change_herd }
-import ./helpers/fixture { cooperative, herd_details }
+import ./helpers/fixture { add_huanca, cooperative, herd_details }
 import ./helpers/readings { place_named }
 import ./main { play }
 import ./pastures
@@ -92,8 +92,9 @@ test "a herd that's retired is on the board until the evening closes" with test_
 test "a retired herd's herder can take another, and the first can't then come back" {
   play(() => {
     coop = cooperative()
+    huanca = add_huanca(coop)
     change_herd(coop.julia, coop.rosa.herd_id, herd => herd.is_retired = true)
-    change_herd(coop.julia, coop.huanca_id, herd => herd.herder_id = coop.rosa.user_id)
+    change_herd(coop.julia, huanca, herd => herd.herder_id = coop.rosa.user_id)
     expect change_herd(coop.julia, coop.rosa.herd_id, herd => herd.is_retired = false) fails e
       and e.message == "They already keep another herd."
   })

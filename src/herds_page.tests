@@ -2,7 +2,7 @@
 import test_tabs { BrowserTab, css }
 import server/scenarios { becomes_true, kill, start, wait }
 import ./helpers/actions { begin_return, report, set_white }
-import ./helpers/fixture { Cooperative, cooperative }
+import ./helpers/fixture { Cooperative, add_huanca, cooperative }
 import ./helpers/readings { summary, tonight, white_on_sheet }
 import ./helpers/stories { three_short_three_over }
 import ./herds
@@ -44,6 +44,7 @@ test "new numbers aren't saved until an evening is chosen, whether or not the co
 test "numbers wait through another change and a restart, and can be brought forward" {
   play(() => {
     coop = cooperative()
+    _ = add_huanca(coop)
     report(coop.mateo)
     tab = mamani_form(coop)
     tab.type("White", "37")

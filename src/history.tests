@@ -1,7 +1,7 @@
 import test_tabs { css }
 import server/scenarios { wait }
 import ./helpers/actions { begin_return, report }
-import ./helpers/fixture { cooperative }
+import ./helpers/fixture { add_huanca, cooperative }
 import ./main { play }
 
 with scenarios, test_tabs
@@ -9,6 +9,7 @@ with scenarios, test_tabs
 test "the history has each evening's figures, and a silent evening isn't shown as a good one" {
   play(() => {
     coop = cooperative()
+    _ = add_huanca(coop)
     report(coop.rosa, white: -7, black: -3)
     report(coop.mateo, white: 7)
     for herder in [coop.rosa.herder, coop.mateo.herder] { begin_return(herder, 2) }

@@ -4,7 +4,7 @@ import test_tabs { css }
 import server/scenarios { TestClient, kill, start, wait }
 import ./board
 import ./helpers/actions { begin_return, change_herd, count_white, report_at }
-import ./helpers/fixture { Valley, off_by, valley }
+import ./helpers/fixture { Cooperative, cooperative, off_by }
 import ./helpers/readings { figures, first_return, is_ok, tonight }
 import ./helpers/stories { three_suggested }
 import ./main { play }
@@ -48,7 +48,7 @@ test "a herd that was left with nobody is still its last herder's to answer for"
 
 test "a later herder answers for an evening on which nobody kept the herd at any time" {
   play(() => {
-    coop = valley()
+    coop = cooperative()
     (julia, mamani) = (coop.julia, coop.mateo.herd_id)
     wait(5h)
     change_herd(julia, mamani, herd => herd.herder_id = none)
@@ -86,7 +86,7 @@ test "only its last keeper answers for a herd's evening, or anyone if it had non
 ) {
   set_time_limit(5m)
   play(() => {
-    coop = valley()
+    coop = cooperative()
     (julia, mamani) = (coop.julia, coop.mateo.herd_id)
     people = [(coop.mateo.herder, coop.mateo.user_id), invited("Pedro"), invited("Nilda")]
     var keeper: List<Person> = [:mateo], waiting = List<Waiting>()
@@ -130,7 +130,7 @@ test "only its last keeper answers for a herd's evening, or anyone if it had non
   })
 }
 
-fn change_mamani(coop: Valley, people: [(TestClient, Text)], change: Change) {
+fn change_mamani(coop: Cooperative, people: [(TestClient, Text)], change: Change) {
   named = match change {
     :give(person) => some(person)
     :give_to_nobody => none

@@ -4,7 +4,7 @@ import server/scenarios { TestClient, wait }
 import ../share/fleece { Tally }
 import ./helpers/actions { begin_return, change_herd, report, report_at, set_neighbors }
 import ./helpers/fixture {
-  Cooperative, Family, cooperative, family, full_herd, herd_details, off_by,
+  Cooperative, Family, add_huanca, cooperative, family, full_herd, herd_details, off_by,
 }
 import ./herds
 import ./main { play }
@@ -116,6 +116,7 @@ test "each tab leads to its screen" {
 // The fixture's four pastures, and more up to this many.
 fn with_pastures(count: Int) -> Cooperative {
   coop = cooperative()
+  _ = add_huanca(coop)
   for number in 5..=count { _ = coop.julia.send(Server.pastures.add("Pampa {number}")) }
   coop
 }

@@ -5,7 +5,7 @@ import ./counts
 import ./helpers/actions {
   begin_return, change_herd, count_white, report, rule_out_first, set_white,
 }
-import ./helpers/fixture { Valley, cooperative, valley }
+import ./helpers/fixture { Cooperative, cooperative }
 import ./helpers/readings { first_return, lines, summary, tonight }
 import ./helpers/stories { three_short_three_over, three_suggested }
 import ./main { play }
@@ -168,7 +168,7 @@ test "a carried ruling goes by the count that stands, and by what its finder was
 
 test "extras that have been returned don't count toward what a ruling covers" {
   play(() => {
-    (coop, is_confirmed) = (valley(), each(true, false))
+    (coop, is_confirmed) = (cooperative(), each(true, false))
     coop.count(rosa: 35, mateo: 45)
     begin_return(coop.mateo.herder, 2)
     if is_confirmed { begin_return(coop.rosa.herder, 2) }
@@ -200,8 +200,8 @@ test "a pair that's ruled out twice is listed once, and undone at one press" {
 }
 
 // On Sunday Rosa ruled out Mateo's extras, and he confirmed handing three of them to Elena.
-fn handed_to_elena(extras: Int) -> (Valley, Seen<Handover>) {
-  coop = valley()
+fn handed_to_elena(extras: Int) -> (Cooperative, Seen<Handover>) {
+  coop = cooperative()
   count_white(coop.rosa, 40 - extras)
   count_white(coop.mateo, 40 + extras)
   rule_out_first(coop.rosa.herder)

@@ -6,7 +6,7 @@ import server/scenarios { TestClient, kill, start, wait }
 import ./board { Board }
 import ./counts
 import ./helpers/actions { change_herd, report, report_at, set_white }
-import ./helpers/fixture { Family, cooperative, off_by }
+import ./helpers/fixture { Family, add_huanca, cooperative, off_by }
 import ./helpers/readings { tonight, white_on_sheet }
 import ./main { play }
 import ./returns
@@ -187,6 +187,7 @@ test "the server agrees with a plain model of an evening" (steps: [Step; 36]) wi
   set_time_limit(5m)
   play(() => {
     coop = cooperative()
+    _ = add_huanca(coop)
     families = [coop.rosa, coop.mateo, coop.elena]
     var model = Model {}, board = tonight(coop.julia)
 

@@ -4,7 +4,7 @@ import test_tabs { css }
 import server/scenarios { TestClient }
 import ./counts
 import ./helpers/actions { change_herd, count_white, report_at, set_white }
-import ./helpers/fixture { Family, off_by, valley }
+import ./helpers/fixture { Family, cooperative, off_by }
 import ./main { play }
 import ./people { invited }
 
@@ -16,7 +16,7 @@ fn send_note(sender: TestClient, family: Family, white: Int, note: Str) {
 
 test "a note names whoever last changed it, through a correction and a change of herder" {
   play(() => {
-    coop = valley()
+    coop = cooperative()
     send_note(coop.rosa.herder, coop.rosa, 37, "Fox tracks by the stream.")
     send_note(coop.mateo.herder, coop.mateo, 43, "I sold one of them.")
     count_white(coop.elena, 40)
@@ -58,7 +58,7 @@ test "whoever sends or corrects a count, its note is in the name of who last cha
 ) {
   set_time_limit(5m)
   play(() => {
-    coop = valley()
+    coop = cooperative()
     count_white(coop.mateo, 42)
     (pedro, pedro_id) = invited("Pedro")
     herders = [(coop.rosa.herder, coop.rosa.user_id, "Rosa"), (pedro, pedro_id, "Pedro")]

@@ -2,7 +2,7 @@ import test_tabs { css }
 import server/scenarios { TestClient, anonymous, checkpoint }
 import ./account { mailed_code, signed_in }
 import ./helpers/actions { change_herd }
-import ./helpers/fixture { cooperative }
+import ./helpers/fixture { add_huanca, cooperative }
 import ./main { play }
 import ./people
 import ./reset
@@ -64,6 +64,7 @@ test "an admin can disable another, even the first, but not themselves" with sce
 test "the list of people says who keeps which herd, and who has none" with scenarios, test_tabs {
   play(() => {
     coop = cooperative()
+    _ = add_huanca(coop)
     change_herd(coop.julia, coop.mateo.herd_id, herd => herd.herder_id = none)
     expect coop.julia.open_tab("/people").texts(css(".people .badge")).sorted()
       == ["Admin", "Coordinator", "Keeps Condori", "Keeps Quispe", "No herd"]

@@ -2,7 +2,7 @@ import test_tabs { css }
 import server/scenarios { wait }
 import ./board
 import ./helpers/actions { report, set_phone }
-import ./helpers/fixture { cooperative }
+import ./helpers/fixture { add_huanca, cooperative }
 import ./helpers/readings { tonight }
 import ./main { play }
 
@@ -33,6 +33,7 @@ test "a herder gives a number, and whoever should talk to them can call it" {
 test "a closed evening gives out nobody's number" {
   play(() => {
     coop = cooperative()
+    _ = add_huanca(coop)
     set_phone(coop.rosa.herder, "951 000 222")
     sunday = tonight(coop.mateo.herder)
     expect sunday.herds.map(herd => herd.phone) == ["951 000 222", "", "", ""]

@@ -3,7 +3,7 @@ import server/scenarios { kill, start, wait }
 import ./board
 import ./counts
 import ./helpers/actions { begin_return, change_herd, report, report_at, set_white }
-import ./helpers/fixture { cooperative, off_by }
+import ./helpers/fixture { add_huanca, cooperative, off_by }
 import ./helpers/readings { first_return, is_ok, progress, summary, tonight }
 import ./helpers/stories { three_short_three_over }
 import ./main { play }
@@ -122,10 +122,11 @@ test "a coordinator or an admin confirms, first or second, only for a herd that 
 test "an ordinary herder who's given a herd confirms that same evening" {
   play(() => {
     coop = cooperative()
-    report_at(coop.julia, coop.huanca_id, coop.rosa.home_id, off_by(black: -2))
+    huanca = add_huanca(coop)
+    report_at(coop.julia, huanca, coop.rosa.home_id, off_by(black: -2))
     report(coop.rosa, black: 2)
     (pedro, pedro_id) = invited("Pedro")
-    change_herd(coop.julia, coop.huanca_id, herd => herd.herder_id = pedro_id)
+    change_herd(coop.julia, huanca, herd => herd.herder_id = pedro_id)
     (first, second) = each((pedro, coop.rosa.herder), (coop.rosa.herder, pedro))
     begin_return(first, 2)
     second.send(Server.returns.confirm(first_return(second)))

@@ -4,7 +4,7 @@ import test_tabs { BrowserTab, css }
 import server/scenarios { becomes_true, wait }
 import ./board
 import ./helpers/actions { begin_return, change_herd, report, report_at }
-import ./helpers/fixture { Cooperative, cooperative, off_by }
+import ./helpers/fixture { Cooperative, add_huanca, cooperative, off_by }
 import ./helpers/readings { tonight }
 import ./helpers/stories { three_short_three_over }
 import ./main { play }
@@ -151,9 +151,10 @@ test "a coordinator who takes Rosa's herd is told why she can't confirm, then or
 test "a coordinator who takes a herd that nobody kept confirms for it from the next evening" {
   play(() => {
     coop = cooperative()
+    huanca = add_huanca(coop)
     (julia, rosa) = (coop.julia, coop.rosa.herder)
-    change_herd(julia, coop.huanca_id, herd => herd.herder_id = coop.julia_id)
-    count_two_black_strays(coop)
+    change_herd(julia, huanca, herd => herd.herder_id = coop.julia_id)
+    count_two_black_strays(coop, huanca)
     tab = julia.open_tab("/")
     expect tab.texts(css(".finding .alert, .finding button")) == [too_late, "They aren't mine"]
     tab.close()
@@ -170,7 +171,7 @@ test "a coordinator who takes a herd that nobody kept confirms for it from the n
     office.click("Call it off")
     expect julia.send(Server.board.on(sunday.day)).returns.is_empty()
 
-    count_two_black_strays(coop)
+    count_two_black_strays(coop, huanca)
     begin_return(rosa, 2)
     office.visit("/")
     office.click("Yes, I confirm")
@@ -179,8 +180,8 @@ test "a coordinator who takes a herd that nobody kept confirms for it from the n
 }
 
 // Two of the Huanca herd are with Rosa.
-fn count_two_black_strays(coop: Cooperative) {
-  report_at(coop.julia, coop.huanca_id, coop.rosa.home_id, off_by(black: -2))
+fn count_two_black_strays(coop: Cooperative, huanca: Str) {
+  report_at(coop.julia, huanca, coop.rosa.home_id, off_by(black: -2))
   report(coop.rosa, black: 2)
 }
 

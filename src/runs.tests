@@ -2,7 +2,7 @@ import calls { Seen }
 import server/scenarios { kill, start, wait }
 import ./board
 import ./helpers/actions { begin_return, change_herd, count_white }
-import ./helpers/fixture { valley }
+import ./helpers/fixture { cooperative }
 import ./helpers/readings { how_long, tonight }
 import ./main { play }
 import ./returns
@@ -11,7 +11,7 @@ with scenarios
 
 test "a run goes on through silence and a restart, until a count shows none" {
   play(() => {
-    coop = valley()
+    coop = cooperative()
     count_white(coop.rosa, 37)
     wait(24h)
     count_white(coop.rosa, 38)
@@ -39,7 +39,7 @@ test "a run goes on through silence and a restart, until a count shows none" {
 
 test "a silent herd was last left with what both herders haven't confirmed, however late they do" {
   play(() => {
-    (coop, animals) = (valley(), each(1, 3))
+    (coop, animals) = (cooperative(), each(1, 3))
     coop.count(rosa: 37, mateo: 43)
     begin_return(coop.mateo.herder, animals)
     seen = Seen.of(tonight(coop.julia).returns[0])
@@ -60,7 +60,7 @@ test "a silent herd was last left with what both herders haven't confirmed, howe
 
 test "a herd that retires and comes back starts afresh" {
   play(() => {
-    coop = valley()
+    coop = cooperative()
     count_white(coop.rosa, 37)
     wait(24h)
     change_herd(coop.julia, coop.rosa.herd_id, herd => herd.is_retired = true)

@@ -1,8 +1,8 @@
-// The cooperative that the scenes are played in. Julia is its coordinator, and nobody with an
-// account keeps the Huanca herd. Only Far Pampa adjoins nothing.
+// The cooperative that the scenes are played in. Julia is its coordinator. Only Far Pampa adjoins
+// nothing.
 //
 //     Lake ------------ Ridge ------------ Spring            Far Pampa
-//     Quispe (Rosa)     Mamani (Mateo)     Condori (Elena)   Huanca
+//     Quispe (Rosa)     Mamani (Mateo)     Condori (Elena)
 import calls
 import server/scenarios { TestClient }
 import ../../share/fleece { Tally }
@@ -23,38 +23,26 @@ pub data Cooperative {
   rosa: Family,
   mateo: Family,
   elena: Family,
-  huanca_id: Text,
-  far_pampa_id: Text,
-}
-
-// The same without the Huanca herd, for scenes that go on for several evenings.
-pub data Valley {
-  julia: TestClient,
-  julia_id: Text,
-  rosa: Family,
-  mateo: Family,
-  elena: Family,
   far_pampa_id: Text,
 }
 
 pub fn cooperative() -> Cooperative {
-  Valley { julia, julia_id, rosa, mateo, elena, far_pampa_id } = valley()
-  huanca_id = julia.send(Server.herds.add(herd_details("Huanca", none, far_pampa_id)))
-  Cooperative { julia, julia_id, rosa, mateo, elena, huanca_id, far_pampa_id }
-}
-
-pub fn valley() -> Valley {
   (julia, julia_id) = invited("Julia", :coordinator)
   rosa = family(julia, "Rosa", "Quispe", "Lake")
   mateo = family(julia, "Mateo", "Mamani", "Ridge")
   elena = family(julia, "Elena", "Condori", "Spring")
   set_neighbors(julia, "Ridge", [rosa.home_id, elena.home_id])
   far_pampa_id = julia.send(Server.pastures.add("Far Pampa"))
-  Valley { julia, julia_id, rosa, mateo, elena, far_pampa_id }
+  Cooperative { julia, julia_id, rosa, mateo, elena, far_pampa_id }
+}
+
+// Adds a fourth herd, which lives on Far Pampa and which nobody with an account keeps.
+pub fn add_huanca(coop: Cooperative) -> Text {
+  coop.julia.send(Server.herds.add(herd_details("Huanca", none, coop.far_pampa_id)))
 }
 
 // Every herd sends this many white, from home unless Mateo's pasture is given.
-pub fn Valley.count(
+pub fn Cooperative.count(
   self,
   rosa: Int = 40,
   mateo: Int = 40,

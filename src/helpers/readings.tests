@@ -10,7 +10,7 @@ import ../history
 import ../pastures { Place }
 import ../reckoning { Reckoning }
 import ../returns { Handover }
-import ./fixture { Family, Valley }
+import ./fixture { Cooperative, Family }
 
 pub fn tonight(viewer: TestClient) -> Board { viewer.send(Server.board.on(none)) }
 
@@ -49,9 +49,9 @@ fn name(board: Board, herd_id: Str) -> Text {
   copy (board.herds.first_where(herd => herd.id == herd_id) else panic("it isn't listed")).name
 }
 
-pub fn lines(coop: Valley) -> List<Text> { summary(tonight(coop.julia)) }
+pub fn lines(coop: Cooperative) -> List<Text> { summary(tonight(coop.julia)) }
 
-pub fn first_matches(coop: Valley) -> List<Text> {
+pub fn first_matches(coop: Cooperative) -> List<Text> {
   tonight(coop.julia).strays.map(it => {
     FirstMatch { day, owner_pasture, finder_pasture } = it.first_match
     "{weekday(day)} at {owner_pasture} and {finder_pasture}"
@@ -71,7 +71,7 @@ fn weekday(day: Date) -> Str {
 }
 
 // The figures of each evening in the history, with Sunday's first.
-pub fn figures(coop: Valley) -> List<Totals> {
+pub fn figures(coop: Cooperative) -> List<Totals> {
   coop.julia.send(Server.history.page(none)).evenings.map(it => it.totals).reversed()
 }
 

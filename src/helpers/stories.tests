@@ -3,7 +3,7 @@ import calls { Seen }
 import server/scenarios { wait }
 import ../returns { Handover }
 import ./actions { begin_return, report }
-import ./fixture { Cooperative, Valley, cooperative, valley }
+import ./fixture { Cooperative, cooperative }
 import ./readings { tonight }
 
 // Rosa is three white short, and Mateo three over.
@@ -15,14 +15,14 @@ pub fn three_short_three_over() -> Cooperative {
 }
 
 // Rosa counted 37 on Sunday and Mateo 43.
-pub fn three_suggested() -> Valley {
-  coop = valley()
+pub fn three_suggested() -> Cooperative {
+  coop = cooperative()
   coop.count(rosa: 37, mateo: 43)
   coop
 }
 
 // On Sunday Mateo confirmed handing over three. It's now Monday, and nobody has reported.
-pub fn left_unfinished() -> (Valley, Seen<Handover>) {
+pub fn left_unfinished() -> (Cooperative, Seen<Handover>) {
   coop = three_suggested()
   begin_return(coop.mateo.herder, 3)
   seen = Seen.of(tonight(coop.julia).returns[0])
