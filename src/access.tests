@@ -5,8 +5,8 @@ import server/two_worlds
 import ../share/fleece { Heads, Tally }
 import ./account { joined, signed_in }
 import ./counts
-import ./helpers/actions { report_at, set_white }
-import ./helpers/fixture { herd_details, off_by }
+import ./helpers/actions { send_count, set_white }
+import ./helpers/fixture { herd_details, tally }
 import ./helpers/readings { place_named, tonight }
 import ./herds
 import ./leads
@@ -54,7 +54,7 @@ test "a herder can't tell how large another's herd is" with scenarios {
     (admin, bo) = (signed_in("admin"), invited("bo"))
     lake = admin.send(Server.pastures.add("Lake"))
     mamani = admin.send(Server.herds.add(herd_details("Mamani", bo.1, lake)))
-    report_at(bo.0, mamani, lake, off_by(white: 3))
+    send_count(bo.0, mamani, lake, tally(white: 43))
     _ = worlds.secretly_either(
       owner: admin,
       outsiders: [bo.0],
@@ -75,8 +75,8 @@ test "a herder can't tell which numbers are waiting for another's herd" with sce
     lake = admin.send(Server.pastures.add("Lake"))
     mamani = admin.send(Server.herds.add(herd_details("Mamani", bo.1, lake)))
     quispe = admin.send(Server.herds.add(herd_details("Quispe", none, lake)))
-    report_at(bo.0, mamani, lake, off_by(white: 3))
-    report_at(admin, quispe, lake, off_by(white: -3))
+    send_count(bo.0, mamani, lake, tally(white: 43))
+    send_count(admin, quispe, lake, tally(white: 37))
     _ = worlds.secretly_either(
       owner: admin,
       outsiders: [bo.0],
@@ -110,7 +110,7 @@ fn add_short_herd(admin: TestClient, home_id: Str, white: Heads) -> Reply {
   var details = herd_details("Quispe", none, home_id)
   details.expected.white = white
   herd_id = admin.send(Server.herds.add(details))
-  report_at(admin, herd_id, home_id, Tally { ..details.expected, white: white - 3 })
+  send_count(admin, herd_id, home_id, Tally { ..details.expected, white: white - 3 })
   admin.post_call(Server.herds.list())
 }
 
@@ -195,11 +195,11 @@ fn add_counted_herd(admin: TestClient, herder: TestClient, name: Str, counted: T
   expected = fleece.by_color(_ => Heads(20))
   details = herds.Details { ..herd_details("{name} herd", id_of(admin, name), home_id), expected }
   herd_id = admin.send(Server.herds.add(details))
-  report_at(herder, herd_id, home_id, expected)
+  send_count(herder, herd_id, home_id, expected)
   sheet = herder.send(Server.counts.sheet(herd_id))
   mistake = Seen.of(sheet.sent?.report else panic("it has just been sent"))
   herder.send(Server.counts.withdraw(sheet.day, herd_id, mistake))
-  report_at(herder, herd_id, home_id, counted)
+  send_count(herder, herd_id, home_id, counted)
   herd_id
 }
 

@@ -1,7 +1,7 @@
 import server/scenarios { anonymous, wait }
 import ./account { joined }
-import ./helpers/actions { change_herd, report, report_at, set_neighbors, set_white }
-import ./helpers/fixture { Cooperative, add_huanca, cooperative, full_herd, herd_details, off_by }
+import ./helpers/actions { change_herd, count, count_all, send_count, set_neighbors, set_white }
+import ./helpers/fixture { Cooperative, add_huanca, cooperative, full_herd, herd_details, tally }
 import ./helpers/readings { summary, tonight }
 import ./herds
 import ./main { play }
@@ -13,16 +13,16 @@ test "a loss waits for a silent neighbor, and is then matched or unexplained" {
   play(() => {
     coop = cooperative()
     _ = add_huanca(coop)
-    report(coop.rosa, white: -3, black: -1)
+    count(coop.rosa, white: 37, black: 4)
     expect summary(tonight(coop.julia))
       == ["Quispe waits on Mamani for 3 white", "Quispe waits on Mamani for 1 black"]
 
     // Elena is still silent, but she's two pastures from Rosa.
-    report(coop.mateo, white: 2)
+    count(coop.mateo, white: 42)
     expect summary(tonight(coop.julia))
       == ["Quispe asks Mamani for 2 white", "Quispe lost 1 white", "Quispe lost 1 black"]
 
-    report(coop.elena, black: 1)
+    count(coop.elena, black: 6)
     board = tonight(coop.julia)
     expect summary(board).last() == "Condori has 1 spare black"
     expect board.totals == Totals {
@@ -43,9 +43,9 @@ test "herds are matched by where they grazed, and not by where they live" {
   play(() => {
     coop = cooperative()
     _ = add_huanca(coop)
-    report(coop.rosa, white: -3)
-    report_at(coop.mateo.herder, coop.mateo.herd_id, coop.far_pampa_id, off_by(white: 3))
-    report_at(coop.elena.herder, coop.elena.herd_id, coop.rosa.home_id, off_by(white: 1))
+    count(coop.rosa, white: 37)
+    count(coop.mateo, white: 43, at: coop.far_pampa_id)
+    count(coop.elena, white: 41, at: coop.rosa.home_id)
     expect summary(tonight(coop.rosa.herder))
       == ["Quispe asks Condori for 1 white", "Quispe lost 2 white", "Mamani has 3 spare white"]
   })
@@ -55,10 +55,10 @@ test "a silent herd is looked for at home and where it last grazed, unless it ha
   play(() => {
     coop = cooperative()
     huanca = add_huanca(coop)
-    report_at(coop.julia, huanca, coop.rosa.home_id, full_herd)
-    report_at(coop.julia, coop.mateo.herd_id, coop.far_pampa_id, full_herd)
+    send_count(coop.julia, huanca, coop.rosa.home_id, full_herd)
+    count(coop.mateo, at: coop.far_pampa_id, by: coop.julia)
     wait(24h)
-    report(coop.rosa, white: -1)
+    count(coop.rosa, white: 39)
     expect summary(tonight(coop.julia)) == ["Quispe waits on Mamani and Huanca for 1 white"]
 
     for id in [huanca, coop.mateo.herd_id] {
@@ -66,7 +66,7 @@ test "a silent herd is looked for at home and where it last grazed, unless it ha
     }
 
     wait(24h)
-    report(coop.rosa, white: -1)
+    count(coop.rosa, white: 39)
     expect summary(tonight(coop.julia)) == ["Quispe lost 1 white"]
   })
 }
@@ -75,9 +75,9 @@ test "retiring a silent herd in the morning doesn't make last night's count comp
   play(() => {
     coop = cooperative()
     huanca = add_huanca(coop)
-    report(coop.rosa, white: -3)
-    report(coop.elena)
-    report_at(coop.julia, huanca, coop.far_pampa_id, full_herd)
+    count(coop.rosa, white: 37)
+    count(coop.elena)
+    send_count(coop.julia, huanca, coop.far_pampa_id, full_herd)
     wait(5h)
     change_herd(coop.julia, coop.mateo.herd_id, herd => herd.is_retired = true)
     sunday = tonight(coop.julia)
@@ -97,8 +97,8 @@ test "a closed evening keeps the herds and the map that it had" {
   play(() => {
     coop = cooperative()
     huanca = add_huanca(coop)
-    report(coop.rosa, white: -3)
-    report(coop.mateo, white: 3)
+    count(coop.rosa, white: 37)
+    count(coop.mateo, white: 43)
     sunday = tonight(coop.julia)
     wait(24h)
     set_neighbors(coop.julia, "Lake", [])
@@ -127,7 +127,7 @@ test "someone with no herd isn't shown the board" {
 // Adds a herd that nobody keeps, and counts it at home.
 fn add_counted(coop: Cooperative, name: Name, home_id: Str, white: Int) {
   herd_id = coop.julia.send(Server.herds.add(herd_details(name, none, home_id)))
-  report_at(coop.julia, herd_id, home_id, off_by(white: white - 40))
+  send_count(coop.julia, herd_id, home_id, tally(white: white))
 }
 
 test "extras that one herd gives up for others go to the shortage of the same size" {
@@ -135,7 +135,7 @@ test "extras that one herd gives up for others go to the shortage of the same si
     coop = cooperative()
     add_counted(coop, "Huanca", coop.rosa.home_id, 37)
     add_counted(coop, "Ticona", coop.mateo.home_id, 37)
-    coop.count(rosa: 35, mateo: 43, elena: 43)
+    count_all(coop, rosa: 35, mateo: 43, elena: 43)
     expect summary(tonight(coop.julia)).sorted() == [
       "Huanca asks Mamani for 3 white",
       "Quispe lost 5 white",
@@ -152,7 +152,7 @@ test "extras that one herd gives up for others go to the shortage on the same pa
     add_counted(coop, "Ticona", coop.mateo.home_id, 37)
     add_counted(coop, "Apaza", coop.elena.home_id, 37)
     add_counted(coop, "Yupanqui", coop.far_pampa_id, 43)
-    coop.count(rosa: 37, mateo: 43, elena: 43)
+    count_all(coop, rosa: 37, mateo: 43, elena: 43)
     expect summary(tonight(coop.julia)).sorted() == [
       "Apaza asks Yupanqui for 3 white",
       "Huanca asks Condori for 3 white",

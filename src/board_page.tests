@@ -2,8 +2,8 @@
 import test_tabs { css }
 import server/scenarios { becomes_true }
 import ./account { joined, signed_in }
-import ./helpers/actions { begin_return, change_herd, report, report_at, set_phone }
-import ./helpers/fixture { Cooperative, Family, add_huanca, cooperative, full_herd, off_by }
+import ./helpers/actions { begin_return, change_herd, count, send_count, set_phone }
+import ./helpers/fixture { Cooperative, add_huanca, cooperative, full_herd }
 import ./helpers/readings { tonight }
 import ./main { play }
 import ./people { id_of }
@@ -15,9 +15,9 @@ fn mixed_evening() -> Cooperative {
   coop = cooperative()
   huanca = add_huanca(coop)
   change_herd(coop.julia, huanca, herd => herd.home_id = coop.elena.home_id)
-  report(coop.rosa, white: -7, black: 1)
-  report(coop.mateo, white: 3)
-  report(coop.elena, black: -2)
+  count(coop.rosa, white: 33, black: 6)
+  count(coop.mateo, white: 43)
+  count(coop.elena, black: 3)
   coop
 }
 
@@ -51,7 +51,7 @@ test "the map has each herd where it grazed, and an arrow from the finder to the
     expect tab.texts(css(".trail text")) == ["3"]
     expect (tab.attribute(css(".trail path"), "transform") else "").starts_with("matrix(-1")
 
-    report_at(coop.julia, huanca, coop.far_pampa_id, full_herd)
+    send_count(coop.julia, huanca, coop.far_pampa_id, full_herd)
     tab.reload()
     expect tab.texts(css(".pasture text"))[6..] == ["Far Pampa", "Huanca ✓"]
   })
@@ -62,9 +62,9 @@ test "herds that share a pasture need no arrow, and their notes are on the lead"
     coop = cooperative()
     huanca = add_huanca(coop)
     lake = coop.rosa.home_id
-    for id in [coop.elena.herd_id, huanca] { report_at(coop.julia, id, lake, full_herd) }
-    report_at(coop.julia, coop.rosa.herd_id, lake, off_by(white: -1), note: "A cria.")
-    report_at(coop.julia, coop.mateo.herd_id, lake, off_by(white: 1), note: "It's limping.")
+    for id in [coop.elena.herd_id, huanca] { send_count(coop.julia, id, lake, full_herd) }
+    count(coop.rosa, white: 39, at: lake, note: "A cria.", by: coop.julia)
+    count(coop.mateo, white: 41, at: lake, note: "It's limping.", by: coop.julia)
     tab = coop.julia.open_tab("/")
     expect tab.texts(css(".pasture text"))[..4] == ["Lake", "Quispe −1", "Mamani +1", "and 2 more"]
     expect tab.count(css(".trail")) == 0
@@ -76,10 +76,9 @@ test "herds that share a pasture need no arrow, and their notes are on the lead"
 test "a herder whose own herd is complete can still be read, and called" {
   play(() => {
     coop = cooperative()
-    Family { herder, herd_id, home_id, .. } = coop.mateo
-    set_phone(herder, "951 000 111")
-    report(coop.rosa, white: -3)
-    report_at(herder, herd_id, home_id, full_herd, note: "I saw three white in the gully.")
+    set_phone(coop.mateo.herder, "951 000 111")
+    count(coop.rosa, white: 37)
+    count(coop.mateo, note: "I saw three white in the gully.")
     shown = coop.rosa.herder.open_tab("/board").screen()
     expect shown.contains("I saw three white in the gully.")
     expect shown.contains("951 000 111")
@@ -96,9 +95,8 @@ test "however the counts came out, the board has each note and number that it wa
     }
 
     // Elena stays silent.
-    for (family, white) in [(coop.rosa, each(-2, 0)), (coop.mateo, each(2, 0))] {
-      note = "A note from {family.herd_id}."
-      report_at(family.herder, family.herd_id, family.home_id, off_by(white: white), note: note)
+    for (family, white) in [(coop.rosa, each(38, 40)), (coop.mateo, each(42, 40))] {
+      count(family, white: white, note: "A note from {family.herd_id}.")
     }
 
     if tonight(coop.julia).totals.suggested > 0 and each(false, true) {
@@ -134,11 +132,11 @@ test "a herder's first screen has only what concerns their herd" {
 test "a silent herder is told who is waiting, and their count reaches that herder's screen" {
   play(() => {
     coop = cooperative()
-    report(coop.rosa, white: -3, black: -1)
+    count(coop.rosa, white: 37, black: 4)
     (rosa, mateo) = (coop.rosa.herder.open_tab("/"), coop.mateo.herder.open_tab("/"))
     expect mateo.is_visible("Animals are missing near you. Your count could help Rosa.")
     expect coop.elena.herder.open_tab("/").count(css(".alert")) == 0
-    report(coop.mateo, white: 3)
+    count(coop.mateo, white: 43)
     expect becomes_true(10s, () => rosa.is_visible("Talk to Mateo"))
   })
 }
@@ -149,13 +147,13 @@ test "all is only said to be well once every herd has reported" {
     huanca = add_huanca(coop)
     tab = coop.julia.open_tab("/board")
     expect tab.is_visible("No counts have come in.")
-    for family in [coop.rosa, coop.mateo, coop.elena] { report(family) }
+    for family in [coop.rosa, coop.mateo, coop.elena] { count(family) }
     tab.reload()
     expect tab.is_visible("No count so far is short, but some herds haven't reported.")
     expect tab.texts(css(".outcome")) == ["Complete", "Hasn't reported", "Complete", "Complete"]
     expect tab.is_visible("Count for Huanca")
 
-    report_at(coop.julia, huanca, coop.far_pampa_id, full_herd)
+    send_count(coop.julia, huanca, coop.far_pampa_id, full_herd)
     tab.reload()
     expect tab.is_visible("Every herd has reported, and no animal is missing.")
   })

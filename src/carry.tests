@@ -1,8 +1,8 @@
-// Strays that aren't fetched on the evening when they're found. Each number is of white.
+// Strays that aren't fetched on the evening when they're found.
 import calls { Seen }
 import server/scenarios { kill, start, wait }
 import ./board { Board }
-import ./helpers/actions { begin_return, change_herd, count_white }
+import ./helpers/actions { begin_return, change_herd, count, count_all }
 import ./helpers/fixture { cooperative }
 import ./helpers/readings { figures, first_matches, how_long, lines, place_named, tonight }
 import ./helpers/stories { three_suggested }
@@ -17,7 +17,7 @@ test "a suggestion follows its herds apart, and its return belongs to the open e
     coop = three_suggested()
     (sunday, spring) = (tonight(coop.julia), coop.elena.home_id)
     wait(24h)
-    coop.count(rosa: 37, mateo: 43, mateo_at: spring)
+    count_all(coop, rosa: 37, mateo: 43, mateo_at: spring)
     expect lines(coop) == ["Quispe asks Mamani for 3 white"]
     expect first_matches(coop) == ["Sunday at Lake and Ridge"]
     begin_return(coop.rosa.herder, 3)
@@ -26,7 +26,7 @@ test "a suggestion follows its herds apart, and its return belongs to the open e
     expect coop.julia.send(Server.board.on(sunday.day)) == Board { ..sunday, is_open: false }
 
     wait(24h)
-    coop.count(rosa: 37, mateo: 43, mateo_at: spring)
+    count_all(coop, rosa: 37, mateo: 43, mateo_at: spring)
     expect lines(coop) == ["Quispe lost 3 white", "Mamani has 3 spare white"]
     expect how_long(tonight(coop.julia))
       == ["Quispe -3 white since Tuesday", "Mamani 3 white since Tuesday"]
@@ -38,7 +38,7 @@ test "a carried suggestion shrinks with the counts, and doesn't grow back" {
     coop = three_suggested()
     for (mateo, suggested, unexplained, spare) in [(44, 3, 2, 1), (41, 1, 4, 0), (43, 1, 4, 2)] {
       wait(24h)
-      coop.count(rosa: 35, mateo: mateo, mateo_at: coop.elena.home_id)
+      count_all(coop, rosa: 35, mateo: mateo, mateo_at: coop.elena.home_id)
       board = tonight(coop.julia)
       expect (board.totals.suggested, board.totals.unexplained) == (suggested, unexplained)
       expect board.reckoning.unclaimed.sum(it => Int(it.animals)) == spare
@@ -51,8 +51,8 @@ test "a suggestion is kept through silence and a restart, and a corrected slip r
   play(() => {
     coop = three_suggested()
     wait(24h)
-    count_white(coop.rosa, 37, at: coop.far_pampa_id)
-    count_white(coop.elena, 40)
+    count(coop.rosa, white: 37, at: coop.far_pampa_id)
+    count(coop.elena)
     expect lines(coop) == ["Quispe waits on Mamani for 3 white"]
     wait(24h)
     expect lines(coop) == [] and tonight(coop.julia).totals.missing == 0
@@ -60,10 +60,10 @@ test "a suggestion is kept through silence and a restart, and a corrected slip r
     start([])
 
     wait(24h)
-    count_white(coop.rosa, 37, at: coop.far_pampa_id)
-    count_white(coop.elena, 40)
+    count(coop.rosa, white: 37, at: coop.far_pampa_id)
+    count(coop.elena)
     for mateo in [43, 40, 43] {
-      count_white(coop.mateo, mateo)
+      count(coop.mateo, white: mateo)
       if mateo == 40 {
         expect lines(coop) == ["Quispe lost 3 white"]
       } else {
@@ -78,7 +78,7 @@ test "a return uses up the carried suggestion that it was begun from" {
   play(() => {
     coop = three_suggested()
     wait(24h)
-    coop.count(rosa: 35, mateo: 45, mateo_at: coop.elena.home_id)
+    count_all(coop, rosa: 35, mateo: 45, mateo_at: coop.elena.home_id)
     begin_return(coop.rosa.herder, 2)
     expect lines(coop)
       == ["Quispe asks Mamani for 1 white", "Quispe lost 2 white", "Mamani has 2 spare white"]
@@ -95,7 +95,7 @@ test "a new match joins the carried suggestion, whose pastures keep the names th
     renamed = pastures.Details { ..ridge.details, name: "Crest" }
     _ = coop.julia.send(Server.pastures.update(ridge.id, calls.Edit.of(ridge.details, renamed)))
     for pasture_id in [coop.rosa.home_id, coop.far_pampa_id] {
-      coop.count(rosa: 35, mateo: 45, mateo_at: pasture_id)
+      count_all(coop, rosa: 35, mateo: 45, mateo_at: pasture_id)
       expect lines(coop) == ["Quispe asks Mamani for 5 white"]
       expect first_matches(coop) == ["Sunday at Lake and Ridge"]
       wait(24h)
@@ -107,11 +107,11 @@ test "a kept suggestion reserves nothing, but goes first once its owner reports"
   play(() => {
     coop = three_suggested()
     wait(24h)
-    count_white(coop.mateo, 43, at: coop.elena.home_id)
-    count_white(coop.elena, 37)
+    count(coop.mateo, white: 43, at: coop.elena.home_id)
+    count(coop.elena, white: 37)
     expect lines(coop) == ["Condori asks Mamani for 3 white"]
     wait(24h)
-    coop.count(rosa: 38, mateo: 43, elena: 37, mateo_at: coop.far_pampa_id)
+    count_all(coop, rosa: 38, mateo: 43, elena: 37, mateo_at: coop.far_pampa_id)
     expect lines(coop) == [
       "Quispe asks Mamani for 2 white",
       "Condori asks Mamani for 1 white",
@@ -124,10 +124,10 @@ test "suggestions that are as old go by herd name, whatever its case or accents"
   play(() => {
     (coop, (name, is_first)) =
       (cooperative(), each(("Quispe", false), ("apaza", true), ("Ávila", true)))
-    coop.count(rosa: 37, mateo: 46, elena: 37)
+    count_all(coop, rosa: 37, mateo: 46, elena: 37)
     wait(24h)
     change_herd(coop.julia, coop.rosa.herd_id, herd => herd.name = name)
-    coop.count(rosa: 37, mateo: 43, elena: 37)
+    count_all(coop, rosa: 37, mateo: 43, elena: 37)
     (first, second) = if is_first { (name, "Condori") } else { ("Condori", name) }
     expect lines(coop) == ["{first} asks Mamani for 3 white", "{second} lost 3 white"]
   })
@@ -138,14 +138,14 @@ test "nothing waits on a finder after his herd's last evening" {
     coop = three_suggested()
     wait(24h)
     change_herd(coop.julia, coop.mateo.herd_id, herd => herd.is_retired = true)
-    count_white(coop.rosa, 37, at: coop.far_pampa_id)
+    count(coop.rosa, white: 37, at: coop.far_pampa_id)
     expect lines(coop) == ["Quispe waits on Mamani for 3 white"]
     wait(24h)
     if each(false, true) {
       change_herd(coop.julia, coop.mateo.herd_id, herd => herd.is_retired = false)
     }
 
-    count_white(coop.rosa, 37, at: coop.far_pampa_id)
+    count(coop.rosa, white: 37, at: coop.far_pampa_id)
     expect lines(coop) == ["Quispe lost 3 white"]
   })
 }

@@ -6,7 +6,7 @@ import server/scenarios { kill, start, wait }
 import ./account { signed_in }
 import ./board { Board }
 import ./counts
-import ./helpers/actions { count_white }
+import ./helpers/actions { count }
 import ./helpers/fixture { Cooperative, Family, cooperative }
 import ./helpers/readings { tonight }
 import ./leads
@@ -264,7 +264,7 @@ fn Model.count(edit self, coop: Cooperative, herder: Herder, off: Int, at: Pastu
     family_of(coop, Herder.all[Int(at)]).home_id
   }
 
-  count_white(family_of(coop, herder), 40 + off, at: pasture_id)
+  count(family_of(coop, herder), white: 40 + off, at: pasture_id)
   if off > max(0, @counts.get(herder)?.off else 0) { @new_rulings.retain(pair => pair.1 != herder) }
   @counts[herder] = Counted { off, at }
   @last_sent[Int(herder)] = off

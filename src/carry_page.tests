@@ -3,7 +3,7 @@ import calls { Edit }
 import test_tabs { css }
 import server/scenarios { wait }
 import ./board { Board }
-import ./helpers/actions { change_herd, count_white, report }
+import ./helpers/actions { change_herd, count, count_all }
 import ./helpers/fixture { cooperative }
 import ./helpers/readings { tonight }
 import ./helpers/stories { left_unfinished, three_suggested }
@@ -21,11 +21,11 @@ test "unexplained losses say since when, and the longest is first" {
     (coop, is_rosa_first) = (cooperative(), each(true, false))
     (first, second) = if is_rosa_first { (coop.rosa, coop.elena) } else { (coop.elena, coop.rosa) }
     (first_name, second_name) = if is_rosa_first { ("Rosa", "Elena") } else { ("Elena", "Rosa") }
-    for white in [0, -3, -3] {
-      if white != 0 { wait(24h) }
-      report(first, black: -1)
-      report(coop.mateo)
-      report(second, white: white)
+    for white in [40, 37, 37] {
+      if white != 40 { wait(24h) }
+      count(first, black: 4)
+      count(coop.mateo)
+      count(second, white: white)
     }
 
     (tab, tuesday) = (coop.julia.open_tab("/"), tonight(coop.julia))
@@ -40,9 +40,9 @@ test "unexplained losses say since when, and the longest is first" {
     change = Edit.of(saved.details, changed)
     _ = coop.julia.send(Server.herds.update(first.herd_id, change, saved.tomorrow))
     wait(24h)
-    report(first, black: -1)
-    report(coop.mateo)
-    report(second, white: -3)
+    count(first, black: 4)
+    count(coop.mateo)
+    count(second, white: 37)
     later = coop.julia.open_tab("/")
     expect later.texts(css(losses)) == white
     later.visit("/history/{tuesday.day}")
@@ -54,9 +54,9 @@ test "unexplained losses say since when, and the longest is first" {
 test "a silent herd's page and its line say what it was last left with, and no figure does" {
   play(() => {
     coop = cooperative()
-    coop.count(rosa: 37, mateo: 43)
+    count_all(coop, rosa: 37, mateo: 43)
     wait(24h)
-    count_white(coop.rosa, 37, at: coop.far_pampa_id)
+    count(coop.rosa, white: 37, at: coop.far_pampa_id)
     monday = coop.julia.open_tab("/")
     expect monday.texts(css("tbody .badge, tbody .since, .last-left > span")) == [
       "Hasn't reported",
@@ -76,7 +76,7 @@ test "a silent herd's page and its line say what it was last left with, and no f
     julia.click("Count for Quispe")
     expect julia.texts(left) == [hers]
 
-    count_white(coop.rosa, 38)
+    count(coop.rosa, white: 38)
     rosa.reload()
     expect rosa.count(left) == 0
   })
@@ -85,9 +85,9 @@ test "a silent herd's page and its line say what it was last left with, and no f
 test "a carried suggestion's card gives its first match, and is answered like any other" {
   play(() => {
     coop = cooperative()
-    coop.count(rosa: 37, mateo: 43)
+    count_all(coop, rosa: 37, mateo: 43)
     wait(24h)
-    coop.count(rosa: 37, mateo: 43, mateo_at: coop.elena.home_id)
+    count_all(coop, rosa: 37, mateo: 43, mateo_at: coop.elena.home_id)
     rosa = coop.rosa.herder.open_tab("/")
     expect rosa.texts(css(".suggested :is(h3, .animals, .since, .first-match)")) == [
       "Talk to Mateo",
@@ -107,8 +107,8 @@ test "the arrow between herds that have moved apart doesn't cover the pasture be
   play(() => {
     coop = three_suggested()
     wait(24h)
-    coop.count(rosa: 37, mateo: 43, mateo_at: coop.elena.home_id)
-    count_white(coop.elena, 40, at: coop.mateo.home_id)
+    count_all(coop, rosa: 37, mateo: 43, mateo_at: coop.elena.home_id)
+    count(coop.elena, at: coop.mateo.home_id)
     tab = coop.julia.open_tab("/")
     expect tab.texts(css(".trail text")) == ["3"]
     arrow = tab.bounding_box(css(".trail"))
@@ -120,18 +120,18 @@ test "a silent finder is told that animals are missing near him only while they 
   play(() => {
     coop = three_suggested()
     wait(24h)
-    count_white(coop.rosa, 37, at: coop.far_pampa_id)
+    count(coop.rosa, white: 37, at: coop.far_pampa_id)
     (mateo, alerts) = (coop.mateo.herder.open_tab("/"), css("main > .alert"))
     expect mateo.texts(alerts) == ["Your count could help Rosa."]
-    count_white(coop.elena, 39)
+    count(coop.elena, white: 39)
     mateo.reload()
     expect mateo.texts(alerts) == [
       "Animals are missing near you. Your count could help Elena.",
       "Your count could help Rosa.",
     ]
 
-    count_white(coop.elena, 40)
-    count_white(coop.rosa, 37)
+    count(coop.elena)
+    count(coop.rosa, white: 37)
     mateo.reload()
     expect mateo.texts(alerts) == ["Animals are missing near you. Your count could help Rosa."]
   })
@@ -140,9 +140,9 @@ test "a silent finder is told that animals are missing near him only while they 
 test "a loss is near a silent herd if it's by its home, or by where it was last counted" {
   play(() => {
     coop = cooperative()
-    coop.count(mateo_at: coop.far_pampa_id)
+    count_all(coop, mateo_at: coop.far_pampa_id)
     wait(24h)
-    count_white(coop.rosa, 37, at: each(coop.rosa.home_id, coop.far_pampa_id))
+    count(coop.rosa, white: 37, at: each(coop.rosa.home_id, coop.far_pampa_id))
     expect coop.mateo.herder.open_tab("/").texts(css("main > .alert"))
       == ["Animals are missing near you. Your count could help Rosa."]
   })
@@ -153,7 +153,7 @@ const held = ".earlier :is(h3, .animals, p.muted, .begun, .alert, button)"
 test "Rosa confirms an earlier return from the open evening, and the history counts it once" {
   play(() => {
     (coop, _) = left_unfinished()
-    coop.count(rosa: 38, mateo: 43)
+    count_all(coop, rosa: 38, mateo: 43)
     rosa = coop.rosa.herder.open_tab("/")
     begun = "Begun on Sunday, Feb 28, as a return of 3"
     expect rosa.texts(css(held))
@@ -174,7 +174,7 @@ test "Rosa confirms an earlier return from the open evening, and the history cou
 test "above an earlier return whose owner is silent, the board doesn't say that nothing is missing" {
   play(() => {
     (coop, _) = left_unfinished()
-    count_white(coop.mateo, 43)
+    count(coop.mateo, white: 43)
     expect coop.julia.open_tab("/").texts(css(".findings :is(.empty, .animals)"))
       == ["No count so far is short, but some herds haven't reported.", "3 white"]
   })
@@ -183,7 +183,7 @@ test "above an earlier return whose owner is silent, the board doesn't say that 
 test "a closed evening goes on listing what a return held there, after it's called off" {
   play(() => {
     (coop, _) = left_unfinished()
-    count_white(coop.mateo, 43)
+    count(coop.mateo, white: 43)
     monday = tonight(coop.julia).day
     wait(24h)
     mateo = coop.mateo.herder.open_tab("/")

@@ -1,8 +1,8 @@
-// Correcting the number on a return. Each number is of white.
+// Correcting the number on a return.
 import calls { Seen }
 import tasks
 import server/scenarios { kill, start, wait }
-import ./helpers/actions { begin_return, change_herd, correct_return, count_white, set_white }
+import ./helpers/actions { begin_return, change_herd, correct_return, count, count_all, set_white }
 import ./helpers/fixture { Cooperative, cooperative }
 import ./helpers/readings { figures, first_matches, first_return, is_ok, lines, progress, tonight }
 import ./helpers/stories { three_suggested }
@@ -50,7 +50,7 @@ test "animals that are taken off may be suggested for someone else, and can't th
     coop = three_suggested()
     mateo = coop.mateo.herder
     begin_return(mateo, 3)
-    count_white(coop.elena, 38, at: coop.mateo.home_id)
+    count(coop.elena, white: 38, at: coop.mateo.home_id)
     expect lines(coop) == ["Condori lost 2 white"]
     correct_return(mateo, "1")
     expect lines(coop) == ["Condori asks Mamani for 2 white", "Quispe lost 2 white"]
@@ -63,9 +63,9 @@ test "a return can be raised to the largest herd, and lowered again" {
     coop = cooperative()
     set_white(coop.julia, coop.rosa.herd_id, 9_999, :tonight)
     set_white(coop.julia, coop.mateo.herd_id, 0, :tonight)
-    coop.count(rosa: 0, mateo: 9_999)
+    count_all(coop, rosa: 0, mateo: 9_999)
     wait(24h)
-    coop.count(rosa: 0, mateo: 9_999)
+    count_all(coop, rosa: 0, mateo: 9_999)
     mateo = coop.mateo.herder
     begin_return(mateo, 1)
     for animals in [9_999, 1] {
@@ -136,13 +136,13 @@ test "what's taken off a carried suggestion's return goes back to it, and both c
   play(() => {
     coop = three_suggested()
     wait(24h)
-    coop.count(rosa: 37, mateo: 43, mateo_at: coop.elena.home_id)
+    count_all(coop, rosa: 37, mateo: 43, mateo_at: coop.elena.home_id)
     begin_return(coop.mateo.herder, 3)
     correct_return(coop.mateo.herder, "1")
     expect lines(coop) == ["Quispe asks Mamani for 2 white"]
     expect first_matches(coop) == ["Sunday at Lake and Ridge"]
     wait(24h)
-    coop.count(rosa: 37, mateo: 43, mateo_at: coop.elena.home_id)
+    count_all(coop, rosa: 37, mateo: 43, mateo_at: coop.elena.home_id)
     expect lines(coop) == ["Mamani holds 1 white for Quispe", "Quispe asks Mamani for 2 white"]
   })
 }
@@ -189,11 +189,11 @@ test "a suggested animal that's added to a return and begun in another is in onl
 // Sunday's return of 2 is unfinished, and on Monday another `more` of Rosa's are with Mateo.
 fn with_a_return_held(more: Int, suggested: Int = 0) -> (Cooperative, Seen<Handover>) {
   coop = cooperative()
-  coop.count(rosa: 38 - suggested, mateo: 42 + suggested)
+  count_all(coop, rosa: 38 - suggested, mateo: 42 + suggested)
   begin_return(coop.mateo.herder, 2)
   sundays = first_return(coop.julia)
   wait(24h)
-  coop.count(rosa: 38 - suggested - more, mateo: 42 + suggested + more)
+  count_all(coop, rosa: 38 - suggested - more, mateo: 42 + suggested + more)
   (coop, sundays)
 }
 
@@ -202,7 +202,7 @@ test "carried strays that are added to a newly matched return aren't suggested a
     (coop, sundays) = with_a_return_held(4)
     mateo = coop.mateo.herder
     begin_return(mateo, 1)
-    count_white(coop.mateo, 46, at: coop.far_pampa_id)
+    count(coop.mateo, white: 46, at: coop.far_pampa_id)
     mateo.send(Server.returns.call_off(sundays))
     expect progress(mateo) == (0, 1, 2)
     for animals in [2, 3, 2, 1, 3] {
@@ -221,7 +221,7 @@ test "new matches that are added to a return of carried strays use up no others 
     begin_return(mateo, 1)
     correct_return(mateo, "3")
     if each(false, true) { correct_return(mateo, "1") }
-    count_white(coop.mateo, 45, at: coop.far_pampa_id)
+    count(coop.mateo, white: 45, at: coop.far_pampa_id)
     expect tonight(mateo).totals.suggested == 0
     mateo.send(Server.returns.call_off(sundays))
     expect lines(coop)[0] == "Quispe asks Mamani for 2 white"
@@ -234,9 +234,9 @@ test "new matches that a return begins with use up no strays that an earlier ret
     (mateo, has_moved) = (coop.mateo.herder, each(true, false))
     begin_return(mateo, 3)
     if has_moved {
-      count_white(coop.mateo, 45, at: coop.far_pampa_id)
+      count(coop.mateo, white: 45, at: coop.far_pampa_id)
     } else {
-      count_white(coop.elena, 38, at: coop.mateo.home_id)
+      count(coop.elena, white: 38, at: coop.mateo.home_id)
     }
 
     mateo.send(Server.returns.call_off(sundays))
@@ -252,9 +252,9 @@ test "a carried stray that's taken off one return is its owner's, whatever a sec
     coop = three_suggested()
     mateo = coop.mateo.herder
     wait(24h)
-    coop.count(rosa: 35, mateo: 45)
+    count_all(coop, rosa: 35, mateo: 45)
     for animals in [2, 3] { begin_return(mateo, animals) }
-    count_white(coop.elena, 38, at: coop.mateo.home_id)
+    count(coop.elena, white: 38, at: coop.mateo.home_id)
     correct_return(mateo, "1")
     expect progress(mateo) == (0, 4, 1)
     expect lines(coop) == ["Quispe asks Mamani for 1 white", "Condori lost 2 white"]

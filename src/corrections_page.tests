@@ -1,4 +1,4 @@
-// A herder corrects the number on a return from its card. Each number is of white.
+// A herder corrects the number on a return from its card.
 import test_tabs { BrowserTab, css }
 import time
 import server/scenarios { becomes_true, wait }

@@ -3,8 +3,8 @@ import test_tabs { BrowserTab, css }
 import server/saved_state
 import server/scenarios { anonymous, kill, start, wait }
 import ./account { joined }
-import ./helpers/actions { change_herd, report, report_at, set_white, withdraw_count }
-import ./helpers/fixture { add_huanca, cooperative, full_herd, off_by }
+import ./helpers/actions { change_herd, count, send_count, set_white, withdraw_count }
+import ./helpers/fixture { add_huanca, cooperative, full_herd, tally }
 import ./helpers/readings { place_named, summary, tonight, white_on_sheet }
 import ./herds
 import ./main { play }
@@ -98,7 +98,7 @@ test "the coordinator enters a count, and the herder sees who did" with test_tab
 test "one count doesn't silently replace another that its sender hasn't seen" {
   play(() => {
     coop = cooperative()
-    report(coop.rosa, white: -3)
+    count(coop.rosa, white: 37)
     day = coop.julia.send(Server.counts.sheet(coop.rosa.herd_id)).day
     by_radio = Edit.of(none, some(Report { pasture_id: coop.rosa.home_id, counted: full_herd }))
     expect coop.julia.send(Server.counts.send(day, coop.rosa.herd_id, by_radio)) fails e
@@ -110,7 +110,7 @@ test "nobody else reads, sends or withdraws a herd's count" {
   play(() => {
     coop = cooperative()
     (quispe, stranger) = (coop.rosa.herd_id, joined("mal"))
-    report(coop.rosa, white: -3)
+    count(coop.rosa, white: 37)
     sheet = coop.rosa.herder.send(Server.counts.sheet(quispe))
     sent = (sheet.sent else never).report
     forged = Edit.of(some(sent), some(Report { ..sent, counted: full_herd }))
@@ -128,7 +128,7 @@ test "a closed evening takes no count, and the next starts silent where the herd
   play(() => {
     coop = cooperative()
     (rosa, quispe) = (coop.rosa.herder, coop.rosa.herd_id)
-    report_at(rosa, quispe, coop.far_pampa_id, off_by(white: -3))
+    count(coop.rosa, white: 37, at: coop.far_pampa_id)
     sunday = rosa.send(Server.counts.sheet(quispe))
     sent = (sunday.sent else never).report
     wait(11h)
@@ -147,7 +147,7 @@ test "a closed evening takes no count, and the next starts silent where the herd
 test "a page that's open at 3 pm moves on to the new evening" with test_tabs {
   play(() => {
     rosa = cooperative().rosa
-    report(rosa, white: -3)
+    count(rosa, white: 37)
     wait(10h + 59m)
     tab = rosa.herder.open_tab("/")
     expect tab.is_visible("65 of 68 counted at Lake")
@@ -161,9 +161,9 @@ test "a correction keeps the evening's numbers, until new ones are brought forwa
   play(() => {
     coop = cooperative()
     (rosa, quispe) = (coop.rosa.herder, coop.rosa.herd_id)
-    report(coop.rosa)
+    count(coop.rosa)
     set_white(coop.julia, quispe, 35, :tomorrow)
-    report(coop.rosa, black: -1)
+    count(coop.rosa, black: 4)
     expect rosa.send(Server.counts.sheet(quispe)).expected == full_herd
 
     office = coop.julia.open_tab("/herds/{quispe}")
@@ -177,17 +177,17 @@ test "a morning sale makes no extras of last night's count, whether that's late 
   play(() => {
     coop = cooperative()
     (mateo, is_late) = (coop.mateo, each(true, false))
-    report(coop.rosa, white: -3)
-    if not is_late { report(mateo) }
+    count(coop.rosa, white: 37)
+    if not is_late { count(mateo) }
     set_white(coop.julia, mateo.herd_id, 37, :tomorrow)
     if not is_late { withdraw_count(mateo) }
-    report(mateo)
+    count(mateo)
     expect summary(tonight(coop.julia)) == ["Quispe lost 3 white"]
     expect white_on_sheet(mateo) == 40
 
     wait(24h)
     expect white_on_sheet(mateo) == 37
-    report(mateo, white: -3)
+    count(mateo, white: 37)
     expect summary(tonight(coop.julia)).is_empty()
   })
 }
@@ -197,7 +197,7 @@ test "a count and new numbers that are sent at the same moment agree, whichever 
     coop = cooperative()
     (mateo, is_from_tonight) = (coop.mateo, each(false, true))
     saved = coop.julia.send(Server.herds.one(mateo.herd_id))
-    fewer = herds.Details { ..saved.details, expected: off_by(white: -3) }
+    fewer = herds.Details { ..saved.details, expected: tally(white: 37) }
     begins = if is_from_tonight { saved.tonight } else { saved.tomorrow }
     selling = Server.herds.update(mateo.herd_id, Edit.of(saved.details, fewer), begins)
     counted = Edit.of(none, some(Report { pasture_id: mateo.home_id, counted: full_herd }))
@@ -230,7 +230,7 @@ test "a count from an earlier release keeps its numbers, even when it's withdraw
   register.herds["mamani"] = herd
   db.registers.put(day, register)
   _ = send(edit db, edit tx, day, "mamani", Edit.of(none, some(sent)))
-  register.herds["mamani"] = Herd { ..herd, expected: Private("mamani", off_by(white: -3)) }
+  register.herds["mamani"] = Herd { ..herd, expected: Private("mamani", tally(white: 37)) }
   db.registers.put(day, register)
 
   withdraw(edit db, edit tx, day, "mamani", Seen.of(sent))
@@ -242,18 +242,18 @@ test "a count needs a pasture that exists and a herd that hasn't left" {
   play(() => {
     coop = cooperative()
     huanca = add_huanca(coop)
-    expect report_at(coop.julia, huanca, "nowhere", full_herd) fails e
+    expect send_count(coop.julia, huanca, "nowhere", full_herd) fails e
       and e.message == "Choose one of the pastures."
 
-    report_at(coop.julia, huanca, coop.julia.send(Server.pastures.add("Bog")), full_herd)
+    send_count(coop.julia, huanca, coop.julia.send(Server.pastures.add("Bog")), full_herd)
     expect coop.julia.send(Server.pastures.remove(Seen.of(place_named(coop.julia, "Bog")))) fails e
       and e.message == "A herd was counted there this evening."
 
     change_herd(coop.julia, coop.rosa.herd_id, herd => herd.is_retired = true)
-    expect report(coop.rosa) fails e and e.kind is :forbidden
-    report_at(coop.julia, coop.rosa.herd_id, coop.rosa.home_id, full_herd)
+    expect count(coop.rosa) fails e and e.kind is :forbidden
+    count(coop.rosa, by: coop.julia)
     wait(24h)
-    expect report_at(coop.julia, coop.rosa.herd_id, coop.rosa.home_id, full_herd) fails e
+    expect count(coop.rosa, by: coop.julia) fails e
       and e.message == "That herd has left the cooperative."
   })
 }

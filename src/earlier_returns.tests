@@ -1,9 +1,9 @@
-// Returns that still lack a confirmation when the next evening opens. Each number is of white.
+// Returns that still lack a confirmation when the next evening opens.
 import calls { Seen }
 import tasks
 import server/scenarios { wait }
 import ./board
-import ./helpers/actions { begin_return, count_white }
+import ./helpers/actions { begin_return, count, count_all }
 import ./helpers/fixture { cooperative }
 import ./helpers/readings { figures, first_matches, how_long, lines, tonight }
 import ./helpers/stories { left_unfinished, three_suggested }
@@ -17,13 +17,13 @@ test "an earlier return holds its animals all evening, and is counted on the one
     (coop, seen) = left_unfinished()
     is_confirmed_first = each(false, true)
     if is_confirmed_first { coop.rosa.herder.send(Server.returns.confirm(seen)) }
-    coop.count(rosa: 37, mateo: 43)
+    count_all(coop, rosa: 37, mateo: 43)
     expect lines(coop) == ["Mamani holds 3 white for Quispe"]
     if not is_confirmed_first { coop.rosa.herder.send(Server.returns.confirm(seen)) }
     expect lines(coop) == ["Mamani holds 3 white for Quispe"]
 
     wait(24h)
-    coop.count(rosa: 37, mateo: 43)
+    count_all(coop, rosa: 37, mateo: 43)
     expect lines(coop) == ["Quispe asks Mamani for 3 white"]
     expect first_matches(coop) == ["Tuesday at Lake and Ridge"]
     expect how_long(tonight(coop.julia))[0] == "Quispe -3 white since Tuesday"
@@ -35,11 +35,11 @@ test "an earlier return holds its animals all evening, and is counted on the one
 test "it holds them while their owner is silent, and they're hers first when it's called off" {
   play(() => {
     (coop, seen) = left_unfinished()
-    count_white(coop.mateo, 43, at: coop.elena.home_id)
-    count_white(coop.elena, 37)
+    count(coop.mateo, white: 43, at: coop.elena.home_id)
+    count(coop.elena, white: 37)
     expect lines(coop) == ["Mamani holds 3 white for Quispe", "Condori lost 3 white"]
     expect figures(coop)[1].in_earlier_returns == 0
-    count_white(coop.rosa, 37)
+    count(coop.rosa, white: 37)
     expect lines(coop) == ["Mamani holds 3 white for Quispe", "Condori lost 3 white"]
     expect figures(coop)[1].in_earlier_returns == 3
 
@@ -54,9 +54,9 @@ test "it holds them while their owner is silent, and they're hers first when it'
 test "a return that has ceased to hold any keeps its number, and takes none of a new loss" {
   play(() => {
     (coop, seen) = left_unfinished()
-    coop.count()
+    count_all(coop)
     wait(24h)
-    coop.count(rosa: 38, mateo: 42)
+    count_all(coop, rosa: 38, mateo: 42)
     expect lines(coop) == ["Quispe asks Mamani for 2 white"]
     expect first_matches(coop) == ["Tuesday at Lake and Ridge"]
     tuesday = tonight(coop.julia)
@@ -68,12 +68,12 @@ test "a return that has ceased to hold any keeps its number, and takes none of a
 test "calling it off changes no evening in between, and lets go of just what it still held" {
   play(() => {
     (coop, seen) = left_unfinished()
-    coop.count(rosa: 38, mateo: 43, elena: 37, mateo_at: coop.elena.home_id)
+    count_all(coop, rosa: 38, mateo: 43, elena: 37, mateo_at: coop.elena.home_id)
     monday = tonight(coop.julia)
     wait(72h)
     coop.julia.send(Server.returns.call_off(seen))
     expect coop.julia.send(Server.board.on(monday.day)).reckoning == monday.reckoning
-    coop.count(rosa: 37, mateo: 44, mateo_at: coop.far_pampa_id)
+    count_all(coop, rosa: 37, mateo: 44, mateo_at: coop.far_pampa_id)
     expect lines(coop)
       == ["Quispe asks Mamani for 2 white", "Quispe lost 1 white", "Mamani has 2 spare white"]
   })
@@ -84,14 +84,14 @@ test "a return remembers its first match, though its evening's pastures were apa
     (coop, is_carried) = (three_suggested(), each(true, false))
     if is_carried {
       wait(24h)
-      coop.count(rosa: 37, mateo: 43, mateo_at: coop.far_pampa_id)
+      count_all(coop, rosa: 37, mateo: 43, mateo_at: coop.far_pampa_id)
     }
 
     begin_return(coop.mateo.herder, 2)
-    count_white(coop.mateo, 43, at: coop.far_pampa_id)
+    count(coop.mateo, white: 43, at: coop.far_pampa_id)
     seen = Seen.of(tonight(coop.julia).returns[0])
     wait(24h)
-    coop.count(rosa: 37, mateo: 43, mateo_at: coop.far_pampa_id)
+    count_all(coop, rosa: 37, mateo: 43, mateo_at: coop.far_pampa_id)
     coop.mateo.herder.send(Server.returns.call_off(seen))
     expect lines(coop)[0] == "Quispe asks Mamani for {if is_carried { 3 } else { 2 }} white"
     expect first_matches(coop) == ["Sunday at Lake and Ridge"]
@@ -101,15 +101,15 @@ test "a return remembers its first match, though its evening's pastures were apa
 test "an evening's own returns go first, then earlier ones, then carried suggestions" {
   play(() => {
     coop = cooperative()
-    coop.count(rosa: 37, mateo: 46, elena: 37)
+    count_all(coop, rosa: 37, mateo: 46, elena: 37)
     begin_return(coop.rosa.herder, 3)
     wait(24h)
-    coop.count(rosa: 37, mateo: 44, elena: 37)
+    count_all(coop, rosa: 37, mateo: 44, elena: 37)
     expect lines(coop)[..2]
       == ["Mamani holds 3 white for Quispe", "Condori asks Mamani for 1 white"]
     begin_return(coop.elena.herder, 1)
     for (mateo, held) in [(42, 1), (44, 3)] {
-      count_white(coop.mateo, mateo)
+      count(coop.mateo, white: mateo)
       expect (figures(coop)[1].half_confirmed, figures(coop)[1].in_earlier_returns) == (1, held)
     }
   })
@@ -123,13 +123,13 @@ test "an evening opens the same way, whichever of three changes comes first" {
       0 => rosa.post_call(Server.returns.confirm(seen)).status() < 300
       1 => mateo.post_call(Server.returns.call_off(seen)).status() < 300
       else => {
-        count_white(coop.elena, 37)
+        count(coop.elena, white: 37)
         true
       }
     }))
 
     expect accepted[0] != accepted[1]
-    coop.count(rosa: 37, mateo: 43, elena: 37, mateo_at: coop.elena.home_id)
+    count_all(coop, rosa: 37, mateo: 43, elena: 37, mateo_at: coop.elena.home_id)
     expect lines(coop) == [
       if accepted[0] {
         "Mamani holds 3 white for Quispe"

@@ -1,7 +1,7 @@
 // The coordinator changes a herd's numbers, and says with which evening they begin.
 import test_tabs { BrowserTab, css }
 import server/scenarios { becomes_true, kill, start, wait }
-import ./helpers/actions { begin_return, report, set_white }
+import ./helpers/actions { begin_return, count, set_white }
 import ./helpers/fixture { Cooperative, add_huanca, cooperative }
 import ./helpers/readings { summary, tonight, white_on_sheet }
 import ./helpers/stories { three_short_three_over }
@@ -25,8 +25,8 @@ fn save_from(tab: BrowserTab, evening: Str) {
 test "new numbers aren't saved until an evening is chosen, whether or not the count is in" {
   play(() => {
     (coop, is_in) = (cooperative(), each(false, true))
-    report(coop.rosa, white: -3)
-    if is_in { report(coop.mateo) }
+    count(coop.rosa, white: 37)
+    if is_in { count(coop.mateo) }
     (tab, saved) = (mamani_form(coop), coop.julia.send(Server.herds.one(coop.mateo.herd_id)))
     tab.type("White", "37")
     tab.type("Ear mark", "Blue")
@@ -36,7 +36,7 @@ test "new numbers aren't saved until an evening is chosen, whether or not the co
     expect coop.julia.send(Server.herds.one(coop.mateo.herd_id)) == saved
 
     save_from(tab, sunday)
-    if not is_in { report(coop.mateo) }
+    if not is_in { count(coop.mateo) }
     expect summary(tonight(coop.julia)) == ["Quispe asks Mamani for 3 white"]
   })
 }
@@ -45,7 +45,7 @@ test "numbers wait through another change and a restart, and can be brought forw
   play(() => {
     coop = cooperative()
     _ = add_huanca(coop)
-    report(coop.mateo)
+    count(coop.mateo)
     tab = mamani_form(coop)
     tab.type("White", "37")
     save_from(tab, monday)

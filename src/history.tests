@@ -1,6 +1,6 @@
 import test_tabs { css }
 import server/scenarios { wait }
-import ./helpers/actions { begin_return, report }
+import ./helpers/actions { begin_return, count }
 import ./helpers/fixture { add_huanca, cooperative }
 import ./main { play }
 
@@ -10,8 +10,8 @@ test "the history has each evening's figures, and a silent evening isn't shown a
   play(() => {
     coop = cooperative()
     _ = add_huanca(coop)
-    report(coop.rosa, white: -7, black: -3)
-    report(coop.mateo, white: 7)
+    count(coop.rosa, white: 33, black: 2)
+    count(coop.mateo, white: 47)
     for herder in [coop.rosa.herder, coop.mateo.herder] { begin_return(herder, 2) }
     begin_return(coop.rosa.herder, 1)
     wait(24h)

@@ -1,10 +1,10 @@
-// Who answers for a herd on a closed evening, once it has changed hands. Each number is of white.
+// Who answers for a herd on a closed evening, once it has changed hands.
 import calls { Seen }
 import test_tabs { css }
 import server/scenarios { TestClient, kill, start, wait }
 import ./board
-import ./helpers/actions { begin_return, change_herd, count_white, report_at }
-import ./helpers/fixture { Cooperative, cooperative, off_by }
+import ./helpers/actions { begin_return, change_herd, count }
+import ./helpers/fixture { Cooperative, cooperative }
 import ./helpers/readings { figures, first_return, is_ok, tonight }
 import ./helpers/stories { three_suggested }
 import ./main { play }
@@ -53,8 +53,8 @@ test "a later herder answers for an evening on which nobody kept the herd at any
     wait(5h)
     change_herd(julia, mamani, herd => herd.herder_id = none)
     wait(34h)
-    count_white(coop.rosa, 37)
-    report_at(julia, mamani, coop.mateo.home_id, off_by(white: 3))
+    count(coop.rosa, white: 37)
+    count(coop.mateo, white: 43, by: julia)
     begin_return(coop.rosa.herder, 3)
     seen = first_return(julia)
     wait(72h)
@@ -99,8 +99,8 @@ test "only its last keeper answers for a herd's evening, or anyone if it had non
       }
 
       if tonight(julia).herds.any(it => it.id == mamani) {
-        count_white(coop.rosa, 30)
-        report_at(julia, mamani, coop.mateo.home_id, off_by(white: 10))
+        count(coop.rosa, white: 30)
+        count(coop.mateo, white: 50, by: julia)
         begin_return(coop.rosa.herder, 1)
         waiting.push(Waiting { shown: first_return(julia).value, kept_by })
       }

@@ -2,9 +2,9 @@
 import test_tabs { BrowserTab, css }
 import server/scenarios { TestClient, wait }
 import ../share/fleece { Tally }
-import ./helpers/actions { begin_return, change_herd, report, report_at, set_neighbors }
+import ./helpers/actions { begin_return, change_herd, count, send_count, set_neighbors }
 import ./helpers/fixture {
-  Cooperative, Family, add_huanca, cooperative, family, full_herd, herd_details, off_by,
+  Cooperative, Family, add_huanca, cooperative, family, full_herd, herd_details,
 }
 import ./herds
 import ./main { play }
@@ -31,12 +31,12 @@ pub fn busy_evening() -> (TestClient, Family, Family, Family) {
   julia.send(Server.pastures.move(justina.home_id, Spot { column: 2, row: 1 }))
 
   note = "The fog came down early, by the stream."
-  report_at(rosa.herder, rosa.herd_id, rosa.home_id, off_by(white: -3, black: -1), note: note)
-  report(mateo, white: 3)
-  report_at(julia, elena.herd_id, elena.home_id, Tally { ..full_herd, brown: 7, fawn: 11 })
-  report_at(julia, huanca, mateo.home_id, Tally { ..full_herd, fawn: 13 })
-  report_at(julia, fermin.herd_id, fermin.home_id, Tally { ..full_herd, gray: 1 })
-  report(lucia)
+  count(rosa, white: 37, black: 4, note: note)
+  count(mateo, white: 43)
+  send_count(julia, elena.herd_id, elena.home_id, Tally { ..full_herd, brown: 7, fawn: 11 })
+  send_count(julia, huanca, mateo.home_id, Tally { ..full_herd, fawn: 13 })
+  send_count(julia, fermin.herd_id, fermin.home_id, Tally { ..full_herd, gray: 1 })
+  count(lucia)
   (julia, rosa, mateo, justina)
 }
 
@@ -45,8 +45,8 @@ pub fn busy_next_evening() -> (TestClient, Family, Family, Family) {
   (julia, rosa, mateo, justina) = busy_evening()
   begin_return(mateo.herder, 1)
   wait(24h)
-  report(rosa, white: -4, black: -1)
-  report_at(mateo.herder, mateo.herd_id, justina.home_id, off_by(white: 3))
+  count(rosa, white: 36, black: 4)
+  count(mateo, white: 43, at: justina.home_id)
   (julia, rosa, mateo, justina)
 }
 
@@ -77,7 +77,7 @@ test "in a wide window, each date in the table of herds is on one line, however 
     if each(false, true) {
       (long, (_, herder_id)) = ("W".repeat(40), invited("w".repeat(40)))
       home_id = julia.send(Server.pastures.add(long))
-      report_at(
+      send_count(
         julia,
         julia.send(Server.herds.add(herd_details(long, herder_id, home_id))),
         home_id,
@@ -114,10 +114,10 @@ test "each tab leads to its screen" {
 }
 
 // The fixture's four pastures, and more up to this many.
-fn with_pastures(count: Int) -> Cooperative {
+fn with_pastures(total: Int) -> Cooperative {
   coop = cooperative()
   _ = add_huanca(coop)
-  for number in 5..=count { _ = coop.julia.send(Server.pastures.add("Pampa {number}")) }
+  for number in 5..=total { _ = coop.julia.send(Server.pastures.add("Pampa {number}")) }
   coop
 }
 
@@ -139,14 +139,14 @@ fn expect_readable(tab: BrowserTab) {
 test "on a phone, both maps can be read from the start, however the pastures are spread" {
   set_time_limit(3m)
   play(() => {
-    (count, spot) = each(
+    (total, spot) = each(
       (12, Spot { column: 3, row: 0 }),
       (12, Spot { column: 50, row: -50 }),
       (4, Spot { column: 3, row: 0 }),
       (4, Spot { column: 0, row: 30 }),
     )
 
-    coop = with_pastures(count)
+    coop = with_pastures(total)
     coop.julia.send(Server.pastures.move(coop.far_pampa_id, spot))
     tab = coop.julia.open_tab("/account")
     tab.resize(390, 800)

@@ -2,9 +2,7 @@ import test_tabs { css }
 import server/scenarios { wait }
 import ./board { Board }
 import ./counts
-import ./helpers/actions {
-  begin_return, change_herd, count_white, report, rule_out_first, set_white,
-}
+import ./helpers/actions { begin_return, change_herd, count, count_all, rule_out_first, set_white }
 import ./helpers/fixture { Cooperative, cooperative }
 import ./helpers/readings { first_return, lines, summary, tonight }
 import ./helpers/stories { three_short_three_over, three_suggested }
@@ -16,7 +14,7 @@ with scenarios
 test "extras that aren't Rosa's go to Elena, until Rosa undoes that" with test_tabs {
   play(() => {
     coop = three_short_three_over()
-    report(coop.elena, white: -2)
+    count(coop.elena, white: 38)
     rosa = coop.rosa.herder.open_tab("/")
     rosa.click("They aren't mine")
     expect rosa.texts(css(".unexplained .animals")) == ["3 white"]
@@ -33,10 +31,10 @@ test "extras that aren't Rosa's go to Elena, until Rosa undoes that" with test_t
 test "ruling out one extra doesn't hide three more that turn up later" {
   play(() => {
     coop = cooperative()
-    report(coop.rosa, white: -3)
-    report(coop.mateo, white: 1)
+    count(coop.rosa, white: 37)
+    count(coop.mateo, white: 41)
     rule_out_first(coop.rosa.herder)
-    report(coop.mateo, white: 4)
+    count(coop.mateo, white: 44)
     expect summary(tonight(coop.julia))
       == ["Quispe asks Mamani for 3 white", "Mamani has 1 spare white"]
   })
@@ -51,15 +49,15 @@ test "a lead stays ruled out until its finder has extras that nobody has looked 
     rule_out_first(coop.rosa.herder)
     recount = each(Recount.all)
     match recount {
-      :same => report(coop.mateo, white: 3)
-      :fewer => report(coop.mateo, white: 2)
-      :another_color => report(coop.mateo, white: 3, black: 1)
-      :owner_is_shorter => report(coop.rosa, white: -4)
+      :same => count(coop.mateo, white: 43)
+      :fewer => count(coop.mateo, white: 42)
+      :another_color => count(coop.mateo, white: 43, black: 6)
+      :owner_is_shorter => count(coop.rosa, white: 36)
       :sent_afresh => {
         sheet = julia.send(Server.counts.sheet(mamani))
         sent = Seen.of((sheet.sent else never).report)
         julia.send(Server.counts.withdraw(sheet.day, mamani, sent))
-        report(coop.mateo, white: 3)
+        count(coop.mateo, white: 43)
       }
       :fewer_expected => set_white(julia, mamani, 39, :tonight)
     }
@@ -98,8 +96,8 @@ test "a lead is ruled out or restored only on the open evening" {
       expect rosa.send(call) fails e and e.message.starts_with("That evening isn't open")
     }
 
-    report(coop.rosa, white: -3)
-    report(coop.mateo, white: 3)
+    count(coop.rosa, white: 37)
+    count(coop.mateo, white: 43)
     monday = tonight(rosa)
     expect summary(monday) == ["Quispe lost 3 white", "Mamani has 3 spare white"]
     restoring = Server.leads.restore(monday.day, monday.ruled_out[0].id)
@@ -128,20 +126,20 @@ test "a ruling carries over until its finder counts more than he was left with" 
   play(() => {
     coop = three_suggested()
     wait(24h)
-    coop.count(rosa: 37, mateo: 43, elena: 37, mateo_at: coop.elena.home_id)
+    count_all(coop, rosa: 37, mateo: 43, elena: 37, mateo_at: coop.elena.home_id)
     expect lines(coop) == ["Quispe asks Mamani for 3 white", "Condori lost 3 white"]
     rule_out_first(coop.rosa.herder)
     expect lines(coop) == ["Condori asks Mamani for 3 white", "Quispe lost 3 white"]
 
     wait(24h)
-    coop.count(rosa: 37, mateo: 43)
+    count_all(coop, rosa: 37, mateo: 43)
     expect lines(coop) == ["Quispe lost 3 white", "Mamani has 3 spare white"]
     rosa = coop.rosa.herder.open_tab("/")
     expect rosa.is_visible("Ruled out by Rosa") and rosa.is_visible("Undo")
     rosa.close()
 
     wait(24h)
-    coop.count(rosa: 37, mateo: 44)
+    count_all(coop, rosa: 37, mateo: 44)
     expect lines(coop) == ["Quispe asks Mamani for 3 white", "Mamani has 1 spare white"]
     expect tonight(coop.julia).ruled_out.is_empty()
   })
@@ -154,11 +152,11 @@ test "a carried ruling goes by the count that stands, and by what its finder was
     wait(24h)
     (on_monday, most) =
       each((none, 43), (some(43), 43), (some(42), 42), (some(40), 40), (some(44), 40))
-    if on_monday is some(white) { count_white(coop.mateo, white) }
+    if on_monday is some(white) { count(coop.mateo, white: white) }
     wait(24h)
-    count_white(coop.rosa, 37)
+    count(coop.rosa, white: 37)
     for white in [44, 43, 40, 42, 41, 43] {
-      count_white(coop.mateo, white)
+      count(coop.mateo, white: white)
       (board, stands) = (tonight(coop.julia), 40 < white <= most)
       expect board.ruled_out.size == if stands { 1 } else { 0 }
       expect board.totals.suggested == if stands { 0 } else { min(3, white - 40) }
@@ -169,12 +167,12 @@ test "a carried ruling goes by the count that stands, and by what its finder was
 test "extras that have been returned don't count toward what a ruling covers" {
   play(() => {
     (coop, is_confirmed) = (cooperative(), each(true, false))
-    coop.count(rosa: 35, mateo: 45)
+    count_all(coop, rosa: 35, mateo: 45)
     begin_return(coop.mateo.herder, 2)
     if is_confirmed { begin_return(coop.rosa.herder, 2) }
     rule_out_first(coop.rosa.herder)
     wait(24h)
-    coop.count(rosa: 35, mateo: 44)
+    count_all(coop, rosa: 35, mateo: 44)
     expect tonight(coop.julia).totals.suggested == if is_confirmed { 4 } else { 0 }
   })
 }
@@ -184,15 +182,15 @@ test "a pair that's ruled out twice is listed once, and undone at one press" {
     coop = three_suggested()
     rule_out_first(coop.rosa.herder)
     wait(24h)
-    coop.count(rosa: 37, mateo: 44)
+    count_all(coop, rosa: 37, mateo: 44)
     rule_out_first(coop.rosa.herder)
     is_corrected_first = each(true, false)
-    if is_corrected_first { count_white(coop.mateo, 43) }
+    if is_corrected_first { count(coop.mateo, white: 43) }
     board = tonight(coop.julia)
     expect board.ruled_out.size == 1
     coop.julia.send(Server.leads.restore(board.day, board.ruled_out[0].id))
     for _ in 0..2 {
-      coop.count(rosa: 37, mateo: 43)
+      count_all(coop, rosa: 37, mateo: 43)
       expect lines(coop) == ["Quispe asks Mamani for 3 white"]
       wait(24h)
     }
@@ -202,10 +200,10 @@ test "a pair that's ruled out twice is listed once, and undone at one press" {
 // On Sunday Rosa ruled out Mateo's extras, and he confirmed handing three of them to Elena.
 fn handed_to_elena(extras: Int) -> (Cooperative, Seen<Handover>) {
   coop = cooperative()
-  count_white(coop.rosa, 40 - extras)
-  count_white(coop.mateo, 40 + extras)
+  count(coop.rosa, white: 40 - extras)
+  count(coop.mateo, white: 40 + extras)
   rule_out_first(coop.rosa.herder)
-  count_white(coop.elena, 37)
+  count(coop.elena, white: 37)
   begin_return(coop.mateo.herder, 3)
   (coop, first_return(coop.julia))
 }
@@ -220,7 +218,7 @@ test "a ruling doesn't hide new strays once the old ones are returned, before 3 
     if when is :at_2_pm { elena.send(confirming) }
     wait(2h)
     if when is :at_4_pm { elena.send(confirming) }
-    coop.count(rosa: 35, mateo: 42)
+    count_all(coop, rosa: 35, mateo: 42)
     if when is :after_the_counts { elena.send(confirming) }
     monday = tonight(coop.julia)
     wait(24h)
@@ -229,7 +227,7 @@ test "a ruling doesn't hide new strays once the old ones are returned, before 3 
       expect summary(monday) == ["Quispe lost 5 white", "Mamani has 2 spare white"]
       expect monday.ruled_out.size == 1
     } else {
-      coop.count(rosa: 35, mateo: 42)
+      count_all(coop, rosa: 35, mateo: 42)
       for board in [monday, tonight(coop.julia)] {
         expect summary(board) == ["Quispe asks Mamani for 2 white", "Quispe lost 3 white"]
         expect board.ruled_out.is_empty()
@@ -245,18 +243,18 @@ test "animals that a confirmed return still holds aren't new, and don't end a ru
   play(() => {
     (coop, seen) = handed_to_elena(5)
     wait(24h)
-    coop.count(rosa: 35, mateo: 45, elena: 37)
+    count_all(coop, rosa: 35, mateo: 45, elena: 37)
     coop.elena.herder.send(Server.returns.confirm(seen))
     expect lines(coop)
       == ["Mamani holds 3 white for Condori", "Quispe lost 5 white", "Mamani has 2 spare white"]
     expect tonight(coop.julia).ruled_out.size == 1
 
-    count_white(coop.elena, 40)
-    count_white(coop.mateo, 42)
+    count(coop.elena)
+    count(coop.mateo, white: 42)
     expect lines(coop) == ["Quispe lost 5 white", "Mamani has 2 spare white"]
     expect tonight(coop.julia).ruled_out.size == 1
 
-    count_white(coop.mateo, 44)
+    count(coop.mateo, white: 44)
     expect lines(coop) == ["Quispe asks Mamani for 4 white", "Quispe lost 1 white"]
     expect tonight(coop.julia).ruled_out.is_empty()
   })

@@ -5,8 +5,8 @@ import calls { Seen }
 import server/scenarios { TestClient, kill, start, wait }
 import ./board { Board }
 import ./counts
-import ./helpers/actions { change_herd, report, report_at, set_white }
-import ./helpers/fixture { Family, add_huanca, cooperative, off_by }
+import ./helpers/actions { change_herd, count, set_white }
+import ./helpers/fixture { Family, add_huanca, cooperative }
 import ./helpers/readings { tonight, white_on_sheet }
 import ./main { play }
 import ./returns
@@ -68,9 +68,7 @@ fn Model.play(edit self, julia: TestClient, families: [Family], board: Board, st
   match step {
     :count(herder, white, at) => {
       (family, pasture_id) = (families[Int(herder)], families[Int(at)].home_id)
-      is_sent = is_accepted(
-        () => report_at(family.herder, family.herd_id, pasture_id, off_by(white: white))
-      )
+      is_sent = is_accepted(() => count(family, white: 40 + white, at: pasture_id))
       expect is_sent == @would_cover(herder, white - @expected[Int(herder)].tonight)
       if is_sent { @counts[herder] = Counted { white, at } }
     }
@@ -203,7 +201,7 @@ test "the server agrees with a plain model of an evening" (steps: [Step; 36]) wi
     wait(24h)
     expect tonight(coop.julia).totals.reported == 0 and tonight(coop.julia).returns.is_empty()
     expect families.map(white_on_sheet) == model.expected.map(it => 40 + it.tomorrow)
-    report(coop.elena, white: -1)
+    count(coop.elena, white: 39)
     expect coop.julia.send(Server.board.on(board.day)) == Board { ..board, is_open: false }
   })
 }

@@ -1,25 +1,21 @@
-// Whose words a count's note is shown as. Each number is of white.
+// Whose words a count's note is shown as.
 import calls { Seen }
 import test_tabs { css }
-import server/scenarios { TestClient }
+import server/scenarios
 import ./counts
-import ./helpers/actions { change_herd, count_white, report_at, set_white }
-import ./helpers/fixture { Family, cooperative, off_by }
+import ./helpers/actions { change_herd, count, set_white }
+import ./helpers/fixture { cooperative }
 import ./main { play }
 import ./people { invited }
 
 with scenarios, test_tabs
 
-fn send_note(sender: TestClient, family: Family, white: Int, note: Str) {
-  report_at(sender, family.herd_id, family.home_id, off_by(white: white - 40), note: note)
-}
-
 test "a note names whoever last changed it, through a correction and a change of herder" {
   play(() => {
     coop = cooperative()
-    send_note(coop.rosa.herder, coop.rosa, 37, "Fox tracks by the stream.")
-    send_note(coop.mateo.herder, coop.mateo, 43, "I sold one of them.")
-    count_white(coop.elena, 40)
+    count(coop.rosa, white: 37, note: "Fox tracks by the stream.")
+    count(coop.mateo, white: 43, note: "I sold one of them.")
+    count(coop.elena)
     office = coop.julia.open_tab("/herds/{coop.rosa.herd_id}/count")
     office.click("Correct the count")
     office.type("White", "38")
@@ -59,7 +55,7 @@ test "whoever sends or corrects a count, its note is in the name of who last cha
   set_time_limit(5m)
   play(() => {
     coop = cooperative()
-    count_white(coop.mateo, 42)
+    count(coop.mateo, white: 42)
     (pedro, pedro_id) = invited("Pedro")
     herders = [(coop.rosa.herder, coop.rosa.user_id, "Rosa"), (pedro, pedro_id, "Pedro")]
     var keeper = 0, wording = Wording.blank, writer = ""
@@ -72,7 +68,8 @@ test "whoever sends or corrects a count, its note is in the name of who last cha
             herders[keeper]
           }
 
-          send_note(sender, coop.rosa, white, if sent is :blank { "" } else { sent.name })
+          note = if sent is :blank { "" } else { sent.name }
+          count(coop.rosa, white: white, note: note, by: sender)
           if sent != wording { (wording, writer) = (sent, name) }
         }
         :withdraw => {

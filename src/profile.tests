@@ -1,7 +1,7 @@
 import test_tabs { css }
 import server/scenarios { wait }
 import ./board
-import ./helpers/actions { report, set_phone }
+import ./helpers/actions { count, set_phone }
 import ./helpers/fixture { add_huanca, cooperative }
 import ./helpers/readings { tonight }
 import ./main { play }
@@ -20,10 +20,10 @@ test "a herder gives a number, and whoever should talk to them can call it" {
     mateo.click("Save")
     set_phone(coop.rosa.herder, "951 000 222")
 
-    report(coop.rosa, white: -3)
+    count(coop.rosa, white: 37)
     rosa = coop.rosa.herder.open_tab("/")
     expect rosa.texts(css(".waiting .call")) == ["Call Mateo M."]
-    report(coop.mateo, white: 3)
+    count(coop.mateo, white: 43)
     rosa.reload()
     expect rosa.texts(css(".suggested .call")) == ["Call Mateo M."]
     expect rosa.attribute(css(".call"), "href") == "tel:+51951000111"

@@ -2,8 +2,8 @@ import tasks
 import server/scenarios { kill, start, wait }
 import ./board
 import ./counts
-import ./helpers/actions { begin_return, change_herd, report, report_at, set_white }
-import ./helpers/fixture { add_huanca, cooperative, off_by }
+import ./helpers/actions { begin_return, change_herd, count, send_count, set_white }
+import ./helpers/fixture { add_huanca, cooperative, tally }
 import ./helpers/readings { first_return, is_ok, progress, summary, tonight }
 import ./helpers/stories { three_short_three_over }
 import ./main { play }
@@ -105,8 +105,8 @@ test "a coordinator or an admin confirms, first or second, only for a herd that 
     (had_it, is_first) = (each(false, true), each(false, true))
     change_herd(taker, taken.herd_id, herd => herd.herder_id = taker_id)
     if had_it { wait(24h) }
-    for (family, white) in [(coop.rosa, -3), (coop.mateo, 3)] {
-      report_at(coop.julia, family.herd_id, family.home_id, off_by(white: white))
+    for (family, white) in [(coop.rosa, 37), (coop.mateo, 43)] {
+      count(family, white: white, by: coop.julia)
     }
 
     if not is_first { begin_return(other.herder, 2) }
@@ -123,8 +123,8 @@ test "an ordinary herder who's given a herd confirms that same evening" {
   play(() => {
     coop = cooperative()
     huanca = add_huanca(coop)
-    report_at(coop.julia, huanca, coop.rosa.home_id, off_by(black: -2))
-    report(coop.rosa, black: 2)
+    send_count(coop.julia, huanca, coop.rosa.home_id, tally(black: 3))
+    count(coop.rosa, black: 7)
     (pedro, pedro_id) = invited("Pedro")
     change_herd(coop.julia, huanca, herd => herd.herder_id = pedro_id)
     (first, second) = each((pedro, coop.rosa.herder), (coop.rosa.herder, pedro))
@@ -209,7 +209,7 @@ test "animals that are being returned aren't offered to a herd that reports late
   play(() => {
     coop = three_short_three_over()
     begin_return(coop.mateo.herder, 2)
-    report(coop.elena, white: -1)
+    count(coop.elena, white: 39)
     expect summary(tonight(coop.julia))
       == ["Quispe asks Mamani for 1 white", "Condori lost 1 white"]
   })
@@ -220,12 +220,12 @@ test "a lead that has changed or gone, or was never made, can't be confirmed" {
     coop = three_short_three_over()
     (rosa, stale) = (coop.rosa.herder, tonight(coop.julia))
     lead = stale.reckoning.leads[0]
-    report(coop.mateo, white: 2)
+    count(coop.mateo, white: 42)
     expect rosa.send(Server.returns.begin(stale.day, Seen.of(lead), 1)) fails e
       and e.code == "changed_elsewhere"
 
-    report(coop.mateo)
-    report(coop.elena, white: 3)
+    count(coop.mateo)
+    count(coop.elena, white: 43)
     too_far = Lead { ..lead, pairing: Pairing { ..lead.pairing, finder_id: coop.elena.herd_id } }
     for seen in [lead, too_far] {
       expect rosa.send(Server.returns.begin(stale.day, Seen.of(seen), 3)) fails e
@@ -239,9 +239,9 @@ test "a count can't be changed so as to leave a return without its animals" {
     coop = three_short_three_over()
     (rosa, quispe) = (coop.rosa.herder, coop.rosa.herd_id)
     begin_return(rosa, 2)
-    report(coop.rosa, white: -2)
-    expect report(coop.rosa, white: -1) fails e and e.message.starts_with("A return is recorded")
-    expect report(coop.mateo, white: 1) fails e and e.message.starts_with("A return is recorded")
+    count(coop.rosa, white: 38)
+    expect count(coop.rosa, white: 39) fails e and e.message.starts_with("A return is recorded")
+    expect count(coop.mateo, white: 41) fails e and e.message.starts_with("A return is recorded")
 
     sheet = rosa.send(Server.counts.sheet(quispe))
     sent = Seen.of((sheet.sent else never).report)

@@ -3,8 +3,8 @@ import calls { Edit, Seen }
 import test_tabs { BrowserTab, css }
 import server/scenarios { becomes_true, wait }
 import ./board
-import ./helpers/actions { begin_return, change_herd, report, report_at }
-import ./helpers/fixture { Cooperative, add_huanca, cooperative, off_by }
+import ./helpers/actions { begin_return, change_herd, count, send_count }
+import ./helpers/fixture { Cooperative, add_huanca, cooperative, tally }
 import ./helpers/readings { tonight }
 import ./helpers/stories { three_short_three_over }
 import ./main { play }
@@ -83,7 +83,7 @@ test "a slow confirmation is refused, in words, if the other count has been corr
     rosa = coop.rosa.herder.open_tab("/")
     rosa.set_network(:late_request(2s))
     rosa.click("They're back with me")
-    report(coop.mateo)
+    count(coop.mateo)
     expect becomes_true(10s, () => rosa.has_text(css("body"), "That's no longer suggested"))
     expect tonight(coop.julia).returns.is_empty()
   })
@@ -109,8 +109,8 @@ test "a herd's new herder is asked about an earlier evening only if nobody kept 
     if not was_kept {
       change_herd(coop.julia, mamani, herd => herd.herder_id = none)
       wait(24h)
-      report(coop.rosa, white: -3)
-      report_at(coop.julia, mamani, coop.mateo.home_id, off_by(white: 3))
+      count(coop.rosa, white: 37)
+      count(coop.mateo, white: 43, by: coop.julia)
     }
 
     begin_return(coop.rosa.herder, 3)
@@ -181,8 +181,8 @@ test "a coordinator who takes a herd that nobody kept confirms for it from the n
 
 // Two of the Huanca herd are with Rosa.
 fn count_two_black_strays(coop: Cooperative, huanca: Str) {
-  report_at(coop.julia, huanca, coop.rosa.home_id, off_by(black: -2))
-  report(coop.rosa, black: 2)
+  send_count(coop.julia, huanca, coop.rosa.home_id, tally(black: 3))
+  count(coop.rosa, black: 7)
 }
 
 // The first press after a suggestion has changed on the screen only points that out.
@@ -212,11 +212,11 @@ test "whatever was typed before a suggestion changed, what's on the card can be 
   set_time_limit(3m)
   play(() => {
     coop = cooperative()
-    report(coop.rosa, white: -4)
-    report(coop.mateo, white: 3)
+    count(coop.rosa, white: 36)
+    count(coop.mateo, white: 43)
     (tab, animals) = (coop.rosa.herder.open_tab("/"), each(1, 2, 4))
     tab.type("How many?", each("1", "2", "9", ""))
-    report(coop.mateo, white: animals)
+    count(coop.mateo, white: 40 + animals)
     expect becomes_true(10s, () => tab.texts(css(".suggested .animals")) == ["{animals} white"])
     wait(1s)
     if each(false, true) { tab.reload() }

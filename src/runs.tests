@@ -1,7 +1,7 @@
 import calls { Seen }
 import server/scenarios { kill, start, wait }
 import ./board
-import ./helpers/actions { begin_return, change_herd, count_white }
+import ./helpers/actions { begin_return, change_herd, count, count_all }
 import ./helpers/fixture { cooperative }
 import ./helpers/readings { how_long, tonight }
 import ./main { play }
@@ -12,9 +12,9 @@ with scenarios
 test "a run goes on through silence and a restart, until a count shows none" {
   play(() => {
     coop = cooperative()
-    count_white(coop.rosa, 37)
+    count(coop.rosa, white: 37)
     wait(24h)
-    count_white(coop.rosa, 38)
+    count(coop.rosa, white: 38)
     wait(48h)
     kill()
     start([])
@@ -23,16 +23,16 @@ test "a run goes on through silence and a restart, until a count shows none" {
     expect wednesday.totals.missing == 0
 
     // Only the count that stands decides.
-    count_white(coop.rosa, 40)
+    count(coop.rosa, white: 40)
     expect how_long(tonight(coop.julia)) == []
-    count_white(coop.rosa, 35)
+    count(coop.rosa, white: 35)
     expect how_long(tonight(coop.julia)) == ["Quispe -5 white since Sunday"]
     tuesday = coop.julia.send(Server.board.on(wednesday.day.plus_days(-1)))
     expect how_long(tuesday) == ["Quispe -2 white on Monday since Sunday"]
 
-    count_white(coop.rosa, each(40, 41))
+    count(coop.rosa, white: each(40, 41))
     wait(24h)
-    count_white(coop.rosa, 37)
+    count(coop.rosa, white: 37)
     expect how_long(tonight(coop.julia)) == ["Quispe -3 white since Thursday"]
   })
 }
@@ -40,11 +40,11 @@ test "a run goes on through silence and a restart, until a count shows none" {
 test "a silent herd was last left with what both herders haven't confirmed, however late they do" {
   play(() => {
     (coop, animals) = (cooperative(), each(1, 3))
-    coop.count(rosa: 37, mateo: 43)
+    count_all(coop, rosa: 37, mateo: 43)
     begin_return(coop.mateo.herder, animals)
     seen = Seen.of(tonight(coop.julia).returns[0])
     wait(24h)
-    count_white(coop.mateo, 40)
+    count(coop.mateo, white: 40)
     wait(24h)
     expect how_long(tonight(coop.julia)) == ["Quispe -3 white on Sunday since Sunday"]
 
@@ -52,7 +52,7 @@ test "a silent herd was last left with what both herders haven't confirmed, howe
     expect how_long(tonight(coop.julia))
       == if animals == 3 { [] } else { ["Quispe -2 white on Sunday since Sunday"] }
     wait(24h)
-    count_white(coop.rosa, 38)
+    count(coop.rosa, white: 38)
     expect how_long(tonight(coop.julia))
       == ["Quispe -2 white since {if animals == 3 { "Wednesday" } else { "Sunday" }}"]
   })
@@ -61,7 +61,7 @@ test "a silent herd was last left with what both herders haven't confirmed, howe
 test "a herd that retires and comes back starts afresh" {
   play(() => {
     coop = cooperative()
-    count_white(coop.rosa, 37)
+    count(coop.rosa, white: 37)
     wait(24h)
     change_herd(coop.julia, coop.rosa.herd_id, herd => herd.is_retired = true)
     expect how_long(tonight(coop.julia)) == ["Quispe -3 white on Sunday since Sunday"]

@@ -2,7 +2,7 @@
 // would notice if a rule were weakened or removed.
 import server/private_rows { Private }
 import ../share/fleece { Difference }
-import ./helpers/fixture { full_herd, off_by }
+import ./helpers/fixture { full_herd, tally }
 import ./helpers/samples {
   count_by, last_night, now, one_white, sample_register, sample_state, tonight, with_herd,
 }
@@ -130,7 +130,7 @@ test "nobody sends a count in someone else's name" {
   compared_again = count_by("rosa")
   expect is_allowed("julia", db => db.counts.put((tonight, "quispe"), compared_again))
   reworded = each(
-    Count { ..compared_again, counted: Private("quispe", off_by(white: -4)) },
+    Count { ..compared_again, counted: Private("quispe", tally(white: 36)) },
     Count { ..compared_again, pasture_id: "pampa" },
     Count { ..compared_again, note: "All is well.", note_writer_id: "julia" },
   )

@@ -4,7 +4,7 @@ import server/saved_state
 import ./carry
 import ./counts { Report }
 import ./evening
-import ./helpers/fixture { full_herd, off_by }
+import ./helpers/fixture { full_herd, tally }
 import ./helpers/samples { count_by, last_night, now, one_white, sample_state, tonight, with_herd }
 import ./opening
 import ./state { Count }
@@ -57,7 +57,7 @@ test "a note whose writer wasn't saved names nobody, until someone changes it" {
   expect counts.note_writer(db, db.counts.get(key) else never) is none
 
   was = Report { pasture_id: "lake", counted: full_herd, note: "Fox." }
-  corrected = Report { ..was, counted: off_by(white: -1), note: each("Fox.", "Fog.") }
+  corrected = Report { ..was, counted: tally(white: 39), note: each("Fox.", "Fog.") }
   _ = counts.send(edit db, edit tx, tonight, "quispe", Edit.of(some(was), some(corrected)))
   expect counts.note_writer(db, db.counts.get(key) else never)
     == if corrected.note == was.note { none } else { some("Rosa") }

@@ -1,7 +1,7 @@
 // What people do in the scenes, by the calls that their pages would make.
 import calls { Edit, Seen }
 import server/scenarios { TestClient }
-import ../../share/fleece { Tally }
+import ../../share/fleece { Heads, Tally }
 import ../counts { Report }
 import ../herds
 import ../leads
@@ -11,21 +11,40 @@ import ../profile { Profile }
 import ../register { Name }
 import ../returns
 import ../state { Note, Phone }
-import ./fixture { Family, off_by }
+import ./fixture { Cooperative, Family, full_herd, tally }
 import ./readings { first_return, place_named, tonight }
 
 // ## Counting
 
-pub fn count_white(family: Family, white: Int, at: Text? = none) {
-  report_at(family.herder, family.herd_id, at else family.home_id, off_by(white: white - 40))
+// Sends or corrects a family's count. Unless it's said otherwise, their herder sends it from home,
+// and it's complete.
+pub fn count(
+  family: Family,
+  white: Heads = full_herd.white,
+  black: Heads = full_herd.black,
+  at: Text? = none,
+  note: Note = "",
+  by: TestClient? = none,
+) {
+  counted = tally(white: white, black: black)
+  send_count(by else family.herder, family.herd_id, at else family.home_id, counted, note: note)
 }
 
-// Sends or corrects a family's count, on their home pasture.
-pub fn report(family: Family, white: Int = 0, black: Int = 0) {
-  report_at(family.herder, family.herd_id, family.home_id, off_by(white: white, black: black))
+// Each of the three herders counts this many white.
+pub fn count_all(
+  coop: Cooperative,
+  rosa: Heads = full_herd.white,
+  mateo: Heads = full_herd.white,
+  elena: Heads = full_herd.white,
+  mateo_at: Text? = none,
+) {
+  count(coop.rosa, white: rosa)
+  count(coop.mateo, white: mateo, at: mateo_at)
+  count(coop.elena, white: elena)
 }
 
-pub fn report_at(
+// For a herd that isn't a Family's, or for other colors.
+pub fn send_count(
   sender: TestClient,
   herd_id: Str,
   pasture_id: Str,

@@ -5,15 +5,20 @@
 //     Quispe (Rosa)     Mamani (Mateo)     Condori (Elena)
 import calls
 import server/scenarios { TestClient }
-import ../../share/fleece { Tally }
+import ../../share/fleece { Heads, Tally }
 import ../herds
 import ../pastures
 import ../people { invited }
 import ../register { Name }
-import ./actions { count_white, set_neighbors }
+import ./actions { set_neighbors }
 
 // What every herd is expected to have.
 pub const full_herd: Tally = Tally { white: 40, fawn: 12, brown: 9, gray: 0, black: 5, spotted: 2 }
+
+// A full herd, but for these numbers.
+pub fn tally(white: Heads = full_herd.white, black: Heads = full_herd.black) -> Tally {
+  Tally { ..full_herd, white, black }
+}
 
 pub data Family { herder: TestClient, user_id: Text, herd_id: Text, home_id: Text }
 
@@ -41,19 +46,6 @@ pub fn add_huanca(coop: Cooperative) -> Text {
   coop.julia.send(Server.herds.add(herd_details("Huanca", none, coop.far_pampa_id)))
 }
 
-// Every herd sends this many white, from home unless Mateo's pasture is given.
-pub fn Cooperative.count(
-  self,
-  rosa: Int = 40,
-  mateo: Int = 40,
-  elena: Int = 40,
-  mateo_at: Text? = none,
-) {
-  count_white(@rosa, rosa)
-  count_white(@mateo, mateo, at: mateo_at)
-  count_white(@elena, elena)
-}
-
 pub fn family(coordinator: TestClient, name: Str, herd: Name, home: Name) -> Family {
   (herder, user_id) = invited(name)
   home_id = coordinator.send(Server.pastures.add(home))
@@ -63,8 +55,4 @@ pub fn family(coordinator: TestClient, name: Str, herd: Name, home: Name) -> Fam
 
 pub fn herd_details(name: Name, herder_id: Text?, home_id: Text) -> herds.Details {
   herds.Details { name, herder_id, home_id, ear_mark: "{name} ribbons", expected: full_herd }
-}
-
-pub fn off_by(white: Int = 0, black: Int = 0) -> Tally {
-  Tally { ..full_herd, white: full_herd.white + white, black: full_herd.black + black }
 }

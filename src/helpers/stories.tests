@@ -2,22 +2,22 @@
 import calls { Seen }
 import server/scenarios { wait }
 import ../returns { Handover }
-import ./actions { begin_return, report }
+import ./actions { begin_return, count, count_all }
 import ./fixture { Cooperative, cooperative }
 import ./readings { tonight }
 
 // Rosa is three white short, and Mateo three over.
 pub fn three_short_three_over() -> Cooperative {
   coop = cooperative()
-  report(coop.rosa, white: -3)
-  report(coop.mateo, white: 3)
+  count(coop.rosa, white: 37)
+  count(coop.mateo, white: 43)
   coop
 }
 
 // Rosa counted 37 on Sunday and Mateo 43.
 pub fn three_suggested() -> Cooperative {
   coop = cooperative()
-  coop.count(rosa: 37, mateo: 43)
+  count_all(coop, rosa: 37, mateo: 43)
   coop
 }
 
