@@ -4,8 +4,7 @@ import server/scenarios { Reply, TestClient, anonymous }
 import server/two_worlds
 import ../share/fleece { Heads, Tally }
 import ./account { joined, signed_in }
-import ./counts
-import ./helpers/actions { send_count, set_white }
+import ./helpers/actions { send_count, set_white, withdraw_count }
 import ./helpers/fixture { herd_details, tally }
 import ./helpers/readings { place_named, tonight }
 import ./herds
@@ -196,9 +195,7 @@ fn add_counted_herd(admin: TestClient, herder: TestClient, name: Str, counted: T
   details = herds.Details { ..herd_details("{name} herd", id_of(admin, name), home_id), expected }
   herd_id = admin.send(Server.herds.add(details))
   send_count(herder, herd_id, home_id, expected)
-  sheet = herder.send(Server.counts.sheet(herd_id))
-  mistake = Seen.of(sheet.sent?.report else panic("it has just been sent"))
-  herder.send(Server.counts.withdraw(sheet.day, herd_id, mistake))
+  withdraw_count(herder, herd_id)
   send_count(herder, herd_id, home_id, counted)
   herd_id
 }

@@ -2,7 +2,7 @@ import server/scenarios { anonymous, wait }
 import ./account { joined }
 import ./helpers/actions { change_herd, count, count_all, send_count, set_neighbors, set_white }
 import ./helpers/fixture { Cooperative, add_huanca, cooperative, full_herd, herd_details, tally }
-import ./helpers/readings { summary, tonight }
+import ./helpers/readings { lines, lines_on, tonight }
 import ./herds
 import ./main { play }
 import ./register { Name }
@@ -14,17 +14,17 @@ test "a loss waits for a silent neighbor, and is then matched or unexplained" {
     coop = cooperative()
     _ = add_huanca(coop)
     count(coop.rosa, white: 37, black: 4)
-    expect summary(tonight(coop.julia))
+    expect lines(coop)
       == ["Quispe waits on Mamani for 3 white", "Quispe waits on Mamani for 1 black"]
 
     // Elena is still silent, but she's two pastures from Rosa.
     count(coop.mateo, white: 42)
-    expect summary(tonight(coop.julia))
+    expect lines(coop)
       == ["Quispe asks Mamani for 2 white", "Quispe lost 1 white", "Quispe lost 1 black"]
 
     count(coop.elena, black: 6)
     board = tonight(coop.julia)
-    expect summary(board).last() == "Condori has 1 spare black"
+    expect lines_on(board).last() == "Condori has 1 spare black"
     expect board.totals == Totals {
       herds: 4,
       reported: 3,
@@ -46,7 +46,7 @@ test "herds are matched by where they grazed, and not by where they live" {
     count(coop.rosa, white: 37)
     count(coop.mateo, white: 43, at: coop.far_pampa_id)
     count(coop.elena, white: 41, at: coop.rosa.home_id)
-    expect summary(tonight(coop.rosa.herder))
+    expect lines_on(tonight(coop.rosa.herder))
       == ["Quispe asks Condori for 1 white", "Quispe lost 2 white", "Mamani has 3 spare white"]
   })
 }
@@ -59,7 +59,7 @@ test "a silent herd is looked for at home and where it last grazed, unless it ha
     count(coop.mateo, at: coop.far_pampa_id, by: coop.julia)
     wait(24h)
     count(coop.rosa, white: 39)
-    expect summary(tonight(coop.julia)) == ["Quispe waits on Mamani and Huanca for 1 white"]
+    expect lines(coop) == ["Quispe waits on Mamani and Huanca for 1 white"]
 
     for id in [huanca, coop.mateo.herd_id] {
       change_herd(coop.julia, id, herd => herd.is_retired = true)
@@ -67,7 +67,7 @@ test "a silent herd is looked for at home and where it last grazed, unless it ha
 
     wait(24h)
     count(coop.rosa, white: 39)
-    expect summary(tonight(coop.julia)) == ["Quispe lost 1 white"]
+    expect lines(coop) == ["Quispe lost 1 white"]
   })
 }
 
@@ -81,7 +81,7 @@ test "retiring a silent herd in the morning doesn't make last night's count comp
     wait(5h)
     change_herd(coop.julia, coop.mateo.herd_id, herd => herd.is_retired = true)
     sunday = tonight(coop.julia)
-    expect summary(sunday) == ["Quispe waits on Mamani for 3 white"]
+    expect lines_on(sunday) == ["Quispe waits on Mamani for 3 white"]
     expect (sunday.totals.reported, sunday.totals.herds) == (3, 4)
 
     // Editing it again changes nothing, and nor does the evening's close.
@@ -136,7 +136,7 @@ test "extras that one herd gives up for others go to the shortage of the same si
     add_counted(coop, "Huanca", coop.rosa.home_id, 37)
     add_counted(coop, "Ticona", coop.mateo.home_id, 37)
     count_all(coop, rosa: 35, mateo: 43, elena: 43)
-    expect summary(tonight(coop.julia)).sorted() == [
+    expect lines(coop).sorted() == [
       "Huanca asks Mamani for 3 white",
       "Quispe lost 5 white",
       "Ticona asks Condori for 3 white",
@@ -153,7 +153,7 @@ test "extras that one herd gives up for others go to the shortage on the same pa
     add_counted(coop, "Apaza", coop.elena.home_id, 37)
     add_counted(coop, "Yupanqui", coop.far_pampa_id, 43)
     count_all(coop, rosa: 37, mateo: 43, elena: 43)
-    expect summary(tonight(coop.julia)).sorted() == [
+    expect lines(coop).sorted() == [
       "Apaza asks Yupanqui for 3 white",
       "Huanca asks Condori for 3 white",
       "Quispe lost 3 white",

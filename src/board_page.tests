@@ -2,7 +2,7 @@
 import test_tabs { css }
 import server/scenarios { becomes_true }
 import ./account { joined, signed_in }
-import ./helpers/actions { begin_return, change_herd, count, send_count, set_phone }
+import ./helpers/actions { begin_return, change_herd, change_profile, count, send_count }
 import ./helpers/fixture { Cooperative, add_huanca, cooperative, full_herd }
 import ./helpers/readings { tonight }
 import ./main { play }
@@ -76,7 +76,7 @@ test "herds that share a pasture need no arrow, and their notes are on the lead"
 test "a herder whose own herd is complete can still be read, and called" {
   play(() => {
     coop = cooperative()
-    set_phone(coop.mateo.herder, "951 000 111")
+    change_profile(coop.mateo.herder, it => it.phone = "951 000 111")
     count(coop.rosa, white: 37)
     count(coop.mateo, note: "I saw three white in the gully.")
     shown = coop.rosa.herder.open_tab("/board").screen()
@@ -91,7 +91,7 @@ test "however the counts came out, the board has each note and number that it wa
     coop = cooperative()
     _ = add_huanca(coop)
     for at, family in [coop.rosa, coop.mateo, coop.elena] {
-      set_phone(family.herder, "951 000 11{at}")
+      change_profile(family.herder, it => it.phone = "951 000 11{at}")
     }
 
     // Elena stays silent.

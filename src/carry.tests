@@ -1,27 +1,26 @@
 // Strays that aren't fetched on the evening when they're found.
-import calls { Seen }
+import calls
 import server/scenarios { kill, start, wait }
 import ./board { Board }
-import ./helpers/actions { begin_return, change_herd, count, count_all }
+import ./helpers/actions { begin_return, change_herd, confirm_return, count, count_all }
 import ./helpers/fixture { cooperative }
 import ./helpers/readings { figures, first_matches, how_long, lines, place_named, tonight }
-import ./helpers/stories { three_suggested }
+import ./helpers/stories { three_short_three_over }
 import ./main { play }
 import ./pastures
-import ./returns
 
 with scenarios
 
 test "a suggestion follows its herds apart, and its return belongs to the open evening" {
   play(() => {
-    coop = three_suggested()
+    coop = three_short_three_over()
     (sunday, spring) = (tonight(coop.julia), coop.elena.home_id)
     wait(24h)
     count_all(coop, rosa: 37, mateo: 43, mateo_at: spring)
     expect lines(coop) == ["Quispe asks Mamani for 3 white"]
     expect first_matches(coop) == ["Sunday at Lake and Ridge"]
     begin_return(coop.rosa.herder, 3)
-    coop.mateo.herder.send(Server.returns.confirm(Seen.of(tonight(coop.julia).returns[0])))
+    confirm_return(coop.mateo.herder)
     expect figures(coop).map(it => (it.suggested, it.returned)) == [(3, 0), (0, 3)]
     expect coop.julia.send(Server.board.on(sunday.day)) == Board { ..sunday, is_open: false }
 
@@ -35,7 +34,7 @@ test "a suggestion follows its herds apart, and its return belongs to the open e
 
 test "a carried suggestion shrinks with the counts, and doesn't grow back" {
   play(() => {
-    coop = three_suggested()
+    coop = three_short_three_over()
     for (mateo, suggested, unexplained, spare) in [(44, 3, 2, 1), (41, 1, 4, 0), (43, 1, 4, 2)] {
       wait(24h)
       count_all(coop, rosa: 35, mateo: mateo, mateo_at: coop.elena.home_id)
@@ -49,7 +48,7 @@ test "a carried suggestion shrinks with the counts, and doesn't grow back" {
 
 test "a suggestion is kept through silence and a restart, and a corrected slip restores it" {
   play(() => {
-    coop = three_suggested()
+    coop = three_short_three_over()
     wait(24h)
     count(coop.rosa, white: 37, at: coop.far_pampa_id)
     count(coop.elena)
@@ -76,7 +75,7 @@ test "a suggestion is kept through silence and a restart, and a corrected slip r
 
 test "a return uses up the carried suggestion that it was begun from" {
   play(() => {
-    coop = three_suggested()
+    coop = three_short_three_over()
     wait(24h)
     count_all(coop, rosa: 35, mateo: 45, mateo_at: coop.elena.home_id)
     begin_return(coop.rosa.herder, 2)
@@ -89,7 +88,7 @@ test "a return uses up the carried suggestion that it was begun from" {
 
 test "a new match joins the carried suggestion, whose pastures keep the names that they had" {
   play(() => {
-    coop = three_suggested()
+    coop = three_short_three_over()
     wait(24h)
     ridge = place_named(coop.julia, "Ridge")
     renamed = pastures.Details { ..ridge.details, name: "Crest" }
@@ -105,7 +104,7 @@ test "a new match joins the carried suggestion, whose pastures keep the names th
 
 test "a kept suggestion reserves nothing, but goes first once its owner reports" {
   play(() => {
-    coop = three_suggested()
+    coop = three_short_three_over()
     wait(24h)
     count(coop.mateo, white: 43, at: coop.elena.home_id)
     count(coop.elena, white: 37)
@@ -135,7 +134,7 @@ test "suggestions that are as old go by herd name, whatever its case or accents"
 
 test "nothing waits on a finder after his herd's last evening" {
   play(() => {
-    coop = three_suggested()
+    coop = three_short_three_over()
     wait(24h)
     change_herd(coop.julia, coop.mateo.herd_id, herd => herd.is_retired = true)
     count(coop.rosa, white: 37, at: coop.far_pampa_id)

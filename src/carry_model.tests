@@ -5,10 +5,9 @@ import calls { Seen }
 import server/scenarios { kill, start, wait }
 import ./account { signed_in }
 import ./board { Board }
-import ./counts
-import ./helpers/actions { count }
+import ./helpers/actions { count, withdraw_count }
 import ./helpers/fixture { Cooperative, Family, cooperative }
-import ./helpers/readings { tonight }
+import ./helpers/readings { sheet_of, tonight }
 import ./leads
 import ./main { play }
 import ./matching
@@ -305,9 +304,8 @@ fn Model.play(edit self, coop: Cooperative, board: Board, step: Step) {
     }
     :withdraw(herder) => {
       Family { herder: client, herd_id, .. } = family_of(coop, herder)
-      sent = client.send(Server.counts.sheet(herd_id)).sent?.report else return
-      if not @covers(herder, 0) { return }
-      client.send(Server.counts.withdraw(board.day, herd_id, Seen.of(sent)))
+      if sheet_of(client, herd_id).sent is none or not @covers(herder, 0) { return }
+      withdraw_count(client, herd_id)
       _ = @counts.swap_remove(herder)
     }
     :begin(pick, few) => {

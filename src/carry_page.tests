@@ -6,7 +6,7 @@ import ./board { Board }
 import ./helpers/actions { change_herd, count, count_all }
 import ./helpers/fixture { cooperative }
 import ./helpers/readings { tonight }
-import ./helpers/stories { left_unfinished, three_suggested }
+import ./helpers/stories { left_unfinished, three_short_three_over }
 import ./herds
 import ./main { play }
 import ./people { invited }
@@ -53,8 +53,7 @@ test "unexplained losses say since when, and the longest is first" {
 
 test "a silent herd's page and its line say what it was last left with, and no figure does" {
   play(() => {
-    coop = cooperative()
-    count_all(coop, rosa: 37, mateo: 43)
+    coop = three_short_three_over()
     wait(24h)
     count(coop.rosa, white: 37, at: coop.far_pampa_id)
     monday = coop.julia.open_tab("/")
@@ -84,8 +83,7 @@ test "a silent herd's page and its line say what it was last left with, and no f
 
 test "a carried suggestion's card gives its first match, and is answered like any other" {
   play(() => {
-    coop = cooperative()
-    count_all(coop, rosa: 37, mateo: 43)
+    coop = three_short_three_over()
     wait(24h)
     count_all(coop, rosa: 37, mateo: 43, mateo_at: coop.elena.home_id)
     rosa = coop.rosa.herder.open_tab("/")
@@ -105,7 +103,7 @@ test "a carried suggestion's card gives its first match, and is answered like an
 
 test "the arrow between herds that have moved apart doesn't cover the pasture between them" {
   play(() => {
-    coop = three_suggested()
+    coop = three_short_three_over()
     wait(24h)
     count_all(coop, rosa: 37, mateo: 43, mateo_at: coop.elena.home_id)
     count(coop.elena, at: coop.mateo.home_id)
@@ -118,7 +116,7 @@ test "the arrow between herds that have moved apart doesn't cover the pasture be
 
 test "a silent finder is told that animals are missing near him only while they are" {
   play(() => {
-    coop = three_suggested()
+    coop = three_short_three_over()
     wait(24h)
     count(coop.rosa, white: 37, at: coop.far_pampa_id)
     (mateo, alerts) = (coop.mateo.herder.open_tab("/"), css("main > .alert"))

@@ -2,11 +2,15 @@
 import calls { Seen }
 import tasks
 import server/scenarios { kill, start, wait }
-import ./helpers/actions { begin_return, change_herd, correct_return, count, count_all, set_white }
+import ./helpers/actions {
+  begin_return, change_herd, confirm_return, correct_return, count, count_all, rule_out_first,
+  set_white,
+}
 import ./helpers/fixture { Cooperative, cooperative }
-import ./helpers/readings { figures, first_matches, first_return, is_ok, lines, progress, tonight }
-import ./helpers/stories { three_suggested }
-import ./leads
+import ./helpers/readings {
+  figures, first_lead, first_matches, first_return, is_ok, lines, progress, tonight,
+}
+import ./helpers/stories { three_short_three_over }
 import ./main { play }
 import ./returns { Handover }
 
@@ -14,7 +18,7 @@ with scenarios
 
 test "a return that's raised takes from its suggestion, and is one return through a restart" {
   play(() => {
-    coop = three_suggested()
+    coop = three_short_three_over()
     (rosa, mateo) = (coop.rosa.herder, coop.mateo.herder)
     begin_return(rosa, 1)
     id = first_return(rosa).value.id
@@ -23,7 +27,7 @@ test "a return that's raised takes from its suggestion, and is one return throug
     expect lines(coop).is_empty()
     kill()
     start([])
-    mateo.send(Server.returns.confirm(first_return(mateo)))
+    confirm_return(mateo)
     expect progress(rosa) == (3, 0, 0)
     expect correct_return(rosa, "2") fails e
       and e.message == "Both herders have confirmed that already."
@@ -32,7 +36,7 @@ test "a return that's raised takes from its suggestion, and is one return throug
 
 test "a number outside the range is refused with the range, and the same one changes nothing" {
   play(() => {
-    coop = three_suggested()
+    coop = three_short_three_over()
     begin_return(coop.mateo.herder, 2)
     (herder, before) = (each(coop.mateo.herder, coop.rosa.herder), tonight(coop.julia))
     for typed in "0 4 -1 1.5 two 10000 99999999999999999999 ".split(' ') {
@@ -47,7 +51,7 @@ test "a number outside the range is refused with the range, and the same one cha
 
 test "animals that are taken off may be suggested for someone else, and can't then be put back" {
   play(() => {
-    coop = three_suggested()
+    coop = three_short_three_over()
     mateo = coop.mateo.herder
     begin_return(mateo, 3)
     count(coop.elena, white: 38, at: coop.mateo.home_id)
@@ -78,33 +82,31 @@ test "a return can be raised to the largest herd, and lowered again" {
 
 test "a return can't be raised into a suggestion that has been ruled out" {
   play(() => {
-    coop = three_suggested()
+    coop = three_short_three_over()
     begin_return(coop.mateo.herder, 2)
-    board = tonight(coop.julia)
-    coop.julia.send(Server.leads.rule_out(board.day, Seen.of(board.reckoning.leads[0])))
+    rule_out_first(coop.julia)
     expect correct_return(coop.mateo.herder, "3") fails e and e.message.ends_with("from 1 to 2.")
   })
 }
 
 test "when the awaited herder corrects the number, the first is asked again" {
   play(() => {
-    coop = three_suggested()
+    coop = three_short_three_over()
     (first, second) =
       each((coop.rosa.herder, coop.mateo.herder), (coop.mateo.herder, coop.rosa.herder))
     begin_return(first, 2)
     animals = each(1, 3)
     correct_return(second, "{animals}")
-    expect second.send(Server.returns.confirm(first_return(second))) fails e
-      and e.message.starts_with("You've confirmed already.")
+    expect confirm_return(second) fails e and e.message.starts_with("You've confirmed already.")
     expect progress(first) == (0, animals, 3 - animals)
-    first.send(Server.returns.confirm(first_return(first)))
+    confirm_return(first)
     expect progress(first) == (animals, 0, 3 - animals)
   })
 }
 
 test "only its two herders correct a return, and only until its evening closes" {
   play(() => {
-    coop = three_suggested()
+    coop = three_short_three_over()
     begin_return(coop.mateo.herder, 3)
     correcting = Server.returns.correct(first_return(coop.julia), "2")
     for other in [coop.elena.herder, coop.julia] {
@@ -123,7 +125,7 @@ test "only its two herders correct a return, and only until its evening closes" 
 
 test "a coordinator can't correct a return by borrowing either herd" {
   play(() => {
-    coop = three_suggested()
+    coop = three_short_three_over()
     begin_return(coop.mateo.herder, 2)
     herd_id = each(coop.rosa.herd_id, coop.mateo.herd_id)
     change_herd(coop.julia, herd_id, herd => herd.herder_id = coop.julia_id)
@@ -134,7 +136,7 @@ test "a coordinator can't correct a return by borrowing either herd" {
 
 test "what's taken off a carried suggestion's return goes back to it, and both carry over" {
   play(() => {
-    coop = three_suggested()
+    coop = three_short_three_over()
     wait(24h)
     count_all(coop, rosa: 37, mateo: 43, mateo_at: coop.elena.home_id)
     begin_return(coop.mateo.herder, 3)
@@ -149,7 +151,7 @@ test "what's taken off a carried suggestion's return goes back to it, and both c
 
 test "of a correction and the other herder's answer at the same moment, only one is saved" {
   play(() => {
-    coop = three_suggested()
+    coop = three_short_three_over()
     (rosa, mateo) = (coop.rosa.herder, coop.mateo.herder)
     begin_return(mateo, 3)
     seen = first_return(rosa)
@@ -171,13 +173,13 @@ test "of a correction and the other herder's answer at the same moment, only one
 
 test "a suggested animal that's added to a return and begun in another is in only one" {
   play(() => {
-    coop = three_suggested()
+    coop = three_short_three_over()
     mateo = coop.mateo.herder
     begin_return(mateo, 2)
     board = tonight(mateo)
     presses = [
       Server.returns.correct(first_return(mateo), "3"),
-      Server.returns.begin(board.day, Seen.of(board.reckoning.leads[0]), 1),
+      Server.returns.begin(board.day, first_lead(board), 1),
     ]
 
     accepted =
@@ -249,7 +251,7 @@ test "new matches that a return begins with use up no strays that an earlier ret
 
 test "a carried stray that's taken off one return is its owner's, whatever a second began with" {
   play(() => {
-    coop = three_suggested()
+    coop = three_short_three_over()
     mateo = coop.mateo.herder
     wait(24h)
     count_all(coop, rosa: 35, mateo: 45)

@@ -4,7 +4,7 @@ import time
 import server/scenarios { becomes_true, wait }
 import ./helpers/actions { begin_return, change_herd, correct_return }
 import ./helpers/readings { figures, progress, tonight }
-import ./helpers/stories { three_suggested }
+import ./helpers/stories { three_short_three_over }
 import ./main { play }
 
 with scenarios, test_tabs
@@ -18,7 +18,7 @@ fn save_number(tab: BrowserTab, typed: Str) {
 
 test "Mateo corrects three to two, Rosa confirms two, and the board and the history follow" {
   play(() => {
-    coop = three_suggested()
+    coop = three_short_three_over()
     (rosa, mateo) = (coop.rosa.herder.open_tab("/"), coop.mateo.herder.open_tab("/"))
     mateo.click("I handed them over")
     mateo.click("Correct the number")
@@ -44,7 +44,7 @@ test "Mateo corrects three to two, Rosa confirms two, and the board and the hist
 
 test "whatever is typed outside the range gets the range, and the same number changes nothing" {
   play(() => {
-    coop = three_suggested()
+    coop = three_short_three_over()
     begin_return(coop.mateo.herder, 2)
     (tab, before) = (coop.mateo.herder.open_tab("/"), tonight(coop.julia))
     tab.click("Correct the number")
@@ -64,7 +64,7 @@ test "whatever is typed outside the range gets the range, and the same number ch
 
 test "Rosa corrects Mateo's number, and it's then his card that asks" {
   play(() => {
-    coop = three_suggested()
+    coop = three_short_three_over()
     begin_return(coop.mateo.herder, 3)
     rosa = coop.rosa.herder.open_tab("/")
     expect rosa.texts(css(".finding button"))
@@ -84,7 +84,7 @@ test "Rosa corrects Mateo's number, and it's then his card that asks" {
 
 test "a press doesn't confirm a number that was corrected while the card was on the screen" {
   play(() => {
-    coop = three_suggested()
+    coop = three_short_three_over()
     begin_return(coop.mateo.herder, 2)
     rosa = coop.rosa.herder.open_tab("/")
     correct_return(coop.mateo.herder, "3")
@@ -100,7 +100,7 @@ test "a press doesn't confirm a number that was corrected while the card was on 
 
 test "a correction isn't saved over one that the other herder made while its form was open" {
   play(() => {
-    coop = three_suggested()
+    coop = three_short_three_over()
     begin_return(coop.mateo.herder, 3)
     mateo = coop.mateo.herder.open_tab("/")
     mateo.click("Correct the number")
@@ -118,7 +118,7 @@ test "a correction isn't saved over one that the other herder made while its for
 
 test "nobody but its two herders is offered the correction, nor a coordinator who borrows a herd" {
   play(() => {
-    coop = three_suggested()
+    coop = three_short_three_over()
     begin_return(coop.mateo.herder, 3)
     expect coop.elena.herder.open_tab("/board").texts(css(".finding button")) == []
     if each(none, some(coop.rosa.herd_id), some(coop.mateo.herd_id)) is some(herd_id) {
@@ -131,7 +131,7 @@ test "nobody but its two herders is offered the correction, nor a coordinator wh
 
 test "a correction that's saved after its evening has closed is refused, and is offered no more" {
   play(() => {
-    coop = three_suggested()
+    coop = three_short_three_over()
     begin_return(coop.mateo.herder, 3)
     sunday = tonight(coop.julia).day
     mateo = coop.mateo.herder.open_tab("/history/{sunday}")
@@ -151,7 +151,7 @@ test "a correction that's saved after its evening has closed is refused, and is 
 
 test "his first screen moves on at 3 pm, and says that the correction there wasn't saved" {
   play(() => {
-    coop = three_suggested()
+    coop = three_short_three_over()
     begin_return(coop.mateo.herder, 3)
     wait(until_the_close() - 1s)  // The page sends a slow save again after 2 s or so.
     (mateo, is_sent) = (coop.mateo.herder.open_tab("/"), each(true, false))
@@ -175,7 +175,7 @@ fn until_the_close() -> Duration {
 
 test "the correction and its refusal are in Spanish too" {
   play(() => {
-    coop = three_suggested()
+    coop = three_short_three_over()
     begin_return(coop.mateo.herder, 2)
     tab = coop.mateo.herder.open_tab("/account")
     tab.click("Español")

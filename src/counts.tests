@@ -5,7 +5,7 @@ import server/scenarios { anonymous, kill, start, wait }
 import ./account { joined }
 import ./helpers/actions { change_herd, count, send_count, set_white, withdraw_count }
 import ./helpers/fixture { add_huanca, cooperative, full_herd, tally }
-import ./helpers/readings { place_named, summary, tonight, white_on_sheet }
+import ./helpers/readings { lines, lines_on, place_named, sheet_of, tonight, white_on_sheet }
 import ./herds
 import ./main { play }
 import ./pastures
@@ -51,7 +51,7 @@ test "a color that's left blank isn't taken for zero, or for complete" with test
     tab.type("White", "40")
     tab.click("Send the count")
     expect tab.count(css(".field-error")) == 4
-    expect rosa.herder.send(Server.counts.sheet(rosa.herd_id)).sent is none
+    expect sheet_of(rosa.herder, rosa.herd_id).sent is none
   })
 }
 
@@ -99,7 +99,7 @@ test "one count doesn't silently replace another that its sender hasn't seen" {
   play(() => {
     coop = cooperative()
     count(coop.rosa, white: 37)
-    day = coop.julia.send(Server.counts.sheet(coop.rosa.herd_id)).day
+    day = sheet_of(coop.julia, coop.rosa.herd_id).day
     by_radio = Edit.of(none, some(Report { pasture_id: coop.rosa.home_id, counted: full_herd }))
     expect coop.julia.send(Server.counts.send(day, coop.rosa.herd_id, by_radio)) fails e
       and e.code == "changed_elsewhere"
@@ -111,11 +111,11 @@ test "nobody else reads, sends or withdraws a herd's count" {
     coop = cooperative()
     (quispe, stranger) = (coop.rosa.herd_id, joined("mal"))
     count(coop.rosa, white: 37)
-    sheet = coop.rosa.herder.send(Server.counts.sheet(quispe))
+    sheet = sheet_of(coop.rosa.herder, quispe)
     sent = (sheet.sent else never).report
     forged = Edit.of(some(sent), some(Report { ..sent, counted: full_herd }))
     for caller in [coop.mateo.herder, stranger, anonymous()] {
-      expect caller.send(Server.counts.sheet(quispe)) fails e and e.kind is :forbidden | :signed_out
+      expect sheet_of(caller, quispe) fails e and e.kind is :forbidden | :signed_out
       expect caller.send(Server.counts.send(sheet.day, quispe, forged)) fails e
         and e.kind is :forbidden | :signed_out
       expect caller.send(Server.counts.withdraw(sheet.day, quispe, Seen.of(sent))) fails e
@@ -129,10 +129,10 @@ test "a closed evening takes no count, and the next starts silent where the herd
     coop = cooperative()
     (rosa, quispe) = (coop.rosa.herder, coop.rosa.herd_id)
     count(coop.rosa, white: 37, at: coop.far_pampa_id)
-    sunday = rosa.send(Server.counts.sheet(quispe))
+    sunday = sheet_of(rosa, quispe)
     sent = (sunday.sent else never).report
     wait(11h)
-    monday = rosa.send(Server.counts.sheet(quispe))
+    monday = sheet_of(rosa, quispe)
     expect "{monday.day}" == "2027-03-01" and monday.sent is none
     expect monday.likely_pasture_id == coop.far_pampa_id
     for day in [sunday.day, monday.day.plus_days(1) else never] {
@@ -164,7 +164,7 @@ test "a correction keeps the evening's numbers, until new ones are brought forwa
     count(coop.rosa)
     set_white(coop.julia, quispe, 35, :tomorrow)
     count(coop.rosa, black: 4)
-    expect rosa.send(Server.counts.sheet(quispe)).expected == full_herd
+    expect sheet_of(rosa, quispe).expected == full_herd
 
     office = coop.julia.open_tab("/herds/{quispe}")
     office.click("Sunday evening, Feb 28")
@@ -180,15 +180,15 @@ test "a morning sale makes no extras of last night's count, whether that's late 
     count(coop.rosa, white: 37)
     if not is_late { count(mateo) }
     set_white(coop.julia, mateo.herd_id, 37, :tomorrow)
-    if not is_late { withdraw_count(mateo) }
+    if not is_late { withdraw_count(mateo.herder, mateo.herd_id) }
     count(mateo)
-    expect summary(tonight(coop.julia)) == ["Quispe lost 3 white"]
+    expect lines(coop) == ["Quispe lost 3 white"]
     expect white_on_sheet(mateo) == 40
 
     wait(24h)
     expect white_on_sheet(mateo) == 37
     count(mateo, white: 37)
-    expect summary(tonight(coop.julia)).is_empty()
+    expect lines(coop).is_empty()
   })
 }
 
@@ -210,7 +210,7 @@ test "a count and new numbers that are sent at the same moment agree, whichever 
 
     board = tonight(coop.julia)
     expect board.totals.reported == 1
-    expect summary(board) == if is_from_tonight { ["Mamani has 3 spare white"] } else { [] }
+    expect lines_on(board) == if is_from_tonight { ["Mamani has 3 spare white"] } else { [] }
   })
 }
 

@@ -1,12 +1,12 @@
 // Returns that still lack a confirmation when the next evening opens.
-import calls { Seen }
+import calls
 import tasks
 import server/scenarios { wait }
 import ./board
 import ./helpers/actions { begin_return, count, count_all }
 import ./helpers/fixture { cooperative }
-import ./helpers/readings { figures, first_matches, how_long, lines, tonight }
-import ./helpers/stories { left_unfinished, three_suggested }
+import ./helpers/readings { figures, first_matches, first_return, how_long, lines, tonight }
+import ./helpers/stories { left_unfinished, three_short_three_over }
 import ./main { play }
 import ./returns
 
@@ -81,7 +81,7 @@ test "calling it off changes no evening in between, and lets go of just what it 
 
 test "a return remembers its first match, though its evening's pastures were apart or corrected" {
   play(() => {
-    (coop, is_carried) = (three_suggested(), each(true, false))
+    (coop, is_carried) = (three_short_three_over(), each(true, false))
     if is_carried {
       wait(24h)
       count_all(coop, rosa: 37, mateo: 43, mateo_at: coop.far_pampa_id)
@@ -89,7 +89,7 @@ test "a return remembers its first match, though its evening's pastures were apa
 
     begin_return(coop.mateo.herder, 2)
     count(coop.mateo, white: 43, at: coop.far_pampa_id)
-    seen = Seen.of(tonight(coop.julia).returns[0])
+    seen = first_return(coop.julia)
     wait(24h)
     count_all(coop, rosa: 37, mateo: 43, mateo_at: coop.far_pampa_id)
     coop.mateo.herder.send(Server.returns.call_off(seen))

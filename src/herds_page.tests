@@ -3,7 +3,7 @@ import test_tabs { BrowserTab, css }
 import server/scenarios { becomes_true, kill, start, wait }
 import ./helpers/actions { begin_return, count, set_white }
 import ./helpers/fixture { Cooperative, add_huanca, cooperative }
-import ./helpers/readings { summary, tonight, white_on_sheet }
+import ./helpers/readings { lines, tonight, white_on_sheet }
 import ./helpers/stories { three_short_three_over }
 import ./herds
 import ./main { play }
@@ -37,7 +37,7 @@ test "new numbers aren't saved until an evening is chosen, whether or not the co
 
     save_from(tab, sunday)
     if not is_in { count(coop.mateo) }
-    expect summary(tonight(coop.julia)) == ["Quispe asks Mamani for 3 white"]
+    expect lines(coop) == ["Quispe asks Mamani for 3 white"]
   })
 }
 
@@ -57,7 +57,7 @@ test "numbers wait through another change and a restart, and can be brought forw
     tab.click("Save")
     kill()
     start([])
-    expect summary(tonight(coop.julia)).is_empty()
+    expect lines(coop).is_empty()
     tab.visit("/herds/{coop.mateo.herd_id}")
     expect tab.value("Ear mark") == "Blue" and tab.value("White") == "37"
     expect tab.has_text(css("form .alert"), "These numbers are waiting for {monday}.")
@@ -65,7 +65,7 @@ test "numbers wait through another change and a restart, and can be brought forw
     expect not tab.is_checked(sunday) and not tab.is_checked(monday)
 
     save_from(tab, sunday)
-    expect summary(tonight(coop.julia)) == ["Mamani has 3 spare white"]
+    expect lines(coop) == ["Mamani has 3 spare white"]
     tab.click("Mamani")
     expect tab.count(css("form .alert, .hint, [type=radio]")) == 0
   })

@@ -6,7 +6,7 @@ import ./board
 import ./helpers/actions { begin_return, change_herd, count }
 import ./helpers/fixture { Cooperative, cooperative }
 import ./helpers/readings { figures, first_return, is_ok, tonight }
-import ./helpers/stories { three_suggested }
+import ./helpers/stories { three_short_three_over }
 import ./main { play }
 import ./people { invited }
 import ./returns { Handover }
@@ -15,7 +15,7 @@ with scenarios
 
 test "a herd that was left with nobody is still its last herder's to answer for" with test_tabs {
   play(() => {
-    coop = three_suggested()
+    coop = three_short_three_over()
     (julia, mamani) = (coop.julia, coop.mateo.herd_id)
     begin_return(coop.rosa.herder, 3)
     seen = first_return(julia)

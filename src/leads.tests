@@ -1,11 +1,12 @@
 import test_tabs { css }
 import server/scenarios { wait }
 import ./board { Board }
-import ./counts
-import ./helpers/actions { begin_return, change_herd, count, count_all, rule_out_first, set_white }
+import ./helpers/actions {
+  begin_return, change_herd, count, count_all, rule_out_first, set_white, withdraw_count,
+}
 import ./helpers/fixture { Cooperative, cooperative }
-import ./helpers/readings { first_return, lines, summary, tonight }
-import ./helpers/stories { three_short_three_over, three_suggested }
+import ./helpers/readings { first_lead, first_return, lines, lines_on, tonight }
+import ./helpers/stories { three_short_three_over }
 import ./main { play }
 import ./returns { Handover }
 
@@ -19,12 +20,11 @@ test "extras that aren't Rosa's go to Elena, until Rosa undoes that" with test_t
     rosa.click("They aren't mine")
     expect rosa.texts(css(".unexplained .animals")) == ["3 white"]
     expect rosa.is_visible("Ruled out by Rosa")
-    expect summary(tonight(coop.julia))
+    expect lines(coop)
       == ["Condori asks Mamani for 2 white", "Quispe lost 3 white", "Mamani has 1 spare white"]
 
     rosa.click("Undo")
-    expect summary(tonight(coop.julia))
-      == ["Quispe asks Mamani for 3 white", "Condori lost 2 white"]
+    expect lines(coop) == ["Quispe asks Mamani for 3 white", "Condori lost 2 white"]
   })
 }
 
@@ -35,8 +35,7 @@ test "ruling out one extra doesn't hide three more that turn up later" {
     count(coop.mateo, white: 41)
     rule_out_first(coop.rosa.herder)
     count(coop.mateo, white: 44)
-    expect summary(tonight(coop.julia))
-      == ["Quispe asks Mamani for 3 white", "Mamani has 1 spare white"]
+    expect lines(coop) == ["Quispe asks Mamani for 3 white", "Mamani has 1 spare white"]
   })
 }
 
@@ -54,9 +53,7 @@ test "a lead stays ruled out until its finder has extras that nobody has looked 
       :another_color => count(coop.mateo, white: 43, black: 6)
       :owner_is_shorter => count(coop.rosa, white: 36)
       :sent_afresh => {
-        sheet = julia.send(Server.counts.sheet(mamani))
-        sent = Seen.of((sheet.sent else never).report)
-        julia.send(Server.counts.withdraw(sheet.day, mamani, sent))
+        withdraw_count(julia, mamani)
         count(coop.mateo, white: 43)
       }
       :fewer_expected => set_white(julia, mamani, 39, :tonight)
@@ -85,7 +82,7 @@ test "only its herders or a coordinator rule a lead out, or restore it" {
 test "a lead is ruled out or restored only on the open evening" {
   play(() => {
     coop = three_short_three_over()
-    (rosa, lead) = (coop.rosa.herder, Seen.of(tonight(coop.julia).reckoning.leads[0]))
+    (rosa, lead) = (coop.rosa.herder, first_lead(tonight(coop.julia)))
     rule_out_first(rosa)
     sunday = tonight(rosa)
     wait(24h)
@@ -99,12 +96,12 @@ test "a lead is ruled out or restored only on the open evening" {
     count(coop.rosa, white: 37)
     count(coop.mateo, white: 43)
     monday = tonight(rosa)
-    expect summary(monday) == ["Quispe lost 3 white", "Mamani has 3 spare white"]
+    expect lines_on(monday) == ["Quispe lost 3 white", "Mamani has 3 spare white"]
     restoring = Server.leads.restore(monday.day, monday.ruled_out[0].id)
     expect coop.elena.herder.send(restoring) fails e and e.kind is :forbidden
     each(rosa, coop.mateo.herder, coop.julia).send(restoring)
     expect rosa.send(restoring) fails e and e.message == "That has been undone already."
-    expect summary(tonight(rosa)) == ["Quispe asks Mamani for 3 white"]
+    expect lines_on(tonight(rosa)) == ["Quispe asks Mamani for 3 white"]
     expect rosa.send(Server.board.on(sunday.day)) == Board { ..sunday, is_open: false }
   })
 }
@@ -124,7 +121,7 @@ test "the board still draws once a herd in a ruled-out lead has withdrawn and re
 
 test "a ruling carries over until its finder counts more than he was left with" with test_tabs {
   play(() => {
-    coop = three_suggested()
+    coop = three_short_three_over()
     wait(24h)
     count_all(coop, rosa: 37, mateo: 43, elena: 37, mateo_at: coop.elena.home_id)
     expect lines(coop) == ["Quispe asks Mamani for 3 white", "Condori lost 3 white"]
@@ -147,7 +144,7 @@ test "a ruling carries over until its finder counts more than he was left with" 
 
 test "a carried ruling goes by the count that stands, and by what its finder was last left with" {
   play(() => {
-    coop = three_suggested()
+    coop = three_short_three_over()
     rule_out_first(coop.rosa.herder)
     wait(24h)
     (on_monday, most) =
@@ -179,7 +176,7 @@ test "extras that have been returned don't count toward what a ruling covers" {
 
 test "a pair that's ruled out twice is listed once, and undone at one press" {
   play(() => {
-    coop = three_suggested()
+    coop = three_short_three_over()
     rule_out_first(coop.rosa.herder)
     wait(24h)
     count_all(coop, rosa: 37, mateo: 44)
@@ -224,12 +221,12 @@ test "a ruling doesn't hide new strays once the old ones are returned, before 3 
     wait(24h)
     if when is :once_closed {
       elena.send(confirming)
-      expect summary(monday) == ["Quispe lost 5 white", "Mamani has 2 spare white"]
+      expect lines_on(monday) == ["Quispe lost 5 white", "Mamani has 2 spare white"]
       expect monday.ruled_out.size == 1
     } else {
       count_all(coop, rosa: 35, mateo: 42)
       for board in [monday, tonight(coop.julia)] {
-        expect summary(board) == ["Quispe asks Mamani for 2 white", "Quispe lost 3 white"]
+        expect lines_on(board) == ["Quispe asks Mamani for 2 white", "Quispe lost 3 white"]
         expect board.ruled_out.is_empty()
       }
     }

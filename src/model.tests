@@ -4,10 +4,9 @@
 import calls { Seen }
 import server/scenarios { TestClient, kill, start, wait }
 import ./board { Board }
-import ./counts
-import ./helpers/actions { change_herd, count, set_white }
+import ./helpers/actions { change_herd, count, set_white, withdraw_count }
 import ./helpers/fixture { Family, add_huanca, cooperative }
-import ./helpers/readings { tonight, white_on_sheet }
+import ./helpers/readings { sheet_of, tonight, white_on_sheet }
 import ./main { play }
 import ./returns
 
@@ -74,9 +73,8 @@ fn Model.play(edit self, julia: TestClient, families: [Family], board: Board, st
     }
     :withdraw(herder) => {
       Family { herder: client, herd_id, .. } = families[Int(herder)]
-      sent = client.send(Server.counts.sheet(herd_id)).sent?.report else return
-      is_gone =
-        is_accepted(() => client.send(Server.counts.withdraw(board.day, herd_id, Seen.of(sent))))
+      if sheet_of(client, herd_id).sent is none { return }
+      is_gone = is_accepted(() => withdraw_count(client, herd_id))
       expect is_gone == @would_cover(herder, 0)
       if is_gone { _ = @counts.swap_remove(herder) }
     }

@@ -1,10 +1,9 @@
 // Whose words a count's note is shown as.
-import calls { Seen }
 import test_tabs { css }
 import server/scenarios
-import ./counts
-import ./helpers/actions { change_herd, count, set_white }
+import ./helpers/actions { change_herd, count, set_white, withdraw_count }
 import ./helpers/fixture { cooperative }
+import ./helpers/readings { sheet_of }
 import ./main { play }
 import ./people { invited }
 
@@ -73,9 +72,8 @@ test "whoever sends or corrects a count, its note is in the name of who last cha
           if sent != wording { (wording, writer) = (sent, name) }
         }
         :withdraw => {
-          sheet = coop.julia.send(Server.counts.sheet(coop.rosa.herd_id))
-          seen = Seen.of(sheet.sent?.report else continue)
-          coop.julia.send(Server.counts.withdraw(sheet.day, sheet.herd_id, seen))
+          if sheet_of(coop.julia, coop.rosa.herd_id).sent is none { continue }
+          withdraw_count(coop.julia, coop.rosa.herd_id)
           wording = :blank
         }
         :change_hands => {

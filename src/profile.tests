@@ -1,7 +1,7 @@
 import test_tabs { css }
 import server/scenarios { wait }
 import ./board
-import ./helpers/actions { count, set_phone }
+import ./helpers/actions { change_profile, count }
 import ./helpers/fixture { add_huanca, cooperative }
 import ./helpers/readings { tonight }
 import ./main { play }
@@ -18,7 +18,7 @@ test "a herder gives a number, and whoever should talk to them can call it" {
     mateo.type("Phone", "+51 951 000 111")
     mateo.type("Name", "Mateo M.")
     mateo.click("Save")
-    set_phone(coop.rosa.herder, "951 000 222")
+    change_profile(coop.rosa.herder, it => it.phone = "951 000 222")
 
     count(coop.rosa, white: 37)
     rosa = coop.rosa.herder.open_tab("/")
@@ -34,7 +34,7 @@ test "a closed evening gives out nobody's number" {
   play(() => {
     coop = cooperative()
     _ = add_huanca(coop)
-    set_phone(coop.rosa.herder, "951 000 222")
+    change_profile(coop.rosa.herder, it => it.phone = "951 000 222")
     sunday = tonight(coop.mateo.herder)
     expect sunday.herds.map(herd => herd.phone) == ["951 000 222", "", "", ""]
     wait(24h)

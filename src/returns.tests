@@ -2,9 +2,11 @@ import tasks
 import server/scenarios { kill, start, wait }
 import ./board
 import ./counts
-import ./helpers/actions { begin_return, change_herd, count, send_count, set_white }
+import ./helpers/actions {
+  begin_return, change_herd, confirm_return, count, send_count, set_white, withdraw_count,
+}
 import ./helpers/fixture { add_huanca, cooperative, tally }
-import ./helpers/readings { first_return, is_ok, progress, summary, tonight }
+import ./helpers/readings { first_lead, first_return, is_ok, lines, progress, sheet_of, tonight }
 import ./helpers/stories { three_short_three_over }
 import ./main { play }
 import ./people { invited }
@@ -18,12 +20,11 @@ test "a stray is returned once both herders have confirmed, in either order" {
       each((coop.rosa.herder, coop.mateo.herder), (coop.mateo.herder, coop.rosa.herder))
     begin_return(first, 2)
     expect progress(first) == (0, 2, 1)
-    expect first.send(Server.returns.confirm(first_return(first))) fails e
-      and e.message.starts_with("You've confirmed already.")
+    expect confirm_return(first) fails e and e.message.starts_with("You've confirmed already.")
 
     kill()
     start([])
-    second.send(Server.returns.confirm(first_return(second)))
+    confirm_return(second)
     expect progress(first) == (2, 0, 1)
     for person in [first, second, coop.julia] {
       expect person.send(Server.returns.call_off(first_return(person))) fails e
@@ -42,8 +43,7 @@ test "nobody else confirms, not even the coordinator, though she can call a retu
 
     begin_return(coop.mateo.herder, 3)
     for other in [elena, julia] {
-      expect other.send(Server.returns.confirm(first_return(other))) fails e
-        and e.kind is :forbidden
+      expect confirm_return(other) fails e and e.kind is :forbidden
     }
 
     seen = first_return(julia)
@@ -61,7 +61,7 @@ test "one person can't confirm for both herds by changing from one to the other"
     begin_return(coop.rosa.herder, 3)
     change_herd(coop.julia, coop.rosa.herd_id, herd => herd.herder_id = none)
     change_herd(coop.julia, coop.mateo.herd_id, herd => herd.herder_id = coop.rosa.user_id)
-    expect coop.rosa.herder.send(Server.returns.confirm(first_return(coop.julia))) fails e
+    expect confirm_return(coop.rosa.herder) fails e
       and e.message.starts_with("You've confirmed already.")
   })
 }
@@ -88,11 +88,11 @@ test "a coordinator can't confirm in a herder's place by borrowing the herd" {
     (julia, rosa, quispe) = (coop.julia, coop.rosa.herder, coop.rosa.herd_id)
     begin_return(coop.mateo.herder, 3)
     change_herd(julia, quispe, herd => herd.herder_id = coop.julia_id)
-    expect julia.send(Server.returns.confirm(first_return(julia))) fails e and e.kind is :forbidden
+    expect confirm_return(julia) fails e and e.kind is :forbidden
     expect progress(julia) == (0, 3, 0)
 
     change_herd(julia, quispe, herd => herd.herder_id = coop.rosa.user_id)
-    rosa.send(Server.returns.confirm(first_return(rosa)))
+    confirm_return(rosa)
     expect progress(julia) == (3, 0, 0)
   })
 }
@@ -129,7 +129,7 @@ test "an ordinary herder who's given a herd confirms that same evening" {
     change_herd(coop.julia, huanca, herd => herd.herder_id = pedro_id)
     (first, second) = each((pedro, coop.rosa.herder), (coop.rosa.herder, pedro))
     begin_return(first, 2)
-    second.send(Server.returns.confirm(first_return(second)))
+    confirm_return(second)
     expect progress(coop.julia) == (2, 0, 0)
   })
 }
@@ -138,7 +138,7 @@ test "two herders who confirm at the same moment make one return" {
   play(() => {
     coop = three_short_three_over()
     board = tonight(coop.julia)
-    pressing = Server.returns.begin(board.day, Seen.of(board.reckoning.leads[0]), 3)
+    pressing = Server.returns.begin(board.day, first_lead(board), 3)
     herders = [coop.rosa.herder, coop.mateo.herder]
     simulate(only: [], () => {
       _ = tasks.map_index(2, at => herders[at].post_call(pressing))
@@ -169,8 +169,8 @@ test "extras that are claimed and withdrawn at the same moment aren't returned f
     coop = three_short_three_over()
     (rosa, mateo, mamani) = (coop.rosa.herder, coop.mateo.herder, coop.mateo.herd_id)
     board = tonight(rosa)
-    sent = (mateo.send(Server.counts.sheet(mamani)).sent else never).report
-    claiming = Server.returns.begin(board.day, Seen.of(board.reckoning.leads[0]), 3)
+    sent = (sheet_of(mateo, mamani).sent else never).report
+    claiming = Server.returns.begin(board.day, first_lead(board), 3)
     withdrawing = Server.counts.withdraw(board.day, mamani, Seen.of(sent))
     accepted = simulate(only: [], () => tasks.map_index(2, at => {
       is_ok(if at == 0 { rosa.post_call(claiming) } else { mateo.post_call(withdrawing) })
@@ -197,7 +197,7 @@ test "a confirmation is saved once, even if the server crashes or its disk fails
   play(() => {
     coop = three_short_three_over()
     board = tonight(coop.julia)
-    pressing = Server.returns.begin(board.day, Seen.of(board.reckoning.leads[0]), 1)
+    pressing = Server.returns.begin(board.day, first_lead(board), 1)
     same_call = coop.mateo.herder.with_header("idempotency-key", "first-press")
     _ = simulate(() => same_call.post_call(pressing))
     same_call.send(pressing)
@@ -210,8 +210,7 @@ test "animals that are being returned aren't offered to a herd that reports late
     coop = three_short_three_over()
     begin_return(coop.mateo.herder, 2)
     count(coop.elena, white: 39)
-    expect summary(tonight(coop.julia))
-      == ["Quispe asks Mamani for 1 white", "Condori lost 1 white"]
+    expect lines(coop) == ["Quispe asks Mamani for 1 white", "Condori lost 1 white"]
   })
 }
 
@@ -243,10 +242,7 @@ test "a count can't be changed so as to leave a return without its animals" {
     expect count(coop.rosa, white: 39) fails e and e.message.starts_with("A return is recorded")
     expect count(coop.mateo, white: 41) fails e and e.message.starts_with("A return is recorded")
 
-    sheet = rosa.send(Server.counts.sheet(quispe))
-    sent = Seen.of((sheet.sent else never).report)
-    expect rosa.send(Server.counts.withdraw(sheet.day, quispe, sent)) fails e
-      and e.message.starts_with("A return is recorded")
+    expect withdraw_count(rosa, quispe) fails e and e.message.starts_with("A return is recorded")
 
     expect set_white(coop.julia, quispe, 39, :tonight) fails e
       and e.message.starts_with("A return is recorded")
@@ -262,9 +258,8 @@ test "after an evening closes, a return can be finished but not begun" {
     wait(24h)
     expect tonight(rosa).unconfirmed_days == [sunday.day]
     expect tonight(coop.elena.herder).unconfirmed_days.is_empty()
-    expect rosa.send(
-      Server.returns.begin(sunday.day, Seen.of(sunday.reckoning.leads[0]), 1)
-    ) fails e and e.message.starts_with("That evening isn't open")
+    expect rosa.send(Server.returns.begin(sunday.day, first_lead(sunday), 1)) fails e
+      and e.message.starts_with("That evening isn't open")
 
     rosa.send(Server.returns.confirm(Seen.of(sunday.returns[0])))
     expect rosa.send(Server.board.on(sunday.day)).totals.returned == 2

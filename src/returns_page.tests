@@ -1,15 +1,14 @@
 // Two herders see a return through, each on their own screen.
-import calls { Edit, Seen }
+import calls { Seen }
 import test_tabs { BrowserTab, css }
 import server/scenarios { becomes_true, wait }
 import ./board
-import ./helpers/actions { begin_return, change_herd, count, send_count }
+import ./helpers/actions { begin_return, change_herd, change_profile, count, send_count }
 import ./helpers/fixture { Cooperative, add_huanca, cooperative, tally }
 import ./helpers/readings { tonight }
 import ./helpers/stories { three_short_three_over }
 import ./main { play }
 import ./people { invited }
-import ./profile { Profile }
 import ./returns
 
 with scenarios, test_tabs
@@ -50,8 +49,7 @@ test "two herders with one name are still two, and each is asked only for their 
   play(() => {
     coop = three_short_three_over()
     (rosa, mateo) = (coop.rosa.herder, coop.mateo.herder)
-    profile = mateo.send(Server.profile.mine())
-    _ = mateo.send(Server.profile.update(Edit.of(profile, Profile { name: "Rosa" })))
+    change_profile(mateo, it => it.name = "Rosa")
     (first, second) = each((rosa, mateo), (mateo, rosa))
     begin_return(first, 3)
     (waiting, asked) = (first.open_tab("/"), second.open_tab("/"))

@@ -1,9 +1,10 @@
-import calls { Seen }
+import calls
 import server/scenarios { kill, start, wait }
 import ./board
-import ./helpers/actions { begin_return, change_herd, count, count_all }
+import ./helpers/actions { begin_return, change_herd, count }
 import ./helpers/fixture { cooperative }
-import ./helpers/readings { how_long, tonight }
+import ./helpers/readings { first_return, how_long, tonight }
+import ./helpers/stories { three_short_three_over }
 import ./main { play }
 import ./returns
 
@@ -39,10 +40,9 @@ test "a run goes on through silence and a restart, until a count shows none" {
 
 test "a silent herd was last left with what both herders haven't confirmed, however late they do" {
   play(() => {
-    (coop, animals) = (cooperative(), each(1, 3))
-    count_all(coop, rosa: 37, mateo: 43)
+    (coop, animals) = (three_short_three_over(), each(1, 3))
     begin_return(coop.mateo.herder, animals)
-    seen = Seen.of(tonight(coop.julia).returns[0])
+    seen = first_return(coop.julia)
     wait(24h)
     count(coop.mateo, white: 40)
     wait(24h)

@@ -10,9 +10,9 @@ import ../pastures
 import ../profile { Profile }
 import ../register { Name }
 import ../returns
-import ../state { Note, Phone }
+import ../state { Note }
 import ./fixture { Cooperative, Family, full_herd, tally }
-import ./readings { first_return, place_named, tonight }
+import ./readings { first_lead, first_return, place_named, sheet_of, tonight }
 
 // ## Counting
 
@@ -51,15 +51,15 @@ pub fn send_count(
   counted: Tally,
   note: Note = "",
 ) {
-  sheet = sender.send(Server.counts.sheet(herd_id))
+  sheet = sheet_of(sender, herd_id)
   change = Edit.of(sheet.sent?.report, some(Report { pasture_id, counted, note }))
   _ = sender.send(Server.counts.send(sheet.day, herd_id, change))
 }
 
-pub fn withdraw_count(family: Family) {
-  sheet = family.herder.send(Server.counts.sheet(family.herd_id))
+pub fn withdraw_count(person: TestClient, herd_id: Str) {
+  sheet = sheet_of(person, herd_id)
   sent = Seen.of(sheet.sent?.report else panic("it hasn't been sent"))
-  family.herder.send(Server.counts.withdraw(sheet.day, family.herd_id, sent))
+  person.send(Server.counts.withdraw(sheet.day, herd_id, sent))
 }
 
 // ## Answering a suggestion
@@ -67,7 +67,11 @@ pub fn withdraw_count(family: Family) {
 // Confirms this many of the first lead's animals.
 pub fn begin_return(herder: TestClient, animals: Animals) {
   board = tonight(herder)
-  herder.send(Server.returns.begin(board.day, Seen.of(board.reckoning.leads[0]), animals))
+  herder.send(Server.returns.begin(board.day, first_lead(board), animals))
+}
+
+pub fn confirm_return(herder: TestClient) {
+  herder.send(Server.returns.confirm(first_return(herder)))
 }
 
 pub fn correct_return(herder: TestClient, typed: Str) {
@@ -76,7 +80,7 @@ pub fn correct_return(herder: TestClient, typed: Str) {
 
 pub fn rule_out_first(person: TestClient) {
   board = tonight(person)
-  person.send(Server.leads.rule_out(board.day, Seen.of(board.reckoning.leads[0])))
+  person.send(Server.leads.rule_out(board.day, first_lead(board)))
 }
 
 // ## Changing the herds, the map and a profile
@@ -105,7 +109,9 @@ pub fn set_neighbors(coordinator: TestClient, name: Name, neighbors: List<Text>)
   _ = coordinator.send(Server.pastures.update(saved.id, change))
 }
 
-pub fn set_phone(person: TestClient, phone: Phone) {
+pub fn change_profile(person: TestClient, make_edit: fn(edit Profile)) {
   saved = person.send(Server.profile.mine())
-  _ = person.send(Server.profile.update(Edit.of(saved, Profile { ..saved, phone })))
+  var changed = copy saved
+  make_edit(edit changed)
+  _ = person.send(Server.profile.update(Edit.of(saved, changed)))
 }

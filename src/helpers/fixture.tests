@@ -3,6 +3,8 @@
 //
 //     Lake ------------ Ridge ------------ Spring            Far Pampa
 //     Quispe (Rosa)     Mamani (Mateo)     Condori (Elena)
+//
+// The helpers for accounts are where Stet's starter has them, in account.tests and people.tests.
 import calls
 import server/scenarios { TestClient }
 import ../../share/fleece { Heads, Tally }

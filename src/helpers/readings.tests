@@ -4,52 +4,53 @@ import time { Date }
 import server/scenarios { Reply, TestClient }
 import ../board { Board }
 import ../carry { FirstMatch, Strays }
-import ../counts
+import ../counts { Sheet }
 import ../evening { Totals }
 import ../history
 import ../pastures { Place }
-import ../reckoning { Reckoning }
+import ../reckoning { Lead, Reckoning }
 import ../returns { Handover }
 import ./fixture { Cooperative, Family }
 
 pub fn tonight(viewer: TestClient) -> Board { viewer.send(Server.board.on(none)) }
 
 // All that the reckoning says, in a few words for each line.
-pub fn summary(board: Board) -> List<Text> {
+pub fn lines_on(board: Board) -> List<Text> {
   Reckoning { leads, waiting, unexplained, unclaimed, .. } = board.reckoning
-  var lines = List<Text>()
+  var said = List<Text>()
   for hold in board.reckoning.held {
     Strays { pairing, animals, .. } = hold.strays
     (owner, finder) = (name(board, pairing.owner_id), name(board, pairing.finder_id))
-    lines.push("{finder} holds {animals} {pairing.color.name} for {owner}")
+    said.push("{finder} holds {animals} {pairing.color.name} for {owner}")
   }
 
   for lead in leads {
     (owner, finder) = (name(board, lead.pairing.owner_id), name(board, lead.pairing.finder_id))
-    lines.push("{owner} asks {finder} for {lead.animals} {lead.pairing.color.name}")
+    said.push("{owner} asks {finder} for {lead.animals} {lead.pairing.color.name}")
   }
 
   for gap in waiting {
     silent = gap.silent_neighbors.map(id => name(board, id)).join(" and ")
-    lines.push("{name(board, gap.herd_id)} waits on {silent} for {gap.animals} {gap.color.name}")
+    said.push("{name(board, gap.herd_id)} waits on {silent} for {gap.animals} {gap.color.name}")
   }
 
   for gap in unexplained {
-    lines.push("{name(board, gap.herd_id)} lost {gap.animals} {gap.color.name}")
+    said.push("{name(board, gap.herd_id)} lost {gap.animals} {gap.color.name}")
   }
 
   for gap in unclaimed {
-    lines.push("{name(board, gap.herd_id)} has {gap.animals} spare {gap.color.name}")
+    said.push("{name(board, gap.herd_id)} has {gap.animals} spare {gap.color.name}")
   }
 
-  lines
+  said
 }
+
+// The same of the open evening.
+pub fn lines(coop: Cooperative) -> List<Text> { lines_on(tonight(coop.julia)) }
 
 fn name(board: Board, herd_id: Str) -> Text {
   copy (board.herds.first_where(herd => herd.id == herd_id) else panic("it isn't listed")).name
 }
-
-pub fn lines(coop: Cooperative) -> List<Text> { summary(tonight(coop.julia)) }
 
 pub fn first_matches(coop: Cooperative) -> List<Text> {
   tonight(coop.julia).strays.map(it => {
@@ -81,10 +82,16 @@ pub fn progress(viewer: TestClient) -> (Int, Int, Int) {
   (totals.returned, totals.half_confirmed, totals.suggested)
 }
 
+pub fn first_lead(board: Board) -> Seen<Lead> { Seen.of(board.reckoning.leads[0]) }
+
 pub fn first_return(viewer: TestClient) -> Seen<Handover> { Seen.of(tonight(viewer).returns[0]) }
 
+pub fn sheet_of(viewer: TestClient, herd_id: Str) -> Sheet {
+  viewer.send(Server.counts.sheet(herd_id))
+}
+
 pub fn white_on_sheet(family: Family) -> Int {
-  family.herder.send(Server.counts.sheet(family.herd_id)).expected.white
+  sheet_of(family.herder, family.herd_id).expected.white
 }
 
 pub fn place_named(coordinator: TestClient, name: Str) -> Place {

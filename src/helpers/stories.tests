@@ -2,11 +2,11 @@
 import calls { Seen }
 import server/scenarios { wait }
 import ../returns { Handover }
-import ./actions { begin_return, count, count_all }
+import ./actions { begin_return, count }
 import ./fixture { Cooperative, cooperative }
-import ./readings { tonight }
+import ./readings { first_return }
 
-// Rosa is three white short, and Mateo three over.
+// It's Sunday. Rosa is three white short and Mateo three over, and Elena has yet to report.
 pub fn three_short_three_over() -> Cooperative {
   coop = cooperative()
   count(coop.rosa, white: 37)
@@ -14,18 +14,12 @@ pub fn three_short_three_over() -> Cooperative {
   coop
 }
 
-// Rosa counted 37 on Sunday and Mateo 43.
-pub fn three_suggested() -> Cooperative {
-  coop = cooperative()
-  count_all(coop, rosa: 37, mateo: 43)
-  coop
-}
-
 // On Sunday Mateo confirmed handing over three. It's now Monday, and nobody has reported.
 pub fn left_unfinished() -> (Cooperative, Seen<Handover>) {
-  coop = three_suggested()
+  coop = three_short_three_over()
+  count(coop.elena)
   begin_return(coop.mateo.herder, 3)
-  seen = Seen.of(tonight(coop.julia).returns[0])
+  seen = first_return(coop.julia)
   wait(24h)
   (coop, seen)
 }
