@@ -1,16 +1,17 @@
 // Reads back what the page shows of whatever has carried over from earlier evenings.
-import calls { Edit }
+import calls { Edit, Seen }
 import test_tabs { css }
 import server/scenarios { wait }
 import ./board { Board }
-import ./helpers/actions { change_herd, count, count_all }
+import ./helpers/actions { change_herd, count, count_all, set_neighbors }
 import ./helpers/fixture { cooperative }
-import ./helpers/readings { tonight }
+import ./helpers/readings { place_named, sheet_of, tonight }
 import ./helpers/stories { left_unfinished, three_short_three_over }
 import ./herds
 import ./main { play }
 import ./people { invited }
 import ./roles
+import ./pastures
 
 with scenarios, test_tabs
 
@@ -98,6 +99,25 @@ test "a carried suggestion's card gives its first match, and is answered like an
     rosa.click("They're back with me")
     coop.mateo.herder.open_tab("/").click("Yes, I confirm")
     expect tonight(coop.julia).totals.returned == 3
+  })
+}
+
+test "a suggestion carries over from a pasture that has since been removed" {
+  play(() => {
+    coop = cooperative()
+    set_neighbors(coop.julia, "Far Pampa", [coop.rosa.home_id])
+    count_all(coop, rosa: 37, mateo: 43, mateo_at: coop.far_pampa_id)
+    sunday = tonight(coop.julia).day
+    wait(24h)
+    coop.julia.send(Server.pastures.remove(Seen.of(place_named(coop.julia, "Far Pampa"))))
+    expect sheet_of(coop.mateo.herder, coop.mateo.herd_id).likely_pasture_id == coop.mateo.home_id
+
+    count_all(coop, rosa: 37, mateo: 43, mateo_at: coop.elena.home_id)
+    rosa = coop.rosa.herder.open_tab("/")
+    expect rosa.texts(css(".suggested :is(h3, .animals, .first-match)"))
+      == ["Talk to Mateo", "3 white", "First matched on Sunday, Feb 28, at Lake and Far Pampa"]
+    rosa.visit("/history/{sunday}")
+    expect rosa.texts(css(".pair .muted")) == ["Quispe", "Lake", "Mamani", "Far Pampa"]
   })
 }
 

@@ -256,3 +256,30 @@ test "animals that a confirmed return still holds aren't new, and don't end a ru
     expect tonight(coop.julia).ruled_out.is_empty()
   })
 }
+
+test "two herds that each have the other's strays keep a return and a ruling apart" {
+  play(() => {
+    coop = cooperative()
+    mateo = coop.mateo.herder
+    count_strays_both_ways(coop)
+    expect lines(coop) == ["Quispe asks Mamani for 3 white", "Mamani asks Quispe for 2 black"]
+    begin_return(mateo, 3)
+    rule_out_first(mateo)
+
+    wait(24h)
+    count_strays_both_ways(coop)
+    held = "Mamani holds 3 white for Quispe"
+    expect lines(coop) == [held, "Mamani lost 2 black", "Quispe has 2 spare black"]
+    expect tonight(mateo).ruled_out.map(it => (it.pairing.color, it.by)) == [(:black, "Mateo")]
+
+    count(coop.rosa, white: 37, black: 8)
+    expect lines(coop) == [held, "Mamani asks Quispe for 2 black", "Quispe has 1 spare black"]
+    expect tonight(mateo).ruled_out.is_empty()
+  })
+}
+
+fn count_strays_both_ways(coop: Cooperative) {
+  count(coop.rosa, white: 37, black: 7)
+  count(coop.mateo, white: 43, black: 3)
+  count(coop.elena)
+}

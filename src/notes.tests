@@ -1,7 +1,7 @@
 // Whose words a count's note is shown as.
 import test_tabs { css }
 import server/scenarios
-import ./helpers/actions { change_herd, count, set_white, withdraw_count }
+import ./helpers/actions { change_herd, change_profile, count, set_white, withdraw_count }
 import ./helpers/fixture { cooperative }
 import ./helpers/readings { sheet_of }
 import ./main { play }
@@ -33,6 +33,22 @@ test "a note names whoever last changed it, through a correction and a change of
     expect board.texts(css(".unclaimed .note")) == [mateos]
     expect board.texts(css(".every-herd .note")) == [mateos, julias]
     expect coop.rosa.herder.open_tab("/").texts(css(".note")) == [julias, julias, mateos]
+  })
+}
+
+test "a suggestion's card has each note with its count, in its writer's name as that is now" {
+  play(() => {
+    coop = cooperative()
+    count(coop.rosa, white: 37, note: "By radio.", by: coop.julia)
+    count(coop.mateo, white: 43, note: "One is limping.")
+    count(coop.elena)
+    change_profile(coop.mateo.herder, it => it.name = "Mateo M.")
+    expect coop.elena.herder.open_tab("/board").texts(css(".suggested :is(.note-of, .note)")) == [
+      "With the count for Quispe",
+      "Julia: “By radio.”",
+      "With the count for Mamani",
+      "Mateo M.: “One is limping.”",
+    ]
   })
 }
 

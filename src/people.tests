@@ -1,12 +1,14 @@
 import test_tabs { css }
-import server/scenarios { TestClient, anonymous, checkpoint }
+import server/scenarios { TestClient, anonymous, checkpoint, wait }
 import ./account { mailed_code, signed_in }
-import ./helpers/actions { change_herd }
+import ./helpers/actions { begin_return, change_herd, change_profile, count_all }
 import ./helpers/fixture { add_huanca, cooperative }
+import ./helpers/readings { figures, first_return }
 import ./main { play }
 import ./people
 import ./reset
 import ./roles { Role }
+import ./returns
 
 // Returns someone whom the admin has invited, and their account's id.
 pub fn invited(name: Str, role: Role = :herder) -> (TestClient, Text) {
@@ -68,5 +70,50 @@ test "the list of people says who keeps which herd, and who has none" with scena
     change_herd(coop.julia, coop.mateo.herd_id, herd => herd.herder_id = none)
     expect coop.julia.open_tab("/people").texts(css(".people .badge")).sorted()
       == ["Admin", "Coordinator", "Keeps Condori", "Keeps Quispe", "No herd"]
+  })
+}
+
+test "a return waits for a herder whose account is disabled, until it's enabled"
+    with scenarios, test_tabs {
+  play(() => {
+    coop = cooperative()
+    change_profile(coop.mateo.herder, it => it.phone = "951 000 111")
+    count_all(coop, rosa: 37, mateo: 43)
+    begin_return(coop.rosa.herder, 3)
+    confirming = Server.returns.confirm(first_return(coop.julia))
+    coop.julia.send(Server.people.set_disabled(coop.mateo.user_id, true))
+    expect coop.mateo.herder.send(confirming) fails e and e.kind is :signed_out
+    rosa = coop.rosa.herder.open_tab("/")
+    expect rosa.texts(css(".half-confirmed :is(h3, .call)"))
+      == ["Waiting for Mateo to confirm", "Call Mateo"]
+    rosa.close()
+
+    wait(24h)
+    coop.julia.send(Server.people.set_disabled(coop.mateo.user_id, false))
+    signed_in("Mateo").send(confirming)
+    expect figures(coop).map(it => it.returned) == [3, 0]
+  })
+}
+
+test "a deleted invitation's link is refused, and its address can be invited again"
+    with scenarios, test_tabs {
+  play(() => {
+    julia = cooperative().julia
+    (inviting, since) = (Server.people.invite("Pedro", "pedro@example.com", :herder), checkpoint())
+    julia.send(inviting)
+    link = mailed_code("Pedro", since)
+    office = julia.open_tab("/people")
+    office.click("Delete pedro@example.com")
+    expect anonymous().send(Server.reset.set_password(link, "a-password")) fails e
+      and e.kind is :invalid
+    expect office.texts(css(".people small")).sorted()
+      == ["admin", "elena", "julia", "mateo", "rosa"].map(name => "{name}@example.com")
+    office.close()
+
+    wait(1h)
+    later = checkpoint()
+    julia.send(inviting)
+    anonymous().send(Server.reset.set_password(mailed_code("Pedro", later), "a-password"))
+    expect signed_in("Pedro").open_tab("/").is_visible("You don't have a herd yet")
   })
 }
