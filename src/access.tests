@@ -12,7 +12,7 @@ import ./leads
 import ./main { play }
 import ./pastures
 import ./people { id_of, invited }
-import ./reckoning { Lead }
+import ./reckoning { Suggestion }
 import ./returns
 
 // For a test that has a State and no server.
@@ -43,7 +43,7 @@ test "only staff can tell what a member's email address is" with scenarios {
       () => admin.post_call(Server.people.invite("Ann", "amy@example.com", :herder)),
     )
 
-    for outsider in [bo, anonymous()] { answer_lead(outsider, admin, made_up_lead) }
+    for outsider in [bo, anonymous()] { answer_suggestion(outsider, admin, made_up_suggestion) }
   })
 }
 
@@ -62,7 +62,7 @@ test "a herder can't tell how large another's herd is" with scenarios {
     )
 
     // Bo has the three that it's short, and hands one over.
-    answer_lead(bo.0, admin, tonight(bo.0).reckoning.leads[0])
+    answer_suggestion(bo.0, admin, tonight(bo.0).reckoning.suggestions[0])
     expect tonight(bo.0).totals.half_confirmed == 1
   })
 }
@@ -83,7 +83,7 @@ test "a herder can't tell which numbers are waiting for another's herd" with sce
       () => set_waiting(admin, quispe, 90),
     )
 
-    answer_lead(bo.0, admin, tonight(bo.0).reckoning.leads[0])
+    answer_suggestion(bo.0, admin, tonight(bo.0).reckoning.suggestions[0])
   })
 }
 
@@ -92,16 +92,19 @@ fn set_waiting(admin: TestClient, herd_id: Str, white: Heads) -> Reply {
   admin.post_call(Server.herds.list())
 }
 
-const made_up_lead: Lead = Lead {
+const made_up_suggestion: Suggestion = Suggestion {
   pairing: Pairing { owner_id: "a", finder_id: "b", color: :white },
   animals: 3,
 }
 
 // two_worlds can't make up these calls by itself. It compares the replies, refusals included.
-fn answer_lead(outsider: TestClient, admin: TestClient, lead: Lead) {
+fn answer_suggestion(outsider: TestClient, admin: TestClient, suggestion: Suggestion) {
   day = tonight(admin).day
-  _ = outsider.post_call(Server.returns.begin(day, Seen.of(lead), 1))
-  _ = outsider.post_call(Server.leads.rule_out(day, Seen.of(Lead { ..lead, animals: 2 })))
+  _ = outsider.post_call(Server.returns.begin(day, Seen.of(suggestion), 1))
+  _ = outsider.post_call(Server.leads.rule_out(day, Seen.of(Suggestion {
+    ..suggestion,
+    animals: 2,
+  })))
 }
 
 // Adds a herd that should have this many white, and counts three fewer.
@@ -122,7 +125,7 @@ test "someone with no herd can't tell that the cooperative has any" with scenari
       add_short_herd(admin, admin.send(Server.pastures.add("Lake")), 40)
     })
 
-    for outsider in outsiders { answer_lead(outsider, admin, made_up_lead) }
+    for outsider in outsiders { answer_suggestion(outsider, admin, made_up_suggestion) }
   })
 }
 
@@ -172,10 +175,10 @@ fn play_an_evening(admin: TestClient, user: TestClient, neighbor: TestClient, na
   herd_id = add_counted_herd(admin, user, name, strays_of(name, -9))
   _ = add_counted_herd(admin, neighbor, "next-{name}", strays_of(name, 9))
   day = tonight(user).day
-  user.send(Server.leads.rule_out(day, lead_of(user, herd_id)))
+  user.send(Server.leads.rule_out(day, suggestion_of(user, herd_id)))
   user.send(Server.leads.restore(day, tonight(user).ruled_out[0].id))
   for step in 0..3 {
-    user.send(Server.returns.begin(day, lead_of(user, herd_id), 2))
+    user.send(Server.returns.begin(day, suggestion_of(user, herd_id), 2))
     user.send(Server.returns.correct(Seen.of(tonight(user).returns.last() else never), "1"))
     begun = Seen.of(tonight(user).returns.last() else panic("it has just begun"))
     if step == 0 { neighbor.send(Server.returns.confirm(begun)) }
@@ -183,7 +186,7 @@ fn play_an_evening(admin: TestClient, user: TestClient, neighbor: TestClient, na
   }
 }
 
-// Each user has colors of their own, so that no lead is between the two.
+// Each user has colors of their own, so that no suggestion is between the two.
 fn strays_of(name: Str, by: Int) -> Tally {
   is_first = name == access_test.names[0]
   fleece.by_color(color => Heads(if (Int(color) < 3) == is_first { 20 + by } else { 20 }))
@@ -200,7 +203,9 @@ fn add_counted_herd(admin: TestClient, herder: TestClient, name: Str, counted: T
   herd_id
 }
 
-fn lead_of(herder: TestClient, herd_id: Str) -> Seen<Lead> {
-  leads = tonight(herder).reckoning.leads
-  Seen.of(leads.first_where(it => it.pairing.owner_id == herd_id) else panic("it has no lead"))
+fn suggestion_of(herder: TestClient, herd_id: Str) -> Seen<Suggestion> {
+  suggestions = tonight(herder).reckoning.suggestions
+  Seen.of(
+    suggestions.first_where(it => it.pairing.owner_id == herd_id) else panic("it has no suggestion")
+  )
 }

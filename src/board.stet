@@ -53,7 +53,7 @@ pub data Board {
   land: Land,
   herds: List<HerdLine>,
   reckoning: Reckoning,
-  strays: List<Strays>,  // the leads, with their first matches, on an evening that can tell
+  strays: List<Strays>,  // the suggestions, with their first matches, on an evening that can tell
   returns: List<Handover>,
   earlier_returns: List<EarlierReturn>,  // for what's held, unless it was called off later
   ruled_out: List<RuledOut>,
@@ -114,7 +114,7 @@ fn board_for(db: State, viewer: Member, now: Moment, day: Date) -> Board {
     strays: if shown.saved.opening is none {
       []
     } else {
-      shown.reckoning.leads.map(lead => shown.strays_of(lead))
+      shown.reckoning.suggestions.map(suggestion => shown.strays_of(suggestion))
     },
     returns: shown.saved.returns.map((id, saved) => returns.shown(db, day, id, saved)),
     earlier_returns: shown.reckoning.held.filter_map(hold => earlier_return(db, viewer, hold)),

@@ -3,6 +3,7 @@ import ./account { joined }
 import ./helpers/actions { change_herd, count, count_all, send_count, set_neighbors, set_white }
 import ./helpers/fixture { Cooperative, add_huanca, cooperative, full_herd, herd_details, tally }
 import ./helpers/readings { lines, lines_on, tonight }
+import ./helpers/stories { three_short_three_over }
 import ./herds
 import ./main { play }
 import ./register { Name }
@@ -121,6 +122,13 @@ test "someone with no herd isn't shown the board" {
     }
 
     expect tonight(anonymous()) fails e and e.kind is :signed_out
+  })
+}
+
+test "a page from an older release finds the suggestions under the name that it knows" {
+  play(() => {
+    reply = three_short_three_over().julia.post_call(Server.board.on(none))
+    expect reply.contains(`"leads":[{"pairing":`)
   })
 }
 

@@ -57,7 +57,7 @@ test "the map has each herd where it grazed, and an arrow from the finder to the
   })
 }
 
-test "herds that share a pasture need no arrow, and their notes are on the lead" {
+test "herds that share a pasture need no arrow, and their notes are on the suggestion" {
   play(() => {
     coop = cooperative()
     huanca = add_huanca(coop)

@@ -6,21 +6,24 @@ import ../share/fleece { Color, Heads }
 import ./evening { Saved }
 import ./matching { Animals, Pairing }
 import ./promises { being_returned, carried_over, in_holds }
-import ./reckoning { Direction, Lead, in_leads, is_about, off_by }
+import ./reckoning { Direction, Suggestion, Taken, in_suggestions, in_taken, is_about, off_by }
 import ./state { Return }
 
 // When two herds were near enough to be matched, and the names that their pastures had then.
 pub data FirstMatch { day: Date, owner_pasture: Text, finder_pasture: Text }
 
+// The animals of a suggestion or of a return, with their first match.
 pub data Strays { pairing: Pairing, animals: Animals, first_match: FirstMatch }
 
-pub fn Strays.lead(self) -> Lead { Lead { pairing: @pairing, animals: @animals } }
+pub fn Strays.suggestion(self) -> Suggestion { Suggestion { pairing: @pairing, animals: @animals } }
+
+fn Strays.taken(self) -> Taken { Taken { pairing: @pairing, animals: @animals } }
 
 // The animals that an unfinished return holds. `day` and `id` are its key.
 pub data Hold { day: Date, id: Text, strays: Strays }
 
-// A lead that was ruled out on an earlier evening. `extras` is what its finder had left as this one
-// opened.
+// A suggestion that was ruled out on an earlier evening. `extras` is what its finder had left as
+// this one opened.
 pub data Ruling { id: Text, pairing: Pairing, by_id: Text, extras: Animals }
 
 // What the evening's counts still show of those that it opened with.
@@ -29,7 +32,7 @@ pub data Carried {
   suggested: List<Strays> = [],
   kept: List<Strays> = [],      // while a herd is silent. These reserve nothing.
   awaited: List<Pairing> = [],  // the suggestions whose finder is silent
-  taken: List<Lead>,            // all that no new match may have
+  taken: List<Taken>,           // all that no new match may have
 }
 
 // The earlier rulings that still stand, unless the same has been ruled again on this evening.
@@ -74,24 +77,24 @@ pub fn share_out(saved: Saved) -> Carried {
   prove every herd_id: Text {
     every color: Color {
       every direction: Direction {
-        in_leads(taken, herd_id, color, direction)
+        in_taken(taken, herd_id, color, direction)
           == being_returned(saved.returns.values(), herd_id, color, direction)
       }
     }
   }
 
   held = take_holds(saved, edit taken)
-  open = suggestions(saved)
+  open = open_suggestions(saved)
   (suggested, kept) = take_suggestions(saved, open, edit taken)
   awaited = open.map(it => it.pairing).filter(it => not saved.has_reported(it.finder_id))
   Carried { held, suggested, kept, awaited, taken }
 }
 
-fn in_own_returns(saved: Saved) -> List<Lead> {
-  saved.returns.values().map(it => Lead { pairing: it.pairing, animals: it.animals })
+fn in_own_returns(saved: Saved) -> List<Taken> {
+  saved.returns.values().map(it => Taken { pairing: it.pairing, animals: it.animals })
 }
 
-fn take_holds(saved: Saved, edit taken: List<Lead>) -> List<Hold> {
+fn take_holds(saved: Saved, edit taken: List<Taken>) -> List<Hold> {
   claim takes_holds(saved, old taken, taken, result)
   claim promises.lists_just_the_holds(saved, result)
   claim every hold: Hold {
@@ -110,7 +113,7 @@ fn take_holds(saved: Saved, edit taken: List<Lead>) -> List<Hold> {
     }
 
     shown = still_shown(saved, taken, hold.strays) else continue
-    taken.push(shown.lead())
+    taken.push(shown.taken())
     held.push(Hold { ..hold, strays: shown })
   }
 
@@ -121,7 +124,7 @@ fn take_holds(saved: Saved, edit taken: List<Lead>) -> List<Hold> {
 fn take_suggestions(
   saved: Saved,
   open: [Strays],
-  edit taken: List<Lead>,
+  edit taken: List<Taken>,
 ) -> (List<Strays>, List<Strays>) {
   proved require open.all_distinct(it => it.pairing)
   proved require every it in open { it.animals <= carried_over(saved, it.pairing) }
@@ -147,7 +150,7 @@ fn take_suggestions(
 
     shown = still_shown(saved, taken, strays) else continue
     if saved.has_reported(shown.pairing.owner_id) and saved.has_reported(shown.pairing.finder_id) {
-      taken.push(shown.lead())
+      taken.push(shown.taken())
       suggested.push(shown)
     } else {
       kept.push(shown)
@@ -169,7 +172,7 @@ fn holds(saved: Saved) -> List<Hold> {
 
 // The suggestions that have carried over and haven't been answered, in the order of their turns.
 // There's one for each pair and color.
-fn suggestions(saved: Saved) -> List<Strays> {
+fn open_suggestions(saved: Saved) -> List<Strays> {
   claim result.all_distinct(it => it.pairing)
   claim every it in result { it.animals == carried_over(saved, it.pairing) }
   claim every pairing: Pairing {
@@ -264,7 +267,7 @@ fn name_key(saved: Saved, herd_id: Str) -> Text {
 }
 
 // These strays, shrunk to what each count has left. Silence shrinks nothing.
-fn still_shown(saved: Saved, taken: [Lead], strays: Strays) -> Strays? {
+fn still_shown(saved: Saved, taken: [Taken], strays: Strays) -> Strays? {
   claim if result is some(shown) {
     identical(shown, Strays { ..strays, animals: shown.animals })
       and shown.animals <= strays.animals
@@ -279,30 +282,30 @@ fn still_shown(saved: Saved, taken: [Lead], strays: Strays) -> Strays? {
 }
 
 // What the owner is still short of, or the finder still has extra.
-fn left_in_count(saved: Saved, taken: [Lead], pairing: Pairing, direction: Direction) -> Int? {
+fn left_in_count(saved: Saved, taken: [Taken], pairing: Pairing, direction: Direction) -> Int? {
   herd_id = if direction is :short { pairing.owner_id } else { pairing.finder_id }
   difference = Int((try saved.counts.get(herd_id)).differences.of(pairing.color))
   counted = if direction is :short { -difference } else { difference }
-  counted - reckoning.spoken_for_by(taken, herd_id, pairing.color, direction)
+  counted - reckoning.taken_from(taken, herd_id, pairing.color, direction)
 }
 
 // A new match joins the carried suggestion for the same pair and color.
-pub fn join(suggested: [Strays], new_matches: [Lead]) -> List<Lead> {
+pub fn join(suggested: [Strays], new_matches: [Suggestion]) -> List<Suggestion> {
   proved require suggested.all_distinct(it => it.pairing)
   claim are_joined(suggested, new_matches, result)
 
-  var leads = suggested.map(it => it.lead())
-  for done, lead in new_matches {
-    invariant are_joined(suggested, new_matches[..done], leads)
+  var suggestions = suggested.map(it => it.suggestion())
+  for done, suggestion in new_matches {
+    invariant are_joined(suggested, new_matches[..done], suggestions)
 
-    if leads.find_where(it => it.pairing == lead.pairing) is some(at) {
-      leads[at].animals += lead.animals
+    if suggestions.find_where(it => it.pairing == suggestion.pairing) is some(at) {
+      suggestions[at].animals += suggestion.animals
     } else {
-      leads.push(lead)
+      suggestions.push(suggestion)
     }
   }
 
-  leads
+  suggestions
 }
 
 // ## What the claims mean
@@ -327,7 +330,7 @@ pub spec fn accounts_for_each(saved: Saved, carried: Carried) -> Bool {
         own = being_returned(saved.returns.values(), herd_id, color, direction)
         earlier = in_holds(carried.held, herd_id, color, direction)
           + in_strays(carried.suggested, herd_id, color, direction)
-        in_leads(carried.taken, herd_id, color, direction) == own + earlier
+        in_taken(carried.taken, herd_id, color, direction) == own + earlier
           and (earlier == 0 or fits(saved, herd_id, color, direction, own + earlier))
       }
     }
@@ -371,7 +374,7 @@ pub spec fn suggests_each(saved: Saved, carried: Carried) -> Bool {
 
 spec fn has_had_its_turn(
   saved: Saved,
-  taken: [Lead],
+  taken: [Taken],
   suggested: [Strays],
   pairing: Pairing,
   animals: Int,
@@ -408,17 +411,17 @@ pub spec fn fits(
     or animals <= off_by(count.differences, color, direction)
 }
 
-spec fn has_room(saved: Saved, taken: [Lead], pairing: Pairing, animals: Int) -> Bool {
+spec fn has_room(saved: Saved, taken: [Taken], pairing: Pairing, animals: Int) -> Bool {
   Pairing { owner_id, finder_id, color } = pairing
-  fits(saved, owner_id, color, :short, in_leads(taken, owner_id, color, :short) + animals)
-    and fits(saved, finder_id, color, :over, in_leads(taken, finder_id, color, :over) + animals)
+  fits(saved, owner_id, color, :short, in_taken(taken, owner_id, color, :short) + animals)
+    and fits(saved, finder_id, color, :over, in_taken(taken, finder_id, color, :over) + animals)
 }
 
-spec fn is_used_up(saved: Saved, taken: [Lead], pairing: Pairing) -> Bool {
+spec fn is_used_up(saved: Saved, taken: [Taken], pairing: Pairing) -> Bool {
   not has_room(saved, taken, pairing, 1)
 }
 
-spec fn takes_holds(saved: Saved, before: [Lead], after: [Lead], held: [Hold]) -> Bool {
+spec fn takes_holds(saved: Saved, before: [Taken], after: [Taken], held: [Hold]) -> Bool {
   every herd_id: Text {
     every color: Color {
       every direction: Direction {
@@ -438,8 +441,8 @@ spec fn takes_holds(saved: Saved, before: [Lead], after: [Lead], held: [Hold]) -
 
 spec fn takes_suggestions(
   saved: Saved,
-  before: [Lead],
-  after: [Lead],
+  before: [Taken],
+  after: [Taken],
   suggested: [Strays],
 ) -> Bool {
   every herd_id: Text {
@@ -461,15 +464,15 @@ spec fn takes_suggestions(
 
 spec fn takes(
   saved: Saved,
-  before: [Lead],
-  after: [Lead],
+  before: [Taken],
+  after: [Taken],
   herd_id: Str,
   color: Color,
   direction: Direction,
   animals: Int,
 ) -> Bool {
-  total = in_leads(after, herd_id, color, direction)
-  total == in_leads(before, herd_id, color, direction) + animals
+  total = in_taken(after, herd_id, color, direction)
+  total == in_taken(before, herd_id, color, direction) + animals
     and (animals == 0 or fits(saved, herd_id, color, direction, total))
 }
 
@@ -477,23 +480,29 @@ pub spec fn in_strays(all: [Strays], herd_id: Str, color: Color, direction: Dire
   all.sum(it => if is_about(it.pairing, herd_id, color, direction) { it.animals } else { 0 })
 }
 
-// No animal is lost or added, and a lead is larger than what was carried only by a new match.
-pub spec fn are_joined(suggested: [Strays], new_matches: [Lead], leads: [Lead]) -> Bool {
-  leads.all_distinct(it => it.pairing)
-    and leads.size >= suggested.size
+// No animal is lost or added, and a suggestion is larger than what was carried only by a new match.
+pub spec fn are_joined(
+  suggested: [Strays],
+  new_matches: [Suggestion],
+  suggestions: [Suggestion],
+) -> Bool {
+  suggestions.all_distinct(it => it.pairing)
+    and suggestions.size >= suggested.size
     and (every at, it in suggested {
-      leads[at].pairing == it.pairing and leads[at].animals >= it.animals
+      suggestions[at].pairing == it.pairing and suggestions[at].animals >= it.animals
     })
-    and (every lead in leads {
-      (any it in new_matches { it.pairing == lead.pairing })
-        or (any it in suggested { it.pairing == lead.pairing and it.animals == lead.animals })
+    and (every suggestion in suggestions {
+      (any it in new_matches { it.pairing == suggestion.pairing })
+        or (any it in suggested {
+          it.pairing == suggestion.pairing and it.animals == suggestion.animals
+        })
     })
     and (every herd_id: Text {
       every color: Color {
         every direction: Direction {
-          in_leads(leads, herd_id, color, direction)
+          in_suggestions(suggestions, herd_id, color, direction)
             == in_strays(suggested, herd_id, color, direction)
-              + in_leads(new_matches, herd_id, color, direction)
+              + in_suggestions(new_matches, herd_id, color, direction)
         }
       }
     })

@@ -158,14 +158,14 @@ fn Model.may_match(self, pair: Pair) -> Bool {
 
 fn Model.outcome(self, coop: Cooperative, board: Board) -> Outcome {
   var outcome = @carry_over()
-  for lead in board.reckoning.leads {
-    pair = pair_of(coop, lead.pairing)
+  for suggestion in board.reckoning.suggestions {
+    pair = pair_of(coop, suggestion.pairing)
     at = outcome.suggested.find_where(it => it.pair == pair) else outcome.suggested.size
     if at == outcome.suggested.size {
       outcome.suggested.push(Offer { pair, animals: 0, first: @evening })
     }
 
-    added = lead.animals - outcome.suggested[at].animals
+    added = suggestion.animals - outcome.suggested[at].animals
     expect added == 0 or (@may_match(pair) and outcome.fits(pair, added) == added)
     outcome.use_up(pair, added)
     outcome.suggested[at].animals += added
@@ -309,10 +309,11 @@ fn Model.play(edit self, coop: Cooperative, board: Board, step: Step) {
       _ = @counts.swap_remove(herder)
     }
     :begin(pick, few) => {
-      lead = picked(board.reckoning.leads, pick) else return
-      (pair, animals) = (pair_of(coop, lead.pairing), min(few, lead.animals))
+      suggestion = picked(board.reckoning.suggestions, pick) else return
+      (pair, animals) = (pair_of(coop, suggestion.pairing), min(few, suggestion.animals))
       offer = @outcome(coop, board).suggested.first_where(it => it.pair == pair) else never
-      family_of(coop, pair.1).herder.send(Server.returns.begin(board.day, Seen.of(lead), animals))
+      family_of(coop, pair.1).herder
+        .send(Server.returns.begin(board.day, Seen.of(suggestion), animals))
       shown = tonight(coop.julia).returns.last() else never
       were_carried = List.filled_by(animals, place => place < offered(@carry_over(), pair))
       @handed.push(Handed {
@@ -338,9 +339,9 @@ fn Model.play(edit self, coop: Cooperative, board: Board, step: Step) {
       if @handed[at].begun == @evening { _ = @handed.remove(at) } else { @handed[at].is_off = true }
     }
     :rule_out(pick) => {
-      lead = picked(board.reckoning.leads, pick) else return
-      coop.julia.send(Server.leads.rule_out(board.day, Seen.of(lead)))
-      @new_rulings.push(pair_of(coop, lead.pairing))
+      suggestion = picked(board.reckoning.suggestions, pick) else return
+      coop.julia.send(Server.leads.rule_out(board.day, Seen.of(suggestion)))
+      @new_rulings.push(pair_of(coop, suggestion.pairing))
     }
     :restore(pick) => {
       ruling = picked(board.ruled_out, pick) else return
@@ -439,7 +440,7 @@ test "the server agrees with a plain model of several evenings" (rounds: [Round;
     with scenarios {
   set_time_limit(5m)
 
-  // Random counts seldom make a lead, so the first evening starts with two, and a return.
+  // Random counts seldom make a suggestion, so the first evening starts with two, and a return.
   opening = Herder.all.map(herder => Step.drift(herder, 0)) + [Step.begin(0, 1)]
   play(
     () => expect_agreement(

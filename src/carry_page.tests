@@ -9,9 +9,9 @@ import ./helpers/readings { place_named, sheet_of, tonight }
 import ./helpers/stories { left_unfinished, three_short_three_over }
 import ./herds
 import ./main { play }
+import ./pastures
 import ./people { invited }
 import ./roles
-import ./pastures
 
 with scenarios, test_tabs
 

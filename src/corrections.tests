@@ -8,7 +8,7 @@ import ./helpers/actions {
 }
 import ./helpers/fixture { Cooperative, cooperative }
 import ./helpers/readings {
-  figures, first_lead, first_matches, first_return, is_ok, lines, progress, tonight,
+  figures, first_matches, first_return, first_suggestion, is_ok, lines, progress, tonight,
 }
 import ./helpers/stories { three_short_three_over }
 import ./main { play }
@@ -179,7 +179,7 @@ test "a suggested animal that's added to a return and begun in another is in onl
     board = tonight(mateo)
     presses = [
       Server.returns.correct(first_return(mateo), "3"),
-      Server.returns.begin(board.day, first_lead(board), 1),
+      Server.returns.begin(board.day, first_suggestion(board), 1),
     ]
 
     accepted =

@@ -162,13 +162,13 @@ fn save(edit db: State, day: Date, herd_id: Str, count: Count) {
     color => count.differences.of(color) > max(0, earlier?.differences.of(color) else 0)
   )
 
-  reopen_leads(edit db.dismissals, day, herd_id, has_more)
+  reopen_suggestions(edit db.dismissals, day, herd_id, has_more)
   db.counts.put((day, herd_id), count)
   check_covers_returns(db, day, herd_id)
 }
 
-// Nobody has looked at extras that weren't counted before, so leads to those are open again.
-fn reopen_leads(
+// Nobody has looked at extras that weren't counted before, so those may be suggested again.
+fn reopen_suggestions(
   edit dismissals: store.Table<(Date, Text), Dismissal>,
   day: Date,
   herd_id: Str,

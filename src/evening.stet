@@ -9,7 +9,7 @@ import ./carry { Carried, FirstMatch, Hold, Strays }
 import ./matching { Gap, Pairing }
 import ./opening { Opening }
 import ./promises
-import ./reckoning { Counted, Direction, Facts, Lead, Reckoning, Silent }
+import ./reckoning { Counted, Direction, Facts, Suggestion, Reckoning, Silent, Taken }
 import ./register { Register }
 import ./state { CallOff, Completion, Count, Dismissal, Return, State, rows_on }
 
@@ -56,7 +56,7 @@ pub fn work_out(take saved: Saved) -> Evening {
   var reckoned = reckoning.reckon(facts)
   spec afresh = reckoned
   reckoned.held = carried.held
-  reckoned.leads = carry.join(carried.suggested, reckoned.leads)
+  reckoned.suggestions = carry.join(carried.suggested, reckoned.suggestions)
   proof each_animal_is_listed_once(saved, carried, facts, afresh, reckoned)
   proof held_animals_are_not_offered(saved, carried, reckoned)
   proof just_the_matches_are_suggested(saved, carried, facts, afresh, reckoned)
@@ -132,7 +132,7 @@ pub fn Saved.has_reported(self, herd_id: Str) -> Bool {
 
 fn Saved.facts(self, carried: Carried) -> Facts {
   proved require carry.is_shared_out(self, carried)
-  claim are_the_facts(self, result) and identical(result.spoken_for, carried.taken)
+  claim are_the_facts(self, result) and identical(result.taken, carried.taken)
 
   var counted = List<Counted>(), silent = List<Silent>()
   for herd_id, herd in @register.herds {
@@ -172,23 +172,25 @@ fn Saved.facts(self, carried: Carried) -> Facts {
     counted,
     silent,
     borders: @register.borders,
-    spoken_for: carried.taken,
+    taken: carried.taken,
     ruled_out: carry.ruled_out(self),
     awaited: carried.awaited,
     closed_before_upgrade: @closed_before_upgrade,
   }
 }
 
-// A lead, with when and where it was first matched.
-pub fn Evening.strays_of(self, lead: Lead) -> Strays {
-  claim if @reckoning.leads.has(lead) { promises.may_carry(@saved, result) }
-  claim result.pairing == lead.pairing and result.animals == lead.animals
+// A suggestion, with when and where it was first matched.
+pub fn Evening.strays_of(self, suggestion: Suggestion) -> Strays {
+  claim if @reckoning.suggestions.has(suggestion) { promises.may_carry(@saved, result) }
+  claim result.pairing == suggestion.pairing and result.animals == suggestion.animals
 
-  earlier = @carried.suggested.first_where(it => it.pairing == lead.pairing)?.first_match
-  first_match = earlier else @saved.match_of(lead.pairing)
-  strays = Strays { pairing: lead.pairing, animals: lead.animals, first_match }
-  prove if @reckoning.leads.has(lead) { promises.may_carry(@saved, strays) } by {
-    if @reckoning.leads.has(lead) { a_lead_may_carry(@saved, @reckoning, lead, strays) }
+  earlier = @carried.suggested.first_where(it => it.pairing == suggestion.pairing)?.first_match
+  first_match = earlier else @saved.match_of(suggestion.pairing)
+  strays = Strays { pairing: suggestion.pairing, animals: suggestion.animals, first_match }
+  prove if @reckoning.suggestions.has(suggestion) { promises.may_carry(@saved, strays) } by {
+    if @reckoning.suggestions.has(suggestion) {
+      a_suggestion_may_carry(@saved, @reckoning, suggestion, strays)
+    }
   }
 
   strays
@@ -216,25 +218,28 @@ fn Saved.grazed_by(self, herd_id: Str) -> Text {
   @register.pasture_name(@counts.get(herd_id)?.pasture_id else panic("a matched herd has a count"))
 }
 
-pub fn Evening.lead_for(self, pairing: Pairing) -> Lead {
+pub fn Evening.suggestion_for(self, pairing: Pairing) -> Suggestion {
   claim if succeeds {
     promises.could_be_same(@saved, pairing)
       or (promises.are_short_and_over(@saved, pairing)
         and @saved.opening?.has_strays(pairing) == true)
   }
 
-  lead = @reckoning.leads.first_where(it => it.pairing == pairing)
-  copy (lead else fail calls.invalid("That's no longer suggested, since something has changed."))
+  suggestion = @reckoning.suggestions.first_where(it => it.pairing == pairing)
+  copy (suggestion
+    else fail calls.invalid("That's no longer suggested, since something has changed."))
 }
 
 pub fn Evening.suggested_for(self, pairing: Pairing) -> Int {
-  claim result == 0
-    or any lead in @reckoning.leads { lead.pairing == pairing and lead.animals == result }
+  claim result == 0 or any suggestion in @reckoning.suggestions {
+    suggestion.pairing == pairing and suggestion.animals == result
+  }
+
   claim result == 0
     or promises.could_be_same(@saved, pairing)
     or @saved.opening?.has_strays(pairing) == true
 
-  @reckoning.leads.first_where(it => it.pairing == pairing)?.animals else 0
+  @reckoning.suggestions.first_where(it => it.pairing == pairing)?.animals else 0
 }
 
 // `missing` is taken straight from the counts, and the figures after it add up to it.
@@ -267,7 +272,7 @@ pub fn Evening.totals(self) -> Totals {
     in_earlier_returns: @reckoning.held.sum(
       it => if @saved.has_reported(it.strays.pairing.owner_id) { Int(it.strays.animals) } else { 0 }
     ),
-    suggested: @reckoning.leads.sum(lead => Int(lead.animals)),
+    suggested: @reckoning.suggestions.sum(suggestion => Int(suggestion.animals)),
     waiting: @reckoning.waiting.sum(loss => Int(loss.animals)),
     unexplained: @reckoning.unexplained.sum(loss => Int(loss.animals)),
   }

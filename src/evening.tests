@@ -82,12 +82,12 @@ fn add_counts(edit db: State, evening: Date, herds: [Grazing]) {
 
 fn loaded(db: State, evening: Date = day) -> Evening { load(db, access.a_coordinator(), evening) }
 
-// Each answer is given to whichever lead is first by then.
+// Each answer is given to whichever suggestion is first by then.
 type Answer = half_confirm | confirm | rule_out
 
-fn answer_leads(edit db: State, answers: [Answer]) {
+fn answer_suggestions(edit db: State, answers: [Answer]) {
   for at, answer in answers {
-    Lead { pairing, .. } = copy (loaded(db).reckoning.leads.first() else return)
+    Suggestion { pairing, .. } = copy (loaded(db).reckoning.suggestions.first() else return)
     begun = Return { pairing, animals: 1, owner_word: "a", finder_word: none }
     match answer {
       :half_confirm => db.returns.insert((day, "{at}"), begun)
@@ -106,11 +106,11 @@ test "every missing animal and every extra is in exactly one place" (
   answers: [Answer; 3],
 ) {
   var db = state_of(herds)
-  answer_leads(edit db, answers)
+  answer_suggestions(edit db, answers)
   shown = loaded(db)
-  Reckoning { leads, waiting, unexplained, unclaimed, .. } = shown.reckoning
-  paired =
-    leads + shown.saved.returns.map((_, it) => Lead { pairing: it.pairing, animals: it.animals })
+  Reckoning { suggestions, waiting, unexplained, unclaimed, .. } = shown.reckoning
+  paired = suggestions
+    + shown.saved.returns.map((_, it) => Suggestion { pairing: it.pairing, animals: it.animals })
   for at, herd in herds {
     for (color, off) in [(Color.white, herd.white), (Color.black, herd.black)] {
       (id, counted) = ("{at}", if herd.has_reported { Int(off) } else { 0 })
@@ -261,8 +261,8 @@ test "an evening that closed before the upgrade keeps its matches, and leaves th
     state_of([white_at(1, -2), white_at(1, -3), white_at(2, -3), white_at(2, 3), white_at(3, 3)])
   next = day.plus_days(1) else never
   db.upgraded_on = each(some(day), some(next), none)
-  leads = loaded(db).reckoning.leads
-  expect leads.map(it => (it.pairing.owner_id, Int(it.animals))).sorted()
+  suggestions = loaded(db).reckoning.suggestions
+  expect suggestions.map(it => (it.pairing.owner_id, Int(it.animals))).sorted()
     == if db.upgraded_on == day { [("1", 3), ("2", 3)] } else { [("0", 2), ("1", 1), ("2", 3)] }
-  expect opening.worked_out(db, next).suggestions.map(it => it.lead()) == leads
+  expect opening.worked_out(db, next).suggestions.map(it => it.suggestion()) == suggestions
 }

@@ -1,20 +1,24 @@
 // Ruling out a suggestion, when the extras turn out not to be the missing animals.
+//
+// A suggestion was once called a lead. The word is left in this file's name, which is part of its
+// calls' addresses, and in one field of the board's JSON. To change either would stop the pages
+// that are open when a release goes out.
 import calls { Seen }
 import time { Date }
 import server/backend { Tx }
 import ./access
 import ./carry
 import ./evening
-import ./reckoning { Lead }
+import ./reckoning { Suggestion }
 import ./state { Dismissal, State }
 
 // These extras are offered to other shortages instead, unless the finder goes on to count more.
-export mutation rule_out(edit db: State, edit tx: Tx, day: Date, seen: Seen<Lead>) {
+export mutation rule_out(edit db: State, edit tx: Tx, day: Date, seen: Seen<Suggestion>) {
   viewer = access.caller(db, tx)
   pairing = seen.value.pairing
   access.check_has_a_say(db, tx, day, pairing)
   access.check_open(day, tx.now)
-  seen.check_unchanged(evening.load(db, viewer, day).lead_for(pairing))
+  seen.check_unchanged(evening.load(db, viewer, day).suggestion_for(pairing))
   db.dismissals.insert((day, tx.new_id()), Dismissal { pairing, by_id: tx.user_id })
 }
 

@@ -5,7 +5,7 @@ import ./helpers/actions {
   begin_return, change_herd, count, count_all, rule_out_first, set_white, withdraw_count,
 }
 import ./helpers/fixture { Cooperative, cooperative }
-import ./helpers/readings { first_lead, first_return, lines, lines_on, tonight }
+import ./helpers/readings { first_return, first_suggestion, lines, lines_on, tonight }
 import ./helpers/stories { three_short_three_over }
 import ./main { play }
 import ./returns { Handover }
@@ -41,7 +41,7 @@ test "ruling out one extra doesn't hide three more that turn up later" {
 
 type Recount = same | fewer | another_color | owner_is_shorter | sent_afresh | fewer_expected
 
-test "a lead stays ruled out until its finder has extras that nobody has looked at" {
+test "a suggestion stays ruled out until its finder has extras that nobody has looked at" {
   play(() => {
     coop = three_short_three_over()
     (julia, mamani) = (coop.julia, coop.mateo.herd_id)
@@ -65,7 +65,7 @@ test "a lead stays ruled out until its finder has extras that nobody has looked 
   })
 }
 
-test "only its herders or a coordinator rule a lead out, or restore it" {
+test "only its herders or a coordinator rule a suggestion out, or restore it" {
   play(() => {
     coop = three_short_three_over()
     elena = coop.elena.herder
@@ -79,16 +79,16 @@ test "only its herders or a coordinator rule a lead out, or restore it" {
   })
 }
 
-test "a lead is ruled out or restored only on the open evening" {
+test "a suggestion is ruled out or restored only on the open evening" {
   play(() => {
     coop = three_short_three_over()
-    (rosa, lead) = (coop.rosa.herder, first_lead(tonight(coop.julia)))
+    (rosa, suggestion) = (coop.rosa.herder, first_suggestion(tonight(coop.julia)))
     rule_out_first(rosa)
     sunday = tonight(rosa)
     wait(24h)
     for call in [
       Server.leads.restore(sunday.day, sunday.ruled_out[0].id),
-      Server.leads.rule_out(sunday.day, lead),
+      Server.leads.rule_out(sunday.day, suggestion),
     ] {
       expect rosa.send(call) fails e and e.message.starts_with("That evening isn't open")
     }
@@ -106,7 +106,7 @@ test "a lead is ruled out or restored only on the open evening" {
   })
 }
 
-test "the board still draws once a herd in a ruled-out lead has withdrawn and retired"
+test "the board still draws once a herd in a ruled-out suggestion has withdrawn and retired"
     with test_tabs {
   play(() => {
     coop = three_short_three_over()

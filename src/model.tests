@@ -15,7 +15,8 @@ type Off = Int where -3 <= it <= 3
 type Few = Int where 1 <= it <= 2
 type Change = Int where -1 <= it <= 1
 
-// A herder who begins a return does so for the first lead, and the others answer the last return.
+// A herder who begins a return does so for the first suggestion, and the others answer the last
+// return.
 type Step =
   | count(Herder, white: Off, at: Herder)
   | withdraw(Herder)
@@ -118,12 +119,16 @@ fn Model.play(edit self, julia: TestClient, families: [Family], board: Board, st
 }
 
 fn Model.begin(edit self, families: [Family], board: Board, herder: Herder, animals: Few) {
-  lead = board.reckoning.leads.first() else return
-  (owner, finder) =
-    (keeper_of(families, lead.pairing.owner_id), keeper_of(families, lead.pairing.finder_id))
+  suggestion = board.reckoning.suggestions.first() else return
+  (owner, finder) = (
+    keeper_of(families, suggestion.pairing.owner_id),
+    keeper_of(families, suggestion.pairing.finder_id),
+  )
   begun = Handed { owner, finder, animals, words: [herder] }
   is_given = is_accepted(
-    () => families[Int(herder)].herder.send(Server.returns.begin(board.day, Seen.of(lead), animals))
+    () => families[Int(herder)].herder.send(
+      Server.returns.begin(board.day, Seen.of(suggestion), animals)
+    )
   )
 
   // If the other herder has begun one, this answers it.
@@ -136,7 +141,7 @@ fn Model.begin(edit self, families: [Family], board: Board, herder: Herder, anim
     expect is_given == (begun.is_between(herder) and animals == @handed[at].animals)
     if is_given { @handed[at].words.push(herder) }
   } else {
-    expect is_given == (begun.is_between(herder) and animals <= lead.animals)
+    expect is_given == (begun.is_between(herder) and animals <= suggestion.animals)
     if is_given { @handed.push(begun) }
   }
 }
@@ -146,7 +151,7 @@ fn Model.correct(edit self, families: [Family], board: Board, herder: Herder, by
   edit last = @handed[@handed.size - 1]
   animals = last.animals + by
   suggested =
-    board.reckoning.leads.filter(it => it.pairing == shown.pairing).sum(it => Int(it.animals))
+    board.reckoning.suggestions.filter(it => it.pairing == shown.pairing).sum(it => Int(it.animals))
   correcting = Server.returns.correct(Seen.of(shown), "{animals}")
   is_saved = is_accepted(() => families[Int(herder)].herder.send(correcting))
   expect is_saved
@@ -187,7 +192,7 @@ test "the server agrees with a plain model of an evening" (steps: [Step; 36]) wi
     families = [coop.rosa, coop.mateo, coop.elena]
     var model = Model {}, board = tonight(coop.julia)
 
-    // Random counts seldom make a lead, so the evening starts with some.
+    // Random counts seldom make a suggestion, so the evening starts with some.
     opening: List<Step> = [:count(:rosa, -3, :rosa), :count(:mateo, 3, :mateo), :begin(:rosa, 1)]
     for step in opening + steps {
       model.play(coop.julia, families, board, step)

@@ -82,7 +82,7 @@ fn left_by(db: State, day: Date, opening: Opening) -> Opening {
 fn standing(closed: Evening) -> List<Strays> {
   claim every strays in result { promises.may_carry(closed.saved, strays) }
 
-  closed.reckoning.leads.map(lead => closed.strays_of(lead)) + closed.carried.kept
+  closed.reckoning.suggestions.map(suggestion => closed.strays_of(suggestion)) + closed.carried.kept
 }
 
 fn unfinished(db: State, closed: Evening) -> List<Hold> {

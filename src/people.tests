@@ -7,8 +7,8 @@ import ./helpers/readings { figures, first_return }
 import ./main { play }
 import ./people
 import ./reset
-import ./roles { Role }
 import ./returns
+import ./roles { Role }
 
 // Returns someone whom the admin has invited, and their account's id.
 pub fn invited(name: Str, role: Role = :herder) -> (TestClient, Text) {

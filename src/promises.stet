@@ -6,7 +6,7 @@ import ./board { Board, HerdLine }
 import ./carry { Hold, Ruling, Strays }
 import ./evening { Saved, Totals }
 import ./matching { Gap, Pairing }
-import ./reckoning { Direction, Lead, Reckoning, in_gaps, is_about, off_by }
+import ./reckoning { Direction, Suggestion, Reckoning, in_gaps, is_about, off_by }
 import ./register { are_near }
 import ./returns { Handover }
 import ./state { Count, Return }
@@ -112,8 +112,8 @@ pub spec fn offers_nothing_that_is_held(saved: Saved, shown: Reckoning) -> Bool 
 
 // Whatever is suggested could be so, and no loss is listed beside an extra that could be it.
 pub spec fn suggests_just_the_matches(saved: Saved, shown: Reckoning) -> Bool {
-  shown.leads.all_distinct(lead => lead.pairing)
-    and (every lead in shown.leads { may_be_suggested(saved, lead) })
+  shown.suggestions.all_distinct(suggestion => suggestion.pairing)
+    and (every suggestion in shown.suggestions { may_be_suggested(saved, suggestion) })
     and (every extra in shown.unclaimed {
       is_where_counted(saved, extra)
         and (every loss in shown.waiting { is_no_match(saved, loss, extra) })
@@ -127,7 +127,9 @@ pub spec fn suggests_what_has_carried(saved: Saved, shown: Reckoning) -> Bool {
     Pairing { owner_id, finder_id, color } = pairing
     animals = carried_over(saved, pairing)
     if animals > 0 and has_reported(saved, owner_id) and has_reported(saved, finder_id) {
-      (any lead in shown.leads { lead.pairing == pairing and lead.animals >= animals })
+      (any suggestion in shown.suggestions {
+        suggestion.pairing == pairing and suggestion.animals >= animals
+      })
         or in_gaps(shown.waiting, owner_id, color) + in_gaps(shown.unexplained, owner_id, color)
           == 0
         or in_gaps(shown.unclaimed, finder_id, color) == 0
@@ -135,10 +137,10 @@ pub spec fn suggests_what_has_carried(saved: Saved, shown: Reckoning) -> Bool {
   }
 }
 
-pub spec fn may_be_suggested(saved: Saved, lead: Lead) -> Bool {
-  could_be_same(saved, lead.pairing)
-    or (are_short_and_over(saved, lead.pairing)
-      and lead.animals <= carried_over(saved, lead.pairing))
+pub spec fn may_be_suggested(saved: Saved, suggestion: Suggestion) -> Bool {
+  could_be_same(saved, suggestion.pairing)
+    or (are_short_and_over(saved, suggestion.pairing)
+      and suggestion.animals <= carried_over(saved, suggestion.pairing))
 }
 
 pub spec fn could_be_same(saved: Saved, pairing: Pairing) -> Bool {
@@ -327,7 +329,7 @@ pub spec fn counts_the_animals(saved: Saved, shown: Reckoning, totals: Totals) -
       } else {
         0
       })
-    and totals.suggested == shown.leads.sum(lead => lead.animals)
+    and totals.suggested == shown.suggestions.sum(suggestion => suggestion.animals)
     and totals.waiting == shown.waiting.sum(loss => loss.animals)
     and totals.unexplained == shown.unexplained.sum(loss => loss.animals)
 }

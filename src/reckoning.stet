@@ -1,6 +1,7 @@
 // Works out what one evening's counts add up to.
 part proofs/reckoning
 
+import json { Json }
 import ../share/fleece { Color, Differences }
 import ./carry { Hold }
 import ./matching { Animals, Gap, Offer, Pairing, Problem }
@@ -15,14 +16,17 @@ pub fn Silent.may_be_near(self, borders: [Border], pasture_id: Str) -> Bool {
   @pasture_ids.any(theirs => are_near(borders, pasture_id, theirs))
 }
 
-// A suggestion that two herders talk, since one may have this many of the other's animals.
-pub data Lead { pairing: Pairing, animals: Animals }
+// Two herders should talk, since one may have this many of the other's animals.
+pub data Suggestion { pairing: Pairing, animals: Animals }
+
+// Animals that no new match may have, since they're in a return or in a carried suggestion.
+pub data Taken { pairing: Pairing, animals: Animals }
 
 pub data Facts {
   counted: List<Counted>,
   silent: List<Silent>,
   borders: List<Border>,
-  spoken_for: List<Lead>,  // the animals that are in a return, or in a carried suggestion
+  taken: List<Taken>,
   ruled_out: List<Pairing>,
   awaited: List<Pairing>,  // the carried suggestions whose finder is silent
   closed_before_upgrade: Bool,
@@ -30,11 +34,13 @@ pub data Facts {
 
 pub data Reckoning {
   held: List<Hold> = [],  // in a return from an earlier evening
-  leads: List<Lead>,
+  suggestions: List<Suggestion>,
   waiting: List<Gap>,      // missing, but a silent neighbor may have them
   unexplained: List<Gap>,  // missing, though every neighbor has reported
   unclaimed: List<Gap>,    // extras that nobody nearby is missing
 }
+
+pub Reckoning is Json { suggestions as "leads" }  // leads.stet says why.
 
 pub fn reckon(facts: Facts) -> Reckoning {
   claim lists_each_animal_once(facts, result)
@@ -51,7 +57,7 @@ pub fn reckon(facts: Facts) -> Reckoning {
     closed_before_upgrade: facts.closed_before_upgrade,
   })
 
-  leads = matched.offers.map(offer => Lead {
+  suggestions = matched.offers.map(offer => Suggestion {
     pairing: matching.pairing(shortages[offer.shortage], extras[offer.extra]),
     animals: offer.animals,
   })
@@ -62,14 +68,14 @@ pub fn reckon(facts: Facts) -> Reckoning {
   // The matching accounts for each gap by its place in a list, and the claims go by herd.
   prove every herd_id: Text {
     every color: Color {
-      in_leads(leads, herd_id, color, :short) + in_gaps(losses, herd_id, color)
+      in_suggestions(suggestions, herd_id, color, :short) + in_gaps(losses, herd_id, color)
           == in_gaps(shortages, herd_id, color)
-        and in_leads(leads, herd_id, color, :over) + in_gaps(unclaimed, herd_id, color)
+        and in_suggestions(suggestions, herd_id, color, :over) + in_gaps(unclaimed, herd_id, color)
           == in_gaps(extras, herd_id, color)
     }
   } by {
-    none_is_lost(shortages, matched.missing, matched.offers, leads, herd_id, color, :short)
-    none_is_lost(extras, matched.spare, matched.offers, leads, herd_id, color, :over)
+    none_is_lost(shortages, matched.missing, matched.offers, suggestions, herd_id, color, :short)
+    none_is_lost(extras, matched.spare, matched.offers, suggestions, herd_id, color, :over)
   }
 
   prove every lost, shortage in shortages {
@@ -89,7 +95,7 @@ pub fn reckon(facts: Facts) -> Reckoning {
     }
   }
 
-  Reckoning { leads, waiting, unexplained, unclaimed }
+  Reckoning { suggestions, waiting, unexplained, unclaimed }
 }
 
 pub type Direction = short | over
@@ -146,8 +152,7 @@ fn Facts.gaps_of(self, herd: Counted, direction: Direction) -> List<Gap> {
 
     difference = Int(herd.differences.of(color))
     counted = if direction is :short { -difference } else { difference }
-    animals =
-      Animals.of(counted - spoken_for_by(@spoken_for, herd.herd_id, color, direction)) else continue
+    animals = Animals.of(counted - taken_from(@taken, herd.herd_id, color, direction)) else continue
     gaps.push(Gap {
       herd_id: herd.herd_id,
       pasture_id: herd.pasture_id,
@@ -164,8 +169,8 @@ fn Facts.gaps_of(self, herd: Counted, direction: Direction) -> List<Gap> {
   gaps
 }
 
-pub fn spoken_for_by(taken: [Lead], herd_id: Str, color: Color, direction: Direction) -> Int {
-  claim result == in_leads(taken, herd_id, color, direction) and result >= 0
+pub fn taken_from(taken: [Taken], herd_id: Str, color: Color, direction: Direction) -> Int {
+  claim result == in_taken(taken, herd_id, color, direction) and result >= 0
 
   taken.sum(it => {
     party = if direction is :short { it.pairing.owner_id } else { it.pairing.finder_id }
@@ -230,8 +235,8 @@ pub spec fn lists_each_animal_once(facts: Facts, reckoning: Reckoning) -> Bool {
 
 // A silent herd is never said to be short, or to have another's animals.
 pub spec fn suggests_what_it_may(facts: Facts, reckoning: Reckoning) -> Bool {
-  every lead in reckoning.leads {
-    is_borne_out(facts, lead.pairing) and not facts.ruled_out.has(lead.pairing)
+  every suggestion in reckoning.suggestions {
+    is_borne_out(facts, suggestion.pairing) and not facts.ruled_out.has(suggestion.pairing)
   }
 }
 
@@ -266,7 +271,7 @@ pub spec fn tells_losses_apart(facts: Facts, reckoning: Reckoning) -> Bool {
 
 // How many of a herd's missing animals of one color are listed, or how many of its extras.
 pub spec fn Reckoning.lists(self, herd_id: Str, color: Color, direction: Direction) -> Int {
-  in_leads(@leads, herd_id, color, direction) + match direction {
+  in_suggestions(@suggestions, herd_id, color, direction) + match direction {
     :short => in_gaps(@waiting, herd_id, color) + in_gaps(@unexplained, herd_id, color)
     :over => in_gaps(@unclaimed, herd_id, color)
   }
@@ -278,7 +283,7 @@ pub spec fn Facts.left_open(self, herd_id: Str, color: Color, direction: Directi
 }
 
 pub spec fn Facts.left_of(self, herd: Counted, color: Color, direction: Direction) -> Int {
-  being_returned = in_leads(@spoken_for, herd.herd_id, color, direction)
+  being_returned = in_taken(@taken, herd.herd_id, color, direction)
   max(0, off_by(herd.differences, color, direction) - being_returned)
 }
 
@@ -286,12 +291,21 @@ pub spec fn off_by(differences: Differences, color: Color, direction: Direction)
   max(0, if direction is :short { -differences.of(color) } else { differences.of(color) })
 }
 
-pub spec fn in_leads(leads: [Lead], herd_id: Str, color: Color, direction: Direction) -> Int {
-  leads.sum(lead => if is_about(lead.pairing, herd_id, color, direction) {
-    lead.animals
+pub spec fn in_suggestions(
+  suggestions: [Suggestion],
+  herd_id: Str,
+  color: Color,
+  direction: Direction,
+) -> Int {
+  suggestions.sum(suggestion => if is_about(suggestion.pairing, herd_id, color, direction) {
+    suggestion.animals
   } else {
     0
   })
+}
+
+pub spec fn in_taken(taken: [Taken], herd_id: Str, color: Color, direction: Direction) -> Int {
+  taken.sum(it => if is_about(it.pairing, herd_id, color, direction) { it.animals } else { 0 })
 }
 
 pub spec fn is_about(pairing: Pairing, herd_id: Str, color: Color, direction: Direction) -> Bool {

@@ -9,7 +9,7 @@ import ./calendar { open_evening }
 import ./evening
 import ./matching { Animals, Pairing }
 import ./promises
-import ./reckoning { Lead }
+import ./reckoning { Suggestion }
 import ./state { CallOff, Completion, Return, Side, Standing, State }
 
 // A return as it's shown. Each name is that of the person who confirmed for that side, and is only
@@ -38,8 +38,14 @@ pub fn shown(db: State, day: Date, id: Str, saved: Return) -> Handover {
   }
 }
 
-// Gives the first herder's word that some or all of a lead's animals have gone home.
-export mutation begin(edit db: State, edit tx: Tx, day: Date, seen: Seen<Lead>, animals: Animals) {
+// Gives the first herder's word that some or all of a suggestion's animals have gone home.
+export mutation begin(
+  edit db: State,
+  edit tx: Tx,
+  day: Date,
+  seen: Seen<Suggestion>,
+  animals: Animals,
+) {
   viewer = access.caller(db, tx)
   pairing = seen.value.pairing
   side = access.side_of(db, tx, day, pairing)
@@ -57,10 +63,10 @@ export mutation begin(edit db: State, edit tx: Tx, day: Date, seen: Seen<Lead>, 
   }
 
   tonight = evening.load(db, viewer, day)
-  lead = tonight.lead_for(pairing)
-  seen.check_unchanged(lead)
-  if animals > lead.animals { fail calls.invalid("That's more than were suggested.") }
-  first_match = tonight.strays_of(lead).first_match
+  suggestion = tonight.suggestion_for(pairing)
+  seen.check_unchanged(suggestion)
+  if animals > suggestion.animals { fail calls.invalid("That's more than were suggested.") }
+  first_match = tonight.strays_of(suggestion).first_match
   carried = Heads(min(animals, tonight.carried.on_offer(pairing)))
   owner_word: Text? = if side is :owner { tx.user_id } else { none }
   finder_word: Text? = if side is :finder { tx.user_id } else { none }
@@ -185,7 +191,7 @@ spec fn is_corrected(before: State, after: State, key: (Date, Text), typed: Str)
     and not promises.both_have_confirmed(now)
     and (now.animals != was.animals or identical(after, before))
     and (now.animals <= was.animals
-      or promises.may_be_suggested(evening.saved_on(before, key.0), Lead {
+      or promises.may_be_suggested(evening.saved_on(before, key.0), Suggestion {
         pairing: was.pairing,
         animals: Animals(now.animals - was.animals),
       }))

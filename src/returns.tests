@@ -6,7 +6,9 @@ import ./helpers/actions {
   begin_return, change_herd, confirm_return, count, send_count, set_white, withdraw_count,
 }
 import ./helpers/fixture { add_huanca, cooperative, tally }
-import ./helpers/readings { first_lead, first_return, is_ok, lines, progress, sheet_of, tonight }
+import ./helpers/readings {
+  first_return, first_suggestion, is_ok, lines, progress, sheet_of, tonight,
+}
 import ./helpers/stories { three_short_three_over }
 import ./main { play }
 import ./people { invited }
@@ -138,7 +140,7 @@ test "two herders who confirm at the same moment make one return" {
   play(() => {
     coop = three_short_three_over()
     board = tonight(coop.julia)
-    pressing = Server.returns.begin(board.day, first_lead(board), 3)
+    pressing = Server.returns.begin(board.day, first_suggestion(board), 3)
     herders = [coop.rosa.herder, coop.mateo.herder]
     simulate(only: [], () => {
       _ = tasks.map_index(2, at => herders[at].post_call(pressing))
@@ -170,7 +172,7 @@ test "extras that are claimed and withdrawn at the same moment aren't returned f
     (rosa, mateo, mamani) = (coop.rosa.herder, coop.mateo.herder, coop.mateo.herd_id)
     board = tonight(rosa)
     sent = (sheet_of(mateo, mamani).sent else never).report
-    claiming = Server.returns.begin(board.day, first_lead(board), 3)
+    claiming = Server.returns.begin(board.day, first_suggestion(board), 3)
     withdrawing = Server.counts.withdraw(board.day, mamani, Seen.of(sent))
     accepted = simulate(only: [], () => tasks.map_index(2, at => {
       is_ok(if at == 0 { rosa.post_call(claiming) } else { mateo.post_call(withdrawing) })
@@ -197,7 +199,7 @@ test "a confirmation is saved once, even if the server crashes or its disk fails
   play(() => {
     coop = three_short_three_over()
     board = tonight(coop.julia)
-    pressing = Server.returns.begin(board.day, first_lead(board), 1)
+    pressing = Server.returns.begin(board.day, first_suggestion(board), 1)
     same_call = coop.mateo.herder.with_header("idempotency-key", "first-press")
     _ = simulate(() => same_call.post_call(pressing))
     same_call.send(pressing)
@@ -214,19 +216,23 @@ test "animals that are being returned aren't offered to a herd that reports late
   })
 }
 
-test "a lead that has changed or gone, or was never made, can't be confirmed" {
+test "a suggestion that has changed or gone, or was never made, can't be confirmed" {
   play(() => {
     coop = three_short_three_over()
     (rosa, stale) = (coop.rosa.herder, tonight(coop.julia))
-    lead = stale.reckoning.leads[0]
+    suggestion = stale.reckoning.suggestions[0]
     count(coop.mateo, white: 42)
-    expect rosa.send(Server.returns.begin(stale.day, Seen.of(lead), 1)) fails e
+    expect rosa.send(Server.returns.begin(stale.day, Seen.of(suggestion), 1)) fails e
       and e.code == "changed_elsewhere"
 
     count(coop.mateo)
     count(coop.elena, white: 43)
-    too_far = Lead { ..lead, pairing: Pairing { ..lead.pairing, finder_id: coop.elena.herd_id } }
-    for seen in [lead, too_far] {
+    too_far = Suggestion {
+      ..suggestion,
+      pairing: Pairing { ..suggestion.pairing, finder_id: coop.elena.herd_id },
+    }
+
+    for seen in [suggestion, too_far] {
       expect rosa.send(Server.returns.begin(stale.day, Seen.of(seen), 3)) fails e
         and e.message.starts_with("That's no longer suggested")
     }
@@ -258,7 +264,7 @@ test "after an evening closes, a return can be finished but not begun" {
     wait(24h)
     expect tonight(rosa).unconfirmed_days == [sunday.day]
     expect tonight(coop.elena.herder).unconfirmed_days.is_empty()
-    expect rosa.send(Server.returns.begin(sunday.day, first_lead(sunday), 1)) fails e
+    expect rosa.send(Server.returns.begin(sunday.day, first_suggestion(sunday), 1)) fails e
       and e.message.starts_with("That evening isn't open")
 
     rosa.send(Server.returns.confirm(Seen.of(sunday.returns[0])))

@@ -145,7 +145,7 @@ fn held_numbers_are_own(before: State, after: State, tx: Tx) -> Bool {
   })
 }
 
-// ## Returns, and leads that are ruled out
+// ## Returns, and suggestions that are ruled out
 
 // A word is given for one number. So once that changes, none of the earlier words can stay.
 fn for_same_number(old_return: Return?, animals: Animals) -> Return? {
@@ -231,7 +231,7 @@ fn dismissals_are_own(before: State, after: State, tx: Tx) -> Bool {
   })
 }
 
-// Whoever ruled a lead out had looked only at the extras that were counted then.
+// Whoever ruled a suggestion out had looked only at the extras that were counted then.
 fn new_extras_are_not_ruled_out(before: State, after: State) -> Bool {
   after.counts.all_changes(before.counts, ((day, herd_id), old_count, new_count) => {
     count = new_count else return true

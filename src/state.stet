@@ -288,7 +288,7 @@ pub State is saved_state.Stored {
     proved require kept_call_offs
 
     kept_dismissals = tx.keeps_rule(
-      "only its herders or a coordinator rule out an open lead",
+      "only its herders or a coordinator rule out an open suggestion",
       dismissals_are_own(before, after, tx),
     )
     proved require kept_dismissals

@@ -318,7 +318,7 @@ test "no more are returned than were short, or were extra" {
   expect not is_allowed("mateo", db => db.counts.remove((tonight, "mamani")))
 }
 
-test "only its herders or a coordinator rule out an open lead" {
+test "only its herders or a coordinator rule out an open suggestion" {
   dismissal = Dismissal { pairing: one_white("rosa", none).pairing, by_id: "rosa" }
   for by_id in ["rosa", "mateo", "julia", "elena"] {
     expect is_allowed(by_id, db => db.dismissals.put((tonight, "1"), Dismissal {

@@ -49,13 +49,13 @@
   "site/src/home_screen.Say.awaited_by: Animals are missing near you. Your count could help {names}.": "Faltan animales cerca de usted. Su conteo podría ayudar a {names}.",
   "site/src/home_screen.Say.awaited_from_afar: Your count could help {names}.": "Su conteo podría ayudar a {names}.",
   "site/src/home_screen.Say.unconfirmed: A return from {evening} is waiting for your answer.": "{evening}: una devolución espera su respuesta.",
-  "site/src/lead_card.Say.talk_to: Talk to {name}": "Hable con {name}",
-  "site/src/lead_card.Say.should_talk: {owner} should talk to {finder}": "{owner} debería hablar con {finder}",
-  "site/src/lead_card.Say.not_theirs: {finder} doesn''t have {owner}''s": "{finder} no tiene las de {owner}",
-  "site/src/lead_card.Say.look_for: Look for: {mark}": "Señal: {mark}",
-  "site/src/lead_card.Say.note_of: With the count for {herd}": "Con el conteo de {herd}",
-  "site/src/lead_card.Say.ruled_out_by: Ruled out by {name}": "Descartado por {name}",
-  "site/src/lead_card.Say.first_matched: First matched on {day}, at {pastures}": "Sugerido por primera vez el {day}, en {pastures}",
+  "site/src/suggestion_card.Say.talk_to: Talk to {name}": "Hable con {name}",
+  "site/src/suggestion_card.Say.should_talk: {owner} should talk to {finder}": "{owner} debería hablar con {finder}",
+  "site/src/suggestion_card.Say.not_theirs: {finder} doesn''t have {owner}''s": "{finder} no tiene las de {owner}",
+  "site/src/suggestion_card.Say.look_for: Look for: {mark}": "Señal: {mark}",
+  "site/src/suggestion_card.Say.note_of: With the count for {herd}": "Con el conteo de {herd}",
+  "site/src/suggestion_card.Say.ruled_out_by: Ruled out by {name}": "Descartado por {name}",
+  "site/src/suggestion_card.Say.first_matched: First matched on {day}, at {pastures}": "Sugerido por primera vez el {day}, en {pastures}",
   "site/src/pair_card.Say.call: Call {name}": "Llamar a {name}",
   "site/src/pasture_form.Say.remove: Remove {name}?": "¿Quitar {name}?",
   "site/src/pastures_screen.Say.move_to: Move to column {column}, row {row}": "Mover a la columna {column}, fila {row}",

@@ -3,7 +3,7 @@ import messages { translate }
 import ../../share/fleece { Color }
 import ../../src/board { Board, HerdLine }
 import ../../src/pastures { Place }
-import ../../src/reckoning { Lead }
+import ../../src/reckoning { Suggestion }
 import ./lookup { herd_in }
 import ./sketch { Patch, Point, Sketch, center, center_of, column_width, fitted }
 
@@ -74,7 +74,7 @@ view Marks(herd: HerdLine) {
 
 fn trails(board: Board) -> List<Trail> {
   var animals = Map<(Point, Point, Bool), Int>()
-  for Lead { pairing, animals: count } in board.reckoning.leads {
+  for Suggestion { pairing, animals: count } in board.reckoning.suggestions {
     (here, there) =
       (herd_in(board, pairing.finder_id).pasture_id, herd_in(board, pairing.owner_id).pasture_id)
     from = center_of(board.land, here) else continue

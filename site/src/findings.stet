@@ -5,7 +5,7 @@ import ../../src/board { Board }
 import ../../src/matching { Gap, Pairing }
 import ../../src/returns { Handover }
 import ./fleece_views { Animals }
-import ./lead_card { LeadCard, RuledOutCard }
+import ./suggestion_card { SuggestionCard, RuledOutCard }
 import ./lookup { herd_in, is_party, keeper, pasture_name }
 import ./note_views { HerdNote }
 import ./pair_card { CallLink }
@@ -19,7 +19,8 @@ table Say                   | text: Literal? {
 Say is translated
 
 pub view Findings(board: Board, only_herd: Text? = none) {
-  live leads = board.reckoning.leads.filter(lead => concerns(lead.pairing, only_herd))
+  live suggestions =
+    board.reckoning.suggestions.filter(suggestion => concerns(suggestion.pairing, only_herd))
   live handovers = board.returns.filter(handover => concerns(handover.pairing, only_herd))
   live held = board.reckoning.held.filter(hold => concerns(hold.strays.pairing, only_herd))
   live ruled_out = board.ruled_out.filter(it => concerns(it.pairing, only_herd))
@@ -42,13 +43,15 @@ pub view Findings(board: Board, only_herd: Text? = none) {
       for hold in @held key hold.id { <HoldCard board={board} hold={hold}/> }
     </Group>
   }
-  if not @leads.is_empty() {
+  if not @suggestions.is_empty() {
     <Group
       kind="suggested"
       title={translate("Who should talk to whom")}
       detail={translate("A neighbor has extras of the missing color.")}
     >
-      for lead in @leads key lead.pairing { <LeadCard board={board} lead={lead}/> }
+      for suggestion in @suggestions key suggestion.pairing {
+        <SuggestionCard board={board} suggestion={suggestion}/>
+      }
     </Group>
   }
   <Gaps

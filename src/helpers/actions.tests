@@ -12,7 +12,7 @@ import ../register { Name }
 import ../returns
 import ../state { Note }
 import ./fixture { Cooperative, Family, full_herd, tally }
-import ./readings { first_lead, first_return, place_named, sheet_of, tonight }
+import ./readings { first_return, first_suggestion, place_named, sheet_of, tonight }
 
 // ## Counting
 
@@ -64,10 +64,10 @@ pub fn withdraw_count(person: TestClient, herd_id: Str) {
 
 // ## Answering a suggestion
 
-// Confirms this many of the first lead's animals.
+// Confirms this many of the first suggestion's animals.
 pub fn begin_return(herder: TestClient, animals: Animals) {
   board = tonight(herder)
-  herder.send(Server.returns.begin(board.day, first_lead(board), animals))
+  herder.send(Server.returns.begin(board.day, first_suggestion(board), animals))
 }
 
 pub fn confirm_return(herder: TestClient) {
@@ -80,7 +80,7 @@ pub fn correct_return(herder: TestClient, typed: Str) {
 
 pub fn rule_out_first(person: TestClient) {
   board = tonight(person)
-  person.send(Server.leads.rule_out(board.day, first_lead(board)))
+  person.send(Server.leads.rule_out(board.day, first_suggestion(board)))
 }
 
 // ## Changing the herds, the map and a profile

@@ -8,7 +8,7 @@ import ../counts { Sheet }
 import ../evening { Totals }
 import ../history
 import ../pastures { Place }
-import ../reckoning { Lead, Reckoning }
+import ../reckoning { Suggestion, Reckoning }
 import ../returns { Handover }
 import ./fixture { Cooperative, Family }
 
@@ -16,7 +16,7 @@ pub fn tonight(viewer: TestClient) -> Board { viewer.send(Server.board.on(none))
 
 // All that the reckoning says, in a few words for each line.
 pub fn lines_on(board: Board) -> List<Text> {
-  Reckoning { leads, waiting, unexplained, unclaimed, .. } = board.reckoning
+  Reckoning { suggestions, waiting, unexplained, unclaimed, .. } = board.reckoning
   var said = List<Text>()
   for hold in board.reckoning.held {
     Strays { pairing, animals, .. } = hold.strays
@@ -24,9 +24,10 @@ pub fn lines_on(board: Board) -> List<Text> {
     said.push("{finder} holds {animals} {pairing.color.name} for {owner}")
   }
 
-  for lead in leads {
-    (owner, finder) = (name(board, lead.pairing.owner_id), name(board, lead.pairing.finder_id))
-    said.push("{owner} asks {finder} for {lead.animals} {lead.pairing.color.name}")
+  for suggestion in suggestions {
+    (owner, finder) =
+      (name(board, suggestion.pairing.owner_id), name(board, suggestion.pairing.finder_id))
+    said.push("{owner} asks {finder} for {suggestion.animals} {suggestion.pairing.color.name}")
   }
 
   for gap in waiting {
@@ -82,7 +83,9 @@ pub fn progress(viewer: TestClient) -> (Int, Int, Int) {
   (totals.returned, totals.half_confirmed, totals.suggested)
 }
 
-pub fn first_lead(board: Board) -> Seen<Lead> { Seen.of(board.reckoning.leads[0]) }
+pub fn first_suggestion(board: Board) -> Seen<Suggestion> {
+  Seen.of(board.reckoning.suggestions[0])
+}
 
 pub fn first_return(viewer: TestClient) -> Seen<Handover> { Seen.of(tonight(viewer).returns[0]) }
 

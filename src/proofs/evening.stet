@@ -4,8 +4,8 @@ part of evening
 
 // `afresh` has only the new matches, and `shown` has what has carried over too.
 spec fn is_put_together(carried: Carried, afresh: Reckoning, shown: Reckoning) -> Bool {
-  identical(shown, Reckoning { ..afresh, held: carried.held, leads: shown.leads })
-    and carry.are_joined(carried.suggested, afresh.leads, shown.leads)
+  identical(shown, Reckoning { ..afresh, held: carried.held, suggestions: shown.suggestions })
+    and carry.are_joined(carried.suggested, afresh.suggestions, shown.suggestions)
 }
 
 proof fn each_animal_is_listed_once(
@@ -17,7 +17,7 @@ proof fn each_animal_is_listed_once(
 ) {
   require are_the_facts(saved, facts) and reckoning.lists_each_animal_once(facts, afresh)
   require carry.accounts_for_each(saved, carried) and carry.are_suggested(saved, carried.suggested)
-  require identical(facts.spoken_for, carried.taken) and is_put_together(carried, afresh, shown)
+  require identical(facts.taken, carried.taken) and is_put_together(carried, afresh, shown)
   claim promises.lists_each_animal_once(saved, shown)
 
   prove every herd_id: Text {
@@ -43,7 +43,7 @@ proof fn each_animal_is_listed_once(
         and facts.left_open(herd_id, color, direction) == max(
           0,
           reckoning.off_by(count.differences, color, direction)
-            - reckoning.in_leads(carried.taken, herd_id, color, direction),
+            - reckoning.in_taken(carried.taken, herd_id, color, direction),
         )
     } else {
       prove facts.left_open(herd_id, color, direction) == 0
@@ -75,11 +75,11 @@ proof fn carried_strays_are_suggested(
   prove every herd_id: Text {
     every color: Color {
       every direction: Direction {
-        taken = reckoning.in_leads(carried.taken, herd_id, color, direction)
+        taken = reckoning.in_taken(carried.taken, herd_id, color, direction)
         not promises.has_reported(saved, herd_id)
           or carry.fits(saved, herd_id, color, direction, taken + 1)
           or shown.lists(herd_id, color, direction)
-            == reckoning.in_leads(shown.leads, herd_id, color, direction)
+            == reckoning.in_suggestions(shown.suggestions, herd_id, color, direction)
       }
     }
   }
@@ -125,7 +125,7 @@ proof fn just_the_matches_are_suggested(
   require reckoning.tells_losses_apart(facts, afresh)
   claim promises.suggests_just_the_matches(saved, shown)
 
-  prove every lead in afresh.leads { promises.could_be_same(saved, lead.pairing) }
+  prove every suggestion in afresh.suggestions { promises.could_be_same(saved, suggestion.pairing) }
   prove every loss in shown.waiting { promises.is_where_counted(saved, loss) }
   prove every loss in shown.unexplained { promises.is_where_counted(saved, loss) }
 }
@@ -135,21 +135,26 @@ proof fn silent_herds_are_waited_for(saved: Saved, facts: Facts, shown: Reckonin
   claim promises.waits_for_silent_herds(saved, shown)
 }
 
-// The counts show all of a lead's animals, since each is listed once.
-pub proof fn a_lead_may_carry(saved: Saved, shown: Reckoning, lead: Lead, strays: Strays) {
+// The counts show all of a suggestion's animals, since each is listed once.
+pub proof fn a_suggestion_may_carry(
+  saved: Saved,
+  shown: Reckoning,
+  suggestion: Suggestion,
+  strays: Strays,
+) {
   require promises.lists_each_animal_once(saved, shown)
     and promises.suggests_just_the_matches(saved, shown)
-  require shown.leads.has(lead)
-    and strays.pairing == lead.pairing
-    and strays.animals == lead.animals
+  require shown.suggestions.has(suggestion)
+    and strays.pairing == suggestion.pairing
+    and strays.animals == suggestion.animals
   claim promises.may_carry(saved, strays)
 
-  Pairing { owner_id, finder_id, color } = lead.pairing
-  prove lead.animals
-    <= reckoning.in_leads(shown.leads, owner_id, color, :short)
+  Pairing { owner_id, finder_id, color } = suggestion.pairing
+  prove suggestion.animals
+    <= reckoning.in_suggestions(shown.suggestions, owner_id, color, :short)
     <= shown.lists(owner_id, color, :short)
-  prove lead.animals
-    <= reckoning.in_leads(shown.leads, finder_id, color, :over)
+  prove suggestion.animals
+    <= reckoning.in_suggestions(shown.suggestions, finder_id, color, :over)
     <= shown.lists(finder_id, color, :over)
   prove shown.lists(owner_id, color, :short)
     <= promises.left_to_list(saved, owner_id, color, :short)
@@ -163,8 +168,8 @@ spec fn is_among(herds: [Counted], herd_id: Str) -> Bool {
   herds.any(herd => herd.herd_id == herd_id)
 }
 
-spec fn owed_to(herds: [Counted], leads: [Lead]) -> Int {
-  leads.sum(lead => if is_among(herds, lead.pairing.owner_id) { lead.animals } else { 0 })
+spec fn owed_to(herds: [Counted], taken: [Taken]) -> Int {
+  taken.sum(it => if is_among(herds, it.pairing.owner_id) { it.animals } else { 0 })
 }
 
 spec fn lost_by(herds: [Counted], gaps: [Gap]) -> Int {
@@ -175,34 +180,38 @@ spec fn short_in(herds: [Counted]) -> Int {
   herds.sum(herd => Color.all.sum(color => max(0, -Int(herd.differences.of(color)))))
 }
 
-spec fn begun(saved: Saved) -> [Lead] {
-  saved.returns.values().map(it => Lead { pairing: it.pairing, animals: it.animals })
+spec fn begun(saved: Saved) -> [Taken] {
+  saved.returns.values().map(it => Taken { pairing: it.pairing, animals: it.animals })
 }
 
-spec fn held(shown: Reckoning) -> [Lead] {
-  shown.held.map(it => Lead { pairing: it.strays.pairing, animals: it.strays.animals })
+spec fn held(shown: Reckoning) -> [Taken] {
+  shown.held.map(it => Taken { pairing: it.strays.pairing, animals: it.strays.animals })
+}
+
+spec fn suggested(shown: Reckoning) -> [Taken] {
+  shown.suggestions.map(it => Taken { pairing: it.pairing, animals: it.animals })
 }
 
 spec fn placed(herds: [Counted], saved: Saved, shown: Reckoning) -> Int {
   owed_to(herds, begun(saved))
     + owed_to(herds, held(shown))
-    + owed_to(herds, shown.leads)
+    + owed_to(herds, suggested(shown))
     + lost_by(herds, shown.waiting)
     + lost_by(herds, shown.unexplained)
 }
 
-proof fn one_more_owner(earlier: [Counted], herds: [Counted], herd_id: Str, leads: [Lead]) {
+proof fn one_more_owner(earlier: [Counted], herds: [Counted], herd_id: Str, taken: [Taken]) {
   require not is_among(earlier, herd_id)
   require every id: Text {
     is_among(herds, id) == (is_among(earlier, id) or id == herd_id)
   }
 
-  claim owed_to(herds, leads)
-    == owed_to(earlier, leads)
-      + Color.all.sum(color => reckoning.in_leads(leads, herd_id, color, :short))
+  claim owed_to(herds, taken)
+    == owed_to(earlier, taken)
+      + Color.all.sum(color => reckoning.in_taken(taken, herd_id, color, :short))
 
-  if leads.size > 0 {
-    one_more_owner(earlier, herds, herd_id, leads[..leads.size - 1])
+  if taken.size > 0 {
+    one_more_owner(earlier, herds, herd_id, taken[..taken.size - 1])
   }
 }
 
@@ -222,9 +231,11 @@ proof fn one_more_loser(earlier: [Counted], herds: [Counted], herd_id: Str, gaps
 
 spec fn is_all_placed(herd: Counted, saved: Saved, shown: Reckoning) -> Bool {
   every color: Color {
-    reckoning.in_leads(begun(saved), herd.herd_id, color, :short)
-        + reckoning.in_leads(held(shown), herd.herd_id, color, :short)
-        + shown.lists(herd.herd_id, color, :short)
+    reckoning.in_taken(begun(saved), herd.herd_id, color, :short)
+        + reckoning.in_taken(held(shown), herd.herd_id, color, :short)
+        + reckoning.in_taken(suggested(shown), herd.herd_id, color, :short)
+        + reckoning.in_gaps(shown.waiting, herd.herd_id, color)
+        + reckoning.in_gaps(shown.unexplained, herd.herd_id, color)
       == max(0, -Int(herd.differences.of(color)))
   }
 }
@@ -240,7 +251,7 @@ proof fn herds_add_up(herds: [Counted], saved: Saved, shown: Reckoning) {
 
     one_more_owner(earlier, herds, last.herd_id, begun(saved))
     one_more_owner(earlier, herds, last.herd_id, held(shown))
-    one_more_owner(earlier, herds, last.herd_id, shown.leads)
+    one_more_owner(earlier, herds, last.herd_id, suggested(shown))
     one_more_loser(earlier, herds, last.herd_id, shown.waiting)
     one_more_loser(earlier, herds, last.herd_id, shown.unexplained)
   }
@@ -256,7 +267,7 @@ proof fn the_figures_add_up(saved: Saved, facts: Facts, shown: Reckoning) {
         } else {
           0
         })
-        + shown.leads.sum(lead => lead.animals)
+        + shown.suggestions.sum(suggestion => suggestion.animals)
         + shown.waiting.sum(loss => loss.animals)
         + shown.unexplained.sum(loss => loss.animals)
   }
@@ -264,33 +275,38 @@ proof fn the_figures_add_up(saved: Saved, facts: Facts, shown: Reckoning) {
   if promises.returns_are_covered(saved) {
     prove every herd in facts.counted { is_all_placed(herd, saved, shown) } by {
       prove every color: Color {
-        reckoning.in_leads(begun(saved), herd.herd_id, color, :short)
+        reckoning.in_taken(begun(saved), herd.herd_id, color, :short)
             == promises.being_returned(saved.returns.values(), herd.herd_id, color, :short)
-          and reckoning.in_leads(held(shown), herd.herd_id, color, :short)
+          and reckoning.in_taken(held(shown), herd.herd_id, color, :short)
             == promises.in_holds(shown.held, herd.herd_id, color, :short)
+          and reckoning.in_taken(suggested(shown), herd.herd_id, color, :short)
+            == reckoning.in_suggestions(shown.suggestions, herd.herd_id, color, :short)
       }
 
       prove promises.covers(saved.counts.get(herd.herd_id), saved.returns.values(), herd.herd_id)
     }
 
     herds_add_up(facts.counted, saved, shown)
-    prove every lead in begun(saved) { is_among(facts.counted, lead.pairing.owner_id) } by {
-      prove reckoning.in_leads(begun(saved), lead.pairing.owner_id, lead.pairing.color, :short) > 0
+    prove every it in begun(saved) { is_among(facts.counted, it.pairing.owner_id) } by {
+      prove reckoning.in_taken(begun(saved), it.pairing.owner_id, it.pairing.color, :short) > 0
       prove promises.being_returned(
         saved.returns.values(),
-        lead.pairing.owner_id,
-        lead.pairing.color,
+        it.pairing.owner_id,
+        it.pairing.color,
         :short,
       ) > 0
       prove promises.covers(
-        saved.counts.get(lead.pairing.owner_id),
+        saved.counts.get(it.pairing.owner_id),
         saved.returns.values(),
-        lead.pairing.owner_id,
+        it.pairing.owner_id,
       )
-      prove saved.counts.has(lead.pairing.owner_id)
+      prove saved.counts.has(it.pairing.owner_id)
     }
 
-    prove every lead in shown.leads { is_among(facts.counted, lead.pairing.owner_id) }
+    prove every suggestion in shown.suggestions {
+      is_among(facts.counted, suggestion.pairing.owner_id)
+    }
+
     prove every loss in shown.waiting { is_among(facts.counted, loss.herd_id) }
     prove every loss in shown.unexplained { is_among(facts.counted, loss.herd_id) }
     prove owed_to(facts.counted, begun(saved)) == saved.returns.values().sum(it => it.animals)
@@ -305,7 +321,8 @@ proof fn the_figures_add_up(saved: Saved, facts: Facts, shown: Reckoning) {
         0
       })
 
-    prove owed_to(facts.counted, shown.leads) == shown.leads.sum(lead => lead.animals)
+    prove owed_to(facts.counted, suggested(shown))
+      == shown.suggestions.sum(suggestion => suggestion.animals)
     prove lost_by(facts.counted, shown.waiting) == shown.waiting.sum(loss => loss.animals)
     prove lost_by(facts.counted, shown.unexplained) == shown.unexplained.sum(loss => loss.animals)
   }

@@ -54,12 +54,17 @@ proof fn first_gaps_add_up(
   }
 }
 
-spec fn are_leads_of(gaps: [Gap], offers: [Offer], leads: [Lead], direction: Direction) -> Bool {
-  leads.size == offers.size
+spec fn are_suggestions_of(
+  gaps: [Gap],
+  offers: [Offer],
+  suggestions: [Suggestion],
+  direction: Direction,
+) -> Bool {
+  suggestions.size == offers.size
     and (every at, offer in offers {
       gaps.get(place(offer, direction)) is some(gap)
-        and is_about(leads[at].pairing, gap.herd_id, gap.color, direction)
-        and leads[at].animals == offer.animals
+        and is_about(suggestions[at].pairing, gap.herd_id, gap.color, direction)
+        and suggestions[at].animals == offer.animals
     })
 }
 
@@ -67,14 +72,15 @@ proof fn none_is_lost(
   gaps: [Gap],
   left: [Int],
   offers: [Offer],
-  leads: [Lead],
+  suggestions: [Suggestion],
   herd_id: Str,
   color: Color,
   direction: Direction,
 ) {
-  require left.size == gaps.size and are_leads_of(gaps, offers, leads, direction)
+  require left.size == gaps.size and are_suggestions_of(gaps, offers, suggestions, direction)
   require every at, gap in gaps { left[at] + offered_at(offers, at, direction) == gap.animals }
-  claim in_leads(leads, herd_id, color, direction) + left_in(gaps, left, gaps.size, herd_id, color)
+  claim in_suggestions(suggestions, herd_id, color, direction)
+      + left_in(gaps, left, gaps.size, herd_id, color)
     == in_gaps(gaps, herd_id, color)
 
   first_gaps_add_up(gaps, left, offers, gaps.size, herd_id, color, direction)

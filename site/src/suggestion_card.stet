@@ -6,7 +6,7 @@ import messages { translate }
 import ../../src/board { Board, HerdLine, RuledOut }
 import ../../src/carry { FirstMatch }
 import ../../src/leads
-import ../../src/reckoning { Lead }
+import ../../src/reckoning { Suggestion }
 import ../../src/returns
 import ./fleece_views { Alpaca, color_name }
 import ./lookup { has_a_say, herd_in, is_party, keeper }
@@ -26,20 +26,20 @@ table Say                                  | text: Literal? {
 
 Say is translated
 
-pub view LeadCard(board: Board, lead: Lead) {
-  live owner = herd_in(board, lead.pairing.owner_id)
-  live finder = herd_in(board, lead.pairing.finder_id)
-  live is_borrowed = is_party(lead.pairing, board.borrowed_herd_id)
-  live title = if board.my_herd_id == lead.pairing.owner_id {
+pub view SuggestionCard(board: Board, suggestion: Suggestion) {
+  live owner = herd_in(board, suggestion.pairing.owner_id)
+  live finder = herd_in(board, suggestion.pairing.finder_id)
+  live is_borrowed = is_party(suggestion.pairing, board.borrowed_herd_id)
+  live title = if board.my_herd_id == suggestion.pairing.owner_id {
     say(:talk_to(keeper(@finder)))
-  } else if board.my_herd_id == lead.pairing.finder_id {
+  } else if board.my_herd_id == suggestion.pairing.finder_id {
     say(:talk_to(keeper(@owner)))
   } else {
     say(:should_talk(keeper(@owner), keeper(@finder)))
   }
 
-  <PairCard board={board} pairing={lead.pairing} animals={lead.animals} title={@title}>
-    if board.strays.first_where(it => it.pairing == lead.pairing) is some(strays) {
+  <PairCard board={board} pairing={suggestion.pairing} animals={suggestion.animals} title={@title}>
+    if board.strays.first_where(it => it.pairing == suggestion.pairing) is some(strays) {
       <p class="first-match"><Icon name={icons.calendar_days}/> {described(strays.first_match)}</p>
     }
     if not @owner.ear_mark.is_blank() {
@@ -47,11 +47,11 @@ pub view LeadCard(board: Board, lead: Lead) {
     }
     <SideNote herd={@owner}/>
     <SideNote herd={@finder}/>
-    if board.is_open and is_party(lead.pairing, board.my_herd_id) and not @is_borrowed {
-      <Answer board={board} lead={lead}/>
+    if board.is_open and is_party(suggestion.pairing, board.my_herd_id) and not @is_borrowed {
+      <Answer board={board} suggestion={suggestion}/>
     } else if board.is_open and board.is_coordinator {
       if @is_borrowed { <BorrowedHerdNotice/> }
-      <div class="row"><RuleOutButton board={board} lead={lead}/></div>
+      <div class="row"><RuleOutButton board={board} suggestion={suggestion}/></div>
     }
   </PairCard>
 }
@@ -75,8 +75,8 @@ fn described(first_match: FirstMatch) -> Text {
   say(:first_matched(day_name(day), pastures))
 }
 
-view Answer(board: Board, lead: Lead) {
-  live decision = calls.deciding_on(lead)
+view Answer(board: Board, suggestion: Suggestion) {
+  live decision = calls.deciding_on(suggestion)
 
   <form
     class="row answer"
@@ -85,7 +85,7 @@ view Answer(board: Board, lead: Lead) {
       form.reset()
     }
   >
-    if lead.animals == 1 {
+    if suggestion.animals == 1 {
       <input name="animals" type="hidden" value="1"/>
     } else {
       <label>
@@ -94,28 +94,28 @@ view Answer(board: Board, lead: Lead) {
           name="animals"
           type="number"
           min="1"
-          max={lead.animals}
-          value={lead.animals}
+          max={suggestion.animals}
+          value={suggestion.animals}
           required
         />
       </label>
     }
     <button class="primary">
-      if board.my_herd_id == lead.pairing.owner_id {
+      if board.my_herd_id == suggestion.pairing.owner_id {
         {translate("They're back with me")}
       } else {
         {translate("I handed them over")}
       }
     </button>
-    <RuleOutButton board={board} lead={lead}/>
+    <RuleOutButton board={board} suggestion={suggestion}/>
   </form>
 }
 
-view RuleOutButton(board: Board, lead: Lead) {
-  live decision = calls.deciding_on(lead)
+view RuleOutButton(board: Board, suggestion: Suggestion) {
+  live decision = calls.deciding_on(suggestion)
 
   <button type="button" on.click={await Server.leads.rule_out(board.day, @decision.seen)}>
-    if board.my_herd_id == lead.pairing.owner_id {
+    if board.my_herd_id == suggestion.pairing.owner_id {
       {translate("They aren't mine")}
     } else {
       {translate("Not the same animals")}
