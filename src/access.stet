@@ -91,9 +91,9 @@ pub fn herd_to_count(db: State, viewer: Member, now: Moment, herd_id: Str) -> He
   herd
 }
 
-// The member's herd, unless someone else was the last to keep it on that evening. A herder who had
-// no account then can still answer for it.
-pub fn herd_on(db: State, viewer: Member, day: Date) -> Text? {
+// Decides whether a member may answer for their herd on that evening. They may unless someone else
+// was the last to keep it then, so a herder who had no account yet still can.
+pub fn herd_answered_for(db: State, viewer: Member, day: Date) -> Text? {
   herd_id = try viewer.herd_id
   kept_by = db.last_keeper(day, herd_id)
   if kept_by is none or kept_by == viewer.id { herd_id } else { none }
@@ -116,7 +116,7 @@ pub fn side_of(db: State, tx: Tx, day: Date, pairing: Pairing) -> Side {
     )
   }
 
-  herd_id = herd_on(db, viewer, day)
+  herd_id = herd_answered_for(db, viewer, day)
   if herd_id == pairing.owner_id { return :owner }
   if herd_id == pairing.finder_id { return :finder }
   fail calls.forbidden("Only the two herders can confirm a return.")
@@ -124,7 +124,7 @@ pub fn side_of(db: State, tx: Tx, day: Date, pairing: Pairing) -> Side {
 
 pub fn check_has_a_say(db: State, tx: Tx, day: Date, pairing: Pairing) {
   viewer = caller(db, tx)
-  herd_id = herd_on(db, viewer, day)
+  herd_id = herd_answered_for(db, viewer, day)
   if not viewer.is_coordinator and herd_id != pairing.owner_id and herd_id != pairing.finder_id {
     fail calls.forbidden("That's between two other herds.")
   }

@@ -36,7 +36,7 @@ pub data HerdLine {
   off: List<Off>,
 }
 
-pub data RuledOut { key id: Text, pairing: Pairing, by: Text }
+pub data ShownRuling { key id: Text, pairing: Pairing, by: Text }
 
 // Who answers for a return, which goes by the evening when it began. The ids are as on a Board.
 pub data Parties { owner: Text, finder: Text, my_herd_id: Text?, borrowed_herd_id: Text? }
@@ -56,7 +56,7 @@ pub data Board {
   strays: List<Strays>,  // the suggestions, with their first matches, on an evening that can tell
   returns: List<Handover>,
   earlier_returns: List<EarlierReturn>,  // for what's held, unless it was called off later
-  ruled_out: List<RuledOut>,
+  ruled_out: List<ShownRuling>,
   totals: Totals,
   unconfirmed_days: List<Date>,  // other evenings with a return that waits for the viewer
   near_me: List<Text>,  // the herds that were counted near the viewer's, while that's silent
@@ -105,7 +105,7 @@ fn board_for(db: State, viewer: Member, now: Moment, day: Date) -> Board {
   Board {
     day,
     is_open,
-    my_herd_id: access.herd_on(db, viewer, day),
+    my_herd_id: access.herd_answered_for(db, viewer, day),
     borrowed_herd_id: access.borrowed_herd(db, viewer, day),
     is_coordinator: viewer.is_coordinator,
     land: pastures.land_of(shown.saved.register),
@@ -121,7 +121,7 @@ fn board_for(db: State, viewer: Member, now: Moment, day: Date) -> Board {
     ruled_out: ruled_out(db, shown),
     totals: shown.totals(),
     unconfirmed_days: unconfirmed_days(db, viewer).filter(other => other != day),
-    near_me: counted_near(shown.facts, access.herd_on(db, viewer, day)),
+    near_me: counted_near(shown.facts, access.herd_answered_for(db, viewer, day)),
   }
 }
 
@@ -138,7 +138,7 @@ fn earlier_return(db: State, viewer: Member, hold: Hold) -> EarlierReturn? {
     parties: Parties {
       owner: keeper(db, herds, saved.pairing.owner_id),
       finder: keeper(db, herds, saved.pairing.finder_id),
-      my_herd_id: access.herd_on(db, viewer, hold.day),
+      my_herd_id: access.herd_answered_for(db, viewer, hold.day),
       borrowed_herd_id: access.borrowed_herd(db, viewer, hold.day),
     },
   }
@@ -150,9 +150,9 @@ fn keeper(db: State, herds: Map<Text, Herd>, herd_id: Str) -> Text {
 }
 
 // This leaves out one whose herd has no count, and so may not be on the board at all.
-fn ruled_out(db: State, shown: Evening) -> List<RuledOut> {
+fn ruled_out(db: State, shown: Evening) -> List<ShownRuling> {
   shown.saved.all_rulings()
-    .map(((id, it)) => RuledOut { id, pairing: it.pairing, by: account.name_of(db, it.by_id) })
+    .map(((id, it)) => ShownRuling { id, pairing: it.pairing, by: account.name_of(db, it.by_id) })
     .filter(
       it => shown.saved.counts.has(it.pairing.owner_id)
         and shown.saved.counts.has(it.pairing.finder_id)
@@ -167,7 +167,7 @@ fn unconfirmed_days(db: State, viewer: Member) -> List<Date> {
   }
 
   days.filter(
-    day => access.herd_on(db, viewer, day) is not none
+    day => access.herd_answered_for(db, viewer, day) is not none
       and access.borrowed_herd(db, viewer, day) is none
   )
 }

@@ -22,9 +22,9 @@ fn Strays.taken(self) -> Taken { Taken { pairing: @pairing, animals: @animals } 
 // The animals that an unfinished return holds. `day` and `id` are its key.
 pub data Hold { day: Date, id: Text, strays: Strays }
 
-// A suggestion that was ruled out on an earlier evening. `extras` is what its finder had left as
+// A Ruling that was made on an earlier evening. `extras` is what its finder had left as
 // this one opened.
-pub data Ruling { id: Text, pairing: Pairing, by_id: Text, extras: Animals }
+pub data CarriedRuling { id: Text, pairing: Pairing, by_id: Text, extras: Animals }
 
 // What the evening's counts still show of those that it opened with.
 pub data Carried {
@@ -36,15 +36,15 @@ pub data Carried {
 }
 
 // The earlier rulings that still stand, unless the same has been ruled again on this evening.
-pub fn rulings(saved: Saved) -> List<Ruling> {
+pub fn rulings(saved: Saved) -> List<CarriedRuling> {
   opening = saved.opening else return []
   gone = gone_home(saved)
   opening.rulings.filter(ruling => {
     Pairing { finder_id, color, .. } = ruling.pairing
     (saved.counts.get(finder_id) is not some(count)
         or 0 < count.differences.of(color) <= ruling.extras - (gone.get((finder_id, color)) else 0))
-      and not saved.undone.any((_, it) => it.pairing == ruling.pairing)
-      and not saved.dismissals.any((_, it) => it.pairing == ruling.pairing)
+      and not saved.undoings.any((_, it) => it.pairing == ruling.pairing)
+      and not saved.rulings.any((_, it) => it.pairing == ruling.pairing)
   })
 }
 
@@ -67,7 +67,7 @@ pub fn gone_home(saved: Saved) -> Map<(Text, Color), Int> {
 pub fn ruled_out(saved: Saved) -> List<Pairing> {
   claim every pairing: Pairing { result.has(pairing) == promises.is_ruled_out(saved, pairing) }
 
-  saved.dismissals.values().map(it => it.pairing) + rulings(saved).map(it => it.pairing)
+  saved.rulings.values().map(it => it.pairing) + rulings(saved).map(it => it.pairing)
 }
 
 pub fn share_out(saved: Saved) -> Carried {

@@ -10,7 +10,7 @@ import ./account
 import ./calendar { open_evening }
 import ./register { Herd }
 import ./roles { Role }
-import ./state { Count, Dismissal, HeldNumbers, Note, State, rows_on }
+import ./state { Count, HeldNumbers, Note, Ruling, State, rows_on }
 
 pub data Report { pasture_id: Text, counted: Tally, note: Note = "" }
 pub data Sent { report: Report, sender: Text, at: Moment, note_writer: Text? }
@@ -162,47 +162,45 @@ fn save(edit db: State, day: Date, herd_id: Str, count: Count) {
     color => count.differences.of(color) > max(0, earlier?.differences.of(color) else 0)
   )
 
-  reopen_suggestions(edit db.dismissals, day, herd_id, has_more)
+  reopen_suggestions(edit db.rulings, day, herd_id, has_more)
   db.counts.put((day, herd_id), count)
   check_covers_returns(db, day, herd_id)
 }
 
 // Nobody has looked at extras that weren't counted before, so those may be suggested again.
 fn reopen_suggestions(
-  edit dismissals: store.Table<(Date, Text), Dismissal>,
+  edit rulings: store.Table<(Date, Text), Ruling>,
   day: Date,
   herd_id: Str,
   has_more: ByColor<Bool>,
 ) {
   claim every key: (Date, Text) {
-    if key.0 == day
-        and (old dismissals).row(key) is some(it)
-        and is_outdated(it, herd_id, has_more) {
-      dismissals.row(key) is none
+    if key.0 == day and (old rulings).row(key) is some(it) and is_outdated(it, herd_id, has_more) {
+      rulings.row(key) is none
     } else {
-      identical(dismissals.row(key), (old dismissals).row(key))
+      identical(rulings.row(key), (old rulings).row(key))
     }
   }
 
-  ruled_out = rows_on(dismissals, day)
-  for id, dismissal in ruled_out {
+  ruled_out = rows_on(rulings, day)
+  for id, ruling in ruled_out {
     invariant every key: (Date, Text) {
       if key.0 == day
           and not _rest.has(key.1)
-          and (old dismissals).row(key) is some(it)
+          and (old rulings).row(key) is some(it)
           and is_outdated(it, herd_id, has_more) {
-        dismissals.row(key) is none
+        rulings.row(key) is none
       } else {
-        identical(dismissals.row(key), (old dismissals).row(key))
+        identical(rulings.row(key), (old rulings).row(key))
       }
     }
 
-    if is_outdated(dismissal, herd_id, has_more) { dismissals.remove((day, id)) }
+    if is_outdated(ruling, herd_id, has_more) { rulings.remove((day, id)) }
   }
 }
 
-fn is_outdated(dismissal: Dismissal, herd_id: Str, has_more: ByColor<Bool>) -> Bool {
-  dismissal.pairing.finder_id == herd_id and has_more.of(dismissal.pairing.color)
+fn is_outdated(ruling: Ruling, herd_id: Str, has_more: ByColor<Bool>) -> Bool {
+  ruling.pairing.finder_id == herd_id and has_more.of(ruling.pairing.color)
 }
 
 fn check_covers_returns(db: State, day: Date, herd_id: Str) {

@@ -9,9 +9,9 @@ import ./carry { Carried, FirstMatch, Hold, Strays }
 import ./matching { Gap, Pairing }
 import ./opening { Opening }
 import ./promises
-import ./reckoning { Counted, Direction, Facts, Suggestion, Reckoning, Silent, Taken }
+import ./reckoning { Counted, Direction, Facts, Reckoning, Silent, Suggestion, Taken }
 import ./register { Register }
-import ./state { CallOff, Completion, Count, Dismissal, Return, State, rows_on }
+import ./state { CallOff, Completion, Count, Return, Ruling, State, Undoing, rows_on }
 
 // All that an evening is worked out from.
 pub data Saved {
@@ -20,11 +20,11 @@ pub data Saved {
   counts: Map<Text, Count>,          // by herd
   likely_pastures: Map<Text, Text>,  // by silent herd
   returns: Map<Text, Return>,        // by id
-  dismissals: Map<Text, Dismissal>,
+  rulings: Map<Text, Ruling>,
   opening: Opening?,
   call_offs: Map<Text, CallOff>,       // by the id of the earlier return
   completions: Map<Text, Completion>,  // likewise
-  undone: Map<Text, Dismissal>,
+  undoings: Map<Text, Undoing>,
   closed_before_upgrade: Bool,
 }
 
@@ -84,10 +84,10 @@ pub fn saved_with(db: State, day: Date, take opened_with: Opening?) -> Saved {
     every id: Text {
       identical(result.counts.get(id), db.counts.row((day, id)))
         and identical(result.returns.get(id), db.returns.row((day, id)))
-        and identical(result.dismissals.get(id), db.dismissals.row((day, id)))
+        and identical(result.rulings.get(id), db.rulings.row((day, id)))
         and identical(result.call_offs.get(id), db.call_offs.row((day, id)))
         and identical(result.completions.get(id), db.completions.row((day, id)))
-        and identical(result.undone.get(id), db.undone.row((day, id)))
+        and identical(result.undoings.get(id), db.undoings.row((day, id)))
     }
   }
 
@@ -111,19 +111,19 @@ pub fn saved_with(db: State, day: Date, take opened_with: Opening?) -> Saved {
     counts,
     likely_pastures,
     returns: db.returns_on(day),
-    dismissals: rows_on(db.dismissals, day),
+    rulings: rows_on(db.rulings, day),
     opening: opened_with,
     call_offs: rows_on(db.call_offs, day),
     completions: rows_on(db.completions, day),
-    undone: rows_on(db.undone, day),
+    undoings: rows_on(db.undoings, day),
     closed_before_upgrade: db.upgraded_on is not some(first) or day < first,
   }
 }
 
 // The rulings that stand, be they this evening's or an earlier one's, by id.
-pub fn Saved.all_rulings(self) -> List<(Text, Dismissal)> {
-  carry.rulings(self).map(it => (it.id, Dismissal { pairing: it.pairing, by_id: it.by_id }))
-    + @dismissals.map((id, it) => (id, it))
+pub fn Saved.all_rulings(self) -> List<(Text, Ruling)> {
+  carry.rulings(self).map(it => (it.id, Ruling { pairing: it.pairing, by_id: it.by_id }))
+    + @rulings.map((id, it) => (id, it))
 }
 
 pub fn Saved.has_reported(self, herd_id: Str) -> Bool {

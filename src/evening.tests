@@ -92,7 +92,7 @@ fn answer_suggestions(edit db: State, answers: [Answer]) {
     match answer {
       :half_confirm => db.returns.insert((day, "{at}"), begun)
       :confirm => db.returns.insert((day, "{at}"), Return { ..begun, finder_word: "b" })
-      :rule_out => db.dismissals.insert((day, "{at}"), Dismissal { pairing, by_id: "a" })
+      :rule_out => db.rulings.insert((day, "{at}"), Ruling { pairing, by_id: "a" })
     }
   }
 }

@@ -10,7 +10,7 @@ import ./access
 import ./carry
 import ./evening
 import ./reckoning { Suggestion }
-import ./state { Dismissal, State }
+import ./state { Ruling, State, Undoing }
 
 // These extras are offered to other shortages instead, unless the finder goes on to count more.
 export mutation rule_out(edit db: State, edit tx: Tx, day: Date, seen: Seen<Suggestion>) {
@@ -19,22 +19,22 @@ export mutation rule_out(edit db: State, edit tx: Tx, day: Date, seen: Seen<Sugg
   access.check_has_a_say(db, tx, day, pairing)
   access.check_open(day, tx.now)
   seen.check_unchanged(evening.load(db, viewer, day).suggestion_for(pairing))
-  db.dismissals.insert((day, tx.new_id()), Dismissal { pairing, by_id: tx.user_id })
+  db.rulings.insert((day, tx.new_id()), Ruling { pairing, by_id: tx.user_id })
 }
 
 export mutation restore(edit db: State, edit tx: Tx, day: Date, id: Text) {
   _ = access.caller(db, tx)
   access.check_open(day, tx.now)
   saved = evening.saved_on(db, day)
-  pairing = db.dismissals.get((day, id))?.pairing
+  pairing = db.rulings.get((day, id))?.pairing
     else carry.rulings(saved).first_where(it => it.id == id)?.pairing
     else fail calls.not_found("That has been undone already.")
   access.check_has_a_say(db, tx, day, pairing)
-  db.dismissals.remove((day, id))
+  db.rulings.remove((day, id))
 
   // An earlier ruling goes too, even if a count has ended it, since that count may be corrected.
   earlier = saved.opening?.rulings.first_where(it => it.pairing == pairing) else return
-  if not db.undone.has((day, earlier.id)) {
-    db.undone.insert((day, earlier.id), Dismissal { pairing, by_id: tx.user_id })
+  if not db.undoings.has((day, earlier.id)) {
+    db.undoings.insert((day, earlier.id), Undoing { pairing, by_id: tx.user_id })
   }
 }

@@ -3,7 +3,7 @@
 // go back over more than one evening.
 import time { Date }
 import ../share/fleece { Color }
-import ./carry { Hold, Ruling, Strays }
+import ./carry { CarriedRuling, Hold, Strays }
 import ./evening { Evening, Saved }
 import ./matching { Pairing }
 import ./promises
@@ -13,7 +13,7 @@ import ./state { State }
 pub data Opening {
   holds: List<Hold> = [],
   suggestions: List<Strays> = [],
-  rulings: List<Ruling> = [],
+  rulings: List<CarriedRuling> = [],
   runs: Map<(Text, Color), Run> = Map(),  // by herd and color
 }
 
@@ -90,11 +90,11 @@ fn unfinished(db: State, closed: Evening) -> List<Hold> {
 }
 
 // The rulings whose finders are left with extras.
-fn lasting(saved: Saved, left: Map<(Text, Color), Run>) -> List<Ruling> {
+fn lasting(saved: Saved, left: Map<(Text, Color), Run>) -> List<CarriedRuling> {
   saved.all_rulings().filter_map(((id, it)) => {
     run = try left.get((it.pairing.finder_id, it.pairing.color))
     if run.direction is :short { return none }
-    Ruling { id, pairing: it.pairing, by_id: it.by_id, extras: run.animals }
+    CarriedRuling { id, pairing: it.pairing, by_id: it.by_id, extras: run.animals }
   })
 }
 

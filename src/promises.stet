@@ -3,10 +3,10 @@
 import time { Date }
 import ../share/fleece { Color }
 import ./board { Board, HerdLine }
-import ./carry { Hold, Ruling, Strays }
+import ./carry { CarriedRuling, Hold, Strays }
 import ./evening { Saved, Totals }
 import ./matching { Gap, Pairing }
-import ./reckoning { Direction, Suggestion, Reckoning, in_gaps, is_about, off_by }
+import ./reckoning { Direction, Reckoning, Suggestion, in_gaps, is_about, off_by }
 import ./register { are_near }
 import ./returns { Handover }
 import ./state { Count, Return }
@@ -180,16 +180,16 @@ pub spec fn taken_from_carried(it: Return, day: Date) -> Int {
 }
 
 pub spec fn is_ruled_out(saved: Saved, pairing: Pairing) -> Bool {
-  (any _, dismissal in saved.dismissals { dismissal.pairing == pairing })
+  (any _, ruling in saved.rulings { ruling.pairing == pairing })
     or (saved.opening is some(opening)
-      and (every _, undoing in saved.undone { undoing.pairing != pairing })
+      and (every _, undoing in saved.undoings { undoing.pairing != pairing })
       and (any ruling in opening.rulings {
         ruling.pairing == pairing and covers_the_extras(saved, ruling)
       }))
 }
 
 // Its finder is silent, or has extras and none that are new. `gone_home` is only tested.
-pub spec fn covers_the_extras(saved: Saved, ruling: Ruling) -> Bool {
+pub spec fn covers_the_extras(saved: Saved, ruling: CarriedRuling) -> Bool {
   opaque
 
   Pairing { finder_id, color, .. } = ruling.pairing

@@ -222,8 +222,8 @@ fn only_parties_call_off(before: State, after: State, tx: Tx) -> Bool {
   })
 }
 
-fn dismissals_are_own(before: State, after: State, tx: Tx) -> Bool {
-  after.dismissals.all_changes(before.dismissals, ((day, _), old_row, new_row) => {
+fn rulings_are_own(before: State, after: State, tx: Tx) -> Bool {
+  after.rulings.all_changes(before.rulings, ((day, _), old_row, new_row) => {
     day == open_evening(tx.now)
       and (old_row is not some(removed) or has_a_say(before, tx, day, removed.pairing))
       and (new_row is not some(added)
@@ -235,7 +235,7 @@ fn dismissals_are_own(before: State, after: State, tx: Tx) -> Bool {
 fn new_extras_are_not_ruled_out(before: State, after: State) -> Bool {
   after.counts.all_changes(before.counts, ((day, herd_id), old_count, new_count) => {
     count = new_count else return true
-    rows_on(after.dismissals, day).all((_, it) => {
+    rows_on(after.rulings, day).all((_, it) => {
       Pairing { finder_id, color, .. } = it.pairing
       extras_before: Int = max(0, old_count?.differences.of(color) else 0)
       finder_id != herd_id or count.differences.of(color) <= extras_before
@@ -276,7 +276,7 @@ fn completions_are_true(before: State, after: State, tx: Tx) -> Bool {
 }
 
 fn undoings_are_own(before: State, after: State, tx: Tx) -> Bool {
-  after.undone.all_changes(before.undone, ((day, _), old_row, new_row) => {
+  after.undoings.all_changes(before.undoings, ((day, _), old_row, new_row) => {
     (none, some(added)) = (old_row, new_row) else return false
     day == open_evening(tx.now)
       and added.by_id == tx.user_id

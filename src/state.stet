@@ -95,7 +95,10 @@ pub ReturnIndexes is store.Indexes<(Date, Text), Return> {
 }
 
 // Someone has looked, and says that the finder's extras aren't the owner's animals.
-pub data Dismissal { pairing: Pairing, by_id: Text }
+pub data Ruling { pairing: Pairing, by_id: Text }
+
+// Someone has undone the ruling that this pair came into the evening with.
+pub data Undoing { pairing: Pairing, by_id: Text }
 
 // A return from a closed evening was called off. Its own row is gone.
 pub data CallOff { begun_on: Date }
@@ -124,7 +127,7 @@ pub type State {
 
   // By evening and id.
   pub returns: store.Table<(Date, Text), Return, store.InMemory, ReturnIndexes> = store.Table(),
-  pub dismissals: store.Table<(Date, Text), Dismissal> = store.Table(),
+  pub rulings: store.Table<(Date, Text), Ruling> = store.Table(),
 
   // For each evening on which anything was changed.
   pub openings: store.Table<Date, Opening> = store.Table(),
@@ -135,14 +138,18 @@ pub type State {
   // By the evening on which it was completed, and the return's id.
   pub completions: store.Table<(Date, Text), Completion> = store.Table(),
 
-  // The rulings that an evening opened with, and that someone undid on it. `by_id` is who did.
-  pub undone: store.Table<(Date, Text), Dismissal> = store.Table(),
+  // By the evening on which it was undone, and the carried ruling's id.
+  pub undoings: store.Table<(Date, Text), Undoing> = store.Table(),
 
   // The evening on which upgrade.stet ran. Those before it are matched as they were then.
   pub upgraded_on: Date? = none,
 }
 
-pub State is store.Tables
+// Saved data fixes these two tables' old names, which nothing else uses.
+pub State is store.Tables {
+  rulings as "dismissals"
+  undoings as "undone"
+}
 
 pub const database = saved_state.Database<State>.new()
 
@@ -180,11 +187,11 @@ pub State is saved_state.Stored {
       counts: _,
       held_numbers: _,
       returns: _,
-      dismissals: _,
+      rulings: _,
       openings: _,
       call_offs: _,
       completions: _,
-      undone: _,
+      undoings: _,
       upgraded_on: _,
     } = after
 
@@ -287,11 +294,11 @@ pub State is saved_state.Stored {
     )
     proved require kept_call_offs
 
-    kept_dismissals = tx.keeps_rule(
+    kept_rulings = tx.keeps_rule(
       "only its herders or a coordinator rule out an open suggestion",
-      dismissals_are_own(before, after, tx),
+      rulings_are_own(before, after, tx),
     )
-    proved require kept_dismissals
+    proved require kept_rulings
 
     kept_undoings = tx.keeps_rule(
       "only its herders or a coordinator undo an earlier ruling, on the open evening",

@@ -319,22 +319,20 @@ test "no more are returned than were short, or were extra" {
 }
 
 test "only its herders or a coordinator rule out an open suggestion" {
-  dismissal = Dismissal { pairing: one_white("rosa", none).pairing, by_id: "rosa" }
+  ruling = Ruling { pairing: one_white("rosa", none).pairing, by_id: "rosa" }
   for by_id in ["rosa", "mateo", "julia", "elena"] {
-    expect is_allowed(by_id, db => db.dismissals.put((tonight, "1"), Dismissal {
-      ..dismissal,
-      by_id,
-    })) == (by_id != "elena")
+    expect is_allowed(by_id, db => db.rulings.put((tonight, "1"), Ruling { ..ruling, by_id }))
+      == (by_id != "elena")
   }
 
-  expect not is_allowed("julia", db => db.dismissals.put((tonight, "1"), dismissal))
-  expect not is_allowed("rosa", db => db.dismissals.put((last_night, "1"), dismissal))
+  expect not is_allowed("julia", db => db.rulings.put((tonight, "1"), ruling))
+  expect not is_allowed("rosa", db => db.rulings.put((last_night, "1"), ruling))
 }
 
 test "extras that are newly counted aren't ruled out" {
   var before = sample_state()
-  dismissal = Dismissal { pairing: one_white("rosa", none).pairing, by_id: "rosa" }
-  before.dismissals.insert((tonight, "1"), dismissal)
+  ruling = Ruling { pairing: one_white("rosa", none).pairing, by_id: "rosa" }
+  before.rulings.insert((tonight, "1"), ruling)
   white: Difference = each(2, 3, 4)
   recount = count_by("mateo", white: white, herd_id: "mamani")
   expect is_allowed_in(before, "mateo", db => db.counts.put((tonight, "mamani"), recount))
@@ -380,17 +378,17 @@ test "an earlier return's second confirmation belongs to the evening on which it
 }
 
 test "only its herders or a coordinator undo an earlier ruling, on the open evening" {
-  undoing = Dismissal { pairing: one_white("rosa", none).pairing, by_id: "rosa" }
+  undoing = Undoing { pairing: one_white("rosa", none).pairing, by_id: "rosa" }
   for by_id in ["rosa", "mateo", "julia", "elena"] {
-    expect is_allowed(by_id, db => db.undone.put((tonight, "1"), Dismissal { ..undoing, by_id }))
+    expect is_allowed(by_id, db => db.undoings.put((tonight, "1"), Undoing { ..undoing, by_id }))
       == (by_id != "elena")
   }
 
-  expect not is_allowed("julia", db => db.undone.put((tonight, "1"), undoing))
-  expect not is_allowed("rosa", db => db.undone.put((last_night, "1"), undoing))
+  expect not is_allowed("julia", db => db.undoings.put((tonight, "1"), undoing))
+  expect not is_allowed("rosa", db => db.undoings.put((last_night, "1"), undoing))
   var before = sample_state()
-  before.undone.insert((tonight, "1"), undoing)
-  expect not is_allowed_in(before, "rosa", db => db.undone.remove((tonight, "1")))
+  before.undoings.insert((tonight, "1"), undoing)
+  expect not is_allowed_in(before, "rosa", db => db.undoings.remove((tonight, "1")))
 }
 
 test "the data is upgraded only once" {

@@ -5,12 +5,12 @@ import ../../src/board { Board }
 import ../../src/matching { Gap, Pairing }
 import ../../src/returns { Handover }
 import ./fleece_views { Animals }
-import ./suggestion_card { SuggestionCard, RuledOutCard }
 import ./lookup { herd_in, is_party, keeper, pasture_name }
 import ./note_views { HerdNote }
 import ./pair_card { CallLink }
 import ./return_card { HoldCard, ReturnCard }
 import ./run_views { Since, off_in }
+import ./suggestion_card { RulingCard, SuggestionCard }
 
 table Say                   | text: Literal? {
   not_reported(names: Text) | `No count from {names}`
@@ -88,7 +88,7 @@ pub view Findings(board: Board, only_herd: Text? = none) {
       title={translate("Ruled out")}
       detail={translate("Someone has looked, and these aren't the same animals.")}
     >
-      for it in @ruled_out { <RuledOutCard board={board} ruled_out={it}/> }
+      for it in @ruled_out { <RulingCard board={board} ruling={it}/> }
     </Group>
   }
 }

@@ -3,7 +3,7 @@ import calls
 import icons { Icon }
 import locale
 import messages { translate }
-import ../../src/board { Board, HerdLine, RuledOut }
+import ../../src/board { Board, HerdLine, ShownRuling }
 import ../../src/carry { FirstMatch }
 import ../../src/leads
 import ../../src/reckoning { Suggestion }
@@ -123,8 +123,8 @@ view RuleOutButton(board: Board, suggestion: Suggestion) {
   </button>
 }
 
-pub view RuledOutCard(board: Board, ruled_out: RuledOut) {
-  live pairing = ruled_out.pairing
+pub view RulingCard(board: Board, ruling: ShownRuling) {
+  live pairing = ruling.pairing
   live owner = keeper(herd_in(board, @pairing.owner_id))
   live finder = keeper(herd_in(board, @pairing.finder_id))
 
@@ -132,13 +132,13 @@ pub view RuledOutCard(board: Board, ruled_out: RuledOut) {
     <header>
       <div class="party">
         <h3>{say(:not_theirs(@owner, @finder))}</h3>
-        <small class="muted">{say(:ruled_out_by(ruled_out.by))}</small>
+        <small class="muted">{say(:ruled_out_by(ruling.by))}</small>
       </div>
       <span class="animals"><Alpaca color={@pairing.color}/> {color_name(@pairing.color)}</span>
     </header>
     if board.is_open and has_a_say(board, @pairing) {
       <div class="row">
-        <button on.click={await Server.leads.restore(board.day, ruled_out.id)}>
+        <button on.click={await Server.leads.restore(board.day, ruling.id)}>
           {translate("Undo")}
         </button>
       </div>

@@ -8,7 +8,7 @@ import ../counts { Sheet }
 import ../evening { Totals }
 import ../history
 import ../pastures { Place }
-import ../reckoning { Suggestion, Reckoning }
+import ../reckoning { Reckoning, Suggestion }
 import ../returns { Handover }
 import ./fixture { Cooperative, Family }
 
