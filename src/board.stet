@@ -8,13 +8,14 @@ import ./account
 import ./calendar { open_evening }
 import ./carry { Hold, Strays }
 import ./counts
-import ./evening { Evening, Totals }
+import ./evening { Evening, Saved, Totals }
 import ./matching { Pairing }
 import ./pastures { Land }
 import ./promises
 import ./reckoning { Facts, Reckoning }
 import ./register { Herd }
 import ./returns { Handover }
+import ./rulings
 import ./runs
 import ./state { Count, State }
 
@@ -118,7 +119,7 @@ fn board_for(db: State, viewer: Member, now: Moment, day: Date) -> Board {
     },
     returns: shown.saved.returns.map((id, saved) => returns.shown(db, day, id, saved)),
     earlier_returns: shown.reckoning.held.filter_map(hold => earlier_return(db, viewer, hold)),
-    ruled_out: ruled_out(db, shown),
+    ruled_out: shown_rulings(db, shown.saved),
     totals: shown.totals(),
     unconfirmed_days: unconfirmed_days(db, viewer).filter(other => other != day),
     near_me: counted_near(shown.facts, access.herd_answered_for(db, viewer, day)),
@@ -150,13 +151,18 @@ fn keeper(db: State, herds: Map<Text, Herd>, herd_id: Str) -> Text {
 }
 
 // This leaves out one whose herd has no count, and so may not be on the board at all.
-fn ruled_out(db: State, shown: Evening) -> List<ShownRuling> {
-  shown.saved.all_rulings()
-    .map(((id, it)) => ShownRuling { id, pairing: it.pairing, by: account.name_of(db, it.by_id) })
-    .filter(
-      it => shown.saved.counts.has(it.pairing.owner_id)
-        and shown.saved.counts.has(it.pairing.finder_id)
-    )
+fn shown_rulings(db: State, saved: Saved) -> List<ShownRuling> {
+  carried = rulings.carried(saved)
+    .map(it => ShownRuling { id: it.id, pairing: it.pairing, by: account.name_of(db, it.by_id) })
+  own = saved.rulings.map((id, it) => ShownRuling {
+    id,
+    pairing: it.pairing,
+    by: account.name_of(db, it.by_id),
+  })
+
+  (carried + own).filter(
+    it => saved.counts.has(it.pairing.owner_id) and saved.counts.has(it.pairing.finder_id)
+  )
 }
 
 fn unconfirmed_days(db: State, viewer: Member) -> List<Date> {

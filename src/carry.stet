@@ -7,6 +7,7 @@ import ./evening { Saved }
 import ./matching { Animals, Pairing }
 import ./promises { being_returned, carried_over, in_holds }
 import ./reckoning { Direction, Suggestion, Taken, in_suggestions, in_taken, is_about, off_by }
+import ./rulings
 import ./state { Return }
 
 // When two herds were near enough to be matched, and the names that their pastures had then.
@@ -22,10 +23,6 @@ fn Strays.taken(self) -> Taken { Taken { pairing: @pairing, animals: @animals } 
 // The animals that an unfinished return holds. `day` and `id` are its key.
 pub data Hold { day: Date, id: Text, strays: Strays }
 
-// A Ruling that was made on an earlier evening. `extras` is what its finder had left as
-// this one opened.
-pub data CarriedRuling { id: Text, pairing: Pairing, by_id: Text, extras: Animals }
-
 // What the evening's counts still show of those that it opened with.
 pub data Carried {
   held: List<Hold> = [],
@@ -33,41 +30,6 @@ pub data Carried {
   kept: List<Strays> = [],      // while a herd is silent. These reserve nothing.
   awaited: List<Pairing> = [],  // the suggestions whose finder is silent
   taken: List<Taken>,           // all that no new match may have
-}
-
-// The earlier rulings that still stand, unless the same has been ruled again on this evening.
-pub fn rulings(saved: Saved) -> List<CarriedRuling> {
-  opening = saved.opening else return []
-  gone = gone_home(saved)
-  opening.rulings.filter(ruling => {
-    Pairing { finder_id, color, .. } = ruling.pairing
-    (saved.counts.get(finder_id) is not some(count)
-        or 0 < count.differences.of(color) <= ruling.extras - (gone.get((finder_id, color)) else 0))
-      and not saved.undoings.any((_, it) => it.pairing == ruling.pairing)
-      and not saved.rulings.any((_, it) => it.pairing == ruling.pairing)
-  })
-}
-
-// By herd and color, how many of the animals that it was last left with are in returns that were
-// completed on this evening, and that no longer hold them.
-pub fn gone_home(saved: Saved) -> Map<(Text, Color), Int> {
-  opening = saved.opening else return Map()
-  if saved.completions.is_empty() { return Map() }
-  var taken = in_own_returns(saved)
-  held = Map.of(take_holds(saved, edit taken), it => (it.id, Int(it.strays.animals)))
-  var gone = Map<(Text, Color), Int>()
-  for key, run in opening.runs {
-    returned = run.shares.filter(it => saved.completions.has(it.id))
-    gone[key] = returned.sum(it => it.animals - (held.get(it.id) else 0))
-  }
-
-  gone
-}
-
-pub fn ruled_out(saved: Saved) -> List<Pairing> {
-  claim every pairing: Pairing { result.has(pairing) == promises.is_ruled_out(saved, pairing) }
-
-  saved.rulings.values().map(it => it.pairing) + rulings(saved).map(it => it.pairing)
 }
 
 pub fn share_out(saved: Saved) -> Carried {
@@ -88,6 +50,12 @@ pub fn share_out(saved: Saved) -> Carried {
   (suggested, kept) = take_suggestions(saved, open, edit taken)
   awaited = open.map(it => it.pairing).filter(it => not saved.has_reported(it.finder_id))
   Carried { held, suggested, kept, awaited, taken }
+}
+
+// What the earlier returns hold. No ruling has any bearing on that.
+pub fn still_held(saved: Saved) -> List<Hold> {
+  var taken = in_own_returns(saved)
+  take_holds(saved, edit taken)
 }
 
 fn in_own_returns(saved: Saved) -> List<Taken> {
@@ -182,7 +150,7 @@ fn open_suggestions(saved: Saved) -> List<Strays> {
   }
 
   all = offered_again(saved).sorted_by(it => (it.first_match.day, by_name(saved, it.pairing)))
-  barred = ruled_out(saved)
+  barred = rulings.ruled_out(saved)
   var open = List<Strays>()
   prove every pairing: Pairing {
     barred.has(pairing)

@@ -11,6 +11,7 @@ import ./opening { Opening }
 import ./promises
 import ./reckoning { Counted, Direction, Facts, Reckoning, Silent, Suggestion, Taken }
 import ./register { Register }
+import ./rulings
 import ./state { CallOff, Completion, Count, Return, Ruling, State, Undoing, rows_on }
 
 // All that an evening is worked out from.
@@ -120,12 +121,6 @@ pub fn saved_with(db: State, day: Date, take opened_with: Opening?) -> Saved {
   }
 }
 
-// The rulings that stand, be they this evening's or an earlier one's, by id.
-pub fn Saved.all_rulings(self) -> List<(Text, Ruling)> {
-  carry.rulings(self).map(it => (it.id, Ruling { pairing: it.pairing, by_id: it.by_id }))
-    + @rulings.map((id, it) => (id, it))
-}
-
 pub fn Saved.has_reported(self, herd_id: Str) -> Bool {
   @counts.has(herd_id) and @register.herds.has(herd_id)
 }
@@ -173,7 +168,7 @@ fn Saved.facts(self, carried: Carried) -> Facts {
     silent,
     borders: @register.borders,
     taken: carried.taken,
-    ruled_out: carry.ruled_out(self),
+    ruled_out: rulings.ruled_out(self),
     awaited: carried.awaited,
     closed_before_upgrade: @closed_before_upgrade,
   }

@@ -7,9 +7,9 @@ import calls { Seen }
 import time { Date }
 import server/backend { Tx }
 import ./access
-import ./carry
 import ./evening
 import ./reckoning { Suggestion }
+import ./rulings
 import ./state { Ruling, State, Undoing }
 
 // These extras are offered to other shortages instead, unless the finder goes on to count more.
@@ -27,7 +27,7 @@ export mutation restore(edit db: State, edit tx: Tx, day: Date, id: Text) {
   access.check_open(day, tx.now)
   saved = evening.saved_on(db, day)
   pairing = db.rulings.get((day, id))?.pairing
-    else carry.rulings(saved).first_where(it => it.id == id)?.pairing
+    else rulings.carried(saved).first_where(it => it.id == id)?.pairing
     else fail calls.not_found("That has been undone already.")
   access.check_has_a_say(db, tx, day, pairing)
   db.rulings.remove((day, id))

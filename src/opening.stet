@@ -3,10 +3,11 @@
 // go back over more than one evening.
 import time { Date }
 import ../share/fleece { Color }
-import ./carry { CarriedRuling, Hold, Strays }
+import ./carry { Hold, Strays }
 import ./evening { Evening, Saved }
 import ./matching { Pairing }
 import ./promises
+import ./rulings { CarriedRuling }
 import ./runs { Run }
 import ./state { State }
 
@@ -74,7 +75,7 @@ fn left_by(db: State, day: Date, opening: Opening) -> Opening {
   Opening {
     holds: unfinished(db, closed).filter(it => both_stay(closed.saved, it.strays.pairing)),
     suggestions: standing(closed).filter(it => both_stay(closed.saved, it.pairing)),
-    rulings: lasting(closed.saved, left).filter(it => both_stay(closed.saved, it.pairing)),
+    rulings: rulings.left_by(closed.saved, left).filter(it => both_stay(closed.saved, it.pairing)),
     runs: left,
   }
 }
@@ -87,15 +88,6 @@ fn standing(closed: Evening) -> List<Strays> {
 
 fn unfinished(db: State, closed: Evening) -> List<Hold> {
   closed.in_returns.filter(it => db.returns.get((it.day, it.id))?.is_complete() == false)
-}
-
-// The rulings whose finders are left with extras.
-fn lasting(saved: Saved, left: Map<(Text, Color), Run>) -> List<CarriedRuling> {
-  saved.all_rulings().filter_map(((id, it)) => {
-    run = try left.get((it.pairing.finder_id, it.pairing.color))
-    if run.direction is :short { return none }
-    CarriedRuling { id, pairing: it.pairing, by_id: it.by_id, extras: run.animals }
-  })
 }
 
 fn both_stay(saved: Saved, pairing: Pairing) -> Bool {

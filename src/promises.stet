@@ -3,12 +3,13 @@
 import time { Date }
 import ../share/fleece { Color }
 import ./board { Board, HerdLine }
-import ./carry { CarriedRuling, Hold, Strays }
+import ./carry { Hold, Strays }
 import ./evening { Saved, Totals }
 import ./matching { Gap, Pairing }
 import ./reckoning { Direction, Reckoning, Suggestion, in_gaps, is_about, off_by }
 import ./register { are_near }
 import ./returns { Handover }
+import ./rulings { CarriedRuling }
 import ./state { Count, Return }
 
 // All that's below, of what's sent to the page.
@@ -194,7 +195,7 @@ pub spec fn covers_the_extras(saved: Saved, ruling: CarriedRuling) -> Bool {
 
   Pairing { finder_id, color, .. } = ruling.pairing
   count = saved.counts.get(finder_id) else return true
-  gone = carry.gone_home(saved).get((finder_id, color)) else 0
+  gone = rulings.gone_home(saved).get((finder_id, color)) else 0
   1 <= off_by(count.differences, color, :over) <= ruling.extras - gone
 }
 

@@ -1,12 +1,12 @@
 // Data as earlier releases left it. Only Julia is a coordinator.
 import calls { Edit }
 import server/saved_state
-import ./carry
 import ./counts { Report }
 import ./evening
 import ./helpers/fixture { full_herd, tally }
 import ./helpers/samples { count_by, last_night, now, one_white, sample_state, tonight, with_herd }
 import ./opening
+import ./rulings
 import ./state { Count }
 
 const herder_ids: List<Text> = ["rosa", "mateo", "elena", "pedro"]
@@ -45,7 +45,7 @@ test "an earlier return that was completed on the open evening comes off its fin
   db.returns.put((last_night, "old"), one_white("rosa", finder_word))
   db.counts.put((tonight, "quispe"), count_by("rosa", white: -1))
   fill_in(edit db, tonight, herder_ids)
-  expect (carry.gone_home(evening.saved_on(db, tonight)).get(("mamani", :white)) else 0)
+  expect (rulings.gone_home(evening.saved_on(db, tonight)).get(("mamani", :white)) else 0)
     == if finder_word is none { 0 } else { 1 }
 }
 
