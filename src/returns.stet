@@ -2,10 +2,10 @@
 import calls { Seen }
 import time { Date }
 import server/backend { Tx }
-import ../share/fleece { Heads }
 import ./access
 import ./account
 import ./calendar { open_evening }
+import ./carried_in_return
 import ./evening
 import ./matching { Animals, Pairing }
 import ./promises
@@ -67,7 +67,7 @@ export mutation begin(
   seen.check_unchanged(suggestion)
   if animals > suggestion.animals { fail calls.invalid("That's more than were suggested.") }
   first_match = tonight.strays_of(suggestion).first_match
-  carried = Heads(min(animals, tonight.carried.on_offer(pairing)))
+  carried = carried_in_return.when_begun(tonight.carried, pairing, animals)
   owner_word: Text? = if side is :owner { tx.user_id } else { none }
   finder_word: Text? = if side is :finder { tx.user_id } else { none }
   begun = Return { pairing, animals, owner_word, finder_word, first_match, carried }
@@ -102,7 +102,7 @@ export mutation correct(edit db: State, edit tx: Tx, seen: Seen<Handover>, typed
   tonight = evening.load(db, viewer, day)
   animals = number_up_to(saved.animals + tonight.suggested_for(saved.pairing), typed)
   if animals == saved.animals { return }
-  carried = tonight.carried.in_corrected(saved, day, animals)
+  carried = carried_in_return.when_corrected(tonight.carried, saved, day, animals)
   corrected = match side {
     :owner => Return { ..saved, animals, carried, owner_word: tx.user_id, finder_word: none }
     :finder => Return { ..saved, animals, carried, owner_word: none, finder_word: tx.user_id }

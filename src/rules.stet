@@ -206,8 +206,8 @@ fn returns_are_between_neighbors(before: State, after: State) -> Bool {
 fn returns_use_what_is_on_offer(before: State, after: State) -> Bool {
   after.returns.all_changes(before.returns, ((day, _), old_return, new_return) => {
     changed = new_return else return true
-    had = if old_return is some(begun) { carry.carried_in(begun, day) } else { 0 }
-    more = carry.carried_in(changed, day) - had
+    had = if old_return is some(begun) { carried_in_return.of(begun, day) } else { 0 }
+    more = carried_in_return.of(changed, day) - had
     more <= 0 or more <= carry.share_out(evening.saved_on(before, day)).on_offer(changed.pairing)
   })
 }

@@ -9,6 +9,7 @@ import server/saved_state { Tx }
 import server/store
 import ../share/fleece { Color, Differences, Heads, Tally }
 import ./calendar { open_evening }
+import ./carried_in_return
 import ./carry { FirstMatch }
 import ./evening
 import ./matching { Animals, Pairing }
