@@ -1,4 +1,8 @@
 // Sets shortages against extras. The claims here are the brief's first rule.
+//
+// New matches explain as many animals as they can. Where extras are scarce, they go to the likelier
+// herd, and `doubts` alone says which that is. `trial_order` only settles what those two leave
+// open.
 import ../share/fleece { Color }
 import ./planning { Link }
 import ./register { Border, are_near }
@@ -46,15 +50,58 @@ pub fn match_up(problem: Problem) -> Matching {
   claim problem.closed_before_upgrade
     or every offer in result.offers { passes_nobody_over(problem, result, offer) }
 
+  var matching = explain_most(problem)
+
+  // Such an evening keeps the suggestions that its herders saw, and that the next one opened with.
+  if problem.closed_before_upgrade { return matching }
+  matching.favor_likelier(problem)
+  matching
+}
+
+pub fn pairing(lost: Gap, found: Gap) -> Pairing {
+  Pairing { owner_id: lost.herd_id, finder_id: found.herd_id, color: lost.color }
+}
+
+fn Problem.may_pair(self, shortage: Size, extra: Size) -> Bool {
+  (lost, found) = (@shortages[shortage], @extras[extra])
+  lost.color == found.color
+    and are_near(@borders, lost.pasture_id, found.pasture_id)
+    and not @ruled_out.has(pairing(lost, found))
+}
+
+// ## The rule for which herd is likelier
+
+// The reasons to think that these aren't the same animals, with the weightiest first. Of two
+// shortages, the likelier is the one whose doubts compare lower.
+fn doubts(lost: Gap, found: Gap) -> (Bool, Bool, Bool) {
+  (has_other_hope(lost), grazed_elsewhere(lost, found), size_difference(lost, found) > 0)
+}
+
+// A herd that hasn't reported may still turn out to have them.
+fn has_other_hope(lost: Gap) -> Bool { not lost.silent_neighbors.is_empty() }
+
+// Herds on one pasture mix most easily.
+fn grazed_elsewhere(lost: Gap, found: Gap) -> Bool { lost.pasture_id != found.pasture_id }
+
+// Three short and three over is a better sign than three short and one over.
+fn size_difference(lost: Gap, found: Gap) -> Int { (Int(lost.animals) - found.animals).abs() }
+
+// ## First, as many as can be are explained
+
+// To explain more, this may pass over a likelier herd.
+fn explain_most(problem: Problem) -> Matching {
+  claim is_fair(problem, result)
+  claim every shortage in 0..problem.shortages.size { is_served(problem, result, shortage) }
+
   var matching = Matching {
     offers: [],
     missing: problem.shortages.map(gap => Int(gap.animals)),
     spare: problem.extras.map(gap => Int(gap.animals)),
   }
 
-  links = likeliest_first(problem)
-  urgent = problem.shortages.map(gap => gap.silent_neighbors.is_empty())
-  planned = planning.share_out(links, matching.missing, matching.spare, urgent)
+  links = trial_order(problem)
+  goes_first = problem.shortages.map(lost => not has_other_hope(lost))
+  planned = planning.share_out(links, matching.missing, matching.spare, goes_first)
   for at, link in links {
     matching.offer(problem, link.shortage, link.extra, planned[at])
   }
@@ -66,58 +113,26 @@ pub fn match_up(problem: Problem) -> Matching {
     matching.top_up(problem, shortage)
   }
 
-  // Such an evening keeps the suggestions that its herders saw, and that the next one opened with.
-  if problem.closed_before_upgrade { return matching }
-
-  // To explain more, the plan may have moved extras to a less likely herd. Each round gives some a
-  // likelier one and takes none back, so this ends.
-  while matching.passed_over(problem) is some((at, likelier)) {
-    invariant every shortage in 0..problem.shortages.size { is_served(problem, matching, shortage) }
-
-    matching.give_way(problem, at, likelier)
-  }
-
   matching
 }
 
-// The place of an offer, and a likelier shortage that could have its extras and is left short.
-fn Matching.passed_over(self, problem: Problem) -> (Size, Size)? {
-  proved require is_fair(problem, self)
-  claim match result {
-    some((at, other)) => at < @offers.size
-      and other < @missing.size
-      and is_passed_over(problem, self, @offers[at], other)
-    none => every offer in @offers { passes_nobody_over(problem, self, offer) }
-  }
-
-  for other, left in @missing {
-    invariant every offer in @offers {
-      every done in 0..other { not is_passed_over(problem, self, offer, done) }
+// The order in which the plan tries the pairs. It follows the rule, and then breaks ties by how
+// close the sizes are, and by the order of the lists. Closed evenings are worked out afresh
+// whenever they're read, so any change here would change how they came out.
+fn trial_order(problem: Problem) -> List<Link> {
+  var links = List<Link>()
+  for shortage in 0..problem.shortages.size {
+    for extra in 0..problem.extras.size {
+      if problem.may_pair(shortage, extra) { links.push(Link { shortage, extra }) }
     }
-
-    if left == 0 { continue }
-    at = @offers.find_where(it => problem.prefers(other, it)) else continue
-    return (at, other)
   }
 
-  none
-}
+  links.sort_by(link => {
+    (lost, found) = (problem.shortages[link.shortage], problem.extras[link.extra])
+    (grazed_elsewhere(lost, found), size_difference(lost, found))
+  })
 
-// Moves as much of an offer as the likelier shortage still lacks.
-fn Matching.give_way(edit self, problem: Problem, at: Size, likelier: Size) {
-  proved require is_fair(problem, self) and at < @offers.size and likelier < @missing.size
-  proved require is_passed_over(problem, self, @offers[at], likelier)
-  proved require every shortage in 0..@missing.size { is_served(problem, self, shortage) }
-  claim is_fair(problem, self)
-  claim every shortage in 0..@missing.size { is_served(problem, self, shortage) }
-
-  Offer { shortage, extra, animals } = copy @offers[at]
-  moved = min(animals, @missing[likelier])
-  if moved == animals { _ = @offers.remove(at) } else { @offers[at].animals -= moved }
-  @missing[shortage] += moved
-  @spare[extra] += moved
-  @offer(problem, likelier, extra, moved)
-  @top_up(problem, shortage)
+  links
 }
 
 // Offers up to `most` animals, or as many as the rules allow, which may be none.
@@ -149,29 +164,44 @@ fn Matching.top_up(edit self, problem: Problem, shortage: Size) {
   for extra in 0..problem.extras.size { @offer(problem, shortage, extra, @missing[shortage]) }
 }
 
-// Herds on one pasture mix most easily. After that, three short and three over is a better sign
-// than three short and one over.
-fn likeliest_first(problem: Problem) -> List<Link> {
-  var links = List<Link>()
-  for shortage in 0..problem.shortages.size {
-    for extra in 0..problem.extras.size {
-      if problem.may_pair(shortage, extra) { links.push(Link { shortage, extra }) }
-    }
+// ## Then no likelier herd is left passed over
+
+// Each round gives some extras a likelier herd and takes none back, so this ends.
+fn Matching.favor_likelier(edit self, problem: Problem) {
+  proved require is_fair(problem, self)
+  proved require every shortage in 0..problem.shortages.size { is_served(problem, self, shortage) }
+  claim is_fair(problem, self)
+  claim every shortage in 0..problem.shortages.size { is_served(problem, self, shortage) }
+  claim every offer in @offers { passes_nobody_over(problem, self, offer) }
+
+  while @passed_over(problem) is some((at, likelier)) {
+    invariant every shortage in 0..problem.shortages.size { is_served(problem, self, shortage) }
+
+    @give_way(problem, at, likelier)
   }
-
-  links.sort_by(link => {
-    (lost, found) = (problem.shortages[link.shortage], problem.extras[link.extra])
-    (lost.pasture_id != found.pasture_id, (Int(lost.animals) - found.animals).abs())
-  })
-
-  links
 }
 
-fn Problem.may_pair(self, shortage: Size, extra: Size) -> Bool {
-  (lost, found) = (@shortages[shortage], @extras[extra])
-  lost.color == found.color
-    and are_near(@borders, lost.pasture_id, found.pasture_id)
-    and not @ruled_out.has(pairing(lost, found))
+// The place of an offer, and a likelier shortage that could have its extras and is left short.
+fn Matching.passed_over(self, problem: Problem) -> (Size, Size)? {
+  proved require is_fair(problem, self)
+  claim match result {
+    some((at, other)) => at < @offers.size
+      and other < @missing.size
+      and is_passed_over(problem, self, @offers[at], other)
+    none => every offer in @offers { passes_nobody_over(problem, self, offer) }
+  }
+
+  for other, left in @missing {
+    invariant every offer in @offers {
+      every done in 0..other { not is_passed_over(problem, self, offer, done) }
+    }
+
+    if left == 0 { continue }
+    at = @offers.find_where(it => problem.prefers(other, it)) else continue
+    return (at, other)
+  }
+
+  none
 }
 
 // Whether this shortage could have the offer's extras, and is likelier than the one that does.
@@ -182,17 +212,21 @@ fn Problem.prefers(self, shortage: Size, offer: Offer) -> Bool {
     and @may_pair(shortage, offer.extra)
 }
 
-// The reasons to think that these aren't the same animals, with the weightiest first.
-fn doubts(lost: Gap, found: Gap) -> (Bool, Bool, Bool) {
-  (
-    not lost.silent_neighbors.is_empty(),
-    lost.pasture_id != found.pasture_id,
-    lost.animals != found.animals,
-  )
-}
+// Moves as much of an offer as the likelier shortage still lacks.
+fn Matching.give_way(edit self, problem: Problem, at: Size, likelier: Size) {
+  proved require is_fair(problem, self) and at < @offers.size and likelier < @missing.size
+  proved require is_passed_over(problem, self, @offers[at], likelier)
+  proved require every shortage in 0..@missing.size { is_served(problem, self, shortage) }
+  claim is_fair(problem, self)
+  claim every shortage in 0..@missing.size { is_served(problem, self, shortage) }
 
-pub fn pairing(lost: Gap, found: Gap) -> Pairing {
-  Pairing { owner_id: lost.herd_id, finder_id: found.herd_id, color: lost.color }
+  Offer { shortage, extra, animals } = copy @offers[at]
+  moved = min(animals, @missing[likelier])
+  if moved == animals { _ = @offers.remove(at) } else { @offers[at].animals -= moved }
+  @missing[shortage] += moved
+  @spare[extra] += moved
+  @offer(problem, likelier, extra, moved)
+  @top_up(problem, shortage)
 }
 
 // ## What the claims mean

@@ -43,6 +43,11 @@ test "the same pasture comes first, and then the same number" {
   expect offers([white("a", 2, 3)], [white("x", 1, 1), white("y", 3, 3)]) == ["a<y3"]
 }
 
+test "of two herds that are as likely, the closer in size comes first, and then the first listed" {
+  expect offers([white("a", 1, 6), white("b", 3, 4)], [white("x", 2, 3)]) == ["b<x3"]
+  expect offers([white("a", 1, 4), white("b", 3, 4)], [white("x", 2, 3)]) == ["a<x3"]
+}
+
 test "the likeliest match gives way if that accounts for more animals" {
   expect offers([white("a", 2, 2), white("b", 1, 2)], [white("x", 2, 2), white("y", 3, 2)])
     == ["a<y2", "b<x2"]

@@ -11,12 +11,12 @@ type Plan {
   spare: List<Int>,    // what's left of each extra
 }
 
-// Returns how many animals go along each link, preferring those that come first. The shortages that
-// are `urgent` get all that they can before the others get any.
-pub fn share_out(links: [Link], missing: [Int], spare: [Int], urgent: [Bool]) -> List<Int> {
+// Returns how many animals go along each link, preferring those that come first. Each shortage that
+// `goes_first` gets all that it can before the others get any.
+pub fn share_out(links: [Link], missing: [Int], spare: [Int], goes_first: [Bool]) -> List<Int> {
   var plan = Plan { links, animals: List.filled(links.size, 0), missing, spare }
-  plan.serve(urgent)
-  plan.serve(urgent.map(is_urgent => not is_urgent))
+  plan.serve(goes_first)
+  plan.serve(goes_first.map(is_first => not is_first))
   plan.animals
 }
 
