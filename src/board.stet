@@ -54,7 +54,7 @@ pub data Board {
   land: Land,
   herds: List<HerdLine>,
   reckoning: Reckoning,
-  strays: List<Strays>,  // the suggestions, with their first matches, on an evening that can tell
+  strays: List<Strays>,  // the suggestions, with their first matches, from release 4 on
   returns: List<Handover>,
   earlier_returns: List<EarlierReturn>,  // for what's held, unless it was called off later
   ruled_out: List<ShownRuling>,

@@ -5,10 +5,10 @@ import ../share/fleece { Heads }
 import ./carry { Carried }
 import ./matching { Animals, Pairing }
 import ./state { Return }
+import ./upgrade
 
 pub fn of(begun: Return, day: Date) -> Int {
-  if begun.carried is some(carried) { return carried }
-  if began_with_any(begun, day) { begun.animals } else { 0 }
+  if begun.carried is some(carried) { carried } else { upgrade.guess_carried(begun, day) }
 }
 
 // A return keeps its suggestion's first match, which is of its own evening unless that had carried.

@@ -120,7 +120,7 @@ export mutation withdraw(
   herd = access.herd_to_count(db, viewer, tx.now, herd_id)
   saved = db.counts.get((day, herd_id)) else return
   seen.check_unchanged(report_of(viewer, saved))
-  hold_numbers(edit db, viewer, day, herd_id, herd)
+  hold_numbers(edit db, viewer, day, herd_id, herd)  // for a count from before release 3
   db.counts.remove((day, herd_id))
   check_covers_returns(db, day, herd_id)
 }

@@ -1,6 +1,5 @@
 import tasks
 import test_tabs { BrowserTab, css }
-import server/saved_state
 import server/scenarios { anonymous, kill, start, wait }
 import ./account { joined }
 import ./helpers/actions { change_herd, count, send_count, set_white, withdraw_count }
@@ -9,7 +8,6 @@ import ./helpers/readings { lines, lines_on, place_named, sheet_of, tonight, whi
 import ./herds
 import ./main { play }
 import ./pastures
-import ./register { Pasture, Register, Spot }
 
 with scenarios
 
@@ -212,30 +210,6 @@ test "a count and new numbers that are sent at the same moment agree, whichever 
     expect board.totals.reported == 1
     expect lines_on(board) == if is_from_tonight { ["Mamani has 3 spare white"] } else { [] }
   })
-}
-
-// Earlier releases saved a morning sale in the register alone, and held no numbers.
-test "a count from an earlier release keeps its numbers, even when it's withdrawn and resent" {
-  now = time.parse("2027-03-01T08:00:00-05:00") else never
-  (day, sent) = (open_evening(now), Report { pasture_id: "ridge", counted: full_herd })
-  var db = State {}, register = Register {}, tx = saved_state.fake_tx("mateo", now, 0)
-  register.pastures["ridge"] = Pasture { name: "Ridge", spot: Spot { column: 0, row: 0 } }
-  herd = Herd {
-    name: "Mamani",
-    herder_id: "mateo",
-    home_id: "ridge",
-    expected: Private("mamani", full_herd),
-  }
-
-  register.herds["mamani"] = herd
-  db.registers.put(day, register)
-  _ = send(edit db, edit tx, day, "mamani", Edit.of(none, some(sent)))
-  register.herds["mamani"] = Herd { ..herd, expected: Private("mamani", tally(white: 37)) }
-  db.registers.put(day, register)
-
-  withdraw(edit db, edit tx, day, "mamani", Seen.of(sent))
-  _ = send(edit db, edit tx, day, "mamani", Edit.of(none, some(sent)))
-  expect db.counts.get((day, "mamani"))?.differences.white == 0
 }
 
 test "a count needs a pasture that exists and a herd that hasn't left" {

@@ -13,6 +13,7 @@ import ./reckoning { Counted, Direction, Facts, Reckoning, Silent, Suggestion, T
 import ./register { Register }
 import ./rulings
 import ./state { CallOff, Completion, Count, Return, Ruling, State, Undoing, rows_on }
+import ./upgrade
 
 // All that an evening is worked out from.
 pub data Saved {
@@ -22,11 +23,11 @@ pub data Saved {
   likely_pastures: Map<Text, Text>,  // by silent herd
   returns: Map<Text, Return>,        // by id
   rulings: Map<Text, Ruling>,
-  opening: Opening?,
+  opening: Opening?,                   // which every evening has from release 4 on
   call_offs: Map<Text, CallOff>,       // by the id of the earlier return
   completions: Map<Text, Completion>,  // likewise
   undoings: Map<Text, Undoing>,
-  closed_before_upgrade: Bool,
+  favors_likelier: Bool,  // in new matches, as every evening does from release 6 on
 }
 
 pub type Evening {
@@ -54,7 +55,7 @@ pub fn work_out(take saved: Saved) -> Evening {
 
   carried = carry.share_out(saved)
   facts = saved.facts(carried)
-  var reckoned = reckoning.reckon(facts)
+  var reckoned = reckoning.reckon(facts, saved.favors_likelier)
   spec afresh = reckoned
   reckoned.held = carried.held
   reckoned.suggestions = carry.join(carried.suggested, reckoned.suggestions)
@@ -117,7 +118,7 @@ pub fn saved_with(db: State, day: Date, take opened_with: Opening?) -> Saved {
     call_offs: rows_on(db.call_offs, day),
     completions: rows_on(db.completions, day),
     undoings: rows_on(db.undoings, day),
-    closed_before_upgrade: db.upgraded_on is not some(first) or day < first,
+    favors_likelier: not upgrade.keeps_old_matches(db, day),
   }
 }
 
@@ -170,7 +171,6 @@ fn Saved.facts(self, carried: Carried) -> Facts {
     taken: carried.taken,
     ruled_out: rulings.ruled_out(self),
     awaited: carried.awaited,
-    closed_before_upgrade: @closed_before_upgrade,
   }
 }
 
@@ -196,12 +196,13 @@ fn Saved.own_returns(self) -> List<Hold> {
 
   @returns.map((id, begun) => {
     Return { pairing, animals, .. } = begun
-    first_match = begun.first_match else @match_of(pairing)
+    first_match = begun.first_match else upgrade.guess_first_match(self, begun)
     Hold { day: @day, id, strays: Strays { pairing, animals, first_match } }
   })
 }
 
-fn Saved.match_of(self, pairing: Pairing) -> FirstMatch {
+// The first match of a pair that's new on this evening.
+pub fn Saved.match_of(self, pairing: Pairing) -> FirstMatch {
   FirstMatch {
     day: @day,
     owner_pasture: @grazed_by(pairing.owner_id),

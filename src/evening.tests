@@ -221,13 +221,13 @@ test "a loss waits for just the silent herds that live, or last grazed, beside i
   }
 }
 
-// ## Evenings that earlier releases closed
+// ## Evenings that old releases closed
 
 fn white_at(pasture: PastureNumber, white: Off) -> Grazing {
   Grazing { home: pasture, pasture, white, black: 0, has_reported: true, is_retired: false }
 }
 
-test "earlier evenings keep their figures, and the first since opens with what they left" {
+test "evenings from before release 4 keep their figures, and the first since opens with what they left" {
   days = day.through(day.plus_days(4) else never)
   (near, apart) = ([white_at(1, -3), white_at(2, 3)], [white_at(1, -3), white_at(4, 3)])
   var db = state_of(near)
@@ -256,7 +256,7 @@ test "earlier evenings keep their figures, and the first since opens with what t
   expect runs.on(db, loaded(db, days[2]), "0", :white) is none
 }
 
-test "an evening that closed before the upgrade keeps its matches, and leaves them for the next" {
+test "an evening that closed before release 6 keeps its matches, and leaves them for the next" {
   var db =
     state_of([white_at(1, -2), white_at(1, -3), white_at(2, -3), white_at(2, 3), white_at(3, 3)])
   next = day.plus_days(1) else never

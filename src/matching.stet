@@ -31,7 +31,6 @@ pub data Problem {
   extras: List<Gap>,
   borders: List<Border>,
   ruled_out: List<Pairing> = [],
-  closed_before_upgrade: Bool = false,
 }
 
 // `shortage` and `extra` are places in the problem's lists.
@@ -47,13 +46,9 @@ pub fn match_up(problem: Problem) -> Matching {
   claim every shortage in 0..problem.shortages.size { is_served(problem, result, shortage) }
 
   // No extra goes to one herd while a likelier one could have it, and is left short.
-  claim problem.closed_before_upgrade
-    or every offer in result.offers { passes_nobody_over(problem, result, offer) }
+  claim every offer in result.offers { passes_nobody_over(problem, result, offer) }
 
   var matching = explain_most(problem)
-
-  // Such an evening keeps the suggestions that its herders saw, and that the next one opened with.
-  if problem.closed_before_upgrade { return matching }
   matching.favor_likelier(problem)
   matching
 }
@@ -88,8 +83,8 @@ fn size_difference(lost: Gap, found: Gap) -> Int { (Int(lost.animals) - found.an
 
 // ## First, as many as can be are explained
 
-// To explain more, this may pass over a likelier herd.
-fn explain_most(problem: Problem) -> Matching {
+// To explain more, this may pass over a likelier herd. Before release 6, it was the only step.
+pub fn explain_most(problem: Problem) -> Matching {
   claim is_fair(problem, result)
   claim every shortage in 0..problem.shortages.size { is_served(problem, result, shortage) }
 

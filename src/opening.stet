@@ -10,6 +10,7 @@ import ./promises
 import ./rulings { CarriedRuling }
 import ./runs { Run }
 import ./state { State }
+import ./upgrade
 
 pub data Opening {
   holds: List<Hold> = [],
@@ -22,12 +23,12 @@ pub fn Opening.has_strays(self, pairing: Pairing) -> Bool {
   @suggestions.any(it => it.pairing == pairing) or @holds.any(it => it.strays.pairing == pairing)
 }
 
-// This is none for an evening that closed before strays carried over.
+// This is none only for an evening that closed before release 4, or before the cooperative began.
 pub fn of(db: State, day: Date) -> Opening? {
   claim if db.openings.row(day) is some(kept) { identical(result, some(kept)) }
 
   if db.openings.get(day) is some(saved) { return saved }
-  if db.openings.all().before(day).count() == 0 { return none }
+  if upgrade.is_before_carrying(db, day) { return none }
 
   // Nothing was changed on this evening, so it opened as the next one that had a change did.
   db.openings.all().after(day).limit(1).values().first() else worked_out(db, day)
@@ -36,23 +37,11 @@ pub fn of(db: State, day: Date) -> Opening? {
 // This is only right until the first change on that evening, or a later one.
 pub fn worked_out(db: State, day: Date) -> Opening {
   earlier = db.openings.all().before(day).reversed().limit(1).to_list()
-  (last_day, last) = earlier.first() else return after_earlier_release(db, day)
+  (last_day, last) = earlier.first() else return upgrade.first_opening(db, day)
   left_by(db, last_day, last)
 }
 
-// An earlier release dropped each evening's suggestions and rulings, so only the last one's are
-// left.
-fn after_earlier_release(db: State, day: Date) -> Opening {
-  var opening = Opening {}, next = db.registers.all().limit(1).keys().first()
-  while next is some(closed) and closed < day {
-    opening = left_by(db, closed, Opening { holds: opening.holds, runs: opening.runs })
-    next = closed.plus_days(1)
-  }
-
-  opening
-}
-
-fn left_by(db: State, day: Date, opening: Opening) -> Opening {
+pub fn left_by(db: State, day: Date, opening: Opening) -> Opening {
   claim every strays in result.suggestions {
     promises.may_carry(evening.saved_with(db, day, opening), strays)
   }

@@ -173,6 +173,7 @@ pub spec fn carried_over(saved: Saved, pairing: Pairing) -> Int {
       .sum(it => if it.pairing == pairing { taken_from_carried(it, saved.day) } else { 0 })
 }
 
+// `carried` is none only in a return from before release 6.
 pub spec fn taken_from_carried(it: Return, day: Date) -> Int {
   match it.carried {
     some(carried) => carried

@@ -29,7 +29,6 @@ pub data Facts {
   taken: List<Taken>,
   ruled_out: List<Pairing>,
   awaited: List<Pairing>,  // the carried suggestions whose finder is silent
-  closed_before_upgrade: Bool,
 }
 
 pub data Reckoning {
@@ -42,20 +41,19 @@ pub data Reckoning {
 
 pub Reckoning is Json { suggestions as "leads" }  // leads.stet says why.
 
-pub fn reckon(facts: Facts) -> Reckoning {
+pub fn reckon(facts: Facts, favors_likelier: Bool) -> Reckoning {
   claim lists_each_animal_once(facts, result)
   claim suggests_what_it_may(facts, result)
   claim leaves_no_match_unsuggested(facts, result)
   claim tells_losses_apart(facts, result)
 
   (shortages, extras) = (facts.gaps(:short), facts.gaps(:over))
-  matched = matching.match_up(Problem {
-    shortages,
-    extras,
-    borders: facts.borders,
-    ruled_out: facts.ruled_out,
-    closed_before_upgrade: facts.closed_before_upgrade,
-  })
+  problem = Problem { shortages, extras, borders: facts.borders, ruled_out: facts.ruled_out }
+  matched = if favors_likelier {
+    matching.match_up(problem)
+  } else {
+    matching.explain_most(problem)
+  }
 
   suggestions = matched.offers.map(offer => Suggestion {
     pairing: matching.pairing(shortages[offer.shortage], extras[offer.extra]),

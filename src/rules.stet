@@ -19,15 +19,6 @@ fn has_a_say(before: State, tx: Tx, day: Date, pairing: Pairing) -> Bool {
     or answers_for(before, tx, day, pairing.finder_id)
 }
 
-// The one change that may fill in what earlier releases didn't save.
-fn is_the_upgrade(before: State, after: State, tx: Tx) -> Bool {
-  before.upgraded_on is none and after.upgraded_on == open_evening(tx.now)
-}
-
-fn is_upgraded_once(before: State, after: State, tx: Tx) -> Bool {
-  after.upgraded_on == before.upgraded_on or is_the_upgrade(before, after, tx)
-}
-
 // ## People and the register
 
 fn names_are_own(before: State, after: State, tx: Tx) -> Bool {
@@ -282,6 +273,17 @@ fn undoings_are_own(before: State, after: State, tx: Tx) -> Bool {
       and added.by_id == tx.user_id
       and has_a_say(before, tx, day, added.pairing)
   })
+}
+
+// ## Old data
+
+// The one change that may fill in what wasn't saved before release 6.
+fn is_the_upgrade(before: State, after: State, tx: Tx) -> Bool {
+  before.upgraded_on is none and after.upgraded_on == open_evening(tx.now)
+}
+
+fn is_upgraded_once(before: State, after: State, tx: Tx) -> Bool {
+  after.upgraded_on == before.upgraded_on or is_the_upgrade(before, after, tx)
 }
 
 // ## Invariants

@@ -1,5 +1,6 @@
 // What the server saves. Rows are held in memory, and each change is synced to a log on disk before
-// the reply is sent. rules.stet has the rules that every change has to follow.
+// the reply is sent. rules.stet has the rules that every change has to follow. A field that
+// old releases didn't save is optional, and upgrade.stet says what's done without it.
 part rules
 
 import time { Date }
@@ -37,7 +38,7 @@ pub data Count {
   note: Note,
   sender_id: Text,
   sent_at: Moment,
-  note_writer_id: Text? = none,  // who last changed the note, which earlier releases didn't save
+  note_writer_id: Text? = none,  // who last changed the note, from release 6 on
 }
 
 pub data CountIndexes { herd: store.Index<Text> }
@@ -59,9 +60,9 @@ pub data Return {
   animals: Animals,
   owner_word: Text?,
   finder_word: Text?,
-  first_match: FirstMatch? = none,  // which is none if it began before strays carried over
-  // How many came out of a carried suggestion. If an earlier release left this out, its first match
-  // tells whether all did or none.
+  first_match: FirstMatch? = none,  // which every return has from release 4 on
+  // How many came out of a carried suggestion, which every return has from release 6 on. Read it
+  // with `carried_in_return.of`.
   carried: Heads? = none,
 } where owner_word != finder_word
 
@@ -142,7 +143,7 @@ pub type State {
   // By the evening on which it was undone, and the carried ruling's id.
   pub undoings: store.Table<(Date, Text), Undoing> = store.Table(),
 
-  // The evening on which upgrade.stet ran. Those before it are matched as they were then.
+  // The evening on which `upgrade.run_once` ran.
   pub upgraded_on: Date? = none,
 }
 

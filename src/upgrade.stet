@@ -1,11 +1,64 @@
-// Fills in what earlier releases didn't save, as far as their data tells.
+// The special cases for data that an old release saved. A cooperative that began on release 6 or
+// later meets none of them. Its first start only saves the date, and an empty first opening.
+//
+// Throughout the code, a release is numbered by the last file that it had in saved/.
+// - Before release 3, an evening held no numbers of its own, so a count may be all that has them.
+//   That's why `counts.withdraw` holds them.
+// - Before release 4, nothing carried over. An evening had no Opening, and a return no first match.
+// - Before release 6, a return didn't save how many carried strays it began with, and a match could
+//   pass over a likelier herd. Former keepers and completions weren't saved, and nor was who wrote
+//   a note, which is therefore shown in nobody's name.
 import time { Date }
 import server/rules
 import ./calendar { open_evening }
+import ./carried_in_return
+import ./carry { FirstMatch }
+import ./evening { Saved }
+import ./opening { Opening }
 import ./roles { Role }
-import ./state { Completion, State, database }
+import ./state { Completion, Return, State, database }
 
-// This is the open evening's first change too, if it has had none, so strays carry over from it.
+// ## Before release 4
+
+// Whether an evening that has no saved opening closed before anything carried over. It's shown as
+// it was then, with no dates.
+pub fn is_before_carrying(db: State, day: Date) -> Bool {
+  db.openings.all().before(day).count() == 0
+}
+
+// What the first evening to have an opening opens with. Each one before it dropped its suggestions
+// and rulings, so only the last one's are left.
+pub fn first_opening(db: State, day: Date) -> Opening {
+  var left = Opening {}, next = db.registers.all().limit(1).keys().first()
+  while next is some(closed) and closed < day {
+    left = opening.left_by(db, closed, Opening { holds: left.holds, runs: left.runs })
+    next = closed.plus_days(1)
+  }
+
+  left
+}
+
+// A return that has no first match is taken to have been matched where its herds were counted.
+pub fn guess_first_match(saved: Saved, begun: Return) -> FirstMatch {
+  saved.match_of(begun.pairing)
+}
+
+// ## Before release 6
+
+// A return that didn't save how many of its animals were carried strays is taken to be all of the
+// kind that it began with. One that has no first match passes for carried.
+pub fn guess_carried(begun: Return, day: Date) -> Int {
+  if carried_in_return.began_with_any(begun, day) { begun.animals } else { 0 }
+}
+
+// Whether the evening closed before release 6. It then keeps the suggestions that its herders saw,
+// and that the next one opened with, even where a likelier herd was passed over.
+pub fn keeps_old_matches(db: State, day: Date) -> Bool {
+  db.upgraded_on is not some(first) or day < first
+}
+
+// Fills in the former keepers and the completions, as far as the data tells. This is the open
+// evening's first change too, if it has had none, so strays carry over from it.
 pub fn run_once() {
   if database.state().upgraded_on is not none { return }
   database.change(rules.no_caller(), (db, tx) => {
@@ -23,8 +76,8 @@ fn fill_in(edit db: State, tonight: Date, herder_ids: [Text]) {
 
 // Whatever was unfinished when the open evening opened, and is complete now, was completed on it.
 fn add_completions(edit db: State, tonight: Date) {
-  opening = db.openings.get(tonight) else return
-  for share in opening.runs.values().flat_map(run => run.shares) {
+  opened = db.openings.get(tonight) else return
+  for share in opened.runs.values().flat_map(run => run.shares) {
     invariant every key: (Date, Text) {
       identical(db.completions.row(key), (old db).completions.row(key))
         or (key.0 == tonight

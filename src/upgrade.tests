@@ -1,13 +1,44 @@
-// Data as earlier releases left it. Only Julia is a coordinator.
-import calls { Edit }
+// Data as old releases left it. Only Julia is a coordinator. evening.tests has the tests of whole
+// evenings that they closed.
+import calls { Edit, Seen }
+import server/private_rows { Private }
 import server/saved_state
 import ./counts { Report }
 import ./evening
 import ./helpers/fixture { full_herd, tally }
 import ./helpers/samples { count_by, last_night, now, one_white, sample_state, tonight, with_herd }
 import ./opening
+import ./register { Herd, Pasture, Register, Spot }
 import ./rulings
 import ./state { Count }
+
+// ## Before release 3
+
+// A morning sale was then saved in the register alone.
+test "a count from before release 3 keeps its numbers, even when it's withdrawn and resent" {
+  morning = time.parse("2027-03-01T08:00:00-05:00") else never
+  (day, sent) = (open_evening(morning), Report { pasture_id: "ridge", counted: full_herd })
+  var db = State {}, register = Register {}, tx = saved_state.fake_tx("mateo", morning, 0)
+  register.pastures["ridge"] = Pasture { name: "Ridge", spot: Spot { column: 0, row: 0 } }
+  herd = Herd {
+    name: "Mamani",
+    herder_id: "mateo",
+    home_id: "ridge",
+    expected: Private("mamani", full_herd),
+  }
+
+  register.herds["mamani"] = herd
+  db.registers.put(day, register)
+  _ = counts.send(edit db, edit tx, day, "mamani", Edit.of(none, some(sent)))
+  register.herds["mamani"] = Herd { ..herd, expected: Private("mamani", tally(white: 37)) }
+  db.registers.put(day, register)
+
+  counts.withdraw(edit db, edit tx, day, "mamani", Seen.of(sent))
+  _ = counts.send(edit db, edit tx, day, "mamani", Edit.of(none, some(sent)))
+  expect db.counts.get((day, "mamani"))?.differences.white == 0
+}
+
+// ## Before release 6
 
 const herder_ids: List<Text> = ["rosa", "mateo", "elena", "pedro"]
 
