@@ -1,4 +1,4 @@
-// What each of the State's rules means. state.tests breaks each of them on purpose.
+// What each rule in rule_list.stet means, in the same order. state.tests breaks each on purpose.
 part of state
 
 fn is_coordinator(tx: Tx) -> Bool { tx.role >= Role.coordinator.rank() }
@@ -31,14 +31,14 @@ fn phones_are_own(before: State, after: State, tx: Tx) -> Bool {
   })
 }
 
-fn register_is_kept(before: State, after: State, tx: Tx) -> Bool {
+fn register_is_the_coordinators(before: State, after: State, tx: Tx) -> Bool {
   after.registers.all_changes(before.registers, (day, _, _) => {
     is_coordinator(tx) and day == open_evening(tx.now)
   })
 }
 
 // Otherwise its count and its returns would drop off the board.
-fn herds_are_kept(before: State, after: State) -> Bool {
+fn herds_are_never_deleted(before: State, after: State) -> Bool {
   after.registers.all_changes(before.registers, (day, _, changed) => {
     register = changed else return false
     before.register_on(day).herds.all((id, _) => register.herds.has(id))
@@ -136,7 +136,7 @@ fn held_numbers_are_own(before: State, after: State, tx: Tx) -> Bool {
   })
 }
 
-// ## Returns, and suggestions that are ruled out
+// ## Returns
 
 // A word is given for one number. So once that changes, none of the earlier words can stay.
 fn for_same_number(old_return: Return?, animals: Animals) -> Return? {
@@ -213,12 +213,23 @@ fn only_parties_call_off(before: State, after: State, tx: Tx) -> Bool {
   })
 }
 
+// ## Rulings
+
 fn rulings_are_own(before: State, after: State, tx: Tx) -> Bool {
   after.rulings.all_changes(before.rulings, ((day, _), old_row, new_row) => {
     day == open_evening(tx.now)
       and (old_row is not some(removed) or has_a_say(before, tx, day, removed.pairing))
       and (new_row is not some(added)
         or (added.by_id == tx.user_id and has_a_say(before, tx, day, added.pairing)))
+  })
+}
+
+fn undoings_are_own(before: State, after: State, tx: Tx) -> Bool {
+  after.undoings.all_changes(before.undoings, ((day, _), old_row, new_row) => {
+    (none, some(added)) = (old_row, new_row) else return false
+    day == open_evening(tx.now)
+      and added.by_id == tx.user_id
+      and has_a_say(before, tx, day, added.pairing)
   })
 }
 
@@ -264,15 +275,6 @@ fn completions_are_true(before: State, after: State, tx: Tx) -> Bool {
   })
 
   none_is_forgotten and none_is_made_up
-}
-
-fn undoings_are_own(before: State, after: State, tx: Tx) -> Bool {
-  after.undoings.all_changes(before.undoings, ((day, _), old_row, new_row) => {
-    (none, some(added)) = (old_row, new_row) else return false
-    day == open_evening(tx.now)
-      and added.by_id == tx.user_id
-      and has_a_say(before, tx, day, added.pairing)
-  })
 }
 
 // ## Old data
