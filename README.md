@@ -30,7 +30,7 @@ Start the server from this folder. It saves its data in data/, and prints any ma
 - A herd that hasn't reported is never shown as complete. No loss is called unexplained while such a herd lives or last grazed nearby. Finding where it last grazed is only tested.
 - Strays count as returned only when two people have confirmed them, each for the herd that they keep. The return can't change after that. Before that, correcting its number cancels the other herder's confirmation.
 - Only a herd's herder or a coordinator changes its count, and only a coordinator changes the herds and the pastures. Neither can do so for an evening that has closed.
-- Someone who is neither a herder nor a coordinator learns nothing from the board, the history or the forms for counts. A herder can't open another herd's form, which shows its size.
+- Someone who is neither a herder nor a coordinator learns nothing by asking for the board, the history or a herd's count form. A herder is refused another herd's form, which shows its size.
 
 src/promises.stet and src/rule_list.stet have these claims exactly, along with finer ones.
 
@@ -46,8 +46,6 @@ src/promises.stet and src/rule_list.stet have these claims exactly, along with f
 - Data that older releases saved still reads as it did.
 
 ## Known limits
-
-The owner has chosen to leave these as they are.
 
 - Counts can't tell old strays from new. If three come home unrecorded and three others wander off, the app sees no change.
 - A return that's confirmed after its evening holds its animals for the rest of the open one. While one of its herds is silent, that can hide the other's new loss or new extras.
